@@ -24,29 +24,37 @@ fn expect_refusal(connection: Str, text: Str, word: Str) {
 
 test "a stream's name is taken until its publisher leaves" {
   with_server(() => {
-    expect send("first", "PUBLISH tape\n") == "OK\n"
+    expect send("first", "PUBLISH tape ann\n") == "OK\n"
     wait(5m)
-    expect_refusal("second", "PUBLISH tape\n", "stream-taken")
+    expect_refusal("second", "PUBLISH tape ann\n", "stream-taken")
     close("first")
-    expect send("third", "PUBLISH tape\n") == "OK\n"
+    expect send("third", "PUBLISH tape ann\n") == "OK\n"
   })
 }
 
 test "of publishers that ask for a name at once, one gets it" {
   with_server(() => {
-    replies = simulate(only: [], () => tasks.map_index(3, i => send("p{i}", "PUBLISH tape\n")))
+    replies = simulate(only: [], () => tasks.map_index(3, i => send("p{i}", "PUBLISH tape ann\n")))
     expect replies.sorted() == ["ERR stream-taken\n", "ERR stream-taken\n", "OK\n"]
   })
 }
 
 test "a first line that isn't a command closes the connection" {
-  line = each("", "HELLO", "PUBLISH", "PUBLISH a/b", "x".repeat(5000))
+  line = each("", "HELLO", "PUBLISH", "PUBLISH a/b ann", "x".repeat(5000))
   with_server(() => expect_refusal("client", "{line}\n", "bad-command"))
+}
+
+test "a stream needs a rule that makes sense" {
+  with_server(() => {
+    expect_refusal("a", "PUBLISH tape\n", "bad-rule")
+    expect_refusal("b", "PUBLISH tape 3 of (ann, bob)\n", "bad-rule")
+    expect send("c", "PUBLISH tape all of (archive, 2 of (ann, bob, cy))\n") == "OK\n"
+  })
 }
 
 test "a shutdown tells an idle client, and doesn't wait for it" {
   with_server(() => {
-    expect send("publisher", "PUBLISH tape\n") == "OK\n"
+    expect send("publisher", "PUBLISH tape ann\n") == "OK\n"
     since = checkpoint()
     send_sigterm()
     expect since.exit_codes() == [0]

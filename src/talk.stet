@@ -20,7 +20,7 @@ pub fn handle_connection(edit connection: listener.Connection) {
 fn serve(edit connection: listener.Connection) {
   connection.mark_idle()
   match protocol.parse_opening(connection.read_line(protocol.max_line_size)) {
-    :publish(stream) => publishing.serve(edit connection, stream)
+    :publish(stream, _) => publishing.serve(edit connection, stream)
   }
 }
 

@@ -13,7 +13,7 @@ fn main() {
   if Exec.stream(server, :output)?.next() is none { panic("the server didn't start") }
 
   publisher = net.connect("127.0.0.1", port)
-  publisher.add("PUBLISH tape\n".bytes)
+  publisher.add("PUBLISH tape ann\n".bytes)
   if (publisher.next() else []) != "OK\n" { panic("the stream wasn't opened") }
 
   if exec.stop(server, :term, 10s) is not :exited(0) { panic("the server didn't stop cleanly") }
