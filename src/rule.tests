@@ -1,0 +1,30 @@
+import ./rule_text
+
+fn parsed(text: Str) -> Rule { rule_text.parse(text) else panic("a malformed rule") }
+
+const oral_history = "all of (east, west, 2 of (ann, bob, cy))"
+
+fn allowance_of(text: Str, offers: [(Text, Int)]) -> Int {
+  by_name = Map.of_pairs(offers)
+  parsed(text).allowance(name => by_name.get(name) else 0)
+}
+
+test "both archives and the second fastest transcriber set the pace" {
+  transcribers: List<(Text, Int)> = [("ann", 10), ("bob", 70), ("cy", 40)]
+  expect allowance_of(oral_history, transcribers + [("east", 90), ("west", 80)]) == 40
+  expect allowance_of(oral_history, transcribers + [("east", 90), ("west", 5)]) == 5
+  expect allowance_of(oral_history, transcribers + [("east", 90)]) == 0
+}
+
+test "readers that tie each count" {
+  expect allowance_of("2 of (ann, bob, cy)", [("ann", 7), ("bob", 7)]) == 7
+}
+
+test "a reader that the rule doesn't name counts for nothing" {
+  expect allowance_of("2 of (ann, bob)", [("ann", 7), ("dee", 9)]) == 0
+}
+
+test "a reader may count in several groups" {
+  text = "any of (all of (ann, bob), all of (ann, cy))"
+  expect allowance_of(text, [("ann", 8), ("bob", 3), ("cy", 9)]) == 8
+}
