@@ -1,0 +1,92 @@
+// One reader's account of a stream. From the start, the stream is divided like this:
+//
+//     handed to the connection | outbox | gap to report | buffer | not yet played
+//                            told                   position   played
+//
+// The outbox has been paid for with credit, and is never skipped. The buffer is waiting for credit.
+// It's only a range of the stream's tape, so a reader that lags takes no memory of its own.
+import ./tape { Tape }
+
+pub data Limits {
+  buffer: Size,  // how far a reader may lag before it skips ahead
+  outbox: Size,  // how much may wait for its connection before its credit stops counting
+}
+
+pub type Reader {
+  pub readonly limits: Limits,
+  pub readonly told: Size,
+  pub readonly position: Size,
+  pub readonly outbox: List<u8> = [],
+  pub readonly granted: Int = 0,    // all the credit that it has given
+  pub readonly delivered: Int = 0,  // all the bytes that have left its outbox
+}
+  claim @told + @outbox.size <= @position and @outbox.size <= @limits.outbox
+
+  // **Credit.** No reader is sent more bytes than it allowed.
+  claim 0 <= @delivered and @delivered + @outbox.size <= @granted
+
+  // Nothing counts as sent or reported unless `collect` returned it, and only `grant` gives credit.
+  claim every method except [collect] { @told == old @told and @delivered == old @delivered }
+  claim every method except [grant] { @granted == old @granted }
+
+// What to send a reader next: the stream's bytes from offset `at`, and then a gap.
+pub data Delivery { at: Size, bytes: List<u8>, gap: Size }
+
+pub fn Reader.new(limits: Limits, from: Size) -> Reader {
+  Reader { limits, told: from, position: from }
+}
+
+pub fn Reader.credit(self) -> Int { @granted - @delivered - @outbox.size }
+
+pub fn Reader.gap(self) -> Size { @position - @told - @outbox.size }
+
+// How many more bytes it can take now. It takes none behind a gap that's yet to be reported.
+pub fn Reader.offer(self) -> Size {
+  claim result <= @credit()
+
+  if @gap() > 0 { 0 } else { min(@credit(), @limits.outbox - @outbox.size) }
+}
+
+pub fn Reader.has_delivery(self) -> Bool { @told < @position }
+
+// Returns false if the total would be too large to count.
+pub fn Reader.grant(edit self, bytes: Size) -> Bool {
+  claim result == (old @granted + bytes <= Int.max_value())
+  claim @granted == old @granted + if result { bytes } else { 0 }
+
+  @granted = @granted.checked_add(bytes) else return false
+  true
+}
+
+// Takes as much of what has been played as it can, and skips the rest if that overflows its buffer.
+pub fn Reader.follow(edit self, tape: Tape, played: Size) {
+  proved require @position <= played <= tape.end
+  proved require tape.start <= @position or @offer() == 0
+
+  // **Skipping.** It takes all that it offered to, and skips only if its buffer can't hold the
+  // rest.
+  spec taken = min(old @offer(), played - old @position)
+  spec reached = old @position + taken
+  claim @outbox == old @outbox + tape.whole[old @position..reached]
+  claim @position == if played - reached > @limits.buffer { played } else { reached }
+
+  size = min(@offer(), played - @position)
+  if size > 0 {
+    @outbox.extend(tape.between(@position, @position + size))
+    @position += size
+  }
+
+  if played - @position > @limits.buffer { @position = played }
+}
+
+pub fn Reader.collect(edit self) -> Delivery {
+  // **Coverage.** Each delivery starts where the last one ended.
+  claim result.at == old @told and @told == result.at + result.bytes.size + result.gap
+  claim result.bytes == old @outbox and @delivered == old @delivered + result.bytes.size
+  claim @told == @position == old @position
+
+  delivery = Delivery { at: @told, gap: @gap(), bytes: replace(edit @outbox, []) }
+  @told = @position
+  @delivered += delivery.bytes.size
+  delivery
+}
