@@ -3,6 +3,10 @@ pub table Refusal | word: Str {
   bad_command     | "bad-command"
   bad_rule        | "bad-rule"
   stream_taken    | "stream-taken"
+  not_in_rule     | "not-in-rule"
+  name_taken      | "name-taken"
+  too_much_credit | "too-much-credit"
+  overrun         | "overrun"
   full            | "full"
   stopping        | "stopping"
 }

@@ -5,6 +5,14 @@ pub type Rule = reader(Text) | group(Group)
 // A group is satisfied when at least `need` of its parts are.
 pub data Group { need: Int, parts: List<Rule> } where 1 <= need <= parts.size
 
+// Whether the rule mentions this reader anywhere.
+pub fn Rule.mentions(self, name: Str) -> Bool {
+  match self {
+    :reader(each) => each == name
+    :group(group) => group.parts.any(part => part.mentions(name))
+  }
+}
+
 // What a rule means: whether the readers that `is_in` picks out satisfy it.
 pub spec fn Rule.is_met(self, is_in: fn(Text) -> Bool) -> Bool {
   match self {
@@ -13,34 +21,42 @@ pub spec fn Rule.is_met(self, is_in: fn(Text) -> Bool) -> Bool {
   }
 }
 
-// The most bytes that every reader of some satisfying group can take, if each can take its `offer`.
-pub fn Rule.allowance(self, offer: fn(Text) -> Int) -> Int {
-  claim every size: Int { (size <= result) == @is_met(name => size <= offer(name)) }
+// How many bytes the reader of each name can take now.
+pub trait Offers { offer_of(self, name: Text) -> Int }
+
+// Whether the readers that each offer to take at least `size` bytes satisfy the rule.
+pub spec fn Rule.can_take<O: Offers>(self, size: Int, offers: O) -> Bool {
+  @is_met(name => size <= offers.offer_of(name))
+}
+
+// The most bytes that every reader of some satisfying group can take.
+pub fn Rule.allowance<O: Offers>(self, offers: O) -> Int {
+  claim every size: Int { (size <= result) == @can_take(size, offers) }
 
   match self {
-    :reader(name) => offer(name)
+    :reader(name) => offers.offer_of(name)
     :group(group) => {
       var allowances = List<Int>()
       for at, part in group.parts {
         invariant allowances.size == at
         invariant every i in 0..at {
           every size: Int {
-            (size <= allowances[i]) == group.parts[i].is_met(name => size <= offer(name))
+            (size <= allowances[i]) == group.parts[i].can_take(size, offers)
           }
         }
 
-        allowances.push(part.allowance(offer))
+        allowances.push(part.allowance(offers))
       }
 
       prove every size: Int {
         allowances.count(each => size <= each)
-          == group.parts.count(part => part.is_met(name => size <= offer(name)))
+          == group.parts.count(part => part.can_take(size, offers))
       } by {
         counts_match(
           allowances,
           each => size <= each,
           group.parts,
-          part => part.is_met(name => size <= offer(name)),
+          part => part.can_take(size, offers),
         )
       }
 
@@ -67,6 +83,49 @@ fn nth_largest(numbers: [Int], n: Int) -> Int {
   rising[at]
 }
 
+// ## Lemmas
+
+pub proof fn met_by_takers<O: Offers>(rule: Rule, size: Int, offers: O, is_in: fn(Text) -> Bool) {
+  require every name: Text { offers.offer_of(name) < size or is_in(name) }
+  claim if rule.can_take(size, offers) { rule.is_met(is_in) }
+
+  met_by_more(rule, name => size <= offers.offer_of(name), is_in)
+}
+
+pub proof fn taken_by_more<O: Offers>(
+  rule: Rule,
+  size: Int,
+  offers: O,
+  other_size: Int,
+  other_offers: O,
+) {
+  require every name: Text {
+    offers.offer_of(name) < size or other_size <= other_offers.offer_of(name)
+  }
+
+  claim if rule.can_take(size, offers) { rule.can_take(other_size, other_offers) }
+
+  met_by_more(
+    rule,
+    name => size <= offers.offer_of(name),
+    name => other_size <= other_offers.offer_of(name),
+  )
+}
+
+// A group that satisfies a rule still does once more readers have joined it.
+proof fn met_by_more(rule: Rule, some_in: fn(Text) -> Bool, more_in: fn(Text) -> Bool) {
+  require every name: Text { not some_in(name) or more_in(name) }
+  claim if rule.is_met(some_in) { rule.is_met(more_in) }
+
+  if rule is :group(group) {
+    prove every part in group.parts { not part.is_met(some_in) or part.is_met(more_in) } by {
+      met_by_more(part, some_in, more_in)
+    }
+
+    count_grows(group.parts, part => part.is_met(some_in), part => part.is_met(more_in))
+  }
+}
+
 proof fn count_in_sorted(rising: [Int], at: Int, floor: Int) {
   require 0 <= at < rising.size, rising.is_sorted()
   claim (floor <= rising[at]) == (rising.count(each => floor <= each) >= rising.size - at)
@@ -80,4 +139,11 @@ proof fn counts_match<A: Exact, B: Exact>(xs: [A], f: fn(A) -> Bool, ys: [B], g:
   claim xs.count(f) == ys.count(g)
 
   if xs.size > 0 { counts_match(xs[..xs.size - 1], f, ys[..ys.size - 1], g) }
+}
+
+proof fn count_grows<T: Exact>(xs: [T], f: fn(T) -> Bool, g: fn(T) -> Bool) {
+  require every x in xs { not f(x) or g(x) }
+  claim xs.count(f) <= xs.count(g)
+
+  if xs.size > 0 { count_grows(xs[..xs.size - 1], f, g) }
 }

@@ -4,9 +4,14 @@ fn parsed(text: Str) -> Rule { rule_text.parse(text) else panic("a malformed rul
 
 const oral_history = "all of (east, west, 2 of (ann, bob, cy))"
 
+data FixedOffers { by_name: Map<Text, Int> }
+
+FixedOffers is Offers {
+  fn offer_of(self, name: Text) -> Int { @by_name.get(name) else 0 }
+}
+
 fn allowance_of(text: Str, offers: [(Text, Int)]) -> Int {
-  by_name = Map.of_pairs(offers)
-  parsed(text).allowance(name => by_name.get(name) else 0)
+  parsed(text).allowance(FixedOffers { by_name: Map.of_pairs(offers) })
 }
 
 test "both archives and the second fastest transcriber set the pace" {

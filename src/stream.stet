@@ -1,0 +1,145 @@
+// One stream: what its publisher has sent, how much of that has been played, and its readers.
+// Every change ends by playing as much as the rule allows.
+import ./reader { Delivery, Reader }
+import ./refusal { Refusal }
+import ./rule { Offers, Rule, met_by_takers, taken_by_more }
+import ./tape { Tape }
+
+// A reader's place in a stream. A listener has no name, so it never counts toward the rule.
+pub type Seat = named(Text) | listener(Int)
+
+pub type ByteCount = Int where 0 <= it <= 1 << 30
+
+pub data Sizes {
+  window: ByteCount,  // how far the publisher may send ahead of what has been played
+  buffer: ByteCount,  // these two are each reader's Limits
+  outbox: ByteCount,
+}
+
+// The tape has to reach a buffer's length back. It's trimmed only once it has twice that.
+pub fn Sizes.tape_capacity(self) -> Size { 2 * @buffer + @window }
+
+pub type Stream {
+  pub readonly rule: Rule,
+  pub readonly sizes: Sizes,
+  pub readonly tape: Tape,
+  pub readonly played: Size = 0,
+  pub readonly readers: Map<Seat, Reader> = Map(),
+  listeners_seen: Int = 0,
+}
+  claim @tape.start <= max(@played - @sizes.buffer, 0) and @played <= @tape.end
+  claim every _, each in @readers { is_following(each, @tape, @played, @sizes) }
+
+  // **Pacing.** Whatever is played is put in the outbox of every reader of a satisfying group, and
+  // so is covered by their credit.
+  claim every method {
+    @played == old @played
+      or (@played > old @played and @rule.is_met(name => @has_in_outbox(name, old @played)))
+  }
+  claim every method { identical(@rule, old @rule) }
+
+  // **Progress.** Nothing is left waiting that a satisfying group could take.
+  claim every method {
+    if old @has_played_all_it_can() { @has_played_all_it_can() }
+  }
+
+spec fn is_following(each: Reader, tape: Tape, played: Int, sizes: Sizes) -> Bool {
+  each.limits.buffer == sizes.buffer
+    and played - sizes.buffer <= each.position <= played
+    and (each.position == played or each.offer() == 0)
+    and each.outbox == tape.whole[each.told..each.told + each.outbox.size]
+}
+
+// Whether this reader's outbox has everything from offset `from` to the live edge.
+spec fn Stream.has_in_outbox(self, name: Text, from: Int) -> Bool {
+  @readers.get(:named(name)) is some(each)
+    and each.told <= from
+    and each.told + each.outbox.size == @played
+}
+
+spec fn Stream.has_played_all_it_can(self) -> Bool {
+  @played == @tape.end or not @rule.can_take(1, self)
+}
+
+pub fn Stream.new(take rule: Rule, sizes: Sizes) -> Stream {
+  claim result.tape.end == 0 and identical(result.rule, rule)
+
+  Stream { rule, sizes, tape: Tape(sizes.tape_capacity()) }
+}
+
+pub Stream is Offers {
+  fn offer_of(self, name: Text) -> Int { @readers.get(:named(name))?.offer() else 0 }
+}
+
+fn Stream.play(edit self) {
+  claim @has_played_all_it_can()
+
+  step = min(@rule.allowance(self), @tape.end - @played)
+  if step <= 0 { return }
+
+  spec before = self
+  @played += step
+  for _, edit each in @readers { each.follow(@tape, @played) }
+
+  if @played - @tape.start > 2 * @sizes.buffer { @tape.forget_before(@played - @sizes.buffer) }
+
+  proof met_by_takers(@rule, step, before, name => @has_in_outbox(name, before.played))
+  proof taken_by_more(@rule, 1, self, step + 1, before)
+}
+
+// ## For the publisher
+
+pub fn Stream.append(edit self, bytes: [u8]) {
+  claim @tape.whole == if succeeds { old @tape.whole + bytes } else { old @tape.whole }
+
+  end = @tape.end + bytes.size
+  if end - @played > @sizes.window { fail Refusal.overrun }
+  if Size.of(end) is none { fail Refusal.full }
+  @tape.append(bytes)
+  @play()
+}
+
+// ## For readers
+
+// Seats a reader under one of the rule's names, or as a listener if it gives none.
+pub fn Stream.join(edit self, name: Str?) -> Seat {
+  seat: Seat = if name is some(given) { :named(given) } else { :listener(@listeners_seen) }
+  if name is some(given) and not @rule.mentions(given) { fail Refusal.not_in_rule }
+  if @readers.has(seat) { fail Refusal.name_taken }
+
+  var joined = Reader(reader.Limits { buffer: @sizes.buffer, outbox: @sizes.outbox }, 0)
+  joined.follow(@tape, @played)
+  @readers[seat] = joined
+  @listeners_seen += 1
+  @play()
+  seat
+}
+
+pub fn Stream.leave(edit self, seat: Seat) {
+  @readers.swap_remove(seat)
+  @play()
+}
+
+pub fn Stream.grant(edit self, seat: Seat, bytes: Size) {
+  edit granter = @readers.get(seat) else fail Unseated {}
+  if not granter.grant(bytes) { fail Refusal.too_much_credit }
+  granter.follow(@tape, @played)
+  @play()
+}
+
+// Takes what's ready for a reader's connection to send, which makes room for more.
+pub fn Stream.collect(edit self, seat: Seat) -> Delivery {
+  // **Content.** A reader gets what the publisher sent at that offset.
+  claim if succeeds {
+    result.bytes == @tape.whole[result.at..result.at + result.bytes.size]
+  }
+
+  edit collector = @readers.get(seat) else fail Unseated {}
+  delivery = collector.collect()
+  collector.follow(@tape, @played)
+  @play()
+  delivery
+}
+
+// A seat was used after its reader had left. That's a bug, which the connection's task panics for.
+pub data Unseated {}

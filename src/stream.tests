@@ -1,0 +1,158 @@
+import ./rule_text
+
+const small = Sizes { window: 12, buffer: 6, outbox: 4 }
+
+fn stream_for(text: Str) -> Stream {
+  Stream(rule_text.parse(text) else panic("a malformed rule"), small)
+}
+
+test "a stream waits for a reader that's missing or has no credit" {
+  var stream = stream_for("ann")
+  stream.append("hello")
+  ann = stream.join("ann")
+  expect stream.played == 0
+  stream.grant(ann, 2)
+  expect stream.played == 2
+  expect stream.collect(ann).bytes == "he"
+}
+
+test "credit lapses when its reader leaves" {
+  var stream = stream_for("ann")
+  stream.grant(stream.join("ann"), 100)
+  stream.leave(:named("ann"))
+  _ = stream.join("ann")
+  stream.append("hello")
+  expect stream.played == 0
+}
+
+test "a seat is for one of the rule's names, and one reader at a time" {
+  var stream = stream_for("any of (ann, bob)")
+  expect stream.join("anne") fails Refusal.not_in_rule
+  _ = stream.join("ann")
+  expect stream.join("ann") fails Refusal.name_taken
+  expect stream.join(none) != stream.join(none)
+}
+
+test "a publisher can send no further ahead than its window" {
+  var stream = stream_for("ann")
+  stream.append("twelve bytes")
+  expect stream.append("!") fails Refusal.overrun
+  stream.grant(stream.join("ann"), 1)
+  stream.append("!")
+}
+
+// ## A model
+//
+// It's written from the rules in words, and moves one byte at a time. Its rule is the archive and
+// any two of the three transcribers.
+
+type Who = archive | ann | bob | cy | casual
+type Amount = Int where 0 <= it <= 9
+
+type Step =
+  | send(Amount)
+  | grant(Who, Amount)
+  | collect(Who)
+  | grant_all(Amount)
+  | collect_all
+  | rejoin(Who)
+
+// `unsent` has the reader's next bytes, with none for each that it skipped.
+data ModelReader { credit: Int = 0, seen: Int = 0, unsent: List<u8?> = [] }
+data Model { sent: List<u8> = [], played: Int = 0, readers: Map<Who, ModelReader> = Map() }
+
+fn ModelReader.can_take_one(self) -> Bool {
+  @credit > 0 and @unsent.size < small.outbox and not @unsent.has(none)
+}
+
+fn Model.feed_readers(edit self) {
+  for _, edit each in @readers {
+    while each.seen < @played and each.can_take_one() {
+      each.unsent.push(@sent[each.seen])
+      each.seen += 1
+      each.credit -= 1
+    }
+  }
+}
+
+fn Model.skip_laggards(edit self) {
+  for _, edit each in @readers {
+    if @played - each.seen <= small.buffer { continue }
+    for _ in each.seen..@played { each.unsent.push(none) }
+
+    each.seen = @played
+  }
+}
+
+fn Model.settle(edit self) {
+  @feed_readers()
+  while @played < @sent.size {
+    ready = Who.all.filter(who => @readers[who].can_take_one())
+    if not ready.has(:archive) or ready.count(who => who is :ann | :bob | :cy) < 2 { break }
+    @played += 1
+    @feed_readers()
+  }
+
+  @skip_laggards()
+}
+
+data Pair { stream: Stream, model: Model = Model {}, seats: Map<Who, Seat> = Map() }
+
+fn Pair.rejoin(edit self, who: Who) {
+  if @seats.get(who) is some(seat) { @stream.leave(seat) }
+  @seats[who] = @stream.join(if who is :casual { none } else { who.name })
+  @model.readers[who] = ModelReader {}
+  @model.skip_laggards()
+}
+
+fn Pair.send(edit self, size: Amount) {
+  bytes = List.filled_by(size, i => u8.wrap(@model.sent.size + i))
+  if @model.sent.size + size > @model.played + small.window {
+    expect @stream.append(bytes) fails Refusal.overrun
+    return
+  }
+
+  @stream.append(bytes)
+  @model.sent.extend(bytes)
+  @model.settle()
+}
+
+fn Pair.grant(edit self, who: Who, bytes: Amount) {
+  @stream.grant(@seats[who], bytes)
+  @model.readers[who].credit += bytes
+  @model.settle()
+}
+
+fn Pair.collect(edit self, who: Who) {
+  delivery = @stream.collect(@seats[who])
+  unsent = replace(edit @model.readers[who].unsent, [])
+  expect delivery.at == @model.readers[who].seen - unsent.size
+  expect delivery.bytes == unsent.filter_map(byte => byte)
+  expect delivery.gap == unsent.count(byte => byte is none)
+  @model.settle()
+}
+
+fn Pair.take_step(edit self, step: Step) {
+  match step {
+    :send(size) => @send(size)
+    :grant(who, bytes) => @grant(who, bytes)
+    :collect(who) => @collect(who)
+    :grant_all(bytes) => for who in Who.all { @grant(who, bytes) }
+    :collect_all => for who in Who.all { @collect(who) }
+    :rejoin(who) => @rejoin(who)
+  }
+
+  expect @stream.played == @model.played
+}
+
+// The steps are repeated, so that the stream gets long enough for skips and for trimming the tape.
+test "a stream agrees with the model" (steps: List<Step>) {
+  var pair = Pair { stream: stream_for("all of (archive, 2 of (ann, bob, cy))") }
+  for who in Who.all { pair.rejoin(who) }
+
+  for _ in 0..5 {
+    for step in steps { pair.take_step(step) }
+  }
+
+  pair.take_step(:collect_all)
+}
