@@ -1,32 +1,89 @@
 // The state that all connections share.
 //
 // It's edited in place and not through shared_state, whose drafts would copy a stream's buffers at
-// every change. A panic here would end the server, so every guard has to be proved.
-must only panic explicitly
-
+// every change. A panic here would end the server, so main.stet has every guard proved.
 import tasks
+import ./reader { Delivery }
 import ./refusal { Refusal }
+import ./rule { Rule }
+import ./stream { Seat, Sizes, Stale, Stream }
 
 const max_streams = 1000
 
 pub shared port Broker = Streams
 
-// A stream's identity, which no later stream of the same name shares.
+// A stream's identity, which no later stream of the same name shares. It's also what the stream's
+// connections wait on.
 pub type StreamId = tasks.Notify
 
-pub port type Streams { on_air: Map<Text, StreamId> = Map() }
+pub data ReaderId { stream: StreamId, seat: Seat }
+
+// A stream is on air while its publisher is connected, and is kept until its readers leave too.
+pub port type Streams { on_air: Map<Text, StreamId> = Map(), all: Map<StreamId, Stream> = Map() }
 
 pub fn new() -> Streams { Streams {} }
 
+// Edits a stream, and wakes its connections if there's news for them.
+fn Streams.change<T, E>(edit self, id: StreamId, make_edit: fn(edit Stream) -> T fails E) -> T {
+  edit changed = @all.get(id) else fail Stale {}
+  played = changed.played
+  outcome = make_edit(edit changed)
+  if changed.played != played { id.wake_all() }
+  outcome
+}
+
+fn Streams.drop_if_deserted(edit self, id: StreamId) {
+  if @all.get(id) is some(found)
+      and found.readers.is_empty()
+      and not @on_air.any((_, each) => each == id) {
+    @all.swap_remove(id)
+  }
+}
+
 // ## For publishers
 
-pub fn Streams.open(edit self, name: Str) -> StreamId fails Refusal {
+pub fn Streams.open(edit self, name: Str, take rule: Rule, sizes: Sizes) -> StreamId fails Refusal {
   if @on_air.has(name) { fail Refusal.stream_taken }
   if @on_air.size >= max_streams { fail Refusal.full }
   id = tasks.Notify.new()
   @on_air[name] = id
+  @all[id] = Stream(rule, sizes)
   id
 }
 
+pub fn Streams.append(edit self, id: StreamId, bytes: [u8]) fails Refusal | Stale {
+  @change(id, found => found.append(bytes))
+}
+
+pub fn Streams.played(self, id: StreamId) -> Size? { @all.get(id)?.played }
+
 // The publisher has gone, so its stream's name is free again.
-pub fn Streams.close(edit self, id: StreamId) { @on_air.retain((_, each) => each != id) }
+pub fn Streams.close(edit self, id: StreamId) {
+  @on_air.retain((_, each) => each != id)
+  @drop_if_deserted(id)
+}
+
+// ## For readers
+
+pub fn Streams.join(edit self, stream_name: Str, name: Str?) -> ReaderId fails Refusal | Stale {
+  id = @on_air.get(stream_name) else fail Refusal.no_stream
+  ReaderId { stream: id, seat: @change(id, found => found.join(name)) }
+}
+
+pub fn Streams.grant(edit self, id: ReaderId, bytes: Size) fails Refusal | Stale {
+  @change(id.stream, found => found.grant(id.seat, bytes))
+}
+
+pub fn Streams.has_delivery(self, id: ReaderId) -> Bool {
+  @all.get(id.stream) is some(found) and found.has_delivery(id.seat)
+}
+
+pub fn Streams.collect(edit self, id: ReaderId) -> Delivery fails Stale {
+  @change(id.stream, found => found.collect(id.seat))
+}
+
+// This is a cleanup, so it may be repeated.
+pub fn Streams.leave(edit self, id: ReaderId) {
+  if edit @all.get(id.stream) is some(found) { found.leave(id.seat) }
+  @drop_if_deserted(id.stream)
+}

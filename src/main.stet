@@ -1,27 +1,31 @@
-// paced --listen HOST:PORT
+// paced --listen HOST:PORT [--buffer BYTES]
 //
 // A broker that paces each stream by its publisher's rule. README.md describes the protocol.
+must only panic explicitly
+
 import cli
 import net
 import tasks
 import server/listener
 import ./broker { Broker }
+import ./stream { ByteCount }
 import ./talk
 
 data Options is cli.Cli {
-  listen: net.Address,  // where clients connect
+  listen: net.Address,          // where clients connect
+  buffer: ByteCount = 1 << 20,  // how many bytes a reader may lag before it skips ahead
 }
 
 // The exit code is 2 for a bad option, and 1 for any other failure.
 fn main() {
-  Options { listen: address } = cli.read<Options>("paced")
+  Options { listen: address, buffer } = cli.read<Options>("paced")
   with Broker = broker.new() {
     has_listened = listener.serve(
       address.host,
       address.port,
       talk.options,
       port => Console.line("listening on {address.line_with_port(port)}"),
-      connection => talk.handle_connection(edit connection),
+      connection => talk.handle_connection(edit connection, buffer),
       talk.send_goodbye,
     )
     if not has_listened { tasks.quit(1) }

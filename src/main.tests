@@ -4,8 +4,10 @@ import server/scenarios { checkpoint, close, send_sigterm, wait, write_bytes }
 
 with scenarios
 
+const opened = "OK 262144\n"
+
 fn with_server(scenario: fn()) {
-  scenarios.run(main, settings: ["--listen", "127.0.0.1:8090"], scenario)
+  scenarios.run(main, settings: ["--listen", "127.0.0.1:8090", "--buffer", "8"], scenario)
 }
 
 // Sends text on the named connection, which stays open, and returns what arrives within a second.
@@ -22,20 +24,136 @@ fn expect_refusal(connection: Str, text: Str, word: Str) {
   expect reply.is_closed()
 }
 
+fn publish(rule: Str) { expect send("publisher", "PUBLISH tape {rule}\n") == opened }
+
+fn play(text: Str) -> Text { send("publisher", "SEND {text.size}\n{text}") }
+
+// Joins the stream on a connection with the reader's own name.
+fn read_as(name: Str, credit: Int) {
+  expect send(name, "READ tape {name}\nCREDIT {credit}\n") == "OK\n"
+}
+
+// ## Pacing
+
+test "both archives and any two transcribers set the pace" {
+  with_server(() => {
+    publish("all of (east, west, 2 of (ann, bob, cy))")
+    read_as("east", 100)
+    read_as("ann", 100)
+    read_as("bob", 4)
+    read_as("cy", 2)
+    expect play("I was born") == ""
+    expect receive("east") == ""
+
+    expect send("west", "READ tape west\nCREDIT 7\n") == "OK\nDATA 0 4\nI wa"
+    expect receive("publisher") == "PLAYED 4\n"
+    expect receive("east") == "DATA 0 4\nI wa"
+    expect receive("cy") == "DATA 0 2\nI "
+
+    expect send("cy", "CREDIT 100\n") == "DATA 2 5\nwas b"
+    expect receive("publisher") == "PLAYED 7\n"
+    expect receive("bob") == "DATA 0 4\nI wa"
+  })
+}
+
+test "a listener never holds the stream, and skips ahead when its buffer fills" {
+  with_server(() => {
+    publish("archive")
+    read_as("archive", 100)
+    expect send("casual", "LISTEN tape\nCREDIT 2\n") == "OK\n"
+    expect play("I was born") == "PLAYED 10\n"
+    expect receive("casual") == "DATA 0 2\nI "
+    expect play(" in") == "PLAYED 13\n"
+    expect receive("casual") == "GAP 2 11\n"
+    expect play(" 1931") == "PLAYED 18\n"
+    expect send("casual", "CREDIT 100\n") == "DATA 13 5\n 1931"
+  })
+}
+
+test "a listener's credit doesn't move the stream" {
+  with_server(() => {
+    publish("archive")
+    expect send("casual", "LISTEN tape\nCREDIT 100\n") == "OK\n"
+    expect play("hello") == ""
+    expect receive("casual") == ""
+  })
+}
+
+test "a latecomer starts at the beginning if its buffer reaches that far" {
+  with_server(() => {
+    publish("archive")
+    read_as("archive", 100)
+    _ = play("12345678")
+    expect send("early", "LISTEN tape\nCREDIT 100\n") == "OK\nDATA 0 8\n12345678"
+    _ = play("9")
+    expect send("late", "LISTEN tape\nCREDIT 100\n") == "OK\nGAP 0 9\n"
+  })
+}
+
+test "the stream waits, however long, for a needed reader that has left" {
+  with_server(() => {
+    publish("archive")
+    read_as("archive", 100)
+    close("archive")
+    expect play("hello") == ""
+    wait(5m)
+    expect send("archive", "READ tape archive\nCREDIT 3\n") == "OK\nDATA 0 3\nhel"
+    expect receive("publisher") == "PLAYED 3\n"
+  })
+}
+
+// ## Refusals
+
+test "a reader needs a stream, and a free name from its rule" {
+  with_server(() => {
+    expect_refusal("a", "LISTEN tape\n", "no-stream")
+    publish("archive")
+    expect_refusal("b", "READ tape archiev\n", "not-in-rule")
+    read_as("archive", 0)
+    expect_refusal("c", "READ tape archive\n", "name-taken")
+  })
+}
+
+test "a reader may only grant credit" {
+  line = each("SEND 1", "CREDIT", "CREDIT -1", "CREDIT 1.5", "CREDIT 99999999999999999999")
+  with_server(() => {
+    publish("ann")
+    read_as("ann", 0)
+    expect_refusal("ann", "{line}\n", "bad-command")
+  })
+}
+
+test "a publisher that sends past its window is refused" {
+  with_server(() => {
+    publish("archive")
+    for _ in 0..4 { expect play("x".repeat(65_536)) == "" }
+
+    expect_refusal("publisher", "SEND 1\nx", "overrun")
+  })
+}
+
+test "a publisher's malformed command is refused" {
+  line = each("CREDIT 1", "SEND", "SEND -1", "SEND 65537")
+  with_server(() => {
+    publish("archive")
+    expect_refusal("publisher", "{line}\n", "bad-command")
+  })
+}
+
 test "a stream's name is taken until its publisher leaves" {
   with_server(() => {
-    expect send("first", "PUBLISH tape ann\n") == "OK\n"
+    expect send("first", "PUBLISH tape ann\n") == opened
     wait(5m)
     expect_refusal("second", "PUBLISH tape ann\n", "stream-taken")
     close("first")
-    expect send("third", "PUBLISH tape ann\n") == "OK\n"
+    expect send("third", "PUBLISH tape ann\n") == opened
   })
 }
 
 test "of publishers that ask for a name at once, one gets it" {
   with_server(() => {
     replies = simulate(only: [], () => tasks.map_index(3, i => send("p{i}", "PUBLISH tape ann\n")))
-    expect replies.sorted() == ["ERR stream-taken\n", "ERR stream-taken\n", "OK\n"]
+    expect replies.sorted() == ["ERR stream-taken\n", "ERR stream-taken\n", opened]
   })
 }
 
@@ -48,13 +166,13 @@ test "a stream needs a rule that makes sense" {
   with_server(() => {
     expect_refusal("a", "PUBLISH tape\n", "bad-rule")
     expect_refusal("b", "PUBLISH tape 3 of (ann, bob)\n", "bad-rule")
-    expect send("c", "PUBLISH tape all of (archive, 2 of (ann, bob, cy))\n") == "OK\n"
+    expect send("c", "PUBLISH tape all of (archive, 2 of (ann, bob, cy))\n") == opened
   })
 }
 
 test "a shutdown tells an idle client, and doesn't wait for it" {
   with_server(() => {
-    expect send("publisher", "PUBLISH tape ann\n") == "OK\n"
+    expect send("publisher", "PUBLISH tape ann\n") == opened
     since = checkpoint()
     send_sigterm()
     expect since.exit_codes() == [0]

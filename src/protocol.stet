@@ -1,13 +1,18 @@
-// The lines that clients send.
+// What goes over the wire. README.md describes it.
 import ./name { is_name }
+import ./reader { Delivery }
 import ./refusal { Refusal }
 import ./rule { Rule }
 import ./rule_text
 
 pub const max_line_size = 4096
+pub const max_send_size = 64 << 10
 
 // A connection's first line, which says what it's for.
-pub type Opening = publish(stream: Text, rule: Rule)
+pub type Opening = publish(stream: Text, rule: Rule) | read(stream: Text, name: Text?)
+
+pub type SendSize = Int where 0 <= it <= max_send_size
+pub type PublisherCommand = send(SendSize)
 
 pub fn parse_opening(line: [u8]) -> Opening {
   text = line.utf8_lossy()
@@ -15,6 +20,35 @@ pub fn parse_opening(line: [u8]) -> Opening {
   match words {
     ["PUBLISH", stream, ..] if is_name(stream) =>
       :publish(stream, rule_text.parse(words[2..].join(" ")) else fail Refusal.bad_rule)
+    ["READ", stream, reader] => :read(stream, reader)
+    ["LISTEN", stream] => :read(stream, none)
     else => fail Refusal.bad_command
   }
+}
+
+pub fn parse_publisher_command(line: [u8]) -> PublisherCommand {
+  match line.utf8_lossy().words().list() {
+    ["SEND", size] => :send(SendSize.of(parse_size(size)) else fail Refusal.bad_command)
+    else => fail Refusal.bad_command
+  }
+}
+
+// CREDIT is a reader's only command.
+pub fn parse_credit(line: [u8]) -> Size {
+  match line.utf8_lossy().words().list() {
+    ["CREDIT", bytes] => parse_size(bytes)
+    else => fail Refusal.bad_command
+  }
+}
+
+fn parse_size(word: Str) -> Size {
+  Size.of(word.parse_digits(10) else fail Refusal.bad_command) else fail Refusal.bad_command
+}
+
+pub fn encode_delivery(delivery: Delivery) -> List<u8> {
+  Delivery { at, bytes, gap } = delivery
+  var wire = List<u8>()
+  if not bytes.is_empty() { wire = concat(["DATA {at} {bytes.size}\n", bytes]) }
+  if gap > 0 { wire.extend("GAP {at + bytes.size} {gap}\n") }
+  wire
 }

@@ -1,17 +1,36 @@
 // A publisher's connection.
+import server/config
 import server/listener
 import ./broker { Broker, StreamId }
 import ./protocol
 import ./refusal { Refusal }
+import ./rule { Rule }
+import ./stream { Sizes, Stale }
 
 // However the connection ends, this is dropped, and that closes the stream.
 unique type OnAir { id: StreamId } cleanup Broker.close(id)
 
-pub fn serve(edit connection: listener.Connection, name: Str) {
-  _on_air = OnAir { id: Broker.open(name) }
-  connection.send("OK\n")
+pub fn serve(edit connection: listener.Connection, name: Str, take rule: Rule, sizes: Sizes) {
+  if not config.has_memory_for_growth(sizes.tape_capacity()) { fail Refusal.full }
+  on_air = OnAir { id: Broker.open(name, rule, sizes) }
+  connection.send("OK {sizes.window}\n")
   connection.idle_timeout = forever
-  connection.mark_idle()
-  _ = connection.read_line(protocol.max_line_size)
-  fail Refusal.bad_command
+
+  var reported = 0
+  loop {
+    played = Broker.played(on_air.id) else fail Stale {}
+    if played != reported { connection.send("PLAYED {played}\n") }
+    reported = played
+
+    connection.mark_idle()
+    line = connection.read_line_or(
+      protocol.max_line_size,
+      on_air.id,
+      () => Broker.played(on_air.id) != played,
+    ) else continue
+
+    match protocol.parse_publisher_command(line) {
+      :send(size) => Broker.append(on_air.id, connection.read_exact(size))
+    }
+  }
 }

@@ -3,6 +3,7 @@ pub table Refusal | word: Str {
   bad_command     | "bad-command"
   bad_rule        | "bad-rule"
   stream_taken    | "stream-taken"
+  no_stream       | "no-stream"
   not_in_rule     | "not-in-rule"
   name_taken      | "name-taken"
   too_much_credit | "too-much-credit"

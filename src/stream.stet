@@ -121,10 +121,14 @@ pub fn Stream.leave(edit self, seat: Seat) {
 }
 
 pub fn Stream.grant(edit self, seat: Seat, bytes: Size) {
-  edit granter = @readers.get(seat) else fail Unseated {}
+  edit granter = @readers.get(seat) else fail Stale {}
   if not granter.grant(bytes) { fail Refusal.too_much_credit }
   granter.follow(@tape, @played)
   @play()
+}
+
+pub fn Stream.has_delivery(self, seat: Seat) -> Bool {
+  @readers.get(seat) is some(each) and each.has_delivery()
 }
 
 // Takes what's ready for a reader's connection to send, which makes room for more.
@@ -134,12 +138,13 @@ pub fn Stream.collect(edit self, seat: Seat) -> Delivery {
     result.bytes == @tape.whole[result.at..result.at + result.bytes.size]
   }
 
-  edit collector = @readers.get(seat) else fail Unseated {}
+  edit collector = @readers.get(seat) else fail Stale {}
   delivery = collector.collect()
   collector.follow(@tape, @played)
   @play()
   delivery
 }
 
-// A seat was used after its reader had left. That's a bug, which the connection's task panics for.
-pub data Unseated {}
+// A seat or a stream was used after it had been given up. That's a bug, but the panic for it has to
+// wait until the call has left the shared state.
+pub data Stale {}

@@ -4,23 +4,37 @@ import tasks
 import server/listener
 import ./protocol
 import ./publishing
+import ./reading
 import ./refusal { Refusal }
+import ./stream { ByteCount, Sizes, Stale }
+
+const window = 4 * protocol.max_send_size
+const outbox_size = 64 << 10
 
 pub const options: listener.Options = listener.Options {
   shutdown_timeout: 4s,
   read_timeout: 60s,  // A client may be silent for as long as it likes, but not within a command.
   files_per_connection: 0,
+  memory_per_connection: 4 * outbox_size,
   limits: tasks.Limits { cpu: :per_slice(10s), memory: 4 << 20 },
 }
 
-pub fn handle_connection(edit connection: listener.Connection) {
-  serve(edit connection) catch Refusal(refusal) { connection.send(refusal_line(refusal)) }
+pub fn handle_connection(edit connection: listener.Connection, buffer: ByteCount) {
+  sizes = Sizes { window, buffer, outbox: outbox_size }
+  serve(edit connection, sizes) catch e {
+    match e {
+      Refusal(refusal) => connection.send(refusal_line(refusal))
+      listener.EndReason(reason) => fail reason
+      Stale(_) => panic("a connection's stream and seat are kept until it ends")
+    }
+  }
 }
 
-fn serve(edit connection: listener.Connection) {
+fn serve(edit connection: listener.Connection, sizes: Sizes) {
   connection.mark_idle()
   match protocol.parse_opening(connection.read_line(protocol.max_line_size)) {
-    :publish(stream, _) => publishing.serve(edit connection, stream)
+    :publish(name, rule) => publishing.serve(edit connection, name, rule, sizes)
+    :read(stream_name, name) => reading.serve(edit connection, stream_name, name)
   }
 }
 

@@ -14,7 +14,7 @@ fn main() {
 
   publisher = net.connect("127.0.0.1", port)
   publisher.add("PUBLISH tape ann\n".bytes)
-  if (publisher.next() else []) != "OK\n" { panic("the stream wasn't opened") }
+  if (publisher.next() else []) != "OK 262144\n" { panic("the stream wasn't opened") }
 
   if exec.stop(server, :term, 10s) is not :exited(0) { panic("the server didn't stop cleanly") }
 }
