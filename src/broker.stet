@@ -6,7 +6,7 @@ import tasks
 import ./reader { Delivery }
 import ./refusal { Refusal }
 import ./rule { Rule }
-import ./stream { Seat, Sizes, Stale, Stream }
+import ./stream { Ending, Seat, Sizes, Stale, Stream }
 
 const max_streams = 1000
 
@@ -18,6 +18,13 @@ pub type StreamId = tasks.Notify
 
 pub data ReaderId { stream: StreamId, seat: Seat }
 
+// All that a connection waits for, apart from its own client, follows a change to this.
+pub data Progress { played: Size, ending: Ending? }
+
+fn progress_of(found: Stream) -> Progress {
+  Progress { played: found.played, ending: found.ending() }
+}
+
 // A stream is on air while its publisher is connected, and is kept until its readers leave too.
 pub port type Streams { on_air: Map<Text, StreamId> = Map(), all: Map<StreamId, Stream> = Map() }
 
@@ -26,9 +33,9 @@ pub fn new() -> Streams { Streams {} }
 // Edits a stream, and wakes its connections if there's news for them.
 fn Streams.change<T, E>(edit self, id: StreamId, make_edit: fn(edit Stream) -> T fails E) -> T {
   edit changed = @all.get(id) else fail Stale {}
-  played = changed.played
+  before = progress_of(changed)
   outcome = make_edit(edit changed)
-  if changed.played != played { id.wake_all() }
+  if progress_of(changed) != before { id.wake_all() }
   outcome
 }
 
@@ -55,10 +62,16 @@ pub fn Streams.append(edit self, id: StreamId, bytes: [u8]) fails Refusal | Stal
   @change(id, found => found.append(bytes))
 }
 
-pub fn Streams.played(self, id: StreamId) -> Size? { @all.get(id)?.played }
+pub fn Streams.mark_end(edit self, id: StreamId) fails Stale {
+  @change(id, found => found.mark_end())
+}
 
-// The publisher has gone, so its stream's name is free again.
+pub fn Streams.progress(self, id: StreamId) -> Progress? { progress_of(try @all.get(id)) }
+
+// The publisher has gone, so its stream's name is free again. This is a cleanup, so it may be
+// repeated.
 pub fn Streams.close(edit self, id: StreamId) {
+  @change(id, found => found.abandon()) catch Stale(_) { return }
   @on_air.retain((_, each) => each != id)
   @drop_if_deserted(id)
 }
@@ -74,8 +87,15 @@ pub fn Streams.grant(edit self, id: ReaderId, bytes: Size) fails Refusal | Stale
   @change(id.stream, found => found.grant(id.seat, bytes))
 }
 
-pub fn Streams.has_delivery(self, id: ReaderId) -> Bool {
-  @all.get(id.stream) is some(found) and found.has_delivery(id.seat)
+pub fn Streams.has_news(self, id: ReaderId) -> Bool {
+  @all.get(id.stream) is some(found)
+    and (found.has_delivery(id.seat) or found.ending_for(id.seat) is not none)
+}
+
+// How the stream ended and how long it was, once this reader has had all of its deliveries.
+pub fn Streams.ending_for(self, id: ReaderId) -> (Ending, Size)? {
+  found = try @all.get(id.stream)
+  (try found.ending_for(id.seat), found.played)
 }
 
 pub fn Streams.collect(edit self, id: ReaderId) -> Delivery fails Stale {

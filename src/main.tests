@@ -102,6 +102,62 @@ test "the stream waits, however long, for a needed reader that has left" {
   })
 }
 
+// ## Ending
+
+test "each reader is told of the end once it has had everything before it" {
+  with_server(() => {
+    publish("archive")
+    read_as("archive", 3)
+    expect send("casual", "LISTEN tape\n") == "OK\n"
+    expect send("publisher", "SEND 5\nhelloEND\n") == "PLAYED 3\n"
+    expect receive("archive") == "DATA 0 3\nhel"
+
+    reply = write_bytes("archive", "CREDIT 2\n", 1s)
+    expect reply.bytes() == "DATA 3 2\nloEND 5\n" and reply.is_closed()
+    expect receive("publisher") == "PLAYED 5\nEND 5\n"
+
+    close("publisher")
+    expect receive("casual") == ""
+    expect send("casual", "CREDIT 5\n") == "DATA 0 5\nhelloEND 5\n"
+  })
+}
+
+test "an empty stream ends with nobody's credit" {
+  with_server(() => {
+    publish("all of (east, west)")
+    read_as("east", 0)
+    expect send("publisher", "SEND 0\nEND\n") == "END 0\n"
+    expect receive("east") == "END 0\n"
+  })
+}
+
+test "a stream whose publisher leaves early is cut where it stood" {
+  last_words = each("", "END\n", "SEND 5\nwor")
+  with_server(() => {
+    publish("archive")
+    read_as("archive", 3)
+    expect send("publisher", "SEND 5\nhello{last_words}") == "PLAYED 3\n"
+    close("publisher")
+    expect receive("archive") == "DATA 0 3\nhelCUT 3\n"
+  })
+}
+
+test "a new stream doesn't disturb the readers of an old one with the same name" {
+  with_server(() => {
+    publish("archive")
+    read_as("archive", 100)
+    expect send("casual", "LISTEN tape\n") == "OK\n"
+    _ = play("old")
+    close("publisher")
+
+    publish("ann")
+    read_as("ann", 100)
+    _ = play("newer")
+    expect send("casual", "CREDIT 100\n") == "DATA 0 3\noldCUT 3\n"
+    expect receive("ann") == "DATA 0 5\nnewer"
+  })
+}
+
 // ## Refusals
 
 test "a reader needs a stream, and a free name from its rule" {
@@ -132,8 +188,16 @@ test "a publisher that sends past its window is refused" {
   })
 }
 
+test "nothing can be sent after the end" {
+  with_server(() => {
+    publish("archive")
+    expect send("publisher", "SEND 1\nxEND\n") == ""
+    expect_refusal("publisher", "SEND 1\nx", "bad-command")
+  })
+}
+
 test "a publisher's malformed command is refused" {
-  line = each("CREDIT 1", "SEND", "SEND -1", "SEND 65537")
+  line = each("CREDIT 1", "SEND", "SEND -1", "SEND 65537", "END 1")
   with_server(() => {
     publish("archive")
     expect_refusal("publisher", "{line}\n", "bad-command")

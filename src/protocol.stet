@@ -4,6 +4,7 @@ import ./reader { Delivery }
 import ./refusal { Refusal }
 import ./rule { Rule }
 import ./rule_text
+import ./stream { Ending }
 
 pub const max_line_size = 4096
 pub const max_send_size = 64 << 10
@@ -12,7 +13,7 @@ pub const max_send_size = 64 << 10
 pub type Opening = publish(stream: Text, rule: Rule) | read(stream: Text, name: Text?)
 
 pub type SendSize = Int where 0 <= it <= max_send_size
-pub type PublisherCommand = send(SendSize)
+pub type PublisherCommand = send(SendSize) | end
 
 pub fn parse_opening(line: [u8]) -> Opening {
   text = line.utf8_lossy()
@@ -29,6 +30,7 @@ pub fn parse_opening(line: [u8]) -> Opening {
 pub fn parse_publisher_command(line: [u8]) -> PublisherCommand {
   match line.utf8_lossy().words().list() {
     ["SEND", size] => :send(SendSize.of(parse_size(size)) else fail Refusal.bad_command)
+    ["END"] => :end
     else => fail Refusal.bad_command
   }
 }
@@ -51,4 +53,11 @@ pub fn encode_delivery(delivery: Delivery) -> List<u8> {
   if not bytes.is_empty() { wire = concat(["DATA {at} {bytes.size}\n", bytes]) }
   if gap > 0 { wire.extend("GAP {at + bytes.size} {gap}\n") }
   wire
+}
+
+pub fn encode_ending(ending: Ending, size: Size) -> Text {
+  match ending {
+    :complete => "END {size}\n"
+    :cut => "CUT {size}\n"
+  }
 }

@@ -1,7 +1,7 @@
 // A publisher's connection.
 import server/config
 import server/listener
-import ./broker { Broker, StreamId }
+import ./broker { Broker, Progress, StreamId }
 import ./protocol
 import ./refusal { Refusal }
 import ./rule { Rule }
@@ -16,21 +16,26 @@ pub fn serve(edit connection: listener.Connection, name: Str, take rule: Rule, s
   connection.send("OK {sizes.window}\n")
   connection.idle_timeout = forever
 
-  var reported = 0
+  var reported = Progress { played: 0, ending: none }
   loop {
-    played = Broker.played(on_air.id) else fail Stale {}
-    if played != reported { connection.send("PLAYED {played}\n") }
-    reported = played
+    progress = Broker.progress(on_air.id) else fail Stale {}
+    if progress.played != reported.played { connection.send("PLAYED {progress.played}\n") }
+    if reported.ending is none and progress.ending is some(ending) {
+      connection.send(protocol.encode_ending(ending, progress.played))
+    }
+
+    reported = progress
 
     connection.mark_idle()
     line = connection.read_line_or(
       protocol.max_line_size,
       on_air.id,
-      () => Broker.played(on_air.id) != played,
+      () => Broker.progress(on_air.id) != progress,
     ) else continue
 
     match protocol.parse_publisher_command(line) {
       :send(size) => Broker.append(on_air.id, connection.read_exact(size))
+      :end => Broker.mark_end(on_air.id)
     }
   }
 }

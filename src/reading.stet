@@ -1,4 +1,5 @@
 // A reader's connection.
+import net
 import server/listener
 import ./broker { Broker, ReaderId }
 import ./protocol
@@ -7,20 +8,37 @@ import ./protocol
 unique type Seated { id: ReaderId } cleanup Broker.leave(id)
 
 pub fn serve(edit connection: listener.Connection, stream_name: Str, name: Str?) {
-  seated = Seated { id: Broker.join(stream_name, name) }
-  connection.send("OK\n")
   connection.idle_timeout = forever
+  deliver_stream(edit connection, Seated { id: Broker.join(stream_name, name) })
+  wait_for_close(edit connection)
+}
 
+fn deliver_stream(edit connection: listener.Connection, take seated: Seated) {
+  connection.send("OK\n")
   loop {
     connection.send(protocol.encode_delivery(Broker.collect(seated.id)))
+    if Broker.ending_for(seated.id) is some((ending, size)) {
+      return connection.send(protocol.encode_ending(ending, size))
+    }
 
     connection.mark_idle()
     line = connection.read_line_or(
       protocol.max_line_size,
       seated.id.stream,
-      () => Broker.has_delivery(seated.id),
+      () => Broker.has_news(seated.id),
     ) else continue
 
     Broker.grant(seated.id, protocol.parse_credit(line))
+  }
+}
+
+// A slow reader may still be granting credit long after the last bytes were written. If the socket
+// were closed by then, that would reset the connection, and lose what the reader hadn't yet read.
+fn wait_for_close(edit connection: listener.Connection) {
+  connection.flush()
+  Net.shutdown(connection.socket)
+  loop {
+    connection.mark_idle()
+    _ = connection.read_line(protocol.max_line_size)
   }
 }

@@ -19,12 +19,17 @@ pub data Sizes {
 // The tape has to reach a buffer's length back. It's trimmed only once it has twice that.
 pub fn Sizes.tape_capacity(self) -> Size { 2 * @buffer + @window }
 
+// A stream is `:cut` if its publisher went away before it had been played to its END.
+pub type Ending = complete | cut
+
 pub type Stream {
   pub readonly rule: Rule,
   pub readonly sizes: Sizes,
   pub readonly tape: Tape,
   pub readonly played: Size = 0,
   pub readonly readers: Map<Seat, Reader> = Map(),
+  has_end: Bool = false,  // whether the publisher has sent all that it will
+  is_cut: Bool = false,
   listeners_seen: Int = 0,
 }
   claim @tape.start <= max(@played - @sizes.buffer, 0) and @played <= @tape.end
@@ -37,6 +42,11 @@ pub type Stream {
       or (@played > old @played and @rule.is_met(name => @has_in_outbox(name, old @played)))
   }
   claim every method { identical(@rule, old @rule) }
+
+  // **Ending.** Once a stream is over, it stays over, at the same length.
+  claim every method {
+    if old @ending() is some(ending) { @ending() == ending and @played == old @played }
+  }
 
   // **Progress.** Nothing is left waiting that a satisfying group could take.
   claim every method {
@@ -58,7 +68,7 @@ spec fn Stream.has_in_outbox(self, name: Text, from: Int) -> Bool {
 }
 
 spec fn Stream.has_played_all_it_can(self) -> Bool {
-  @played == @tape.end or not @rule.can_take(1, self)
+  @is_cut or @played == @tape.end or not @rule.can_take(1, self)
 }
 
 pub fn Stream.new(take rule: Rule, sizes: Sizes) -> Stream {
@@ -71,9 +81,17 @@ pub Stream is Offers {
   fn offer_of(self, name: Text) -> Int { @readers.get(:named(name))?.offer() else 0 }
 }
 
+// Returns none while there may be more to play.
+pub fn Stream.ending(self) -> Ending? {
+  claim if result is :complete { @played == @tape.whole.size }
+
+  if @is_cut { :cut } else if @has_end and @played == @tape.end { :complete } else { none }
+}
+
 fn Stream.play(edit self) {
   claim @has_played_all_it_can()
 
+  if @is_cut or @played == @tape.end { return }
   step = min(@rule.allowance(self), @tape.end - @played)
   if step <= 0 { return }
 
@@ -92,11 +110,24 @@ fn Stream.play(edit self) {
 pub fn Stream.append(edit self, bytes: [u8]) {
   claim @tape.whole == if succeeds { old @tape.whole + bytes } else { old @tape.whole }
 
+  if @has_end { fail Refusal.bad_command }
   end = @tape.end + bytes.size
   if end - @played > @sizes.window { fail Refusal.overrun }
   if Size.of(end) is none { fail Refusal.full }
   @tape.append(bytes)
   @play()
+}
+
+pub fn Stream.mark_end(edit self) {
+  @has_end = true
+  @play()
+}
+
+// The publisher has gone. Nobody can join any more, so whatever is waiting might wait forever.
+pub fn Stream.abandon(edit self) {
+  claim @ending() is not none
+
+  if @ending() is none { @is_cut = true }
 }
 
 // ## For readers
@@ -129,6 +160,13 @@ pub fn Stream.grant(edit self, seat: Seat, bytes: Size) {
 
 pub fn Stream.has_delivery(self, seat: Seat) -> Bool {
   @readers.get(seat) is some(each) and each.has_delivery()
+}
+
+// A stream is over for a reader only once its deliveries have covered all that was played.
+pub fn Stream.ending_for(self, seat: Seat) -> Ending? {
+  claim result == if @readers.get(seat)?.told == @played { @ending() } else { none }
+
+  if (try @readers.get(seat)).told < @played { none } else { @ending() }
 }
 
 // Takes what's ready for a reader's connection to send, which makes room for more.
