@@ -6,7 +6,7 @@ import tasks
 import ./reader { Delivery }
 import ./refusal { Refusal }
 import ./rule { Rule }
-import ./stream { Ending, Seat, Sizes, Stale, Stream }
+import ./stream { Ending, Holdup, Seat, Sizes, Stale, Stream }
 
 const max_streams = 1000
 
@@ -67,6 +67,10 @@ pub fn Streams.mark_end(edit self, id: StreamId) fails Stale {
 }
 
 pub fn Streams.progress(self, id: StreamId) -> Progress? { progress_of(try @all.get(id)) }
+
+pub fn Streams.holdup(self, id: StreamId) -> Holdup? fails Stale {
+  (@all.get(id) else fail Stale {}).holdup()
+}
 
 // The publisher has gone, so its stream's name is free again. This is a cleanup, so it may be
 // repeated.

@@ -102,6 +102,43 @@ test "the stream waits, however long, for a needed reader that has left" {
   })
 }
 
+// ## Who is holding things up
+
+fn who() -> Text { send("publisher", "WHO\n") }
+
+test "WHO names just the readers that the stream is waiting for" {
+  with_server(() => {
+    publish("all of (east, west, 2 of (ann, bob, cy))")
+    expect send("casual", "LISTEN tape\n") == "OK\n"
+    read_as("east", 100)
+    read_as("ann", 100)
+    read_as("bob", 0)
+    expect who()
+      == "HELD 3 all of (west, any of (bob, cy))\nwest absent\nbob no-credit\ncy absent\n"
+
+    read_as("west", 2)
+    read_as("cy", 100)
+    expect who() == "FREE\n"
+    expect play("hello") == "PLAYED 2\n"
+    expect who() == "HELD 1 west\nwest no-credit\n"
+
+    _ = send("west", "CREDIT 3\n")
+    expect send("publisher", "END\nWHO\n") == "PLAYED 5\nEND 5\nFREE\n"
+  })
+}
+
+test "a reader that grants credit but doesn't read holds the stream, and misses nothing" {
+  with_server(() => {
+    publish("archive")
+    read_as("archive", 1_000_000)
+    for _ in 0..4 { _ = play("x".repeat(65_536)) }
+
+    expect who() == "HELD 1 archive\narchive backed-up\n"
+    received = receive("archive")
+    expect received.count("x") == 4 * 65_536 and not received.contains("GAP")
+  })
+}
+
 // ## Ending
 
 test "each reader is told of the end once it has had everything before it" {

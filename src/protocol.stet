@@ -4,7 +4,7 @@ import ./reader { Delivery }
 import ./refusal { Refusal }
 import ./rule { Rule }
 import ./rule_text
-import ./stream { Ending }
+import ./stream { Ending, Holdup }
 
 pub const max_line_size = 4096
 pub const max_send_size = 64 << 10
@@ -13,7 +13,7 @@ pub const max_send_size = 64 << 10
 pub type Opening = publish(stream: Text, rule: Rule) | read(stream: Text, name: Text?)
 
 pub type SendSize = Int where 0 <= it <= max_send_size
-pub type PublisherCommand = send(SendSize) | end
+pub type PublisherCommand = send(SendSize) | who | end
 
 pub fn parse_opening(line: [u8]) -> Opening {
   text = line.utf8_lossy()
@@ -30,6 +30,7 @@ pub fn parse_opening(line: [u8]) -> Opening {
 pub fn parse_publisher_command(line: [u8]) -> PublisherCommand {
   match line.utf8_lossy().words().list() {
     ["SEND", size] => :send(SendSize.of(parse_size(size)) else fail Refusal.bad_command)
+    ["WHO"] => :who
     ["END"] => :end
     else => fail Refusal.bad_command
   }
@@ -60,4 +61,10 @@ pub fn encode_ending(ending: Ending, size: Size) -> Text {
     :complete => "END {size}\n"
     :cut => "CUT {size}\n"
   }
+}
+
+pub fn encode_holdup(holdup: Holdup?) -> Text {
+  Holdup { needed, causes } = holdup else return "FREE\n"
+  lines = causes.map(((name, cause)) => "{name} {cause.word}\n")
+  "HELD {lines.size} {rule_text.format(needed)}\n{lines.join("")}"
 }

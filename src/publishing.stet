@@ -35,6 +35,7 @@ pub fn serve(edit connection: listener.Connection, name: Str, take rule: Rule, s
 
     match protocol.parse_publisher_command(line) {
       :send(size) => Broker.append(on_air.id, connection.read_exact(size))
+      :who => connection.send(protocol.encode_holdup(Broker.holdup(on_air.id)))
       :end => Broker.mark_end(on_air.id)
     }
   }

@@ -5,11 +5,11 @@ pub type Rule = reader(Text) | group(Group)
 // A group is satisfied when at least `need` of its parts are.
 pub data Group { need: Int, parts: List<Rule> } where 1 <= need <= parts.size
 
-// Whether the rule mentions this reader anywhere.
-pub fn Rule.mentions(self, name: Str) -> Bool {
+// The names that the rule mentions, in the order of their first mention.
+pub fn Rule.names(self) -> List<Text> {
   match self {
-    :reader(each) => each == name
-    :group(group) => group.parts.any(part => part.mentions(name))
+    :reader(name) => [name]
+    :group(group) => Set.of(group.parts.flat_map(part => part.names())).keys()
   }
 }
 
@@ -81,6 +81,55 @@ fn nth_largest(numbers: [Int], n: Int) -> Int {
   }
 
   rising[at]
+}
+
+// ## Who is holding things up
+
+spec fn Rule.is_met_by(self, readers: Set<Text>) -> Bool { @is_met(name => readers.has(name)) }
+
+// Whether the rule would be satisfied if `others` were ready too.
+spec fn Rule.is_met_with<O: Offers>(self, offers: O, others: Set<Text>) -> Bool {
+  @is_met(name => 1 <= offers.offer_of(name) or others.has(name))
+}
+
+spec fn Rule.names_nobody_ready<O: Offers>(self, offers: O) -> Bool {
+  match self {
+    :reader(name) => offers.offer_of(name) < 1
+    :group(group) => group.parts.count(part => part.names_nobody_ready(offers)) == group.parts.size
+  }
+}
+
+// What's left of the rule once the readers that can take a byte are counted, or none if they
+// satisfy it.
+pub fn Rule.still_needed<O: Offers>(self, offers: O) -> Rule? {
+  claim (result is none) == @can_take(1, offers)
+  claim if result is some(rest) { rest.names_nobody_ready(offers) }
+
+  // The groups that satisfy the answer are exactly those that would get the stream moving.
+  claim every others: Set<Text> {
+    @is_met_with(offers, others) == (result is not some(rest) or rest.is_met_by(others))
+  }
+
+  match self {
+    :reader(name) => if offers.offer_of(name) >= 1 { none } else { self }
+    :group(group) => {
+      var unmet = List<Rule>(), met = 0
+      for at, part in group.parts {
+        invariant met + unmet.size == at
+        invariant met == group.parts[..at].count(each => each.can_take(1, offers))
+        invariant unmet.count(each => each.names_nobody_ready(offers)) == unmet.size
+        invariant every others: Set<Text> {
+          group.parts[..at].count(each => each.is_met_with(offers, others))
+            == met + unmet.count(each => each.is_met_by(others))
+        }
+
+        if part.still_needed(offers) is some(rest) { unmet.push(rest) } else { met += 1 }
+      }
+
+      if met >= group.need { return none }
+      if unmet is [only] { only } else { :group(Group { need: group.need - met, parts: unmet }) }
+    }
+  }
 }
 
 // ## Lemmas

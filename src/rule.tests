@@ -33,3 +33,20 @@ test "a reader may count in several groups" {
   text = "any of (all of (ann, bob), all of (ann, cy))"
   expect allowance_of(text, [("ann", 8), ("bob", 3), ("cy", 9)]) == 8
 }
+
+fn needed(text: Str, ready: [Text]) -> Text? {
+  rest = try parsed(text).still_needed(FixedOffers { by_name: Map.of(ready, name => (name, 1)) })
+  rule_text.format(rest)
+}
+
+test "what's still needed leaves out the readers that are ready, and the groups that they satisfy" {
+  expect needed(oral_history, []) == oral_history
+  expect needed(oral_history, ["east", "ann"]) == "all of (west, any of (bob, cy))"
+  expect needed(oral_history, ["east", "ann", "cy"]) == "west"
+  expect needed(oral_history, ["east", "west"]) == "2 of (ann, bob, cy)"
+  expect needed(oral_history, ["east", "west", "ann", "cy"]) is none
+}
+
+test "each name is listed once" {
+  expect parsed("any of (all of (bob, ann), all of (bob, cy))").names() == ["bob", "ann", "cy"]
+}

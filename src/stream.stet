@@ -130,12 +130,36 @@ pub fn Stream.abandon(edit self) {
   if @ending() is none { @is_cut = true }
 }
 
+// Why a reader can't take another byte. If it's `:backed_up`, it has credit, but its connection
+// hasn't taken what was last put in its outbox.
+pub table Cause | word: Str {
+  absent        | "absent"
+  no_credit     | "no-credit"
+  backed_up     | "backed-up"
+}
+
+pub data Holdup { needed: Rule, causes: List<(Text, Cause)> }
+
+// Who would keep the next byte from being played, whether or not it has been sent yet.
+pub fn Stream.holdup(self) -> Holdup? {
+  claim (result is none) == (@ending() is not none or @rule.can_take(1, self))
+
+  if @ending() is not none { return none }
+  needed = try @rule.still_needed(self)
+  Holdup { causes: needed.names().map(name => (name, @cause_for(name))), needed }
+}
+
+fn Stream.cause_for(self, name: Text) -> Cause {
+  holder = @readers.get(:named(name)) else return :absent
+  if holder.credit() == 0 { :no_credit } else { :backed_up }
+}
+
 // ## For readers
 
 // Seats a reader under one of the rule's names, or as a listener if it gives none.
 pub fn Stream.join(edit self, name: Str?) -> Seat {
   seat: Seat = if name is some(given) { :named(given) } else { :listener(@listeners_seen) }
-  if name is some(given) and not @rule.mentions(given) { fail Refusal.not_in_rule }
+  if name is some(given) and not @rule.names().has(given) { fail Refusal.not_in_rule }
   if @readers.has(seat) { fail Refusal.name_taken }
 
   var joined = Reader(reader.Limits { buffer: @sizes.buffer, outbox: @sizes.outbox }, 0)

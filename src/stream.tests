@@ -84,11 +84,15 @@ fn Model.skip_laggards(edit self) {
   }
 }
 
+fn Model.holders(self) -> List<Who> {
+  stuck = Who.all.filter(who => not @readers[who].can_take_one())
+  lacks_transcribers = stuck.count(who => who is :ann | :bob | :cy) > 1
+  stuck.filter(who => who is :archive or (lacks_transcribers and who is not :casual))
+}
+
 fn Model.settle(edit self) {
   @feed_readers()
-  while @played < @sent.size {
-    ready = Who.all.filter(who => @readers[who].can_take_one())
-    if not ready.has(:archive) or ready.count(who => who is :ann | :bob | :cy) < 2 { break }
+  while @played < @sent.size and @holders().is_empty() {
     @played += 1
     @feed_readers()
   }
@@ -143,6 +147,8 @@ fn Pair.take_step(edit self, step: Step) {
   }
 
   expect @stream.played == @model.played
+  named: List<Text> = if @stream.holdup() is some(holdup) { holdup.needed.names() } else { [] }
+  expect named.join(" ") == @model.holders().map(who => who.name).join(" ")
 }
 
 // The steps are repeated, so that the stream gets long enough for skips and for trimming the tape.
