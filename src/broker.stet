@@ -82,9 +82,10 @@ pub fn Streams.close(edit self, id: StreamId) {
 
 // ## For readers
 
-pub fn Streams.join(edit self, stream_name: Str, name: Str?) -> ReaderId fails Refusal | Stale {
+pub fn Streams.join(edit self, stream_name: Str, name: Str?, from: Size) -> ReaderId
+    fails Refusal | Stale {
   id = @on_air.get(stream_name) else fail Refusal.no_stream
-  ReaderId { stream: id, seat: @change(id, found => found.join(name)) }
+  ReaderId { stream: id, seat: @change(id, found => found.join(name, from)) }
 }
 
 pub fn Streams.grant(edit self, id: ReaderId, bytes: Size) fails Refusal | Stale {

@@ -102,6 +102,20 @@ test "the stream waits, however long, for a needed reader that has left" {
   })
 }
 
+test "a reader that loses its connection resumes from the last byte that it got" {
+  with_server(() => {
+    publish("archive")
+    read_as("archive", 20)
+    expect play("I was born in a small town") == "PLAYED 20\n"
+    close("archive")
+
+    expect_refusal("ahead", "READ tape archive 21\n", "bad-offset")
+    expect send("archive", "READ tape archive 12\nCREDIT 20\n") == "OK\nDATA 12 14\nn a small town"
+    expect send("near", "LISTEN tape 18\nCREDIT 20\n") == "OK\nDATA 18 8\nall town"
+    expect send("far", "LISTEN tape 17\nCREDIT 20\n") == "OK\nGAP 17 9\n"
+  })
+}
+
 // ## Who is holding things up
 
 fn who() -> Text { send("publisher", "WHO\n") }

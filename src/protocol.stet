@@ -10,7 +10,7 @@ pub const max_line_size = 4096
 pub const max_send_size = 64 << 10
 
 // A connection's first line, which says what it's for.
-pub type Opening = publish(stream: Text, rule: Rule) | read(stream: Text, name: Text?)
+pub type Opening = publish(stream: Text, rule: Rule) | read(stream: Text, name: Text?, from: Size)
 
 pub type SendSize = Int where 0 <= it <= max_send_size
 pub type PublisherCommand = send(SendSize) | who | end
@@ -21,8 +21,10 @@ pub fn parse_opening(line: [u8]) -> Opening {
   match words {
     ["PUBLISH", stream, ..] if is_name(stream) =>
       :publish(stream, rule_text.parse(words[2..].join(" ")) else fail Refusal.bad_rule)
-    ["READ", stream, reader] => :read(stream, reader)
-    ["LISTEN", stream] => :read(stream, none)
+    ["READ", stream, reader] => :read(stream, reader, 0)
+    ["READ", stream, reader, from] => :read(stream, reader, parse_size(from))
+    ["LISTEN", stream] => :read(stream, none, 0)
+    ["LISTEN", stream, from] => :read(stream, none, parse_size(from))
     else => fail Refusal.bad_command
   }
 }

@@ -7,9 +7,9 @@ import ./protocol
 // However the connection ends, this is dropped, and the reader's credit lapses.
 unique type Seated { id: ReaderId } cleanup Broker.leave(id)
 
-pub fn serve(edit connection: listener.Connection, stream_name: Str, name: Str?) {
+pub fn serve(edit connection: listener.Connection, stream_name: Str, name: Str?, from: Size) {
   connection.idle_timeout = forever
-  deliver_stream(edit connection, Seated { id: Broker.join(stream_name, name) })
+  deliver_stream(edit connection, Seated { id: Broker.join(stream_name, name, from) })
   wait_for_close(edit connection)
 }
 

@@ -6,6 +6,7 @@ pub table Refusal | word: Str {
   no_stream       | "no-stream"
   not_in_rule     | "not-in-rule"
   name_taken      | "name-taken"
+  bad_offset      | "bad-offset"
   too_much_credit | "too-much-credit"
   overrun         | "overrun"
   full            | "full"

@@ -156,13 +156,22 @@ fn Stream.cause_for(self, name: Text) -> Cause {
 
 // ## For readers
 
-// Seats a reader under one of the rule's names, or as a listener if it gives none.
-pub fn Stream.join(edit self, name: Str?) -> Seat {
+// Seats a reader under one of the rule's names, or as a listener if it gives none. Its deliveries
+// start at offset `from`.
+pub fn Stream.join(edit self, name: Str?, from: Size = 0) -> Seat {
+  claim if succeeds {
+    not (old @readers).has(result)
+      and @readers.get(result) is some(joined)
+      and joined.told == from
+      and joined.granted == 0
+  }
+
   seat: Seat = if name is some(given) { :named(given) } else { :listener(@listeners_seen) }
   if name is some(given) and not @rule.names().has(given) { fail Refusal.not_in_rule }
   if @readers.has(seat) { fail Refusal.name_taken }
+  if from > @played { fail Refusal.bad_offset }
 
-  var joined = Reader(reader.Limits { buffer: @sizes.buffer, outbox: @sizes.outbox }, 0)
+  var joined = Reader(reader.Limits { buffer: @sizes.buffer, outbox: @sizes.outbox }, from)
   joined.follow(@tape, @played)
   @readers[seat] = joined
   @listeners_seen += 1

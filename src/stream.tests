@@ -55,7 +55,7 @@ type Step =
   | collect(Who)
   | grant_all(Amount)
   | collect_all
-  | rejoin(Who)
+  | rejoin(Who, behind: Amount)
 
 // `unsent` has the reader's next bytes, with none for each that it skipped.
 data ModelReader { credit: Int = 0, seen: Int = 0, unsent: List<u8?> = [] }
@@ -102,10 +102,11 @@ fn Model.settle(edit self) {
 
 data Pair { stream: Stream, model: Model = Model {}, seats: Map<Who, Seat> = Map() }
 
-fn Pair.rejoin(edit self, who: Who) {
+fn Pair.rejoin(edit self, who: Who, behind: Amount) {
+  from = max(@model.played - behind, 0)
   if @seats.get(who) is some(seat) { @stream.leave(seat) }
-  @seats[who] = @stream.join(if who is :casual { none } else { who.name })
-  @model.readers[who] = ModelReader {}
+  @seats[who] = @stream.join(if who is :casual { none } else { who.name }, from)
+  @model.readers[who] = ModelReader { seen: from }
   @model.skip_laggards()
 }
 
@@ -143,7 +144,7 @@ fn Pair.take_step(edit self, step: Step) {
     :collect(who) => @collect(who)
     :grant_all(bytes) => for who in Who.all { @grant(who, bytes) }
     :collect_all => for who in Who.all { @collect(who) }
-    :rejoin(who) => @rejoin(who)
+    :rejoin(who, behind) => @rejoin(who, behind)
   }
 
   expect @stream.played == @model.played
@@ -154,7 +155,7 @@ fn Pair.take_step(edit self, step: Step) {
 // The steps are repeated, so that the stream gets long enough for skips and for trimming the tape.
 test "a stream agrees with the model" (steps: List<Step>) {
   var pair = Pair { stream: stream_for("all of (archive, 2 of (ann, bob, cy))") }
-  for who in Who.all { pair.rejoin(who) }
+  for who in Who.all { pair.rejoin(who, 0) }
 
   for _ in 0..5 {
     for step in steps { pair.take_step(step) }

@@ -34,7 +34,7 @@ fn serve(edit connection: listener.Connection, sizes: Sizes) {
   connection.mark_idle()
   match protocol.parse_opening(connection.read_line(protocol.max_line_size)) {
     :publish(name, rule) => publishing.serve(edit connection, name, rule, sizes)
-    :read(stream_name, name) => reading.serve(edit connection, stream_name, name)
+    :read(stream_name, name, from) => reading.serve(edit connection, stream_name, name, from)
   }
 }
 
