@@ -1,11 +1,13 @@
-// paced --listen HOST:PORT [--buffer BYTES]
+// [TOKENS=NAME:TOKEN,…] paced --listen HOST:PORT [--buffer BYTES]
 //
 // A broker that paces each stream by its publisher's rule. README.md describes the protocol.
 must only panic explicitly
 
 import cli
 import net
+import settings
 import tasks
+import server/config
 import server/listener
 import ./broker { Broker }
 import ./stream { ByteCount }
@@ -19,13 +21,14 @@ data Options is cli.Cli {
 // The exit code is 2 for a bad option, and 1 for any other failure.
 fn main() {
   Options { listen: address, buffer } = cli.read<Options>("paced")
+  tokens = if settings.has("TOKENS") { config.tokens_from_env("TOKENS") } else { none }
   with Broker = broker.new() {
     has_listened = listener.serve(
       address.host,
       address.port,
       talk.options,
       port => Console.line("listening on {address.line_with_port(port)}"),
-      connection => talk.handle_connection(edit connection, buffer),
+      connection => talk.handle_connection(edit connection, buffer, tokens),
       talk.send_goodbye,
     )
     if not has_listened { tasks.quit(1) }

@@ -285,6 +285,42 @@ test "a stream needs a rule that makes sense" {
   })
 }
 
+// ## Signing in
+
+fn token_of(name: Str) -> Text { "{name}-0123456789abcdef" }
+
+fn with_tokens(scenario: fn()) {
+  tokens = ["publisher", "archive", "guest"].map(name => "{name}:{token_of(name)}").join(",")
+  scenarios.run(main, settings: ["--listen", "127.0.0.1:8090", "TOKENS={tokens}"], scenario)
+}
+
+fn sign_in(connection: Str, name: Str) {
+  expect send(connection, "AUTH {token_of(name)}\n") == "OK\n"
+}
+
+test "with tokens, a client has to sign in first" {
+  line = each("PUBLISH tape ann", "LISTEN tape", "AUTH", "AUTH ", "AUTH {token_of("stranger")}")
+  with_tokens(() => expect_refusal("client", "{line}\n", "denied"))
+}
+
+test "only the publisher publishes, a reader reads under its own name, and anyone signed in listens" {
+  with_tokens(() => {
+    for name in ["publisher", "archive", "guest"] { sign_in(name, name) }
+
+    sign_in("squatter", "archive")
+    expect_refusal("squatter", "PUBLISH tape archive\n", "denied")
+    publish("archive")
+
+    sign_in("impostor", "guest")
+    expect_refusal("impostor", "READ tape archive\n", "denied")
+    read_as("archive", 5)
+    expect play("hello") == "PLAYED 5\n"
+    expect send("guest", "LISTEN tape\nCREDIT 5\n") == "OK\nDATA 0 5\nhello"
+  })
+}
+
+// ## Stopping
+
 test "a shutdown tells an idle client, and doesn't wait for it" {
   with_server(() => {
     expect send("publisher", "PUBLISH tape ann\n") == opened

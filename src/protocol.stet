@@ -9,11 +9,14 @@ import ./stream { Ending, Holdup }
 pub const max_line_size = 4096
 pub const max_send_size = 64 << 10
 
-// A connection's first line, which says what it's for.
+// The line that says what a connection is for.
 pub type Opening = publish(stream: Text, rule: Rule) | read(stream: Text, name: Text?, from: Size)
 
 pub type SendSize = Int where 0 <= it <= max_send_size
 pub type PublisherCommand = send(SendSize) | who | end
+
+// Returns the token.
+pub fn parse_auth(line: [u8]) -> Text? { try (try line.strip_prefix("AUTH ")).utf8() }
 
 pub fn parse_opening(line: [u8]) -> Opening {
   text = line.utf8_lossy()

@@ -1,6 +1,8 @@
 // Why a client is turned away. It's sent `ERR` and the word, and then its connection is closed.
 pub table Refusal | word: Str {
   bad_command     | "bad-command"
+  denied          | "denied"
+  try_later       | "try-later"
   bad_rule        | "bad-rule"
   stream_taken    | "stream-taken"
   no_stream       | "no-stream"

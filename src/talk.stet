@@ -1,7 +1,9 @@
 // The start and the end of each connection.
 import net
 import tasks
+import server/config { Tokens }
 import server/listener
+import ./access
 import ./protocol
 import ./publishing
 import ./reading
@@ -19,9 +21,9 @@ pub const options: listener.Options = listener.Options {
   limits: tasks.Limits { cpu: :per_slice(10s), memory: 4 << 20 },
 }
 
-pub fn handle_connection(edit connection: listener.Connection, buffer: ByteCount) {
+pub fn handle_connection(edit connection: listener.Connection, buffer: ByteCount, tokens: Tokens?) {
   sizes = Sizes { window, buffer, outbox: outbox_size }
-  serve(edit connection, sizes) catch e {
+  serve(edit connection, sizes, tokens) catch e {
     match e {
       Refusal(refusal) => connection.send(refusal_line(refusal))
       listener.EndReason(reason) => fail reason
@@ -30,9 +32,8 @@ pub fn handle_connection(edit connection: listener.Connection, buffer: ByteCount
   }
 }
 
-fn serve(edit connection: listener.Connection, sizes: Sizes) {
-  connection.mark_idle()
-  match protocol.parse_opening(connection.read_line(protocol.max_line_size)) {
+fn serve(edit connection: listener.Connection, sizes: Sizes, tokens: Tokens?) {
+  match access.read_opening(edit connection, tokens) {
     :publish(name, rule) => publishing.serve(edit connection, name, rule, sizes)
     :read(stream_name, name, from) => reading.serve(edit connection, stream_name, name, from)
   }

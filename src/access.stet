@@ -1,0 +1,37 @@
+// Who may do what. With TOKENS set, nobody can stand in for a reader that a rule names.
+import server/auth_throttle
+import server/config { Tokens }
+import server/listener
+import ./protocol { Opening }
+import ./refusal { Refusal }
+
+const publisher_name = "publisher"
+
+// Reads a connection's opening. If the server has tokens, the client has to sign in first.
+pub fn read_opening(edit connection: listener.Connection, tokens: Tokens?) -> Opening {
+  required = tokens else return protocol.parse_opening(read_line(edit connection))
+
+  token = protocol.parse_auth(read_line(edit connection)) else fail Refusal.denied
+  caller = match auth_throttle.verify_token_text(connection.socket, token, required) {
+    :valid(name) => name
+    :invalid => fail Refusal.denied
+    :try_later => fail Refusal.try_later
+  }
+
+  connection.send("OK\n")
+  opening = protocol.parse_opening(read_line(edit connection))
+  if not may_open(caller, opening) { fail Refusal.denied }
+  opening
+}
+
+fn may_open(caller: Str, opening: Opening) -> Bool {
+  match opening {
+    :publish(_, _) => caller == publisher_name
+    :read(_, name, _) => name is none or name == caller
+  }
+}
+
+fn read_line(edit connection: listener.Connection) -> List<u8> {
+  connection.mark_idle()
+  connection.read_line(protocol.max_line_size)
+}
