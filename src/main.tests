@@ -116,6 +116,83 @@ test "a reader that loses its connection resumes from the last byte that it got"
   })
 }
 
+// ## Clients that act at once
+
+const interview = "I was born in a small town by the river, in 1931"
+
+// Expects that what a reader was sent covers the interview exactly. Returns the offsets of the
+// bytes that it received.
+fn received_offsets(transcript: Str) -> List<Int> {
+  var rest = transcript, covered = 0, offsets = List<Int>()
+  while rest != "END {interview.size}\n" {
+    (header, after) = rest.cut('\n')
+    [kind, at, size_text] = header.words().list() else panic("unexpected: {rest}")
+    size = size_text.to_int() else panic("unexpected: {rest}")
+    expect at == "{covered}" and size > 0
+    rest = after else ""
+    if kind != "GAP" {
+      expect kind == "DATA" and rest[..size] == interview[covered..covered + size]
+      for offset in covered..covered + size { offsets.push(offset) }
+
+      rest = rest[size..]
+    }
+
+    covered += size
+  }
+
+  offsets
+}
+
+// Grants credit a little at a time until the stream ends, and returns the offsets that it received.
+fn read_to_end(name: Str, step: Int) -> List<Int> {
+  var transcript = "", granted = 0
+  while not transcript.contains("END") {
+    transcript.add(write_bytes(name, "CREDIT {step}\n", 100ms).bytes().utf8_lossy())
+    granted += step
+  }
+
+  offsets = received_offsets(transcript)
+  expect offsets.size <= granted
+  offsets
+}
+
+fn play_interview() {
+  for at in 0..interview.size by 16 { _ = play(interview[at..at + 16]) }
+
+  _ = send("publisher", "END\n")
+}
+
+test "in any order of events, every byte reaches the archive and two transcribers" {
+  readers: List<(Text, Int)> = [("archive", 12), ("ann", 12), ("bob", 9), ("cy", 2)]
+  with_server(() => {
+    publish("all of (archive, 2 of (ann, bob, cy))")
+    for (name, _) in readers { read_as(name, 0) }
+
+    (_, received) = simulate(
+      only: [],
+      () => tasks.all(
+        play_interview,
+        () => tasks.map(readers, ((name, step)) => read_to_end(name, step)),
+      ),
+    )
+
+    expect received[0].size == interview.size
+    for offset in 0..interview.size {
+      expect received[1..].count(offsets => offsets.has(offset)) >= 2
+    }
+
+    expect received[3].size < interview.size
+  })
+}
+
+test "of readers that ask for a name at once, one gets it" {
+  with_server(() => {
+    publish("ann")
+    replies = simulate(only: [], () => tasks.map_index(3, i => send("r{i}", "READ tape ann\n")))
+    expect replies.sorted() == ["ERR name-taken\n", "ERR name-taken\n", "OK\n"]
+  })
+}
+
 // ## Who is holding things up
 
 fn who() -> Text { send("publisher", "WHO\n") }
