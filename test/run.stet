@@ -1,8 +1,129 @@
-// Checks the built server, for what a simulation can't show: real sockets, speed and memory.
+// Checks the built server, for what a simulation can't show: real sockets, and real sizes.
 // It runs with the program's path in PROGRAM and a free port in PORT.
 import exec
 import net
 import settings
+import tasks
+import server/listener { Connection }
+
+const chunk_size = 64 << 10
+const window = 256 << 10
+const interview_size = 256 << 20  // about 25 minutes of uncompressed CD audio
+
+// The stream's byte at each offset is that offset modulo this prime.
+const period = 251
+const pattern: List<u8> = List.filled_by(chunk_size + period, i => u8(i % period))
+
+fn content(at: Int, size: Int) -> [u8] { pattern[at % period..at % period + size] }
+
+fn check(holds: Bool, what: Str) {
+  if not holds { panic("expected {what}") }
+}
+
+fn next_line(edit connection: Connection) -> Text { connection.read_line(1 << 20).utf8_lossy() }
+
+fn number(word: Str) -> Int { word.to_int() else panic("{word} isn't a number") }
+
+fn send(edit connection: Connection, bytes: [u8]) {
+  connection.send(bytes)
+  connection.flush()
+}
+
+fn open(port: net.Port, opening: Str) -> Connection {
+  var connection = listener.wrap_outgoing(net.connect("127.0.0.1", port).into_id(), 60s)
+  send(edit connection, "{opening}\n")
+  check(next_line(edit connection).starts_with("OK"), "OK for {opening}")
+  connection
+}
+
+// Sends a whole stream, as fast as the window allows.
+fn publish(edit connection: Connection, size: Int) {
+  var played = 0
+  for at in 0..size by chunk_size {
+    while at + chunk_size > played + window {
+      played = number(next_line(edit connection).trim_prefix("PLAYED "))
+    }
+
+    send(edit connection, concat(["SEND {chunk_size}\n", content(at, chunk_size)]))
+  }
+
+  send(edit connection, "END\n")
+  while next_line(edit connection) != "END {size}" {}
+}
+
+// Reads a stream to its end, checks it, and returns how many bytes were skipped. `credit` is what
+// the reader has already granted, and it grants each byte again once it has arrived.
+fn read_to_end(edit connection: Connection, size: Int, credit: Int) -> Int {
+  var covered = 0, skipped = 0
+  loop {
+    line = next_line(edit connection)
+    if line == "END {size}" and covered == size { return skipped }
+    [kind, at, length_text] = line.words().list() else panic("unexpected {line}")
+    length = number(length_text)
+    check(number(at) == covered, "{line} to start at {covered}")
+    if kind == "GAP" {
+      skipped += length
+    } else {
+      check(length <= credit, "{line} to be within its credit")
+      check(connection.read_exact(length) == content(covered, length), "the bytes of {line}")
+      send(edit connection, "CREDIT {length}\n")
+    }
+
+    covered += length
+  }
+}
+
+fn keep_up(edit connection: Connection, credit: Int) {
+  send(edit connection, "CREDIT {credit}\n")
+  check(
+    read_to_end(edit connection, interview_size, credit) == 0,
+    "a needed reader to miss nothing",
+  )
+}
+
+// One transcriber and a hundred listeners are stuck until it's all over. Half of the listeners have
+// given no credit, and the others have given plenty but don't read.
+fn play_past_stuck_readers(port: net.Port) {
+  var active: List<Connection> = [
+    open(port, "PUBLISH long all of (east, west, 2 of (ann, bob, cy))"),
+  ]
+  for name in ["east", "west", "ann", "bob"] { active.push(open(port, "READ long {name}")) }
+
+  var stuck = List.filled_by(100, _ => open(port, "LISTEN long"))
+  stuck.push(open(port, "READ long cy"))
+  for i in 0..stuck.size by 2 { send(edit stuck[i], "CREDIT {interview_size}\n") }
+
+  tasks.each(edit active, (i, client) => {
+    if i == 0 { publish(edit client, interview_size) } else { keep_up(edit client, 50_000 * i) }
+  })
+
+  for edit reader in stuck {
+    send(edit reader, "CREDIT {chunk_size}\n")
+    check(read_to_end(edit reader, interview_size, chunk_size) > 0, "a stuck reader to skip")
+  }
+}
+
+// The whole stream fits in the sockets' buffers, so the server is done long before the reader is.
+fn grant_long_after_the_end(port: net.Port) {
+  var publisher = open(port, "PUBLISH short archive"), archive = open(port, "READ short archive")
+  send(edit archive, "CREDIT {window}\n")
+  publish(edit publisher, chunk_size)
+  _ = tasks.sleep(3s)
+  send(edit archive, "CREDIT 1\n")
+  _ = tasks.sleep(100ms)
+  check(read_to_end(edit archive, chunk_size, window) == 0, "a slow archive to miss nothing")
+}
+
+fn ask_about_the_longest_rule(port: net.Port) {
+  names = List.filled_by(1000, i => i.zero_pad(3))
+  opening = "PUBLISH wide 999 of ({names.join(",")})".pad_end(4096)
+  var publisher = open(port, opening)
+  send(edit publisher, "SEND 1\nxWHO\n")
+  check(next_line(edit publisher) == "HELD 1000 999 of ({names.join(", ")})", "the whole rule")
+  for name in names {
+    check(next_line(edit publisher) == "{name} absent", "{name} to be absent")
+  }
+}
 
 fn main() {
   program = Env.get("PROGRAM") else panic("PROGRAM isn't set")
@@ -12,9 +133,8 @@ fn main() {
     else panic("the server didn't start")
   if Exec.stream(server, :output)?.next() is none { panic("the server didn't start") }
 
-  publisher = net.connect("127.0.0.1", port)
-  publisher.add("PUBLISH tape ann\n".bytes)
-  if (publisher.next() else []) != "OK 262144\n" { panic("the stream wasn't opened") }
-
-  if exec.stop(server, :term, 10s) is not :exited(0) { panic("the server didn't stop cleanly") }
+  play_past_stuck_readers(port)
+  grant_long_after_the_end(port)
+  ask_about_the_longest_rule(port)
+  check(exec.stop(server, :term, 10s) is :exited(0), "the server to stop cleanly")
 }
