@@ -13,10 +13,18 @@ const max_streams = 1000
 pub shared port Broker = Streams
 
 // A stream's identity, which no later stream of the same name shares. It's also what the stream's
-// connections wait on.
+// publisher waits on.
 pub type StreamId = tasks.Notify
 
 pub data ReaderId { stream: StreamId, seat: Seat }
+
+// What the reader waits on. Each has its own, so that a crowd with no credit is left asleep.
+pub fn ReaderId.notify(self) -> tasks.Notify {
+  match @seat {
+    :named(name) => @stream.derive_from_text(name)
+    :listener(number) => @stream.derive(number)
+  }
+}
 
 // All that a connection waits for, apart from its own client, follows a change to this.
 pub data Progress { played: Size, ending: Ending? }
@@ -35,8 +43,16 @@ fn Streams.change<T, E>(edit self, id: StreamId, make_edit: fn(edit Stream) -> T
   edit changed = @all.get(id) else fail Stale {}
   before = progress_of(changed)
   outcome = make_edit(edit changed)
-  if progress_of(changed) != before { id.wake_all() }
+  if progress_of(changed) != before { wake_connections(id, changed) }
   outcome
+}
+
+fn wake_connections(id: StreamId, changed: Stream) {
+  id.wake_all()
+  is_over = changed.ending() is not none
+  for seat, each in changed.readers {
+    if is_over or each.has_delivery() { ReaderId { stream: id, seat }.notify().wake_all() }
+  }
 }
 
 fn Streams.drop_if_deserted(edit self, id: StreamId) {

@@ -24,7 +24,7 @@ fn deliver_stream(edit connection: listener.Connection, take seated: Seated) {
     connection.mark_idle()
     line = connection.read_line_or(
       protocol.max_line_size,
-      seated.id.stream,
+      seated.id.notify(),
       () => Broker.has_news(seated.id),
     ) else continue
 
