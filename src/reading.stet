@@ -1,5 +1,6 @@
 // A reader's connection.
 import net
+import tasks
 import server/listener
 import ./broker { Broker, ReaderId }
 import ./protocol
@@ -20,6 +21,9 @@ fn deliver_stream(edit connection: listener.Connection, take seated: Seated) {
     if Broker.ending_for(seated.id) is some((ending, size)) {
       return connection.send(protocol.encode_ending(ending, size))
     }
+
+    // Let the other readers empty their outboxes, or this one could run the stream on past them.
+    _ = tasks.sleep(0s)
 
     connection.mark_idle()
     line = connection.read_line_or(

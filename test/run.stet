@@ -36,6 +36,10 @@ fn open(port: net.Port, opening: Str) -> Connection {
   connection
 }
 
+fn send_chunk(edit connection: Connection, at: Int) {
+  send(edit connection, concat(["SEND {chunk_size}\n", content(at, chunk_size)]))
+}
+
 // Sends a whole stream, as fast as the window allows.
 fn publish(edit connection: Connection, size: Int) {
   var played = 0
@@ -44,7 +48,7 @@ fn publish(edit connection: Connection, size: Int) {
       played = number(next_line(edit connection).trim_prefix("PLAYED "))
     }
 
-    send(edit connection, concat(["SEND {chunk_size}\n", content(at, chunk_size)]))
+    send_chunk(edit connection, at)
   }
 
   send(edit connection, "END\n")
@@ -125,16 +129,40 @@ fn ask_about_the_longest_rule(port: net.Port) {
   }
 }
 
-fn main() {
+// A whole window is released at once, and that's more than the listener's outbox and buffer hold.
+fn keep_up_with_a_burst(port: net.Port) {
+  var publisher = open(port, "PUBLISH burst archive"), casual = open(port, "LISTEN burst")
+  send(edit casual, "CREDIT {window}\n")
+  for at in 0..window by chunk_size { send_chunk(edit publisher, at) }
+
+  send(edit publisher, "END\nWHO\n")
+  check(next_line(edit publisher) == "HELD 1 archive", "the stream to be held")
+  var archive = open(port, "READ burst archive")
+  send(edit archive, "CREDIT {window}\n")
+  var readers: List<Connection> = [archive, casual]
+  tasks.each(edit readers, (_, reader) => {
+    check(read_to_end(edit reader, window, window) == 0, "a reader with credit to miss nothing")
+  })
+}
+
+fn with_server<E>(port: net.Port, buffer: Int, run_checks: fn() fails E) {
   program = Env.get("PROGRAM") else panic("PROGRAM isn't set")
-  port = settings.port("PORT") else panic("PORT isn't set")
-  command = exec.any_program(program, ["--listen", "127.0.0.1:{port}"])
+  command = exec.any_program(program, ["--listen", "127.0.0.1:{port}", "--buffer", "{buffer}"])
   :started(server) = exec.start(command, exec.Start { output: :pipe, error: :inherit })
     else panic("the server didn't start")
   if Exec.stream(server, :output)?.next() is none { panic("the server didn't start") }
 
-  play_past_stuck_readers(port)
-  grant_long_after_the_end(port)
-  ask_about_the_longest_rule(port)
+  run_checks()
   check(exec.stop(server, :term, 10s) is :exited(0), "the server to stop cleanly")
+}
+
+fn main() {
+  port = settings.port("PORT") else panic("PORT isn't set")
+  with_server(port, 1 << 20, () => {
+    play_past_stuck_readers(port)
+    grant_long_after_the_end(port)
+    ask_about_the_longest_rule(port)
+  })
+
+  with_server(port, 2 * chunk_size, () => keep_up_with_a_burst(port))
 }
