@@ -41,7 +41,18 @@ pub type Stream {
     @played == old @played
       or (@played > old @played and @rule.is_met(name => @has_in_outbox(name, old @played)))
   }
-  claim every method { identical(@rule, old @rule) }
+  claim every method { identical(@rule, old @rule) and @sizes == old @sizes }
+
+  // **Accounts.** A reader's credit comes only from its own grants, and only its own `collect`
+  // takes anything from its outbox.
+  claim every method except [grant, collect] {
+    every seat, _ in @readers {
+      @keeps_credit(old self, seat) and @keeps_outbox(old self, seat)
+    }
+  }
+
+  // **Content.** Nothing that the publisher has sent is ever changed.
+  claim every method except [append] { @tape.whole == old @tape.whole }
 
   // **Ending.** Once a stream is over, it stays over, at the same length.
   claim every method {
@@ -67,6 +78,20 @@ spec fn Stream.has_in_outbox(self, name: Text, from: Int) -> Bool {
     and each.told + each.outbox.size == @played
 }
 
+spec fn Stream.keeps_credit(self, before: Stream, seat: Seat) -> Bool {
+  (@readers.get(seat)?.granted else 0) == (before.readers.get(seat)?.granted else 0)
+}
+
+// The outbox has lost nothing, and if the reader has skipped, that was by more than its buffer.
+spec fn Stream.keeps_outbox(self, before: Stream, seat: Seat) -> Bool {
+  was = before.readers.get(seat) else return true
+  @readers.get(seat) is some(now)
+    and now.told == was.told
+    and now.delivered == was.delivered
+    and now.outbox.size >= was.outbox.size
+    and (now.gap() == was.gap() or now.gap() - was.gap() > @sizes.buffer)
+}
+
 spec fn Stream.has_played_all_it_can(self) -> Bool {
   @is_cut or @played == @tape.end or not @rule.can_take(1, self)
 }
@@ -90,6 +115,7 @@ pub fn Stream.ending(self) -> Ending? {
 
 fn Stream.play(edit self) {
   claim @has_played_all_it_can()
+  claim every seat: Seat { @readers.has(seat) == (old @readers).has(seat) }
 
   if @is_cut or @played == @tape.end { return }
   step = min(@rule.allowance(self), @tape.end - @played)
@@ -108,6 +134,8 @@ fn Stream.play(edit self) {
 // ## For the publisher
 
 pub fn Stream.append(edit self, bytes: [u8]) {
+  claim succeeds
+    == (not @has_end and old @tape.end + bytes.size <= min(old @played + @sizes.window, 1 << 56))
   claim @tape.whole == if succeeds { old @tape.whole + bytes } else { old @tape.whole }
 
   if @has_end { fail Refusal.bad_command }
@@ -143,6 +171,7 @@ pub data Holdup { needed: Rule, causes: List<(Text, Cause)> }
 // Who would keep the next byte from being played, whether or not it has been sent yet.
 pub fn Stream.holdup(self) -> Holdup? {
   claim (result is none) == (@ending() is not none or @rule.can_take(1, self))
+  claim if result is some(holdup) { identical(some(holdup.needed), @rule.still_needed(self)) }
 
   if @ending() is not none { return none }
   needed = try @rule.still_needed(self)
@@ -185,6 +214,12 @@ pub fn Stream.leave(edit self, seat: Seat) {
 }
 
 pub fn Stream.grant(edit self, seat: Seat, bytes: Size) {
+  claim if succeeds { @readers[seat].granted == old @readers[seat].granted + bytes }
+  claim every other, _ in @readers {
+    @keeps_outbox(old self, other)
+      and (@keeps_credit(old self, other) or (succeeds and other == seat))
+  }
+
   edit granter = @readers.get(seat) else fail Stale {}
   if not granter.grant(bytes) { fail Refusal.too_much_credit }
   granter.follow(@tape, @played)
@@ -204,7 +239,21 @@ pub fn Stream.ending_for(self, seat: Seat) -> Ending? {
 
 // Takes what's ready for a reader's connection to send, which makes room for more.
 pub fn Stream.collect(edit self, seat: Seat) -> Delivery {
-  // **Content.** A reader gets what the publisher sent at that offset.
+  claim succeeds == (old @readers).has(seat)
+  claim every other, _ in @readers {
+    @keeps_credit(old self, other) and (@keeps_outbox(old self, other) or other == seat)
+  }
+
+  // The delivery is the reader's whole outbox, and starts where its last delivery ended.
+  claim if succeeds {
+    result.bytes == old @readers[seat].outbox
+      and result.at == old @readers[seat].told
+      and @readers[seat].told == result.at + result.bytes.size + result.gap
+      and @readers[seat].delivered == old @readers[seat].delivered + result.bytes.size
+      and result.gap == old @readers[seat].gap()
+  }
+
+  // It's what the publisher sent at that offset.
   claim if succeeds {
     result.bytes == @tape.whole[result.at..result.at + result.bytes.size]
   }
