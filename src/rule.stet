@@ -48,18 +48,6 @@ pub fn Rule.allowance<O: Offers>(self, offers: O) -> Int {
         allowances.push(part.allowance(offers))
       }
 
-      prove every size: Int {
-        allowances.count(each => size <= each)
-          == group.parts.count(part => part.can_take(size, offers))
-      } by {
-        counts_match(
-          allowances,
-          each => size <= each,
-          group.parts,
-          part => part.can_take(size, offers),
-        )
-      }
-
       nth_largest(allowances, group.need)
     }
   }
@@ -76,7 +64,6 @@ fn nth_largest(numbers: [Int], n: Int) -> Int {
   prove every floor: Int {
     (floor <= rising[at]) == (numbers.count(each => floor <= each) >= n)
   } by {
-    permutation_filter(rising, numbers, each => floor <= each)
     count_in_sorted(rising, at, floor)
   }
 
@@ -170,8 +157,6 @@ proof fn met_by_more(rule: Rule, some_in: fn(Text) -> Bool, more_in: fn(Text) ->
     prove every part in group.parts { not part.is_met(some_in) or part.is_met(more_in) } by {
       met_by_more(part, some_in, more_in)
     }
-
-    count_grows(group.parts, part => part.is_met(some_in), part => part.is_met(more_in))
   }
 }
 
@@ -179,20 +164,5 @@ proof fn count_in_sorted(rising: [Int], at: Int, floor: Int) {
   require 0 <= at < rising.size, rising.is_sorted()
   claim (floor <= rising[at]) == (rising.count(each => floor <= each) >= rising.size - at)
 
-  count_join(rising[..at], rising[at..], each => floor <= each)
   count_join(rising[..at + 1], rising[at + 1..], each => floor <= each)
-}
-
-proof fn counts_match<A: Exact, B: Exact>(xs: [A], f: fn(A) -> Bool, ys: [B], g: fn(B) -> Bool) {
-  require xs.size == ys.size, every i in 0..xs.size { f(xs[i]) == g(ys[i]) }
-  claim xs.count(f) == ys.count(g)
-
-  if xs.size > 0 { counts_match(xs[..xs.size - 1], f, ys[..ys.size - 1], g) }
-}
-
-proof fn count_grows<T: Exact>(xs: [T], f: fn(T) -> Bool, g: fn(T) -> Bool) {
-  require every x in xs { not f(x) or g(x) }
-  claim xs.count(f) <= xs.count(g)
-
-  if xs.size > 0 { count_grows(xs[..xs.size - 1], f, g) }
 }
