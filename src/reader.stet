@@ -42,7 +42,10 @@ pub fn Reader.gap(self) -> Size { @position - @told - @outbox.size }
 
 // How many more bytes it can take now. It takes none behind a gap that's yet to be reported.
 pub fn Reader.offer(self) -> Size {
-  claim result <= @credit()
+  claim result <= @granted - @delivered - @outbox.size
+
+  // A reader whose connection has taken everything offers its credit, up to a full outbox.
+  claim if @told == @position { result == min(@granted - @delivered, @limits.outbox) }
 
   if @gap() > 0 { 0 } else { min(@credit(), @limits.outbox - @outbox.size) }
 }

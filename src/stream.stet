@@ -50,6 +50,9 @@ pub type Stream {
       @keeps_credit(old self, seat) and @keeps_outbox(old self, seat)
     }
   }
+  claim every method except [leave] {
+    every seat, _ in old @readers { @readers.has(seat) }
+  }
 
   // **Content.** Nothing that the publisher has sent is ever changed.
   claim every method except [append] { @tape.whole == old @tape.whole }
@@ -65,7 +68,7 @@ pub type Stream {
   }
 
 spec fn is_following(each: Reader, tape: Tape, played: Int, sizes: Sizes) -> Bool {
-  each.limits.buffer == sizes.buffer
+  each.limits == reader.Limits { buffer: sizes.buffer, outbox: sizes.outbox }
     and played - sizes.buffer <= each.position <= played
     and (each.position == played or each.offer() == 0)
     and each.outbox == tape.whole[each.told..each.told + each.outbox.size]
@@ -103,7 +106,15 @@ pub fn Stream.new(take rule: Rule, sizes: Sizes) -> Stream {
 }
 
 pub Stream is Offers {
-  fn offer_of(self, name: Text) -> Int { @readers.get(:named(name))?.offer() else 0 }
+  fn offer_of(self, name: Text) -> Int {
+    claim if @readers.get(:named(name)) is some(each) {
+      result == each.offer()
+    } else {
+      result == 0
+    }
+
+    @readers.get(:named(name))?.offer() else 0
+  }
 }
 
 // Returns none while there may be more to play.
@@ -209,6 +220,10 @@ pub fn Stream.join(edit self, name: Str?, from: Size = 0) -> Seat {
 }
 
 pub fn Stream.leave(edit self, seat: Seat) {
+  claim every other: Seat {
+    @readers.has(other) == (other != seat and (old @readers).has(other))
+  }
+
   @readers.swap_remove(seat)
   @play()
 }
