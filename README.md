@@ -1,3 +1,92 @@
 # Paced by Those Who Matter
 
-A TCP broker that slows a publisher according to a rule about which readers must keep up, while the others fall behind with marked gaps.
+A TCP broker that plays a stream once to many readers. The publisher says who must keep up, such as `all of (east, west, 2 of (ann, bob, cy))`. Readers grant credit for the bytes that they can take, and the stream advances as far as some group that satisfies the rule allows. Anyone else who falls too far behind skips ahead, and is told exactly what they missed.
+
+## Running it
+
+    stet build
+    tmp/main --listen 127.0.0.1:7000
+
+`--buffer BYTES` is how far a reader may lag before it skips, 1 MiB by default. Nothing is saved, so a restart ends every stream.
+
+To try it, start it with `--buffer 8`, and run this in bash:
+
+```bash
+exec 3<>/dev/tcp/127.0.0.1/7000 4<>/dev/tcp/127.0.0.1/7000 5<>/dev/tcp/127.0.0.1/7000
+say() { printf "$2" >&$1; sleep 0.2; }
+
+say 3 'PUBLISH interview any of (east, west)\n'
+say 5 'LISTEN interview\nCREDIT 2\n'
+say 4 'READ interview east\nCREDIT 6\n'
+say 3 'SEND 19\nI\nwas\nborn in 1931\nEND\n'
+say 3 'WHO\n'
+say 4 'CREDIT 100\n'
+
+paste <(timeout 1 cat <&3) <(cat <&4) <(cat <&5) | expand -t 30
+```
+
+It prints what the publisher, the archive and the listener were each sent:
+
+```
+OK 262144                     OK                            OK
+PLAYED 6                      DATA 0 6                      DATA 0 2
+HELD 2 any of (east, west)    I                             I
+east no-credit                was                           GAP 2 17
+west absent                   DATA 6 13                     END 19
+PLAYED 19                     born in 1931
+END 19                        END 19
+```
+
+## The protocol
+
+Messages are lines, of up to 4,096 bytes from a client. `SEND` and `DATA` are followed by exactly that many raw bytes. Offsets count bytes from the start of the stream. A name is 1 to 64 letters, digits, `-`, `_` or `.`.
+
+A rule is a reader's name, or `all of (…)`, `any of (…)` or `N of (…)` around other rules, up to 32 deep.
+
+| A publisher sends | |
+|-|-|
+| `PUBLISH stream rule` | Opens the stream. The reply is `OK window`. |
+| `SEND size` | Adds up to 65,536 bytes. The total sent must stay within `window` bytes of the last `PLAYED`, which is how the publisher is slowed. |
+| `WHO` | The reply is `FREE`, or `HELD count rule` with what's left of the rule to satisfy. `count` lines follow, each a name and `absent`, `no-credit` or `backed-up` (it has credit, but isn't reading fast enough). |
+| `END` | There's no more to send. Stay connected until the broker says `END` too. |
+
+The publisher is sent `PLAYED offset` as the stream advances, and `END size` once all of it has been played.
+
+| A reader sends | |
+|-|-|
+| `READ stream name [offset]` | Joins under a name from the rule, from the start or from `offset`. The reply is `OK`. |
+| `LISTEN stream [offset]` | The same with no name, so it never affects the pace. |
+| `CREDIT bytes` | Allows that many more bytes of the stream. There's no reply. |
+
+| A reader is sent | |
+|-|-|
+| `DATA offset size` | The next bytes of the stream. |
+| `GAP offset size` | The next bytes were skipped. |
+| `END size` | That was the whole stream. |
+| `CUT size` | That was all that was played, because the publisher left early. |
+
+A refusal is `ERR word`, and closes the connection. The words are in src/refusal.stet.
+
+**Signing in.** By default, anyone who can connect may publish, listen, or take any name. To stop that, set `TOKENS=publisher:TOKEN,east:TOKEN,guest:TOKEN`, with a different random token of 16 bytes or more for each. A client then begins with `AUTH token`, and gets `OK`. Only `publisher` may publish, a reader may use only its token's name, and any token may listen. The connection isn't encrypted.
+
+## How it's built
+
+- **rule.stet** evaluates a rule, and **rule_text.stet** reads and writes one.
+- **stream.stet** paces one stream. Its bytes are in **tape.stet**, and each reader's account is in **reader.stet**. None of these does any input or output.
+- **broker.stet** holds the streams, and wakes their connections.
+- **talk.stet**, **access.stet**, **publishing.stet** and **reading.stet** handle connections, in the words of **protocol.stet**.
+
+## What's proved
+
+These hold for every rule, and every order of events on a stream. They're about the deliveries that a stream hands to its readers' connections.
+
+- The stream advances only over bytes that every reader of some satisfying group has granted credit for. Those bytes are queued for them, and stay queued until they're handed over or the reader leaves.
+- Until a stream is cut, nothing is left waiting that a satisfying group could take. A reader with credit can always take more once all that was queued for it has been handed over.
+- No reader is handed more bytes than it granted.
+- Each of a reader's deliveries starts where the last one ended, and the stream ends for a reader only when they've covered all that was played.
+- The bytes of a delivery are the ones that the publisher sent at that offset.
+- A reader skips only when it lags by more than its buffer.
+- The rule that answers `WHO` names nobody who is ready, and is satisfied by exactly the groups whose being ready would let the stream advance.
+- No index or sum in the broker's own code goes out of range, short of 2^63 readers joining one stream.
+
+The rest is only tested: reading rules and commands, writing deliveries and answers to the wire, the names and causes under `HELD`, waking connections, signing in and shutting down. The tests include a byte-by-byte model of a stream, clients that race on a simulated network, and 256 MiB played through the built program past 101 stuck readers.

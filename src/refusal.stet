@@ -1,16 +1,16 @@
 // Why a client is turned away. It's sent `ERR` and the word, and then its connection is closed.
 pub table Refusal | word: Str {
-  bad_command     | "bad-command"
-  denied          | "denied"
-  try_later       | "try-later"
+  bad_command     | "bad-command"  // it's malformed, too large, or not allowed at this point
+  denied          | "denied"       // the token is missing or wrong, or doesn't allow this
+  try_later       | "try-later"    // the address has sent too many wrong tokens
   bad_rule        | "bad-rule"
   stream_taken    | "stream-taken"
   no_stream       | "no-stream"
   not_in_rule     | "not-in-rule"
   name_taken      | "name-taken"
-  bad_offset      | "bad-offset"
+  bad_offset      | "bad-offset"  // the stream hasn't been played that far
   too_much_credit | "too-much-credit"
-  overrun         | "overrun"
+  overrun         | "overrun"  // the publisher sent past its window
   full            | "full"
   stopping        | "stopping"
 }
