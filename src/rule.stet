@@ -163,6 +163,4 @@ proof fn met_by_more(rule: Rule, some_in: fn(Text) -> Bool, more_in: fn(Text) ->
 proof fn count_in_sorted(rising: [Int], at: Int, floor: Int) {
   require 0 <= at < rising.size, rising.is_sorted()
   claim (floor <= rising[at]) == (rising.count(each => floor <= each) >= rising.size - at)
-
-  count_join(rising[..at + 1], rising[at + 1..], each => floor <= each)
 }
