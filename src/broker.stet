@@ -35,8 +35,25 @@ fn progress_of(found: Stream) -> Progress {
 
 // A stream is on air while its publisher is connected, and is kept until its readers leave too.
 pub port type Streams { on_air: Map<Text, StreamId> = Map(), all: Map<StreamId, Stream> = Map() }
+  // **Lifetime.** The broker holds exactly the streams that somebody is connected to.
+  claim every pub method {
+    if old @holds_what_is_in_use() { @holds_what_is_in_use() }
+  }
 
-pub fn new() -> Streams { Streams {} }
+spec fn Streams.is_on_air(self, id: StreamId) -> Bool {
+  any _, each in @on_air { each == id }
+}
+
+spec fn Streams.holds_what_is_in_use(self) -> Bool {
+  (every _, id in @on_air { @all.has(id) })
+    and every id, found in @all { @is_on_air(id) or not found.readers.is_empty() }
+}
+
+pub fn new() -> Streams {
+  claim result.holds_what_is_in_use()
+
+  Streams {}
+}
 
 // Edits a stream, and wakes its connections if there's news for them.
 fn Streams.change<T, E>(edit self, id: StreamId, make_edit: fn(edit Stream) -> T fails E) -> T {

@@ -35,6 +35,9 @@ pub type Stream {
   claim @tape.start <= max(@played - @sizes.buffer, 0) and @played <= @tape.end
   claim every _, each in @readers { is_following(each, @tape, @played, @sizes) }
 
+  // **Memory.** However long the stream gets, the tape stays within what was reserved for it.
+  claim @played - @tape.start <= 2 * @sizes.buffer and @tape.end - @played <= @sizes.window
+
   // **Pacing.** Whatever is played is put in the outbox of every reader of a satisfying group, and
   // so is covered by their credit.
   claim every method {

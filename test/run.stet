@@ -29,9 +29,14 @@ fn send(edit connection: Connection, bytes: [u8]) {
   connection.flush()
 }
 
-fn open(port: net.Port, opening: Str) -> Connection {
+fn dial(port: net.Port, opening: Str) -> Connection {
   var connection = listener.wrap_outgoing(net.connect("127.0.0.1", port).into_id(), 60s)
   send(edit connection, "{opening}\n")
+  connection
+}
+
+fn open(port: net.Port, opening: Str) -> Connection {
+  var connection = dial(port, opening)
   check(next_line(edit connection).starts_with("OK"), "OK for {opening}")
   connection
 }
@@ -77,12 +82,9 @@ fn read_to_end(edit connection: Connection, size: Int, credit: Int) -> Int {
   }
 }
 
-fn keep_up(edit connection: Connection, credit: Int) {
+fn keep_up(edit connection: Connection, size: Int, credit: Int) {
   send(edit connection, "CREDIT {credit}\n")
-  check(
-    read_to_end(edit connection, interview_size, credit) == 0,
-    "a needed reader to miss nothing",
-  )
+  check(read_to_end(edit connection, size, credit) == 0, "a needed reader to miss nothing")
 }
 
 // One transcriber and a hundred listeners are stuck until it's all over. Half of the listeners have
@@ -98,7 +100,11 @@ fn play_past_stuck_readers(port: net.Port) {
   for i in 0..stuck.size by 2 { send(edit stuck[i], "CREDIT {interview_size}\n") }
 
   tasks.each(edit active, (i, client) => {
-    if i == 0 { publish(edit client, interview_size) } else { keep_up(edit client, 50_000 * i) }
+    if i == 0 {
+      publish(edit client, interview_size)
+    } else {
+      keep_up(edit client, interview_size, 50_000 * i)
+    }
   })
 
   for edit reader in stuck {
@@ -145,11 +151,54 @@ fn keep_up_with_a_burst(port: net.Port) {
   })
 }
 
-fn with_server<E>(port: net.Port, buffer: Int, run_checks: fn() fails E) {
+// Each reserves over 2 MiB, so together they need several times the server's memory.
+fn play_many_interviews(port: net.Port) {
+  for number in 0..300 {
+    var publisher = open(port, "PUBLISH {number} archive")
+    var archive = open(port, "READ {number} archive")
+    send(edit archive, "CREDIT {window}\n")
+    publish(edit publisher, chunk_size)
+    check(read_to_end(edit archive, chunk_size, window) == 0, "interview {number} to be whole")
+    Net.close(publisher.socket)
+    Net.close(archive.socket)
+  }
+}
+
+fn run_out_of_room(port: net.Port) {
+  var publishers = List<Connection>()
+  loop {
+    var publisher = dial(port, "PUBLISH crowd-{publishers.size} archive")
+    reply = next_line(edit publisher)
+    if reply == "ERR full" { break }
+    check(reply == "OK {window}", "OK or ERR full, and not {reply}")
+    publishers.push(publisher)
+  }
+
+  check(20 <= publishers.size < 57, "room for tens of streams, and not {publishers.size}")
+
+  // The streams that were let in can use all that they reserved.
+  var clients = List<Connection>()
+  for publisher in take publishers {
+    archive = open(port, "READ crowd-{clients.size / 2} archive")
+    clients.push(publisher)
+    clients.push(archive)
+  }
+
+  tasks.each(edit clients, (i, client) => {
+    if i % 2 == 0 { publish(edit client, 3 << 20) } else { keep_up(edit client, 3 << 20, window) }
+  })
+}
+
+fn with_server<E>(port: net.Port, buffer: Int, memory: Setting, run_checks: fn() fails E) {
   program = Env.get("PROGRAM") else panic("PROGRAM isn't set")
   command = exec.any_program(program, ["--listen", "127.0.0.1:{port}", "--buffer", "{buffer}"])
-  :started(server) = exec.start(command, exec.Start { output: :pipe, error: :inherit })
-    else panic("the server didn't start")
+  limit = exec.EnvVar { name: "STET_MEMORY", value: memory }
+  :started(server) = exec.start(command, exec.Start {
+    output: :pipe,
+    error: :inherit,
+    settings: [limit],
+  }) else panic("the server didn't start")
+
   if Exec.stream(server, :output)?.next() is none { panic("the server didn't start") }
 
   run_checks()
@@ -158,11 +207,15 @@ fn with_server<E>(port: net.Port, buffer: Int, run_checks: fn() fails E) {
 
 fn main() {
   port = settings.port("PORT") else panic("PORT isn't set")
-  with_server(port, 1 << 20, () => {
+  with_server(port, 1 << 20, "1G", () => {
     play_past_stuck_readers(port)
     grant_long_after_the_end(port)
     ask_about_the_longest_rule(port)
   })
 
-  with_server(port, 2 * chunk_size, () => keep_up_with_a_burst(port))
+  with_server(port, 2 * chunk_size, "1G", () => keep_up_with_a_burst(port))
+  with_server(port, 1 << 20, "128M", () => {
+    play_many_interviews(port)
+    run_out_of_room(port)
+  })
 }
