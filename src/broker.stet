@@ -83,6 +83,9 @@ fn Streams.drop_if_deserted(edit self, id: StreamId) {
 // ## For publishers
 
 pub fn Streams.open(edit self, name: Str, take rule: Rule, sizes: Sizes) -> StreamId fails Refusal {
+  // The number is written out, so that the claim doesn't follow a change to `max_streams`.
+  claim succeeds == (not (old @on_air).has(name) and old @on_air.size < 1000)
+
   if @on_air.has(name) { fail Refusal.stream_taken }
   if @on_air.size >= max_streams { fail Refusal.full }
   id = tasks.Notify.new()

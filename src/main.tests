@@ -362,6 +362,131 @@ test "a stream needs a rule that makes sense" {
   })
 }
 
+// ## Limits
+
+test "there's room for 1,000 publishers" {
+  with_server(() => {
+    replies = tasks.map_index(1000, i => send("p{i}", "PUBLISH tape-{i} ann\n"))
+    expect replies.all(reply => reply == opened)
+    expect_refusal("late", "PUBLISH late ann\n", "full")
+    expect send("casual", "LISTEN tape-0\n") == "OK\n"
+
+    close("p0")
+    expect send("later", "PUBLISH late ann\n") == opened
+  })
+}
+
+test "a line may have 4,096 bytes" {
+  with_server(() => {
+    publish("ann")
+    expect send("ann", "{"READ tape ann".pad_end(4096)}\n{"CREDIT 1".pad_end(4096)}\n") == "OK\n"
+    expect send("publisher", "{"WHO".pad_end(4096)}\n") == "FREE\n"
+
+    expect_refusal("casual", "{"LISTEN tape".pad_end(4097)}\n", "bad-command")
+    expect_refusal("ann", "{"CREDIT 1".pad_end(4097)}\n", "bad-command")
+    expect_refusal("publisher", "{"WHO".pad_end(4097)}\n", "bad-command")
+  })
+}
+
+test "a grant may be up to 2^56, and a reader's grants add up to less than 2^63" {
+  with_server(() => {
+    publish("all of (ann, bob)")
+    read_as("ann", 1 << 56)
+    expect_refusal("ann", "CREDIT {(1 << 56) + 1}\n", "bad-command")
+
+    read_as("bob", (1 << 56) - 1)
+    expect send("bob", "CREDIT {1 << 56}\n".repeat(127)) == ""
+    expect_refusal("bob", "CREDIT 1\n", "too-much-credit")
+  })
+}
+
+test "a reader's buffer is 1 MiB by default" {
+  scenarios.run(main, settings: ["--listen", "127.0.0.1:8090"], () => {
+    publish("archive")
+    read_as("archive", 1 << 21)
+    expect send("casual", "LISTEN tape\n") == "OK\n"
+    for _ in 0..16 {
+      _ = play("x".repeat(65_536))
+      _ = receive("archive")
+    }
+
+    expect receive("casual") == ""
+    _ = play("x")
+    expect receive("casual") == "GAP 0 1048577\n"
+  })
+}
+
+// ## Stalls
+
+// Listens for a moment, and says whether the server has closed the connection.
+fn is_closed(connection: Str) -> Bool { write_bytes(connection, "", 10ms).is_closed() }
+
+// The client has been silent for about a second.
+fn expect_closed_after_a_minute(connection: Str) {
+  wait(58s)
+  expect not is_closed(connection)
+  wait(2s)
+  expect is_closed(connection)
+}
+
+test "a client that stalls for 60 s before it has opened a stream is disconnected" {
+  sent = each("", "LISTEN ta")
+  with_server(() => {
+    expect send("client", sent) == ""
+    expect_closed_after_a_minute("client")
+  })
+}
+
+test "a publisher that stalls for 60 s within a command is disconnected" {
+  sent = each("SEND", "SEND 5\n", "SEND 5\nhel")
+  with_server(() => {
+    publish("archive")
+    read_as("archive", 100)
+    expect send("publisher", sent) == ""
+    expect_closed_after_a_minute("publisher")
+    expect receive("archive") == "CUT 0\n"
+  })
+}
+
+test "a reader that stalls for 60 s within a command is disconnected, even while it's sent data" {
+  with_server(() => {
+    publish("archive")
+    read_as("archive", 100)
+    expect send("archive", "CREDIT") == ""
+    wait(30s)
+    expect play("hello") == "PLAYED 5\n"
+    wait(27s)
+    expect who() == "FREE\n"
+    wait(3s)
+    expect who() == "HELD 1 archive\narchive absent\n"
+  })
+}
+
+test "a reader that leaves its output unread for 60 s is disconnected" {
+  with_server(() => {
+    publish("archive")
+    read_as("archive", 1_000_000)
+    _ = send("publisher", "SEND 65536\n{"x".repeat(65_536)}".repeat(4))
+    wait(58s)
+    expect who() == "HELD 1 archive\narchive backed-up\n"
+    wait(3s)
+    expect who() == "HELD 1 archive\narchive absent\n"
+  })
+}
+
+test "clients that have opened or joined a stream may be silent between commands" {
+  with_server(() => {
+    publish("archive")
+    read_as("archive", 100)
+    expect send("casual", "LISTEN tape\n") == "OK\n"
+    expect play("hello") == "PLAYED 5\n"
+    wait(24h * 30)
+    expect play("!") == "PLAYED 6\n"
+    expect receive("archive") == "DATA 0 5\nhelloDATA 5 1\n!"
+    expect send("casual", "CREDIT 6\n") == "DATA 0 6\nhello!"
+  })
+}
+
 // ## Signing in
 
 fn token_of(name: Str) -> Text { "{name}-0123456789abcdef" }
