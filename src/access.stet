@@ -7,6 +7,12 @@ import ./refusal { Refusal }
 
 const publisher_name = "publisher"
 
+pub spec fn is_signed_in() -> Bool { auth_throttle.verify_token_text returned :valid(_) }
+
+pub spec fn is_signed_in_as(name: Str) -> Bool {
+  any auth_throttle.verify_token_text(_, _, _) returned :valid(caller) { caller == name }
+}
+
 // Reads a connection's opening. If the server has tokens, the client has to sign in first.
 pub fn read_opening(edit connection: listener.Connection, tokens: Tokens?) -> Opening {
   required = tokens else return protocol.parse_opening(read_line(edit connection))

@@ -18,6 +18,9 @@ data Options is cli.Cli {
   buffer: ByteCount = 1 << 20,  // how many bytes a reader may lag before it skips ahead
 }
 
+// This makes the claims about a connection cover all that's done to the streams.
+claim never uses Broker except [talk.handle_connection]
+
 // The exit code is 2 for a bad option, and 1 for any other failure.
 fn main() {
   Options { listen: address, buffer } = cli.read<Options>("paced")

@@ -521,6 +521,59 @@ test "only the publisher publishes, a reader reads under its own name, and anyon
   })
 }
 
+test "each token opens just what it should" {
+  caller = each("publisher", "archive", "guest")
+  (opening, allowed): (Str, List<Text>) = each(
+    ("PUBLISH other archive", ["publisher"]),
+    ("READ tape archive", ["archive"]),
+    ("READ tape archive 0", ["archive"]),
+    ("READ tape guest", ["guest"]),
+    ("READ tape Archive", []),
+    ("READ tape archive-2", []),
+    ("LISTEN tape", ["publisher", "archive", "guest"]),
+  )
+  with_tokens(() => {
+    sign_in("publisher", "publisher")
+    publish("any of (archive, guest, Archive, archive-2)")
+    sign_in("client", caller)
+    if allowed.has(caller) {
+      expect send("client", "{opening}\n").starts_with("OK")
+    } else {
+      expect_refusal("client", "{opening}\n", "denied")
+    }
+  })
+}
+
+test "a stranger can't tell whether a stream is on air" {
+  is_on_air = each(false, true)
+  sign_in_line = each("", "AUTH {token_of("stranger")}\n")
+  opening = each("PUBLISH tape ann", "READ tape archive", "READ tape ann 9", "LISTEN tape")
+  with_tokens(() => {
+    sign_in("publisher", "publisher")
+    if is_on_air { publish("archive") }
+    expect_refusal("stranger", "{sign_in_line}{opening}\n", "denied")
+  })
+}
+
+test "no token is logged or sent back, even if it's mistyped or misplaced" {
+  token = token_of("archive")
+  with_tokens(() => {
+    since = checkpoint()
+    expect_refusal("a", "AUTH {token} \n", "denied")
+    expect_refusal("b", "auth {token}\n", "denied")
+    sign_in("c", "archive")
+    expect_refusal("c", "AUTH {token}\n", "bad-command")
+    expect since.places_reached(token).is_empty() and not since.output().contains(token)
+  })
+}
+
+test "signing in doesn't let a client stall" {
+  with_tokens(() => {
+    sign_in("guest", "guest")
+    expect_closed_after_a_minute("guest")
+  })
+}
+
 // ## Stopping
 
 test "a shutdown tells an idle client, and doesn't wait for it" {

@@ -4,6 +4,7 @@ import tasks
 import server/config { Tokens }
 import server/listener
 import ./access
+import ./broker { Broker }
 import ./protocol
 import ./publishing
 import ./reading
@@ -22,6 +23,18 @@ pub const options: listener.Options = listener.Options {
 }
 
 pub fn handle_connection(edit connection: listener.Connection, buffer: ByteCount, tokens: Tokens?) {
+  // **Signing in.** With tokens, nobody reaches a stream without a token that allows it.
+  claim before Broker.open(_, _, _) { tokens is none or access.is_signed_in_as("publisher") }
+  claim before Broker.join(_, name, _) {
+    tokens is none
+      or if name is some(given) { access.is_signed_in_as(given) } else { access.is_signed_in() }
+  }
+
+  // Nor is a stream looked up for a stranger, so no refusal can tell it what's on air.
+  claim never uses Broker except [publishing.serve, reading.serve]
+  claim before publishing.serve(_, _, _, _) { tokens is none or access.is_signed_in() }
+  claim before reading.serve(_, _, _, _) { tokens is none or access.is_signed_in() }
+
   sizes = Sizes { window, buffer, outbox: outbox_size }
   serve(edit connection, sizes, tokens) catch e {
     match e {
