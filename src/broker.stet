@@ -40,6 +40,15 @@ pub port type Streams { on_air: Map<Text, StreamId> = Map(), all: Map<StreamId, 
     if old @holds_what_is_in_use() { @holds_what_is_in_use() }
   }
 
+  // **Ending.** Only its own publisher's leaving cuts a stream.
+  claim every pub method except [close] {
+    every id, _ in @all { not @is_cut(id) or (old self).is_cut(id) }
+  }
+
+spec fn Streams.is_cut(self, id: StreamId) -> Bool {
+  @all.get(id) is some(found) and found.ending() is :cut
+}
+
 spec fn Streams.is_on_air(self, id: StreamId) -> Bool {
   any _, each in @on_air { each == id }
 }
@@ -111,6 +120,9 @@ pub fn Streams.holdup(self, id: StreamId) -> Holdup? fails Stale {
 // The publisher has gone, so its stream's name is free again. This is a cleanup, so it may be
 // repeated.
 pub fn Streams.close(edit self, id: StreamId) {
+  claim every other, _ in @all { other == id or @is_cut(other) == (old self).is_cut(other) }
+  claim if @all.get(id) is some(found) { found.ending() is not none and not @is_on_air(id) }
+
   @change(id, found => found.abandon()) catch Stale(_) { return }
   @on_air.retain((_, each) => each != id)
   @drop_if_deserted(id)
@@ -120,6 +132,10 @@ pub fn Streams.close(edit self, id: StreamId) {
 
 pub fn Streams.join(edit self, stream_name: Str, name: Str?, from: Size) -> ReaderId
     fails Refusal | Stale {
+  claim if succeeds {
+    @on_air.get(stream_name) == result.stream and result.seat.is_for(name)
+  }
+
   id = @on_air.get(stream_name) else fail Refusal.no_stream
   ReaderId { stream: id, seat: @change(id, found => found.join(name, from)) }
 }

@@ -10,6 +10,7 @@ import tasks
 import server/config
 import server/listener
 import ./broker { Broker }
+import ./publishing
 import ./stream { ByteCount }
 import ./talk
 
@@ -20,6 +21,12 @@ data Options is cli.Cli {
 
 // This makes the claims about a connection cover all that's done to the streams.
 claim never uses Broker except [talk.handle_connection]
+
+// Only a publisher's connection can open, add to, end or cut a stream.
+claim never uses Broker.open except [publishing.serve]
+claim never uses Broker.append except [publishing.serve]
+claim never uses Broker.mark_end except [publishing.serve]
+claim never uses Broker.close except [publishing.serve]
 
 // The exit code is 2 for a bad option, and 1 for any other failure.
 fn main() {

@@ -270,6 +270,44 @@ test "a stream whose publisher leaves early is cut where it stood" {
   })
 }
 
+test "a stream whose publisher is refused is cut" {
+  with_server(() => {
+    publish("archive")
+    read_as("archive", 3)
+    expect play("hello") == "PLAYED 3\n"
+    expect_refusal("publisher", "STOP\n", "bad-command")
+    expect receive("archive") == "DATA 0 3\nhelCUT 3\n"
+  })
+}
+
+test "nobody else's leaving or refusal cuts a stream" {
+  with_server(() => {
+    publish("archive")
+    expect send("neighbor", "PUBLISH other archive\n") == opened
+    expect send("casual", "LISTEN tape\n") == "OK\n"
+    read_as("archive", 0)
+    expect_refusal("rival", "PUBLISH tape archive\n", "stream-taken")
+    expect_refusal("casual", "END\n", "bad-command")
+    close("neighbor")
+    close("archive")
+
+    read_as("archive", 5)
+    expect send("publisher", "SEND 5\nhelloEND\n") == "PLAYED 5\nEND 5\n"
+    expect receive("archive") == "DATA 0 5\nhelloEND 5\n"
+  })
+}
+
+test "nobody can join once the publisher has left, though others are still reading" {
+  with_server(() => {
+    publish("archive")
+    read_as("archive", 5)
+    expect send("casual", "LISTEN tape\n") == "OK\n"
+    _ = play("hello")
+    close("publisher")
+    expect_refusal("late", "LISTEN tape\n", "no-stream")
+  })
+}
+
 test "a new stream doesn't disturb the readers of an old one with the same name" {
   with_server(() => {
     publish("archive")
@@ -584,5 +622,16 @@ test "a shutdown tells an idle client, and doesn't wait for it" {
     expect since.exit_codes() == [0]
     expect checkpoint().at - since.at < 1000
     expect receive("publisher") == "ERR stopping\n"
+  })
+}
+
+test "a shutdown doesn't let a reader take an unfinished stream for a whole one" {
+  with_server(() => {
+    publish("archive")
+    read_as("archive", 3)
+    expect send("publisher", "SEND 5\nhelloEND\n") == "PLAYED 3\n"
+    expect receive("archive") == "DATA 0 3\nhel"
+    simulate(only: [], send_sigterm)
+    expect receive("archive") is "ERR stopping\n" | "CUT 3\n"
   })
 }

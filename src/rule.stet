@@ -5,11 +5,31 @@ pub type Rule = reader(Text) | group(Group)
 // A group is satisfied when at least `need` of its parts are.
 pub data Group { need: Int, parts: List<Rule> } where 1 <= need <= parts.size
 
+pub spec fn Rule.mentions(self, name: Text) -> Bool {
+  match self {
+    :reader(named) => named == name
+    :group(group) => any part in group.parts { part.mentions(name) }
+  }
+}
+
 // The names that the rule mentions, in the order of their first mention.
 pub fn Rule.names(self) -> List<Text> {
+  claim every name: Text { result.has(name) == @mentions(name) }
+
   match self {
     :reader(name) => [name]
-    :group(group) => Set.of(group.parts.flat_map(part => part.names())).keys()
+    :group(group) => {
+      var names = Set<Text>()
+      for at, part in group.parts {
+        invariant every name: Text {
+          names.has(name) == any i in 0..at { group.parts[i].mentions(name) }
+        }
+
+        names.extend(part.names())
+      }
+
+      names.keys()
+    }
   }
 }
 

@@ -8,6 +8,13 @@ import ./tape { Tape }
 // A reader's place in a stream. A listener has no name, so it never counts toward the rule.
 pub type Seat = named(Text) | listener(Int)
 
+pub spec fn Seat.is_for(self, name: Str?) -> Bool {
+  match self {
+    :named(seated) => name == seated
+    :listener(_) => name is none
+  }
+}
+
 pub type ByteCount = Int where 0 <= it <= 1 << 30
 
 pub data Sizes {
@@ -34,6 +41,7 @@ pub type Stream {
 }
   claim @tape.start <= max(@played - @sizes.buffer, 0) and @played <= @tape.end
   claim every _, each in @readers { is_following(each, @tape, @played, @sizes) }
+  claim every seat, _ in @readers { seat is not :listener(number) or number < @listeners_seen }
 
   // **Memory.** However long the stream gets, the tape stays within what was reserved for it.
   claim @played - @tape.start <= 2 * @sizes.buffer and @tape.end - @played <= @sizes.window
@@ -64,6 +72,10 @@ pub type Stream {
   claim every method {
     if old @ending() is some(ending) { @ending() == ending and @played == old @played }
   }
+
+  // It's cut only if its publisher leaves, and complete only if its publisher has said END.
+  claim every method except [abandon] { @is_cut == old @is_cut }
+  claim every method except [mark_end] { @has_end == old @has_end }
 
   // **Progress.** Nothing is left waiting that a satisfying group could take.
   claim every method {
@@ -103,7 +115,8 @@ spec fn Stream.has_played_all_it_can(self) -> Bool {
 }
 
 pub fn Stream.new(take rule: Rule, sizes: Sizes) -> Stream {
-  claim result.tape.end == 0 and identical(result.rule, rule)
+  claim result.tape.end == 0 and identical(result.rule, rule) and result.sizes == sizes
+  claim result.readers.is_empty() and result.ending() is none and result.has_played_all_it_can()
 
   Stream { rule, sizes, tape: Tape(sizes.tape_capacity()) }
 }
@@ -122,7 +135,8 @@ pub Stream is Offers {
 
 // Returns none while there may be more to play.
 pub fn Stream.ending(self) -> Ending? {
-  claim if result is :complete { @played == @tape.whole.size }
+  claim (result is :cut) == @is_cut
+  claim (result is :complete) == (not @is_cut and @has_end and @played == @tape.whole.size)
 
   if @is_cut { :cut } else if @has_end and @played == @tape.end { :complete } else { none }
 }
@@ -161,13 +175,15 @@ pub fn Stream.append(edit self, bytes: [u8]) {
 }
 
 pub fn Stream.mark_end(edit self) {
+  claim @has_end
+
   @has_end = true
   @play()
 }
 
 // The publisher has gone. Nobody can join any more, so whatever is waiting might wait forever.
 pub fn Stream.abandon(edit self) {
-  claim @ending() is not none
+  claim @ending() == (old @ending() else :cut)
 
   if @ending() is none { @is_cut = true }
 }
@@ -199,6 +215,10 @@ fn Stream.cause_for(self, name: Text) -> Cause {
 
 // ## For readers
 
+spec fn Stream.has_seat_for(self, name: Str?) -> Bool {
+  name is not some(given) or (@rule.mentions(given) and not @readers.has(:named(given)))
+}
+
 // Seats a reader under one of the rule's names, or as a listener if it gives none. Its deliveries
 // start at offset `from`.
 pub fn Stream.join(edit self, name: Str?, from: Size = 0) -> Seat {
@@ -208,6 +228,14 @@ pub fn Stream.join(edit self, name: Str?, from: Size = 0) -> Seat {
       and joined.told == from
       and joined.granted == 0
   }
+
+  // Nobody is seated under a name that they didn't give, and nobody else is seated.
+  claim if succeeds { result.is_for(name) }
+
+  claim every seat, _ in @readers { (old @readers).has(seat) or (succeeds and result == seat) }
+
+  // A listener is always let in, and so is the first to ask for each of the rule's names.
+  claim succeeds == (from <= old @played and (old self).has_seat_for(name))
 
   seat: Seat = if name is some(given) { :named(given) } else { :listener(@listeners_seen) }
   if name is some(given) and not @rule.names().has(given) { fail Refusal.not_in_rule }
@@ -232,6 +260,7 @@ pub fn Stream.leave(edit self, seat: Seat) {
 }
 
 pub fn Stream.grant(edit self, seat: Seat, bytes: Size) {
+  claim succeeds == ((old @readers).get(seat) is some(was) and was.granted + bytes < 1 << 63)
   claim if succeeds { @readers[seat].granted == old @readers[seat].granted + bytes }
   claim every other, _ in @readers {
     @keeps_outbox(old self, other)
