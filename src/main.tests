@@ -70,6 +70,17 @@ test "a listener never holds the stream, and skips ahead when its buffer fills" 
   })
 }
 
+test "a gap that follows data starts where the data ends" {
+  with_server(() => {
+    publish("archive")
+    read_as("archive", 100)
+    _ = play("I ")
+    expect send("casual", "LISTEN tape 2\nCREDIT 3\n") == "OK\n"
+    expect play("was born in 1931") == "PLAYED 18\n"
+    expect receive("casual") == "DATA 2 3\nwasGAP 5 13\n"
+  })
+}
+
 test "a listener's credit doesn't move the stream" {
   with_server(() => {
     publish("archive")

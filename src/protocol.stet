@@ -5,6 +5,7 @@ import ./refusal { Refusal }
 import ./rule { Rule }
 import ./rule_text
 import ./stream { Ending, Holdup }
+import ./transcript { data_is_heard, gap_is_heard, heard, missed, received }
 
 pub const max_line_size = 4096
 pub const max_send_size = 64 << 10
@@ -43,6 +44,12 @@ pub fn parse_publisher_command(line: [u8]) -> PublisherCommand {
 
 // CREDIT is a reader's only command.
 pub fn parse_credit(line: [u8]) -> Size {
+  claim if succeeds {
+    line.utf8_lossy().word_list() is [word, number]
+      and word == "CREDIT"
+      and result == value_of_digits(number, 10)
+  }
+
   match line.utf8_lossy().words().list() {
     ["CREDIT", bytes] => parse_size(bytes)
     else => fail Refusal.bad_command
@@ -54,6 +61,21 @@ fn parse_size(word: Str) -> Size {
 }
 
 pub fn encode_delivery(delivery: Delivery) -> List<u8> {
+  // **Coverage on the wire.** A reader that has got as far as `delivery.at` hears exactly these
+  // bytes and this gap, whatever messages follow them.
+  spec end = delivery.at + delivery.bytes.size + delivery.gap
+  claim every rest: [u8] {
+    if heard(rest, end) is some(later) {
+      heard(result + rest, delivery.at)
+        == some(received(delivery.bytes) + missed(delivery.gap) + later)
+    }
+  } by {
+    spec gap_at = delivery.at + delivery.bytes.size
+    spec gap_line = if delivery.gap > 0 { "GAP {gap_at} {delivery.gap}\n".bytes } else { [] }
+    if delivery.gap > 0 { gap_is_heard(gap_at, delivery.gap, rest) }
+    if delivery.bytes.size > 0 { data_is_heard(delivery.at, delivery.bytes, gap_line + rest) }
+  }
+
   Delivery { at, bytes, gap } = delivery
   var wire = List<u8>()
   if not bytes.is_empty() { wire = concat(["DATA {at} {bytes.size}\n", bytes]) }
@@ -62,6 +84,8 @@ pub fn encode_delivery(delivery: Delivery) -> List<u8> {
 }
 
 pub fn encode_ending(ending: Ending, size: Size) -> Text {
+  claim result == if ending is :complete { "END {size}\n" } else { "CUT {size}\n" }
+
   match ending {
     :complete => "END {size}\n"
     :cut => "CUT {size}\n"
