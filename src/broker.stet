@@ -3,7 +3,7 @@
 // It's edited in place and not through shared_state, whose drafts would copy a stream's buffers at
 // every change. A panic here would end the server, so main.stet has every guard proved.
 import tasks
-import ./reader { Delivery }
+import ./reader { Delivery, Reader }
 import ./refusal { Refusal }
 import ./rule { Rule }
 import ./stream { Ending, Holdup, Seat, Sizes, Stale, Stream }
@@ -40,10 +40,28 @@ pub port type Streams { on_air: Map<Text, StreamId> = Map(), all: Map<StreamId, 
     if old @holds_what_is_in_use() { @holds_what_is_in_use() }
   }
 
+  // **Accounts.** What a reader has granted and been handed changes only by its own calls. Each of
+  // the exceptions says whose account it changes.
+  claim every pub method except [open, join, grant, collect, leave] {
+    every id: ReaderId { @keeps_account(old self, id) }
+  }
+
   // **Ending.** Only its own publisher's leaving cuts a stream.
   claim every pub method except [close] {
     every id, _ in @all { not @is_cut(id) or (old self).is_cut(id) }
   }
+
+spec fn Streams.reader(self, id: ReaderId) -> Reader? {
+  (try @all.get(id.stream)).readers.get(id.seat)
+}
+
+spec fn Streams.keeps_account(self, before: Streams, id: ReaderId) -> Bool {
+  was = before.reader(id) else return @reader(id) is none
+  @reader(id) is some(now)
+    and now.told == was.told
+    and now.delivered == was.delivered
+    and now.granted == was.granted
+}
 
 spec fn Streams.is_cut(self, id: StreamId) -> Bool {
   @all.get(id) is some(found) and found.ending() is :cut
@@ -94,6 +112,15 @@ fn Streams.drop_if_deserted(edit self, id: StreamId) {
 pub fn Streams.open(edit self, name: Str, take rule: Rule, sizes: Sizes) -> StreamId fails Refusal {
   // The number is written out, so that the claim doesn't follow a change to `max_streams`.
   claim succeeds == (not (old @on_air).has(name) and old @on_air.size < 1000)
+  claim if succeeds {
+    @on_air.get(name) == result
+      and identical(@all[result].rule, rule)
+      and @all[result].sizes == sizes
+  }
+
+  claim every id: ReaderId {
+    @keeps_account(old self, id) or (succeeds and id.stream == result)
+  }
 
   if @on_air.has(name) { fail Refusal.stream_taken }
   if @on_air.size >= max_streams { fail Refusal.full }
@@ -136,11 +163,35 @@ pub fn Streams.join(edit self, stream_name: Str, name: Str?, from: Size) -> Read
     @on_air.get(stream_name) == result.stream and result.seat.is_for(name)
   }
 
+  claim if succeeds {
+    (old self).reader(result) is none
+      and @reader(result) is some(joined)
+      and joined.told == from
+      and joined.delivered == 0
+      and joined.granted == 0
+  }
+
+  claim every other: ReaderId {
+    @keeps_account(old self, other) or (succeeds and other == result)
+  }
+
   id = @on_air.get(stream_name) else fail Refusal.no_stream
   ReaderId { stream: id, seat: @change(id, found => found.join(name, from)) }
 }
 
 pub fn Streams.grant(edit self, id: ReaderId, bytes: Size) fails Refusal | Stale {
+  claim if succeeds {
+    (old self).reader(id) is some(was)
+      and @reader(id) is some(now)
+      and now.granted == was.granted + bytes
+      and now.told == was.told
+      and now.delivered == was.delivered
+  }
+
+  claim every other: ReaderId {
+    @keeps_account(old self, other) or (succeeds and other == id)
+  }
+
   @change(id.stream, found => found.grant(id.seat, bytes))
 }
 
@@ -151,16 +202,40 @@ pub fn Streams.has_news(self, id: ReaderId) -> Bool {
 
 // How the stream ended and how long it was, once this reader has had all of its deliveries.
 pub fn Streams.ending_for(self, id: ReaderId) -> (Ending, Size)? {
+  claim if result is some((ending, size)) {
+    @reader(id)?.told == size
+      and @all[id.stream].played == size
+      and @all[id.stream].ending() == ending
+  }
+
   found = try @all.get(id.stream)
   (try found.ending_for(id.seat), found.played)
 }
 
 pub fn Streams.collect(edit self, id: ReaderId) -> Delivery fails Stale {
+  // The delivery starts where the reader's last one ended, and is counted against its credit.
+  claim succeeds == ((old self).reader(id) is not none)
+  claim if succeeds {
+    (old self).reader(id) is some(was)
+      and @reader(id) is some(now)
+      and result.at == was.told
+      and now.told == result.at + result.bytes.size + result.gap
+      and now.delivered == was.delivered + result.bytes.size
+      and now.delivered <= now.granted == was.granted
+      and result.gap == was.gap()
+      and result.bytes == @all[id.stream].tape.whole[result.at..result.at + result.bytes.size]
+  }
+
+  claim every other: ReaderId { @keeps_account(old self, other) or other == id }
+
   @change(id.stream, found => found.collect(id.seat))
 }
 
 // This is a cleanup, so it may be repeated.
 pub fn Streams.leave(edit self, id: ReaderId) {
+  claim @reader(id) is none
+  claim every other: ReaderId { @keeps_account(old self, other) or other == id }
+
   if edit @all.get(id.stream) is some(found) { found.leave(id.seat) }
   @drop_if_deserted(id.stream)
 }

@@ -1,20 +1,73 @@
 // A reader's connection.
 import net
 import tasks
-import server/listener
+import server/listener { Connection }
 import ./broker { Broker, ReaderId }
 import ./protocol
 
 // However the connection ends, this is dropped, and the reader's credit lapses.
 unique type Seated { id: ReaderId } cleanup Broker.leave(id)
 
-pub fn serve(edit connection: listener.Connection, stream_name: Str, name: Str?, from: Size) {
+pub fn serve(edit connection: Connection, stream_name: Str, name: Str?, from: Size) {
+  // The reader is seated as it asked to be, and nothing but `deliver_stream` writes to it.
+  claim before Broker.join(joined, given, offset) {
+    joined == stream_name and given == name and offset == from
+  }
+
+  claim before deliver_stream(_, seated) { last Broker.join returned id and id == seated.id }
+  claim never uses Connection.send except [deliver_stream]
+  claim never uses network.io except [
+    Connection.send,
+    Connection.flush,
+    Connection.read_line,
+    Connection.read_line_or,
+    Net.shutdown,
+  ]
+
   connection.idle_timeout = forever
   deliver_stream(edit connection, Seated { id: Broker.join(stream_name, name, from) })
   wait_for_close(edit connection)
 }
 
-fn deliver_stream(edit connection: listener.Connection, take seated: Seated) {
+spec fn sends() -> Int { Connection.send.calls.size }
+
+spec fn collects() -> Int { Broker.collect.calls.size }
+
+spec fn lines_read() -> Int {
+  Connection.read_line_or.calls.count(call => call.result is some(some(_)))
+}
+
+fn deliver_stream(edit connection: Connection, take seated: Seated) {
+  // **Coverage.** After `OK`, the reader is sent each of its deliveries once and in order, and then
+  // its ending. It's sent nothing else.
+  claim before Connection.send(_, bytes) {
+    if sends() == 0 {
+      bytes == "OK\n"
+    } else if sends() == collects() {
+      last Broker.collect returned delivery and bytes == protocol.encode_delivery(delivery)
+    } else {
+      sends() == collects() + 1
+        and last Broker.ending_for returned some((ending, size))
+        and bytes == protocol.encode_ending(ending, size)
+    }
+  }
+
+  claim before Broker.collect(id) {
+    id == seated.id and sends() == collects() + 1 and Connection.send never failed
+  }
+
+  claim before Broker.ending_for(id) { id == seated.id and sends() == collects() + 1 }
+
+  // **Credit.** It's credited with what its own lines say, and with each line exactly once.
+  claim before Broker.grant(id, bytes) {
+    id == seated.id
+      and last Connection.read_line_or returned some(line)
+      and protocol.parse_credit(line) returns bytes
+      and Broker.grant.calls.size + 1 == lines_read()
+  }
+
+  claim before Connection.read_line_or(_, _, _, _) { Broker.grant.calls.size == lines_read() }
+
   connection.send("OK\n")
   loop {
     connection.send(protocol.encode_delivery(Broker.collect(seated.id)))
@@ -38,7 +91,7 @@ fn deliver_stream(edit connection: listener.Connection, take seated: Seated) {
 
 // A slow reader may still be granting credit long after the last bytes were written. If the socket
 // were closed by then, that would reset the connection, and lose what the reader hadn't yet read.
-fn wait_for_close(edit connection: listener.Connection) {
+fn wait_for_close(edit connection: Connection) {
   connection.flush()
   Net.shutdown(connection.socket)
   loop {

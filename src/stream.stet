@@ -226,6 +226,7 @@ pub fn Stream.join(edit self, name: Str?, from: Size = 0) -> Seat {
     not (old @readers).has(result)
       and @readers.get(result) is some(joined)
       and joined.told == from
+      and joined.delivered == 0
       and joined.granted == 0
   }
 
