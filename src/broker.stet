@@ -46,6 +46,11 @@ pub port type Streams { on_air: Map<Text, StreamId> = Map(), all: Map<StreamId, 
     every id: ReaderId { @keeps_account(old self, id) }
   }
 
+  // **Content.** Only its own `append` changes what a stream holds.
+  claim every pub method except [open, append] {
+    every id, _ in @all { @keeps_content(old self, id) }
+  }
+
   // **Ending.** Only its own publisher's leaving cuts a stream.
   claim every pub method except [close] {
     every id, _ in @all { not @is_cut(id) or (old self).is_cut(id) }
@@ -61,6 +66,10 @@ spec fn Streams.keeps_account(self, before: Streams, id: ReaderId) -> Bool {
     and now.told == was.told
     and now.delivered == was.delivered
     and now.granted == was.granted
+}
+
+spec fn Streams.keeps_content(self, before: Streams, id: StreamId) -> Bool {
+  @all.get(id) is some(now) and before.all.get(id) is some(was) and now.tape.whole == was.tape.whole
 }
 
 spec fn Streams.is_cut(self, id: StreamId) -> Bool {
@@ -116,7 +125,10 @@ pub fn Streams.open(edit self, name: Str, take rule: Rule, sizes: Sizes) -> Stre
     @on_air.get(name) == result
       and identical(@all[result].rule, rule)
       and @all[result].sizes == sizes
+      and @all[result].tape.whole == []
   }
+
+  claim every id, _ in @all { @keeps_content(old self, id) or (succeeds and id == result) }
 
   claim every id: ReaderId {
     @keeps_account(old self, id) or (succeeds and id.stream == result)
@@ -131,6 +143,11 @@ pub fn Streams.open(edit self, name: Str, take rule: Rule, sizes: Sizes) -> Stre
 }
 
 pub fn Streams.append(edit self, id: StreamId, bytes: [u8]) fails Refusal | Stale {
+  claim if succeeds { @all[id].tape.whole == old @all[id].tape.whole + bytes }
+  claim every other, _ in @all {
+    @keeps_content(old self, other) or (succeeds and other == id)
+  }
+
   @change(id, found => found.append(bytes))
 }
 

@@ -1,6 +1,6 @@
 // A publisher's connection.
 import server/config
-import server/listener
+import server/listener { Connection }
 import ./broker { Broker, Progress, StreamId }
 import ./protocol
 import ./refusal { Refusal }
@@ -10,7 +10,27 @@ import ./stream { Sizes, Stale }
 // However the connection ends, this is dropped, and that closes the stream.
 unique type OnAir { id: StreamId } cleanup Broker.close(id)
 
-pub fn serve(edit connection: listener.Connection, name: Str, take rule: Rule, sizes: Sizes) {
+spec fn has_opened(id: StreamId) -> Bool { last Broker.open returned opened and opened == id }
+
+pub fn serve(edit connection: Connection, name: Str, take rule: Rule, sizes: Sizes) {
+  // It opens the stream that was asked for, and adds to or ends no other.
+  claim before Broker.open(opened, given, _) { opened == name and identical(given, rule) }
+  claim before Broker.append(id, _) { has_opened(id) }
+  claim before Broker.mark_end(id) {
+    has_opened(id) and last protocol.parse_publisher_command returned :end
+  }
+
+  // **Content.** The bytes of each SEND are added as they came, exactly once.
+  claim before Broker.append(_, bytes) {
+    last Connection.read_exact returned bytes_read
+      and bytes == bytes_read
+      and Broker.append.calls.size + 1 == Connection.read_exact.calls.size
+  }
+
+  claim before Connection.read_line_or(_, _, _, _) {
+    Broker.append.calls.size == Connection.read_exact.calls.size
+  }
+
   if not config.has_memory_for_growth(sizes.tape_capacity()) { fail Refusal.full }
   on_air = OnAir { id: Broker.open(name, rule, sizes) }
   connection.send("OK {sizes.window}\n")
