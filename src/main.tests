@@ -204,6 +204,82 @@ test "of readers that ask for a name at once, one gets it" {
   })
 }
 
+// ## Resuming
+
+// An archive that never has more than the server's buffer of 8 outstanding. What has `arrived` is
+// lost in a crash, unless it has been `stored`.
+data Archive { stored: Text = "", arrived: Text = "", outstanding: Int = 0 }
+
+type Amount = Int where 0 <= it <= 9
+type ArchiveStep = grant(Amount) | store(Amount) | crash
+type ArchiveSteps = List<ArchiveStep> where it.size <= 12
+
+// Expects nothing but DATA, each starting where the last ended.
+fn Archive.take_in(edit self, transcript: Str) {
+  var rest = transcript
+  while not rest.is_empty() {
+    (header, after) = rest.trim_prefix("DATA {@stored.size + @arrived.size} ").cut('\n')
+    size = header.to_int() else panic("unexpected: {rest}")
+    rest = after else ""
+    @arrived.add(rest[..size])
+    rest = rest[size..]
+  }
+
+  expect @arrived.size <= @outstanding
+}
+
+fn Archive.take_step(edit self, step: ArchiveStep) {
+  match step {
+    :grant(wanted) => {
+      bytes = min(wanted, 8 - @outstanding)
+      @outstanding += bytes
+      @take_in(send("archive", "CREDIT {bytes}\n"))
+    }
+    :store(wanted) => {
+      size = min(wanted, @arrived.size)
+      @stored.add(@arrived[..size])
+      @arrived = @arrived[size..]
+      @outstanding -= size
+    }
+    :crash => {
+      close("archive")
+      @arrived = ""
+      @outstanding = 0
+      expect send("archive", "READ tape archive {@stored.size}\n") == "OK\n"
+    }
+  }
+}
+
+// The others have all the credit they need, so only the archive keeps the stream from running on.
+test "a needed reader that keeps its credit within the buffer loses nothing in a crash" (
+  steps: ArchiveSteps,
+) {
+  rule = each("all of (archive, ann)", "any of (all of (archive, ann), all of (archive, bob))")
+  with_server(() => {
+    publish(rule)
+    read_as("ann", 100)
+    read_as("archive", 0)
+    _ = play(interview)
+
+    var archive = Archive {}
+    while archive.stored.size < interview.size {
+      for step in steps + [:grant(8), :store(5)] { archive.take_step(step) }
+    }
+
+    expect archive.stored == interview
+  })
+}
+
+test "one byte more of credit than the buffer can lose a needed reader its place" {
+  with_server(() => {
+    publish("archive")
+    read_as("archive", 9)
+    expect play(interview) == "PLAYED 9\n"
+    close("archive")
+    expect send("archive", "READ tape archive 0\n") == "OK\nGAP 0 9\n"
+  })
+}
+
 // ## Who is holding things up
 
 fn who() -> Text { send("publisher", "WHO\n") }

@@ -41,6 +41,9 @@ pub spec fn Rule.is_met(self, is_in: fn(Text) -> Bool) -> Bool {
   }
 }
 
+// Whether the rule can't do without this reader, even if everyone else is ready.
+pub spec fn Rule.needs(self, name: Text) -> Bool { not @is_met(other => other != name) }
+
 // How many bytes the reader of each name can take now.
 pub trait Offers { offer_of(self, name: Text) -> Int }
 
@@ -166,6 +169,12 @@ pub proof fn taken_by_more<O: Offers>(
     name => size <= offers.offer_of(name),
     name => other_size <= other_offers.offer_of(name),
   )
+}
+
+pub proof fn taken_by_the_needed<O: Offers>(rule: Rule, size: Int, offers: O, name: Text) {
+  claim if rule.can_take(size, offers) and rule.needs(name) { size <= offers.offer_of(name) }
+
+  if offers.offer_of(name) < size { met_by_takers(rule, size, offers, other => other != name) }
 }
 
 // A group that satisfies a rule still does once more readers have joined it.

@@ -2,7 +2,7 @@
 // Every change ends by playing as much as the rule allows.
 import ./reader { Delivery, Reader }
 import ./refusal { Refusal }
-import ./rule { Offers, Rule, met_by_takers, taken_by_more }
+import ./rule { Offers, Rule, met_by_takers, taken_by_more, taken_by_the_needed }
 import ./tape { Tape }
 
 // A reader's place in a stream. A listener has no name, so it never counts toward the rule.
@@ -65,6 +65,13 @@ pub type Stream {
     every seat, _ in old @readers { @readers.has(seat) }
   }
 
+  // **Resuming.** A reader that the rule needs is never skipped, and the stream never gets more
+  // than a buffer past what it has received unless it grants more than that. `join` has its own
+  // claim.
+  claim every method except [join] {
+    every name: Text { not @rule.needs(name) or @keeps_resumable(old self, name) }
+  }
+
   // **Content.** Nothing that the publisher has sent is ever changed.
   claim every method except [append] { @tape.whole == old @tape.whole }
 
@@ -108,6 +115,25 @@ spec fn Stream.keeps_outbox(self, before: Stream, seat: Seat) -> Bool {
     and now.delivered == was.delivered
     and now.outbox.size >= was.outbox.size
     and (now.gap() == was.gap() or now.gap() - was.gap() > @sizes.buffer)
+}
+
+// Whether a reader that has received the stream up to this offset is sure of the rest, both on its
+// present connection and if it joins again from there.
+spec fn Stream.can_resume(self, name: Text, received: Int) -> Bool {
+  @played <= received + @sizes.buffer and (@readers.get(:named(name))?.gap() else 0) == 0
+}
+
+// The credit that a reader has granted for bytes past those that it has received.
+spec fn Stream.outstanding(self, name: Text, received: Int) -> Int {
+  holder = @readers.get(:named(name)) else return 0
+  holder.told + (holder.granted - holder.delivered) - received
+}
+
+spec fn Stream.keeps_resumable(self, before: Stream, name: Text) -> Bool {
+  every received: Int {
+    not (before.can_resume(name, received) and @outstanding(name, received) <= @sizes.buffer)
+      or @can_resume(name, received)
+  }
 }
 
 spec fn Stream.has_played_all_it_can(self) -> Bool {
@@ -157,6 +183,9 @@ fn Stream.play(edit self) {
 
   proof met_by_takers(@rule, step, before, name => @has_in_outbox(name, before.played))
   proof taken_by_more(@rule, 1, self, step + 1, before)
+  prove every name: Text { not @rule.needs(name) or step <= before.offer_of(name) } by {
+    taken_by_the_needed(@rule, step, before, name)
+  }
 }
 
 // ## For the publisher
@@ -237,6 +266,16 @@ pub fn Stream.join(edit self, name: Str?, from: Size = 0) -> Seat {
 
   // A listener is always let in, and so is the first to ask for each of the rule's names.
   claim succeeds == (from <= old @played and (old self).has_seat_for(name))
+
+  // It starts with a gap only if `from` is more than a buffer behind, and it costs nobody else
+  // their chance to resume.
+  claim if succeeds and name is some(given) and @rule.needs(given) {
+    @can_resume(given, from) == (old self).can_resume(given, from)
+  }
+
+  claim every other: Text {
+    not @rule.needs(other) or @keeps_resumable(old self, other) or (succeeds and name == other)
+  }
 
   seat: Seat = if name is some(given) { :named(given) } else { :listener(@listeners_seen) }
   if name is some(given) and not @rule.names().has(given) { fail Refusal.not_in_rule }
