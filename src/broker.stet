@@ -56,6 +56,15 @@ pub port type Streams { on_air: Map<Text, StreamId> = Map(), all: Map<StreamId, 
     every id, _ in @all { not @is_cut(id) or (old self).is_cut(id) }
   }
 
+  // **Waking.** A reader that gets news is woken, unless that came from its own call.
+  claim every pub method except [join, grant, collect] {
+    every id: ReaderId { @has_told_of_news(old self, id) }
+  }
+
+spec fn Streams.has_told_of_news(self, before: Streams, id: ReaderId) -> Bool {
+  not @has_news(id) or before.has_news(id) or wake_reader(id) called
+}
+
 spec fn Streams.reader(self, id: ReaderId) -> Reader? {
   (try @all.get(id.stream)).readers.get(id.seat)
 }
@@ -101,12 +110,18 @@ fn Streams.change<T, E>(edit self, id: StreamId, make_edit: fn(edit Stream) -> T
 }
 
 fn wake_connections(id: StreamId, changed: Stream) {
+  claim before wake_reader(woken) { woken.stream == id and changed.has_news(woken.seat) }
+  claim every seat, _ in changed.readers {
+    not changed.has_news(seat) or wake_reader(ReaderId { stream: id, seat }) called
+  }
+
   id.wake_all()
-  is_over = changed.ending() is not none
-  for seat, each in changed.readers {
-    if is_over or each.has_delivery() { ReaderId { stream: id, seat }.notify().wake_all() }
+  for seat, _ in changed.readers {
+    if changed.has_news(seat) { wake_reader(ReaderId { stream: id, seat }) }
   }
 }
+
+fn wake_reader(id: ReaderId) { id.notify().wake_all() }
 
 fn Streams.drop_if_deserted(edit self, id: StreamId) {
   if @all.get(id) is some(found)
@@ -209,12 +224,13 @@ pub fn Streams.grant(edit self, id: ReaderId, bytes: Size) fails Refusal | Stale
     @keeps_account(old self, other) or (succeeds and other == id)
   }
 
+  claim every other: ReaderId { @has_told_of_news(old self, other) or other == id }
+
   @change(id.stream, found => found.grant(id.seat, bytes))
 }
 
 pub fn Streams.has_news(self, id: ReaderId) -> Bool {
-  @all.get(id.stream) is some(found)
-    and (found.has_delivery(id.seat) or found.ending_for(id.seat) is not none)
+  @all.get(id.stream) is some(found) and found.has_news(id.seat)
 }
 
 // How the stream ended and how long it was, once this reader has had all of its deliveries.
@@ -244,6 +260,7 @@ pub fn Streams.collect(edit self, id: ReaderId) -> Delivery fails Stale {
   }
 
   claim every other: ReaderId { @keeps_account(old self, other) or other == id }
+  claim every other: ReaderId { @has_told_of_news(old self, other) or other == id }
 
   @change(id.stream, found => found.collect(id.seat))
 }
@@ -253,6 +270,6 @@ pub fn Streams.leave(edit self, id: ReaderId) {
   claim @reader(id) is none
   claim every other: ReaderId { @keeps_account(old self, other) or other == id }
 
-  if edit @all.get(id.stream) is some(found) { found.leave(id.seat) }
+  @change(id.stream, found => found.leave(id.seat)) catch Stale(_) { return }
   @drop_if_deserted(id.stream)
 }

@@ -1,3 +1,5 @@
+import ./rule_text
+
 const small = Sizes { window: 12, buffer: 6, outbox: 4 }
 
 fn Streams.publish(edit self, name: Str) -> StreamId { @open(name, :reader("archive"), small) }
@@ -28,4 +30,59 @@ test "dropping an old stream leaves a new one of the same name on air" {
   streams.leave(casual)
   expect streams.all.keys() == [later]
   expect streams.join("tape", none, 0).stream == later
+}
+
+// ## Waking
+
+// Whether a connection that waits on this key would be woken by the change.
+fn wakes<E>(key: tasks.Notify, make_change: fn() fails E) -> Bool {
+  key.watch(watch => {
+    make_change()
+    watch.wait(1s) is :woke
+  })
+}
+
+type Client = publisher | archive | eager | idle_listener | idle_reader
+
+// The archive and the eager listener have credit, and the idle ones have none.
+fn Streams.seat_everyone(edit self) -> (StreamId, List<tasks.Notify>) {
+  tape = @open("tape", rule_text.parse("any of (archive, idle)") else panic("a bad rule"), small)
+  readers = [
+    @join("tape", "archive", 0),
+    @join("tape", none, 0),
+    @join("tape", none, 0),
+    @join("tape", "idle", 0),
+  ]
+  for reader in readers[..2] { @grant(reader, 100) }
+
+  (tape, [tape] + readers.map(reader => reader.notify()))
+}
+
+test "playing wakes the publisher and the readers with credit, and leaves the others asleep" {
+  var streams = new()
+  (tape, keys) = streams.seat_everyone()
+  client = each(Client.all)
+  expect wakes(keys[Int(client)], () => streams.append(tape, "hi"))
+    == (client is :publisher | :archive | :eager)
+}
+
+test "an ending wakes the readers that can be told of it" {
+  var streams = new()
+  (tape, keys) = streams.seat_everyone()
+  has_played = each(false, true)
+  if has_played { streams.append(tape, "hi") }
+  client = each(Client.all)
+  expect wakes(keys[Int(client)], () => streams.mark_end(tape))
+    == (not has_played or client is :publisher | :archive | :eager)
+}
+
+test "a change that plays nothing wakes nobody" {
+  var streams = new()
+  (_, keys) = streams.seat_everyone()
+  expect not wakes(keys[Int(each(Client.all))], () => {
+    visitor = streams.join("tape", none, 0)
+    streams.grant(visitor, 5)
+    _ = streams.collect(visitor)
+    streams.leave(visitor)
+  })
 }

@@ -68,6 +68,9 @@ fn deliver_stream(edit connection: Connection, take seated: Seated) {
 
   claim before Connection.read_line_or(_, _, _, _) { Broker.grant.calls.size == lines_read() }
 
+  // **Waking.** It waits on a key of its own, so other readers' news leaves it asleep.
+  claim before Connection.read_line_or(_, _, key, _) { key == seated.id.notify() }
+
   connection.send("OK\n")
   loop {
     connection.send(protocol.encode_delivery(Broker.collect(seated.id)))

@@ -84,6 +84,11 @@ pub type Stream {
   claim every method except [abandon] { @is_cut == old @is_cut }
   claim every method except [mark_end] { @has_end == old @has_end }
 
+  // **News.** Apart from its own calls, a reader gets news only when the stream advances or ends.
+  claim every method except [join, grant, collect] {
+    every seat: Seat { @has_no_quiet_news(old self, seat) }
+  }
+
   // **Progress.** Nothing is left waiting that a satisfying group could take.
   claim every method {
     if old @has_played_all_it_can() { @has_played_all_it_can() }
@@ -134,6 +139,13 @@ spec fn Stream.keeps_resumable(self, before: Stream, name: Text) -> Bool {
     not (before.can_resume(name, received) and @outstanding(name, received) <= @sizes.buffer)
       or @can_resume(name, received)
   }
+}
+
+spec fn Stream.has_no_quiet_news(self, before: Stream, seat: Seat) -> Bool {
+  not @has_news(seat)
+    or before.has_news(seat)
+    or @played != before.played
+    or @ending() != before.ending()
 }
 
 spec fn Stream.has_played_all_it_can(self) -> Bool {
@@ -307,14 +319,23 @@ pub fn Stream.grant(edit self, seat: Seat, bytes: Size) {
       and (@keeps_credit(old self, other) or (succeeds and other == seat))
   }
 
+  claim every other: Seat {
+    @has_no_quiet_news(old self, other) or (succeeds and other == seat)
+  }
+
   edit granter = @readers.get(seat) else fail Stale {}
   if not granter.grant(bytes) { fail Refusal.too_much_credit }
   granter.follow(@tape, @played)
   @play()
 }
 
-pub fn Stream.has_delivery(self, seat: Seat) -> Bool {
-  @readers.get(seat) is some(each) and each.has_delivery()
+// Whether there's a delivery or an ending to send to this reader.
+pub fn Stream.has_news(self, seat: Seat) -> Bool {
+  claim result
+    == (@readers.get(seat) is some(each)
+      and (each.outbox.size > 0 or each.gap() > 0 or @ending_for(seat) is not none))
+
+  (@readers.get(seat) is some(each) and each.has_delivery()) or @ending_for(seat) is not none
 }
 
 // A stream is over for a reader only once its deliveries have covered all that was played.
@@ -330,6 +351,8 @@ pub fn Stream.collect(edit self, seat: Seat) -> Delivery {
   claim every other, _ in @readers {
     @keeps_credit(old self, other) and (@keeps_outbox(old self, other) or other == seat)
   }
+
+  claim every other: Seat { @has_no_quiet_news(old self, other) or other == seat }
 
   // The delivery is the reader's whole outbox, and starts where its last delivery ended.
   claim if succeeds {
