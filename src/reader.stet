@@ -38,7 +38,11 @@ pub fn Reader.new(limits: Limits, from: Size) -> Reader {
 
 pub fn Reader.credit(self) -> Int { @granted - @delivered - @outbox.size }
 
-pub fn Reader.gap(self) -> Size { @position - @told - @outbox.size }
+pub fn Reader.gap(self) -> Size {
+  claim @told + @outbox.size + result == @position
+
+  @position - @told - @outbox.size
+}
 
 // How many more bytes it can take now. It takes none behind a gap that's yet to be reported.
 pub fn Reader.offer(self) -> Size {
@@ -46,6 +50,10 @@ pub fn Reader.offer(self) -> Size {
 
   // A reader whose connection has taken everything offers its credit, up to a full outbox.
   claim if @told == @position { result == min(@granted - @delivered, @limits.outbox) }
+
+  // Only a gap or a full outbox keeps it from offering any of its credit.
+  claim (result > 0)
+    == (@granted > @delivered + @outbox.size and @gap() == 0 and @outbox.size < @limits.outbox)
 
   if @gap() > 0 { 0 } else { min(@credit(), @limits.outbox - @outbox.size) }
 }

@@ -55,3 +55,41 @@ test "whatever is accepted reads back the same once it's written" (pieces: List<
     .join("")
   if parse(text) is some(parsed) { expect parse(format(parsed)) == parsed }
 }
+
+// ## Rules of any shape
+
+type Member = ann | bob | cy | dee
+type Shape = member(Member) | all(List<Shape>) | any(List<Shape>) | at_least(u8, List<Shape>)
+
+// A shape's text, and the rule that the text should be read as. Repeated parts are left out.
+fn spell_out(shape: Shape) -> (Text, Rule) {
+  shapes = match shape {
+    :member(member) => return (member.name, :reader(member.name))
+    :all(inner) | :any(inner) | :at_least(_, inner) => inner
+  }
+
+  var texts: List<Text> = ["east"], parts: List<Rule> = [:reader("east")]
+  for inner in shapes {
+    (text, part) = spell_out(inner)
+    if not parts.has(part) {
+      texts.push(text)
+      parts.push(part)
+    }
+  }
+
+  (word, need): (Text, Int) = match shape {
+    :at_least(number, _) => ("{1 + Int(number) % parts.size}", 1 + Int(number) % parts.size)
+    :all(_) => ("all", parts.size)
+    :any(_) | :member(_) => ("any", 1)
+  }
+
+  ("{word} of ({texts.join(", ")})", :group(Group { need, parts }))
+}
+
+test "a rule of any shape is read as it was meant, and written so that it reads back" (
+  shape: Shape,
+) {
+  (text, meant) = spell_out(shape)
+  expect parse(text) == meant
+  expect parse(format(meant)) == meant
+}

@@ -244,9 +244,25 @@ pub fn Stream.holdup(self) -> Holdup? {
   claim (result is none) == (@ending() is not none or @rule.can_take(1, self))
   claim if result is some(holdup) { identical(some(holdup.needed), @rule.still_needed(self)) }
 
+  // The causes are for just the readers in what's left of the rule, and each is true.
+  claim if result is some(holdup) {
+    holdup.causes.map(((name, _)) => name) == holdup.needed.names()
+      and every (name, cause) in holdup.causes { @is_cause_for(name, cause) }
+  }
+
   if @ending() is not none { return none }
   needed = try @rule.still_needed(self)
   Holdup { causes: needed.names().map(name => (name, @cause_for(name))), needed }
+}
+
+spec fn Stream.is_cause_for(self, name: Text, cause: Cause) -> Bool {
+  holder = @readers.get(:named(name)) else return cause is :absent
+  has_credit = holder.granted > holder.delivered + holder.outbox.size
+  match cause {
+    :absent => false
+    :no_credit => not has_credit
+    :backed_up => has_credit
+  }
 }
 
 fn Stream.cause_for(self, name: Text) -> Cause {
