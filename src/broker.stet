@@ -116,8 +116,8 @@ fn wake_connections(id: StreamId, changed: Stream) {
   }
 
   id.wake_all()
-  for seat, _ in changed.readers {
-    if changed.has_news(seat) { wake_reader(ReaderId { stream: id, seat }) }
+  for seat, each in changed.readers {
+    if changed.has_news_for(each) { wake_reader(ReaderId { stream: id, seat }) }
   }
 }
 

@@ -351,7 +351,12 @@ pub fn Stream.has_news(self, seat: Seat) -> Bool {
     == (@readers.get(seat) is some(each)
       and (each.outbox.size > 0 or each.gap() > 0 or @ending_for(seat) is not none))
 
-  (@readers.get(seat) is some(each) and each.has_delivery()) or @ending_for(seat) is not none
+  @readers.get(seat) is some(each) and @has_news_for(each)
+}
+
+// The same for a reader that's already at hand, so that a loop over a crowd needs no lookups.
+pub fn Stream.has_news_for(self, each: Reader) -> Bool {
+  each.has_delivery() or (each.told == @played and @ending() is not none)
 }
 
 // A stream is over for a reader only once its deliveries have covered all that was played.
