@@ -124,6 +124,20 @@ fn grant_long_after_the_end(port: net.Port) {
   check(read_to_end(edit archive, chunk_size, window) == 0, "a slow archive to miss nothing")
 }
 
+// A scene can only close both directions of a connection.
+fn leave_by_closing_one_direction(port: net.Port) {
+  var publisher = open(port, "PUBLISH half archive"), archive = open(port, "READ half archive")
+  var casual = open(port, "LISTEN half")
+  Net.shutdown(archive.socket)
+  _ = archive.read_line(100) catch :closed { [] }
+  send(edit publisher, "WHO\n")
+  check(next_line(edit publisher) == "HELD 1 archive", "the stream to be held")
+  check(next_line(edit publisher) == "archive absent", "the archive to have left")
+
+  Net.shutdown(publisher.socket)
+  check(next_line(edit casual) == "CUT 0", "the stream to be cut")
+}
+
 fn ask_about_the_longest_rule(port: net.Port) {
   names = List.filled_by(1000, i => i.zero_pad(3))
   opening = "PUBLISH wide 999 of ({names.join(",")})".pad_end(4096)
@@ -210,6 +224,7 @@ fn main() {
   with_server(port, 1 << 20, "1G", () => {
     play_past_stuck_readers(port)
     grant_long_after_the_end(port)
+    leave_by_closing_one_direction(port)
     ask_about_the_longest_rule(port)
   })
 
