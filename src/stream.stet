@@ -45,6 +45,7 @@ pub type Stream {
 
   // **Memory.** However long the stream gets, the tape stays within what was reserved for it.
   claim @played - @tape.start <= 2 * @sizes.buffer and @tape.end - @played <= @sizes.window
+  claim @tape.end - @tape.start <= @sizes.tape_capacity()
 
   // **Pacing.** Whatever is played is put in the outbox of every reader of a satisfying group, and
   // so is covered by their credit.
