@@ -28,6 +28,9 @@ claim never uses Broker.append except [publishing.serve]
 claim never uses Broker.mark_end except [publishing.serve]
 claim never uses Broker.close except [publishing.serve]
 
+// A reader is woken only by the function that's proved to leave those without news asleep.
+claim never uses broker.wake_reader except [broker.wake_connections]
+
 // The exit code is 2 for a bad option, and 1 for any other failure.
 fn main() {
   Options { listen: address, buffer } = cli.read<Options>("paced")
