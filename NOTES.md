@@ -4,7 +4,7 @@
 - **Does credit alone make a reader one that keeps up?** A reader could grant a gigabyte and then stop reading. The broker would have to store without limit, or drop bytes that it had counted as delivered. So credit counts only while the reader's connection is also taking what it's sent, 64 KiB at a time.
 - **How far does a reader skip?** To the live edge, so that it gets a few long gaps and not many short ones.
 - **What if a reader that the rule needs goes away?** The stream waits for it, with no time limit. The rule is never relaxed.
-- **Should the publisher learn that the archives have stored everything?** The spec has credit but no receipts, so `PLAYED` and `END` mean that the bytes are on their way. An archive that crashes then may not have them.
+- **Should the publisher learn that the archives have stored everything?** The spec has credit but no receipts, so `PLAYED` and `END` mean that the bytes are on their way. An archive that crashes then may not have them, and it can't resume once the publisher has left.
 
 ## What must always hold
 1. The stream advances only as far as a group that satisfies the rule has granted credit.
@@ -14,18 +14,23 @@
 5. What a reader receives is what the publisher sent at that offset.
 6. A reader that keeps up misses nothing. It skips only when its buffer overflows.
 7. When the publisher asks who is holding things up, the answer is exactly what the stream is waiting for.
+8. While the publisher is connected, a reader that the rule can't do without resumes with no loss, if it never has more credit outstanding than `--buffer`. Credit is outstanding until the reader has safely stored the bytes that it was for.
+9. Only its own publisher's leaving cuts a stream.
+10. With `TOKENS`, only the publisher's token publishes, and no token reads under another's name, not even the publisher's.
+11. A stream is dropped once its publisher and all of its readers have left.
 
 ## Other rules
 - The satisfying group may change from byte to byte. With "any two of three", two transcribers get each byte, but all three may have gaps.
 - A name may appear in several groups of a rule, but a group can't have the same part twice. If a name is repeated, `WHO` may list a reader that a simpler form of the rule would leave out.
 - `WHO` is about the next byte, even if that hasn't been sent, so it also shows who is missing before a stream starts.
 - Credit is spent only on the stream's bytes. Headers and gaps are free. Credit lapses when its connection ends.
-- A reader can join only while the publisher is connected, and at an offset that has been reached. If that's more than a buffer behind, it starts with a gap. So a reader that the rule can't do without resumes with no loss if it never has more credit outstanding than `--buffer`.
+- A reader can join only while the publisher is connected, and at an offset that has been reached. If that's more than a buffer behind, it starts with a gap.
 - A name has one connection at a time. A second is refused until the first ends, which takes a few minutes if its machine has vanished.
 - Closing either direction of a connection is leaving. If the publisher leaves or is refused before the broker's `END`, what hadn't been played is dropped, and readers get `CUT`.
 - A stream's name is free once its publisher has left. Its readers can still finish.
 - After `END` or `CUT`, the broker closes its own side, and waits for the reader to close.
-- A client that has opened or joined a stream may be silent for any time between commands. One that stalls for 60 s before that, within a command, or with output unread is disconnected.
+- A client that has opened or joined a stream may be silent for any time between commands. One that stalls for 60 s before that, within a command, or with more output unread than its connection can hold is disconnected.
 - `ERR full` means that there are 1,000 publishers, or no room for another stream or connection. A stream reserves twice `--buffer` plus 256 KiB.
+- `ERR try-later` is for a public address that has sent many wrong tokens. Local and private addresses are never limited, and nor is a token of 16 bytes or more.
 - A number in a command is at most 2^56, and a reader's grants add up to less than 2^63.
 - At a shutdown, clients get `ERR stopping`, or `CUT` if their publisher was disconnected first.

@@ -75,18 +75,49 @@ A refusal is `ERR word`, and closes the connection. The words are in src/refusal
 - **stream.stet** paces one stream. Its bytes are in **tape.stet**, and each reader's account is in **reader.stet**. None of these does any input or output.
 - **broker.stet** holds the streams, and wakes their connections.
 - **talk.stet**, **access.stet**, **publishing.stet** and **reading.stet** handle connections, in the words of **protocol.stet**.
+- **transcript.stet** reads the wire as a client would. Only proofs use it.
 
 ## What's proved
 
-These hold for every rule, and every order of events on a stream. They're about the deliveries that a stream hands to its readers' connections.
+**Of a stream,** for every rule and every order of events:
 
-- The stream advances only over bytes that every reader of some satisfying group has granted credit for. Those bytes are queued for them, and stay queued until they're handed over or the reader leaves.
-- Until a stream is cut, nothing is left waiting that a satisfying group could take. A reader with credit can always take more once all that was queued for it has been handed over.
-- No reader is handed more bytes than it granted.
-- Each of a reader's deliveries starts where the last one ended, and the stream ends for a reader only when they've covered all that was played.
-- The bytes of a delivery are the ones that the publisher sent at that offset.
+- It advances only over bytes that every reader of some satisfying group has granted credit for. Those bytes are queued for them, and stay queued until they're handed over or the reader leaves.
+- Until it's cut, nothing is left waiting that a satisfying group could take. A reader with credit can always take more once all that was queued for it has been handed over.
+- It's cut only by its publisher's leaving, and is complete only when the publisher has said `END` and everything has been played.
+- A reader is seated under the name that it gave, and a listener under none. Joining is refused only for a name that's taken or isn't in the rule, or an offset that hasn't been reached.
 - A reader skips only when it lags by more than its buffer.
-- The rule that answers `WHO` names nobody who is ready, and is satisfied by exactly the groups whose being ready would let the stream advance.
-- No index or sum in the broker's own code goes out of range, short of 2^63 readers joining one stream.
+- If the rule can't do without a reader, and that reader never has more than a buffer of credit outstanding, it's never skipped, and gets no gap when it joins again from what it has received.
+- The rule that answers `WHO` names nobody who is ready, and is satisfied by exactly the groups whose being ready would let the stream advance. Each of its names comes with a true cause.
+- It never holds more of the publisher's bytes than it reserved room for, apart from its readers' queues.
 
-The rest is only tested: reading rules and commands, writing deliveries and answers to the wire, the names and causes under `HELD`, waking connections, signing in and shutting down. The tests include a byte-by-byte model of a stream, clients that race on a simulated network, and 256 MiB played through the built program past 101 stuck readers.
+**Of what a reader is sent:**
+
+- Its `DATA` adds up to no more than the numbers in its `CREDIT` lines.
+- Each `DATA` or `GAP` starts where the last one ended, and the first at the offset that it joined from. It gets `END` or `CUT` only when they've covered all that was played.
+- The bytes of a `DATA` are the ones that the publisher sent at that offset.
+
+These three are proved in links. The broker keeps each reader's account, which only that reader's calls change. Its connection sends each of its deliveries once and in order, and grants what each line says. And each delivery's messages read back as just that delivery. No single claim joins the links, and they stop at the calls that read from and write to a connection.
+
+**Of the broker:**
+
+- It keeps a stream for just as long as its publisher or one of its readers hasn't left, and given the memory, opens a new one exactly when its name is free and there are fewer than 1,000 publishers.
+- When a stream changes, each reader that gets news from someone else's action is woken, and none without news is.
+- With tokens, only `publisher` publishes, a reader joins only under its token's name, and no stream is looked up for a client that hasn't signed in.
+- No index or sum in its own code goes out of range, short of 2^63 readers joining one stream.
+
+The proofs take Stet's libraries on trust, including that they check tokens rightly and never give two streams the same id.
+
+**Checked at run time:** a rule nests at most 32 deep, and a connection that finds its stream or seat gone ends with a panic, which leaves the others running.
+
+**Only tested:**
+
+- Reading rules, and every command but `CREDIT`.
+- What the publisher is sent, including the text of `WHO`'s answer, and waking the publisher.
+- That a client leaves just when its connection ends.
+- That waking one reader wakes no other, and that a woken connection goes on to send its news.
+- That `TOKENS` turns signing in on, that a valid token gets in, and that no token is logged or sent back.
+- The 60 s timeouts, the limits on lines and numbers, `ERR full` for want of memory, and shutting down.
+
+The tests include a byte-by-byte model of a stream, clients that race on a simulated network, an archive that crashes at random, and the built program playing 256 MiB past 101 stuck readers, and 300 interviews in room for about 35.
+
+**Neither proved nor tested:** `ERR try-later`, which needs a client with a public address, and `ERR full` for too many connections.
