@@ -178,16 +178,20 @@ fn play_many_interviews(port: net.Port) {
   }
 }
 
-fn run_out_of_room(port: net.Port) {
-  var publishers = List<Connection>()
+// Connects one client after another, until the server says that it's full.
+fn open_until_full(port: net.Port, welcome: Str, opening: fn(Int) -> Text) -> List<Connection> {
+  var clients = List<Connection>()
   loop {
-    var publisher = dial(port, "PUBLISH crowd-{publishers.size} archive")
-    reply = next_line(edit publisher)
-    if reply == "ERR full" { break }
-    check(reply == "OK {window}", "OK or ERR full, and not {reply}")
-    publishers.push(publisher)
+    var client = dial(port, opening(clients.size))
+    reply = next_line(edit client)
+    if reply == "ERR full" { return clients }
+    check(reply == welcome, "{welcome} or ERR full, and not {reply}")
+    clients.push(client)
   }
+}
 
+fn run_out_of_room(port: net.Port) {
+  publishers = open_until_full(port, "OK {window}", number => "PUBLISH crowd-{number} archive")
   check(20 <= publishers.size < 57, "room for tens of streams, and not {publishers.size}")
 
   // The streams that were let in can use all that they reserved.
@@ -201,6 +205,24 @@ fn run_out_of_room(port: net.Port) {
   tasks.each(edit clients, (i, client) => {
     if i % 2 == 0 { publish(edit client, 3 << 20) } else { keep_up(edit client, 3 << 20, window) }
   })
+}
+
+// The server has all the streams and connections that it will take, and its listeners don't read.
+fn play_when_full(port: net.Port) {
+  size = 4 << 20
+  var active: List<Connection> = [
+    open(port, "PUBLISH long archive"),
+    open(port, "READ long archive"),
+  ]
+  var others = open_until_full(port, "OK {window}", number => "PUBLISH other-{number} archive")
+  var stuck = open_until_full(port, "OK", _ => "LISTEN long")
+  for edit casual in stuck { send(edit casual, "CREDIT {size}\n") }
+
+  tasks.each(edit active, (i, client) => {
+    if i == 0 { publish(edit client, size) } else { keep_up(edit client, size, window) }
+  })
+
+  for edit publisher in others { publish(edit publisher, 0) }
 }
 
 fn with_server<E>(port: net.Port, buffer: Int, memory: Setting, run_checks: fn() fails E) {
@@ -233,4 +255,6 @@ fn main() {
     play_many_interviews(port)
     run_out_of_room(port)
   })
+
+  with_server(port, 1 << 20, "128M", () => play_when_full(port))
 }
