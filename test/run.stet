@@ -41,19 +41,19 @@ fn open(port: net.Port, opening: Str) -> Connection {
   connection
 }
 
-fn send_chunk(edit connection: Connection, at: Int) {
-  send(edit connection, concat(["SEND {chunk_size}\n", content(at, chunk_size)]))
+fn send_chunk(edit connection: Connection, at: Int, size: Int = chunk_size) {
+  send(edit connection, concat(["SEND {size}\n", content(at, size)]))
 }
 
 // Sends a whole stream, as fast as the window allows.
-fn publish(edit connection: Connection, size: Int) {
+fn publish(edit connection: Connection, size: Int, send_size: Int = chunk_size) {
   var played = 0
-  for at in 0..size by chunk_size {
-    while at + chunk_size > played + window {
+  for at in 0..size by send_size {
+    while at + send_size > played + window {
       played = number(next_line(edit connection).trim_prefix("PLAYED "))
     }
 
-    send_chunk(edit connection, at)
+    send_chunk(edit connection, at, min(send_size, size - at))
   }
 
   send(edit connection, "END\n")
@@ -207,22 +207,41 @@ fn run_out_of_room(port: net.Port) {
   })
 }
 
+// The ways in which a listener that doesn't read can make the server hold its output. If it has
+// sent more than the server has acted on, its connection holds some of that output back.
+type Hoarding = one_grant | unfinished_line | many_grants
+
+fn hoard(edit casual: Connection, way: Hoarding, size: Int) {
+  send(edit casual, match way {
+    :one_grant => "CREDIT {size}\n"
+    :unfinished_line => "CREDIT {size}\nCREDIT 0"
+    :many_grants => "CREDIT 65000\n".repeat(2000)
+  })
+}
+
 // The server has all the streams and connections that it will take, and its listeners don't read.
-fn play_when_full(port: net.Port) {
-  size = 4 << 20
+// Every client that was let in still gets to its end.
+fn play_when_full(port: net.Port, way: Hoarding, send_size: Int) {
+  size = 2 << 20
   var active: List<Connection> = [
     open(port, "PUBLISH long archive"),
     open(port, "READ long archive"),
   ]
   var others = open_until_full(port, "OK {window}", number => "PUBLISH other-{number} archive")
   var stuck = open_until_full(port, "OK", _ => "LISTEN long")
-  for edit casual in stuck { send(edit casual, "CREDIT {size}\n") }
+  check(stuck.size >= 20, "room for a crowd, and not {stuck.size}")
+  for edit casual in stuck { hoard(edit casual, way, size) }
 
   tasks.each(edit active, (i, client) => {
-    if i == 0 { publish(edit client, size) } else { keep_up(edit client, size, window) }
+    if i == 0 { publish(edit client, size, send_size) } else { keep_up(edit client, size, window) }
   })
 
   for edit publisher in others { publish(edit publisher, 0) }
+
+  for edit casual in stuck {
+    if way is :unfinished_line { send(edit casual, "\n") }
+    _ = read_to_end(edit casual, size, size)
+  }
 }
 
 fn with_server<E>(port: net.Port, buffer: Int, memory: Setting, run_checks: fn() fails E) {
@@ -256,5 +275,12 @@ fn main() {
     run_out_of_room(port)
   })
 
-  with_server(port, 1 << 20, "128M", () => play_when_full(port))
+  // Sends that don't divide an outbox evenly make it grow in steps, and so take more room.
+  for buffer in [1 << 20, 4 << 20] {
+    for send_size in [chunk_size, 63_000] {
+      for way in Hoarding.all {
+        with_server(port, buffer, "128M", () => play_when_full(port, way, send_size))
+      }
+    }
+  }
 }
