@@ -15,7 +15,7 @@
 6. A reader that keeps up misses nothing. It skips only when its buffer overflows.
 7. When the publisher asks who is holding things up, the answer is exactly what the stream is waiting for.
 8. While the publisher is connected, a reader that the rule can't do without resumes with no loss, if it never has more credit outstanding than `--buffer`. Credit is outstanding until the reader has safely stored the bytes that it was for.
-9. Only its own publisher's leaving cuts a stream.
+9. Only its own publisher's leaving cuts a stream. So the broker lets in no more clients than it has memory for, even if they all stop reading.
 10. With `TOKENS`, only the publisher's token publishes, and no token reads under another's name, not even the publisher's.
 11. A stream is dropped once its publisher and all of its readers have left.
 
@@ -30,7 +30,7 @@
 - A stream's name is free once its publisher has left. Its readers can still finish.
 - After `END` or `CUT`, the broker closes its own side, and waits for the reader to close.
 - A client that has opened or joined a stream may be silent for any time between commands. One that stalls for 60 s before that, within a command, or with more output unread than its connection can hold is disconnected.
-- `ERR full` means that there are 1,000 publishers, or no room for another stream or connection. A stream reserves twice `--buffer` plus 256 KiB.
+- `ERR full` means that there are 1,000 publishers, or no room for another stream or connection. A stream reserves twice `--buffer` plus 256 KiB. Streams get about 45% of the memory limit (`STET_MEMORY`, or else the machine's), and there's room for one connection in each MiB of it.
 - `ERR try-later` is for a public address that has sent many wrong tokens. Local and private addresses are never limited, and nor is a token of 16 bytes or more.
 - A number in a command is at most 2^56, and a reader's grants add up to less than 2^63.
 - At a shutdown, clients get `ERR stopping`, or `CUT` if their publisher was disconnected first.

@@ -116,8 +116,9 @@ The proofs take Stet's libraries on trust, including that they check tokens righ
 - That a client leaves just when its connection ends.
 - That waking one reader wakes no other, and that a woken connection goes on to send its news.
 - That `TOKENS` turns signing in on, that a valid token gets in, and that no token is logged or sent back.
-- The 60 s timeouts, the limits on lines and numbers, `ERR full` for want of memory, and shutting down.
+- The 60 s timeouts, the limits on lines and numbers, `ERR full` for want of memory or connections, and shutting down.
+- That a full server has the memory for everyone that it let in.
 
-The tests include a byte-by-byte model of a stream, clients that race on a simulated network, an archive that crashes at random, and the built program playing 256 MiB past 101 stuck readers, and 300 interviews in room for about 35.
+The tests include a byte-by-byte model of a stream, clients that race on a simulated network, an archive that crashes at random, and the built program playing 256 MiB past 101 stuck readers, and 300 interviews in room for about 20.
 
-**Neither proved nor tested:** `ERR try-later`, which needs a client with a public address, and `ERR full` for too many connections.
+**Neither proved nor tested:** `ERR try-later`, which needs a client with a public address.

@@ -1,9 +1,7 @@
 // A publisher's connection.
-import server/config
 import server/listener { Connection }
 import ./broker { Broker, Progress, StreamId }
 import ./protocol
-import ./refusal { Refusal }
 import ./rule { Rule }
 import ./stream { Sizes, Stale }
 
@@ -31,7 +29,6 @@ pub fn serve(edit connection: Connection, name: Str, take rule: Rule, sizes: Siz
     Broker.append.calls.size == Connection.read_exact.calls.size
   }
 
-  if not config.has_memory_for_growth(sizes.tape_capacity()) { fail Refusal.full }
   on_air = OnAir { id: Broker.open(name, rule, sizes) }
   connection.send("OK {sizes.window}\n")
   connection.idle_timeout = forever

@@ -13,12 +13,14 @@ import ./stream { ByteCount, Sizes, Stale }
 
 const window = 4 * protocol.max_send_size
 const outbox_size = 64 << 10
+const connection_memory = 4 * outbox_size  // for a reader that's stuck: its outbox and a delivery
 
 pub const options: listener.Options = listener.Options {
   shutdown_timeout: 4s,
   read_timeout: 60s,  // A client may be silent for as long as it likes, but not within a command.
   files_per_connection: 0,
-  memory_per_connection: 4 * outbox_size,
+  // The listener would give connections half of the memory. This leaves them a quarter.
+  memory_per_connection: 2 * connection_memory,
   limits: tasks.Limits { cpu: :per_slice(10s), memory: 4 << 20 },
 }
 
@@ -47,9 +49,19 @@ pub fn handle_connection(edit connection: listener.Connection, buffer: ByteCount
 
 fn serve(edit connection: listener.Connection, sizes: Sizes, tokens: Tokens?) {
   match access.read_opening(edit connection, tokens) {
-    :publish(name, rule) => publishing.serve(edit connection, name, rule, sizes)
+    :publish(name, rule) => {
+      if not has_room_for_stream(sizes) { fail Refusal.full }
+      publishing.serve(edit connection, name, rule, sizes)
+    }
     :read(stream_name, name, from) => reading.serve(edit connection, stream_name, name, from)
   }
+}
+
+// The listener lets connections in however much the streams hold, so streams have to leave room for
+// all of them. Near its memory limit, the server would end whichever connection next needed some.
+fn has_room_for_stream(sizes: Sizes) -> Bool {
+  for_connections = options.effective_max_connections() * connection_memory
+  config.has_memory_for_growth(sizes.tape_capacity() + for_connections)
 }
 
 // The listener calls this whenever a connection ends, unless handle_connection returned normally.
