@@ -1,5 +1,7 @@
 // These tests run the real main on a simulated network and clock.
+import net
 import tasks
+import server/listener { Connection }
 import server/scenarios { checkpoint, close, send_sigterm, wait, write_bytes }
 
 with scenarios
@@ -314,6 +316,33 @@ test "a reader that grants credit but doesn't read holds the stream, and misses 
     expect who() == "HELD 1 archive\narchive backed-up\n"
     received = receive("archive")
     expect received.count("x") == 4 * 65_536 and not received.contains("GAP")
+  })
+}
+
+// A scene's own connections read whenever they write, and this one doesn't.
+fn join_without_reading(name: Str) -> Connection {
+  var connection = listener.wrap_outgoing(net.connect("127.0.0.1", 8090).into_id(), 60s)
+  connection.send("READ tape {name}\n")
+  expect connection.read_line(100) == "OK"
+  connection
+}
+
+fn grant(edit connection: Connection, bytes: Int) {
+  connection.send("CREDIT {bytes}\n")
+  connection.flush()
+  wait(1s)
+}
+
+test "a reader that grants credit in pieces but doesn't read is backed up, not short of credit" {
+  with_server(() => {
+    publish("archive")
+    for _ in 0..4 { _ = play("x".repeat(65_536)) }
+
+    var archive = join_without_reading("archive")
+    for _ in 0..10 { grant(edit archive, 65_536) }
+
+    _ = receive("publisher")
+    expect who() == "HELD 1 archive\narchive backed-up\n"
   })
 }
 
