@@ -346,6 +346,53 @@ test "a reader that grants credit in pieces but doesn't read is backed up, not s
   })
 }
 
+type Pages = Int where 1 <= it <= 10  // of 4 KiB, and a scene's connection holds 16
+type Turn = grant(Pages) | grant_twice_at_once(Pages) | read_everything
+
+fn read_up_to(edit connection: Connection, edit received: Int, end: Int) {
+  while received < end {
+    header = connection.read_line(100).utf8_lossy()
+    size = header.trim_prefix("DATA {received} ").to_int() else panic("unexpected: {header}")
+    received += connection.read_exact(Size.of(size) else panic("unexpected: {header}")).size
+  }
+
+  wait(1s)
+}
+
+// The cause is judged only by what the two clients have seen. The stream always has more waiting.
+test "whenever a reader grants and reads, WHO says which of the two the stream is waiting for" (
+  turns: List<Turn>,
+) {
+  with_server(() => {
+    publish("archive")
+    for _ in 0..4 { _ = play("x".repeat(65_536)) }
+
+    var archive = join_without_reading("archive"), granted = 0, received = 0, played = 0
+    for turn in turns {
+      if granted > 40 * 4096 { break }
+      match turn {
+        :grant(pages) => {
+          grant(edit archive, pages * 4096)
+          granted += pages * 4096
+        }
+        :grant_twice_at_once(pages) => {
+          archive.send("CREDIT {pages * 4096}\n")
+          grant(edit archive, pages * 4096)
+          granted += 2 * pages * 4096
+        }
+        :read_everything => read_up_to(edit archive, edit received, granted)
+      }
+
+      if receive("publisher").words().last() is some(offset) {
+        played = offset.to_int() else panic("unexpected: {offset}")
+      }
+
+      if played < granted { expect who() == "HELD 1 archive\narchive backed-up\n" }
+      if received == granted { expect who() == "HELD 1 archive\narchive no-credit\n" }
+    }
+  })
+}
+
 // ## Ending
 
 test "each reader is told of the end once it has had everything before it" {
