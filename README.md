@@ -47,7 +47,7 @@ A rule is a reader's name, or `all of (…)`, `any of (…)` or `N of (…)` aro
 |-|-|
 | `PUBLISH stream rule` | Opens the stream. The reply is `OK window`. |
 | `SEND size` | Adds up to 65,536 bytes. The total sent must stay within `window` bytes of the last `PLAYED`, which is how the publisher is slowed. |
-| `WHO` | The reply is `FREE`, or `HELD count rule` with what's left of the rule to satisfy. `count` lines follow, each a name and `absent`, `no-credit` or `backed-up` (it has credit, but isn't reading fast enough). |
+| `WHO` | The reply is `FREE`, or `HELD count rule` with what's left of the rule to satisfy. `count` lines follow, each a name and `absent`, `no-credit` or `backed-up` (it isn't reading fast enough, so more credit wouldn't help). |
 | `END` | There's no more to send. Stay connected until the broker says `END` too. |
 
 The publisher is sent `PLAYED offset` as the stream advances, and `END size` once all of it has been played.
@@ -87,7 +87,7 @@ A refusal is `ERR word`, and closes the connection. The words are in src/refusal
 - A reader is seated under the name that it gave, and a listener under none. Joining is refused only for a name that's taken or isn't in the rule, or an offset that hasn't been reached.
 - A reader skips only when it lags by more than its buffer.
 - If the rule can't do without a reader, and that reader never has more than a buffer of credit outstanding, it's never skipped, and gets no gap when it joins again from what it has received.
-- The rule that answers `WHO` names nobody who is ready, and is satisfied by exactly the groups whose being ready would let the stream advance. Each of its names comes with a true cause.
+- The rule that answers `WHO` names nobody who is ready, and is satisfied by exactly the groups whose being ready would let the stream advance. A reader is called `no-credit` just when the credit that was read from it is spent and nothing is being written to it.
 - It never holds more of the publisher's bytes than it reserved room for, apart from its readers' queues.
 
 **Of what a reader is sent:**
@@ -113,6 +113,7 @@ The proofs take Stet's libraries on trust, including that they check tokens righ
 
 - Reading rules, and every command but `CREDIT`.
 - What the publisher is sent, including the text of `WHO`'s answer, and waking the publisher.
+- That `WHO`'s `no-credit` and `backed-up` match what the reader has really granted and read.
 - That a client leaves just when its connection ends.
 - That waking one reader wakes no other, and that a woken connection goes on to send its news.
 - That `TOKENS` turns signing in on, that a valid token gets in, and that no token is logged or sent back.

@@ -265,6 +265,10 @@ pub fn Streams.collect(edit self, id: ReaderId) -> Delivery fails Stale {
   @change(id.stream, found => found.collect(id.seat))
 }
 
+pub fn Streams.mark_sent(edit self, id: ReaderId) fails Stale {
+  @change(id.stream, found => found.mark_sent(id.seat))
+}
+
 // This is a cleanup, so it may be repeated.
 pub fn Streams.leave(edit self, id: ReaderId) {
   claim @reader(id) is none

@@ -347,7 +347,12 @@ test "a reader that grants credit in pieces but doesn't read is backed up, not s
 }
 
 type Pages = Int where 1 <= it <= 10  // of 4 KiB, and a scene's connection holds 16
-type Turn = grant(Pages) | grant_twice_at_once(Pages) | read_everything
+
+type Turn =
+  | grant(Pages)
+  | grant_twice_at_once(Pages)
+  | grant_in_split_lines(Pages)
+  | read_everything
 
 fn read_up_to(edit connection: Connection, edit received: Int, end: Int) {
   while received < end {
@@ -377,6 +382,14 @@ test "whenever a reader grants and reads, WHO says which of the two the stream i
         }
         :grant_twice_at_once(pages) => {
           archive.send("CREDIT {pages * 4096}\n")
+          grant(edit archive, pages * 4096)
+          granted += 2 * pages * 4096
+        }
+        :grant_in_split_lines(pages) => {
+          archive.send("CREDIT {pages * 4096}\nCREDIT 0\nCRE")
+          archive.flush()
+          wait(1s)
+          archive.send("DIT 0\n")
           grant(edit archive, pages * 4096)
           granted += 2 * pages * 4096
         }

@@ -17,8 +17,9 @@ pub type Reader {
   pub readonly told: Size,
   pub readonly position: Size,
   pub readonly outbox: List<u8> = [],
-  pub readonly granted: Int = 0,    // all the credit that it has given
-  pub readonly delivered: Int = 0,  // all the bytes that have left its outbox
+  pub readonly granted: Int = 0,          // all the credit that it has given
+  pub readonly delivered: Int = 0,        // all the bytes that have left its outbox
+  pub readonly is_sending: Bool = false,  // whether its connection is writing what it collected
 }
   claim @told + @outbox.size <= @position and @outbox.size <= @limits.outbox
 
@@ -28,6 +29,7 @@ pub type Reader {
   // Nothing counts as sent or reported unless `collect` returned it, and only `grant` gives credit.
   claim every method except [collect] { @told == old @told and @delivered == old @delivered }
   claim every method except [grant] { @granted == old @granted }
+  claim every method except [collect, mark_sent] { @is_sending == old @is_sending }
 
 // What to send a reader next: the stream's bytes from offset `at`, and then a gap.
 pub data Delivery { at: Size, bytes: List<u8>, gap: Size }
@@ -95,9 +97,17 @@ pub fn Reader.collect(edit self) -> Delivery {
   claim result.at == old @told and @told == result.at + result.bytes.size + result.gap
   claim result.bytes == old @outbox and @delivered == old @delivered + result.bytes.size
   claim @told == @position == old @position
+  claim @is_sending
 
   delivery = Delivery { at: @told, gap: @gap(), bytes: replace(edit @outbox, []) }
   @told = @position
   @delivered += delivery.bytes.size
+  @is_sending = true
   delivery
+}
+
+pub fn Reader.mark_sent(edit self) {
+  claim not @is_sending
+
+  @is_sending = false
 }

@@ -68,15 +68,27 @@ fn deliver_stream(edit connection: Connection, take seated: Seated) {
 
   claim before Connection.read_line_or(_, _, _, _) { Broker.grant.calls.size == lines_read() }
 
+  // **Holdups.** While it waits for credit, it doesn't count as sending.
+  claim before Broker.mark_sent(id) { id == seated.id }
+  claim before Connection.read_line_or(_, _, _, _) { Broker.mark_sent.calls.size == collects() }
+
   // **Waking.** It waits on a key of its own, so other readers' news leaves it asleep.
   claim before Connection.read_line_or(_, _, key, _) { key == seated.id.notify() }
 
   connection.send("OK\n")
   loop {
+    invariant sends() == collects() + 1 and Broker.mark_sent.calls.size == collects()
+    invariant Broker.grant.calls.size == lines_read()
+
     connection.send(protocol.encode_delivery(Broker.collect(seated.id)))
     if Broker.ending_for(seated.id) is some((ending, size)) {
       return connection.send(protocol.encode_ending(ending, size))
     }
+
+    // `send` holds output back to batch it. Unless another line is here, the read below would wait
+    // to write that, with the reader no longer counted as sending.
+    if not connection.buffered().has('\n') { connection.flush() }
+    Broker.mark_sent(seated.id)
 
     // Let the other readers empty their outboxes, or this one could run the stream on past them.
     _ = tasks.sleep(0s)

@@ -230,8 +230,9 @@ pub fn Stream.abandon(edit self) {
   if @ending() is none { @is_cut = true }
 }
 
-// Why a reader can't take another byte. If it's `:backed_up`, it has credit, but its connection
-// hasn't taken what was last put in its outbox.
+// Why a reader can't take another byte. If it's `:backed_up`, it has to read before more credit
+// would help. A connection that's waiting to write reads no grants, so it may have more credit than
+// has been counted.
 pub table Cause | word: Str {
   absent        | "absent"
   no_credit     | "no-credit"
@@ -261,14 +262,14 @@ spec fn Stream.is_cause_for(self, name: Text, cause: Cause) -> Bool {
   has_credit = holder.granted > holder.delivered + holder.outbox.size
   match cause {
     :absent => false
-    :no_credit => not has_credit
-    :backed_up => has_credit
+    :no_credit => not has_credit and not holder.is_sending
+    :backed_up => has_credit or holder.is_sending
   }
 }
 
 fn Stream.cause_for(self, name: Text) -> Cause {
   holder = @readers.get(:named(name)) else return :absent
-  if holder.credit() == 0 { :no_credit } else { :backed_up }
+  if holder.credit() == 0 and not holder.is_sending { :no_credit } else { :backed_up }
 }
 
 // ## For readers
@@ -395,6 +396,15 @@ pub fn Stream.collect(edit self, seat: Seat) -> Delivery {
   collector.follow(@tape, @played)
   @play()
   delivery
+}
+
+// The reader's connection is no longer waiting to write, so it can read grants again.
+pub fn Stream.mark_sent(edit self, seat: Seat) {
+  claim if succeeds { not @readers[seat].is_sending }
+
+  edit sender = @readers.get(seat) else fail Stale {}
+  sender.mark_sent()
+  @play()
 }
 
 // A seat or a stream was used after it had been given up. That's a bug, but the panic for it has to
