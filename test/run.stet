@@ -260,8 +260,24 @@ fn with_server<E>(port: net.Port, buffer: Int, memory: Setting, run_checks: fn()
   check(exec.stop(server, :term, 10s) is :exited(0), "the server to stop cleanly")
 }
 
+// A scene can't set a variable to nothing.
+fn refuse_to_start(port: net.Port, tokens: Setting) {
+  program = Env.get("PROGRAM") else panic("PROGRAM isn't set")
+  command = exec.any_program(program, ["--listen", "127.0.0.1:{port}"])
+  :started(server) = exec.start(command, exec.Start {
+    output: :pipe,
+    settings: [exec.EnvVar { name: "TOKENS", value: tokens }],
+  }) else panic("the server didn't start")
+
+  check(Exec.stream(server, :output)?.next() is none, "no listening with TOKENS={tokens}")
+  check(Exec.wait(server) is :exited(2), "a bad setting's exit code")
+}
+
 fn main() {
   port = settings.port("PORT") else panic("PORT isn't set")
+  refuse_to_start(port, "")
+  refuse_to_start(port, "publisher:")
+
   with_server(port, 1 << 20, "1G", () => {
     play_past_stuck_readers(port)
     grant_long_after_the_end(port)
