@@ -67,7 +67,7 @@ The publisher is sent `PLAYED offset` as the stream advances, and `END size` onc
 
 A refusal is `ERR word`, and closes the connection. The words are in src/refusal.stet.
 
-**Signing in.** By default, anyone who can connect may publish, listen, or take any name. To stop that, set `TOKENS=publisher:TOKEN,east:TOKEN,guest:TOKEN`, with a different random token of 16 bytes or more for each. A client then begins with `AUTH token`, and gets `OK`. Only `publisher` may publish, a reader may use only its token's name, and any token may listen. The connection isn't encrypted.
+**Signing in.** By default, anyone who can connect may publish, listen, or take any name. To stop that, set `TOKENS=publisher:TOKEN,east:TOKEN,guest:TOKEN`, with a different random token of 16 bytes or more for each. A client then begins with `AUTH token`, and gets `OK`. Only `publisher` may publish, a reader may use only its token's name, and any token may listen. The connection isn't encrypted. If `TOKENS` is set but empty or malformed, the server doesn't start.
 
 ## How it's built
 

@@ -5,7 +5,6 @@ must only panic explicitly
 
 import cli
 import net
-import settings
 import tasks
 import server/config
 import server/listener
@@ -34,7 +33,9 @@ claim never uses broker.wake_reader except [broker.wake_connections]
 // The exit code is 2 for a bad option, and 1 for any other failure.
 fn main() {
   Options { listen: address, buffer } = cli.read<Options>("paced")
-  tokens = if settings.has("TOKENS") { config.tokens_from_env("TOKENS") } else { none }
+
+  // `settings.has` would take an empty TOKENS for none, and so leave the server open to all.
+  tokens = if Env.names().has("TOKENS") { config.tokens_from_env("TOKENS") } else { none }
   with Broker = broker.new() {
     has_listened = listener.serve(
       address.host,
