@@ -56,6 +56,11 @@ pub port type Streams { on_air: Map<Text, StreamId> = Map(), all: Map<StreamId, 
     every id, _ in @all { not @is_cut(id) or (old self).is_cut(id) }
   }
 
+  // Only its own publisher's END lets it be complete, so part of a stream can't pass for all of it.
+  claim every pub method except [mark_end] {
+    every id, _ in @all { not @has_end(id) or (old self).has_end(id) }
+  }
+
   // **Waking.** A reader that gets news is woken, unless that came from its own call.
   claim every pub method except [join, grant, collect] {
     every id: ReaderId { @has_told_of_news(old self, id) }
@@ -83,6 +88,10 @@ spec fn Streams.keeps_content(self, before: Streams, id: StreamId) -> Bool {
 
 spec fn Streams.is_cut(self, id: StreamId) -> Bool {
   @all.get(id) is some(found) and found.ending() is :cut
+}
+
+spec fn Streams.has_end(self, id: StreamId) -> Bool {
+  @all.get(id) is some(found) and found.has_end
 }
 
 spec fn Streams.is_on_air(self, id: StreamId) -> Bool {
@@ -167,6 +176,8 @@ pub fn Streams.append(edit self, id: StreamId, bytes: [u8]) fails Refusal | Stal
 }
 
 pub fn Streams.mark_end(edit self, id: StreamId) fails Stale {
+  claim every other, _ in @all { other == id or @has_end(other) == (old self).has_end(other) }
+
   @change(id, found => found.mark_end())
 }
 

@@ -35,7 +35,7 @@ pub type Stream {
   pub readonly tape: Tape,
   pub readonly played: Size = 0,
   pub readonly readers: Map<Seat, Reader> = Map(),
-  has_end: Bool = false,  // whether the publisher has sent all that it will
+  pub readonly has_end: Bool = false,  // whether the publisher has sent all that it will
   is_cut: Bool = false,
   listeners_seen: Int = 0,
 }
