@@ -7,7 +7,7 @@ A TCP broker that plays a stream once to many readers. The publisher says who mu
     stet build
     tmp/main --listen 127.0.0.1:7000
 
-`--buffer BYTES` is how far a reader may lag before it skips, 1 MiB by default. Nothing is saved, so a restart ends every stream.
+`--buffer BYTES` is how far a reader may lag before it skips, 1 MiB by default. Below 64 KiB, a burst can skip even a reader that's keeping up. Nothing is saved, so a restart ends every stream.
 
 To try it, start it with `--buffer 8`, and run this in bash:
 
@@ -114,12 +114,12 @@ The proofs take Stet's libraries on trust, including that they check tokens righ
 - Reading rules, and every command but `CREDIT`.
 - What the publisher is sent, including the text of `WHO`'s answer, and waking the publisher.
 - That `WHO`'s `no-credit` and `backed-up` match what the reader has really granted and read.
-- That a client leaves just when its connection ends.
+- That each valid `SEND`, `END` and `CREDIT` is accepted, and that a client leaves just when its connection ends.
 - That waking one reader wakes no other, and that a woken connection goes on to send its news.
 - That `TOKENS` turns signing in on, that a valid token gets in, and that no token is logged or sent back.
 - The 60 s timeouts, the limits on lines and numbers, `ERR full` for want of memory or connections, and shutting down.
 - That a full server has the memory for everyone that it let in.
 
-The tests include a byte-by-byte model of a stream, clients that race on a simulated network, an archive that crashes at random, and the built program playing 256 MiB past 101 stuck readers, and 300 interviews in room for about 20.
+The tests include a byte-by-byte model of a stream, clients that race on a simulated network, an archive that crashes at random, and the built program playing 256 MiB past 101 stuck readers, 300 interviews in room for about 20, and an interview on a full server whose listeners don't read.
 
 **Neither proved nor tested:** `ERR try-later`, which needs a client with a public address.
