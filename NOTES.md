@@ -1,15 +1,9 @@
 # Notes
 
 ## Open questions
-- **Does credit alone make a reader one that keeps up?** A reader could grant a gigabyte and then stop reading. The broker would have to store without limit, or drop bytes that it had counted as delivered. So credit counts only while the reader's connection is also taking what it's sent, 64 KiB at a time.
-- **How far does a reader skip?** To the live edge, so that it gets a few long gaps and not many short ones.
-- **What if a reader that the rule needs goes away?** The stream waits for it, with no time limit. The rule is never relaxed.
 - **Should the publisher learn that the archives have stored everything?** The spec has credit but no receipts, so `PLAYED` and `END` mean that the bytes are on their way. An archive that crashes then may not have them, and it can't resume once the publisher has left.
 - **Should a reader that resumes have to say which playing it means?** A stream is known only by its name. If that's published again with other bytes, a reader that resumes from an offset gets the new stream's tail and an `END`, with no warning. An id in the reader's `OK` would stop that. Until then, give each playing a new name.
 - **May listeners keep others out?** They have no quota and no time limit. One that pauses on a finished interview keeps that stream's memory, so enough of them get publishers `ERR full`. A crowd can also take every connection, and keep a needed reader out. The alternatives are to skip such listeners to the end when room is short, and to keep connections for the readers in a rule.
-- **Should a very slow reader be disconnected?** TCP reports reading in steps of up to about 360 KB. So a reader that takes under about 6 KB a second can look stalled for 60 s, if it has granted more than its connection holds. With 64 KiB of credit at a time, it's safe. With no timeout it would stay, but a vanished machine would keep its name for longer.
-- **Should a `--buffer` under 64 KiB be refused?** The stream moves by up to 64 KiB at once, so a burst can overflow a smaller buffer even for a reader that has credit and is reading. It's allowed because it suits a demonstration. A reader that the rule needs isn't affected.
-- **Should a rule be able to name a reader twice?** It can, so that `any of (all of (ann, bob), all of (ann, cy))` can be written. But then ann alone satisfies `2 of (ann, any of (ann, bob))`, and `WHO` can answer `any of (ann, ann)`, which `PUBLISH` would refuse. The alternative is to allow each name once.
 
 ## What must always hold
 1. The stream advances only as far as a group that satisfies the rule has granted credit.
@@ -17,7 +11,7 @@
 3. No reader is sent more bytes than it allowed.
 4. Each reader's received ranges and reported gaps cover the stream exactly, with no overlap.
 5. What a reader receives is what the publisher sent at that offset.
-6. A reader that keeps up misses nothing, apart from the question about small buffers above. It skips only when its buffer overflows.
+6. A reader that keeps up misses nothing, unless `--buffer` is under 64 KiB. It skips only when its buffer overflows.
 7. When the publisher asks who is holding things up, the answer is exactly what the stream is waiting for.
 8. While the publisher is connected, a reader that the rule can't do without resumes with no loss, if it never has more credit outstanding than `--buffer`. Credit is outstanding until the reader has safely stored the bytes that it was for.
 9. Only its own publisher's leaving cuts a stream. So the broker lets in no more clients than it has memory for, even if they all stop reading.
@@ -25,8 +19,13 @@
 11. A stream is dropped once its publisher and all of its readers have left.
 
 ## Other rules
+- Credit counts only while the reader's connection is also taking what it's sent, 64 KiB at a time.
+- A reader that skips goes to the live edge.
+- If a reader that the rule needs goes away, the stream waits for it with no time limit. The rule is never relaxed.
+- A `--buffer` under 64 KiB is allowed. The stream moves by up to 64 KiB at once, so a burst can then skip a reader that has credit and is reading, though never one that the rule needs.
+- A very slow reader with a large grant may be disconnected. TCP reports reading in steps of up to about 360 KB, so it can look stalled for 60 s.
 - The satisfying group may change from byte to byte. With "any two of three", two transcribers get each byte, but all three may have gaps.
-- A name may appear in several groups of a rule, but a group can't have the same part twice. If a name is repeated, `WHO` may list a reader that a simpler form of the rule would leave out.
+- A name may be repeated in a rule, but a group can't have the same part twice. `WHO` may then list a reader that a simpler form of the rule would leave out, or answer `any of (ann, ann)`.
 - `WHO` is about the next byte, even if that hasn't been sent, so it also shows who is missing before a stream starts.
 - Credit is spent only on the stream's bytes. Headers and gaps are free. Credit lapses when its connection ends.
 - A reader can join only while the publisher is connected, and at an offset that has been reached. If that's more than a buffer behind, it starts with a gap.

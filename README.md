@@ -41,7 +41,7 @@ END 19                        END 19
 
 Messages are lines, of up to 4,096 bytes from a client. `SEND` and `DATA` are followed by exactly that many raw bytes. Offsets count bytes from the start of the stream. A name is 1 to 64 letters, digits, `-`, `_` or `.`.
 
-A rule is a reader's name, or `all of (…)`, `any of (…)` or `N of (…)` around other rules, up to 32 deep.
+A rule is a reader's name, or `all of (…)`, `any of (…)` or `N of (…)` around other rules, up to 32 deep. A name may be repeated, and one reader then fills every place where it's named. So ann alone satisfies `2 of (ann, any of (ann, bob))`.
 
 | A publisher sends | |
 |-|-|
@@ -66,6 +66,8 @@ The publisher is sent `PLAYED offset` as the stream advances, and `END size` onc
 | `CUT size` | That was all that was played, because the publisher left early. |
 
 A refusal is `ERR word`, and closes the connection. The words are in src/refusal.stet.
+
+**Slow readers.** A reader that takes under about 6 KB a second may be disconnected as stalled, if it has granted more than its connection can hold. To stay clear of that, have at most 64 KiB of credit outstanding, and grant more as the bytes are read.
 
 **Signing in.** By default, anyone who can connect may publish, listen, or take any name. To stop that, set `TOKENS=publisher:TOKEN,east:TOKEN,guest:TOKEN`, with a different random token of 16 bytes or more for each. A client then begins with `AUTH token`, and gets `OK`. Only `publisher` may publish, a reader may use only its token's name, and any token may listen. The connection isn't encrypted. If `TOKENS` is set but empty or malformed, the server doesn't start.
 
