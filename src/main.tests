@@ -282,6 +282,24 @@ test "one byte more of credit than the buffer can lose a needed reader its place
   })
 }
 
+// ## Playings
+
+test "a reader can't resume into a later playing of its stream" {
+  with_server(() => {
+    publish("any of (east, west)")
+    read_as("east", 4)
+    read_as("west", 8)
+    expect play("AAAAAAAA") == "PLAYED 8\n"
+    expect receive("east") == "DATA 0 4\nAAAA"
+    for client in ["east", "west", "publisher"] { close(client) }
+
+    publish("any of (east, west)")
+    read_as("west", 8)
+    expect send("publisher", "SEND 8\nBBBBBBBBEND\n") == "PLAYED 8\nEND 8\n"
+    expect_refusal("east", "READ tape east 4\nCREDIT 4\n", "bad-command")
+  })
+}
+
 // ## Who is holding things up
 
 fn who() -> Text { send("publisher", "WHO\n") }
