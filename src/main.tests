@@ -2,7 +2,7 @@
 import net
 import tasks
 import server/listener { Connection }
-import server/scenarios { checkpoint, close, send_sigterm, wait, write_bytes }
+import server/scenarios { checkpoint, close, kill, send_sigterm, start, wait, write_bytes }
 
 with scenarios
 
@@ -297,6 +297,51 @@ test "a reader can't resume into a later playing of its stream" {
     read_as("west", 8)
     expect send("publisher", "SEND 8\nBBBBBBBBEND\n") == "PLAYED 8\nEND 8\n"
     expect_refusal("east", "READ tape east 4\nCREDIT 4\n", "bad-command")
+  })
+}
+
+// What a client has stored of the playing that's all `letter`, and what followed its first OK.
+data Recording { letter: Text, stored: Text = "", id: Text = "" }
+
+// Takes one more byte, on a new connection.
+fn Recording.resume(edit self, opening: Str) {
+  reply = send("client", "{opening} {@stored.size} {@id}\n")
+  expect reply.starts_with("OK")
+  if @stored.is_empty() { @id = reply.trim_prefix("OK").trim() }
+  @stored.add(send("client", "CREDIT 1\n").trim_prefix("DATA {@stored.size} 1\n"))
+  close("client")
+}
+
+type Mishap = reconnect | publish_again | restart
+type Mishaps = List<Mishap> where it.size <= 7
+
+fn play_to_west(letter: Str) {
+  publish("any of (east, west)")
+  read_as("west", 8)
+  expect play(letter.repeat(8)) == "PLAYED 8\n"
+}
+
+test "however a reader and its stream come and go, its copy is of one playing" (mishaps: Mishaps) {
+  opening = each("READ tape east", "LISTEN tape")
+  with_server(() => {
+    play_to_west("A")
+    var held = Recording { letter: "A" }
+    held.resume(opening)
+    for at, mishap in mishaps {
+      if mishap is not :reconnect {
+        if mishap is :restart { kill() }
+        for client in ["publisher", "west"] { close(client) }
+
+        if mishap is :restart { start([]) }
+        letter = "BCDEFGH"[at..at + 1]
+        play_to_west(letter)
+        expect_refusal("stale-{at}", "{opening} {held.stored.size} {held.id}\n", "other-playing")
+        held = Recording { letter }
+      }
+
+      held.resume(opening)
+      expect held.stored == held.letter.repeat(held.stored.size)
+    }
   })
 }
 
