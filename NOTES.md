@@ -2,7 +2,6 @@
 
 ## Open questions
 - **Should the publisher learn that the archives have stored everything?** The spec has credit but no receipts, so `PLAYED` and `END` mean that the bytes are on their way. An archive that crashes then may not have them, and it can't resume once the publisher has left.
-- **Should a reader that resumes have to say which playing it means?** A stream is known only by its name. If that's published again with other bytes, a reader that resumes from an offset gets the new stream's tail and an `END`, with no warning. An id in the reader's `OK` would stop that. Until then, give each playing a new name.
 - **May listeners keep others out?** They have no quota and no time limit. One that pauses on a finished interview keeps that stream's memory, so enough of them get publishers `ERR full`. A crowd can also take every connection, and keep a needed reader out. The alternatives are to skip such listeners to the end when room is short, and to keep connections for the readers in a rule.
 
 ## What must always hold
@@ -17,6 +16,7 @@
 9. Only its own publisher's leaving cuts a stream. So the broker lets in no more clients than it has memory for, even if they all stop reading.
 10. With `TOKENS`, only the publisher's token publishes, and no token reads under another's name, not even the publisher's.
 11. A stream is dropped once its publisher and all of its readers have left.
+12. A reader that gives an id is only ever sent bytes of that playing.
 
 ## Other rules
 - Credit counts only while the reader's connection is also taking what it's sent, 64 KiB at a time.
@@ -29,6 +29,7 @@
 - `WHO` is about the next byte, even if that hasn't been sent, so it also shows who is missing before a stream starts.
 - Credit is spent only on the stream's bytes. Headers and gaps are free. Credit lapses when its connection ends.
 - A reader can join only while the publisher is connected, and at an offset that has been reached. If that's more than a buffer behind, it starts with a gap.
+- `other-playing` comes after `denied` and `no-stream`, and ahead of `not-in-rule`, `name-taken` and `bad-offset`. Ids are compared exactly, so a malformed one gets it too.
 - A name has one connection at a time. A second is refused until the first ends, which takes a few minutes if its machine has vanished.
 - Closing either direction of a connection is leaving. If the publisher leaves or is refused before the broker's `END`, what hadn't been played is dropped, and readers get `CUT`.
 - A stream's name is free once its publisher has left. Its readers can still finish.

@@ -22,17 +22,17 @@ say 3 'SEND 19\nI\nwas\nborn in 1931\nEND\n'
 say 3 'WHO\n'
 say 4 'CREDIT 100\n'
 
-paste <(timeout 1 cat <&3) <(cat <&4) <(cat <&5) | expand -t 30
+paste <(timeout 1 cat <&3) <(cat <&4) <(cat <&5) | expand -t 30,72
 ```
 
-It prints what the publisher, the archive and the listener were each sent:
+It prints what the publisher, the archive and the listener were each sent, though the id will differ:
 
 ```
-OK 262144                     OK                            OK
-PLAYED 6                      DATA 0 6                      DATA 0 2
-HELD 2 any of (east, west)    I                             I
-east no-credit                was                           GAP 2 17
-west absent                   DATA 6 13                     END 19
+OK 262144                     OK f66b66e0-1f5e-455e-8659-ebfff4d5228b   OK f66b66e0-1f5e-455e-8659-ebfff4d5228b
+PLAYED 6                      DATA 0 6                                  DATA 0 2
+HELD 2 any of (east, west)    I                                         I
+east no-credit                was                                       GAP 2 17
+west absent                   DATA 6 13                                 END 19
 PLAYED 19                     born in 1931
 END 19                        END 19
 ```
@@ -54,8 +54,8 @@ The publisher is sent `PLAYED offset` as the stream advances, and `END size` onc
 
 | A reader sends | |
 |-|-|
-| `READ stream name [offset]` | Joins under a name from the rule, from the start or from `offset`. The reply is `OK`. |
-| `LISTEN stream [offset]` | The same with no name, so it never affects the pace. |
+| `READ stream name [offset [id]]` | Joins under a name from the rule, from the start or from `offset`. The reply is `OK id`. An offset above 0 needs the id. |
+| `LISTEN stream [offset [id]]` | The same with no name, so it never affects the pace. The id is always optional. |
 | `CREDIT bytes` | Allows that many more bytes of the stream. There's no reply. |
 
 | A reader is sent | |
@@ -64,6 +64,8 @@ The publisher is sent `PLAYED offset` as the stream advances, and `END size` onc
 | `GAP offset size` | The next bytes were skipped. |
 | `END size` | That was the whole stream. |
 | `CUT size` | That was all that was played, because the publisher left early. |
+
+Each accepted `PUBLISH` is a *playing*, with an id in the form of a name that no other has, even across a restart. To resume, a reader gives back the id from its `OK`. If the stream has been published again since, it gets `ERR other-playing`.
 
 A refusal is `ERR word`, and closes the connection. The words are in src/refusal.stet.
 

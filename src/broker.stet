@@ -3,6 +3,7 @@
 // It's edited in place and not through shared_state, whose drafts would copy a stream's buffers at
 // every change. A panic here would end the server, so main.stet has every guard proved.
 import tasks
+import uuid { Uuid }
 import ./reader { Delivery, Reader }
 import ./refusal { Refusal }
 import ./rule { Rule }
@@ -12,17 +13,19 @@ const max_streams = 1000
 
 pub shared port Broker = Streams
 
-// A stream's identity, which no later stream of the same name shares. It's also what the stream's
-// publisher waits on.
-pub type StreamId = tasks.Notify
+// A stream's identity, which no later stream of the same name shares.
+pub data StreamId {
+  playing: Uuid,  // what its readers know it by, which is random so that a restart can't repeat it
+  notify: tasks.Notify,  // what its publisher waits on
+}
 
 pub data ReaderId { stream: StreamId, seat: Seat }
 
 // What the reader waits on. Each has its own, so that a crowd with no credit is left asleep.
 pub fn ReaderId.notify(self) -> tasks.Notify {
   match @seat {
-    :named(name) => @stream.derive_from_text(name)
-    :listener(number) => @stream.derive(number)
+    :named(name) => @stream.notify.derive_from_text(name)
+    :listener(number) => @stream.notify.derive(number)
   }
 }
 
@@ -124,7 +127,7 @@ fn wake_connections(id: StreamId, changed: Stream) {
     not changed.has_news(seat) or wake_reader(ReaderId { stream: id, seat }) called
   }
 
-  id.wake_all()
+  id.notify.wake_all()
   for seat, each in changed.readers {
     if changed.has_news_for(each) { wake_reader(ReaderId { stream: id, seat }) }
   }
@@ -160,7 +163,7 @@ pub fn Streams.open(edit self, name: Str, take rule: Rule, sizes: Sizes) -> Stre
 
   if @on_air.has(name) { fail Refusal.stream_taken }
   if @on_air.size >= max_streams { fail Refusal.full }
-  id = tasks.Notify.new()
+  id = StreamId { playing: uuid.v4(Random.bytes(16)), notify: tasks.Notify.new() }
   @on_air[name] = id
   @all[id] = Stream(rule, sizes)
   id
@@ -200,8 +203,17 @@ pub fn Streams.close(edit self, id: StreamId) {
 
 // ## For readers
 
-pub fn Streams.join(edit self, stream_name: Str, name: Str?, from: Size) -> ReaderId
-    fails Refusal | Stale {
+pub fn Streams.join(
+  edit self,
+  stream_name: Str,
+  name: Str?,
+  from: Size,
+  playing: Str? = none,
+) -> ReaderId fails Refusal | Stale {
+  // **Playings.** A reader that gives an id is seated on that playing or not at all. Its deliveries
+  // are looked up by the same StreamId.
+  claim if succeeds and playing is some(given) { given == result.stream.playing.text() }
+
   claim if succeeds {
     @on_air.get(stream_name) == result.stream and result.seat.is_for(name)
   }
@@ -219,6 +231,7 @@ pub fn Streams.join(edit self, stream_name: Str, name: Str?, from: Size) -> Read
   }
 
   id = @on_air.get(stream_name) else fail Refusal.no_stream
+  if playing is some(given) and given != id.playing.text() { fail Refusal.other_playing }
   ReaderId { stream: id, seat: @change(id, found => found.join(name, from)) }
 }
 

@@ -55,7 +55,7 @@ fn Streams.seat_everyone(edit self) -> (StreamId, List<tasks.Notify>) {
   ]
   for reader in readers[..2] { @grant(reader, 100) }
 
-  (tape, [tape] + readers.map(reader => reader.notify()))
+  (tape, [tape.notify] + readers.map(reader => reader.notify()))
 }
 
 test "playing wakes the publisher and the readers with credit, and leaves the others asleep" {

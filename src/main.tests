@@ -1,8 +1,10 @@
 // These tests run the real main on a simulated network and clock.
 import net
 import tasks
+import uuid
 import server/listener { Connection }
 import server/scenarios { checkpoint, close, kill, send_sigterm, start, wait, write_bytes }
+import ./name { is_name }
 
 with scenarios
 
@@ -13,8 +15,26 @@ fn with_server(scenario: fn()) {
 }
 
 // Sends text on the named connection, which stays open, and returns what arrives within a second.
-fn send(connection: Str, text: Str) -> Text {
+fn exchange(connection: Str, text: Str) -> Text {
   write_bytes(connection, text, 1s).bytes().utf8_lossy()
+}
+
+// The id in a reply that begins with a reader's OK.
+fn id_in(reply: Str) -> Text? {
+  id = (try reply.strip_prefix("OK ")).cut('\n').0
+  if uuid.parse(id) is none { none } else { id }
+}
+
+// The same as `exchange`, with the word "id" in place of a playing's id.
+fn send(connection: Str, text: Str) -> Text {
+  reply = exchange(connection, text)
+  if id_in(reply) is some(id) { reply.replace(id, "id") } else { reply }
+}
+
+fn id_on_air() -> Text {
+  reply = exchange("visitor", "LISTEN tape\n")
+  close("visitor")
+  id_in(reply) else panic("unexpected: {reply}")
 }
 
 fn receive(connection: Str) -> Text { send(connection, "") }
@@ -32,7 +52,7 @@ fn play(text: Str) -> Text { send("publisher", "SEND {text.size}\n{text}") }
 
 // Joins the stream on a connection with the reader's own name.
 fn read_as(name: Str, credit: Int) {
-  expect send(name, "READ tape {name}\nCREDIT {credit}\n") == "OK\n"
+  expect send(name, "READ tape {name}\nCREDIT {credit}\n") == "OK id\n"
 }
 
 // ## Pacing
@@ -47,7 +67,7 @@ test "both archives and any two transcribers set the pace" {
     expect play("I was born") == ""
     expect receive("east") == ""
 
-    expect send("west", "READ tape west\nCREDIT 7\n") == "OK\nDATA 0 4\nI wa"
+    expect send("west", "READ tape west\nCREDIT 7\n") == "OK id\nDATA 0 4\nI wa"
     expect receive("publisher") == "PLAYED 4\n"
     expect receive("east") == "DATA 0 4\nI wa"
     expect receive("cy") == "DATA 0 2\nI "
@@ -62,7 +82,7 @@ test "a listener never holds the stream, and skips ahead when its buffer fills" 
   with_server(() => {
     publish("archive")
     read_as("archive", 100)
-    expect send("casual", "LISTEN tape\nCREDIT 2\n") == "OK\n"
+    expect send("casual", "LISTEN tape\nCREDIT 2\n") == "OK id\n"
     expect play("I was born") == "PLAYED 10\n"
     expect receive("casual") == "DATA 0 2\nI "
     expect play(" in") == "PLAYED 13\n"
@@ -77,7 +97,7 @@ test "a gap that follows data starts where the data ends" {
     publish("archive")
     read_as("archive", 100)
     _ = play("I ")
-    expect send("casual", "LISTEN tape 2\nCREDIT 3\n") == "OK\n"
+    expect send("casual", "LISTEN tape 2\nCREDIT 3\n") == "OK id\n"
     expect play("was born in 1931") == "PLAYED 18\n"
     expect receive("casual") == "DATA 2 3\nwasGAP 5 13\n"
   })
@@ -86,7 +106,7 @@ test "a gap that follows data starts where the data ends" {
 test "a listener's credit doesn't move the stream" {
   with_server(() => {
     publish("archive")
-    expect send("casual", "LISTEN tape\nCREDIT 100\n") == "OK\n"
+    expect send("casual", "LISTEN tape\nCREDIT 100\n") == "OK id\n"
     expect play("hello") == ""
     expect receive("casual") == ""
   })
@@ -97,9 +117,9 @@ test "a latecomer starts at the beginning if its buffer reaches that far" {
     publish("archive")
     read_as("archive", 100)
     _ = play("12345678")
-    expect send("early", "LISTEN tape\nCREDIT 100\n") == "OK\nDATA 0 8\n12345678"
+    expect send("early", "LISTEN tape\nCREDIT 100\n") == "OK id\nDATA 0 8\n12345678"
     _ = play("9")
-    expect send("late", "LISTEN tape\nCREDIT 100\n") == "OK\nGAP 0 9\n"
+    expect send("late", "LISTEN tape\nCREDIT 100\n") == "OK id\nGAP 0 9\n"
   })
 }
 
@@ -110,7 +130,7 @@ test "the stream waits, however long, for a needed reader that has left" {
     close("archive")
     expect play("hello") == ""
     wait(5m)
-    expect send("archive", "READ tape archive\nCREDIT 3\n") == "OK\nDATA 0 3\nhel"
+    expect send("archive", "READ tape archive\nCREDIT 3\n") == "OK id\nDATA 0 3\nhel"
     expect receive("publisher") == "PLAYED 3\n"
   })
 }
@@ -122,10 +142,12 @@ test "a reader that loses its connection resumes from the last byte that it got"
     expect play("I was born in a small town") == "PLAYED 20\n"
     close("archive")
 
-    expect_refusal("ahead", "READ tape archive 21\n", "bad-offset")
-    expect send("archive", "READ tape archive 12\nCREDIT 20\n") == "OK\nDATA 12 14\nn a small town"
-    expect send("near", "LISTEN tape 18\nCREDIT 20\n") == "OK\nDATA 18 8\nall town"
-    expect send("far", "LISTEN tape 17\nCREDIT 20\n") == "OK\nGAP 17 9\n"
+    id = id_on_air()
+    expect_refusal("ahead", "READ tape archive 21 {id}\n", "bad-offset")
+    expect send("archive", "READ tape archive 12 {id}\nCREDIT 20\n")
+      == "OK id\nDATA 12 14\nn a small town"
+    expect send("near", "LISTEN tape 18\nCREDIT 20\n") == "OK id\nDATA 18 8\nall town"
+    expect send("far", "LISTEN tape 17\nCREDIT 20\n") == "OK id\nGAP 17 9\n"
   })
 }
 
@@ -202,7 +224,7 @@ test "of readers that ask for a name at once, one gets it" {
   with_server(() => {
     publish("ann")
     replies = simulate(only: [], () => tasks.map_index(3, i => send("r{i}", "READ tape ann\n")))
-    expect replies.sorted() == ["ERR name-taken\n", "ERR name-taken\n", "OK\n"]
+    expect replies.sorted() == ["ERR name-taken\n", "ERR name-taken\n", "OK id\n"]
   })
 }
 
@@ -210,7 +232,7 @@ test "of readers that ask for a name at once, one gets it" {
 
 // An archive that never has more than the server's buffer of 8 outstanding. What has `arrived` is
 // lost in a crash, unless it has been `stored`.
-data Archive { stored: Text = "", arrived: Text = "", outstanding: Int = 0 }
+data Archive { id: Text, stored: Text = "", arrived: Text = "", outstanding: Int = 0 }
 
 type Amount = Int where 0 <= it <= 9
 type ArchiveStep = grant(Amount) | store(Amount) | crash
@@ -247,7 +269,7 @@ fn Archive.take_step(edit self, step: ArchiveStep) {
       close("archive")
       @arrived = ""
       @outstanding = 0
-      expect send("archive", "READ tape archive {@stored.size}\n") == "OK\n"
+      expect send("archive", "READ tape archive {@stored.size} {@id}\n") == "OK id\n"
     }
   }
 }
@@ -263,7 +285,7 @@ test "a needed reader that keeps its credit within the buffer loses nothing in a
     read_as("archive", 0)
     _ = play(interview)
 
-    var archive = Archive {}
+    var archive = Archive { id: id_on_air() }
     while archive.stored.size < interview.size {
       for step in steps + [:grant(8), :store(5)] { archive.take_step(step) }
     }
@@ -278,7 +300,7 @@ test "one byte more of credit than the buffer can lose a needed reader its place
     read_as("archive", 9)
     expect play(interview) == "PLAYED 9\n"
     close("archive")
-    expect send("archive", "READ tape archive 0\n") == "OK\nGAP 0 9\n"
+    expect send("archive", "READ tape archive 0\n") == "OK id\nGAP 0 9\n"
   })
 }
 
@@ -300,12 +322,68 @@ test "a reader can't resume into a later playing of its stream" {
   })
 }
 
+test "everyone on a playing is told its id, and resumes with it" {
+  with_server(() => {
+    publish("any of (east, west)")
+    id = id_on_air()
+    expect is_name(id)
+    expect exchange("east", "READ tape east\nCREDIT 4\n") == "OK {id}\n"
+    expect exchange("west", "READ tape west\nCREDIT 8\n") == "OK {id}\n"
+    expect play("AAAAAAAA") == "PLAYED 8\n"
+    expect receive("east") == "DATA 0 4\nAAAA"
+    close("east")
+
+    expect_refusal("forgetful", "READ tape east 4\n", "bad-command")
+    expect exchange("east", "READ tape east 4 {id}\n") == "OK {id}\n"
+    expect send("east", "CREDIT 4\n") == "DATA 4 4\nAAAA"
+    expect exchange("casual", "LISTEN tape 4\n") == "OK {id}\n"
+  })
+}
+
+test "an earlier playing's id is refused ahead of a wrong name or offset" {
+  with_server(() => {
+    play_to_west("A")
+    earlier = id_on_air()
+    for client in ["publisher", "west"] { close(client) }
+
+    expect_refusal("early", "READ tape east 4 {earlier}\n", "no-stream")
+    play_to_west("B")
+    later = id_on_air()
+    expect later != earlier
+    for opening in [
+      "READ tape east 4",
+      "READ tape east 0",
+      "LISTEN tape 4",
+      "READ tape nobody 0",
+      "READ tape west 0",
+      "READ tape east 99",
+    ] {
+      expect_refusal(opening, "{opening} {earlier}\n", "other-playing")
+    }
+
+    expect_refusal("ahead", "READ tape east 99 {later}\n", "bad-offset")
+    expect exchange("east", "READ tape east\n") == "OK {later}\n"
+  })
+}
+
+test "a restarted server doesn't repeat an id" {
+  with_server(() => {
+    publish("east")
+    earlier = id_on_air()
+    start([])
+    close("publisher")
+    publish("east")
+    expect id_on_air() != earlier
+    expect_refusal("east", "READ tape east 0 {earlier}\n", "other-playing")
+  })
+}
+
 // What a client has stored of the playing that's all `letter`, and what followed its first OK.
 data Recording { letter: Text, stored: Text = "", id: Text = "" }
 
 // Takes one more byte, on a new connection.
 fn Recording.resume(edit self, opening: Str) {
-  reply = send("client", "{opening} {@stored.size} {@id}\n")
+  reply = exchange("client", "{opening} {@stored.size} {@id}\n")
   expect reply.starts_with("OK")
   if @stored.is_empty() { @id = reply.trim_prefix("OK").trim() }
   @stored.add(send("client", "CREDIT 1\n").trim_prefix("DATA {@stored.size} 1\n"))
@@ -352,7 +430,7 @@ fn who() -> Text { send("publisher", "WHO\n") }
 test "WHO names just the readers that the stream is waiting for" {
   with_server(() => {
     publish("all of (east, west, 2 of (ann, bob, cy))")
-    expect send("casual", "LISTEN tape\n") == "OK\n"
+    expect send("casual", "LISTEN tape\n") == "OK id\n"
     read_as("east", 100)
     read_as("ann", 100)
     read_as("bob", 0)
@@ -386,7 +464,7 @@ test "a reader that grants credit but doesn't read holds the stream, and misses 
 fn join_without_reading(name: Str) -> Connection {
   var connection = listener.wrap_outgoing(net.connect("127.0.0.1", 8090).into_id(), 60s)
   connection.send("READ tape {name}\n")
-  expect connection.read_line(100) == "OK"
+  expect id_in(connection.read_line(100).utf8_lossy()) is not none
   connection
 }
 
@@ -475,7 +553,7 @@ test "each reader is told of the end once it has had everything before it" {
   with_server(() => {
     publish("archive")
     read_as("archive", 3)
-    expect send("casual", "LISTEN tape\n") == "OK\n"
+    expect send("casual", "LISTEN tape\n") == "OK id\n"
     expect send("publisher", "SEND 5\nhelloEND\n") == "PLAYED 3\n"
     expect receive("archive") == "DATA 0 3\nhel"
 
@@ -523,7 +601,7 @@ test "nobody else's leaving or refusal cuts a stream" {
   with_server(() => {
     publish("archive")
     expect send("neighbor", "PUBLISH other archive\n") == opened
-    expect send("casual", "LISTEN tape\n") == "OK\n"
+    expect send("casual", "LISTEN tape\n") == "OK id\n"
     read_as("archive", 0)
     expect_refusal("rival", "PUBLISH tape archive\n", "stream-taken")
     expect_refusal("casual", "END\n", "bad-command")
@@ -540,7 +618,7 @@ test "nobody can join once the publisher has left, though others are still readi
   with_server(() => {
     publish("archive")
     read_as("archive", 5)
-    expect send("casual", "LISTEN tape\n") == "OK\n"
+    expect send("casual", "LISTEN tape\n") == "OK id\n"
     _ = play("hello")
     close("publisher")
     expect_refusal("late", "LISTEN tape\n", "no-stream")
@@ -551,7 +629,7 @@ test "a new stream doesn't disturb the readers of an old one with the same name"
   with_server(() => {
     publish("archive")
     read_as("archive", 100)
-    expect send("casual", "LISTEN tape\n") == "OK\n"
+    expect send("casual", "LISTEN tape\n") == "OK id\n"
     _ = play("old")
     close("publisher")
 
@@ -646,7 +724,7 @@ test "there's room for 1,000 publishers" {
     replies = tasks.map_index(1000, i => send("p{i}", "PUBLISH tape-{i} ann\n"))
     expect replies.all(reply => reply == opened)
     expect_refusal("late", "PUBLISH late ann\n", "full")
-    expect send("casual", "LISTEN tape-0\n") == "OK\n"
+    expect send("casual", "LISTEN tape-0\n") == "OK id\n"
 
     close("p0")
     expect send("later", "PUBLISH late ann\n") == opened
@@ -656,7 +734,7 @@ test "there's room for 1,000 publishers" {
 test "a line may have 4,096 bytes" {
   with_server(() => {
     publish("ann")
-    expect send("ann", "{"READ tape ann".pad_end(4096)}\n{"CREDIT 1".pad_end(4096)}\n") == "OK\n"
+    expect send("ann", "{"READ tape ann".pad_end(4096)}\n{"CREDIT 1".pad_end(4096)}\n") == "OK id\n"
     expect send("publisher", "{"WHO".pad_end(4096)}\n") == "FREE\n"
 
     expect_refusal("casual", "{"LISTEN tape".pad_end(4097)}\n", "bad-command")
@@ -681,7 +759,7 @@ test "a reader's buffer is 1 MiB by default" {
   scenarios.run(main, settings: ["--listen", "127.0.0.1:8090"], () => {
     publish("archive")
     read_as("archive", 1 << 21)
-    expect send("casual", "LISTEN tape\n") == "OK\n"
+    expect send("casual", "LISTEN tape\n") == "OK id\n"
     for _ in 0..16 {
       _ = play("x".repeat(65_536))
       _ = receive("archive")
@@ -755,7 +833,7 @@ test "clients that have opened or joined a stream may be silent between commands
   with_server(() => {
     publish("archive")
     read_as("archive", 100)
-    expect send("casual", "LISTEN tape\n") == "OK\n"
+    expect send("casual", "LISTEN tape\n") == "OK id\n"
     expect play("hello") == "PLAYED 5\n"
     wait(24h * 30)
     expect play("!") == "PLAYED 6\n"
@@ -794,7 +872,7 @@ test "only the publisher publishes, a reader reads under its own name, and anyon
     expect_refusal("impostor", "READ tape archive\n", "denied")
     read_as("archive", 5)
     expect play("hello") == "PLAYED 5\n"
-    expect send("guest", "LISTEN tape\nCREDIT 5\n") == "OK\nDATA 0 5\nhello"
+    expect send("guest", "LISTEN tape\nCREDIT 5\n") == "OK id\nDATA 0 5\nhello"
   })
 }
 
@@ -821,10 +899,19 @@ test "each token opens just what it should" {
   })
 }
 
+test "a reader under another's name is denied before its id is looked at" {
+  with_tokens(() => {
+    for name in ["publisher", "guest"] { sign_in(name, name) }
+
+    publish("archive")
+    expect_refusal("guest", "READ tape archive 0 other\n", "denied")
+  })
+}
+
 test "a stranger can't tell whether a stream is on air" {
   is_on_air = each(false, true)
   sign_in_line = each("", "AUTH {token_of("stranger")}\n")
-  opening = each("PUBLISH tape ann", "READ tape archive", "READ tape ann 9", "LISTEN tape")
+  opening = each("PUBLISH tape ann", "READ tape archive", "READ tape ann 9 other", "LISTEN tape")
   with_tokens(() => {
     sign_in("publisher", "publisher")
     if is_on_air { publish("archive") }

@@ -11,7 +11,9 @@ pub const max_line_size = 4096
 pub const max_send_size = 64 << 10
 
 // The line that says what a connection is for.
-pub type Opening = publish(stream: Text, rule: Rule) | read(stream: Text, name: Text?, from: Size)
+pub type Opening =
+  | publish(stream: Text, rule: Rule)
+  | read(stream: Text, name: Text?, from: Size, playing: Text?)
 
 pub type SendSize = Int where 0 <= it <= max_send_size
 pub type PublisherCommand = send(SendSize) | who | end
@@ -20,15 +22,22 @@ pub type PublisherCommand = send(SendSize) | who | end
 pub fn parse_auth(line: [u8]) -> Text? { try (try line.strip_prefix("AUTH ")).utf8() }
 
 pub fn parse_opening(line: [u8]) -> Opening {
+  // An id that's given is never dropped.
+  claim if succeeds and result is :read(_, name, _, playing) {
+    playing == line.utf8_lossy().word_list().get(if name is none { 3 } else { 4 })
+  }
+
   text = line.utf8_lossy()
   words = text.words().list()
   match words {
     ["PUBLISH", stream, ..] if is_name(stream) =>
       :publish(stream, rule_text.parse(words[2..].join(" ")) else fail Refusal.bad_rule)
-    ["READ", stream, reader] => :read(stream, reader, 0)
-    ["READ", stream, reader, from] => :read(stream, reader, parse_size(from))
-    ["LISTEN", stream] => :read(stream, none, 0)
-    ["LISTEN", stream, from] => :read(stream, none, parse_size(from))
+    ["READ", stream, reader] => :read(stream, reader, 0, none)
+    ["READ", stream, reader, from] if parse_size(from) == 0 => :read(stream, reader, 0, none)
+    ["READ", stream, reader, from, playing] => :read(stream, reader, parse_size(from), playing)
+    ["LISTEN", stream] => :read(stream, none, 0, none)
+    ["LISTEN", stream, from] => :read(stream, none, parse_size(from), none)
+    ["LISTEN", stream, from, playing] => :read(stream, none, parse_size(from), playing)
     else => fail Refusal.bad_command
   }
 }

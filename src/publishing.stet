@@ -46,7 +46,7 @@ pub fn serve(edit connection: Connection, name: Str, take rule: Rule, sizes: Siz
     connection.mark_idle()
     line = connection.read_line_or(
       protocol.max_line_size,
-      on_air.id,
+      on_air.id.notify,
       () => Broker.progress(on_air.id) != progress,
     ) else continue
 

@@ -8,10 +8,10 @@ import ./protocol
 // However the connection ends, this is dropped, and the reader's credit lapses.
 unique type Seated { id: ReaderId } cleanup Broker.leave(id)
 
-pub fn serve(edit connection: Connection, stream_name: Str, name: Str?, from: Size) {
+pub fn serve(edit connection: Connection, stream_name: Str, name: Str?, from: Size, playing: Str?) {
   // The reader is seated as it asked to be, and nothing but `deliver_stream` writes to it.
-  claim before Broker.join(joined, given, offset) {
-    joined == stream_name and given == name and offset == from
+  claim before Broker.join(joined, given, offset, wanted) {
+    joined == stream_name and given == name and offset == from and wanted == playing
   }
 
   claim before deliver_stream(_, seated) { last Broker.join returned id and id == seated.id }
@@ -25,7 +25,7 @@ pub fn serve(edit connection: Connection, stream_name: Str, name: Str?, from: Si
   ]
 
   connection.idle_timeout = forever
-  deliver_stream(edit connection, Seated { id: Broker.join(stream_name, name, from) })
+  deliver_stream(edit connection, Seated { id: Broker.join(stream_name, name, from, playing) })
   wait_for_close(edit connection)
 }
 
@@ -38,11 +38,11 @@ spec fn lines_read() -> Int {
 }
 
 fn deliver_stream(edit connection: Connection, take seated: Seated) {
-  // **Coverage.** After `OK`, the reader is sent each of its deliveries once and in order, and then
-  // its ending. It's sent nothing else.
+  // **Coverage.** After `OK` and its playing's id, the reader is sent each of its deliveries once
+  // and in order, and then its ending. It's sent nothing else.
   claim before Connection.send(_, bytes) {
     if sends() == 0 {
-      bytes == "OK\n"
+      bytes == "OK {seated.id.stream.playing}\n"
     } else if sends() == collects() {
       last Broker.collect returned delivery and bytes == protocol.encode_delivery(delivery)
     } else {
@@ -75,7 +75,7 @@ fn deliver_stream(edit connection: Connection, take seated: Seated) {
   // **Waking.** It waits on a key of its own, so other readers' news leaves it asleep.
   claim before Connection.read_line_or(_, _, key, _) { key == seated.id.notify() }
 
-  connection.send("OK\n")
+  connection.send("OK {seated.id.stream.playing}\n")
   loop {
     invariant sends() == collects() + 1 and Broker.mark_sent.calls.size == collects()
     invariant Broker.grant.calls.size == lines_read()

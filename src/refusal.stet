@@ -6,6 +6,7 @@ pub table Refusal | word: Str {
   bad_rule        | "bad-rule"
   stream_taken    | "stream-taken"
   no_stream       | "no-stream"
+  other_playing   | "other-playing"  // the id isn't that of the playing on air
   not_in_rule     | "not-in-rule"
   name_taken      | "name-taken"
   bad_offset      | "bad-offset"  // the stream hasn't been played that far

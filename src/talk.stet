@@ -27,7 +27,7 @@ pub const options: listener.Options = listener.Options {
 pub fn handle_connection(edit connection: listener.Connection, buffer: ByteCount, tokens: Tokens?) {
   // **Signing in.** With tokens, nobody reaches a stream without a token that allows it.
   claim before Broker.open(_, _, _) { tokens is none or access.is_signed_in_as("publisher") }
-  claim before Broker.join(_, name, _) {
+  claim before Broker.join(_, name, _, _) {
     tokens is none
       or if name is some(given) { access.is_signed_in_as(given) } else { access.is_signed_in() }
   }
@@ -35,7 +35,14 @@ pub fn handle_connection(edit connection: listener.Connection, buffer: ByteCount
   // Nor is a stream looked up for a stranger, so no refusal can tell it what's on air.
   claim never uses Broker except [publishing.serve, reading.serve]
   claim before publishing.serve(_, _, _, _) { tokens is none or access.is_signed_in() }
-  claim before reading.serve(_, _, _, _) { tokens is none or access.is_signed_in() }
+  claim before reading.serve(_, _, _, _, _) { tokens is none or access.is_signed_in() }
+
+  // **Playings.** A reader joins with the id that it gave, and can't resume a name without one.
+  claim before reading.serve(_, _, name, from, playing) {
+    last protocol.parse_opening returned :read(_, _, _, given)
+      and playing == given
+      and (name is none or from == 0 or playing is not none)
+  }
 
   sizes = Sizes { window, buffer, outbox: outbox_size }
   serve(edit connection, sizes, tokens) catch e {
@@ -53,7 +60,8 @@ fn serve(edit connection: listener.Connection, sizes: Sizes, tokens: Tokens?) {
       if not has_room_for_stream(sizes) { fail Refusal.full }
       publishing.serve(edit connection, name, rule, sizes)
     }
-    :read(stream_name, name, from) => reading.serve(edit connection, stream_name, name, from)
+    :read(stream_name, name, from, playing) =>
+      reading.serve(edit connection, stream_name, name, from, playing)
   }
 }
 

@@ -185,7 +185,7 @@ fn open_until_full(port: net.Port, welcome: Str, opening: fn(Int) -> Text) -> Li
     var client = dial(port, opening(clients.size))
     reply = next_line(edit client)
     if reply == "ERR full" { return clients }
-    check(reply == welcome, "{welcome} or ERR full, and not {reply}")
+    check(reply.starts_with(welcome), "{welcome} or ERR full, and not {reply}")
     clients.push(client)
   }
 }
@@ -228,7 +228,7 @@ fn play_when_full(port: net.Port, way: Hoarding, send_size: Int) {
     open(port, "READ long archive"),
   ]
   var others = open_until_full(port, "OK {window}", number => "PUBLISH other-{number} archive")
-  var stuck = open_until_full(port, "OK", _ => "LISTEN long")
+  var stuck = open_until_full(port, "OK ", _ => "LISTEN long")
   check(stuck.size >= 20, "room for a crowd, and not {stuck.size}")
   for edit casual in stuck { hoard(edit casual, way, size) }
 
