@@ -207,6 +207,38 @@ fn run_out_of_room(port: net.Port) {
   })
 }
 
+// The server has room for 128 connections.
+fn get_past_a_crowd(port: net.Port) {
+  var publisher = open(port, "PUBLISH first east"), crowd = List<Connection>()
+  for number in 0..200 {
+    var casual = dial(port, "LISTEN first")
+    reply = next_line(edit casual)
+    if number < 64 {
+      check(reply.starts_with("OK "), "listener {number} to get in")
+      send(edit casual, "CREDIT 10\n")
+      crowd.push(casual)
+    } else {
+      check(reply == "ERR full", "listener {number} to be refused")
+      check((casual.read_line(100) catch :closed { [] }).is_empty(), "a refusal to close")
+      Net.close(casual.socket)
+    }
+  }
+
+  var east = open(port, "READ first east")
+  send(edit east, "CREDIT 10\n")
+  publish(edit publisher, 10)
+  check(read_to_end(edit east, 10, 10) == 0, "east to miss nothing")
+  for edit casual in crowd { _ = read_to_end(edit casual, 10, 10) }
+
+  var second = dial(port, "PUBLISH second east")
+  check(next_line(edit second) == "OK {window}", "a second stream to open")
+  var early = dial(port, "LISTEN second")
+  check(next_line(edit early) == "ERR full", "listeners to count after their END")
+  Net.close(crowd[0].socket)
+  _ = tasks.sleep(1s)
+  _ = open(port, "LISTEN second")
+}
+
 // The ways in which a listener that doesn't read can make the server hold its output. If it has
 // sent more than the server has acted on, its connection holds some of that output back.
 type Hoarding = one_grant | unfinished_line | many_grants
@@ -290,6 +322,8 @@ fn main() {
     play_many_interviews(port)
     run_out_of_room(port)
   })
+
+  with_server(port, 1 << 20, "128M", () => get_past_a_crowd(port))
 
   // Sends that don't divide an outbox evenly make it grow in steps, and so take more room.
   for buffer in [1 << 20, 4 << 20] {
