@@ -31,7 +31,10 @@ claim never uses Broker.close except [publishing.serve]
 claim never uses broker.wake_reader except [broker.wake_connections]
 
 // The exit code is 2 for a bad option, and 1 for any other failure.
-fn main() {
+fn main() { run(talk.options) }
+
+// Tests call this to get a small server.
+fn run(options: listener.Options) {
   Options { listen: address, buffer } = cli.read<Options>("paced")
 
   // `settings.has` would take an empty TOKENS for none, and so leave the server open to all.
@@ -40,7 +43,7 @@ fn main() {
     has_listened = listener.serve(
       address.host,
       address.port,
-      talk.options,
+      options,
       port => Console.line("listening on {address.line_with_port(port)}"),
       connection => talk.handle_connection(edit connection, buffer, tokens),
       talk.send_goodbye,

@@ -771,6 +771,57 @@ test "a reader's buffer is 1 MiB by default" {
   })
 }
 
+// ## Sharing connections
+
+fn with_connections(count: Int, scenario: fn()) {
+  options = listener.Options { ..talk.options, max_connections: count }
+  scenarios.run(
+    () => {
+      run(options) catch _ { return 1 }
+      0
+    },
+    settings: ["--listen", "127.0.0.1:8090", "--buffer", "8"],
+    scenario,
+  )
+}
+
+type Ordinal = Int where 0 <= it <= 2
+type CrowdStep = listen | leave(Ordinal) | complete | cut
+type CrowdSteps = List<CrowdStep> where it.size <= 12
+
+test "whatever listeners do, they get half of the connections, and the others get the rest" (
+  steps: CrowdSteps,
+) {
+  (connections, half) = each((3, 1), (4, 2), (7, 3))
+  rule = "any of (r0, r1, r2, r3, r4, r5, r6)"
+  with_connections(connections, () => {
+    publish(rule)
+    var crowd = List<Text>()
+    for at, step in steps + [:listen, :listen] {
+      match step {
+        :listen if crowd.size < half => {
+          expect send("casual-{at}", "LISTEN tape\n") == "OK id\n"
+          crowd.push("casual-{at}")
+        }
+        :listen => {
+          expect_refusal("late", "LISTEN tape\n", "full")
+          close("late")
+        }
+        :leave(which) => if which < crowd.size { close(crowd.remove(which)) }
+        :complete | :cut => {
+          if step is :complete { expect send("publisher", "END\n") == "END 0\n" }
+          close("publisher")
+          publish(rule)
+        }
+      }
+    }
+
+    for i in 0..connections - 1 - crowd.size { read_as("r{i}", 0) }
+
+    expect_refusal("last", "READ tape r6\n", "full")
+  })
+}
+
 // ## Stalls
 
 // Listens for a moment, and says whether the server has closed the connection.
