@@ -17,6 +17,7 @@
 10. With `TOKENS`, only the publisher's token publishes, and no token reads under another's name, not even the publisher's.
 11. A stream is dropped once its publisher and all of its readers have left.
 12. A reader that gives an id is only ever sent bytes of that playing.
+13. Listeners that have joined never keep a publisher or a named reader from its half of the connections.
 
 ## Other rules
 - Credit counts only while the reader's connection is also taking what it's sent, 64 KiB at a time.
@@ -36,6 +37,7 @@
 - After `END` or `CUT`, the broker closes its own side, and waits for the reader to close.
 - A client that has opened or joined a stream may be silent for any time between commands. One that stalls for 60 s before that, within a command, or with more output unread than its connection can hold is disconnected.
 - `ERR full` means that there are 1,000 publishers, or no room for another stream or connection. A stream reserves twice `--buffer` plus 256 KiB. Streams get about 45% of the memory limit (`STET_MEMORY`, or else the machine's), and there's room for one connection in each MiB of it.
+- A `LISTEN` gets `ERR full` only if it would otherwise get in. A listener that's refused after joining stops counting once its `ERR` is written. Like any refused client, it then has up to 8 s to close.
 - `ERR try-later` is for a public address that has sent many wrong tokens. Local and private addresses are never limited, and nor is a token of 16 bytes or more.
 - A number in a command is at most 2^56, and a reader's grants add up to less than 2^63.
 - At a shutdown, clients get `ERR stopping`, or `CUT` if their publisher was disconnected first.

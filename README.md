@@ -69,6 +69,8 @@ Each accepted `PUBLISH` is a *playing*, with an id in the form of a name that no
 
 A refusal is `ERR word`, and closes the connection. The words are in src/refusal.stet.
 
+**Room.** Listeners may hold at most half of the server's connections, rounded down, and past that a `LISTEN` gets `ERR full`. Each counts until its connection ends, even after `END` or `CUT`. Publishers and named readers may use any free connection.
+
 **Slow readers.** A reader that takes under about 6 KB a second may be disconnected as stalled, if it has granted more than its connection can hold. To stay clear of that, have at most 64 KiB of credit outstanding, and grant more as the bytes are read.
 
 **Signing in.** By default, anyone who can connect may publish, listen, or take any name. To stop that, set `TOKENS=publisher:TOKEN,east:TOKEN,guest:TOKEN`, with a different random token of 16 bytes or more for each. A client then begins with `AUTH token`, and gets `OK`. Only `publisher` may publish, a reader may use only its token's name, and any token may listen. The connection isn't encrypted. If `TOKENS` is set but empty or malformed, the server doesn't start.
@@ -77,7 +79,7 @@ A refusal is `ERR word`, and closes the connection. The words are in src/refusal
 
 - **rule.stet** evaluates a rule, and **rule_text.stet** reads and writes one.
 - **stream.stet** paces one stream. Its bytes are in **tape.stet**, and each reader's account is in **reader.stet**. None of these does any input or output.
-- **broker.stet** holds the streams, and wakes their connections.
+- **broker.stet** holds the streams, and wakes their connections. **audience.stet** counts the listeners.
 - **talk.stet**, **access.stet**, **publishing.stet** and **reading.stet** handle connections, in the words of **protocol.stet**.
 - **transcript.stet** reads the wire as a client would. Only proofs use it.
 

@@ -8,6 +8,7 @@ import net
 import tasks
 import server/config
 import server/listener
+import ./audience { Audience }
 import ./broker { Broker }
 import ./publishing
 import ./stream { ByteCount }
@@ -27,6 +28,9 @@ claim never uses Broker.append except [publishing.serve]
 claim never uses Broker.mark_end except [publishing.serve]
 claim never uses Broker.close except [publishing.serve]
 
+// Nothing else counts a listener, or stops counting one.
+claim never uses Audience except [talk.handle_connection]
+
 // A reader is woken only by the function that's proved to leave those without news asleep.
 claim never uses broker.wake_reader except [broker.wake_connections]
 
@@ -39,7 +43,8 @@ fn run(options: listener.Options) {
 
   // `settings.has` would take an empty TOKENS for none, and so leave the server open to all.
   tokens = if Env.names().has("TOKENS") { config.tokens_from_env("TOKENS") } else { none }
-  with Broker = broker.new() {
+  connections = Size.of(options.effective_max_connections()) else panic("a negative count")
+  with Broker = broker.new(), Audience = audience.new(connections) {
     has_listened = listener.serve(
       address.host,
       address.port,

@@ -461,9 +461,9 @@ test "a reader that grants credit but doesn't read holds the stream, and misses 
 }
 
 // A scene's own connections read whenever they write, and this one doesn't.
-fn join_without_reading(name: Str) -> Connection {
+fn join_without_reading(opening: Str) -> Connection {
   var connection = listener.wrap_outgoing(net.connect("127.0.0.1", 8090).into_id(), 60s)
-  connection.send("READ tape {name}\n")
+  connection.send("{opening}\n")
   expect id_in(connection.read_line(100).utf8_lossy()) is not none
   connection
 }
@@ -479,7 +479,7 @@ test "a reader that grants credit in pieces but doesn't read is backed up, not s
     publish("archive")
     for _ in 0..4 { _ = play("x".repeat(65_536)) }
 
-    var archive = join_without_reading("archive")
+    var archive = join_without_reading("READ tape archive")
     for _ in 0..10 { grant(edit archive, 65_536) }
 
     _ = receive("publisher")
@@ -513,7 +513,7 @@ test "whenever a reader grants and reads, WHO says which of the two the stream i
     publish("archive")
     for _ in 0..4 { _ = play("x".repeat(65_536)) }
 
-    var archive = join_without_reading("archive"), granted = 0, received = 0, played = 0
+    var archive = join_without_reading("READ tape archive"), granted = 0, received = 0, played = 0
     for turn in turns {
       if granted > 40 * 4096 { break }
       match turn {
@@ -780,9 +780,59 @@ fn with_connections(count: Int, scenario: fn()) {
       run(options) catch _ { return 1 }
       0
     },
-    settings: ["--listen", "127.0.0.1:8090", "--buffer", "8"],
+    settings: ["--listen", "127.0.0.1:8090"],
     scenario,
   )
+}
+
+test "a listener is told that it's full only if it would otherwise get in" {
+  (opening, word) = each(
+    ("LISTEN other", "no-stream"),
+    ("LISTEN tape 0 other", "other-playing"),
+    ("LISTEN tape 1", "bad-offset"),
+    ("LISTEN tape", "full"),
+  )
+  with_connections(4, () => {
+    publish("archive")
+    for name in ["first", "second"] { expect send(name, "LISTEN tape\n") == "OK id\n" }
+
+    expect_refusal("late", "{opening}\n", word)
+  })
+}
+
+test "of listeners that come at once, no more than their share get in" {
+  with_connections(7, () => {
+    publish("archive")
+    replies = simulate(only: [], () => tasks.map_index(5, i => send("c{i}", "LISTEN tape\n")))
+    expect replies.sorted() == ["ERR full\n", "ERR full\n", "OK id\n", "OK id\n", "OK id\n"]
+  })
+}
+
+// The second grant's DATA is held back, and doesn't fit in a connection that isn't being read.
+test "a listener that's refused counts while the server waits to tell it so" {
+  bad_line = each("STOP", "x".repeat(4097))
+  padding = "CREDIT 0\n".repeat(each(0, 1000))  // This changes where the server's reads fall.
+  with_connections(5, () => {
+    publish("archive")
+    read_as("archive", 120_000)
+    expect send("first", "LISTEN tape\n") == "OK id\n"
+    var casual = join_without_reading("LISTEN tape")
+    for _ in 0..2 {
+      _ = play("x".repeat(60_000))
+      _ = receive("archive")
+    }
+
+    grant(edit casual, 60_000)
+    casual.send("{padding}CREDIT 60000\n{bad_line}\n")
+    casual.flush()
+    wait(30s)
+    expect_refusal("early", "LISTEN tape\n", "full")
+
+    var received = 0
+    read_up_to(edit casual, edit received, 120_000)
+    expect casual.read_line(100) == "ERR bad-command"
+    expect send("late", "LISTEN tape\n") == "OK id\n"
+  })
 }
 
 type Ordinal = Int where 0 <= it <= 2

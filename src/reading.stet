@@ -2,6 +2,7 @@
 import net
 import tasks
 import server/listener { Connection }
+import ./audience { Audience }
 import ./broker { Broker, ReaderId }
 import ./protocol
 
@@ -14,7 +15,7 @@ pub fn serve(edit connection: Connection, stream_name: Str, name: Str?, from: Si
     joined == stream_name and given == name and offset == from and wanted == playing
   }
 
-  claim before deliver_stream(_, seated) { last Broker.join returned id and id == seated.id }
+  claim before deliver_stream(_, given) { last Broker.join returned id and id == given.id }
   claim never uses Connection.send except [deliver_stream]
   claim never uses network.io except [
     Connection.send,
@@ -24,8 +25,14 @@ pub fn serve(edit connection: Connection, stream_name: Str, name: Str?, from: Si
     Net.shutdown,
   ]
 
+  // **Sharing.** Every listener that gets in is counted, and nobody else is.
+  claim before deliver_stream(_, _) { name is not none or Audience.admit returned _ }
+  claim before Audience.admit(_) { name is none and Broker.join returned _ }
+
   connection.idle_timeout = forever
-  deliver_stream(edit connection, Seated { id: Broker.join(stream_name, name, from, playing) })
+  seated = Seated { id: Broker.join(stream_name, name, from, playing) }
+  if name is none { Audience.admit(connection.socket.key()) }
+  deliver_stream(edit connection, seated)
   wait_for_close(edit connection)
 }
 

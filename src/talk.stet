@@ -4,6 +4,7 @@ import tasks
 import server/config { Tokens }
 import server/listener
 import ./access
+import ./audience { Audience }
 import ./broker { Broker }
 import ./protocol
 import ./publishing
@@ -23,6 +24,9 @@ pub const options: listener.Options = listener.Options {
   memory_per_connection: 2 * connection_memory,
   limits: tasks.Limits { cpu: :per_slice(10s), memory: 4 << 20 },
 }
+
+// However the connection ends, this is dropped, and a listener stops counting.
+unique type Visit { socket: net.ConnKey } cleanup Audience.release(socket)
 
 pub fn handle_connection(edit connection: listener.Connection, buffer: ByteCount, tokens: Tokens?) {
   // **Signing in.** With tokens, nobody reaches a stream without a token that allows it.
@@ -44,11 +48,23 @@ pub fn handle_connection(edit connection: listener.Connection, buffer: ByteCount
       and (name is none or from == 0 or playing is not none)
   }
 
+  // **Sharing.** A listener counts while its output is being written. That's why a refusal is
+  // flushed here, since one that isn't reading could make that take minutes.
+  claim before listener.Connection.send(_, _) { Audience.release never called }
+  claim before listener.Connection.flush(_) { Audience.release never called }
+
+  _visit = Visit { socket: connection.socket.key() }
   sizes = Sizes { window, buffer, outbox: outbox_size }
   serve(edit connection, sizes, tokens) catch e {
     match e {
-      Refusal(refusal) => connection.send(refusal_line(refusal))
-      listener.EndReason(reason) => fail reason
+      Refusal(refusal) => {
+        connection.send(refusal_line(refusal))
+        connection.flush()
+      }
+      listener.EndReason(reason) => {
+        if reason is :too_long { connection.flush() }
+        fail reason
+      }
       Stale(_) => panic("a connection's stream and seat are kept until it ends")
     }
   }

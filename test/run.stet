@@ -251,17 +251,19 @@ fn hoard(edit casual: Connection, way: Hoarding, size: Int) {
   })
 }
 
-// The server has all the streams and connections that it will take, and its listeners don't read.
+// The server has all the streams and connections that it will take, and only one reader reads.
 // Every client that was let in still gets to its end.
 fn play_when_full(port: net.Port, way: Hoarding, send_size: Int) {
   size = 2 << 20
+  spares = List.filled_by(64, number => "spare-{number}").join(", ")
   var active: List<Connection> = [
-    open(port, "PUBLISH long archive"),
+    open(port, "PUBLISH long all of (archive, any of (archive, {spares}))"),
     open(port, "READ long archive"),
   ]
   var others = open_until_full(port, "OK {window}", number => "PUBLISH other-{number} archive")
   var stuck = open_until_full(port, "OK ", _ => "LISTEN long")
-  check(stuck.size >= 20, "room for a crowd, and not {stuck.size}")
+  check(stuck.size == 64, "half of the connections for listeners, and not {stuck.size}")
+  stuck.append(open_until_full(port, "OK ", number => "READ long spare-{number}"))
   for edit casual in stuck { hoard(edit casual, way, size) }
 
   tasks.each(edit active, (i, client) => {
