@@ -251,6 +251,24 @@ fn hoard(edit casual: Connection, way: Hoarding, size: Int) {
   })
 }
 
+// The server has room for 22 streams, whatever its listeners make it hold.
+fn open_streams_beside_stuck_listeners(port: net.Port, way: Hoarding) {
+  size = 16 << 20
+  var active: List<Connection> = [
+    open(port, "PUBLISH long archive"),
+    open(port, "READ long archive"),
+  ]
+  var stuck = List.filled_by(64, _ => open(port, "LISTEN long"))
+  for edit casual in stuck { hoard(edit casual, way, size) }
+
+  tasks.each(edit active, (i, client) => {
+    if i == 0 { publish(edit client, size) } else { keep_up(edit client, size, window) }
+  })
+
+  others = open_until_full(port, "OK {window}", number => "PUBLISH other-{number} archive")
+  check(others.size == 21, "room for 21 more streams, and not {others.size}")
+}
+
 // The server has all the streams and connections that it will take, and only one reader reads.
 // Every client that was let in still gets to its end.
 fn play_when_full(port: net.Port, way: Hoarding, send_size: Int) {
@@ -326,6 +344,9 @@ fn main() {
   })
 
   with_server(port, 1 << 20, "128M", () => get_past_a_crowd(port))
+  for way in Hoarding.all {
+    with_server(port, 1 << 20, "128M", () => open_streams_beside_stuck_listeners(port, way))
+  }
 
   // Sends that don't divide an outbox evenly make it grow in steps, and so take more room.
   for buffer in [1 << 20, 4 << 20] {
