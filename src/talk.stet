@@ -48,6 +48,11 @@ pub fn handle_connection(edit connection: listener.Connection, buffer: ByteCount
       and (name is none or from == 0 or playing is not none)
   }
 
+  // **Room.** Every valid PUBLISH is put to the broker, whose claims say exactly when it's refused.
+  claim if succeeds {
+    after access.read_opening(_, _) returned :publish(_, _) { Broker.open called }
+  }
+
   // **Sharing.** A listener counts while its output is being written. That's why a refusal is
   // flushed here, since one that isn't reading could make that take minutes.
   claim before listener.Connection.send(_, _) { Audience.release never called }
