@@ -79,7 +79,7 @@ A refusal is `ERR word`, and closes the connection. The words are in src/refusal
 
 - **rule.stet** evaluates a rule, and **rule_text.stet** reads and writes one.
 - **stream.stet** paces one stream. Its bytes are in **tape.stet**, and each reader's account is in **reader.stet**. None of these does any input or output.
-- **broker.stet** holds the streams, and wakes their connections. **audience.stet** counts the listeners.
+- **broker.stet** holds the streams, and wakes their connections. **audience.stet** counts the listeners, and **memory.stet** works out how many streams fit.
 - **talk.stet**, **access.stet**, **publishing.stet** and **reading.stet** handle connections, in the words of **protocol.stet**.
 - **transcript.stet** reads the wire as a client would. Only proofs use it.
 

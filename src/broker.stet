@@ -37,7 +37,13 @@ fn progress_of(found: Stream) -> Progress {
 }
 
 // A stream is on air while its publisher is connected, and is kept until its readers leave too.
-pub port type Streams { on_air: Map<Text, StreamId> = Map(), all: Map<StreamId, Stream> = Map() }
+pub port type Streams {
+  room: Int,  // how many streams there's memory for
+  on_air: Map<Text, StreamId> = Map(),
+  all: Map<StreamId, Stream> = Map(),
+}
+  claim every method { @room == old @room }
+
   // **Lifetime.** The broker holds exactly the streams that somebody is connected to.
   claim every pub method {
     if old @holds_what_is_in_use() { @holds_what_is_in_use() }
@@ -106,10 +112,10 @@ spec fn Streams.holds_what_is_in_use(self) -> Bool {
     and every id, found in @all { @is_on_air(id) or not found.readers.is_empty() }
 }
 
-pub fn new() -> Streams {
+pub fn new(room: Int) -> Streams {
   claim result.holds_what_is_in_use()
 
-  Streams {}
+  Streams { room }
 }
 
 // Edits a stream, and wakes its connections if there's news for them.
@@ -147,7 +153,8 @@ fn Streams.drop_if_deserted(edit self, id: StreamId) {
 
 pub fn Streams.open(edit self, name: Str, take rule: Rule, sizes: Sizes) -> StreamId fails Refusal {
   // The number is written out, so that the claim doesn't follow a change to `max_streams`.
-  claim succeeds == (not (old @on_air).has(name) and old @on_air.size < 1000)
+  claim succeeds
+    == (not (old @on_air).has(name) and old @on_air.size < 1000 and old @all.size < @room)
   claim if succeeds {
     @on_air.get(name) == result
       and identical(@all[result].rule, rule)
@@ -162,7 +169,7 @@ pub fn Streams.open(edit self, name: Str, take rule: Rule, sizes: Sizes) -> Stre
   }
 
   if @on_air.has(name) { fail Refusal.stream_taken }
-  if @on_air.size >= max_streams { fail Refusal.full }
+  if @on_air.size >= max_streams or @all.size >= @room { fail Refusal.full }
   id = StreamId { playing: uuid.v4(Random.bytes(16)), notify: tasks.Notify.new() }
   @on_air[name] = id
   @all[id] = Stream(rule, sizes)

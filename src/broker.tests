@@ -7,7 +7,7 @@ fn Streams.publish(edit self, name: Str) -> StreamId { @open(name, :reader("arch
 // ## Lifetime
 
 test "a stream is dropped when the last of its clients leaves, whichever that is" {
-  var streams = new()
+  var streams = new(2)
   tape = streams.publish("tape")
   readers = [streams.join("tape", "archive", 0), streams.join("tape", none, 0)]
   for client in each([0, 1, 2], [0, 2, 1], [2, 0, 1]) {
@@ -21,7 +21,7 @@ test "a stream is dropped when the last of its clients leaves, whichever that is
 }
 
 test "dropping an old stream leaves a new one of the same name on air" {
-  var streams = new()
+  var streams = new(2)
   earlier = streams.publish("tape")
   casual = streams.join("tape", none, 0)
   streams.close(earlier)
@@ -59,7 +59,7 @@ fn Streams.seat_everyone(edit self) -> (StreamId, List<tasks.Notify>) {
 }
 
 test "playing wakes the publisher and the readers with credit, and leaves the others asleep" {
-  var streams = new()
+  var streams = new(2)
   (tape, keys) = streams.seat_everyone()
   client = each(Client.all)
   expect wakes(keys[Int(client)], () => streams.append(tape, "hi"))
@@ -67,7 +67,7 @@ test "playing wakes the publisher and the readers with credit, and leaves the ot
 }
 
 test "an ending wakes the readers that can be told of it" {
-  var streams = new()
+  var streams = new(2)
   (tape, keys) = streams.seat_everyone()
   has_played = each(false, true)
   if has_played { streams.append(tape, "hi") }
@@ -77,7 +77,7 @@ test "an ending wakes the readers that can be told of it" {
 }
 
 test "a change that plays nothing wakes nobody" {
-  var streams = new()
+  var streams = new(2)
   (_, keys) = streams.seat_everyone()
   expect not wakes(keys[Int(each(Client.all))], () => {
     visitor = streams.join("tape", none, 0)

@@ -10,6 +10,7 @@ import server/config
 import server/listener
 import ./audience { Audience }
 import ./broker { Broker }
+import ./memory
 import ./publishing
 import ./stream { ByteCount }
 import ./talk
@@ -37,20 +38,23 @@ claim never uses broker.wake_reader except [broker.wake_connections]
 // The exit code is 2 for a bad option, and 1 for any other failure.
 fn main() { run(talk.options) }
 
-// Tests call this to get a small server.
-fn run(options: listener.Options) {
+// Tests call this to get a small server. With no number of `streams`, it holds as many as fit.
+fn run(options: listener.Options, streams: Int? = none) {
   Options { listen: address, buffer } = cli.read<Options>("paced")
 
   // `settings.has` would take an empty TOKENS for none, and so leave the server open to all.
   tokens = if Env.names().has("TOKENS") { config.tokens_from_env("TOKENS") } else { none }
   connections = Size.of(options.effective_max_connections()) else panic("a negative count")
-  with Broker = broker.new(), Audience = audience.new(connections) {
+  sizes = talk.sizes_for(buffer)
+  room = streams
+    else memory.room_for_streams(sizes.tape_capacity(), connections * talk.connection_memory)
+  with Broker = broker.new(room), Audience = audience.new(connections) {
     has_listened = listener.serve(
       address.host,
       address.port,
       options,
       port => Console.line("listening on {address.line_with_port(port)}"),
-      connection => talk.handle_connection(edit connection, buffer, tokens),
+      connection => talk.handle_connection(edit connection, sizes, tokens),
       talk.send_goodbye,
     )
     if not has_listened { tasks.quit(1) }

@@ -773,11 +773,11 @@ test "a reader's buffer is 1 MiB by default" {
 
 // ## Sharing connections
 
-fn with_connections(count: Int, scenario: fn()) {
-  options = listener.Options { ..talk.options, max_connections: count }
+fn with_room(connections: Int, streams: Int?, scenario: fn()) {
+  options = listener.Options { ..talk.options, max_connections: connections }
   scenarios.run(
     () => {
-      run(options) catch _ { return 1 }
+      run(options, streams) catch _ { return 1 }
       0
     },
     settings: ["--listen", "127.0.0.1:8090"],
@@ -792,7 +792,7 @@ test "a listener is told that it's full only if it would otherwise get in" {
     ("LISTEN tape 1", "bad-offset"),
     ("LISTEN tape", "full"),
   )
-  with_connections(4, () => {
+  with_room(4, none, () => {
     publish("archive")
     for name in ["first", "second"] { expect send(name, "LISTEN tape\n") == "OK id\n" }
 
@@ -801,7 +801,7 @@ test "a listener is told that it's full only if it would otherwise get in" {
 }
 
 test "of listeners that come at once, no more than their share get in" {
-  with_connections(7, () => {
+  with_room(7, none, () => {
     publish("archive")
     replies = simulate(only: [], () => tasks.map_index(5, i => send("c{i}", "LISTEN tape\n")))
     expect replies.sorted() == ["ERR full\n", "ERR full\n", "OK id\n", "OK id\n", "OK id\n"]
@@ -812,7 +812,7 @@ test "of listeners that come at once, no more than their share get in" {
 test "a listener that's refused counts while the server waits to tell it so" {
   bad_line = each("STOP", "x".repeat(4097))
   padding = "CREDIT 0\n".repeat(each(0, 1000))  // This changes where the server's reads fall.
-  with_connections(5, () => {
+  with_room(5, none, () => {
     publish("archive")
     read_as("archive", 120_000)
     expect send("first", "LISTEN tape\n") == "OK id\n"
@@ -844,7 +844,7 @@ test "whatever listeners do, they get half of the connections, and the others ge
 ) {
   (connections, half) = each((3, 1), (4, 2), (7, 3))
   rule = "any of (r0, r1, r2, r3, r4, r5, r6)"
-  with_connections(connections, () => {
+  with_room(connections, none, () => {
     publish(rule)
     var crowd = List<Text>()
     for at, step in steps + [:listen, :listen] {
@@ -869,6 +869,22 @@ test "whatever listeners do, they get half of the connections, and the others ge
     for i in 0..connections - 1 - crowd.size { read_as("r{i}", 0) }
 
     expect_refusal("last", "READ tape r6\n", "full")
+  })
+}
+
+// ## Sharing memory
+
+test "of publishers that come at once, as many get in as there's room for" {
+  with_room(10, 2, () => {
+    replies = simulate(only: [], () => tasks.map_index(3, i => send("p{i}", "PUBLISH s{i} ann\n")))
+    expect replies.sorted() == ["ERR full\n", opened, opened]
+  })
+}
+
+test "a name that's taken is refused as that, even on a full server" {
+  with_room(10, 1, () => {
+    publish("ann")
+    expect_refusal("rival", "PUBLISH tape ann\n", "stream-taken")
   })
 }
 

@@ -14,7 +14,9 @@ import ./stream { ByteCount, Sizes, Stale }
 
 const window = 4 * protocol.max_send_size
 const outbox_size = 64 << 10
-const connection_memory = 4 * outbox_size  // for a reader that's stuck: its outbox and a delivery
+
+// It's for a reader that's stuck: its outbox and a delivery.
+pub const connection_memory = 4 * outbox_size
 
 pub const options: listener.Options = listener.Options {
   shutdown_timeout: 4s,
@@ -25,10 +27,12 @@ pub const options: listener.Options = listener.Options {
   limits: tasks.Limits { cpu: :per_slice(10s), memory: 4 << 20 },
 }
 
+pub fn sizes_for(buffer: ByteCount) -> Sizes { Sizes { window, buffer, outbox: outbox_size } }
+
 // However the connection ends, this is dropped, and a listener stops counting.
 unique type Visit { socket: net.ConnKey } cleanup Audience.release(socket)
 
-pub fn handle_connection(edit connection: listener.Connection, buffer: ByteCount, tokens: Tokens?) {
+pub fn handle_connection(edit connection: listener.Connection, sizes: Sizes, tokens: Tokens?) {
   // **Signing in.** With tokens, nobody reaches a stream without a token that allows it.
   claim before Broker.open(_, _, _) { tokens is none or access.is_signed_in_as("publisher") }
   claim before Broker.join(_, name, _, _) {
@@ -59,7 +63,6 @@ pub fn handle_connection(edit connection: listener.Connection, buffer: ByteCount
   claim before listener.Connection.flush(_) { Audience.release never called }
 
   _visit = Visit { socket: connection.socket.key() }
-  sizes = Sizes { window, buffer, outbox: outbox_size }
   serve(edit connection, sizes, tokens) catch e {
     match e {
       Refusal(refusal) => {
@@ -77,20 +80,10 @@ pub fn handle_connection(edit connection: listener.Connection, buffer: ByteCount
 
 fn serve(edit connection: listener.Connection, sizes: Sizes, tokens: Tokens?) {
   match access.read_opening(edit connection, tokens) {
-    :publish(name, rule) => {
-      if not has_room_for_stream(sizes) { fail Refusal.full }
-      publishing.serve(edit connection, name, rule, sizes)
-    }
+    :publish(name, rule) => publishing.serve(edit connection, name, rule, sizes)
     :read(stream_name, name, from, playing) =>
       reading.serve(edit connection, stream_name, name, from, playing)
   }
-}
-
-// The listener lets connections in however much the streams hold, so streams have to leave room for
-// all of them. Near its memory limit, the server would end whichever connection next needed some.
-fn has_room_for_stream(sizes: Sizes) -> Bool {
-  for_connections = options.effective_max_connections() * connection_memory
-  config.has_memory_for_growth(sizes.tape_capacity() + for_connections)
 }
 
 // The listener calls this whenever a connection ends, unless handle_connection returned normally.
