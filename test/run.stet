@@ -41,6 +41,11 @@ fn open(port: net.Port, opening: Str) -> Connection {
   connection
 }
 
+fn expect_close(edit connection: Connection) {
+  line = connection.read_line(100) catch :closed { return }
+  panic("expected the connection to close, and not {line.utf8_lossy()}")
+}
+
 fn send_chunk(edit connection: Connection, at: Int, size: Int = chunk_size) {
   send(edit connection, concat(["SEND {size}\n", content(at, size)]))
 }
@@ -219,7 +224,7 @@ fn get_past_a_crowd(port: net.Port) {
       crowd.push(casual)
     } else {
       check(reply == "ERR full", "listener {number} to be refused")
-      check((casual.read_line(100) catch :closed { [] }).is_empty(), "a refusal to close")
+      expect_close(edit casual)
       Net.close(casual.socket)
     }
   }
@@ -237,6 +242,91 @@ fn get_past_a_crowd(port: net.Port) {
   Net.close(crowd[0].socket)
   _ = tasks.sleep(1s)
   _ = open(port, "LISTEN second")
+}
+
+// Expects these lines next. The stream's bytes have to follow a DATA line.
+fn expect_messages(edit reader: Connection, lines: [Str]) {
+  for line in lines {
+    check(next_line(edit reader) == line, line)
+    if line.words().list() is ["DATA", at, size] {
+      check(reader.read_exact(number(size)) == content(number(at), number(size)), "{line}'s bytes")
+    }
+  }
+}
+
+fn is_sent_more(edit reader: Connection) -> Bool {
+  reader.wait_for_input_or(tasks.Notify.new(), 20ms, () => false) is :input
+}
+
+fn pause(port: net.Port, opening: Str) -> Connection {
+  var reader = open(port, opening)
+  send(edit reader, "CREDIT 2\n")
+  reader
+}
+
+fn finish_after_pause(edit reader: Connection) {
+  check(not is_sent_more(edit reader), "a paused reader to be left waiting")
+  send(edit reader, "CREDIT 8\n")
+  expect_messages(edit reader, ["DATA 2 8", "END 10"])
+}
+
+// Plays 10 bytes to east, which then leaves, as the publisher does. Returns a reader for each of
+// `openings`, which has had the first two bytes.
+fn play_past_paused(port: net.Port, openings: [Str], has_end: Bool = true) -> List<Connection> {
+  var publisher = open(port, "PUBLISH tape any of (east, ann)"), east = open(port, "READ tape east")
+  var paused = openings.map(opening => pause(port, opening))
+  send(edit east, "CREDIT 10\n")
+  send_chunk(edit publisher, 0, 10)
+  while next_line(edit publisher) != "PLAYED 10" {}
+
+  if has_end {
+    send(edit publisher, "END\n")
+    expect_messages(edit publisher, ["END 10"])
+  }
+
+  Net.shutdown(publisher.socket)
+  expect_close(edit publisher)
+  for edit reader in paused { expect_messages(edit reader, ["DATA 0 2"]) }
+
+  Net.close(publisher.socket)
+  Net.close(east.socket)
+  paused
+}
+
+// Returns a listener for each of the interviews.
+fn play_past_paused_listeners(port: net.Port, count: Int) -> List<Connection> {
+  var paused = List<Connection>()
+  for _ in 0..count { paused.append(play_past_paused(port, ["LISTEN tape"])) }
+
+  paused
+}
+
+// The server has room for 22 streams.
+fn give_up_the_oldest(port: net.Port) {
+  var paused = play_past_paused_listeners(port, 50)
+  for edit casual in paused[..28] { expect_messages(edit casual, ["GAP 2 8", "END 10"]) }
+
+  for edit casual in paused[28..] { finish_after_pause(edit casual) }
+}
+
+fn keep_a_named_readers_stream(port: net.Port) {
+  var first = play_past_paused(port, ["LISTEN tape"], has_end: false)
+  var second = play_past_paused(port, ["LISTEN tape", "READ tape ann"])
+  _later = play_past_paused_listeners(port, 48)
+  expect_messages(edit first[0], ["GAP 2 8", "CUT 10"])
+  for edit reader in second { finish_after_pause(edit reader) }
+}
+
+fn give_up_nothing_for_a_taken_name(port: net.Port) {
+  _live = open(port, "PUBLISH live east")
+  var paused = play_past_paused_listeners(port, 50)
+  for _ in 0..30 {
+    var rival = dial(port, "PUBLISH live east")
+    expect_messages(edit rival, ["ERR stream-taken"])
+    Net.close(rival.socket)
+  }
+
+  for edit casual in paused[29..] { finish_after_pause(edit casual) }
 }
 
 // The ways in which a listener that doesn't read can make the server hold its output. If it has
@@ -344,6 +434,9 @@ fn main() {
   })
 
   with_server(port, 1 << 20, "128M", () => get_past_a_crowd(port))
+  with_server(port, 1 << 20, "128M", () => give_up_the_oldest(port))
+  with_server(port, 1 << 20, "128M", () => keep_a_named_readers_stream(port))
+  with_server(port, 1 << 20, "128M", () => give_up_nothing_for_a_taken_name(port))
   for way in Hoarding.all {
     with_server(port, 1 << 20, "128M", () => open_streams_beside_stuck_listeners(port, way))
   }
