@@ -888,6 +888,97 @@ test "a name that's taken is refused as that, even on a full server" {
   })
 }
 
+// Each interview is played to east, while a listener and perhaps ann pause after two bytes.
+data Interview { name: Text, ending: Text = "", has_ann: Bool, has_listener: Bool = true }
+
+// The interviews that have memory, in the order that they began, and that their publishers left.
+data Shelf { room: Int, on_air: List<Interview> = [], finished: List<Interview> = [] }
+
+type ShelfStep =
+  | publish(has_ann: Bool)
+  | publish_badly
+  | publisher_leaves(Ordinal, has_end: Bool)
+  | ann_leaves(Ordinal)
+  | listener_leaves(Ordinal)
+
+type ShelfSteps = List<ShelfStep> where it.size <= 6
+
+fn Shelf.publish(edit self, name: Str, has_ann: Bool) {
+  opening = "PUBLISH {name} any of (east, ann)\n"
+  if @on_air.size + @finished.count(each => each.has_ann) == @room {
+    return expect_refusal(name, opening, "full")
+  }
+
+  expect send(name, opening) == opened
+  if @on_air.size + @finished.size == @room {
+    oldest = @finished.remove(@finished.find_where(each => not each.has_ann) else panic("none"))
+    expect receive("{oldest.name}-casual") == "GAP 2 8\n{oldest.ending} 10\n"
+  }
+
+  expect send("east", "READ {name} east\nCREDIT 10\n") == "OK id\n"
+  expect send(name, "SEND 10\nI was born") == "PLAYED 10\n"
+  close("east")
+  expect send("{name}-casual", "LISTEN {name}\nCREDIT 2\n") == "OK id\nDATA 0 2\nI "
+  if has_ann {
+    expect send("{name}-ann", "READ {name} ann\nCREDIT 2\n") == "OK id\nDATA 0 2\nI "
+  }
+
+  @on_air.push(Interview { name, has_ann })
+}
+
+fn Shelf.take_step(edit self, step: ShelfStep, name: Str) {
+  match step {
+    :publish(has_ann) => @publish(name, has_ann)
+    :publish_badly => {
+      expect_refusal(name, "PUBLISH {name} 2 of (east)\n", "bad-rule")
+      if @on_air.first() is some(live) {
+        expect_refusal("{name}-rival", "PUBLISH {live.name} east\n", "stream-taken")
+      }
+    }
+    :publisher_leaves(which, has_end) => if not @on_air.is_empty() {
+      left = @on_air.remove(which % @on_air.size)
+      if has_end { expect send(left.name, "END\n") == "END 10\n" }
+      close(left.name)
+      @finished.push(Interview { ..left, ending: if has_end { "END" } else { "CUT" } })
+    }
+    :ann_leaves(which) => if edit @finished.get(which) is some(chosen) and chosen.has_ann {
+      close("{chosen.name}-ann")
+      chosen.has_ann = false
+    }
+    :listener_leaves(which) => if edit @finished.get(which) is some(chosen)
+        and chosen.has_listener {
+      close("{chosen.name}-casual")
+      chosen.has_listener = false
+    }
+  }
+
+  @finished.retain(each => each.has_ann or each.has_listener)
+}
+
+// Everyone whose stream should have been kept can still have all of it.
+fn Shelf.finish(self) {
+  for kept in @on_air + @finished {
+    rest = "DATA 2 8\nwas born" + if kept.ending.is_empty() { "" } else { "{kept.ending} 10\n" }
+    if kept.has_listener { expect send("{kept.name}-casual", "CREDIT 8\n") == rest }
+    if kept.has_ann { expect send("{kept.name}-ann", "CREDIT 8\n") == rest }
+  }
+}
+
+// The steps begin with a full server, and are repeated with a PUBLISH after each round.
+test "listeners never keep a stream out, and lose only the oldest, and only when it's needed" (
+  steps: ShelfSteps,
+) {
+  with_room(100, 3, () => {
+    var shelf = Shelf { room: 3 }
+    for name in ["a", "b", "c"] { shelf.publish(name, name == "b") }
+
+    round = steps + [:publish(false)]
+    for at, step in round + round { shelf.take_step(step, "s{at}") }
+
+    shelf.finish()
+  })
+}
+
 // ## Stalls
 
 // Listens for a moment, and says whether the server has closed the connection.
