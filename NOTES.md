@@ -2,22 +2,22 @@
 
 ## Open questions
 - **Should the publisher learn that the archives have stored everything?** The spec has credit but no receipts, so `PLAYED` and `END` mean that the bytes are on their way. An archive that crashes then may not have them, and it can't resume once the publisher has left.
-- **May listeners keep others out?** They have no quota and no time limit. One that pauses on a finished interview keeps that stream's memory, so enough of them get publishers `ERR full`. A crowd can also take every connection, and keep a needed reader out. The alternatives are to skip such listeners to the end when room is short, and to keep connections for the readers in a rule.
 
 ## What must always hold
 1. The stream advances only as far as a group that satisfies the rule has granted credit.
 2. Nobody else holds it up: once such a group can take more, the stream advances.
 3. No reader is sent more bytes than it allowed.
-4. Each reader's received ranges and reported gaps cover the stream exactly, with no overlap.
+4. Each reader's received ranges and reported gaps cover the stream exactly, with no overlap, even if its stream is given up.
 5. What a reader receives is what the publisher sent at that offset.
-6. A reader that keeps up misses nothing, unless `--buffer` is under 64 KiB. It skips only when its buffer overflows.
+6. A reader that keeps up misses nothing, unless `--buffer` is under 64 KiB. It skips only when its buffer overflows, or when it's a listener whose stream is given up.
 7. When the publisher asks who is holding things up, the answer is exactly what the stream is waiting for.
 8. While the publisher is connected, a reader that the rule can't do without resumes with no loss, if it never has more credit outstanding than `--buffer`. Credit is outstanding until the reader has safely stored the bytes that it was for.
 9. Only its own publisher's leaving cuts a stream. So the broker lets in no more clients than it has memory for, even if they all stop reading.
 10. With `TOKENS`, only the publisher's token publishes, and no token reads under another's name, not even the publisher's.
 11. A stream is dropped once its publisher and all of its readers have left.
 12. A reader that gives an id is only ever sent bytes of that playing.
-13. Listeners that have joined never keep a publisher or a named reader from its half of the connections.
+13. Listeners that have joined never keep a publisher or a named reader from its half of the connections, or a new stream from memory.
+14. A stream that's on air, or that a named reader is still on, is never given up. Nor is any while there's room, or for a `PUBLISH` that's refused.
 
 ## Other rules
 - Credit counts only while the reader's connection is also taking what it's sent, 64 KiB at a time.
@@ -33,7 +33,7 @@
 - `other-playing` comes after `denied` and `no-stream`, and ahead of `not-in-rule`, `name-taken` and `bad-offset`. Ids are compared exactly, so a malformed one gets it too.
 - A name has one connection at a time. A second is refused until the first ends, which takes a few minutes if its machine has vanished.
 - Closing either direction of a connection is leaving. If the publisher leaves or is refused before the broker's `END`, what hadn't been played is dropped, and readers get `CUT`.
-- A stream's name is free once its publisher has left. Its readers can still finish.
+- A stream's name is free once its publisher has left. Its readers can still finish, unless it's given up. A named reader is on it until its `END` or `CUT` is written, or it leaves.
 - After `END` or `CUT`, the broker closes its own side, and waits for the reader to close.
 - A client that has opened or joined a stream may be silent for any time between commands. One that stalls for 60 s before that, within a command, or with more output unread than its connection can hold is disconnected.
 - `ERR full` means that there are 1,000 publishers, or no room for another stream or connection. A stream reserves twice `--buffer` plus 256 KiB. Streams get about 45% of the memory limit (`STET_MEMORY`, or else the machine's), and there's room for one connection in each MiB of it. Both numbers are fixed at the start. A name that's on air gets `stream-taken`, even if there's no room.

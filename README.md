@@ -71,6 +71,8 @@ A refusal is `ERR word`, and closes the connection. The words are in src/refusal
 
 **Room.** Listeners may hold at most half of the server's connections, rounded down, and past that a `LISTEN` gets `ERR full`. Each counts until its connection ends, even after `END` or `CUT`. Publishers and named readers may use any free connection.
 
+When a `PUBLISH` lacks only memory, the broker gives up a stream whose publisher has left and that only listeners still hold, beginning with the one whose publisher left first. Each of its listeners gets what was already on its way, the rest as a gap, and then `END` or `CUT`.
+
 **Slow readers.** A reader that takes under about 6 KB a second may be disconnected as stalled, if it has granted more than its connection can hold. To stay clear of that, have at most 64 KiB of credit outstanding, and grant more as the bytes are read.
 
 **Signing in.** By default, anyone who can connect may publish, listen, or take any name. To stop that, set `TOKENS=publisher:TOKEN,east:TOKEN,guest:TOKEN`, with a different random token of 16 bytes or more for each. A client then begins with `AUTH token`, and gets `OK`. Only `publisher` may publish, a reader may use only its token's name, and any token may listen. The connection isn't encrypted. If `TOKENS` is set but empty or malformed, the server doesn't start.
@@ -90,8 +92,8 @@ A refusal is `ERR word`, and closes the connection. The words are in src/refusal
 - It advances only over bytes that every reader of some satisfying group has granted credit for. Those bytes are queued for them, and stay queued until they're handed over or the reader leaves.
 - Until it's cut, nothing is left waiting that a satisfying group could take. A reader with credit can always take more once all that was queued for it has been handed over.
 - It's cut only by its publisher's leaving, and is complete only when the publisher has said `END` and everything has been played.
-- A reader is seated under the name that it gave, and a listener under none. Joining is refused only for a name that's taken or isn't in the rule, or an offset that hasn't been reached.
-- A reader skips only when it lags by more than its buffer.
+- A reader is seated under the name that it gave, and a listener under none. Joining is refused only for a name that's taken or isn't in the rule, an offset that hasn't been reached, or a stream that has been given up.
+- A reader skips only when it lags by more than its buffer, or its stream is given up. That's done only to a stream that's over and has no named reader, and each listener keeps what was queued for it.
 - If the rule can't do without a reader, and that reader never has more than a buffer of credit outstanding, it's never skipped, and gets no gap when it joins again from what it has received.
 - The rule that answers `WHO` names nobody who is ready, and is satisfied by exactly the groups whose being ready would let the stream advance. A reader is called `no-credit` just when the credit that was read from it is spent and nothing is being written to it.
 - It never holds more of the publisher's bytes than it reserved room for, apart from its readers' queues.
@@ -106,7 +108,11 @@ These three are proved in links. The broker keeps each reader's account, which o
 
 **Of the broker:**
 
-- It keeps a stream for just as long as its publisher or one of its readers hasn't left, and given the memory, opens a new one exactly when its name is free and there are fewer than 1,000 publishers.
+- It keeps a stream for just as long as its publisher or one of its readers hasn't left.
+- It opens a new one exactly when its name is free, there are fewer than 1,000 publishers, and publishers and named readers don't hold all the room for streams. Listeners make no difference.
+- No more streams have a tape than there's room for. One is given up only for a new stream that opens and lacked room, and only if it's off air and no named reader is on it.
+- A reader that gives an id is seated on that playing or not at all, and is told the id of the playing that it's on. Nobody joins under a name from an offset above 0 without an id.
+- Every listener that gets in is counted, and nobody else is. The count is never over half of the connections, and a listener that fits is never refused by it. No listener stops counting while its connection's task is still writing to it.
 - When a stream changes, each reader that gets news from someone else's action is woken, and none without news is.
 - With tokens, only `publisher` publishes, a reader joins only under its token's name, and no stream is looked up for a client that hasn't signed in.
 - No index or sum in its own code goes out of range, short of 2^63 readers joining one stream.
@@ -117,15 +123,18 @@ The proofs take Stet's libraries on trust, including that they check tokens righ
 
 **Only tested:**
 
-- Reading rules, and every command but `CREDIT`.
+- Reading rules, and every command but `CREDIT`. The order in which refusals come.
+- That playings' ids differ. Each is a random UUID.
+- That a listener counts after `END` or `CUT`, and stops counting when its connection ends.
+- That the stream that's given up is the one whose publisher left first, and that its memory is really freed.
 - What the publisher is sent, including the text of `WHO`'s answer, and waking the publisher.
 - That `WHO`'s `no-credit` and `backed-up` match what the reader has really granted and read.
 - That each valid `SEND`, `END` and `CREDIT` is accepted, and that a client leaves just when its connection ends.
 - That waking one reader wakes no other, and that a woken connection goes on to send its news.
 - That `TOKENS` turns signing in on, that a valid token gets in, and that no token is logged or sent back.
-- The 60 s timeouts, the limits on lines and numbers, `ERR full` for want of memory or connections, and shutting down.
-- That a full server has the memory for everyone that it let in.
+- The 60 s timeouts, the limits on lines and numbers, `ERR full` for want of connections, and shutting down.
+- How many streams and connections there's room for, and that a full server has the memory for everyone that it let in.
 
-The tests include a byte-by-byte model of a stream, clients that race on a simulated network, an archive that crashes at random, and the built program playing 256 MiB past 101 stuck readers, 300 interviews in room for about 20, and an interview on a full server whose listeners don't read.
+The tests include a byte-by-byte model of a stream, models of how connections and memory are shared, clients that race on a simulated network, an archive that crashes at random, and the built program playing 256 MiB past 101 stuck readers, 300 interviews in room for 22, 50 past listeners that pause, and an interview on a full server whose listeners don't read.
 
 **Neither proved nor tested:** `ERR try-later`, which needs a client with a public address.

@@ -38,11 +38,22 @@ fn progress_of(found: Stream) -> Progress {
 
 // A stream is on air while its publisher is connected, and is kept until its readers leave too.
 pub port type Streams {
-  room: Int,  // how many streams there's memory for
+  room: Size,  // how many streams there's memory for
   on_air: Map<Text, StreamId> = Map(),
+  off_air: List<StreamId> = [],  // the others that have memory, as their publishers left
   all: Map<StreamId, Stream> = Map(),
 }
+  // **Memory.** No more streams have a tape than there's room for. `open` has its own claim.
   claim every method { @room == old @room }
+  claim @on_air.size + @off_air.size <= @room
+  claim every pub method except [open] {
+    if old @counts_each_tape() { @counts_each_tape() }
+  }
+
+  // Nothing but a new stream makes it give one up.
+  claim every pub method except [open] {
+    every id, _ in @all { @is_given_up(id) == (old self).is_given_up(id) }
+  }
 
   // **Lifetime.** The broker holds exactly the streams that somebody is connected to.
   claim every pub method {
@@ -107,13 +118,38 @@ spec fn Streams.is_on_air(self, id: StreamId) -> Bool {
   any _, each in @on_air { each == id }
 }
 
+spec fn Streams.is_given_up(self, id: StreamId) -> Bool {
+  @all.get(id) is some(found) and found.is_given_up
+}
+
+spec fn Streams.has_named_reader(self, id: StreamId) -> Bool {
+  @all.get(id) is some(found) and found.has_named_reader()
+}
+
+spec fn Streams.is_first_to_go(self, id: StreamId) -> Bool {
+  @on_air.size + @off_air.size == @room
+    and not @is_on_air(id)
+    and @off_air.find_where(each => not @has_named_reader(each)) is some(at)
+    and @off_air[at] == id
+}
+
+// A stream has its tape just while it's listed, as on air or else as off air and over.
+spec fn Streams.counts_each_tape(self) -> Bool {
+  (every id, found in @all {
+    found.is_given_up == not (@is_on_air(id) or @off_air.has(id))
+  })
+    and every id in @off_air {
+      @all.get(id) is some(found) and found.ending() is not none and not @is_on_air(id)
+    }
+}
+
 spec fn Streams.holds_what_is_in_use(self) -> Bool {
   (every _, id in @on_air { @all.has(id) })
     and every id, found in @all { @is_on_air(id) or not found.readers.is_empty() }
 }
 
-pub fn new(room: Int) -> Streams {
-  claim result.holds_what_is_in_use()
+pub fn new(room: Size) -> Streams {
+  claim result.holds_what_is_in_use() and result.counts_each_tape()
 
   Streams { room }
 }
@@ -146,15 +182,48 @@ fn Streams.drop_if_deserted(edit self, id: StreamId) {
       and found.readers.is_empty()
       and not @on_air.any((_, each) => each == id) {
     @all.swap_remove(id)
+    @off_air.retain(each => each != id)
   }
+}
+
+fn Streams.may_give_up(self, id: StreamId) -> Bool {
+  @all.get(id) is some(found) and found.may_be_given_up()
+}
+
+// Every stream takes the same memory, so giving up one is enough.
+fn Streams.make_room(edit self) fails Refusal {
+  id = @off_air.first_where(each => @may_give_up(each)) else fail Refusal.full
+  @off_air.retain(each => each != id)
+  edit oldest = @all[id]
+  oldest.give_up()
+  wake_connections(id, oldest)
 }
 
 // ## For publishers
 
 pub fn Streams.open(edit self, name: Str, take rule: Rule, sizes: Sizes) -> StreamId fails Refusal {
-  // The number is written out, so that the claim doesn't follow a change to `max_streams`.
-  claim succeeds
-    == (not (old @on_air).has(name) and old @on_air.size < 1000 and old @all.size < @room)
+  // **Room.** Only publishers and named readers can keep a new stream out. The number is written
+  // out, so that the claim doesn't follow a change to `max_streams`.
+  spec before = (old self)
+  claim if before.counts_each_tape() {
+    succeeds
+      == (not before.on_air.has(name)
+        and before.on_air.size < 1000
+        and before.on_air.size + before.off_air.count(id => before.has_named_reader(id)) < @room)
+  }
+
+  claim if before.counts_each_tape() {
+    @counts_each_tape() or (succeeds and before.all.has(result))
+  }
+
+  // **Giving up.** It's done only for a stream that opens and lacked room, and only to the first of
+  // those off air that no named reader is on.
+  claim if before.counts_each_tape() {
+    every id, _ in @all {
+      not @is_given_up(id) or before.is_given_up(id) or (succeeds and before.is_first_to_go(id))
+    }
+  }
+
   claim if succeeds {
     @on_air.get(name) == result
       and identical(@all[result].rule, rule)
@@ -169,7 +238,8 @@ pub fn Streams.open(edit self, name: Str, take rule: Rule, sizes: Sizes) -> Stre
   }
 
   if @on_air.has(name) { fail Refusal.stream_taken }
-  if @on_air.size >= max_streams or @all.size >= @room { fail Refusal.full }
+  if @on_air.size >= max_streams { fail Refusal.full }
+  if @on_air.size + @off_air.size >= @room { @make_room() }
   id = StreamId { playing: uuid.v4(Random.bytes(16)), notify: tasks.Notify.new() }
   @on_air[name] = id
   @all[id] = Stream(rule, sizes)
@@ -202,9 +272,12 @@ pub fn Streams.holdup(self, id: StreamId) -> Holdup? fails Stale {
 pub fn Streams.close(edit self, id: StreamId) {
   claim every other, _ in @all { other == id or @is_cut(other) == (old self).is_cut(other) }
   claim if @all.get(id) is some(found) { found.ending() is not none and not @is_on_air(id) }
+  claim if @all.has(id) and (old self).is_on_air(id) { @off_air == old @off_air + [id] }
 
   @change(id, found => found.abandon()) catch Stale(_) { return }
+  if not @on_air.any((_, each) => each == id) { return }
   @on_air.retain((_, each) => each != id)
+  @off_air.push(id)
   @drop_if_deserted(id)
 }
 

@@ -39,15 +39,16 @@ claim never uses broker.wake_reader except [broker.wake_connections]
 fn main() { run(talk.options) }
 
 // Tests call this to get a small server. With no number of `streams`, it holds as many as fit.
-fn run(options: listener.Options, streams: Int? = none) {
+fn run(options: listener.Options, streams: Size? = none) {
   Options { listen: address, buffer } = cli.read<Options>("paced")
 
   // `settings.has` would take an empty TOKENS for none, and so leave the server open to all.
   tokens = if Env.names().has("TOKENS") { config.tokens_from_env("TOKENS") } else { none }
   connections = Size.of(options.effective_max_connections()) else panic("a negative count")
   sizes = talk.sizes_for(buffer)
-  room = streams
-    else memory.room_for_streams(sizes.tape_capacity(), connections * talk.connection_memory)
+  for_connections =
+    Size.of(i128(connections) * talk.connection_memory) else panic("the connections fit in memory")
+  room = streams else memory.room_for_streams(sizes.tape_capacity(), for_connections)
   with Broker = broker.new(room), Audience = audience.new(connections) {
     has_listened = listener.serve(
       address.host,

@@ -773,7 +773,7 @@ test "a reader's buffer is 1 MiB by default" {
 
 // ## Sharing connections
 
-fn with_room(connections: Int, streams: Int?, scenario: fn()) {
+fn with_room(connections: Int, streams: Size?, scenario: fn()) {
   options = listener.Options { ..talk.options, max_connections: connections }
   scenarios.run(
     () => {

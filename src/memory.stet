@@ -9,7 +9,7 @@ const max_samples = 16
 
 // The listener lets connections in however much the streams hold, so streams have to leave room for
 // all of them. Near its memory limit, the server would end whichever connection next needed some.
-pub fn room_for_streams(tape_capacity: Size, for_connections: Size) -> Int {
+pub fn room_for_streams(tape_capacity: Size, for_connections: Size) -> Size {
   require tape_capacity > 0
 
   // An allocation is rounded up, so this makes some tapes to see what one takes. A single one
@@ -24,7 +24,8 @@ pub fn room_for_streams(tape_capacity: Size, for_connections: Size) -> Int {
   // The samples may be freed at their last use, so that has to come after this.
   taken = spare - spare_bytes()
   if samples.size < max_samples { return samples.size }
-  1 + (spare - needed) / max(taken / samples.size, tape_capacity)
+  after_first = Size.of(spare - needed) else panic("the samples fit in the spare memory")
+  1 + after_first / max(taken / samples.size, tape_capacity)
 }
 
 // With no memory limit, as in a scene, this stays at its largest.

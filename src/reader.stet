@@ -74,7 +74,7 @@ pub fn Reader.grant(edit self, bytes: Size) -> Bool {
 // Takes as much of what has been played as it can, and skips the rest if that overflows its buffer.
 pub fn Reader.follow(edit self, tape: Tape, played: Size) {
   proved require @position <= played <= tape.end
-  proved require tape.start <= @position or @offer() == 0
+  proved require tape.start <= @position or @offer() == 0 or @position == played
 
   // **Skipping.** It takes all that it offered to, and skips only if its buffer can't hold the
   // rest.
@@ -90,6 +90,14 @@ pub fn Reader.follow(edit self, tape: Tape, played: Size) {
   }
 
   if played - @position > @limits.buffer { @position = played }
+}
+
+// Gives up its buffer, which becomes a gap.
+pub fn Reader.skip_to(edit self, played: Size) {
+  proved require @position <= played
+  claim @position == played and @outbox == old @outbox
+
+  @position = played
 }
 
 pub fn Reader.collect(edit self) -> Delivery {

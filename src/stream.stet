@@ -35,17 +35,23 @@ pub type Stream {
   pub readonly tape: Tape,
   pub readonly played: Size = 0,
   pub readonly readers: Map<Seat, Reader> = Map(),
-  pub readonly has_end: Bool = false,  // whether the publisher has sent all that it will
+  pub readonly has_end: Bool = false,      // whether the publisher has sent all that it will
+  pub readonly is_given_up: Bool = false,  // whether its tape's memory has been given back
   is_cut: Bool = false,
   listeners_seen: Int = 0,
 }
-  claim @tape.start <= max(@played - @sizes.buffer, 0) and @played <= @tape.end
+  claim (@is_given_up or @tape.start <= max(@played - @sizes.buffer, 0)) and @played <= @tape.end
   claim every _, each in @readers { is_following(each, @tape, @played, @sizes) }
   claim every seat, _ in @readers { seat is not :listener(number) or number < @listeners_seen }
 
   // **Memory.** However long the stream gets, the tape stays within what was reserved for it.
   claim @played - @tape.start <= 2 * @sizes.buffer and @tape.end - @played <= @sizes.window
   claim @tape.end - @tape.start <= @sizes.tape_capacity()
+
+  // **Giving up.** A stream that's given up is over, and nobody is waiting for its tape.
+  claim not @is_given_up or @is_cut or (@has_end and @played == @tape.end)
+  claim not @is_given_up or every _, each in @readers { each.position == @played }
+  claim every method except [give_up] { @is_given_up == old @is_given_up }
 
   // **Pacing.** Whatever is played is put in the outbox of every reader of a satisfying group, and
   // so is covered by their credit.
@@ -56,8 +62,8 @@ pub type Stream {
   claim every method { identical(@rule, old @rule) and @sizes == old @sizes }
 
   // **Accounts.** A reader's credit comes only from its own grants, and only its own `collect`
-  // takes anything from its outbox.
-  claim every method except [grant, collect] {
+  // takes anything from its outbox. Each of the exceptions has its own claim.
+  claim every method except [grant, collect, give_up] {
     every seat, _ in @readers {
       @keeps_credit(old self, seat) and @keeps_outbox(old self, seat)
     }
@@ -85,8 +91,9 @@ pub type Stream {
   claim every method except [abandon] { @is_cut == old @is_cut }
   claim every method except [mark_end] { @has_end == old @has_end }
 
-  // **News.** Apart from its own calls, a reader gets news only when the stream advances or ends.
-  claim every method except [join, grant, collect] {
+  // **News.** Apart from its own calls, a reader gets news only when the stream advances, ends or
+  // is given up.
+  claim every method except [join, grant, collect, give_up] {
     every seat: Seat { @has_no_quiet_news(old self, seat) }
   }
 
@@ -230,6 +237,35 @@ pub fn Stream.abandon(edit self) {
   if @ending() is none { @is_cut = true }
 }
 
+pub spec fn Stream.has_named_reader(self) -> Bool {
+  any seat, _ in @readers { seat is :named(_) }
+}
+
+pub fn Stream.may_be_given_up(self) -> Bool {
+  claim result == (@ending() is not none and not @has_named_reader())
+
+  @ending() is not none and @readers.all((seat, _) => seat is :listener(_))
+}
+
+// Frees the tape. Each listener keeps what's in its outbox, and gets the rest as a gap.
+pub fn Stream.give_up(edit self) {
+  proved require @may_be_given_up()
+  claim @is_given_up and @tape.start == @tape.end
+  claim every seat, now in @readers {
+    (old @readers).get(seat) is some(was)
+      and now.told == was.told
+      and now.delivered == was.delivered
+      and now.granted == was.granted
+      and now.outbox == was.outbox
+      and now.told + now.outbox.size + now.gap() == @played
+  }
+
+  for _, edit each in @readers { each.skip_to(@played) }
+
+  @tape.release()
+  @is_given_up = true
+}
+
 // Why a reader can't take another byte. If it's `:backed_up`, it has to read before more credit
 // would help. A connection that's waiting to write reads no grants, so it may have more credit than
 // has been counted.
@@ -294,8 +330,9 @@ pub fn Stream.join(edit self, name: Str?, from: Size = 0) -> Seat {
 
   claim every seat, _ in @readers { (old @readers).has(seat) or (succeeds and result == seat) }
 
-  // A listener is always let in, and so is the first to ask for each of the rule's names.
-  claim succeeds == (from <= old @played and (old self).has_seat_for(name))
+  // A listener is always let in, and so is the first to ask for each of the rule's names. A stream
+  // that's given up is off air, so nobody can ask.
+  claim succeeds == (not @is_given_up and from <= old @played and (old self).has_seat_for(name))
 
   // It starts with a gap only if `from` is more than a buffer behind, and it costs nobody else
   // their chance to resume.
@@ -307,6 +344,7 @@ pub fn Stream.join(edit self, name: Str?, from: Size = 0) -> Seat {
     not @rule.needs(other) or @keeps_resumable(old self, other) or (succeeds and name == other)
   }
 
+  if @is_given_up { fail Stale {} }
   seat: Seat = if name is some(given) { :named(given) } else { :listener(@listeners_seen) }
   if name is some(given) and not @rule.names().has(given) { fail Refusal.not_in_rule }
   if @readers.has(seat) { fail Refusal.name_taken }

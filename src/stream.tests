@@ -41,6 +41,23 @@ test "a publisher can send no further ahead than its window" {
   stream.append("!")
 }
 
+test "a listener of a stream that's given up gets its outbox, and then the rest as a gap" {
+  var stream = stream_for("ann")
+  ann = stream.join("ann")
+  casual = stream.join(none)
+  for seat in [ann, casual] { stream.grant(seat, 100) }
+
+  stream.append("I was born")
+  _ = stream.collect(ann)
+  stream.abandon()
+  expect not stream.may_be_given_up()
+  stream.leave(ann)
+  stream.give_up()
+  expect stream.ending_for(casual) is none
+  expect stream.collect(casual) == Delivery { at: 0, bytes: "I wa".bytes, gap: 4 }
+  expect stream.ending_for(casual) == :cut
+}
+
 // ## A model
 //
 // It's written from the rules in words, and moves one byte at a time. Its rule is the archive and
@@ -152,6 +169,22 @@ fn Pair.take_step(edit self, step: Step) {
   expect named.join(" ") == @model.holders().map(who => who.name).join(" ")
 }
 
+// Only the listener stays. It gets what was on its way, and misses the rest.
+fn Pair.give_up(edit self) {
+  @stream.abandon()
+  for who, seat in @seats {
+    if who is not :casual { @stream.leave(seat) }
+  }
+
+  @stream.give_up()
+  edit casual = @model.readers[:casual]
+  for _ in casual.seen..@model.played { casual.unsent.push(none) }
+
+  casual.seen = @model.played
+  @collect(:casual)
+  expect @stream.ending_for(@seats[:casual]) == :cut
+}
+
 // The steps are repeated, so that the stream gets long enough for skips and for trimming the tape.
 test "a stream agrees with the model" (steps: List<Step>) {
   var pair = Pair { stream: stream_for("all of (archive, 2 of (ann, bob, cy))") }
@@ -161,5 +194,5 @@ test "a stream agrees with the model" (steps: List<Step>) {
     for step in steps { pair.take_step(step) }
   }
 
-  pair.take_step(:collect_all)
+  if each(false, true) { pair.give_up() } else { pair.take_step(:collect_all) }
 }

@@ -43,6 +43,14 @@ pub fn Tape.forget_before(edit self, offset: Size) {
   @start = offset
 }
 
+// Forgets everything, and gives back the memory that was taken for it.
+pub fn Tape.release(edit self) {
+  claim @start == @end and @whole == old @whole
+
+  @held = []
+  @start = @end
+}
+
 test "bytes keep their offsets when earlier ones are forgotten" {
   var tape = Tape(4)
   tape.append("once ")
