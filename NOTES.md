@@ -37,7 +37,7 @@
 - After `END` or `CUT`, the broker closes its own side, and waits for the reader to close.
 - A client that has opened or joined a stream may be silent for any time between commands. One that stalls for 60 s before that, within a command, or with more output unread than its connection can hold is disconnected.
 - `ERR full` means that there are 1,000 publishers, or no room for another stream or connection. A stream reserves twice `--buffer` plus 256 KiB. Streams get about 45% of the memory limit (`STET_MEMORY`, or else the machine's), and there's room for one connection in each MiB of it. Both numbers are fixed at the start. A name that's on air gets `stream-taken`, even if there's no room.
-- A `LISTEN` gets `ERR full` only if it would otherwise get in. A listener that's refused after joining stops counting once its `ERR` is written. Like any refused client, it then has up to 8 s to close.
+- A `LISTEN` gets `ERR full` only if it would otherwise get in. A listener that's refused after joining stops counting once its deliveries are written. Like any refused client, it then has up to 8 s to close.
 - `ERR try-later` is for a public address that has sent many wrong tokens. Local and private addresses are never limited, and nor is a token of 16 bytes or more.
 - A number in a command is at most 2^56, and a reader's grants add up to less than 2^63.
 - At a shutdown, clients get `ERR stopping`, or `CUT` if their publisher was disconnected first.

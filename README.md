@@ -112,7 +112,7 @@ These three are proved in links. The broker keeps each reader's account, which o
 - It opens a new one exactly when its name is free, there are fewer than 1,000 publishers, and publishers and named readers don't hold all the room for streams. Listeners make no difference.
 - No more streams have a tape than there's room for. One is given up only for a new stream that opens and lacked room, and only if it's off air and no named reader is on it.
 - A reader that gives an id is seated on that playing or not at all, and is told the id of the playing that it's on. Nobody joins under a name from an offset above 0 without an id.
-- Every listener that gets in is counted, and nobody else is. The count is never over half of the connections, and a listener that fits is never refused by it. No listener stops counting while its connection's task is still writing to it.
+- Every listener that gets in is counted, and nobody else is. The count is never over half of the connections, and a listener that fits is never refused by it. No listener stops counting while its deliveries are still being written.
 - When a stream changes, each reader that gets news from someone else's action is woken, and none without news is.
 - With tokens, only `publisher` publishes, a reader joins only under its token's name, and no stream is looked up for a client that hasn't signed in.
 - No index or sum in its own code goes out of range, short of 2^63 readers joining one stream.

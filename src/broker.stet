@@ -40,7 +40,7 @@ fn progress_of(found: Stream) -> Progress {
 pub port type Streams {
   room: Size,  // how many streams there's memory for
   on_air: Map<Text, StreamId> = Map(),
-  off_air: List<StreamId> = [],  // the others that have memory, as their publishers left
+  off_air: List<StreamId> = [],  // the others with a tape, in the order that their publishers left
   all: Map<StreamId, Stream> = Map(),
 }
   // **Memory.** No more streams have a tape than there's room for. `open` has its own claim.
@@ -212,6 +212,7 @@ pub fn Streams.open(edit self, name: Str, take rule: Rule, sizes: Sizes) -> Stre
         and before.on_air.size + before.off_air.count(id => before.has_named_reader(id)) < @room)
   }
 
+  // The exception is for an id that isn't new, which the prover can't rule out.
   claim if before.counts_each_tape() {
     @counts_each_tape() or (succeeds and before.all.has(result))
   }

@@ -14,6 +14,7 @@ import ./memory
 import ./publishing
 import ./stream { ByteCount }
 import ./talk
+import ./reading
 
 data Options is cli.Cli {
   listen: net.Address,          // where clients connect
@@ -31,6 +32,7 @@ claim never uses Broker.close except [publishing.serve]
 
 // Nothing else counts a listener, or stops counting one.
 claim never uses Audience except [talk.handle_connection]
+claim never uses Audience.admit except [reading.serve]
 
 // A reader is woken only by the function that's proved to leave those without news asleep.
 claim never uses broker.wake_reader except [broker.wake_connections]
