@@ -1,42 +1,47 @@
 # Notes
 
 ## Open questions
-- **Should the publisher learn that the archives have stored everything?** The spec has credit but no receipts, so `PLAYED` and `END` mean that the bytes are on their way. An archive that crashes then may not have them, and it can't resume once the publisher has left.
+None.
 
 ## What must always hold
 1. The stream advances only as far as a group that satisfies the rule has granted credit.
-2. Nobody else holds it up: once such a group can take more, the stream advances.
+2. Nobody else holds it up: once such a group can take more, the stream advances, unless it's a deposit that's a full buffer past its safe offset.
 3. No reader is sent more bytes than it allowed.
 4. Each reader's received ranges and reported gaps cover the stream exactly, with no overlap, even if its stream is given up.
 5. What a reader receives is what the publisher sent at that offset.
 6. A reader that keeps up misses nothing, unless `--buffer` is under 64 KiB. It skips only when its buffer overflows, or when it's a listener whose stream is given up.
-7. When the publisher asks who is holding things up, the answer is exactly what the stream is waiting for.
+7. When the publisher asks who is holding things up, the answer is exactly what the stream is waiting for. If a deposit is waiting for receipts, that's the receipts for its first byte that isn't safe.
 8. While the publisher is connected, a reader that the rule can't do without resumes with no loss, if it never has more credit outstanding than `--buffer`. Credit is outstanding until the reader has safely stored the bytes that it was for.
 9. Only its own publisher's leaving cuts a stream. So the broker lets in no more clients than it has memory for, even if they all stop reading.
-10. With `TOKENS`, only the publisher's token publishes, and no token reads under another's name, not even the publisher's.
-11. A stream is dropped once its publisher and all of its readers have left.
+10. With `TOKENS`, only the publisher's token publishes or deposits, and no token reads under another's name, not even the publisher's.
+11. A stream is dropped once its publisher has left, and each of its readers has left or been sent its `END` or `CUT`.
 12. A reader that gives an id is only ever sent bytes of that playing.
 13. Listeners that have joined never keep a publisher or a named reader from its half of the connections, or a new stream from memory.
-14. A stream that's on air, or that a named reader is still on, is never given up. Nor is any while there's room, or for a `PUBLISH` that's refused.
+14. A stream that's on air, or that a named reader is still on, is never given up. Nor is any while there's room, or for a `PUBLISH` or `DEPOSIT` that's refused.
+15. A byte of a deposit is called safe only when every reader of some satisfying group was sent it and has given a receipt for it. The publisher gets `END` only once every byte is safe.
+16. While a deposit's publisher is connected, any named reader can still get every byte that isn't safe, however much credit was out.
+17. Credit and receipts from one satisfying group are enough to finish a deposit, whatever the others did.
 
 ## Other rules
 - Credit counts only while the reader's connection is also taking what it's sent, 64 KiB at a time.
-- A reader that skips goes to the live edge.
-- If a reader that the rule needs goes away, the stream waits for it with no time limit. The rule is never relaxed.
+- A reader that skips goes to the live edge, except that a deposit's named reader goes to the safe offset.
+- If a reader that the rule needs goes away, the stream waits for it with no time limit, as a deposit does for receipts. The rule is never relaxed.
 - A `--buffer` under 64 KiB is allowed. The stream moves by up to 64 KiB at once, so a burst can then skip a reader that has credit and is reading, though never one that the rule needs.
 - A very slow reader with a large grant may be disconnected. TCP reports reading in steps of up to about 360 KB, so it can look stalled for 60 s.
 - The satisfying group may change from byte to byte. With "any two of three", two transcribers get each byte, but all three may have gaps.
 - A name may be repeated in a rule, but a group can't have the same part twice. `WHO` may then list a reader that a simpler form of the rule would leave out, or answer `any of (ann, ann)`.
-- `WHO` is about the next byte, even if that hasn't been sent, so it also shows who is missing before a stream starts.
+- Unless a deposit is waiting for receipts, `WHO` is about the next byte, even if that hasn't been sent, so it also shows who is missing before a stream starts.
+- A byte counts as sent to a reader once the broker begins to write it. That's what limits a receipt or a resume, and what tells `no-receipt` from `backed-up`.
 - Credit is spent only on the stream's bytes. Headers and gaps are free. Credit lapses when its connection ends.
 - A reader can join only while the publisher is connected, and at an offset that has been reached. If that's more than a buffer behind, it starts with a gap.
 - `other-playing` comes after `denied` and `no-stream`, and ahead of `not-in-rule`, `name-taken` and `bad-offset`. Ids are compared exactly, so a malformed one gets it too.
 - A name has one connection at a time. A second is refused until the first ends, which takes a few minutes if its machine has vanished.
-- Closing either direction of a connection is leaving. If the publisher leaves or is refused before the broker's `END`, what hadn't been played is dropped, and readers get `CUT`.
+- Closing either direction of a connection is leaving. If the publisher leaves or is refused before the stream has been played to its end, the rest is dropped, and readers get `CUT`. A deposit that was all played ends with `END` for its readers, even if it never became safe.
 - A stream's name is free once its publisher has left. Its readers can still finish, unless it's given up. A named reader is on it until its `END` or `CUT` is written, or it leaves.
-- After `END` or `CUT`, the broker closes its own side, and waits for the reader to close.
+- After `END` or `CUT`, the broker closes its own side, and waits for the reader to close. A deposit's named reader keeps its name and may give receipts until then. Any other line is ignored there, even one that's too long, and so is a receipt past the end.
 - A client that has opened or joined a stream may be silent for any time between commands. One that stalls for 60 s before that, within a command, or with more output unread than its connection can hold is disconnected.
 - `ERR full` means that there are 1,000 publishers, or no room for another stream or connection. A stream reserves twice `--buffer` plus 256 KiB. Streams get about 45% of the memory limit (`STET_MEMORY`, or else the machine's), and there's room for one connection in each MiB of it. Both numbers are fixed at the start. A name that's on air gets `stream-taken`, even if there's no room.
+- `no-buffer` comes after `bad-rule` and `denied`, and ahead of `stream-taken` and `full`.
 - A `LISTEN` gets `ERR full` only if it would otherwise get in. A listener that's refused after joining stops counting once its deliveries are written. Like any refused client, it then has up to 8 s to close.
 - `ERR try-later` is for a public address that has sent many wrong tokens. Local and private addresses are never limited, and nor is a token of 16 bytes or more.
 - A number in a command is at most 2^56, and a reader's grants add up to less than 2^63.
