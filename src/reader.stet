@@ -71,9 +71,11 @@ pub fn Reader.grant(edit self, bytes: Size) -> Bool {
   true
 }
 
-// Takes as much of what has been played as it can, and skips the rest if that overflows its buffer.
-pub fn Reader.follow(edit self, tape: Tape, played: Size) {
+// Takes as much of what has been played as it can, and skips to `landing` if the rest overflows its
+// buffer.
+pub fn Reader.follow(edit self, tape: Tape, played: Size, landing: Size) {
   proved require @position <= played <= tape.end
+  proved require played - @limits.buffer <= landing <= played
   proved require tape.start <= @position or @offer() == 0 or @position == played
 
   // **Skipping.** It takes all that it offered to, and skips only if its buffer can't hold the
@@ -81,7 +83,7 @@ pub fn Reader.follow(edit self, tape: Tape, played: Size) {
   spec taken = min(old @offer(), played - old @position)
   spec reached = old @position + taken
   claim @outbox == old @outbox + tape.whole[old @position..reached]
-  claim @position == if played - reached > @limits.buffer { played } else { reached }
+  claim @position == if played - reached > @limits.buffer { landing } else { reached }
 
   size = min(@offer(), played - @position)
   if size > 0 {
@@ -89,7 +91,7 @@ pub fn Reader.follow(edit self, tape: Tape, played: Size) {
     @position += size
   }
 
-  if played - @position > @limits.buffer { @position = played }
+  if played - @position > @limits.buffer { @position = landing }
 }
 
 // Gives up its buffer, which becomes a gap.

@@ -9,7 +9,7 @@ pub table Refusal | word: Str {
   other_playing   | "other-playing"  // the id isn't that of the playing on air
   not_in_rule     | "not-in-rule"
   name_taken      | "name-taken"
-  bad_offset      | "bad-offset"  // the stream hasn't been played that far
+  bad_offset      | "bad-offset"  // the stream hasn't been played, or sent to this reader, that far
   too_much_credit | "too-much-credit"
   overrun         | "overrun"  // the publisher sent past its window
   full            | "full"

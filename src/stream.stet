@@ -1,6 +1,7 @@
 // One stream: what its publisher has sent, how much of that has been played, and its readers.
 // Every change ends by playing as much as the rule allows.
 import ./reader { Delivery, Reader }
+import ./receipts { Receipts }
 import ./refusal { Refusal }
 import ./rule { Offers, Rule, met_by_takers, taken_by_more, taken_by_the_needed }
 import ./tape { Tape }
@@ -29,7 +30,11 @@ pub fn Sizes.tape_capacity(self) -> Size { 2 * @buffer + @window }
 // A stream is `:cut` if its publisher went away before it had been played to its END.
 pub type Ending = complete | cut
 
+// A `:deposit` is a stream whose named readers give receipts.
+pub type Kind = plain | deposit
+
 pub type Stream {
+  pub readonly kind: Kind,
   pub readonly rule: Rule,
   pub readonly sizes: Sizes,
   pub readonly tape: Tape,
@@ -37,6 +42,7 @@ pub type Stream {
   pub readonly readers: Map<Seat, Reader> = Map(),
   pub readonly has_end: Bool = false,      // whether the publisher has sent all that it will
   pub readonly is_given_up: Bool = false,  // whether its tape's memory has been given back
+  pub readonly receipts: Receipts = Receipts(),
   is_cut: Bool = false,
   listeners_seen: Int = 0,
 }
@@ -59,7 +65,9 @@ pub type Stream {
     @played == old @played
       or (@played > old @played and @rule.is_met(name => @has_in_outbox(name, old @played)))
   }
-  claim every method { identical(@rule, old @rule) and @sizes == old @sizes }
+  claim every method {
+    identical(@rule, old @rule) and @sizes == old @sizes and @kind == old @kind
+  }
 
   // **Accounts.** A reader's credit comes only from its own grants, and only its own `collect`
   // takes anything from its outbox. Each of the exceptions has its own claim.
@@ -97,7 +105,8 @@ pub type Stream {
     every seat: Seat { @has_no_quiet_news(old self, seat) }
   }
 
-  // **Progress.** Nothing is left waiting that a satisfying group could take.
+  // **Progress.** Nothing is left waiting that a satisfying group could take, unless a deposit is a
+  // full buffer past its safe offset.
   claim every method {
     if old @has_played_all_it_can() { @has_played_all_it_can() }
   }
@@ -120,14 +129,15 @@ spec fn Stream.keeps_credit(self, before: Stream, seat: Seat) -> Bool {
   (@readers.get(seat)?.granted else 0) == (before.readers.get(seat)?.granted else 0)
 }
 
-// The outbox has lost nothing, and if the reader has skipped, that was by more than its buffer.
+// The outbox has lost nothing, and if the reader has skipped, it lagged by more than its buffer.
 spec fn Stream.keeps_outbox(self, before: Stream, seat: Seat) -> Bool {
   was = before.readers.get(seat) else return true
   @readers.get(seat) is some(now)
     and now.told == was.told
     and now.delivered == was.delivered
     and now.outbox.size >= was.outbox.size
-    and (now.gap() == was.gap() or now.gap() - was.gap() > @sizes.buffer)
+    and (now.gap() == was.gap()
+      or @played - (now.position - (now.gap() - was.gap())) > @sizes.buffer)
 }
 
 // Whether a reader that has received the stream up to this offset is sure of the rest, both on its
@@ -157,14 +167,18 @@ spec fn Stream.has_no_quiet_news(self, before: Stream, seat: Seat) -> Bool {
 }
 
 spec fn Stream.has_played_all_it_can(self) -> Bool {
-  @is_cut or @played == @tape.end or not @rule.can_take(1, self)
+  @is_cut
+    or @played == @tape.end
+    or (@kind is :deposit and @played == @receipts.safe + @sizes.buffer)
+    or not @rule.can_take(1, self)
 }
 
-pub fn Stream.new(take rule: Rule, sizes: Sizes) -> Stream {
+pub fn Stream.new(take rule: Rule, sizes: Sizes, kind: Kind = :plain) -> Stream {
   claim result.tape.end == 0 and identical(result.rule, rule) and result.sizes == sizes
+  claim result.kind == kind
   claim result.readers.is_empty() and result.ending() is none and result.has_played_all_it_can()
 
-  Stream { rule, sizes, tape: Tape(sizes.tape_capacity()) }
+  Stream { kind, rule, sizes, tape: Tape(sizes.tape_capacity()) }
 }
 
 pub Stream is Offers {
@@ -187,17 +201,35 @@ pub fn Stream.ending(self) -> Ending? {
   if @is_cut { :cut } else if @has_end and @played == @tape.end { :complete } else { none }
 }
 
+// Returns none unless it's a deposit.
+pub fn Stream.safe(self) -> Size? {
+  if @kind is :deposit { @receipts.safe } else { none }
+}
+
+// How much is waiting to be played. A deposit stays within a buffer of its safe offset, so the tape
+// always has every byte that isn't safe.
+fn Stream.playable(self) -> Int {
+  waiting = @tape.end - @played
+  if @safe() is some(safe) { min(waiting, @sizes.buffer - (@played - safe)) } else { waiting }
+}
+
+// Where a reader goes when it skips.
+fn Seat.landing(self, played: Size, safe: Size?) -> Size {
+  if self is :named(_) { safe else played } else { played }
+}
+
 fn Stream.play(edit self) {
   claim @has_played_all_it_can()
   claim every seat: Seat { @readers.has(seat) == (old @readers).has(seat) }
 
-  if @is_cut or @played == @tape.end { return }
-  step = min(@rule.allowance(self), @tape.end - @played)
+  if @is_cut or @playable() == 0 { return }
+  step = min(@rule.allowance(self), @playable())
   if step <= 0 { return }
 
   spec before = self
+  safe = @safe()
   @played += step
-  for _, edit each in @readers { each.follow(@tape, @played) }
+  for seat, edit each in @readers { each.follow(@tape, @played, seat.landing(@played, safe)) }
 
   if @played - @tape.start > 2 * @sizes.buffer { @tape.forget_before(@played - @sizes.buffer) }
 
@@ -314,6 +346,11 @@ spec fn Stream.has_seat_for(self, name: Str?) -> Bool {
   name is not some(given) or (@rule.mentions(given) and not @readers.has(:named(given)))
 }
 
+// The furthest offset that a reader may join from.
+fn Stream.furthest_start(self, name: Str?) -> Size {
+  if @kind is :deposit and name is some(given) { @receipts.furthest_start(given) } else { @played }
+}
+
 // Seats a reader under one of the rule's names, or as a listener if it gives none. Its deliveries
 // start at offset `from`.
 pub fn Stream.join(edit self, name: Str?, from: Size = 0) -> Seat {
@@ -332,7 +369,10 @@ pub fn Stream.join(edit self, name: Str?, from: Size = 0) -> Seat {
 
   // A listener is always let in, and so is the first to ask for each of the rule's names. A stream
   // that's given up is off air, so nobody can ask.
-  claim succeeds == (not @is_given_up and from <= old @played and (old self).has_seat_for(name))
+  claim succeeds
+    == (not @is_given_up
+      and from <= (old self).furthest_start(name)
+      and (old self).has_seat_for(name))
 
   // It starts with a gap only if `from` is more than a buffer behind, and it costs nobody else
   // their chance to resume.
@@ -348,10 +388,10 @@ pub fn Stream.join(edit self, name: Str?, from: Size = 0) -> Seat {
   seat: Seat = if name is some(given) { :named(given) } else { :listener(@listeners_seen) }
   if name is some(given) and not @rule.names().has(given) { fail Refusal.not_in_rule }
   if @readers.has(seat) { fail Refusal.name_taken }
-  if from > @played { fail Refusal.bad_offset }
+  if from > @furthest_start(name) { fail Refusal.bad_offset }
 
   var joined = Reader(reader.Limits { buffer: @sizes.buffer, outbox: @sizes.outbox }, from)
-  joined.follow(@tape, @played)
+  joined.follow(@tape, @played, seat.landing(@played, @safe()))
   @readers[seat] = joined
   @listeners_seen += 1
   @play()
@@ -379,9 +419,20 @@ pub fn Stream.grant(edit self, seat: Seat, bytes: Size) {
     @has_no_quiet_news(old self, other) or (succeeds and other == seat)
   }
 
+  landing = seat.landing(@played, @safe())
   edit granter = @readers.get(seat) else fail Stale {}
   if not granter.grant(bytes) { fail Refusal.too_much_credit }
-  granter.follow(@tape, @played)
+  granter.follow(@tape, @played, landing)
+  @play()
+}
+
+// Takes a reader's receipt for all that it was sent before `offset`.
+pub fn Stream.add_receipt(edit self, seat: Seat, offset: Size) {
+  if @kind is not :deposit { fail Refusal.bad_command }
+  :named(name) = seat else fail Refusal.bad_command
+  giver = @readers.get(seat) else fail Stale {}
+  if offset > giver.told { fail Refusal.bad_offset }
+  @receipts.add(@rule, name, offset)
   @play()
 }
 
@@ -429,9 +480,14 @@ pub fn Stream.collect(edit self, seat: Seat) -> Delivery {
     result.bytes == @tape.whole[result.at..result.at + result.bytes.size]
   }
 
+  landing = seat.landing(@played, @safe())
   edit collector = @readers.get(seat) else fail Stale {}
   delivery = collector.collect()
-  collector.follow(@tape, @played)
+  collector.follow(@tape, @played, landing)
+  if @kind is :deposit and seat is :named(name) and not delivery.bytes.is_empty() {
+    @receipts.note_sent(name, delivery.at + delivery.bytes.size)
+  }
+
   @play()
   delivery
 }

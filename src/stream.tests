@@ -2,8 +2,8 @@ import ./rule_text
 
 const small = Sizes { window: 12, buffer: 6, outbox: 4 }
 
-fn stream_for(text: Str) -> Stream {
-  Stream(rule_text.parse(text) else panic("a malformed rule"), small)
+fn stream_for(text: Str, kind: Kind = :plain) -> Stream {
+  Stream(rule_text.parse(text) else panic("a malformed rule"), small, kind)
 }
 
 test "a stream waits for a reader that's missing or has no credit" {
@@ -56,6 +56,36 @@ test "a listener of a stream that's given up gets its outbox, and then the rest 
   expect stream.ending_for(casual) is none
   expect stream.collect(casual) == Delivery { at: 0, bytes: "I wa".bytes, gap: 4 }
   expect stream.ending_for(casual) == :cut
+}
+
+// ## Deposits
+
+test "a deposit is played no more than a buffer past its safe offset, whatever the credit" {
+  var stream = stream_for("ann", :deposit)
+  ann = stream.join("ann")
+  stream.grant(ann, 100)
+  stream.append("twelve bytes")
+  expect stream.collect(ann).bytes == "twel" and stream.collect(ann).bytes == "ve"
+  expect stream.played == 6
+  stream.add_receipt(ann, 1)
+  expect stream.safe() == 1 and stream.played == 7
+}
+
+test "a receipt can't cover bytes that are still in the reader's outbox" {
+  var stream = stream_for("ann", :deposit)
+  ann = stream.join("ann")
+  stream.grant(ann, 100)
+  stream.append("four")
+  expect stream.add_receipt(ann, 1) fails Refusal.bad_offset
+  stream.leave(ann)
+  expect stream.join("ann", 1) fails Refusal.bad_offset
+}
+
+test "only a deposit's named readers give receipts" {
+  (kind, name): (Kind, Text?) = each((:plain, "ann"), (:plain, none), (:deposit, none))
+  var stream = stream_for("ann", kind)
+  seat = stream.join(name)
+  expect stream.add_receipt(seat, 0) fails Refusal.bad_command
 }
 
 // ## A model
