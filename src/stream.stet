@@ -300,19 +300,31 @@ pub fn Stream.give_up(edit self) {
 
 // Why a reader can't take another byte. If it's `:backed_up`, it has to read before more credit
 // would help. A connection that's waiting to write reads no grants, so it may have more credit than
-// has been counted.
+// has been counted. `:no_receipt` is for a reader that's past the byte that a deposit is waiting
+// on.
 pub table Cause | word: Str {
   absent        | "absent"
   no_credit     | "no-credit"
   backed_up     | "backed-up"
+  no_receipt    | "no-receipt"
 }
 
 pub data Holdup { needed: Rule, causes: List<(Text, Cause)> }
 
-// Who would keep the next byte from being played, whether or not it has been sent yet.
+fn Stream.waits_for_receipts(self) -> Bool {
+  safe = @safe() else return false
+  safe < @played and (@played - safe == @sizes.buffer or @ending() is :complete)
+}
+
+// Who would keep the next byte from being played, whether or not it has been sent yet. If a deposit
+// is waiting for receipts, it's who keeps the next byte from being safe.
 pub fn Stream.holdup(self) -> Holdup? {
-  claim (result is none) == (@ending() is not none or @rule.can_take(1, self))
-  claim if result is some(holdup) { identical(some(holdup.needed), @rule.still_needed(self)) }
+  claim if @waits_for_receipts() {
+    result is some(holdup) and identical(some(holdup.needed), @rule.still_needed(@receipts))
+  } else {
+    (result is none) == (@ending() is not none or @rule.can_take(1, self))
+      and (result is not some(holdup) or identical(some(holdup.needed), @rule.still_needed(self)))
+  }
 
   // The causes are for just the readers in what's left of the rule, and each is true.
   claim if result is some(holdup) {
@@ -320,16 +332,21 @@ pub fn Stream.holdup(self) -> Holdup? {
       and every (name, cause) in holdup.causes { @is_cause_for(name, cause) }
   }
 
-  if @ending() is not none { return none }
-  needed = try @rule.still_needed(self)
+  needed = try @still_needed()
   Holdup { causes: needed.names().map(name => (name, @cause_for(name))), needed }
+}
+
+fn Stream.still_needed(self) -> Rule? {
+  if @waits_for_receipts() { return @rule.still_needed(@receipts) }
+  if @ending() is none { @rule.still_needed(self) } else { none }
 }
 
 spec fn Stream.is_cause_for(self, name: Text, cause: Cause) -> Bool {
   holder = @readers.get(:named(name)) else return cause is :absent
+  if @waits_for_receipts() and holder.told > @receipts.safe { return cause is :no_receipt }
   has_credit = holder.granted > holder.delivered + holder.outbox.size
   match cause {
-    :absent => false
+    :absent | :no_receipt => false
     :no_credit => not has_credit and not holder.is_sending
     :backed_up => has_credit or holder.is_sending
   }
@@ -337,6 +354,7 @@ spec fn Stream.is_cause_for(self, name: Text, cause: Cause) -> Bool {
 
 fn Stream.cause_for(self, name: Text) -> Cause {
   holder = @readers.get(:named(name)) else return :absent
+  if @waits_for_receipts() and holder.told > @receipts.safe { return :no_receipt }
   if holder.credit() == 0 and not holder.is_sending { :no_credit } else { :backed_up }
 }
 

@@ -103,10 +103,49 @@ type Step =
   | grant_all(Amount)
   | collect_all
   | rejoin(Who, behind: Amount)
+  | store(Who, behind: Amount)
+  | store_too_much(Who)
+  | store_all
 
 // `unsent` has the reader's next bytes, with none for each that it skipped.
 data ModelReader { credit: Int = 0, seen: Int = 0, unsent: List<u8?> = [] }
-data Model { sent: List<u8> = [], played: Int = 0, readers: Map<Who, ModelReader> = Map() }
+
+data Model {
+  is_deposit: Bool,
+  sent: List<u8> = [],
+  has_end: Bool = false,
+  played: Int = 0,
+  readers: Map<Who, ModelReader> = Map(),
+  got: Set<(Who, Int)> = Set(),  // the bytes that each was sent, on any connection
+  receipts: Map<Who, Int> = Map(),
+}
+
+fn ModelReader.reached(self) -> Int { @seen - @unsent.size }
+
+// Those of the `stuck` readers that the rule is waiting for.
+fn holders_among(stuck: [Who]) -> List<Who> {
+  lacks_transcribers = stuck.count(who => who is :ann | :bob | :cy) > 1
+  stuck.filter(who => who is :archive or (lacks_transcribers and who is not :casual))
+}
+
+fn Model.lacking_receipt(self, byte: Int) -> List<Who> {
+  Who.all.filter(who => (@receipts.get(who) else 0) <= byte)
+}
+
+fn Model.safe(self) -> Int {
+  var safe = 0
+  while holders_among(@lacking_receipt(safe)).is_empty() { safe += 1 }
+
+  safe
+}
+
+fn Model.waits_for_receipts(self) -> Bool {
+  @is_deposit and (@played == @safe() + small.buffer or (@is_all_played() and @safe() < @played))
+}
+
+fn Model.is_all_played(self) -> Bool { @has_end and @played == @sent.size }
+
+fn Model.gives_receipts(self, who: Who) -> Bool { @is_deposit and who is not :casual }
 
 fn ModelReader.can_take_one(self) -> Bool {
   @credit > 0 and @unsent.size < small.outbox and not @unsent.has(none)
@@ -123,18 +162,20 @@ fn Model.feed_readers(edit self) {
 }
 
 fn Model.skip_laggards(edit self) {
-  for _, edit each in @readers {
+  for who in @readers.keys() {
+    landing = if @gives_receipts(who) { @safe() } else { @played }
+    edit each = @readers[who]
     if @played - each.seen <= small.buffer { continue }
-    for _ in each.seen..@played { each.unsent.push(none) }
+    for _ in each.seen..landing { each.unsent.push(none) }
 
-    each.seen = @played
+    each.seen = landing
   }
 }
 
 fn Model.holders(self) -> List<Who> {
-  stuck = Who.all.filter(who => not @readers[who].can_take_one())
-  lacks_transcribers = stuck.count(who => who is :ann | :bob | :cy) > 1
-  stuck.filter(who => who is :archive or (lacks_transcribers and who is not :casual))
+  if @waits_for_receipts() { return holders_among(@lacking_receipt(@safe())) }
+  if @is_all_played() { return [] }
+  holders_among(Who.all.filter(who => not @readers[who].can_take_one()))
 }
 
 fn Model.settle(edit self) {
@@ -147,11 +188,18 @@ fn Model.settle(edit self) {
   @skip_laggards()
 }
 
-data Pair { stream: Stream, model: Model = Model {}, seats: Map<Who, Seat> = Map() }
+data Pair { stream: Stream, model: Model, seats: Map<Who, Seat> = Map() }
 
 fn Pair.rejoin(edit self, who: Who, behind: Amount) {
-  from = max(@model.played - behind, 0)
+  var from = max(@model.played - behind, 0)
   if @seats.get(who) is some(seat) { @stream.leave(seat) }
+  while @model.gives_receipts(who)
+      and from > @model.safe()
+      and not @model.got.has((who, from - 1)) {
+    expect @stream.join(who.name, from) fails Refusal.bad_offset
+    from -= 1
+  }
+
   @seats[who] = @stream.join(if who is :casual { none } else { who.name }, from)
   @model.readers[who] = ModelReader { seen: from }
   @model.skip_laggards()
@@ -181,7 +229,32 @@ fn Pair.collect(edit self, who: Who) {
   expect delivery.at == @model.readers[who].seen - unsent.size
   expect delivery.bytes == unsent.filter_map(byte => byte)
   expect delivery.gap == unsent.count(byte => byte is none)
+  for i in 0..delivery.bytes.size { @model.got.add((who, delivery.at + i)) }
+
   @model.settle()
+}
+
+fn Pair.store(edit self, who: Who, past_reached: Int) {
+  offset = max(@model.readers[who].reached() + past_reached, 0)
+  seat = @seats[who]
+  if not @model.gives_receipts(who) {
+    expect @stream.add_receipt(seat, offset) fails Refusal.bad_command
+  } else if past_reached > 0 {
+    expect @stream.add_receipt(seat, offset) fails Refusal.bad_offset
+  } else {
+    @stream.add_receipt(seat, offset)
+    @model.receipts[who] = max(@model.receipts.get(who) else 0, offset)
+    @model.settle()
+  }
+}
+
+// This goes by the harm, and not by the model's safe offset.
+fn Pair.expect_safe_bytes_are_held(self) {
+  for byte in 0..(@stream.safe() else 0) {
+    lacking = @model.lacking_receipt(byte)
+    expect holders_among(Who.all.filter(who => lacking.has(who) or not @model.got.has((who, byte))))
+      .is_empty()
+  }
 }
 
 fn Pair.take_step(edit self, step: Step) {
@@ -192,11 +265,36 @@ fn Pair.take_step(edit self, step: Step) {
     :grant_all(bytes) => for who in Who.all { @grant(who, bytes) }
     :collect_all => for who in Who.all { @collect(who) }
     :rejoin(who, behind) => @rejoin(who, behind)
+    :store(who, behind) => @store(who, -behind)
+    :store_too_much(who) => @store(who, 1)
+    :store_all => for who in Who.all { @store(who, 0) }
   }
 
   expect @stream.played == @model.played
   named: List<Text> = if @stream.holdup() is some(holdup) { holdup.needed.names() } else { [] }
   expect named.join(" ") == @model.holders().map(who => who.name).join(" ")
+  if not @model.is_deposit { return }
+
+  expect @stream.safe() == @model.safe()
+  for who in @model.holders() {
+    is_past = @model.waits_for_receipts() and @model.readers[who].reached() > @model.safe()
+    expect (@stream.cause_for(who.name) is :no_receipt) == is_past
+  }
+}
+
+// Only this group does anything more.
+fn Pair.finish_with(edit self, group: [Who]) {
+  @stream.mark_end()
+  @model.has_end = true
+  for _ in 0..small.window + small.buffer {
+    for who in group {
+      @take_step(:grant(who, 2))
+      @take_step(:collect(who))
+      @take_step(:store(who, 0))
+    }
+  }
+
+  expect @stream.safe() == @model.sent.size and @stream.ending() == :complete
 }
 
 // Only the listener stays. It gets what was on its way, and misses the rest.
@@ -216,13 +314,43 @@ fn Pair.give_up(edit self) {
 }
 
 // The steps are repeated, so that the stream gets long enough for skips and for trimming the tape.
-test "a stream agrees with the model" (steps: List<Step>) {
-  var pair = Pair { stream: stream_for("all of (archive, 2 of (ann, bob, cy))") }
+fn pair_after(steps: [Step], kind: Kind) -> Pair {
+  stream = stream_for("all of (archive, 2 of (ann, bob, cy))", kind)
+  var pair = Pair { stream, model: Model { is_deposit: kind is :deposit } }
   for who in Who.all { pair.rejoin(who, 0) }
 
   for _ in 0..5 {
     for step in steps { pair.take_step(step) }
   }
 
+  pair
+}
+
+test "a stream agrees with the model" (steps: List<Step>) {
+  var pair = pair_after(steps, :plain)
   if each(false, true) { pair.give_up() } else { pair.take_step(:collect_all) }
+}
+
+// Random steps seldom get a whole group to act, so each round ends with some that do.
+test "a deposit agrees with the model, and any satisfying group can finish it" (
+  steps: List<Step>,
+  pacer: Who,
+  finisher: Who,
+) {
+  var round = steps + [:send(5)]
+  for who in group_without(pacer) {
+    round.append([:grant(who, 4), :collect(who), :store(who, 1)])
+  }
+
+  var pair = pair_after(round, :deposit)
+  pair.finish_with(group_without(finisher))
+  pair.expect_safe_bytes_are_held()
+}
+
+fn group_without(who: Who) -> List<Who> {
+  match who {
+    :ann => [:archive, :bob, :cy]
+    :bob => [:archive, :ann, :cy]
+    :cy | :archive | :casual => [:archive, :ann, :bob]
+  }
 }
