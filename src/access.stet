@@ -32,7 +32,7 @@ pub fn read_opening(edit connection: listener.Connection, tokens: Tokens?) -> Op
 
 fn may_open(caller: Str, opening: Opening) -> Bool {
   match opening {
-    :publish(_, _) => caller == publisher_name
+    :publish(_, _, _) => caller == publisher_name
     :read(_, name, _, _) => name is none or name == caller
   }
 }

@@ -7,7 +7,7 @@ import uuid { Uuid }
 import ./reader { Delivery, Reader }
 import ./refusal { Refusal }
 import ./rule { Rule }
-import ./stream { Ending, Holdup, Seat, Sizes, Stale, Stream }
+import ./stream { Ending, Holdup, Kind, Seat, Sizes, Stale, Stream }
 
 const max_streams = 1000
 
@@ -30,10 +30,15 @@ pub fn ReaderId.notify(self) -> tasks.Notify {
 }
 
 // All that a connection waits for, apart from its own client, follows a change to this.
-pub data Progress { played: Size, ending: Ending? }
+pub data Progress { played: Size, safe: Size?, ending: Ending? }
+
+// Readers are told of the end once all is played, but a deposit's publisher only once all is safe.
+pub fn Progress.publishers_ending(self) -> Ending? {
+  if @safe is some(safe) and safe < @played { none } else { @ending }
+}
 
 fn progress_of(found: Stream) -> Progress {
-  Progress { played: found.played, ending: found.ending() }
+  Progress { played: found.played, safe: found.safe(), ending: found.ending() }
 }
 
 // A stream is on air while its publisher is connected, and is kept until its readers leave too.
@@ -201,13 +206,20 @@ fn Streams.make_room(edit self) fails Refusal {
 
 // ## For publishers
 
-pub fn Streams.open(edit self, name: Str, take rule: Rule, sizes: Sizes) -> StreamId fails Refusal {
+pub fn Streams.open(
+  edit self,
+  name: Str,
+  take rule: Rule,
+  sizes: Sizes,
+  kind: Kind = :plain,
+) -> StreamId fails Refusal {
   // **Room.** Only publishers and named readers can keep a new stream out. The number is written
   // out, so that the claim doesn't follow a change to `max_streams`.
   spec before = (old self)
   claim if before.counts_each_tape() {
     succeeds
-      == (not before.on_air.has(name)
+      == ((kind is :plain or sizes.buffer > 0)
+        and not before.on_air.has(name)
         and before.on_air.size < 1000
         and before.on_air.size + before.off_air.count(id => before.has_named_reader(id)) < @room)
   }
@@ -229,6 +241,7 @@ pub fn Streams.open(edit self, name: Str, take rule: Rule, sizes: Sizes) -> Stre
     @on_air.get(name) == result
       and identical(@all[result].rule, rule)
       and @all[result].sizes == sizes
+      and @all[result].kind == kind
       and @all[result].tape.whole == []
   }
 
@@ -238,12 +251,13 @@ pub fn Streams.open(edit self, name: Str, take rule: Rule, sizes: Sizes) -> Stre
     @keeps_account(old self, id) or (succeeds and id.stream == result)
   }
 
+  if kind is :deposit and sizes.buffer == 0 { fail Refusal.no_buffer }
   if @on_air.has(name) { fail Refusal.stream_taken }
   if @on_air.size >= max_streams { fail Refusal.full }
   if @on_air.size + @off_air.size >= @room { @make_room() }
   id = StreamId { playing: uuid.v4(Random.bytes(16)), notify: tasks.Notify.new() }
   @on_air[name] = id
-  @all[id] = Stream(rule, sizes)
+  @all[id] = Stream(rule, sizes, kind)
   id
 }
 
@@ -332,6 +346,16 @@ pub fn Streams.grant(edit self, id: ReaderId, bytes: Size) fails Refusal | Stale
   claim every other: ReaderId { @has_told_of_news(old self, other) or other == id }
 
   @change(id.stream, found => found.grant(id.seat, bytes))
+}
+
+// How far past its receipts this reader's stream may be played, or none if it doesn't give any.
+pub fn Streams.receipt_buffer(self, id: ReaderId) -> Size? {
+  found = try @all.get(id.stream)
+  if found.takes_receipts_from(id.seat) { found.sizes.buffer } else { none }
+}
+
+pub fn Streams.add_receipt(edit self, id: ReaderId, offset: Size) fails Refusal | Stale {
+  @change(id.stream, found => found.add_receipt(id.seat, offset))
 }
 
 pub fn Streams.has_news(self, id: ReaderId) -> Bool {

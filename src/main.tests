@@ -21,7 +21,7 @@ fn exchange(connection: Str, text: Str) -> Text {
 
 // The id in a reply that begins with a reader's OK.
 fn id_in(reply: Str) -> Text? {
-  id = (try reply.strip_prefix("OK ")).cut('\n').0
+  id = (try reply.strip_prefix("OK ")).cut('\n').0.cut(' ').0
   if uuid.parse(id) is none { none } else { id }
 }
 
@@ -641,6 +641,133 @@ test "a new stream doesn't disturb the readers of an old one with the same name"
   })
 }
 
+// ## Deposits
+
+const twenty_bytes = "abcdefghijklmnopqrst"
+
+fn deposit(rule: Str) { expect send("publisher", "DEPOSIT tape {rule}\n") == opened }
+
+// The same as `read_as`, for a deposit.
+fn keep_as(name: Str, credit: Int) {
+  expect send(name, "READ tape {name}\nCREDIT {credit}\n") == "OK id 8\n"
+}
+
+test "a deposit's named reader skips to the safe offset, and can then stand in for another" {
+  with_server(() => {
+    deposit("2 of (ann, bob, cy)")
+    keep_as("ann", 100)
+    keep_as("bob", 100)
+    keep_as("cy", 0)
+    expect send("casual", "LISTEN tape\n") == "OK id\n"
+    expect play(twenty_bytes) == "PLAYED 8\n"
+    for name in ["ann", "bob"] { expect receive(name) == "DATA 0 8\nabcdefgh" }
+
+    expect send("ann", "STORED 4\n") == ""
+    expect send("bob", "STORED 4\n") == "DATA 8 4\nijkl"
+    expect receive("publisher") == "PLAYED 12\nSAFE 4\n"
+    expect receive("cy") == "GAP 0 4\n"
+    expect receive("casual") == "GAP 0 12\n"
+
+    close("bob")
+    expect send("ann", "STORED 12\n") == "DATA 8 4\nijkl"
+    expect who() == "HELD 2 any of (bob, cy)\nbob absent\ncy no-credit\n"
+
+    expect send("cy", "CREDIT 100\n") == "DATA 4 8\nefghijkl"
+    expect send("cy", "STORED 12\n") == "DATA 12 8\nmnopqrst"
+    expect receive("publisher") == "PLAYED 20\nSAFE 12\n"
+  })
+}
+
+test "neither a receipt nor a resume may pass over bytes that the name wasn't sent" {
+  with_server(() => {
+    deposit("any of (east, west)")
+    id = id_on_air()
+    keep_as("east", 100)
+    expect play(twenty_bytes) == "PLAYED 8\n"
+    expect receive("east") == "DATA 0 8\nabcdefgh"
+    expect_refusal("ahead", "READ tape west 3 {id}\n", "bad-offset")
+    expect_refusal("east", "STORED 9\n", "bad-offset")
+
+    expect exchange("east-again", "READ tape east 6 {id}\n") == "OK {id} 8\n"
+    expect receive("publisher") == ""
+    expect_refusal("east-again", "STORED 7\n", "bad-offset")
+    expect send("east-at-last", "READ tape east 6 {id}\nSTORED 6\n") == "OK id 8\n"
+    expect receive("publisher") == "SAFE 6\n"
+    expect send("east-at-last", "STORED 2\n") == ""
+    expect who() == "HELD 2 any of (east, west)\neast no-credit\nwest absent\n"
+
+    expect_refusal("still-ahead", "READ tape west 7 {id}\n", "bad-offset")
+    expect send("west", "READ tape west 6 {id}\n") == "OK id 8\n"
+  })
+}
+
+test "a named reader that joins a deposit late starts at the safe offset" {
+  with_server(() => {
+    deposit("any of (east, west)")
+    keep_as("east", 100)
+    _ = play(twenty_bytes)
+    _ = send("east", "STORED 5\n")
+    expect send("west", "READ tape west\nCREDIT 100\n") == "OK id 8\nGAP 0 5\nDATA 5 8\nfghijklm"
+    expect send("casual", "LISTEN tape 13\n") == "OK id\n"
+  })
+}
+
+test "a publisher that was kept waiting is never told of more that's safe than was played" {
+  with_server(() => {
+    deposit("east")
+    keep_as("east", 100)
+    _ = send("publisher", "SEND 20\n{twenty_bytes}SEND 1\n")
+    _ = send("east", "STORED 8\n")
+    _ = send("east", "STORED 16\n")
+    _ = send("east", "STORED 20\n")
+    expect send("publisher", "uEND\n") == "PLAYED 21\nSAFE 20\n"
+  })
+}
+
+test "an empty deposit ends with nobody's receipt" {
+  with_server(() => expect send("publisher", "DEPOSIT tape east\nEND\n") == "{opened}END 0\n")
+}
+
+test "a deposit shares its names and refusals with other streams" {
+  with_server(() => {
+    publish("east")
+    expect_refusal("a", "DEPOSIT tape east\n", "stream-taken")
+    expect_refusal("b", "DEPOSIT other 2 of (east)\n", "bad-rule")
+    expect_refusal("c", "DEPOSIT a/b east\n", "bad-command")
+  })
+}
+
+test "a receipt is a bad command from a listener, on a plain stream, or if it's malformed" {
+  (opening, joining, line) = each(
+    ("PUBLISH", "READ tape east", "STORED 0"),
+    ("DEPOSIT", "LISTEN tape", "STORED 0"),
+    ("DEPOSIT", "READ tape east", "STORED"),
+    ("DEPOSIT", "READ tape east", "STORED -1"),
+    ("DEPOSIT", "READ tape east", "STORED {(1 << 56) + 1}"),
+  )
+  with_server(() => {
+    expect send("publisher", "{opening} tape east\n") == opened
+    expect send("client", "{joining}\n").starts_with("OK id")
+    expect_refusal("client", "{line}\n", "bad-command")
+  })
+}
+
+test "with no buffer, a deposit that's well formed and permitted is refused" {
+  (caller, opening, word) = each(
+    ("publisher", "DEPOSIT other east", "no-buffer"),
+    ("publisher", "DEPOSIT tape east", "no-buffer"),
+    ("publisher", "DEPOSIT other 2 of (east)", "bad-rule"),
+    ("east", "DEPOSIT other east", "denied"),
+  )
+  tokens = "TOKENS=publisher:{token_of("publisher")},east:{token_of("east")}"
+  scenarios.run(main, settings: ["--listen", "127.0.0.1:8090", "--buffer", "0", tokens], () => {
+    sign_in("publisher", "publisher")
+    publish("east")
+    sign_in("client", caller)
+    expect_refusal("client", "{opening}\n", word)
+  })
+}
+
 // ## Refusals
 
 test "a reader needs a stream, and a free name from its rule" {
@@ -1088,6 +1215,7 @@ test "each token opens just what it should" {
   caller = each("publisher", "archive", "guest")
   (opening, allowed): (Str, List<Text>) = each(
     ("PUBLISH other archive", ["publisher"]),
+    ("DEPOSIT other archive", ["publisher"]),
     ("READ tape archive", ["archive"]),
     ("READ tape archive 0", ["archive"]),
     ("READ tape guest", ["guest"]),

@@ -4,7 +4,7 @@ import ./reader { Delivery }
 import ./refusal { Refusal }
 import ./rule { Rule }
 import ./rule_text
-import ./stream { Ending, Holdup }
+import ./stream { Ending, Holdup, Kind }
 import ./transcript { data_is_heard, gap_is_heard, heard, missed, received }
 
 pub const max_line_size = 4096
@@ -12,11 +12,12 @@ pub const max_send_size = 64 << 10
 
 // The line that says what a connection is for.
 pub type Opening =
-  | publish(stream: Text, rule: Rule)
+  | publish(stream: Text, rule: Rule, kind: Kind)
   | read(stream: Text, name: Text?, from: Size, playing: Text?)
 
 pub type SendSize = Int where 0 <= it <= max_send_size
 pub type PublisherCommand = send(SendSize) | who | end
+pub type ReaderCommand = credit(Size) | stored(Size)
 
 // Returns the token.
 pub fn parse_auth(line: [u8]) -> Text? { try (try line.strip_prefix("AUTH ")).utf8() }
@@ -30,8 +31,8 @@ pub fn parse_opening(line: [u8]) -> Opening {
   text = line.utf8_lossy()
   words = text.words().list()
   match words {
-    ["PUBLISH", stream, ..] if is_name(stream) =>
-      :publish(stream, rule_text.parse(words[2..].join(" ")) else fail Refusal.bad_rule)
+    ["PUBLISH", stream, ..] if is_name(stream) => :publish(stream, parse_rule(words[2..]), :plain)
+    ["DEPOSIT", stream, ..] if is_name(stream) => :publish(stream, parse_rule(words[2..]), :deposit)
     ["READ", stream, reader] => :read(stream, reader, 0, none)
     ["READ", stream, reader, from] if parse_size(from) == 0 => :read(stream, reader, 0, none)
     ["READ", stream, reader, from, playing] => :read(stream, reader, parse_size(from), playing)
@@ -42,6 +43,8 @@ pub fn parse_opening(line: [u8]) -> Opening {
   }
 }
 
+fn parse_rule(words: [Str]) -> Rule { rule_text.parse(words.join(" ")) else fail Refusal.bad_rule }
+
 pub fn parse_publisher_command(line: [u8]) -> PublisherCommand {
   match line.utf8_lossy().words().list() {
     ["SEND", size] => :send(SendSize.of(parse_size(size)) else fail Refusal.bad_command)
@@ -51,16 +54,17 @@ pub fn parse_publisher_command(line: [u8]) -> PublisherCommand {
   }
 }
 
-// CREDIT is a reader's only command.
-pub fn parse_credit(line: [u8]) -> Size {
+pub fn parse_reader_command(line: [u8]) -> ReaderCommand {
   claim if succeeds {
-    line.utf8_lossy().word_list() is [word, number]
-      and word == "CREDIT"
-      and result == value_of_digits(number, 10)
+    line.utf8_lossy().word_list() is [word, number] and match result {
+      :credit(bytes) => word == "CREDIT" and bytes == value_of_digits(number, 10)
+      :stored(offset) => word == "STORED" and offset == value_of_digits(number, 10)
+    }
   }
 
   match line.utf8_lossy().words().list() {
-    ["CREDIT", bytes] => parse_size(bytes)
+    ["CREDIT", bytes] => :credit(parse_size(bytes))
+    ["STORED", offset] => :stored(parse_size(offset))
     else => fail Refusal.bad_command
   }
 }

@@ -3,16 +3,19 @@ import server/listener { Connection }
 import ./broker { Broker, Progress, StreamId }
 import ./protocol
 import ./rule { Rule }
-import ./stream { Sizes, Stale }
+import ./stream { Kind, Sizes, Stale }
 
 // However the connection ends, this is dropped, and that closes the stream.
 unique type OnAir { id: StreamId } cleanup Broker.close(id)
 
 spec fn has_opened(id: StreamId) -> Bool { last Broker.open returned opened and opened == id }
 
-pub fn serve(edit connection: Connection, name: Str, take rule: Rule, sizes: Sizes) {
+pub fn serve(edit connection: Connection, name: Str, take rule: Rule, sizes: Sizes, kind: Kind) {
   // It opens the stream that was asked for, and adds to or ends no other.
-  claim before Broker.open(opened, given, _) { opened == name and identical(given, rule) }
+  claim before Broker.open(opened, given, _, given_kind) {
+    opened == name and identical(given, rule) and given_kind == kind
+  }
+
   claim before Broker.append(id, _) { has_opened(id) }
   claim before Broker.mark_end(id) {
     has_opened(id) and last protocol.parse_publisher_command returned :end
@@ -29,15 +32,16 @@ pub fn serve(edit connection: Connection, name: Str, take rule: Rule, sizes: Siz
     Broker.append.calls.size == Connection.read_exact.calls.size
   }
 
-  on_air = OnAir { id: Broker.open(name, rule, sizes) }
+  on_air = OnAir { id: Broker.open(name, rule, sizes, kind) }
   connection.send("OK {sizes.window}\n")
   connection.idle_timeout = forever
 
-  var reported = Progress { played: 0, ending: none }
+  var reported = Progress { played: 0, safe: 0, ending: none }
   loop {
     progress = Broker.progress(on_air.id) else fail Stale {}
     if progress.played != reported.played { connection.send("PLAYED {progress.played}\n") }
-    if reported.ending is none and progress.ending is some(ending) {
+    if progress.safe is some(safe) and safe != reported.safe { connection.send("SAFE {safe}\n") }
+    if reported.publishers_ending() is none and progress.publishers_ending() is some(ending) {
       connection.send(protocol.encode_ending(ending, progress.played))
     }
 

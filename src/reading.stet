@@ -15,7 +15,7 @@ pub fn serve(edit connection: Connection, stream_name: Str, name: Str?, from: Si
     joined == stream_name and given == name and offset == from and wanted == playing
   }
 
-  claim before deliver_stream(_, given) { last Broker.join returned id and id == given.id }
+  claim before deliver_stream(_, given, _) { last Broker.join returned id and id == given.id }
   claim never uses Connection.send except [deliver_stream]
   claim never uses network.io except [
     Connection.send,
@@ -26,13 +26,13 @@ pub fn serve(edit connection: Connection, stream_name: Str, name: Str?, from: Si
   ]
 
   // **Sharing.** Every listener that gets in is counted, and nobody else is.
-  claim before deliver_stream(_, _) { name is not none or Audience.admit returned _ }
+  claim before deliver_stream(_, _, _) { name is not none or Audience.admit returned _ }
   claim before Audience.admit(_) { name is none and Broker.join returned _ }
 
   connection.idle_timeout = forever
   seated = Seated { id: Broker.join(stream_name, name, from, playing) }
   if name is none { Audience.admit(connection.socket.key()) }
-  deliver_stream(edit connection, seated)
+  deliver_stream(edit connection, seated, Broker.receipt_buffer(seated.id))
   wait_for_close(edit connection)
 }
 
@@ -40,16 +40,22 @@ spec fn sends() -> Int { Connection.send.calls.size }
 
 spec fn collects() -> Int { Broker.collect.calls.size }
 
+spec fn commands() -> Int { Broker.grant.calls.size + Broker.add_receipt.calls.size }
+
 spec fn lines_read() -> Int {
   Connection.read_line_or.calls.count(call => call.result is some(some(_)))
 }
 
-fn deliver_stream(edit connection: Connection, take seated: Seated) {
+fn deliver_stream(edit connection: Connection, take seated: Seated, receipt_buffer: Size?) {
   // **Coverage.** After `OK` and its playing's id, the reader is sent each of its deliveries once
   // and in order, and then its ending. It's sent nothing else.
   claim before Connection.send(_, bytes) {
     if sends() == 0 {
-      bytes == "OK {seated.id.stream.playing}\n"
+      if receipt_buffer is some(buffer) {
+        bytes == "OK {seated.id.stream.playing} {buffer}\n"
+      } else {
+        bytes == "OK {seated.id.stream.playing}\n"
+      }
     } else if sends() == collects() {
       last Broker.collect returned delivery and bytes == protocol.encode_delivery(delivery)
     } else {
@@ -65,15 +71,22 @@ fn deliver_stream(edit connection: Connection, take seated: Seated) {
 
   claim before Broker.ending_for(id) { id == seated.id and sends() == collects() + 1 }
 
-  // **Credit.** It's credited with what its own lines say, and with each line exactly once.
+  // **Credit and receipts.** They're what its own lines say, and each line counts exactly once.
   claim before Broker.grant(id, bytes) {
     id == seated.id
       and last Connection.read_line_or returned some(line)
-      and protocol.parse_credit(line) returns bytes
-      and Broker.grant.calls.size + 1 == lines_read()
+      and protocol.parse_reader_command(line) returns :credit(bytes)
+      and commands() + 1 == lines_read()
   }
 
-  claim before Connection.read_line_or(_, _, _, _) { Broker.grant.calls.size == lines_read() }
+  claim before Broker.add_receipt(id, offset) {
+    id == seated.id
+      and last Connection.read_line_or returned some(line)
+      and protocol.parse_reader_command(line) returns :stored(offset)
+      and commands() + 1 == lines_read()
+  }
+
+  claim before Connection.read_line_or(_, _, _, _) { commands() == lines_read() }
 
   // **Holdups.** While it waits for credit, it doesn't count as sending.
   claim before Broker.mark_sent(id) { id == seated.id }
@@ -82,10 +95,13 @@ fn deliver_stream(edit connection: Connection, take seated: Seated) {
   // **Waking.** It waits on a key of its own, so other readers' news leaves it asleep.
   claim before Connection.read_line_or(_, _, key, _) { key == seated.id.notify() }
 
-  connection.send("OK {seated.id.stream.playing}\n")
+  playing = seated.id.stream.playing
+  connection.send(
+    if receipt_buffer is some(buffer) { "OK {playing} {buffer}\n" } else { "OK {playing}\n" }
+  )
   loop {
     invariant sends() == collects() + 1 and Broker.mark_sent.calls.size == collects()
-    invariant Broker.grant.calls.size == lines_read()
+    invariant commands() == lines_read()
 
     connection.send(protocol.encode_delivery(Broker.collect(seated.id)))
     if Broker.ending_for(seated.id) is some((ending, size)) {
@@ -107,7 +123,10 @@ fn deliver_stream(edit connection: Connection, take seated: Seated) {
       () => Broker.has_news(seated.id),
     ) else continue
 
-    Broker.grant(seated.id, protocol.parse_credit(line))
+    match protocol.parse_reader_command(line) {
+      :credit(bytes) => Broker.grant(seated.id, bytes)
+      :stored(offset) => Broker.add_receipt(seated.id, offset)
+    }
   }
 }
 

@@ -4,6 +4,7 @@ pub table Refusal | word: Str {
   denied          | "denied"       // the token is missing or wrong, or doesn't allow this
   try_later       | "try-later"    // the address has sent too many wrong tokens
   bad_rule        | "bad-rule"
+  no_buffer       | "no-buffer"  // a deposit could never be played with `--buffer 0`
   stream_taken    | "stream-taken"
   no_stream       | "no-stream"
   other_playing   | "other-playing"  // the id isn't that of the playing on air

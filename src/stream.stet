@@ -444,6 +444,10 @@ pub fn Stream.grant(edit self, seat: Seat, bytes: Size) {
   @play()
 }
 
+pub fn Stream.takes_receipts_from(self, seat: Seat) -> Bool {
+  @kind is :deposit and seat is :named(_)
+}
+
 // Takes a reader's receipt for all that it was sent before `offset`.
 pub fn Stream.add_receipt(edit self, seat: Seat, offset: Size) {
   if @kind is not :deposit { fail Refusal.bad_command }

@@ -34,7 +34,7 @@ unique type Visit { socket: net.ConnKey } cleanup Audience.release(socket)
 
 pub fn handle_connection(edit connection: listener.Connection, sizes: Sizes, tokens: Tokens?) {
   // **Signing in.** With tokens, nobody reaches a stream without a token that allows it.
-  claim before Broker.open(_, _, _) { tokens is none or access.is_signed_in_as("publisher") }
+  claim before Broker.open(_, _, _, _) { tokens is none or access.is_signed_in_as("publisher") }
   claim before Broker.join(_, name, _, _) {
     tokens is none
       or if name is some(given) { access.is_signed_in_as(given) } else { access.is_signed_in() }
@@ -42,7 +42,7 @@ pub fn handle_connection(edit connection: listener.Connection, sizes: Sizes, tok
 
   // Nor is a stream looked up for a stranger, so no refusal can tell it what's on air.
   claim never uses Broker except [publishing.serve, reading.serve]
-  claim before publishing.serve(_, _, _, _) { tokens is none or access.is_signed_in() }
+  claim before publishing.serve(_, _, _, _, _) { tokens is none or access.is_signed_in() }
   claim before reading.serve(_, _, _, _, _) { tokens is none or access.is_signed_in() }
 
   // **Playings.** A reader joins with the id that it gave, and can't resume a name without one.
@@ -52,9 +52,10 @@ pub fn handle_connection(edit connection: listener.Connection, sizes: Sizes, tok
       and (name is none or from == 0 or playing is not none)
   }
 
-  // **Room.** Every valid PUBLISH is put to the broker, whose claims say exactly when it's refused.
+  // **Room.** Every valid PUBLISH or DEPOSIT is put to the broker, whose claims say exactly when
+  // it's refused.
   claim if succeeds {
-    after access.read_opening(_, _) returned :publish(_, _) { Broker.open called }
+    after access.read_opening(_, _) returned :publish(_, _, _) { Broker.open called }
   }
 
   // **Sharing.** A listener counts while its output is being written. That's why a refusal is
@@ -80,7 +81,7 @@ pub fn handle_connection(edit connection: listener.Connection, sizes: Sizes, tok
 
 fn serve(edit connection: listener.Connection, sizes: Sizes, tokens: Tokens?) {
   match access.read_opening(edit connection, tokens) {
-    :publish(name, rule) => publishing.serve(edit connection, name, rule, sizes)
+    :publish(name, rule, kind) => publishing.serve(edit connection, name, rule, sizes, kind)
     :read(stream_name, name, from, playing) =>
       reading.serve(edit connection, stream_name, name, from, playing)
   }
