@@ -41,7 +41,8 @@ fn progress_of(found: Stream) -> Progress {
   Progress { played: found.played, safe: found.safe(), ending: found.ending() }
 }
 
-// A stream is on air while its publisher is connected, and is kept until its readers leave too.
+// A stream is on air while its publisher is connected, and is kept until its readers leave or
+// finish.
 pub port type Streams {
   room: Size,  // how many streams there's memory for
   on_air: Map<Text, StreamId> = Map(),
@@ -60,14 +61,14 @@ pub port type Streams {
     every id, _ in @all { @is_given_up(id) == (old self).is_given_up(id) }
   }
 
-  // **Lifetime.** The broker holds exactly the streams that somebody is connected to.
+  // **Lifetime.** The broker holds exactly the streams that are on air, or still being read.
   claim every pub method {
     if old @holds_what_is_in_use() { @holds_what_is_in_use() }
   }
 
   // **Accounts.** What a reader has granted and been handed changes only by its own calls. Each of
   // the exceptions says whose account it changes.
-  claim every pub method except [open, join, grant, collect, leave] {
+  claim every pub method except [open, join, grant, collect, finish, leave] {
     every id: ReaderId { @keeps_account(old self, id) }
   }
 
@@ -396,6 +397,18 @@ pub fn Streams.collect(edit self, id: ReaderId) -> Delivery fails Stale {
 
 pub fn Streams.mark_sent(edit self, id: ReaderId) fails Stale {
   @change(id.stream, found => found.mark_sent(id.seat))
+}
+
+// A deposit's named reader has been sent its ending, so it no longer keeps the stream. Its receipts
+// fail as Stale once that has been dropped.
+pub fn Streams.finish(edit self, id: ReaderId) fails Stale {
+  claim if succeeds { @reader(id) is none }
+  claim every other: ReaderId {
+    @keeps_account(old self, other) or (succeeds and other == id)
+  }
+
+  @change(id.stream, found => found.finish(id.seat))
+  @drop_if_deserted(id.stream)
 }
 
 // This is a cleanup, so it may be repeated.

@@ -32,6 +32,24 @@ test "dropping an old stream leaves a new one of the same name on air" {
   expect streams.join("tape", none, 0).stream == later
 }
 
+test "a deposit's reader that has finished doesn't keep it once its publisher has left" {
+  var streams = new(1)
+  tape = streams.open("tape", :reader("archive"), small, :deposit)
+  archive = streams.join("tape", "archive", 0)
+  streams.mark_end(tape)
+  is_publisher_first = each(false, true)
+  if is_publisher_first { streams.close(tape) }
+  expect streams.publish("other") fails Refusal.full
+  streams.finish(archive)
+  streams.close(tape)
+  expect streams.all.is_empty()
+
+  _ = streams.publish("tape")
+  later = streams.join("tape", "archive", 0)
+  streams.leave(archive)
+  expect streams.all[later.stream].readers.has(later.seat)
+}
+
 // ## Waking
 
 // Whether a connection that waits on this key would be woken by the change.

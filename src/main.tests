@@ -652,6 +652,118 @@ fn keep_as(name: Str, credit: Int) {
   expect send(name, "READ tape {name}\nCREDIT {credit}\n") == "OK id 8\n"
 }
 
+// A scene's own connections close as soon as the server closes its side, and this one doesn't.
+fn keep_past_end(opening: Str, credit: Int) -> Connection {
+  var connection = join_without_reading(opening)
+  grant(edit connection, credit)
+  connection
+}
+
+fn tell(edit connection: Connection, line: Str) {
+  connection.send("{line}\n")
+  connection.flush()
+  wait(1s)
+}
+
+fn hear(edit connection: Connection, text: Str) {
+  expect connection.read_exact(text.size).utf8_lossy() == text
+}
+
+// Expects this text, and then that the server closes its side.
+fn hear_last(edit connection: Connection, text: Str) {
+  hear(edit connection, text)
+  expect connection.read_exact(1) fails :closed
+}
+
+fn hang_up(edit connection: Connection, last_words: Str = "") {
+  connection.send(last_words)
+  connection.flush()
+  Net.close(connection.socket)
+  wait(1s)
+}
+
+test "a deposit moves with its receipts, and ends once both archives have stored it" {
+  with_server(() => {
+    deposit("all of (east, west)")
+    id = id_on_air()
+    var east = keep_past_end("READ tape east", 100), west = keep_past_end("READ tape west", 100)
+    expect send("casual", "LISTEN tape\nCREDIT 100\n") == "OK id\n"
+    expect send("publisher", "SEND 20\n{twenty_bytes}END\n") == "PLAYED 8\n"
+    hear(edit east, "DATA 0 8\nabcdefgh")
+    hear(edit west, "DATA 0 8\nabcdefgh")
+    expect receive("casual") == "DATA 0 8\nabcdefgh"
+
+    expect who() == "HELD 2 all of (east, west)\neast no-receipt\nwest no-receipt\n"
+    tell(edit east, "STORED 8")
+    expect who() == "HELD 1 west\nwest no-receipt\n"
+    tell(edit west, "STORED 5")
+    expect receive("publisher") == "PLAYED 13\nSAFE 5\n"
+    hear(edit east, "DATA 8 5\nijklm")
+    hear(edit west, "DATA 8 5\nijklm")
+    expect receive("casual") == "DATA 8 5\nijklm"
+
+    hang_up(edit west)
+    expect who() == "HELD 1 west\nwest absent\n"
+    west = keep_past_end("READ tape west 5 {id}", 100)
+    hear(edit west, "DATA 5 8\nfghijklm")
+    tell(edit east, "STORED 13")
+    tell(edit west, "STORED 13")
+    hear_last(edit east, "DATA 13 7\nnopqrstEND 20\n")
+    hear_last(edit west, "DATA 13 7\nnopqrstEND 20\n")
+    expect receive("casual") == "DATA 13 7\nnopqrstEND 20\n"
+    expect receive("publisher") == "PLAYED 20\nSAFE 13\n"
+
+    expect_refusal("rival", "READ tape east 20 {id}\n", "name-taken")
+    hang_up(edit east, "STORED 20\n")
+    hang_up(edit west)
+    expect who() == "HELD 1 west\nwest absent\n"
+    west = keep_past_end("READ tape west 13 {id}", 7)
+    hear_last(edit west, "DATA 13 7\nnopqrstEND 20\n")
+    expect receive("publisher") == ""
+    tell(edit west, "STORED 20")
+    expect receive("publisher") == "SAFE 20\nEND 20\n"
+    expect who() == "FREE\n"
+  })
+}
+
+test "a deposit that was all played still ends for its readers if its publisher gives up" {
+  with_server(() => {
+    deposit("any of (east, west)")
+    var east = keep_past_end("READ tape east", 6)
+    keep_as("west", 0)
+    expect send("publisher", "SEND 6\nabcdefEND\n") == "PLAYED 6\n"
+    hear_last(edit east, "DATA 0 6\nabcdefEND 6\n")
+    wait(24h * 30)
+    expect who() == "HELD 2 any of (east, west)\neast no-receipt\nwest no-credit\n"
+    close("publisher")
+    expect send("west", "CREDIT 6\n") == "DATA 0 6\nabcdefEND 6\n"
+    hang_up(edit east, "STORED 6\n")
+  })
+}
+
+test "after its END, a reader's bad lines neither count nor cost it its receipt" {
+  line = each("STORED 7", "STORED six", "CREDIT 1", "STOP", "", "x".repeat(5000))
+  with_server(() => {
+    deposit("east")
+    var east = keep_past_end("READ tape east", 6)
+    _ = send("publisher", "SEND 6\nabcdefEND\n")
+    tell(edit east, line)
+    expect who() == "HELD 1 east\neast no-receipt\n"
+    tell(edit east, "STORED 6")
+    expect receive("publisher") == "SAFE 6\nEND 6\n"
+  })
+}
+
+test "a plain stream's reader still gives up its name at its END" {
+  with_server(() => {
+    publish("east")
+    var east = keep_past_end("READ tape east", 0)
+    _ = send("publisher", "END\n")
+    hear_last(edit east, "END 0\n")
+    expect send("again", "READ tape east\n") == "OK id\nEND 0\n"
+  })
+}
+
 test "a deposit's named reader skips to the safe offset, and can then stand in for another" {
   with_server(() => {
     deposit("2 of (ann, bob, cy)")

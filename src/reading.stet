@@ -22,6 +22,7 @@ pub fn serve(edit connection: Connection, stream_name: Str, name: Str?, from: Si
     Connection.flush,
     Connection.read_line,
     Connection.read_line_or,
+    Connection.skip_line,
     Net.shutdown,
   ]
 
@@ -32,8 +33,15 @@ pub fn serve(edit connection: Connection, stream_name: Str, name: Str?, from: Si
   connection.idle_timeout = forever
   seated = Seated { id: Broker.join(stream_name, name, from, playing) }
   if name is none { Audience.admit(connection.socket.key()) }
-  deliver_stream(edit connection, seated, Broker.receipt_buffer(seated.id))
-  wait_for_close(edit connection)
+  receipt_buffer = Broker.receipt_buffer(seated.id)
+  deliver_stream(edit connection, seated, receipt_buffer)
+  if receipt_buffer is none {
+    _ = take seated
+    return wait_for_close(edit connection)
+  }
+
+  Broker.finish(seated.id)
+  read_last_receipts(edit connection, seated)
 }
 
 spec fn sends() -> Int { Connection.send.calls.size }
@@ -46,7 +54,7 @@ spec fn lines_read() -> Int {
   Connection.read_line_or.calls.count(call => call.result is some(some(_)))
 }
 
-fn deliver_stream(edit connection: Connection, take seated: Seated, receipt_buffer: Size?) {
+fn deliver_stream(edit connection: Connection, seated: Seated, receipt_buffer: Size?) {
   // **Coverage.** After `OK` and its playing's id, the reader is sent each of its deliveries once
   // and in order, and then its ending. It's sent nothing else.
   claim before Connection.send(_, bytes) {
@@ -138,5 +146,27 @@ fn wait_for_close(edit connection: Connection) {
   loop {
     connection.mark_idle()
     _ = connection.read_line(protocol.max_line_size)
+  }
+}
+
+// The same for a deposit's named reader. The broker's side is closed, so nothing can be refused.
+fn read_last_receipts(edit connection: Connection, seated: Seated) {
+  connection.flush()
+  Net.shutdown(connection.socket)
+  loop {
+    connection.mark_idle()
+    line = connection.read_line(protocol.max_line_size) catch :too_long {
+      connection.skip_line()
+      continue
+    }
+
+    take_if_receipt(seated, line)
+  }
+}
+
+fn take_if_receipt(seated: Seated, line: [u8]) {
+  command = protocol.parse_reader_command(line) catch _ { return }
+  if command is :stored(offset) {
+    Broker.add_receipt(seated.id, offset) catch _ {}
   }
 }

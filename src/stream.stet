@@ -43,6 +43,9 @@ pub type Stream {
   pub readonly has_end: Bool = false,      // whether the publisher has sent all that it will
   pub readonly is_given_up: Bool = false,  // whether its tape's memory has been given back
   pub readonly receipts: Receipts = Receipts(),
+  // A deposit's named readers that have been sent their ending, and haven't left. They need no
+  // tape, so they aren't among the `readers`.
+  pub readonly finished: Set<Text> = Set(),
   is_cut: Bool = false,
   listeners_seen: Int = 0,
 }
@@ -76,7 +79,7 @@ pub type Stream {
       @keeps_credit(old self, seat) and @keeps_outbox(old self, seat)
     }
   }
-  claim every method except [leave] {
+  claim every method except [finish, leave] {
     every seat, _ in old @readers { @readers.has(seat) }
   }
 
@@ -342,6 +345,7 @@ fn Stream.still_needed(self) -> Rule? {
 }
 
 spec fn Stream.is_cause_for(self, name: Text, cause: Cause) -> Bool {
+  if @waits_for_receipts() and @finished.has(name) { return cause is :no_receipt }
   holder = @readers.get(:named(name)) else return cause is :absent
   if @waits_for_receipts() and holder.told > @receipts.safe { return cause is :no_receipt }
   has_credit = holder.granted > holder.delivered + holder.outbox.size
@@ -353,15 +357,24 @@ spec fn Stream.is_cause_for(self, name: Text, cause: Cause) -> Bool {
 }
 
 fn Stream.cause_for(self, name: Text) -> Cause {
+  if @waits_for_receipts() and @reached_by(name) is some(reached) and reached > @receipts.safe {
+    return :no_receipt
+  }
+
   holder = @readers.get(:named(name)) else return :absent
-  if @waits_for_receipts() and holder.told > @receipts.safe { return :no_receipt }
   if holder.credit() == 0 and not holder.is_sending { :no_credit } else { :backed_up }
 }
 
 // ## For readers
 
+// Where the DATA and GAP of this name's connection have reached, or none if it isn't connected.
+fn Stream.reached_by(self, name: Text) -> Size? {
+  if @finished.has(name) { @played } else { @readers.get(:named(name))?.told }
+}
+
 spec fn Stream.has_seat_for(self, name: Str?) -> Bool {
-  name is not some(given) or (@rule.mentions(given) and not @readers.has(:named(given)))
+  name is not some(given)
+    or (@rule.mentions(given) and not @readers.has(:named(given)) and not @finished.has(given))
 }
 
 // The furthest offset that a reader may join from.
@@ -405,7 +418,7 @@ pub fn Stream.join(edit self, name: Str?, from: Size = 0) -> Seat {
   if @is_given_up { fail Stale {} }
   seat: Seat = if name is some(given) { :named(given) } else { :listener(@listeners_seen) }
   if name is some(given) and not @rule.names().has(given) { fail Refusal.not_in_rule }
-  if @readers.has(seat) { fail Refusal.name_taken }
+  if name is some(given) and @reached_by(given) is not none { fail Refusal.name_taken }
   if from > @furthest_start(name) { fail Refusal.bad_offset }
 
   var joined = Reader(reader.Limits { buffer: @sizes.buffer, outbox: @sizes.outbox }, from)
@@ -416,12 +429,30 @@ pub fn Stream.join(edit self, name: Str?, from: Size = 0) -> Seat {
   seat
 }
 
+// A deposit's named reader has been sent its ending. It keeps its name, and may give receipts.
+pub fn Stream.finish(edit self, seat: Seat) {
+  claim every other: Seat {
+    other == seat or @readers.has(other) == (old @readers).has(other)
+  }
+
+  claim succeeds
+    == ((old self).takes_receipts_from(seat) and (old self).ending_for(seat) is not none)
+  claim @readers.has(seat) == (fails and (old @readers).has(seat))
+  claim if succeeds { seat is :named(name) and @finished.has(name) }
+
+  :named(name) = seat else fail Stale {}
+  if @kind is not :deposit or @ending_for(seat) is none { fail Stale {} }
+  @readers.swap_remove(seat)
+  @finished.add(name)
+}
+
 pub fn Stream.leave(edit self, seat: Seat) {
   claim every other: Seat {
     @readers.has(other) == (other != seat and (old @readers).has(other))
   }
 
   @readers.swap_remove(seat)
+  if seat is :named(name) { @finished.swap_remove(name) }
   @play()
 }
 
@@ -452,8 +483,8 @@ pub fn Stream.takes_receipts_from(self, seat: Seat) -> Bool {
 pub fn Stream.add_receipt(edit self, seat: Seat, offset: Size) {
   if @kind is not :deposit { fail Refusal.bad_command }
   :named(name) = seat else fail Refusal.bad_command
-  giver = @readers.get(seat) else fail Stale {}
-  if offset > giver.told { fail Refusal.bad_offset }
+  reached = @reached_by(name) else fail Stale {}
+  if offset > reached { fail Refusal.bad_offset }
   @receipts.add(@rule, name, offset)
   @play()
 }
