@@ -754,6 +754,23 @@ test "after its END, a reader's bad lines neither count nor cost it its receipt"
   })
 }
 
+// The server is waiting to write, so it hasn't read the receipt by the time that the write fails.
+// A scene drops unread input at a reset, so test/run.stet has the case of a reader that closes.
+test "a receipt counts even if its reader is then disconnected as stalled" {
+  padding = each("", "CREDIT 0\n".repeat(1000), "{"STORED 7".pad_end(9000)}\n")
+  with_room(10, none, () => {
+    deposit("east")
+    var east = keep_past_end("READ tape east", 1_000_000)
+    for _ in 0..4 { _ = play("x".repeat(65_536)) }
+
+    east.send("{padding}STORED 6\nSTORED 262144\nSTORED 12")
+    east.flush()
+    wait(1m)
+    expect receive("publisher") == "SAFE 6\n"
+    expect who() == "HELD 1 east\neast absent\n"
+  })
+}
+
 test "a plain stream's reader still gives up its name at its END" {
   with_server(() => {
     publish("east")

@@ -1,7 +1,7 @@
 // A reader's connection.
 import net
 import tasks
-import server/listener { Connection }
+import server/listener { Connection, EndReason }
 import ./audience { Audience }
 import ./broker { Broker, ReaderId }
 import ./protocol
@@ -23,6 +23,7 @@ pub fn serve(edit connection: Connection, stream_name: Str, name: Str?, from: Si
     Connection.read_line,
     Connection.read_line_or,
     Connection.skip_line,
+    Net.read_some,
     Net.shutdown,
   ]
 
@@ -34,14 +35,20 @@ pub fn serve(edit connection: Connection, stream_name: Str, name: Str?, from: Si
   seated = Seated { id: Broker.join(stream_name, name, from, playing) }
   if name is none { Audience.admit(connection.socket.key()) }
   receipt_buffer = Broker.receipt_buffer(seated.id)
-  deliver_stream(edit connection, seated, receipt_buffer)
   if receipt_buffer is none {
+    deliver_stream(edit connection, seated, none)
     _ = take seated
     return wait_for_close(edit connection)
   }
 
-  Broker.finish(seated.id)
-  read_last_receipts(edit connection, seated)
+  {
+    deliver_stream(edit connection, seated, receipt_buffer)
+    Broker.finish(seated.id)
+    read_last_receipts(edit connection, seated)
+  } catch EndReason.aborted {
+    salvage_receipts(connection, seated)
+    fail EndReason.aborted
+  }
 }
 
 spec fn sends() -> Int { Connection.send.calls.size }
@@ -164,7 +171,25 @@ fn read_last_receipts(edit connection: Connection, seated: Seated) {
   }
 }
 
+// A write to a reader that has closed can fail before its last lines have been read. A Connection
+// reads nothing after that, so this takes what has already arrived from the socket.
+fn salvage_receipts(connection: Connection, seated: Seated) {
+  var unread = copy connection.buffered()
+  loop {
+    outcome = Net.read_some(connection.socket, edit unread, protocol.max_line_size)
+    if unread.find_last('\n') is some(end) {
+      for line in unread[..end].split('\n') { take_if_receipt(seated, line) }
+
+      unread.remove_range(0, end + 1)
+    }
+
+    unread.truncate(protocol.max_line_size + 1)  // This is enough to tell that a line is too long.
+    if outcome != :ok(protocol.max_line_size) or tasks.sleep(0s) is not :woke { return }
+  }
+}
+
 fn take_if_receipt(seated: Seated, line: [u8]) {
+  if line.size > protocol.max_line_size { return }
   command = protocol.parse_reader_command(line) catch _ { return }
   if command is :stored(offset) {
     Broker.add_receipt(seated.id, offset) catch _ {}

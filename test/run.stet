@@ -386,6 +386,33 @@ fn play_when_full(port: net.Port, way: Hoarding, send_size: Int) {
   }
 }
 
+// ## Deposits
+
+fn skip_to(edit publisher: Connection, wanted: Str) {
+  while next_line(edit publisher) != wanted {}
+}
+
+// Closing with output unread resets the connection. The server finds that out as it waits to write,
+// before it has read the receipt.
+fn close_right_after_a_receipt(port: net.Port, earlier_lines: Int) {
+  name = "hasty-{earlier_lines}"
+  var publisher = open(port, "DEPOSIT {name} east"), east = open(port, "READ {name} east")
+  send(edit east, "CREDIT {interview_size}\n")
+  send_chunk(edit publisher, 0, 6)
+  expect_messages(edit east, ["DATA 0 6"])
+  var sent = 6
+  while is_sent_more(edit publisher) {
+    _ = next_line(edit publisher)
+    send_chunk(edit publisher, sent)
+    sent += chunk_size
+  }
+
+  send(edit east, "{"CREDIT 1\n".repeat(earlier_lines)}STORED 6\n")
+  _ = tasks.sleep(100ms)
+  Net.close(east.socket)
+  skip_to(edit publisher, "SAFE 6")
+}
+
 fn with_server<E>(port: net.Port, buffer: Int, memory: Setting, run_checks: fn() fails E) {
   program = Env.get("PROGRAM") else panic("PROGRAM isn't set")
   command = exec.any_program(program, ["--listen", "127.0.0.1:{port}", "--buffer", "{buffer}"])
@@ -425,6 +452,10 @@ fn main() {
     grant_long_after_the_end(port)
     leave_by_closing_one_direction(port)
     ask_about_the_longest_rule(port)
+  })
+
+  with_server(port, 32 << 20, "1G", () => {
+    for earlier_lines in [0, 2000] { close_right_after_a_receipt(port, earlier_lines) }
   })
 
   with_server(port, 2 * chunk_size, "1G", () => keep_up_with_a_burst(port))
