@@ -771,6 +771,55 @@ test "a receipt counts even if its reader is then disconnected as stalled" {
   })
 }
 
+// Stores what arrives and gives a receipt for it, but crashes in place of every `lifetime`th one.
+// Returns the offsets of the bytes that it has.
+fn keep_to_end(name: Str, id: Str, lifetime: Int) -> List<Int> {
+  var stored = 0, offsets = List<Int>(), receipts = 0
+  var connection = keep_past_end("READ tape {name}", 100)
+  loop {
+    line = connection.read_line(100).utf8_lossy()
+    if line == "END {interview.size}" { return offsets }
+    [kind, size_text] =
+      line.replace(" {stored} ", " ").words().list() else panic("unexpected: {line}")
+    size = size_text.to_int() else panic("unexpected: {line}")
+    if kind == "DATA" { hear(edit connection, interview[stored..stored + size]) }
+    receipts += 1
+    if receipts % lifetime == 0 {
+      hang_up(edit connection)
+      connection = keep_past_end("READ tape {name} {stored} {id}", 100)
+      continue
+    }
+
+    if kind == "DATA" {
+      for offset in stored..stored + size { offsets.push(offset) }
+    }
+
+    stored += size
+    tell(edit connection, "STORED {stored}")
+  }
+}
+
+test "in any order of events, a deposit's bytes are all stored by the archive and two transcribers" {
+  readers: List<(Text, Int)> = [("archive", 3), ("ann", 100), ("bob", 4), ("cy", 2)]
+  with_server(() => {
+    deposit("all of (archive, 2 of (ann, bob, cy))")
+    id = id_on_air()
+    (_, stored) = simulate(
+      only: [],
+      () => tasks.all(
+        play_interview,
+        () => tasks.map(readers, ((name, lifetime)) => keep_to_end(name, id, lifetime)),
+      ),
+    )
+
+    expect receive("publisher").ends_with("SAFE {interview.size}\nEND {interview.size}\n")
+    expect stored[0].size == interview.size
+    for offset in 0..interview.size {
+      expect stored[1..].count(offsets => offsets.has(offset)) >= 2
+    }
+  })
+}
+
 test "a plain stream's reader still gives up its name at its END" {
   with_server(() => {
     publish("east")

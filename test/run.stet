@@ -388,8 +388,113 @@ fn play_when_full(port: net.Port, way: Hoarding, send_size: Int) {
 
 // ## Deposits
 
-fn skip_to(edit publisher: Connection, wanted: Str) {
-  while next_line(edit publisher) != wanted {}
+// The same as `publish`, and checks each SAFE. Returns when it got its END.
+fn deposit(edit publisher: Connection, size: Int) -> MonotonicTime {
+  var sent = 0, played = 0, safe = 0
+  loop {
+    while sent < size and sent + chunk_size <= played + window {
+      send_chunk(edit publisher, sent, min(chunk_size, size - sent))
+      sent = min(sent + chunk_size, size)
+      if sent == size { send(edit publisher, "END\n") }
+    }
+
+    line = next_line(edit publisher)
+    match line.words().list() {
+      ["PLAYED", offset] => played = number(offset)
+      ["SAFE", offset] => {
+        check(safe < number(offset) <= played, "{line} to be past {safe}, and within {played}")
+        safe = number(offset)
+      }
+      else => {
+        check(line == "END {size}" and safe == size, "END once all is safe, and not {line}")
+        return Clock.monotonic()
+      }
+    }
+  }
+}
+
+// An archive that gives a receipt for each 256 KiB, and one at END.
+data Archive { name: Text, credit: Int, id: Text = "", stored: Int = 0 }
+
+// The server may not have noticed yet that the last connection has ended.
+fn Archive.join(edit self, port: net.Port) -> Connection {
+  loop {
+    var connection = dial(port, "READ vault {@name} {@stored} {@id}")
+    reply = next_line(edit connection)
+    if reply == "ERR name-taken" { continue }
+    ["OK", id, "1048576"] = reply.words().list() else panic("unexpected {reply}")
+    @id = id
+    send(edit connection, "CREDIT {@credit}\n")
+    return connection
+  }
+}
+
+// Expects no gap. Returns whether it got to END before `stop`.
+fn Archive.read_until(edit self, edit connection: Connection, size: Int, stop: Int) -> Bool {
+  var received = @stored
+  while received < stop {
+    line = next_line(edit connection)
+    if line == "END {size}" and received == size { return true }
+    length = number(line.trim_prefix("DATA {received} "))
+    check(connection.read_exact(length) == content(received, length), "the bytes of {line}")
+    received += length
+    send(edit connection, "CREDIT {length}\n")
+    if received >= @stored + (256 << 10) and received < size {
+      @stored += 256 << 10
+      send(edit connection, "STORED {@stored}\n")
+    }
+  }
+
+  false
+}
+
+// Returns when its copy was whole. If it `crashes`, it does so after each 30 MiB and at its first
+// END, and loses all that's past its last receipt.
+fn keep_a_copy(port: net.Port, name: Str, size: Int, credit: Int, crashes: Bool) -> MonotonicTime {
+  var archive = Archive { name, credit }
+  if crashes {
+    for stop in 30 << 20..size + (30 << 20) by 30 << 20 {
+      var doomed = archive.join(port)
+      _ = archive.read_until(edit doomed, size, stop)
+      Net.close(doomed.socket)
+    }
+  }
+
+  var connection = archive.join(port)
+  check(archive.read_until(edit connection, size, size + 1), "{name} to get its END")
+  whole_at = Clock.monotonic()
+  send(edit connection, "STORED {size}\n")
+  Net.close(connection.socket)
+  whole_at
+}
+
+fn deposit_past_crashes(port: net.Port) {
+  size = 100 << 20
+  var publisher = open(port, "DEPOSIT vault all of (east, west)")
+  (ended_at, east_at, west_at) = tasks.all(
+    () => deposit(edit publisher, size),
+    () => keep_a_copy(port, "east", size, 8 << 20, crashes: true),
+    () => keep_a_copy(port, "west", size, window, crashes: false),
+  )
+  check(ended_at >= east_at and ended_at >= west_at, "both copies to be whole by the END")
+}
+
+// The server has room for 22 streams.
+fn deposit_past_readers_that_stay(port: net.Port) {
+  var staying = List<Connection>()
+  for _ in 0..50 {
+    var publisher = open(port, "DEPOSIT tape east"), east = open(port, "READ tape east")
+    send(edit east, "CREDIT 10\n")
+    send_chunk(edit publisher, 0, 10)
+    send(edit publisher, "END\n")
+    expect_messages(edit east, ["DATA 0 10", "END 10"])
+    send(edit east, "STORED 10\n")
+    expect_messages(edit publisher, ["PLAYED 10", "SAFE 10", "END 10"])
+    Net.shutdown(publisher.socket)
+    expect_close(edit publisher)
+    Net.close(publisher.socket)
+    staying.push(east)
+  }
 }
 
 // Closing with output unread resets the connection. The server finds that out as it waits to write,
@@ -410,7 +515,7 @@ fn close_right_after_a_receipt(port: net.Port, earlier_lines: Int) {
   send(edit east, "{"CREDIT 1\n".repeat(earlier_lines)}STORED 6\n")
   _ = tasks.sleep(100ms)
   Net.close(east.socket)
-  skip_to(edit publisher, "SAFE 6")
+  while next_line(edit publisher) != "SAFE 6" {}
 }
 
 fn with_server<E>(port: net.Port, buffer: Int, memory: Setting, run_checks: fn() fails E) {
@@ -452,6 +557,11 @@ fn main() {
     grant_long_after_the_end(port)
     leave_by_closing_one_direction(port)
     ask_about_the_longest_rule(port)
+  })
+
+  with_server(port, 1 << 20, "128M", () => {
+    deposit_past_crashes(port)
+    deposit_past_readers_that_stay(port)
   })
 
   with_server(port, 32 << 20, "1G", () => {
