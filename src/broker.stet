@@ -87,6 +87,13 @@ pub port type Streams {
     every id, _ in @all { not @has_end(id) or (old self).has_end(id) }
   }
 
+  // **Receipts.** Only its own `add_receipt` gives a receipt in a reader's name.
+  claim every pub method except [open, add_receipt] {
+    every id: ReaderId {
+      @stored_by(id) == (old self).stored_by(id) or not @all.has(id.stream)
+    }
+  }
+
   // **Waking.** A reader that gets news is woken, unless that came from its own call.
   claim every pub method except [join, grant, collect] {
     every id: ReaderId { @has_told_of_news(old self, id) }
@@ -106,6 +113,14 @@ spec fn Streams.keeps_account(self, before: Streams, id: ReaderId) -> Bool {
     and now.told == was.told
     and now.delivered == was.delivered
     and now.granted == was.granted
+}
+
+spec fn Streams.stored_by(self, id: ReaderId) -> Int {
+  if @all.get(id.stream) is some(found) and id.seat is :named(name) {
+    found.receipts.stored_by(name)
+  } else {
+    0
+  }
 }
 
 spec fn Streams.keeps_content(self, before: Streams, id: StreamId) -> Bool {
@@ -252,6 +267,10 @@ pub fn Streams.open(
     @keeps_account(old self, id) or (succeeds and id.stream == result)
   }
 
+  claim every id: ReaderId {
+    @stored_by(id) == if succeeds and id.stream == result { 0 } else { (old self).stored_by(id) }
+  }
+
   if kind is :deposit and sizes.buffer == 0 { fail Refusal.no_buffer }
   if @on_air.has(name) { fail Refusal.stream_taken }
   if @on_air.size >= max_streams { fail Refusal.full }
@@ -277,7 +296,20 @@ pub fn Streams.mark_end(edit self, id: StreamId) fails Stale {
   @change(id, found => found.mark_end())
 }
 
-pub fn Streams.progress(self, id: StreamId) -> Progress? { progress_of(try @all.get(id)) }
+pub fn Streams.progress(self, id: StreamId) -> Progress? {
+  claim if result is some(progress) {
+    @all.get(id) is some(found)
+      and progress.played == found.played
+      and progress.ending == found.ending()
+      and if found.kind is :deposit {
+        progress.safe == found.receipts.safe
+      } else {
+        progress.safe is none
+      }
+  }
+
+  progress_of(try @all.get(id))
+}
 
 pub fn Streams.holdup(self, id: StreamId) -> Holdup? fails Stale {
   (@all.get(id) else fail Stale {}).holdup()
@@ -356,6 +388,11 @@ pub fn Streams.receipt_buffer(self, id: ReaderId) -> Size? {
 }
 
 pub fn Streams.add_receipt(edit self, id: ReaderId, offset: Size) fails Refusal | Stale {
+  claim every other: ReaderId {
+    @stored_by(other)
+      == max((old self).stored_by(other), if succeeds and other == id { offset } else { 0 })
+  }
+
   @change(id.stream, found => found.add_receipt(id.seat, offset))
 }
 

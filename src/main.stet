@@ -30,6 +30,9 @@ claim never uses Broker.append except [publishing.serve]
 claim never uses Broker.mark_end except [publishing.serve]
 claim never uses Broker.close except [publishing.serve]
 
+// Only a reader's connection can give a receipt.
+claim never uses Broker.add_receipt except [reading.serve]
+
 // Nothing else counts a listener, or stops counting one.
 claim never uses Audience except [talk.handle_connection]
 claim never uses Audience.admit except [reading.serve]

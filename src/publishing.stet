@@ -32,6 +32,15 @@ pub fn serve(edit connection: Connection, name: Str, take rule: Rule, sizes: Siz
     Broker.append.calls.size == Connection.read_exact.calls.size
   }
 
+  // **Safety.** The publisher's END waits until nothing that was played is unsafe.
+  claim before Broker.progress(id) { has_opened(id) }
+  claim before protocol.encode_ending(ending, size) {
+    last Broker.progress returned some(latest)
+      and latest.ending == ending
+      and latest.played == size
+      and (latest.safe is not some(safe) or safe >= size)
+  }
+
   on_air = OnAir { id: Broker.open(name, rule, sizes, kind) }
   connection.send("OK {sizes.window}\n")
   connection.idle_timeout = forever

@@ -31,6 +31,13 @@ pub fn serve(edit connection: Connection, stream_name: Str, name: Str?, from: Si
   claim before deliver_stream(_, _, _) { name is not none or Audience.admit returned _ }
   claim before Audience.admit(_) { name is none and Broker.join returned _ }
 
+  // **Receipts.** It gives them, and finishes, only for its own seat.
+  claim never uses Broker.add_receipt except [deliver_stream, take_if_receipt]
+  claim before take_if_receipt(given, _) { last Broker.join returned id and id == given.id }
+  claim before Broker.finish(given) {
+    last Broker.join returned id and id == given and deliver_stream returned _
+  }
+
   connection.idle_timeout = forever
   seated = Seated { id: Broker.join(stream_name, name, from, playing) }
   if name is none { Audience.admit(connection.socket.key()) }
@@ -189,6 +196,10 @@ fn salvage_receipts(connection: Connection, seated: Seated) {
 }
 
 fn take_if_receipt(seated: Seated, line: [u8]) {
+  claim before Broker.add_receipt(id, offset) {
+    id == seated.id and protocol.parse_reader_command(line) returns :stored(offset)
+  }
+
   if line.size > protocol.max_line_size { return }
   command = protocol.parse_reader_command(line) catch _ { return }
   if command is :stored(offset) {

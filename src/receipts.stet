@@ -1,11 +1,28 @@
 // What a deposit's named readers have been sent and have stored, and so how much of it is safe.
 // It's kept by name, and outlasts their connections.
-import ./rule { Offers, Rule }
+import ./rule { Offers, Rule, met_by_all_or_none, met_by_more }
 
 pub type Receipts {
   pub readonly safe: Size = 0,
   sent: Map<Text, Size> = Map(),    // where each name's furthest DATA ended
   stored: Map<Text, Size> = Map(),  // each name's highest receipt
+}
+  // A receipt covers only bytes that its name was sent, or that are safe already.
+  claim every name: Text { @stored_by(name) <= max(@safe, @sent_to(name)) }
+
+// Whether the receipts of some satisfying group have all reached this offset.
+pub spec fn Receipts.have_reached(self, rule: Rule, offset: Int) -> Bool {
+  rule.is_met(name => offset <= @stored_by(name))
+}
+
+// The same, of a group whose readers were also all sent that far.
+pub spec fn Receipts.vouch_for(self, rule: Rule, offset: Int) -> Bool {
+  rule.is_met(name => offset <= @stored_by(name) and offset <= @sent_to(name))
+}
+
+// Whether the safe offset is the highest that they've reached.
+pub spec fn Receipts.are_counted(self, rule: Rule) -> Bool {
+  @have_reached(rule, @safe) and not @have_reached(rule, @safe + 1)
 }
 
 pub fn Receipts.new() -> Receipts { Receipts {} }
@@ -25,12 +42,90 @@ pub Receipts is Offers {
 }
 
 pub fn Receipts.note_sent(edit self, name: Text, end: Size) {
+  claim @safe == old @safe and identical(@stored, old @stored)
+  claim every each: Text {
+    @sent_to(each) == max((old self).sent_to(each), if each == name { end } else { 0 })
+  }
+
   if end > @sent_to(name) { @sent[name] = end }
 }
 
 pub fn Receipts.add(edit self, rule: Rule, name: Text, offset: Size) {
+  proved require @are_counted(rule) and offset <= @furthest_start(name)
+  claim @are_counted(rule) and identical(@sent, old @sent)
+  claim every each: Text {
+    @stored_by(each) == max((old self).stored_by(each), if each == name { offset } else { 0 })
+  }
+
+  claim @safe == old @safe or (old @safe < @safe <= offset and @vouch_for(rule, @safe))
+
   if offset <= @stored_by(name) { return }
+  spec before = self
   @stored[name] = offset
   growth = rule.allowance(self)
-  if growth > 0 { @safe += growth }
+
+  spec given = self
+  spec reached = @safe + growth
+  proof offers_are_receipts(given, rule, reached)
+  proof offers_are_receipts(given, rule, reached + 1)
+  proof offers_are_receipts(given, rule, @safe)
+  prove growth >= 0 by { reached_by_more(rule, before, @safe, given, @safe) }
+  if growth <= 0 { return }
+
+  // Only this receipt is new, so the safe offset can't have passed it.
+  prove reached <= offset by {
+    if reached > offset { reached_by_more(rule, given, reached, before, @safe + 1) }
+  }
+
+  @safe += growth
+  proof reached_by_more(rule, given, reached, self, @safe)
+  proof reached_by_more(rule, self, @safe + 1, given, reached + 1)
+  proof unsafe_receipts_vouch(rule, reached, given, self)
+}
+
+// ## Lemmas
+
+pub proof fn reached_by_more(rule: Rule, fewer: Receipts, offset: Int, more: Receipts, other: Int) {
+  require every name: Text {
+    fewer.stored_by(name) < offset or other <= more.stored_by(name)
+  }
+
+  claim not fewer.have_reached(rule, offset) or more.have_reached(rule, other)
+
+  met_by_more(rule, name => offset <= fewer.stored_by(name), name => other <= more.stored_by(name))
+}
+
+proof fn unsafe_receipts_vouch(rule: Rule, offset: Int, given: Receipts, counted: Receipts) {
+  require given.safe < offset, given.have_reached(rule, offset)
+  require identical(given.stored, counted.stored), identical(given.sent, counted.sent)
+  claim counted.vouch_for(rule, offset)
+
+  met_by_more(
+    rule,
+    name => offset <= given.stored_by(name),
+    name => offset <= counted.stored_by(name) and offset <= counted.sent_to(name),
+  )
+}
+
+pub proof fn offers_are_receipts(receipts: Receipts, rule: Rule, offset: Int) {
+  claim rule.can_take(offset - receipts.safe, receipts) == receipts.have_reached(rule, offset)
+
+  met_by_more(
+    rule,
+    name => offset - receipts.safe <= receipts.offer_of(name),
+    name => offset <= receipts.stored_by(name),
+  )
+  met_by_more(
+    rule,
+    name => offset <= receipts.stored_by(name),
+    name => offset - receipts.safe <= receipts.offer_of(name),
+  )
+}
+
+pub proof fn nothing_is_safe_at_first(receipts: Receipts, rule: Rule) {
+  require receipts.safe == 0, every name: Text { receipts.stored_by(name) == 0 }
+  claim receipts.are_counted(rule)
+
+  met_by_all_or_none(rule, name => receipts.safe <= receipts.stored_by(name), true)
+  met_by_all_or_none(rule, name => receipts.safe + 1 <= receipts.stored_by(name), false)
 }

@@ -178,13 +178,25 @@ pub proof fn taken_by_the_needed<O: Offers>(rule: Rule, size: Int, offers: O, na
 }
 
 // A group that satisfies a rule still does once more readers have joined it.
-proof fn met_by_more(rule: Rule, some_in: fn(Text) -> Bool, more_in: fn(Text) -> Bool) {
+pub proof fn met_by_more(rule: Rule, some_in: fn(Text) -> Bool, more_in: fn(Text) -> Bool) {
   require every name: Text { not some_in(name) or more_in(name) }
   claim if rule.is_met(some_in) { rule.is_met(more_in) }
 
   if rule is :group(group) {
     prove every part in group.parts { not part.is_met(some_in) or part.is_met(more_in) } by {
       met_by_more(part, some_in, more_in)
+    }
+  }
+}
+
+// No rule is satisfied by nobody, and every rule is by everybody.
+pub proof fn met_by_all_or_none(rule: Rule, is_in: fn(Text) -> Bool, are_all_in: Bool) {
+  require every name: Text { is_in(name) == are_all_in }
+  claim rule.is_met(is_in) == are_all_in
+
+  if rule is :group(group) {
+    prove every part in group.parts { part.is_met(is_in) == are_all_in } by {
+      met_by_all_or_none(part, is_in, are_all_in)
     }
   }
 }

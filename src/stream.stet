@@ -1,7 +1,7 @@
 // One stream: what its publisher has sent, how much of that has been played, and its readers.
 // Every change ends by playing as much as the rule allows.
 import ./reader { Delivery, Reader }
-import ./receipts { Receipts }
+import ./receipts { Receipts, nothing_is_safe_at_first, offers_are_receipts, reached_by_more }
 import ./refusal { Refusal }
 import ./rule { Offers, Rule, met_by_takers, taken_by_more, taken_by_the_needed }
 import ./tape { Tape }
@@ -83,6 +83,9 @@ pub type Stream {
     every seat, _ in old @readers { @readers.has(seat) }
   }
 
+  // A reader that has finished keeps its name until it leaves.
+  claim every method except [finish, leave] { identical(@finished, old @finished) }
+
   // **Resuming.** A reader that the rule needs is never skipped, and the stream never gets more
   // than a buffer past what it has received unless it grants more than that. `join` has its own
   // claim.
@@ -108,6 +111,36 @@ pub type Stream {
     every seat: Seat { @has_no_quiet_news(old self, seat) }
   }
 
+  // **Safety.** The safe offset is the highest that a satisfying group's receipts have reached. It
+  // grows only over bytes that each of that group was sent. `collect` and `add_receipt` say exactly
+  // what counts as sent and as stored.
+  claim @receipts.are_counted(@rule)
+  claim every method {
+    @receipts.safe == old @receipts.safe
+      or (@receipts.safe > old @receipts.safe and @receipts.vouch_for(@rule, @receipts.safe))
+  }
+  claim every method except [collect] {
+    every name: Text { @receipts.sent_to(name) == (old @receipts).sent_to(name) }
+  }
+  claim every method except [add_receipt] {
+    every name: Text { @receipts.stored_by(name) == (old @receipts).stored_by(name) }
+  }
+  claim @receipts.safe <= @played and every name: Text { @receipts.sent_to(name) <= @played }
+
+  // **Keeping.** A deposit's tape has every byte that isn't safe, and no named reader passes over
+  // one without being sent it.
+  claim @kind is :plain or @played <= @receipts.safe + @sizes.buffer
+  claim @kind is :plain or @is_given_up or @tape.start <= @receipts.safe
+  claim @kind is :plain or every seat, each in @readers {
+    seat is not :named(name) or misses_only_safe(each, name, @receipts)
+  }
+  claim every name in @finished {
+    @kind is :deposit
+      and (@is_cut or (@has_end and @played == @tape.end))
+      and not @readers.has(:named(name))
+      and @played <= @receipts.furthest_start(name)
+  }
+
   // **Progress.** Nothing is left waiting that a satisfying group could take, unless a deposit is a
   // full buffer past its safe offset.
   claim every method {
@@ -119,6 +152,11 @@ spec fn is_following(each: Reader, tape: Tape, played: Int, sizes: Sizes) -> Boo
     and played - sizes.buffer <= each.position <= played
     and (each.position == played or each.offer() == 0)
     and each.outbox == tape.whole[each.told..each.told + each.outbox.size]
+}
+
+spec fn misses_only_safe(each: Reader, name: Text, receipts: Receipts) -> Bool {
+  each.told <= max(receipts.safe, receipts.sent_to(name))
+    and (each.gap() == 0 or each.position <= receipts.safe)
 }
 
 // Whether this reader's outbox has everything from offset `from` to the live edge.
@@ -181,6 +219,7 @@ pub fn Stream.new(take rule: Rule, sizes: Sizes, kind: Kind = :plain) -> Stream 
   claim result.kind == kind
   claim result.readers.is_empty() and result.ending() is none and result.has_played_all_it_can()
 
+  proof nothing_is_safe_at_first(Receipts(), rule)
   Stream { kind, rule, sizes, tape: Tape(sizes.tape_capacity()) }
 }
 
@@ -315,6 +354,17 @@ pub table Cause | word: Str {
 pub data Holdup { needed: Rule, causes: List<(Text, Cause)> }
 
 fn Stream.waits_for_receipts(self) -> Bool {
+  claim result
+    == (@kind is :deposit
+      and not @receipts.have_reached(@rule, @played)
+      and (@played == @receipts.safe + @sizes.buffer or @ending() is :complete))
+
+  prove @receipts.have_reached(@rule, @played) == (@receipts.safe == @played) by {
+    if @receipts.safe < @played {
+      reached_by_more(@rule, @receipts, @played, @receipts, @receipts.safe + 1)
+    }
+  }
+
   safe = @safe() else return false
   safe < @played and (@played - safe == @sizes.buffer or @ending() is :complete)
 }
@@ -335,6 +385,7 @@ pub fn Stream.holdup(self) -> Holdup? {
       and every (name, cause) in holdup.causes { @is_cause_for(name, cause) }
   }
 
+  proof offers_are_receipts(@receipts, @rule, @receipts.safe + 1)
   needed = try @still_needed()
   Holdup { causes: needed.names().map(name => (name, @cause_for(name))), needed }
 }
@@ -377,6 +428,14 @@ spec fn Stream.has_seat_for(self, name: Str?) -> Bool {
     or (@rule.mentions(given) and not @readers.has(:named(given)) and not @finished.has(given))
 }
 
+spec fn Stream.may_start_from(self, name: Str?, from: Int) -> Bool {
+  if @kind is :deposit and name is some(given) {
+    from <= @receipts.safe or from <= @receipts.sent_to(given)
+  } else {
+    from <= @played
+  }
+}
+
 // The furthest offset that a reader may join from.
 fn Stream.furthest_start(self, name: Str?) -> Size {
   if @kind is :deposit and name is some(given) { @receipts.furthest_start(given) } else { @played }
@@ -402,7 +461,7 @@ pub fn Stream.join(edit self, name: Str?, from: Size = 0) -> Seat {
   // that's given up is off air, so nobody can ask.
   claim succeeds
     == (not @is_given_up
-      and from <= (old self).furthest_start(name)
+      and (old self).may_start_from(name, from)
       and (old self).has_seat_for(name))
 
   // It starts with a gap only if `from` is more than a buffer behind, and it costs nobody else
@@ -438,7 +497,9 @@ pub fn Stream.finish(edit self, seat: Seat) {
   claim succeeds
     == ((old self).takes_receipts_from(seat) and (old self).ending_for(seat) is not none)
   claim @readers.has(seat) == (fails and (old @readers).has(seat))
-  claim if succeeds { seat is :named(name) and @finished.has(name) }
+  claim every name: Text {
+    @finished.has(name) == ((old @finished).has(name) or (succeeds and seat == :named(name)))
+  }
 
   :named(name) = seat else fail Stale {}
   if @kind is not :deposit or @ending_for(seat) is none { fail Stale {} }
@@ -449,6 +510,10 @@ pub fn Stream.finish(edit self, seat: Seat) {
 pub fn Stream.leave(edit self, seat: Seat) {
   claim every other: Seat {
     @readers.has(other) == (other != seat and (old @readers).has(other))
+  }
+
+  claim every name: Text {
+    @finished.has(name) == (seat != :named(name) and (old @finished).has(name))
   }
 
   @readers.swap_remove(seat)
@@ -481,6 +546,23 @@ pub fn Stream.takes_receipts_from(self, seat: Seat) -> Bool {
 
 // Takes a reader's receipt for all that it was sent before `offset`.
 pub fn Stream.add_receipt(edit self, seat: Seat, offset: Size) {
+  // It counts just if its reader's connection has got that far, and only for that reader.
+  claim succeeds
+    == (@kind is :deposit
+      and seat is :named(name)
+      and if (old @readers).get(seat) is some(giver) {
+        offset <= giver.told
+      } else {
+        (old @finished).has(name) and offset <= old @played
+      })
+
+  claim every name: Text {
+    @receipts.stored_by(name) == max(
+      (old @receipts).stored_by(name),
+      if succeeds and seat == :named(name) { offset } else { 0 },
+    )
+  }
+
   if @kind is not :deposit { fail Refusal.bad_command }
   :named(name) = seat else fail Refusal.bad_command
   reached = @reached_by(name) else fail Stale {}
@@ -531,6 +613,23 @@ pub fn Stream.collect(edit self, seat: Seat) -> Delivery {
   // It's what the publisher sent at that offset.
   claim if succeeds {
     result.bytes == @tape.whole[result.at..result.at + result.bytes.size]
+  }
+
+  // A byte that isn't safe comes to count as sent to a name just when it's in that name's delivery.
+  claim every name: Text {
+    every byte: Int {
+      not (@kind is :deposit and byte >= @receipts.safe)
+        or (byte < @receipts.sent_to(name))
+          == (byte < (old @receipts).sent_to(name)
+            or (succeeds
+              and seat == :named(name)
+              and result.at <= byte < result.at + result.bytes.size))
+    }
+  }
+
+  // Nor is one ever in a named reader's gap.
+  claim if succeeds and @kind is :deposit and seat is :named(_) and result.gap > 0 {
+    result.at + result.bytes.size + result.gap <= @receipts.safe
   }
 
   landing = seat.landing(@played, @safe())
