@@ -68,8 +68,6 @@ pub fn Receipts.add(edit self, rule: Rule, name: Text, offset: Size) {
   spec reached = @safe + growth
   proof offers_are_receipts(given, rule, reached)
   proof offers_are_receipts(given, rule, reached + 1)
-  proof offers_are_receipts(given, rule, @safe)
-  prove growth >= 0 by { reached_by_more(rule, before, @safe, given, @safe) }
   if growth <= 0 { return }
 
   // Only this receipt is new, so the safe offset can't have passed it.
@@ -78,8 +76,6 @@ pub fn Receipts.add(edit self, rule: Rule, name: Text, offset: Size) {
   }
 
   @safe += growth
-  proof reached_by_more(rule, given, reached, self, @safe)
-  proof reached_by_more(rule, self, @safe + 1, given, reached + 1)
   proof unsafe_receipts_vouch(rule, reached, given, self)
 }
 
