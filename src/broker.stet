@@ -324,8 +324,21 @@ pub fn Streams.close(edit self, id: StreamId) {
 
   @change(id, found => found.abandon()) catch Stale(_) { return }
   if not @on_air.any((_, each) => each == id) { return }
+  spec before = self
   @on_air.retain((_, each) => each != id)
   @off_air.push(id)
+
+  // These steps make the proof of `counts_each_tape` quick.
+  prove every other: StreamId {
+    @is_on_air(other) == (other != id and before.is_on_air(other))
+  }
+
+  prove every other: StreamId {
+    @off_air.has(other) == (other == id or before.off_air.has(other))
+  }
+
+  prove not (old self).counts_each_tape() or before.counts_each_tape()
+  prove not before.counts_each_tape() or @counts_each_tape()
   @drop_if_deserted(id)
 }
 
