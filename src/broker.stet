@@ -87,8 +87,9 @@ pub port type Streams {
     every id, _ in @all { not @has_end(id) or (old self).has_end(id) }
   }
 
-  // **Receipts.** Only its own `add_receipt` gives a receipt in a reader's name.
-  claim every pub method except [open, add_receipt] {
+  // **Receipts.** Only its own `add_receipt` gives a receipt in a reader's name, and only its
+  // publisher's leaving forgets one.
+  claim every pub method except [open, close, add_receipt] {
     every id: ReaderId {
       @stored_by(id) == (old self).stored_by(id) or not @all.has(id.stream)
     }
@@ -319,6 +320,10 @@ pub fn Streams.holdup(self, id: StreamId) -> Holdup? fails Stale {
 // repeated.
 pub fn Streams.close(edit self, id: StreamId) {
   claim every other, _ in @all { other == id or @is_cut(other) == (old self).is_cut(other) }
+  claim every reader: ReaderId {
+    @stored_by(reader) == if reader.stream == id { 0 } else { (old self).stored_by(reader) }
+  }
+
   claim if @all.get(id) is some(found) { found.ending() is not none and not @is_on_air(id) }
   claim if @all.has(id) and (old self).is_on_air(id) { @off_air == old @off_air + [id] }
 
@@ -402,8 +407,10 @@ pub fn Streams.receipt_buffer(self, id: ReaderId) -> Size? {
 
 pub fn Streams.add_receipt(edit self, id: ReaderId, offset: Size) fails Refusal | Stale {
   claim every other: ReaderId {
-    @stored_by(other)
-      == max((old self).stored_by(other), if succeeds and other == id { offset } else { 0 })
+    @stored_by(other) == max(
+      (old self).stored_by(other),
+      if succeeds and other == id and not @all[id.stream].receipts.are_closed { offset } else { 0 },
+    )
   }
 
   @change(id.stream, found => found.add_receipt(id.seat, offset))

@@ -741,6 +741,18 @@ test "a deposit that was all played still ends for its readers if its publisher 
   })
 }
 
+test "a receipt is still checked once the publisher has left" {
+  with_server(() => {
+    deposit("any of (east, west)")
+    keep_as("east", 6)
+    keep_as("west", 2)
+    _ = play("abcdef")
+    close("publisher")
+    expect send("west", "STORED 2\nCREDIT 1\n") == "DATA 0 2\nabDATA 2 1\nc"
+    expect_refusal("west", "STORED 4\n", "bad-offset")
+  })
+}
+
 test "after its END, a reader's bad lines neither count nor cost it its receipt" {
   line = each("STORED 7", "STORED six", "CREDIT 1", "STOP", "", "x".repeat(5000))
   with_server(() => {

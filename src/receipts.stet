@@ -2,11 +2,17 @@
 // It's kept by name, and outlasts their connections.
 import ./rule { Offers, Rule, met_by_all_or_none, met_by_more }
 
+data Account {
+  sent: Size,    // where the name's furthest DATA ended
+  stored: Size,  // its highest receipt
+}
+
 pub type Receipts {
   pub readonly safe: Size = 0,
-  sent: Map<Text, Size> = Map(),    // where each name's furthest DATA ended
-  stored: Map<Text, Size> = Map(),  // each name's highest receipt
+  pub readonly are_closed: Bool = false,  // whether the publisher has left, so that none can matter
+  accounts: Map<Text, Account> = Map(),
 }
+  claim every method except [close] { @are_closed == old @are_closed }
   // A receipt covers only bytes that its name was sent, or that are safe already.
   claim every name: Text { @stored_by(name) <= max(@safe, @sent_to(name)) }
 
@@ -27,9 +33,9 @@ pub spec fn Receipts.are_counted(self, rule: Rule) -> Bool {
 
 pub fn Receipts.new() -> Receipts { Receipts {} }
 
-pub fn Receipts.sent_to(self, name: Text) -> Size { @sent.get(name) else 0 }
+pub fn Receipts.sent_to(self, name: Text) -> Size { @accounts.get(name)?.sent else 0 }
 
-pub fn Receipts.stored_by(self, name: Text) -> Size { @stored.get(name) else 0 }
+pub fn Receipts.stored_by(self, name: Text) -> Size { @accounts.get(name)?.stored else 0 }
 
 // Every byte before this is either safe or has been sent to this name. A reader that started any
 // later could give a receipt that covers bytes which nobody has.
@@ -42,26 +48,35 @@ pub Receipts is Offers {
 }
 
 pub fn Receipts.note_sent(edit self, name: Text, end: Size) {
-  claim @safe == old @safe and identical(@stored, old @stored)
+  claim @safe == old @safe and every each: Text { @stored_by(each) == (old self).stored_by(each) }
   claim every each: Text {
-    @sent_to(each) == max((old self).sent_to(each), if each == name { end } else { 0 })
+    @sent_to(each)
+      == max((old self).sent_to(each), if each == name and not @are_closed { end } else { 0 })
   }
 
-  if end > @sent_to(name) { @sent[name] = end }
+  claim every rule: Rule { not (old self).are_counted(rule) or @are_counted(rule) } by {
+    reached_by_more(rule, old self, @safe, self, @safe)
+    reached_by_more(rule, self, @safe + 1, old self, @safe + 1)
+  }
+
+  if @are_closed or end <= @sent_to(name) { return }
+  @accounts[name] = Account { sent: end, stored: @stored_by(name) }
 }
 
 pub fn Receipts.add(edit self, rule: Rule, name: Text, offset: Size) {
-  proved require @are_counted(rule) and offset <= @furthest_start(name)
-  claim @are_counted(rule) and identical(@sent, old @sent)
+  proved require @are_closed or (@are_counted(rule) and offset <= @furthest_start(name))
+  claim @are_closed or @are_counted(rule)
+  claim every each: Text { @sent_to(each) == (old self).sent_to(each) }
   claim every each: Text {
-    @stored_by(each) == max((old self).stored_by(each), if each == name { offset } else { 0 })
+    @stored_by(each)
+      == max((old self).stored_by(each), if each == name and not @are_closed { offset } else { 0 })
   }
 
   claim @safe == old @safe or (old @safe < @safe <= offset and @vouch_for(rule, @safe))
 
-  if offset <= @stored_by(name) { return }
+  if @are_closed or offset <= @stored_by(name) { return }
   spec before = self
-  @stored[name] = offset
+  @accounts[name] = Account { sent: @sent_to(name), stored: offset }
   growth = rule.allowance(self)
 
   spec given = self
@@ -79,6 +94,15 @@ pub fn Receipts.add(edit self, rule: Rule, name: Text, offset: Size) {
   proof unsafe_receipts_vouch(rule, reached, given, self)
 }
 
+// With a long rule, the accounts are large. They fit in the memory that's kept for the publisher's
+// connection, and so mustn't outlast it.
+pub fn Receipts.close(edit self) {
+  claim @are_closed and @safe == old @safe and @accounts.is_empty()
+
+  @accounts = Map()
+  @are_closed = true
+}
+
 // ## Lemmas
 
 pub proof fn reached_by_more(rule: Rule, fewer: Receipts, offset: Int, more: Receipts, other: Int) {
@@ -93,7 +117,7 @@ pub proof fn reached_by_more(rule: Rule, fewer: Receipts, offset: Int, more: Rec
 
 proof fn unsafe_receipts_vouch(rule: Rule, offset: Int, given: Receipts, counted: Receipts) {
   require given.safe < offset, given.have_reached(rule, offset)
-  require identical(given.stored, counted.stored), identical(given.sent, counted.sent)
+  require identical(given.accounts, counted.accounts)
   claim counted.vouch_for(rule, offset)
 
   met_by_more(

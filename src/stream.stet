@@ -113,16 +113,17 @@ pub type Stream {
 
   // **Safety.** The safe offset is the highest that a satisfying group's receipts have reached. It
   // grows only over bytes that each of that group was sent. `collect` and `add_receipt` say exactly
-  // what counts as sent and as stored.
-  claim @receipts.are_counted(@rule)
+  // what counts as sent and as stored. Receipts stop counting only when the publisher leaves.
+  claim @receipts.are_closed or @receipts.are_counted(@rule)
+  claim every method except [abandon] { @receipts.are_closed == old @receipts.are_closed }
   claim every method {
     @receipts.safe == old @receipts.safe
       or (@receipts.safe > old @receipts.safe and @receipts.vouch_for(@rule, @receipts.safe))
   }
-  claim every method except [collect] {
+  claim every method except [collect, abandon] {
     every name: Text { @receipts.sent_to(name) == (old @receipts).sent_to(name) }
   }
-  claim every method except [add_receipt] {
+  claim every method except [add_receipt, abandon] {
     every name: Text { @receipts.stored_by(name) == (old @receipts).stored_by(name) }
   }
   claim @receipts.safe <= @played and every name: Text { @receipts.sent_to(name) <= @played }
@@ -138,7 +139,7 @@ pub type Stream {
     @kind is :deposit
       and (@is_cut or (@has_end and @played == @tape.end))
       and not @readers.has(:named(name))
-      and @played <= @receipts.furthest_start(name)
+      and (@receipts.are_closed or @played <= @receipts.furthest_start(name))
   }
 
   // **Progress.** Nothing is left waiting that a satisfying group could take, unless a deposit is a
@@ -155,7 +156,7 @@ spec fn is_following(each: Reader, tape: Tape, played: Int, sizes: Sizes) -> Boo
 }
 
 spec fn misses_only_safe(each: Reader, name: Text, receipts: Receipts) -> Bool {
-  each.told <= max(receipts.safe, receipts.sent_to(name))
+  (receipts.are_closed or each.told <= max(receipts.safe, receipts.sent_to(name)))
     and (each.gap() == 0 or each.position <= receipts.safe)
 }
 
@@ -216,7 +217,7 @@ spec fn Stream.has_played_all_it_can(self) -> Bool {
 
 pub fn Stream.new(take rule: Rule, sizes: Sizes, kind: Kind = :plain) -> Stream {
   claim result.tape.end == 0 and identical(result.rule, rule) and result.sizes == sizes
-  claim result.kind == kind
+  claim result.kind == kind and result.receipts.safe == 0 and not result.receipts.are_closed
   claim result.readers.is_empty() and result.ending() is none and result.has_played_all_it_can()
 
   proof nothing_is_safe_at_first(Receipts(), rule)
@@ -307,8 +308,10 @@ pub fn Stream.mark_end(edit self) {
 // The publisher has gone. Nobody can join any more, so whatever is waiting might wait forever.
 pub fn Stream.abandon(edit self) {
   claim @ending() == (old @ending() else :cut)
+  claim @receipts.are_closed and @receipts.safe == old @receipts.safe
 
   if @ending() is none { @is_cut = true }
+  @receipts.close()
 }
 
 pub spec fn Stream.has_named_reader(self) -> Bool {
@@ -356,9 +359,11 @@ pub data Holdup { needed: Rule, causes: List<(Text, Cause)> }
 fn Stream.waits_for_receipts(self) -> Bool {
   claim result
     == (@kind is :deposit
+      and not @receipts.are_closed
       and not @receipts.have_reached(@rule, @played)
       and (@played == @receipts.safe + @sizes.buffer or @ending() is :complete))
 
+  if @receipts.are_closed { return false }
   prove @receipts.have_reached(@rule, @played) == (@receipts.safe == @played) by {
     if @receipts.safe < @played {
       reached_by_more(@rule, @receipts, @played, @receipts, @receipts.safe + 1)
@@ -559,7 +564,7 @@ pub fn Stream.add_receipt(edit self, seat: Seat, offset: Size) {
   claim every name: Text {
     @receipts.stored_by(name) == max(
       (old @receipts).stored_by(name),
-      if succeeds and seat == :named(name) { offset } else { 0 },
+      if succeeds and seat == :named(name) and not @receipts.are_closed { offset } else { 0 },
     )
   }
 
@@ -618,7 +623,7 @@ pub fn Stream.collect(edit self, seat: Seat) -> Delivery {
   // A byte that isn't safe comes to count as sent to a name just when it's in that name's delivery.
   claim every name: Text {
     every byte: Int {
-      not (@kind is :deposit and byte >= @receipts.safe)
+      not (@kind is :deposit and not @receipts.are_closed and byte >= @receipts.safe)
         or (byte < @receipts.sent_to(name))
           == (byte < (old @receipts).sent_to(name)
             or (succeeds
