@@ -32,6 +32,7 @@ None.
 - A name may be repeated in a rule, but a group can't have the same part twice. `WHO` may then list a reader that a simpler form of the rule would leave out, or answer `any of (ann, ann)`.
 - Unless a deposit is waiting for receipts, `WHO` is about the next byte, even if that hasn't been sent, so it also shows who is missing before a stream starts.
 - A byte counts as sent to a reader once the broker begins to write it. That's what limits a receipt or a resume, and what tells `no-receipt` from `backed-up`.
+- A receipt that has reached the broker counts even if its connection is then reset or stalls, so long as the system keeps unread input, as Linux does.
 - Credit is spent only on the stream's bytes. Headers and gaps are free. Credit lapses when its connection ends.
 - A reader can join only while the publisher is connected, and at an offset that has been reached. If that's more than a buffer behind, it starts with a gap.
 - `other-playing` comes after `denied` and `no-stream`, and ahead of `not-in-rule`, `name-taken` and `bad-offset`. Ids are compared exactly, so a malformed one gets it too.

@@ -1,6 +1,6 @@
 # Paced by Those Who Matter
 
-A TCP broker that plays a stream once to many readers. The publisher says who must keep up, such as `all of (east, west, 2 of (ann, bob, cy))`. Readers grant credit for the bytes that they can take, and the stream advances as far as some group that satisfies the rule allows. Anyone else who falls too far behind skips ahead, and is told exactly what they missed.
+A TCP broker that plays a stream once to many readers. The publisher says who must keep up, such as `all of (east, west, 2 of (ann, bob, cy))`. Readers grant credit for the bytes that they can take, and the stream advances as far as some group that satisfies the rule allows. Anyone else who falls too far behind skips ahead, and is told exactly what they missed. A stream can also be a *deposit*, whose readers give receipts, so that the publisher knows when it's stored.
 
 ## Running it
 
@@ -46,6 +46,7 @@ A rule is a reader's name, or `all of (…)`, `any of (…)` or `N of (…)` aro
 | A publisher sends | |
 |-|-|
 | `PUBLISH stream rule` | Opens the stream. The reply is `OK window`. |
+| `DEPOSIT stream rule` | The same, with receipts (see [Deposits](#deposits)). |
 | `SEND size` | Adds up to 65,536 bytes. The total sent must stay within `window` bytes of the last `PLAYED`, which is how the publisher is slowed. |
 | `WHO` | The reply is `FREE`, or `HELD count rule` with what's left of the rule to satisfy. `count` lines follow, each a name and `absent`, `no-credit` or `backed-up` (it isn't reading fast enough, so more credit wouldn't help). |
 | `END` | There's no more to send. Stay connected until the broker says `END` too. |
@@ -57,6 +58,7 @@ The publisher is sent `PLAYED offset` as the stream advances, and `END size` onc
 | `READ stream name [offset [id]]` | Joins under a name from the rule, from the start or from `offset`. The reply is `OK id`. An offset above 0 needs the id. |
 | `LISTEN stream [offset [id]]` | The same with no name, so it never affects the pace. The id is always optional. |
 | `CREDIT bytes` | Allows that many more bytes of the stream. There's no reply. |
+| `STORED offset` | A receipt, which only a deposit's named readers give. There's no reply. |
 
 | A reader is sent | |
 |-|-|
@@ -65,22 +67,68 @@ The publisher is sent `PLAYED offset` as the stream advances, and `END size` onc
 | `END size` | That was the whole stream. |
 | `CUT size` | That was all that was played, because the publisher left early. |
 
-Each accepted `PUBLISH` is a *playing*, with an id in the form of a name that no other has, even across a restart. To resume, a reader gives back the id from its `OK`. If the stream has been published again since, it gets `ERR other-playing`.
+Each accepted `PUBLISH` or `DEPOSIT` is a *playing*, with an id in the form of a name that no other has, even across a restart. To resume, a reader gives back the id from its `OK`. If the stream has been published again since, it gets `ERR other-playing`.
 
 A refusal is `ERR word`, and closes the connection. The words are in src/refusal.stet.
 
 **Room.** Listeners may hold at most half of the server's connections, rounded down, and past that a `LISTEN` gets `ERR full`. Each counts until its connection ends, even after `END` or `CUT`. Publishers and named readers may use any free connection.
 
-When a `PUBLISH` lacks only memory, the broker gives up a stream whose publisher has left and that only listeners still hold, beginning with the one whose publisher left first. Each of its listeners gets what was already on its way, the rest as a gap, and then `END` or `CUT`.
+When a new stream lacks only memory, the broker gives up a stream whose publisher has left and that only listeners still hold, beginning with the one whose publisher left first. Each of its listeners gets what was already on its way, the rest as a gap, and then `END` or `CUT`.
 
 **Slow readers.** A reader that takes under about 6 KB a second may be disconnected as stalled, if it has granted more than its connection can hold. To stay clear of that, have at most 64 KiB of credit outstanding, and grant more as the bytes are read.
 
-**Signing in.** By default, anyone who can connect may publish, listen, or take any name. To stop that, set `TOKENS=publisher:TOKEN,east:TOKEN,guest:TOKEN`, with a different random token of 16 bytes or more for each. A client then begins with `AUTH token`, and gets `OK`. Only `publisher` may publish, a reader may use only its token's name, and any token may listen. The connection isn't encrypted. If `TOKENS` is set but empty or malformed, the server doesn't start.
+**Signing in.** By default, anyone who can connect may publish, listen, or take any name. To stop that, set `TOKENS=publisher:TOKEN,east:TOKEN,guest:TOKEN`, with a different random token of 16 bytes or more for each. A client then begins with `AUTH token`, and gets `OK`. Only `publisher` may publish or deposit, a reader may use only its token's name, and any token may listen. The connection isn't encrypted. If `TOKENS` is set but empty or malformed, the server doesn't start.
+
+## Deposits
+
+After a `PUBLISH`, `END` says only that the stream was played. After a `DEPOSIT`, it says that the stream is stored, and the source may be let go. On the same server, with `--buffer 8`:
+
+```bash
+exec 3<>/dev/tcp/127.0.0.1/7000 4<>/dev/tcp/127.0.0.1/7000
+say() { printf "$2" >&$1; sleep 0.2; }
+
+say 3 'DEPOSIT keepsake any of (east, west)\n'
+say 4 'READ keepsake east\nCREDIT 100\n'
+say 3 'SEND 13\nI was a\nchildEND\n'
+say 3 'WHO\n'
+say 4 'STORED 8\n'
+say 4 'STORED 13\n'
+
+paste <(timeout 1 cat <&3) <(cat <&4) | expand -t 30
+```
+
+```
+OK 262144                     OK 5d0c1e9a-83b7-4f26-a1c4-7e52b9d03f68 8
+PLAYED 8                      DATA 0 8
+HELD 2 any of (east, west)    I was a
+east no-receipt               DATA 8 5
+west absent                   childEND 13
+PLAYED 13
+SAFE 8
+SAFE 13
+END 13
+```
+
+- `READ` is answered `OK id buffer`, with the `--buffer` size. With `--buffer 0`, a deposit gets `ERR no-buffer`.
+- `STORED offset` says that the reader has safely stored all that it was sent before that offset. One that's past where this connection's `DATA` and `GAP` have reached gets `ERR bad-offset`. A name's receipt is its highest, and outlasts its connection.
+- The *safe offset* is the highest that the receipts of some satisfying group have all reached. The publisher is sent `SAFE offset` as it grows, never past the last `PLAYED`, and `END size` only once all is played and safe.
+- A deposit is never played more than a buffer past the safe offset. A named reader that's more than a buffer behind skips to that offset, so it can get every byte that isn't safe. It can't join from past both that offset and the furthest that its name was sent.
+- While a deposit is a full buffer past the safe offset, or is all played but not all safe, `WHO` is about the first byte that isn't safe. It leaves out the names whose receipts cover that byte, and calls a connected reader that's past it `no-receipt`.
+
+**An archive should:**
+
+1. Keep the id from its `OK`, and grant as much credit as it likes.
+2. Send `STORED` only for what would survive a crash, such as after an fsync. Do that at least once for each buffer of the stream, or the deposit waits. Every quarter of a buffer keeps it moving.
+3. On `END`, store the rest, send `STORED size`, and then close. The broker has closed its own side by then, but still reads receipts, so don't let the end of input close the socket.
+4. After a crash, throw away whatever wasn't safely stored, and send `READ stream name offset id` with the offset that it has stored up to. Try again on `ERR name-taken`, since the old connection may not have ended yet.
+5. Follow that with `STORED offset` and new credit. Joining isn't a receipt, and the last one may have been lost.
+
+An archive that the rule can do without may get a `GAP`, but only over bytes that others have made safe. So with `any of (east, west)`, each byte is in one of the two, and neither need have them all.
 
 ## How it's built
 
 - **rule.stet** evaluates a rule, and **rule_text.stet** reads and writes one.
-- **stream.stet** paces one stream. Its bytes are in **tape.stet**, and each reader's account is in **reader.stet**. None of these does any input or output.
+- **stream.stet** paces one stream. Its bytes are in **tape.stet**, each reader's account is in **reader.stet**, and a deposit's safe offset is in **receipts.stet**. None of these does any input or output.
 - **broker.stet** holds the streams, and wakes their connections. **audience.stet** counts the listeners, and **memory.stet** works out how many streams fit.
 - **talk.stet**, **access.stet**, **publishing.stet** and **reading.stet** handle connections, in the words of **protocol.stet**.
 - **transcript.stet** reads the wire as a client would. Only proofs use it.
@@ -90,13 +138,22 @@ When a `PUBLISH` lacks only memory, the broker gives up a stream whose publisher
 **Of a stream,** for every rule and every order of events:
 
 - It advances only over bytes that every reader of some satisfying group has granted credit for. Those bytes are queued for them, and stay queued until they're handed over or the reader leaves.
-- Until it's cut, nothing is left waiting that a satisfying group could take. A reader with credit can always take more once all that was queued for it has been handed over.
+- Until it's cut, nothing is left waiting that a satisfying group could take, unless it's a deposit that's a full buffer past its safe offset. A reader with credit can always take more once all that was queued for it has been handed over.
 - It's cut only by its publisher's leaving, and is complete only when the publisher has said `END` and everything has been played.
-- A reader is seated under the name that it gave, and a listener under none. Joining is refused only for a name that's taken or isn't in the rule, an offset that hasn't been reached, or a stream that has been given up.
+- A reader is seated under the name that it gave, and a listener under none. Joining is refused only for a name that's taken or isn't in the rule, an offset that hasn't been reached (by that name or the safe offset, on a deposit), or a stream that has been given up.
 - A reader skips only when it lags by more than its buffer, or its stream is given up. That's done only to a stream that's over and has no named reader, and each listener keeps what was queued for it.
 - If the rule can't do without a reader, and that reader never has more than a buffer of credit outstanding, it's never skipped, and gets no gap when it joins again from what it has received.
-- The rule that answers `WHO` names nobody who is ready, and is satisfied by exactly the groups whose being ready would let the stream advance. A reader is called `no-credit` just when the credit that was read from it is spent and nothing is being written to it.
+- Unless a deposit is waiting for receipts, the rule that answers `WHO` names nobody who is ready, and is satisfied by exactly the groups whose being ready would let the stream advance. A reader that isn't `no-receipt` is called `no-credit` just when the credit that was read from it is spent and nothing is being written to it.
 - It never holds more of the publisher's bytes than it reserved room for, apart from its readers' queues.
+
+**Of a deposit,** until its publisher leaves:
+
+- The safe offset is the highest that some satisfying group's receipts have reached. It never falls, and grows only over bytes that each reader of such a group was handed as data and has given a receipt for.
+- A receipt is accepted just when its reader's connection has got that far. It counts only for that name, and is never forgotten.
+- The broker still has every byte that isn't safe. A named reader whose name is free can always join at the safe offset, and none of its gaps has a byte that isn't safe.
+- It's never played more than a buffer past the safe offset. Once a satisfying group's receipts have reached all that was played, it isn't waiting for receipts.
+- While it's waiting for them, `WHO`'s rule is what's left without the names whose receipts cover the first byte that isn't safe. A reader is `no-receipt` just when it's connected and past that byte.
+- The publisher's `END` is made only when all is played and safe.
 
 **Of what a reader is sent:**
 
@@ -108,13 +165,13 @@ These three are proved in links. The broker keeps each reader's account, which o
 
 **Of the broker:**
 
-- It keeps a stream for just as long as its publisher or one of its readers hasn't left.
-- It opens a new one exactly when its name is free, there are fewer than 1,000 publishers, and publishers and named readers don't hold all the room for streams. Listeners make no difference.
+- It keeps a stream for just as long as its publisher or one of its readers hasn't left. A deposit's named reader stops counting for this once it has finished, which is only after all of its deliveries.
+- It opens a new one exactly when its name is free, there are fewer than 1,000 publishers, and publishers and named readers don't hold all the room for streams. Listeners make no difference. A deposit also needs a buffer.
 - No more streams have a tape than there's room for. One is given up only for a new stream that opens and lacked room, and only if it's off air and no named reader is on it.
 - A reader that gives an id is seated on that playing or not at all, and is told the id of the playing that it's on. Nobody joins under a name from an offset above 0 without an id.
 - Every listener that gets in is counted, and nobody else is. The count is never over half of the connections, and a listener that fits is never refused by it. No listener stops counting while its deliveries are still being written.
 - When a stream changes, each reader that gets news from someone else's action is woken, and none without news is.
-- With tokens, only `publisher` publishes, a reader joins only under its token's name, and no stream is looked up for a client that hasn't signed in.
+- With tokens, only `publisher` publishes or deposits, a reader joins only under its token's name, and no stream is looked up for a client that hasn't signed in.
 - No index or sum in its own code goes out of range, short of 2^63 readers joining one stream.
 
 The proofs take Stet's libraries on trust, including that they check tokens rightly and never give two streams the same id.
@@ -123,18 +180,21 @@ The proofs take Stet's libraries on trust, including that they check tokens righ
 
 **Only tested:**
 
-- Reading rules, and every command but `CREDIT`. The order in which refusals come.
+- Reading rules, and every command but `CREDIT` and `STORED`. The order in which refusals come.
 - That playings' ids differ. Each is a random UUID.
 - That a listener counts after `END` or `CUT`, and stops counting when its connection ends.
 - That the stream that's given up is the one whose publisher left first, and that its memory is really freed.
-- What the publisher is sent, including the text of `WHO`'s answer, and waking the publisher.
+- What the publisher is sent, including `SAFE` and the text of `WHO`'s answer, and waking the publisher.
+- That one satisfying group can take a deposit all the way to its end. Only the steps above are proved.
+- That a receipt counts after `END` or just before a close, and that a reader that stays after its `END` holds no memory.
+- That only a deposit's named readers are told the buffer's size.
 - That `WHO`'s `no-credit` and `backed-up` match what the reader has really granted and read.
-- That each valid `SEND`, `END` and `CREDIT` is accepted, and that a client leaves just when its connection ends.
+- That each valid `SEND`, `END`, `CREDIT` and `STORED` is accepted, and that a client leaves just when its connection ends.
 - That waking one reader wakes no other, and that a woken connection goes on to send its news.
 - That `TOKENS` turns signing in on, that a valid token gets in, and that no token is logged or sent back.
 - The 60 s timeouts, the limits on lines and numbers, `ERR full` for want of connections, and shutting down.
 - How many streams and connections there's room for, and that a full server has the memory for everyone that it let in.
 
-The tests include a byte-by-byte model of a stream, models of how connections and memory are shared, clients that race on a simulated network, an archive that crashes at random, and the built program playing 256 MiB past 101 stuck readers, 300 interviews in room for 22, 50 past listeners that pause, and an interview on a full server whose listeners don't read.
+The tests include a byte-by-byte model of a stream and a deposit, models of how connections and memory are shared, clients that race on a simulated network, an archive that crashes at random, and the built program playing 256 MiB past 101 stuck readers, 300 interviews in room for 22, 50 past listeners that pause, an interview on a full server whose listeners don't read, and a deposit of 100 MiB to an archive that keeps crashing.
 
-**Neither proved nor tested:** `ERR try-later`, which needs a client with a public address.
+**Neither proved nor tested:** `ERR try-later`, which needs a client with a public address. That a full server has the memory for receipts under the longest rules was only measured by hand.
