@@ -180,6 +180,11 @@ spec fn Stream.keeps_outbox(self, before: Stream, seat: Seat) -> Bool {
     and now.outbox.size >= was.outbox.size
     and (now.gap() == was.gap()
       or @played - (now.position - (now.gap() - was.gap())) > @sizes.buffer)
+    and (now.gap() == was.gap() or now.position == @skips_to(seat))
+}
+
+spec fn Stream.skips_to(self, seat: Seat) -> Int {
+  if @kind is :deposit and seat is :named(_) { @receipts.safe } else { @played }
 }
 
 // Whether a reader that has received the stream up to this offset is sure of the rest, both on its
@@ -455,6 +460,11 @@ pub fn Stream.join(edit self, name: Str?, from: Size = 0) -> Seat {
       and joined.told == from
       and joined.delivered == 0
       and joined.granted == 0
+  }
+
+  claim if succeeds and @played == old @played {
+    @readers[result].position
+      == if @played - from > @sizes.buffer { @skips_to(result) } else { from }
   }
 
   // Nobody is seated under a name that they didn't give, and nobody else is seated.
