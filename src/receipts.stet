@@ -56,7 +56,6 @@ pub fn Receipts.note_sent(edit self, name: Text, end: Size) {
 
   claim every rule: Rule { not (old self).are_counted(rule) or @are_counted(rule) } by {
     reached_by_more(rule, old self, @safe, self, @safe)
-    reached_by_more(rule, self, @safe + 1, old self, @safe + 1)
   }
 
   if @are_closed or end <= @sent_to(name) { return }
