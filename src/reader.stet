@@ -94,12 +94,12 @@ pub fn Reader.follow(edit self, tape: Tape, played: Size, landing: Size) {
   if played - @position > @limits.buffer { @position = landing }
 }
 
-// Gives up its buffer, which becomes a gap.
-pub fn Reader.skip_to(edit self, played: Size) {
-  proved require @position <= played
-  claim @position == played and @outbox == old @outbox
+// Gives up its buffer as far as `landing`, which becomes a gap.
+pub fn Reader.skip_to(edit self, landing: Size) {
+  proved require @position <= landing
+  claim @position == landing and @outbox == old @outbox
 
-  @position = played
+  @position = landing
 }
 
 pub fn Reader.collect(edit self) -> Delivery {

@@ -555,6 +555,14 @@ pub fn Stream.grant(edit self, seat: Seat, bytes: Size) {
   @play()
 }
 
+// Takes a reader to the live edge, at its own request. While receipts count, a deposit's named
+// reader goes no further than the safe offset, or its next one would cover bytes that it lacks.
+pub fn Stream.skip(edit self, seat: Seat) {
+  landing = if @receipts.are_closed { @played } else { seat.landing(@played, @safe()) }
+  edit skipper = @readers.get(seat) else fail Stale {}
+  if skipper.position < landing { skipper.skip_to(landing) }
+}
+
 pub fn Stream.takes_receipts_from(self, seat: Seat) -> Bool {
   @kind is :deposit and seat is :named(_)
 }

@@ -58,6 +58,22 @@ test "a listener of a stream that's given up gets its outbox, and then the rest 
   expect stream.ending_for(casual) == :cut
 }
 
+test "a reader that asks to skip keeps its outbox and its credit, and lands on what was played" {
+  var stream = stream_for("ann")
+  ann = stream.join("ann")
+  casual = stream.join(none)
+  stream.grant(ann, 7)
+  stream.grant(casual, 6)
+  stream.append("I was born")
+  _ = stream.collect(ann)
+  stream.skip(casual)
+  stream.grant(ann, 3)
+  expect stream.collect(casual) == Delivery { at: 0, bytes: "I wa".bytes, gap: 3 }
+  expect stream.collect(casual) == Delivery { at: 7, bytes: "o".bytes, gap: 0 }
+  _ = stream.collect(ann)
+  expect stream.collect(casual) == Delivery { at: 8, bytes: "r".bytes, gap: 0 }
+}
+
 // ## Deposits
 
 test "a deposit is played no more than a buffer past its safe offset, whatever the credit" {
@@ -81,6 +97,25 @@ test "a receipt can't cover bytes that are still in the reader's outbox" {
   expect stream.join("ann", 1) fails Refusal.bad_offset
 }
 
+test "a deposit's named reader can't skip a byte that isn't safe until the publisher has left" {
+  var stream = stream_for("any of (ann, bob)", :deposit)
+  ann = stream.join("ann")
+  bob = stream.join("bob")
+  stream.grant(ann, 4)
+  stream.append("four")
+  _ = stream.collect(ann)
+  stream.add_receipt(ann, 1)
+  stream.skip(bob)
+  expect stream.collect(bob) == Delivery { at: 0, bytes: [], gap: 1 }
+  expect stream.add_receipt(bob, 2) fails Refusal.bad_offset
+
+  stream.abandon()
+  stream.skip(bob)
+  expect stream.collect(bob) == Delivery { at: 1, bytes: [], gap: 3 }
+  stream.add_receipt(bob, 4)
+  expect stream.safe() == 1
+}
+
 test "only a deposit's named readers give receipts" {
   (kind, name): (Kind, Text?) = each((:plain, "ann"), (:plain, none), (:deposit, none))
   var stream = stream_for("ann", kind)
@@ -100,6 +135,7 @@ type Step =
   | send(Amount)
   | grant(Who, Amount)
   | collect(Who)
+  | skip(Who)
   | grant_all(Amount)
   | collect_all
   | rejoin(Who, behind: Amount)
@@ -234,6 +270,18 @@ fn Pair.collect(edit self, who: Who) {
   @model.settle()
 }
 
+fn Pair.skip(edit self, who: Who) {
+  @stream.skip(@seats[who])
+  landing = if @model.gives_receipts(who) { @model.safe() } else { @model.played }
+  edit skipper = @model.readers[who]
+  while skipper.seen < landing {
+    skipper.unsent.push(none)
+    skipper.seen += 1
+  }
+
+  @model.settle()
+}
+
 fn Pair.store(edit self, who: Who, past_reached: Int) {
   offset = max(@model.readers[who].reached() + past_reached, 0)
   seat = @seats[who]
@@ -262,6 +310,7 @@ fn Pair.take_step(edit self, step: Step) {
     :send(size) => @send(size)
     :grant(who, bytes) => @grant(who, bytes)
     :collect(who) => @collect(who)
+    :skip(who) => @skip(who)
     :grant_all(bytes) => for who in Who.all { @grant(who, bytes) }
     :collect_all => for who in Who.all { @collect(who) }
     :rejoin(who, behind) => @rejoin(who, behind)
