@@ -399,6 +399,10 @@ pub fn Streams.grant(edit self, id: ReaderId, bytes: Size) fails Refusal | Stale
   @change(id.stream, found => found.grant(id.seat, bytes))
 }
 
+pub fn Streams.skip(edit self, id: ReaderId) fails Stale {
+  @change(id.stream, found => found.skip(id.seat))
+}
+
 // How far past its receipts this reader's stream may be played, or none if it doesn't give any.
 pub fn Streams.receipt_buffer(self, id: ReaderId) -> Size? {
   found = try @all.get(id.stream)

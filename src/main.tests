@@ -958,6 +958,134 @@ test "with no buffer, a deposit that's well formed and permitted is refused" {
   })
 }
 
+// ## Skipping to the live edge
+
+test "a listener skips to the live edge, and its lines count in the order sent" {
+  with_server(() => {
+    publish("east")
+    read_as("east", 100)
+    expect send("casual", "LISTEN tape\nCREDIT 2\n") == "OK id\n"
+    expect play("abcdef") == "PLAYED 6\n"
+    expect receive("casual") == "DATA 0 2\nab"
+    expect send("casual", "SKIP\n") == "GAP 2 4\n"
+    expect send("casual", "SKIP\n") == ""
+    expect send("casual", "CREDIT 3\n") == ""
+    expect play("ghij") == "PLAYED 10\n"
+    expect receive("casual") == "DATA 6 3\nghi"
+    expect receive("east") == "DATA 0 6\nabcdefDATA 6 4\nghij"
+
+    expect send("hasty", "LISTEN tape 4\n") == "OK id\n"
+    expect send("hasty", "CREDIT 2\nSKIP\nCREDIT 5\nSKIP\n") == "DATA 4 2\nefGAP 6 4\n"
+    expect play("kl") == "PLAYED 12\n"
+    expect receive("hasty") == "DATA 10 2\nkl"
+  })
+}
+
+test "a named reader's SKIP plays nothing, and it can still join again from before its gap" {
+  with_server(() => {
+    publish("any of (east, west)")
+    id = id_on_air()
+    read_as("east", 6)
+    read_as("west", 0)
+    expect play(twenty_bytes) == "PLAYED 6\n"
+    expect send("west", "SKIP\n") == "GAP 0 6\n"
+    expect who() == "HELD 2 any of (east, west)\neast no-credit\nwest no-credit\n"
+    expect send("west", "CREDIT 4\n") == "DATA 6 4\nghij"
+    expect receive("publisher") == "PLAYED 10\n"
+
+    close("west")
+    expect exchange("west", "READ tape west 2 {id}\nCREDIT 3\n") == "OK {id}\nDATA 2 3\ncde"
+    expect send("west", "SKIP\n") == "GAP 5 5\n"
+  })
+}
+
+test "a reader that the rule needs may skip, and is then sure to resume only from past its gap" {
+  (from, resumed) = each((6, "DATA 6 8\nghijklmn"), (2, "GAP 2 12\nDATA 14 6\nopqrst"))
+  with_server(() => {
+    publish("east")
+    id = id_on_air()
+    read_as("east", 6)
+    expect play(twenty_bytes) == "PLAYED 6\n"
+    close("east")
+    expect send("east", "READ tape east 2 {id}\nSKIP\nCREDIT 8\n")
+      == "OK id\nGAP 2 4\nDATA 6 8\nghijklmn"
+    close("east")
+    expect send("east", "READ tape east {from} {id}\nCREDIT 8\n") == "OK id\n{resumed}"
+  })
+}
+
+test "a reader that skips the rest of a stream is told how it ended, and may then skip in vain" {
+  ending = each("END", "CUT")
+  with_server(() => {
+    publish("east")
+    read_as("east", 100)
+    var casual = join_without_reading("LISTEN tape")
+    _ = play("abcdef")
+    if ending == "END" { _ = send("publisher", "END\n") } else { close("publisher") }
+    tell(edit casual, "SKIP")
+    hear(edit casual, "GAP 0 6\n{ending} 6\n")
+    tell(edit casual, "SKIP")
+    hear_last(edit casual, "")
+  })
+}
+
+test "SKIP is a bad command with anything after it, or from a publisher" {
+  (client, line) = each(("east", "SKIP 4"), ("casual", "SKIP 4"), ("publisher", "SKIP"))
+  with_server(() => {
+    publish("east")
+    read_as("east", 0)
+    expect send("casual", "LISTEN tape\n") == "OK id\n"
+    expect_refusal(client, "{line}\n", "bad-command")
+  })
+}
+
+test "a deposit's named reader skips only what's safe, and can still finish it alone" {
+  with_server(() => {
+    deposit("any of (east, west)")
+    keep_as("east", 6)
+    var west = keep_past_end("READ tape west", 0)
+    expect send("casual", "LISTEN tape\n") == "OK id\n"
+    expect send("publisher", "SEND 6\nabcdefEND\n") == "PLAYED 6\n"
+    expect send("casual", "SKIP\n") == "GAP 0 6\nEND 6\n"
+
+    close("east")
+    tell(edit west, "SKIP")
+    expect send("east", "READ tape east\nCREDIT 2\nSTORED 2\nSKIP\n") == "OK id 8\nDATA 0 2\nab"
+    expect receive("publisher") == "SAFE 2\n"
+    close("east")
+
+    tell(edit west, "SKIP\nCREDIT 4")
+    hear_last(edit west, "GAP 0 2\nDATA 2 4\ncdefEND 6\n")
+    tell(edit west, "SKIP\nSTORED 6")
+    expect receive("publisher") == "SAFE 6\nEND 6\n"
+  })
+}
+
+// It crashed before it had stored what its first connection was sent.
+test "an archive can't skip its way to a receipt for bytes that it has lost" {
+  with_server(() => {
+    deposit("east")
+    keep_as("east", 6)
+    expect play("abcdef") == "PLAYED 6\n"
+    close("east")
+    expect send("east", "READ tape east\nSKIP\n") == "OK id 8\n"
+    expect_refusal("east", "STORED 6\n", "bad-offset")
+    expect who() == "HELD 1 east\neast absent\n"
+  })
+}
+
+test "a deposit's named reader skips to the live edge once the publisher has left" {
+  (last_words, ending) = each(("END\n", "END"), ("", "CUT"))
+  with_server(() => {
+    deposit("any of (east, west)")
+    keep_as("east", 6)
+    keep_as("west", 0)
+    expect send("publisher", "SEND 6\nabcdef{last_words}") == "PLAYED 6\n"
+    close("publisher")
+    expect send("west", "SKIP\n") == "GAP 0 6\n{ending} 6\n"
+  })
+}
+
 // ## Refusals
 
 test "a reader needs a stream, and a free name from its rule" {

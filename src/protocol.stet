@@ -17,7 +17,7 @@ pub type Opening =
 
 pub type SendSize = Int where 0 <= it <= max_send_size
 pub type PublisherCommand = send(SendSize) | who | end
-pub type ReaderCommand = credit(Size) | stored(Size)
+pub type ReaderCommand = credit(Size) | stored(Size) | skip
 
 // Returns the token.
 pub fn parse_auth(line: [u8]) -> Text? { try (try line.strip_prefix("AUTH ")).utf8() }
@@ -55,16 +55,19 @@ pub fn parse_publisher_command(line: [u8]) -> PublisherCommand {
 }
 
 pub fn parse_reader_command(line: [u8]) -> ReaderCommand {
+  spec words = line.utf8_lossy().word_list()
   claim if succeeds {
-    line.utf8_lossy().word_list() is [word, number] and match result {
-      :credit(bytes) => word == "CREDIT" and bytes == value_of_digits(number, 10)
-      :stored(offset) => word == "STORED" and offset == value_of_digits(number, 10)
+    match result {
+      :credit(bytes) => words is ["CREDIT", number] and bytes == value_of_digits(number, 10)
+      :stored(offset) => words is ["STORED", number] and offset == value_of_digits(number, 10)
+      :skip => words is ["SKIP"]
     }
   }
 
   match line.utf8_lossy().words().list() {
     ["CREDIT", bytes] => :credit(parse_size(bytes))
     ["STORED", offset] => :stored(parse_size(offset))
+    ["SKIP"] => :skip
     else => fail Refusal.bad_command
   }
 }

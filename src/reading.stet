@@ -148,6 +148,7 @@ fn deliver_stream(edit connection: Connection, seated: Seated, receipt_buffer: S
     match protocol.parse_reader_command(line) {
       :credit(bytes) => Broker.grant(seated.id, bytes)
       :stored(offset) => Broker.add_receipt(seated.id, offset)
+      :skip => Broker.skip(seated.id)
     }
   }
 }
