@@ -179,10 +179,10 @@ fn received_offsets(transcript: Str) -> List<Int> {
 }
 
 // Grants credit a little at a time until the stream ends, and returns the offsets that it received.
-fn read_to_end(name: Str, step: Int) -> List<Int> {
+fn read_to_end(name: Str, step: Int, then: Str = "") -> List<Int> {
   var transcript = "", granted = 0
   while not transcript.contains("END") {
-    transcript.add(write_bytes(name, "CREDIT {step}\n", 100ms).bytes().utf8_lossy())
+    transcript.add(write_bytes(name, "CREDIT {step}\n{then}", 100ms).bytes().utf8_lossy())
     granted += step
   }
 
@@ -1036,6 +1036,28 @@ test "SKIP is a bad command with anything after it, or from a publisher" {
     read_as("east", 0)
     expect send("casual", "LISTEN tape\n") == "OK id\n"
     expect_refusal(client, "{line}\n", "bad-command")
+  })
+}
+
+test "in any order of events, readers that keep skipping are told of each byte once" {
+  readers: List<(Text, Int)> = [("archive", 5), ("ann", 12), ("bob", 2), ("casual", 1)]
+  with_server(() => {
+    publish("all of (archive, any of (ann, bob))")
+    for (name, _) in readers[..3] { read_as(name, 0) }
+
+    expect send("casual", "LISTEN tape\n") == "OK id\n"
+    (_, received) = simulate(
+      only: [],
+      () => tasks.all(
+        play_interview,
+        () => tasks.map(readers, ((name, step)) => read_to_end(name, step, then: "SKIP\n")),
+      ),
+    )
+
+    expect received[0].size == interview.size
+    for offset in 0..interview.size { expect received[1].has(offset) or received[2].has(offset) }
+
+    expect received[3].size < interview.size
   })
 }
 

@@ -518,6 +518,30 @@ fn close_right_after_a_receipt(port: net.Port, earlier_lines: Int) {
   while next_line(edit publisher) != "SAFE 6" {}
 }
 
+// ## Skipping to the live edge
+
+// The whole stream is in each listener's buffer. One has no credit. The other has credit for all of
+// it, so the server always has more to write to it, and has to read its SKIP even so.
+fn skip_a_whole_buffer(port: net.Port) {
+  var active: List<Connection> = [open(port, "PUBLISH long east"), open(port, "READ long east")]
+  var paused = open(port, "LISTEN long"), behind = open(port, "LISTEN long")
+  send(edit behind, "CREDIT {interview_size}\n")
+  tasks.each(edit active, (i, client) => {
+    if i == 0 {
+      publish(edit client, interview_size)
+    } else {
+      keep_up(edit client, interview_size, window)
+    }
+  })
+
+  send(edit paused, "SKIP\n")
+  expect_messages(edit paused, ["GAP 0 {interview_size}", "END {interview_size}"])
+
+  send(edit behind, "SKIP\n")
+  sent = interview_size - read_to_end(edit behind, interview_size, interview_size)
+  check(sent < 64 << 20, "only what the sockets held to arrive, and not {sent} bytes")
+}
+
 fn with_server<E>(port: net.Port, buffer: Int, memory: Setting, run_checks: fn() fails E) {
   program = Env.get("PROGRAM") else panic("PROGRAM isn't set")
   command = exec.any_program(program, ["--listen", "127.0.0.1:{port}", "--buffer", "{buffer}"])
@@ -568,6 +592,7 @@ fn main() {
     for earlier_lines in [0, 2000] { close_right_after_a_receipt(port, earlier_lines) }
   })
 
+  with_server(port, interview_size, "2G", () => skip_a_whole_buffer(port))
   with_server(port, 2 * chunk_size, "1G", () => keep_up_with_a_burst(port))
   with_server(port, 1 << 20, "128M", () => {
     play_many_interviews(port)
