@@ -96,7 +96,7 @@ pub port type Streams {
   }
 
   // **Waking.** A reader that gets news is woken, unless that came from its own call.
-  claim every pub method except [join, grant, collect] {
+  claim every pub method except [join, grant, skip, collect] {
     every id: ReaderId { @has_told_of_news(old self, id) }
   }
 
@@ -400,6 +400,12 @@ pub fn Streams.grant(edit self, id: ReaderId, bytes: Size) fails Refusal | Stale
 }
 
 pub fn Streams.skip(edit self, id: ReaderId) fails Stale {
+  claim every other: ReaderId {
+    identical(@reader(other), (old self).reader(other)) or other == id
+  }
+
+  claim every other: ReaderId { @has_told_of_news(old self, other) or other == id }
+
   @change(id.stream, found => found.skip(id.seat))
 }
 

@@ -30,8 +30,10 @@ claim never uses Broker.append except [publishing.serve]
 claim never uses Broker.mark_end except [publishing.serve]
 claim never uses Broker.close except [publishing.serve]
 
-// Only a reader's connection can give a receipt.
+// Only a reader's connection can give a receipt, or ask to skip.
 claim never uses Broker.add_receipt except [reading.serve]
+claim never uses Broker.skip except [reading.serve]
+claim never uses stream.Stream.skip except [broker.Streams.skip]
 
 // Nothing else counts a listener, or stops counting one.
 claim never uses Audience except [talk.handle_connection]

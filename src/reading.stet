@@ -38,6 +38,9 @@ pub fn serve(edit connection: Connection, stream_name: Str, name: Str?, from: Si
     last Broker.join returned id and id == given and deliver_stream returned _
   }
 
+  // **Skipping.** Only a line that's read before its ending can ask for a gap.
+  claim never uses Broker.skip except [deliver_stream]
+
   connection.idle_timeout = forever
   seated = Seated { id: Broker.join(stream_name, name, from, playing) }
   if name is none { Audience.admit(connection.socket.key()) }
@@ -62,7 +65,9 @@ spec fn sends() -> Int { Connection.send.calls.size }
 
 spec fn collects() -> Int { Broker.collect.calls.size }
 
-spec fn commands() -> Int { Broker.grant.calls.size + Broker.add_receipt.calls.size }
+spec fn commands() -> Int {
+  Broker.grant.calls.size + Broker.add_receipt.calls.size + Broker.skip.calls.size
+}
 
 spec fn lines_read() -> Int {
   Connection.read_line_or.calls.count(call => call.result is some(some(_)))
@@ -93,7 +98,8 @@ fn deliver_stream(edit connection: Connection, seated: Seated, receipt_buffer: S
 
   claim before Broker.ending_for(id) { id == seated.id and sends() == collects() + 1 }
 
-  // **Credit and receipts.** They're what its own lines say, and each line counts exactly once.
+  // **Credit, receipts and skips.** They're what its own lines say, and each line counts exactly
+  // once.
   claim before Broker.grant(id, bytes) {
     id == seated.id
       and last Connection.read_line_or returned some(line)
@@ -105,6 +111,13 @@ fn deliver_stream(edit connection: Connection, seated: Seated, receipt_buffer: S
     id == seated.id
       and last Connection.read_line_or returned some(line)
       and protocol.parse_reader_command(line) returns :stored(offset)
+      and commands() + 1 == lines_read()
+  }
+
+  claim before Broker.skip(id) {
+    id == seated.id
+      and last Connection.read_line_or returned some(line)
+      and protocol.parse_reader_command(line) returns :skip
       and commands() + 1 == lines_read()
   }
 

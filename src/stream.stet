@@ -74,7 +74,7 @@ pub type Stream {
 
   // **Accounts.** A reader's credit comes only from its own grants, and only its own `collect`
   // takes anything from its outbox. Each of the exceptions has its own claim.
-  claim every method except [grant, collect, give_up] {
+  claim every method except [grant, skip, collect, give_up] {
     every seat, _ in @readers {
       @keeps_credit(old self, seat) and @keeps_outbox(old self, seat)
     }
@@ -87,9 +87,9 @@ pub type Stream {
   claim every method except [finish, leave] { identical(@finished, old @finished) }
 
   // **Resuming.** A reader that the rule needs is never skipped, and the stream never gets more
-  // than a buffer past what it has received unless it grants more than that. `join` has its own
-  // claim.
-  claim every method except [join] {
+  // than a buffer past what it has received unless it grants more than that. `join` and `skip` have
+  // their own claims.
+  claim every method except [join, skip] {
     every name: Text { not @rule.needs(name) or @keeps_resumable(old self, name) }
   }
 
@@ -107,7 +107,7 @@ pub type Stream {
 
   // **News.** Apart from its own calls, a reader gets news only when the stream advances, ends or
   // is given up.
-  claim every method except [join, grant, collect, give_up] {
+  claim every method except [join, grant, skip, collect, give_up] {
     every seat: Seat { @has_no_quiet_news(old self, seat) }
   }
 
@@ -129,7 +129,7 @@ pub type Stream {
   claim @receipts.safe <= @played and every name: Text { @receipts.sent_to(name) <= @played }
 
   // **Keeping.** A deposit's tape has every byte that isn't safe, and no named reader passes over
-  // one without being sent it.
+  // one without being sent it, until the publisher leaves.
   claim @kind is :plain or @played <= @receipts.safe + @sizes.buffer
   claim @kind is :plain or @is_given_up or @tape.start <= @receipts.safe
   claim @kind is :plain or every seat, each in @readers {
@@ -156,8 +156,9 @@ spec fn is_following(each: Reader, tape: Tape, played: Int, sizes: Sizes) -> Boo
 }
 
 spec fn misses_only_safe(each: Reader, name: Text, receipts: Receipts) -> Bool {
-  (receipts.are_closed or each.told <= max(receipts.safe, receipts.sent_to(name)))
-    and (each.gap() == 0 or each.position <= receipts.safe)
+  receipts.are_closed
+    or (each.told <= max(receipts.safe, receipts.sent_to(name))
+      and (each.gap() == 0 or each.position <= receipts.safe))
 }
 
 // Whether this reader's outbox has everything from offset `from` to the live edge.
@@ -190,10 +191,15 @@ spec fn Stream.skips_to(self, seat: Seat) -> Int {
 // Whether a reader that has received the stream up to this offset is sure of the rest, both on its
 // present connection and if it joins again from there.
 spec fn Stream.can_resume(self, name: Text, received: Int) -> Bool {
-  @played <= received + @sizes.buffer and (@readers.get(:named(name))?.gap() else 0) == 0
+  @is_within_buffer(received) and @gap_of(name) == 0
 }
 
-// The credit that a reader has granted for bytes past those that it has received.
+spec fn Stream.is_within_buffer(self, offset: Int) -> Bool { @played <= offset + @sizes.buffer }
+
+spec fn Stream.gap_of(self, name: Text) -> Int { @readers.get(:named(name))?.gap() else 0 }
+
+// The credit that a reader has granted for bytes past those that it has received, and any gap among
+// those that it has been sent.
 spec fn Stream.outstanding(self, name: Text, received: Int) -> Int {
   holder = @readers.get(:named(name)) else return 0
   holder.told + (holder.granted - holder.delivered) - received
@@ -201,8 +207,8 @@ spec fn Stream.outstanding(self, name: Text, received: Int) -> Int {
 
 spec fn Stream.keeps_resumable(self, before: Stream, name: Text) -> Bool {
   every received: Int {
-    not (before.can_resume(name, received) and @outstanding(name, received) <= @sizes.buffer)
-      or @can_resume(name, received)
+    not (before.is_within_buffer(received) and @outstanding(name, received) <= @sizes.buffer)
+      or (@is_within_buffer(received) and @gap_of(name) <= before.gap_of(name))
   }
 }
 
@@ -558,9 +564,32 @@ pub fn Stream.grant(edit self, seat: Seat, bytes: Size) {
 // Takes a reader to the live edge, at its own request. While receipts count, a deposit's named
 // reader goes no further than the safe offset, or its next one would cover bytes that it lacks.
 pub fn Stream.skip(edit self, seat: Seat) {
+  claim succeeds == (old @readers).has(seat)
+
+  // It keeps what was on its way, and the rest becomes a gap.
+  spec gives_receipts =
+    (old @kind) is :deposit and seat is :named(_) and not (old @receipts).are_closed
+  claim if succeeds {
+    (old @readers).get(seat) is some(was)
+      and @readers.get(seat) is some(now)
+      and now.told == was.told
+      and now.delivered == was.delivered
+      and now.outbox == was.outbox
+      and now.position == if gives_receipts { max(was.position, @receipts.safe) } else { @played }
+  }
+
+  // It grants no credit, plays nothing, and changes nothing for anyone else.
+  claim @played == old @played
+  claim every other, _ in @readers { @keeps_credit(old self, other) }
+  claim every other: Seat {
+    other == seat or identical(@readers.get(other), (old @readers).get(other))
+  }
+
   landing = if @receipts.are_closed { @played } else { seat.landing(@played, @safe()) }
   edit skipper = @readers.get(seat) else fail Stale {}
   if skipper.position < landing { skipper.skip_to(landing) }
+
+  proof taken_by_more(@rule, 1, self, 1, old self)
 }
 
 pub fn Stream.takes_receipts_from(self, seat: Seat) -> Bool {
@@ -650,9 +679,9 @@ pub fn Stream.collect(edit self, seat: Seat) -> Delivery {
     }
   }
 
-  // Nor is one ever in a named reader's gap.
+  // Nor is one in a named reader's gap, until the publisher leaves.
   claim if succeeds and @kind is :deposit and seat is :named(_) and result.gap > 0 {
-    result.at + result.bytes.size + result.gap <= @receipts.safe
+    @receipts.are_closed or result.at + result.bytes.size + result.gap <= @receipts.safe
   }
 
   landing = seat.landing(@played, @safe())
