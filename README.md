@@ -58,6 +58,7 @@ The publisher is sent `PLAYED offset` as the stream advances, and `END size` onc
 | `READ stream name [offset [id]]` | Joins under a name from the rule, from the start or from `offset`. The reply is `OK id`. An offset above 0 needs the id. |
 | `LISTEN stream [offset [id]]` | The same with no name, so it never affects the pace. The id is always optional. |
 | `CREDIT bytes` | Allows that many more bytes of the stream. There's no reply. |
+| `SKIP` | Goes to the live edge. There's no reply but the `GAP`, if there's anything to skip. |
 | `STORED offset` | A receipt, which only a deposit's named readers give. There's no reply. |
 
 | A reader is sent | |
@@ -70,6 +71,8 @@ The publisher is sent `PLAYED offset` as the stream advances, and `END size` onc
 Each accepted `PUBLISH` or `DEPOSIT` is a *playing*, with an id in the form of a name that no other has, even across a restart. To resume, a reader gives back the id from its `OK`. If the stream has been published again since, it gets `ERR other-playing`.
 
 A refusal is `ERR word`, and closes the connection. The words are in src/refusal.stet.
+
+**Skipping.** Any reader may send `SKIP`, even one that the rule needs. The *live edge* is as far as the stream has been played when the broker reads that line. What was already on its way still arrives, and the rest is a `GAP`, which costs no credit. Unspent credit is kept for the bytes that follow. A reader can still join again from before the gap, but one that the rule needs should resume from past it, since the stream may by then be more than a buffer beyond its start. A deposit's named readers [skip less far](#deposits).
 
 **Room.** Listeners may hold at most half of the server's connections, rounded down, and past that a `LISTEN` gets `ERR full`. Each counts until its connection ends, even after `END` or `CUT`. Publishers and named readers may use any free connection.
 
@@ -113,6 +116,7 @@ END 13
 - `STORED offset` says that the reader has safely stored all that it was sent before that offset. One that's past where this connection's `DATA` and `GAP` have reached gets `ERR bad-offset`. A name's receipt is its highest, and outlasts its connection.
 - The *safe offset* is the highest that the receipts of some satisfying group have all reached. The publisher is sent `SAFE offset` as it grows, never past the last `PLAYED`, and `END size` only once all is played and safe.
 - A deposit is never played more than a buffer past the safe offset. A named reader that's more than a buffer behind skips to that offset, so it can get every byte that isn't safe. It can't join from past both that offset and the furthest that its name was sent.
+- For the same reason, a named reader's `SKIP` goes no further than the safe offset, until the publisher has left. A listener's goes to the live edge.
 - While a deposit is a full buffer past the safe offset, or is all played but not all safe, `WHO` is about the first byte that isn't safe. It leaves out the names whose receipts cover that byte, and calls a connected reader that's past it `no-receipt`.
 
 **An archive should:**
@@ -123,7 +127,7 @@ END 13
 4. After a crash, throw away whatever wasn't safely stored, and send `READ stream name offset id` with the offset that it has stored up to. Try again on `ERR name-taken`, since the old connection may not have ended yet.
 5. Follow that with `STORED offset` and new credit. Joining isn't a receipt, and the last one may have been lost.
 
-An archive that the rule can do without may get a `GAP`, but only over bytes that others have made safe. So with `any of (east, west)`, each byte is in one of the two, and neither need have them all.
+An archive that the rule can do without may get a `GAP`, but while the publisher is connected, only over bytes that are already safe. So with `any of (east, west)`, each byte is in one of the two, and neither need have them all.
 
 ## How it's built
 
@@ -141,8 +145,9 @@ An archive that the rule can do without may get a `GAP`, but only over bytes tha
 - Until it's cut, nothing is left waiting that a satisfying group could take, unless it's a deposit that's a full buffer past its safe offset. A reader with credit can always take more once all that was queued for it has been handed over.
 - It's cut only by its publisher's leaving, and is complete only when the publisher has said `END` and everything has been played.
 - A reader is seated under the name that it gave, and a listener under none. Joining is refused only for a name that's taken or isn't in the rule, an offset that hasn't been reached (by that name or the safe offset, on a deposit), or a stream that has been given up.
-- A reader skips only when it lags by more than its buffer, or its stream is given up. That's done only to a stream that's over and has no named reader, and each listener keeps what was queued for it.
-- If the rule can't do without a reader, and that reader never has more than a buffer of credit outstanding, it's never skipped, and gets no gap when it joins again from what it has received.
+- A reader skips only when it lags by more than its buffer, it sends `SKIP`, or its stream is given up. The last is done only to a stream that's over and has no named reader, and each listener keeps what was queued for it.
+- `SKIP` takes its reader to just what has been played, unless it's a deposit's named reader and the publisher hasn't left. It keeps what was queued for that reader, grants and spends no credit, plays nothing, and changes no other reader's account.
+- If the rule can't do without a reader, and that reader never has more than a buffer of credit outstanding, it's never skipped unless it asks, and gets no gap when it joins again from what it has received. A gap that it asked for counts as outstanding until it has received that too.
 - Unless a deposit is waiting for receipts, the rule that answers `WHO` names nobody who is ready, and is satisfied by exactly the groups whose being ready would let the stream advance. A reader that isn't `no-receipt` is called `no-credit` just when the credit that was read from it is spent and nothing is being written to it.
 - It never holds more of the publisher's bytes than it reserved room for, apart from its readers' queues.
 
@@ -150,7 +155,7 @@ An archive that the rule can do without may get a `GAP`, but only over bytes tha
 
 - The safe offset is the highest that some satisfying group's receipts have reached. It never falls, and grows only over bytes that each reader of such a group was handed as data and has given a receipt for.
 - A receipt is accepted just when its reader's connection has got that far. It counts only for that name, and is never forgotten.
-- The broker still has every byte that isn't safe. A named reader whose name is free can always join at the safe offset, and none of its gaps has a byte that isn't safe.
+- The broker still has every byte that isn't safe. A named reader whose name is free can always join at the safe offset, and none of its gaps has a byte that isn't safe. Its `SKIP` takes it to the safe offset, if it was behind that.
 - It's never played more than a buffer past the safe offset. Once a satisfying group's receipts have reached all that was played, it isn't waiting for receipts.
 - While it's waiting for them, `WHO`'s rule is what's left without the names whose receipts cover the first byte that isn't safe. A reader is `no-receipt` just when it's connected and past that byte.
 - The publisher's `END` is made only when all is played and safe.
@@ -161,7 +166,7 @@ An archive that the rule can do without may get a `GAP`, but only over bytes tha
 - Each `DATA` or `GAP` starts where the last one ended, and the first at the offset that it joined from. It gets `END` or `CUT` only when they've covered all that was played.
 - The bytes of a `DATA` are the ones that the publisher sent at that offset.
 
-These three are proved in links. The broker keeps each reader's account, which only that reader's calls change. Its connection sends each of its deliveries once and in order, and grants what each line says. And each delivery's messages read back as just that delivery. No single claim joins the links, and they stop at the calls that read from and write to a connection.
+These three are proved in links. The broker keeps each reader's account, which only that reader's calls change. Its connection sends each of its deliveries once and in order, and grants or skips as each line says, in order. And each delivery's messages read back as just that delivery. No single claim joins the links, and they stop at the calls that read from and write to a connection.
 
 **Of the broker:**
 
@@ -180,21 +185,22 @@ The proofs take Stet's libraries on trust, including that they check tokens righ
 
 **Only tested:**
 
-- Reading rules, and every command but `CREDIT` and `STORED`. The order in which refusals come.
+- Reading rules, and every command but `CREDIT`, `STORED` and `SKIP`. The order in which refusals come.
 - That playings' ids differ. Each is a random UUID.
 - That a listener counts after `END` or `CUT`, and stops counting when its connection ends.
 - That the stream that's given up is the one whose publisher left first, and that its memory is really freed.
 - What the publisher is sent, including `SAFE` and the text of `WHO`'s answer, and waking the publisher.
 - That one satisfying group can take a deposit all the way to its end. Only the steps above are proved.
 - That a receipt counts after `END` or just before a close, and that a reader that stays after its `END` holds no memory.
+- That a `SKIP` is read even while its reader has a long way to catch up, and has credit for it.
 - That only a deposit's named readers are told the buffer's size.
 - That `WHO`'s `no-credit` and `backed-up` match what the reader has really granted and read.
-- That each valid `SEND`, `END`, `CREDIT` and `STORED` is accepted, and that a client leaves just when its connection ends.
+- That each valid `SEND`, `END`, `CREDIT`, `STORED` and `SKIP` is accepted, and that a client leaves just when its connection ends.
 - That waking one reader wakes no other, and that a woken connection goes on to send its news.
 - That `TOKENS` turns signing in on, that a valid token gets in, and that no token is logged or sent back.
 - The 60 s timeouts, the limits on lines and numbers, `ERR full` for want of connections, and shutting down.
 - How many streams and connections there's room for, and that a full server has the memory for everyone that it let in.
 
-The tests include a byte-by-byte model of a stream and a deposit, models of how connections and memory are shared, clients that race on a simulated network, an archive that crashes at random, and the built program playing 256 MiB past 101 stuck readers, 300 interviews in room for 22, 50 past listeners that pause, an interview on a full server whose listeners don't read, and a deposit of 100 MiB to an archive that keeps crashing.
+The tests include a byte-by-byte model of a stream and a deposit, models of how connections and memory are shared, clients that race on a simulated network, an archive that crashes at random, and the built program playing 256 MiB past 101 stuck readers, 300 interviews in room for 22, 50 past listeners that pause, an interview on a full server whose listeners don't read, a deposit of 100 MiB to an archive that keeps crashing, and listeners that skip a buffer of 256 MiB.
 
 **Neither proved nor tested:** `ERR try-later`, which needs a client with a public address. That a full server has the memory for receipts under the longest rules was only measured by hand.
