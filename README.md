@@ -139,26 +139,29 @@ An archive that the rule can do without may get a `GAP`, but while the publisher
 
 ## What's proved
 
+The first two lists are about the broker's record of one stream. That a client's join, `SKIP`, `WHO` or `END` always reaches that record, and that the record has the `--buffer` that was given, is only tested. Bytes are *queued* for a reader once its credit has paid for them, and *handed over* when its connection takes them to write, which may be well before they arrive.
+
 **Of a stream,** for every rule and every order of events:
 
 - It advances only over bytes that every reader of some satisfying group has granted credit for. Those bytes are queued for them, and stay queued until they're handed over or the reader leaves.
-- Until it's cut, nothing is left waiting that a satisfying group could take, unless it's a deposit that's a full buffer past its safe offset. A reader with credit can always take more once all that was queued for it has been handed over.
+- It advances whenever a satisfying group can take more, unless it's cut, or is a deposit that's a full buffer past its safe offset. A reader with credit can always take more once all that was queued for it has been handed over.
 - It's cut only by its publisher's leaving, and is complete only when the publisher has said `END` and everything has been played.
-- A reader is seated under the name that it gave, and a listener under none. Joining is refused only for a name that's taken or isn't in the rule, an offset that hasn't been reached (by that name or the safe offset, on a deposit), or a stream that has been given up.
-- A reader skips only when it lags by more than its buffer, it sends `SKIP`, or its stream is given up. The last is done only to a stream that's over and has no named reader, and each listener keeps what was queued for it.
-- `SKIP` takes its reader to just what has been played, unless it's a deposit's named reader and the publisher hasn't left. It keeps what was queued for that reader, grants and spends no credit, plays nothing, and changes no other reader's account.
-- If the rule can't do without a reader, and that reader never has more than a buffer of credit outstanding, it's never skipped unless it asks, and gets no gap when it joins again from what it has received. A gap that it asked for counts as outstanding until it has received that too.
-- Unless a deposit is waiting for receipts, the rule that answers `WHO` names nobody who is ready, and is satisfied by exactly the groups whose being ready would let the stream advance. A reader that isn't `no-receipt` is called `no-credit` just when the credit that was read from it is spent and nothing is being written to it.
+- A reader is seated under the name that it gave, and a listener under none. Joining is refused only for a name that's taken or isn't in the rule, an offset that's too far on, or a stream that has been given up.
+- A reader skips only when it lags by more than its buffer, it sends `SKIP`, or its stream is given up. That's proved except at the moment when its own bytes are handed over, where it's only tested.
+- A stream is given up only when it's over and has no named reader, and each listener keeps what was queued for it.
+- `SKIP` takes its reader to the live edge, unless it's a deposit's named reader and the publisher hasn't left. It keeps what was queued for that reader, grants and spends no credit, plays nothing, and changes no other reader's account.
+- A reader that the rule can't do without is never skipped unless it asks, so long as its credit never reaches more than a buffer past the offset that it would resume from. It then gets no gap if it joins again from there, which it can do only while the publisher is connected. A gap that it asked for past that offset counts toward the buffer too.
+- Unless a deposit is waiting for receipts, `WHO`'s rule names nobody who is ready, and the groups that satisfy it are exactly those that could get the stream moving. A reader is then `no-credit` just when the credit that the broker has read from it is spent, and nothing is being written to it.
 - It never holds more of the publisher's bytes than it reserved room for, apart from its readers' queues.
 
-**Of a deposit,** until its publisher leaves:
+**Of a deposit,** until its publisher leaves, and taking each receipt at its word:
 
 - The safe offset is the highest that some satisfying group's receipts have reached. It never falls, and grows only over bytes that each reader of such a group was handed as data and has given a receipt for.
 - A receipt is accepted just when its reader's connection has got that far. It counts only for that name, and is never forgotten.
 - The broker still has every byte that isn't safe. A named reader whose name is free can always join at the safe offset, and none of its gaps has a byte that isn't safe. Its `SKIP` takes it to the safe offset, if it was behind that.
 - It's never played more than a buffer past the safe offset. Once a satisfying group's receipts have reached all that was played, it isn't waiting for receipts.
 - While it's waiting for them, `WHO`'s rule is what's left without the names whose receipts cover the first byte that isn't safe. A reader is `no-receipt` just when it's connected and past that byte.
-- The publisher's `END` is made only when all is played and safe.
+- The publisher is due its `END` only when all is played and safe. That it's never sent one sooner is only tested.
 
 **Of what a reader is sent:**
 
@@ -166,15 +169,15 @@ An archive that the rule can do without may get a `GAP`, but while the publisher
 - Each `DATA` or `GAP` starts where the last one ended, and the first at the offset that it joined from. It gets `END` or `CUT` only when they've covered all that was played.
 - The bytes of a `DATA` are the ones that the publisher sent at that offset.
 
-These three are proved in links. The broker keeps each reader's account, which only that reader's calls change. Its connection sends each of its deliveries once and in order, and grants or skips as each line says, in order. And each delivery's messages read back as just that delivery. No single claim joins the links, and they stop at the calls that read from and write to a connection.
+These three are proved in parts, and no single claim joins them. The broker's account of each reader keeps to all three. The loop that serves a reader obeys each line once and in order, and writes all that it's handed once and in order. What it writes reads back as those same bytes and gaps. It's only tested that no code outside that loop grants a reader's credit or takes its bytes.
 
 **Of the broker:**
 
-- It keeps a stream for just as long as its publisher or one of its readers hasn't left. A deposit's named reader stops counting for this once it has finished, which is only after all of its deliveries.
+- It keeps a stream for just as long as its publisher or one of its readers hasn't left. A deposit's named reader stops counting for this only once all of its bytes and gaps have been handed over.
 - It opens a new one exactly when its name is free, there are fewer than 1,000 publishers, and publishers and named readers don't hold all the room for streams. Listeners make no difference. A deposit also needs a buffer.
-- No more streams have a tape than there's room for. One is given up only for a new stream that opens and lacked room, and only if it's off air and no named reader is on it.
+- It holds the bytes of no more streams than there's room for. One is given up only for a new stream that opens and lacked room, and only if its publisher has left and no named reader is on it.
 - A reader that gives an id is seated on that playing or not at all, and is told the id of the playing that it's on. Nobody joins under a name from an offset above 0 without an id.
-- Every listener that gets in is counted, and nobody else is. The count is never over half of the connections, and a listener that fits is never refused by it. No listener stops counting while its deliveries are still being written.
+- Every listener that gets in is counted, and nobody else is. The count is never over half of the connections, and a listener that fits is never refused by it. No listener stops counting while the broker is still writing to it.
 - When a stream changes, each reader that gets news from someone else's action is woken, and none without news is.
 - With tokens, only `publisher` publishes or deposits, a reader joins only under its token's name, and no stream is looked up for a client that hasn't signed in.
 - No index or sum in its own code goes out of range, short of 2^63 readers joining one stream.
@@ -192,10 +195,10 @@ The proofs take Stet's libraries on trust, including that they check tokens righ
 - What the publisher is sent, including `SAFE` and the text of `WHO`'s answer, and waking the publisher.
 - That one satisfying group can take a deposit all the way to its end. Only the steps above are proved.
 - That a receipt counts after `END` or just before a close, and that a reader that stays after its `END` holds no memory.
-- That a `SKIP` is read even while its reader has a long way to catch up, and has credit for it.
+- That a `SKIP` is read even while its reader has a long way to catch up, and has credit for it. The test grants that credit in one line. A reader that grants in many small pieces may be sent its whole buffer first (REVIEWS.md, bug 1).
 - That only a deposit's named readers are told the buffer's size.
 - That `WHO`'s `no-credit` and `backed-up` match what the reader has really granted and read.
-- That each valid `SEND`, `END`, `CREDIT`, `STORED` and `SKIP` is accepted, and that a client leaves just when its connection ends.
+- That each valid `READ`, `LISTEN`, `SEND`, `END`, `CREDIT`, `STORED` and `SKIP` is accepted, and that a client leaves just when its connection ends.
 - That waking one reader wakes no other, and that a woken connection goes on to send its news.
 - That `TOKENS` turns signing in on, that a valid token gets in, and that no token is logged or sent back.
 - The 60 s timeouts, the limits on lines and numbers, `ERR full` for want of connections, and shutting down.
