@@ -1,8 +1,7 @@
 # Notes
 
 ## Open questions
-1. **Is it right that a deposit's named reader can `SKIP` only to the safe offset?** The ticket sends any reader to the live edge, and doesn't mention deposits. But a receipt after that gap would call bytes safe that the reader doesn't have (rule 15), and without that receipt its group couldn't finish (16 and 17). So those rules win while the publisher is connected. A captioner that wants the live edge of a deposit can `LISTEN`.
-2. **Is it right that a needed reader's own gap counts as outstanding in rule 8?** The ticket lets that reader skip, and keeps its credit, so the stream can get more than a buffer past the start of the gap. If the reader then crashes and joins from before the gap, it misses bytes that it didn't ask to skip. The broker could only prevent that by ignoring the `SKIP`, or by holding the stream against rule 2.
+None.
 
 ## What must always hold
 1. The stream advances only as far as a group that satisfies the rule has granted credit.
@@ -12,7 +11,7 @@
 5. What a reader receives is what the publisher sent at that offset.
 6. A reader that keeps up misses nothing, unless `--buffer` is under 64 KiB. It skips only when its buffer overflows, when it sends `SKIP`, or when it's a listener whose stream is given up.
 7. When the publisher asks who is holding things up, the answer is exactly what the stream is waiting for. If a deposit is waiting for receipts, that's the receipts for its first byte that isn't safe.
-8. While the publisher is connected, a reader that the rule can't do without resumes with no loss, if it never has more credit outstanding than `--buffer`. Credit is outstanding until the reader has safely stored the bytes that it was for. So are the bytes of a gap that it asked for, until it would resume from past them.
+8. While the publisher is connected, a reader that the rule can't do without resumes with no loss, if it never has more credit outstanding than `--buffer`. Credit is outstanding until the reader has safely stored the bytes that it was for. So are the bytes of a gap that it asked for, until it would resume from past them: neither is its `SKIP` ignored, nor the stream held, to keep those bytes for it.
 9. Only its own publisher's leaving cuts a stream. So the broker lets in no more clients than it has memory for, even if they all stop reading.
 10. With `TOKENS`, only the publisher's token publishes or deposits, and no token reads under another's name, not even the publisher's.
 11. A stream is dropped once its publisher has left, and each of its readers has left or been sent its `END` or `CUT`.
@@ -22,7 +21,7 @@
 15. A byte of a deposit is called safe only when every reader of some satisfying group was sent it and has given a receipt for it. The publisher gets `END` only once every byte is safe.
 16. While a deposit's publisher is connected, any named reader can still get every byte that isn't safe, however much credit was out.
 17. Credit and receipts from one satisfying group are enough to finish a deposit, whatever the others did.
-18. `SKIP` grants no credit, and passes over nothing that hasn't been played.
+18. `SKIP` grants no credit, and passes over nothing that hasn't been played. While a deposit's publisher is connected, a named reader's `SKIP` goes no further than the safe offset, since rules 15 to 17 come first.
 
 ## Other rules
 - Credit counts only while the reader's connection is also taking what it's sent, 64 KiB at a time.
