@@ -542,6 +542,132 @@ fn skip_a_whole_buffer(port: net.Port) {
   check(sent < 64 << 20, "only what the sockets held to arrive, and not {sent} bytes")
 }
 
+// ## Keeping up
+
+const ample = 1 << 40
+const busy_size = 64 << 20
+
+fn open_with_credit(port: net.Port, opening: Str, credit: Int) -> Connection {
+  var reader = open(port, opening)
+  send(edit reader, "CREDIT {credit}\n")
+  reader
+}
+
+// Reads a stream to its end, and returns how many bytes were skipped. After each DATA, it sends
+// what `answer` makes of the offsets where that began and ended.
+fn read_answering(edit reader: Connection, size: Int, answer: fn(Int, Int) -> Text) -> Int {
+  var covered = 0, skipped = 0
+  loop {
+    line = next_line(edit reader)
+    if line == "END {size}" and covered == size { return skipped }
+    [kind, at, length_text] = line.words().list() else panic("unexpected {line}")
+    length = number(length_text)
+    check(number(at) == covered, "{line} to start at {covered}")
+    if kind == "GAP" {
+      skipped += length
+    } else {
+      check(reader.read_exact(length) == content(covered, length), "the bytes of {line}")
+      send(edit reader, answer(covered, covered + length))
+    }
+
+    covered += length
+  }
+}
+
+fn grants(piece: Int, from: Int, to: Int) -> Text {
+  "CREDIT {piece}\n".repeat(to / piece - from / piece)
+}
+
+// A crowd has to take less time to read than the server takes to write to it, or that isn't busy.
+fn discard_to_end(reader: Connection) {
+  var bytes = List<u8>()
+  while Net.read(reader.socket, edit bytes, window) is :ok(_) { bytes.clear() }
+}
+
+// A script can't enlarge a socket, so it sends only while the `watched` readers have nothing
+// unread. They then keep up however slow the machine is, and can fall behind only inside the
+// server.
+fn play_to_crowd(edit publisher: Connection, crowd: [Connection], watched: [net.ConnId]) {
+  _ = tasks.all(
+    () => {
+      var played = 0
+      for at in 0..busy_size by chunk_size {
+        while at + chunk_size > played + window {
+          if next_line(edit publisher).strip_prefix("PLAYED ") is some(offset) {
+            played = number(offset)
+          }
+        }
+
+        while watched.any(socket => Net.peek(socket) is :has_input) { _ = tasks.sleep(0s) }
+
+        send_chunk(edit publisher, at)
+      }
+
+      send(edit publisher, "END\n")
+      while next_line(edit publisher) != "END {busy_size}" {}
+    },
+    () => tasks.each_index(crowd.size, i => discard_to_end(crowd[i])),
+  )
+}
+
+fn grant_back_in_a_crowd(port: net.Port, first_grant: Int, piece: Int) {
+  var publisher = open(port, "PUBLISH busy east")
+  var crowd = List.filled_by(30, _ => open_with_credit(port, "LISTEN busy", ample))
+  crowd.push(open_with_credit(port, "READ busy east", ample))
+  var clients: List<Connection> = [publisher, open_with_credit(port, "LISTEN busy", first_grant)]
+  watched = [clients[1].socket]
+  tasks.each(edit clients, (i, client) => {
+    if i == 0 { return play_to_crowd(edit client, crowd, watched) }
+    skipped = read_answering(edit client, busy_size, (from, to) => grants(piece, from, to))
+    check(skipped == 0, "no gap with pieces of {piece}, and not {skipped} bytes")
+  })
+}
+
+// Both archives give receipts, and west also grants each DATA back.
+fn deposit_in_a_crowd(port: net.Port) {
+  var clients: List<Connection> = [open(port, "DEPOSIT busy any of (east, west)")]
+  for name in ["east", "west"] {
+    clients.push(open_with_credit(port, "READ busy {name}", ample))
+  }
+
+  crowd = List.filled_by(60, _ => open_with_credit(port, "LISTEN busy", ample))
+  watched = [clients[1].socket, clients[2].socket]
+  tasks.each(edit clients, (i, client) => {
+    if i == 0 { return play_to_crowd(edit client, crowd, watched) }
+    skipped = read_answering(edit client, busy_size, (from, to) => {
+      receipt = if to / window > from / window { "STORED {to}\n" } else { "" }
+      if i == 2 { "CREDIT {to - from}\n{receipt}" } else { receipt }
+    })
+
+    check(skipped == 0, "an archive to have no gap, and not {skipped} bytes")
+    Net.close(client.socket)
+  })
+}
+
+// One listener never reads, and another never stops sending. If that one `reads`, it has credit.
+fn play_past_a_flood(port: net.Port, line: Str, reads: Bool) {
+  var active: List<Connection> = [open(port, "PUBLISH busy east"), open(port, "READ busy east")]
+  stuck = open_with_credit(port, "LISTEN busy", ample)
+  flooder = open_with_credit(port, "LISTEN busy", if reads { ample } else { 0 })
+  flood = "{line}\n".repeat(5000)
+  started = Clock.monotonic()
+  tasks.cancel_when(
+    () => tasks.each(edit active, (i, client) => {
+      if i == 0 { publish(edit client, busy_size) } else { keep_up(edit client, busy_size, ample) }
+    }),
+    () => {
+      _ = tasks.all(
+        () => discard_to_end(flooder),
+        () => {
+          while Net.write(flooder.socket, flood) is :sent {}
+        },
+      )
+    },
+  )
+  check(Clock.monotonic() - started < 5s, "a flood of {line} not to hold east up")
+  for socket in [stuck.socket, flooder.socket] { Net.close(socket) }
+}
+
 fn with_server<E>(port: net.Port, buffer: Int, memory: Setting, run_checks: fn() fails E) {
   program = Env.get("PROGRAM") else panic("PROGRAM isn't set")
   command = exec.any_program(program, ["--listen", "127.0.0.1:{port}", "--buffer", "{buffer}"])
@@ -591,6 +717,15 @@ fn main() {
   with_server(port, 32 << 20, "1G", () => {
     for earlier_lines in [0, 2000] { close_right_after_a_receipt(port, earlier_lines) }
   })
+
+  for (first_grant, piece) in [(ample, 16_384), (1 << 20, 16_384), (1 << 20, 4096)] {
+    with_server(port, 1 << 20, "1G", () => grant_back_in_a_crowd(port, first_grant, piece))
+  }
+
+  with_server(port, 1 << 20, "1G", () => deposit_in_a_crowd(port))
+  for (line, reads) in [("CREDIT 0", false), ("CREDIT 1", true)] {
+    with_server(port, 1 << 20, "128M", () => play_past_a_flood(port, line, reads))
+  }
 
   with_server(port, interview_size, "2G", () => skip_a_whole_buffer(port))
   with_server(port, 2 * chunk_size, "1G", () => keep_up_with_a_burst(port))
