@@ -1108,6 +1108,106 @@ test "a deposit's named reader skips to the live edge once the publisher has lef
   })
 }
 
+// ## Keeping up
+
+const chunk = 65_536
+const ample = 1 << 40
+
+fn with_buffer(bytes: Int, scenario: fn()) {
+  scenarios.run(main, settings: ["--listen", "127.0.0.1:8090", "--buffer", "{bytes}"], scenario)
+}
+
+fn write_now(edit connection: Connection, text: Str) {
+  connection.send(text)
+  connection.flush()
+}
+
+// Opens "tape" on a connection that isn't the scene's.
+fn open_tape(kind: Str, rule: Str) -> Connection {
+  var connection = listener.wrap_outgoing(net.connect("127.0.0.1", 8090).into_id(), 60s)
+  connection.send("{kind} tape {rule}\n")
+  hear(edit connection, opened)
+  connection
+}
+
+// Sends as fast as the window allows, and waits until it has all been played.
+fn play_at_full_speed(edit publisher: Connection, size: Int, has_end: Bool = true) {
+  command = "SEND {chunk}\n{"x".repeat(chunk)}"
+  var sent = 0, played = 0
+  while played < size {
+    if sent < size and sent < played + 4 * chunk {
+      sent += chunk
+      write_now(edit publisher, if has_end and sent == size { "{command}END\n" } else { command })
+    } else if publisher.read_line(100).strip_prefix("PLAYED ") is some(offset) {
+      played = offset.to_int() else panic("a malformed PLAYED")
+    }
+  }
+}
+
+// Reads as far as `end`, and returns how many bytes were skipped. After each DATA, it writes what
+// `answer` makes of the offsets where that began and ended, and reads nothing until that's done.
+fn read_answering(edit reader: Connection, end: Int, answer: fn(Int, Int) -> Text) -> Int {
+  var covered = 0, skipped = 0
+  while covered < end {
+    line = reader.read_line(100).utf8_lossy()
+    [kind, at, size_text] = line.words().list() else panic("unexpected: {line}")
+    size = Size.of(size_text.to_int() else -1) else panic("unexpected: {line}")
+    expect at == "{covered}"
+    if kind == "GAP" {
+      skipped += size
+    } else {
+      _ = reader.read_exact(size)
+      write_now(edit reader, answer(covered, covered + size))
+    }
+
+    covered += size
+  }
+
+  skipped
+}
+
+fn no_answer(_from: Int, _to: Int) -> Text { "" }
+
+// How a reader answers what it reads. Its pieces are from 64 bytes to 64 KiB.
+type Power = Int where 6 <= it <= 16
+data Habit { has_ample_credit: Bool, grant_power: Power, receipt_power: Power? }
+
+fn Habit.answer(self, from: Int, to: Int) -> Text {
+  var lines = "CREDIT {1 << @grant_power}\n".repeat((to >> @grant_power) - (from >> @grant_power))
+  if @receipt_power is some(power) {
+    for piece in from >> power..to >> power { lines.add("STORED {(piece + 1) << power}\n") }
+  }
+
+  lines
+}
+
+// A reader that gives receipts is a deposit's spare archive, and any other is a listener.
+test "however a reader answers what it reads, it misses nothing if it reads at once" (
+  habit: Habit,
+) {
+  size = 16 * chunk
+  is_deposit = habit.receipt_power is not none
+  with_buffer(4 * chunk, () => {
+    var clients: List<Connection> = [
+      open_tape(if is_deposit { "DEPOSIT" } else { "PUBLISH" }, "any of (east, west)"),
+      keep_past_end("READ tape east", ample),
+      keep_past_end(
+        if is_deposit { "READ tape west" } else { "LISTEN tape" },
+        if habit.has_ample_credit { ample } else { 4 * chunk },
+      ),
+    ]
+    tasks.each(edit clients, (i, client) => match i {
+      0 => play_at_full_speed(edit client, size)
+      1 => expect read_answering(edit client, size, (_, to) => if is_deposit {
+        "STORED {to}\n"
+      } else {
+        ""
+      }) == 0
+      else => expect read_answering(edit client, size, (from, to) => habit.answer(from, to)) == 0
+    })
+  })
+}
+
 // ## Refusals
 
 test "a reader needs a stream, and a free name from its rule" {
