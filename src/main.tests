@@ -1208,6 +1208,37 @@ test "however a reader answers what it reads, it misses nothing if it reads at o
   })
 }
 
+// Plays a whole buffer of 1 MiB to east, and has a latecomer write all of `lines` at once. Expects
+// it to get what was on its way at most, and the rest as a gap.
+fn expect_prompt_skip(kind: Str, opening: Str, lines: Str) {
+  size = 16 * chunk
+  with_buffer(size, () => {
+    var publisher = open_tape(kind, "any of (east, west)")
+    var east = keep_past_end("READ tape east", ample)
+    _ = tasks.all(
+      () => play_at_full_speed(edit publisher, size, has_end: false),
+      () => discard_until_quiet(east),
+    )
+    if kind == "DEPOSIT" { tell(edit east, "STORED {size}") }
+
+    var latecomer = join_without_reading(opening)
+    write_now(edit latecomer, "{lines}SKIP\n")
+    expect read_answering(edit latecomer, size, no_answer) >= size - 2 * chunk
+  })
+}
+
+fn discard_until_quiet(reader: Connection) {
+  var bytes = List<u8>()
+  while tasks.limit_waits(1s, () => Net.read(reader.socket, edit bytes, chunk)) is :ok(_) {
+    bytes.clear()
+  }
+}
+
+test "a SKIP is in time when it follows other lines in one write" {
+  padding = "CREDIT 0\n".repeat(each(0, 16, 100))
+  expect_prompt_skip("PUBLISH", "LISTEN tape", "CREDIT 1048576\n{padding}")
+}
+
 // ## Refusals
 
 test "a reader needs a stream, and a free name from its rule" {

@@ -644,6 +644,29 @@ fn deposit_in_a_crowd(port: net.Port) {
   })
 }
 
+// The player takes 4 KiB each millisecond and grants it back, and sends SKIP after 1 MiB.
+fn skip_while_granting_back(port: net.Port) {
+  size = 16 << 20
+  var active: List<Connection> = [open(port, "PUBLISH long east"), open(port, "READ long east")]
+  tasks.each(edit active, (i, client) => {
+    if i == 0 { publish(edit client, size) } else { keep_up(edit client, size, window) }
+  })
+
+  var player = open_with_credit(port, "LISTEN long", size), covered = 0
+  loop {
+    line = next_line(edit player)
+    if line == "GAP {covered} {size - covered}" { break }
+    for _ in 0..number(line.trim_prefix("DATA {covered} ")) by 4096 {
+      check(player.read_exact(4096) == content(covered, 4096), "the bytes of {line}")
+      covered += 4096
+      send(edit player, if covered == 1 << 20 { "CREDIT 4096\nSKIP\n" } else { "CREDIT 4096\n" })
+      _ = tasks.sleep(1ms)
+    }
+
+    check(covered <= 8 << 20, "a gap of at least 8 MiB")
+  }
+}
+
 // One listener never reads, and another never stops sending. If that one `reads`, it has credit.
 fn play_past_a_flood(port: net.Port, line: Str, reads: Bool) {
   var active: List<Connection> = [open(port, "PUBLISH busy east"), open(port, "READ busy east")]
@@ -727,6 +750,7 @@ fn main() {
     with_server(port, 1 << 20, "128M", () => play_past_a_flood(port, line, reads))
   }
 
+  with_server(port, 16 << 20, "1G", () => skip_while_granting_back(port))
   with_server(port, interview_size, "2G", () => skip_a_whole_buffer(port))
   with_server(port, 2 * chunk_size, "1G", () => keep_up_with_a_burst(port))
   with_server(port, 1 << 20, "128M", () => {
