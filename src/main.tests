@@ -1239,6 +1239,29 @@ test "a SKIP is in time when it follows other lines in one write" {
   expect_prompt_skip("PUBLISH", "LISTEN tape", "CREDIT 1048576\n{padding}")
 }
 
+// A scene's connection holds 64 KiB, so test/run.stet has the case of more lines than that.
+type Repeats = Int where 1 <= it <= 800
+type Remark = nothing | grant(Power) | grant_with_crlf(Power) | receipt
+type Remarks = List<(Remark, Repeats)> where it.size <= 5
+
+test "whatever lines a reader sent before its SKIP, it gets only what was on its way" (
+  remarks: Remarks,
+  is_archive: Bool,
+) {
+  runs = remarks.map(((remark, repeats)) => match remark {
+    :grant(power) => "CREDIT {1 << power}\n".repeat(repeats)
+    :grant_with_crlf(power) => "CREDIT {1 << power}\r\n".repeat(repeats)
+    :receipt if is_archive => "STORED 0\n".repeat(repeats)
+    :receipt | :nothing => "CREDIT 0\n".repeat(repeats)
+  })
+
+  if is_archive {
+    expect_prompt_skip("DEPOSIT", "READ tape west", runs.join(""))
+  } else {
+    expect_prompt_skip("PUBLISH", "LISTEN tape", runs.join(""))
+  }
+}
+
 // ## Refusals
 
 test "a reader needs a stream, and a free name from its rule" {

@@ -667,6 +667,27 @@ fn skip_while_granting_back(port: net.Port) {
   }
 }
 
+// The listener reads at once, so the server could always write it more of the old audio instead.
+fn skip_after_a_million_lines(port: net.Port) {
+  var active: List<Connection> = [open(port, "PUBLISH wordy east"), open(port, "READ wordy east")]
+  var wordy = open(port, "LISTEN wordy")
+  tasks.each(edit active, (i, client) => {
+    if i == 0 {
+      publish(edit client, interview_size)
+    } else {
+      keep_up(edit client, interview_size, window)
+    }
+  })
+
+  socket = wordy.socket
+  lines = "CREDIT {interview_size}\n{"CREDIT 0\n".repeat(1_000_000)}SKIP\n"
+  (skipped, _) = tasks.all(
+    () => read_answering(edit wordy, interview_size, (_, _) => ""),
+    () => Net.write(socket, lines),
+  )
+  check(skipped > interview_size / 2, "most of the stream to be skipped, and not {skipped} bytes")
+}
+
 // One listener never reads, and another never stops sending. If that one `reads`, it has credit.
 fn play_past_a_flood(port: net.Port, line: Str, reads: Bool) {
   var active: List<Connection> = [open(port, "PUBLISH busy east"), open(port, "READ busy east")]
@@ -752,6 +773,7 @@ fn main() {
 
   with_server(port, 16 << 20, "1G", () => skip_while_granting_back(port))
   with_server(port, interview_size, "2G", () => skip_a_whole_buffer(port))
+  with_server(port, interview_size, "2G", () => skip_after_a_million_lines(port))
   with_server(port, 2 * chunk_size, "1G", () => keep_up_with_a_burst(port))
   with_server(port, 1 << 20, "128M", () => {
     play_many_interviews(port)
