@@ -430,6 +430,10 @@ pub fn Streams.has_news(self, id: ReaderId) -> Bool {
   @all.get(id.stream) is some(found) and found.has_news(id.seat)
 }
 
+pub fn Streams.is_catching_up(self, id: ReaderId) -> Bool {
+  @all.get(id.stream) is some(found) and found.is_catching_up(id.seat)
+}
+
 // How the stream ended and how long it was, once this reader has had all of its deliveries.
 pub fn Streams.ending_for(self, id: ReaderId) -> (Ending, Size)? {
   claim if result is some((ending, size)) {

@@ -1364,6 +1364,16 @@ test "a line may have 4,096 bytes" {
   })
 }
 
+test "what a reader's earlier lines paid for is sent before a later one is refused" {
+  line = each("STOP", "STORED 0", "CREDIT 1".pad_end(4097))
+  with_server(() => {
+    publish("ann")
+    _ = play("hello")
+    expect send("ann", "READ tape ann\nCREDIT 0\n{"CREDIT 2".pad_end(4096)}\r\n{line}\nCREDIT 3\n")
+      == "OK id\nDATA 0 2\nheERR bad-command\n"
+  })
+}
+
 test "a grant may be up to 2^56, and a reader's grants add up to less than 2^63" {
   with_server(() => {
     publish("all of (ann, bob)")
@@ -1643,6 +1653,20 @@ test "a reader that stalls for 60 s within a command is disconnected, even while
     expect who() == "FREE\n"
     wait(3s)
     expect who() == "HELD 1 archive\narchive absent\n"
+  })
+}
+
+test "a reader that always has part of a line on its way isn't stalled, if it finishes each" {
+  with_server(() => {
+    publish("archive")
+    read_as("archive", 0)
+    expect send("archive", "CRE") == ""
+    for _ in 0..5 {
+      wait(40s)
+      expect send("archive", "DIT 0\nCREDIT 1\nCRE") == ""
+    }
+
+    expect play("hello") == "PLAYED 5\n"
   })
 }
 

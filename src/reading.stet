@@ -5,6 +5,8 @@ import server/listener { Connection, EndReason }
 import ./audience { Audience }
 import ./broker { Broker, ReaderId }
 import ./protocol
+import ./refusal { Refusal }
+import ./turns { Turns }
 
 // However the connection ends, this is dropped, and the reader's credit lapses.
 unique type Seated { id: ReaderId } cleanup Broker.leave(id)
@@ -23,6 +25,8 @@ pub fn serve(edit connection: Connection, stream_name: Str, name: Str?, from: Si
     Connection.read_line,
     Connection.read_line_or,
     Connection.skip_line,
+    Connection.fill_buffer,
+    Net.peek,
     Net.read_some,
     Net.shutdown,
   ]
@@ -65,14 +69,6 @@ spec fn sends() -> Int { Connection.send.calls.size }
 
 spec fn collects() -> Int { Broker.collect.calls.size }
 
-spec fn commands() -> Int {
-  Broker.grant.calls.size + Broker.add_receipt.calls.size + Broker.skip.calls.size
-}
-
-spec fn lines_read() -> Int {
-  Connection.read_line_or.calls.count(call => call.result is some(some(_)))
-}
-
 fn deliver_stream(edit connection: Connection, seated: Seated, receipt_buffer: Size?) {
   // **Coverage.** After `OK` and its playing's id, the reader is sent each of its deliveries once
   // and in order, and then its ending. It's sent nothing else.
@@ -100,28 +96,13 @@ fn deliver_stream(edit connection: Connection, seated: Seated, receipt_buffer: S
 
   // **Credit, receipts and skips.** They're what its own lines say, and each line counts exactly
   // once.
-  claim before Broker.grant(id, bytes) {
-    id == seated.id
-      and last Connection.read_line_or returned some(line)
-      and protocol.parse_reader_command(line) returns :credit(bytes)
-      and commands() + 1 == lines_read()
-  }
-
-  claim before Broker.add_receipt(id, offset) {
-    id == seated.id
-      and last Connection.read_line_or returned some(line)
-      and protocol.parse_reader_command(line) returns :stored(offset)
-      and commands() + 1 == lines_read()
-  }
-
-  claim before Broker.skip(id) {
-    id == seated.id
-      and last Connection.read_line_or returned some(line)
-      and protocol.parse_reader_command(line) returns :skip
-      and commands() + 1 == lines_read()
-  }
-
-  claim before Connection.read_line_or(_, _, _, _) { commands() == lines_read() }
+  claim never uses Broker.grant except [obey]
+  claim never uses Broker.add_receipt except [obey]
+  claim never uses Broker.skip except [obey]
+  claim never uses obey except [obey_next_line, obey_buffered_line]
+  claim never uses Connection.read_line_or except [obey_next_line]
+  claim never uses Connection.skip except [obey_buffered_line]
+  claim before obey(given, _) { given.id == seated.id }
 
   // **Holdups.** While it waits for credit, it doesn't count as sending.
   claim before Broker.mark_sent(id) { id == seated.id }
@@ -134,35 +115,127 @@ fn deliver_stream(edit connection: Connection, seated: Seated, receipt_buffer: S
   connection.send(
     if receipt_buffer is some(buffer) { "OK {playing} {buffer}\n" } else { "OK {playing}\n" }
   )
+  var turns = Turns()
   loop {
     invariant sends() == collects() + 1 and Broker.mark_sent.calls.size == collects()
-    invariant commands() == lines_read()
 
-    connection.send(protocol.encode_delivery(Broker.collect(seated.id)))
+    wire = protocol.encode_delivery(Broker.collect(seated.id))
+    turns.note_sent(wire.size)
+    connection.send(wire)
     if Broker.ending_for(seated.id) is some((ending, size)) {
       return connection.send(protocol.encode_ending(ending, size))
     }
 
-    // `send` holds output back to batch it. Unless another line is here, the read below would wait
-    // to write that, with the reader no longer counted as sending.
-    if not connection.buffered().has('\n') { connection.flush() }
+    connection.flush()
     Broker.mark_sent(seated.id)
 
     // Let the other readers empty their outboxes, or this one could run the stream on past them.
-    _ = tasks.sleep(0s)
-
-    connection.mark_idle()
-    line = connection.read_line_or(
-      protocol.max_line_size,
-      seated.id.notify(),
-      () => Broker.has_news(seated.id),
-    ) else continue
-
-    match protocol.parse_reader_command(line) {
-      :credit(bytes) => Broker.grant(seated.id, bytes)
-      :stored(offset) => Broker.add_receipt(seated.id, offset)
-      :skip => Broker.skip(seated.id)
+    // But a stream can move by a delivery in every turn, so it takes more than one to gain on it.
+    if Broker.is_catching_up(seated.id) and not turns.is_flooding {
+      _ = tasks.yield_now()
+    } else {
+      _ = tasks.sleep(0s)
     }
+
+    obey_next_line(edit connection, seated)
+    obey_waiting_lines(edit connection, seated, edit turns)
+  }
+}
+
+// Waits for a line and obeys it, unless there's news first.
+fn obey_next_line(edit connection: Connection, seated: Seated) {
+  claim before obey(_, line) { last Connection.read_line_or returned some(line) }
+  claim Connection.read_line_or.calls.size <= 1 and obey.calls.size <= 1
+  claim if succeeds {
+    last Connection.read_line_or returned none or obey returned _
+  }
+
+  connection.mark_idle()
+  line = connection.read_line_or(
+    protocol.max_line_size,
+    seated.id.notify(),
+    () => Broker.has_news(seated.id),
+  ) else return
+
+  obey(seated, line)
+}
+
+// What follows the lines that were obeyed. It's `:trouble` if that's a line to refuse, or the end
+// of the input. Those are left for `obey_next_line`, so that what came before them is answered
+// first.
+type Input = quiet | more | trouble
+
+// Obeys the lines that have arrived, up to this turn's share.
+fn obey_waiting_lines(edit connection: Connection, seated: Seated, edit turns: Turns) {
+  var lines: Size = 0, input: Input = :more
+  while input is :more and lines < turns.share() {
+    if connection.buffered().has('\n') {
+      if obey_buffered_line(edit connection, seated) { lines += 1 } else { input = :trouble }
+    } else {
+      input = take_in(edit connection)
+    }
+  }
+
+  turns.note_read(lines)
+}
+
+// Adds what has arrived to a buffer that has no whole line.
+fn take_in(edit connection: Connection) -> Input {
+  if is_too_long(connection.buffered()) { return :trouble }
+  match Net.peek(connection.socket) {
+    :quiet => return :quiet
+    :broken => return :trouble
+    :has_input => connection.fill_buffer() catch _ { return :trouble }
+  }
+
+  :more
+}
+
+fn is_too_long(line: [u8]) -> Bool {
+  (line.strip_suffix("\r") else line).size > protocol.max_line_size
+}
+
+// Takes the buffer's first line just if it could be obeyed.
+fn obey_buffered_line(edit connection: Connection, seated: Seated) -> Bool {
+  claim before obey(_, line) { line == (old connection).buffered().cut('\n').0 }
+  claim before Connection.skip(_, size) { last obey(_, line) returned _ and size == line.size + 1 }
+  claim obey.calls.size <= 1 and Connection.skip.calls.size <= 1
+  claim if succeeds {
+    result == (obey returned _) and result == (Connection.skip called)
+  }
+
+  (line, _) = connection.buffered().cut('\n')
+  if is_too_long(line) { return false }
+  obey(seated, line) catch Refusal(_) { return false }
+  connection.skip(line.size + 1)
+  true
+}
+
+spec fn commands() -> Int {
+  Broker.grant.calls.size + Broker.add_receipt.calls.size + Broker.skip.calls.size
+}
+
+fn obey(seated: Seated, line: [u8]) {
+  claim before Broker.grant(id, bytes) {
+    id == seated.id and protocol.parse_reader_command(line) returns :credit(bytes)
+  }
+
+  claim before Broker.add_receipt(id, offset) {
+    id == seated.id and protocol.parse_reader_command(line) returns :stored(offset)
+  }
+
+  claim before Broker.skip(id) {
+    id == seated.id and protocol.parse_reader_command(line) returns :skip
+  }
+
+  claim commands() <= 1
+  claim succeeds
+    == (Broker.grant returned _ or Broker.add_receipt returned _ or Broker.skip returned _)
+
+  match protocol.parse_reader_command(line) {
+    :credit(bytes) => Broker.grant(seated.id, bytes)
+    :stored(offset) => Broker.add_receipt(seated.id, offset)
+    :skip => Broker.skip(seated.id)
   }
 }
 

@@ -637,6 +637,10 @@ pub fn Stream.has_news_for(self, each: Reader) -> Bool {
   each.has_delivery() or (each.told == @played and @ending() is not none)
 }
 
+pub fn Stream.is_catching_up(self, seat: Seat) -> Bool {
+  @readers.get(seat) is some(each) and each.position < @played
+}
+
 // A stream is over for a reader only once its deliveries have covered all that was played.
 pub fn Stream.ending_for(self, seat: Seat) -> Ending? {
   claim result == if @readers.get(seat)?.told == @played { @ending() } else { none }
