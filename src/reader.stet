@@ -62,6 +62,11 @@ pub fn Reader.offer(self) -> Size {
 
 pub fn Reader.has_delivery(self) -> Bool { @told < @position }
 
+// Whether the stream's next step could overflow its buffer. A step is at most an outbox.
+pub fn Reader.is_nearly_full(self, played: Size) -> Bool {
+  played - @position + @limits.outbox > @limits.buffer
+}
+
 // Returns false if the total would be too large to count.
 pub fn Reader.grant(edit self, bytes: Size) -> Bool {
   claim result == (old @granted + bytes <= Int.max_value())

@@ -119,19 +119,21 @@ fn deliver_stream(edit connection: Connection, seated: Seated, receipt_buffer: S
   loop {
     invariant sends() == collects() + 1 and Broker.mark_sent.calls.size == collects()
 
-    wire = protocol.encode_delivery(Broker.collect(seated.id))
-    turns.note_sent(wire.size)
-    connection.send(wire)
-    if Broker.ending_for(seated.id) is some((ending, size)) {
-      return connection.send(protocol.encode_ending(ending, size))
-    }
+    if not (turns.puts_lines_first(Clock.monotonic()) and Broker.is_catching_up(seated.id)) {
+      wire = protocol.encode_delivery(Broker.collect(seated.id))
+      turns.note_sent(wire.size)
+      connection.send(wire)
+      if Broker.ending_for(seated.id) is some((ending, size)) {
+        return connection.send(protocol.encode_ending(ending, size))
+      }
 
-    connection.flush()
-    Broker.mark_sent(seated.id)
+      connection.flush()
+      Broker.mark_sent(seated.id)
+    }
 
     // Let the other readers empty their outboxes, or this one could run the stream on past them.
     // But a stream can move by a delivery in every turn, so it takes more than one to gain on it.
-    if Broker.is_catching_up(seated.id) and not turns.is_flooding {
+    if Broker.is_catching_up(seated.id) and not turns.is_flooding() {
       _ = tasks.yield_now()
     } else {
       _ = tasks.sleep(0s)
@@ -176,7 +178,7 @@ fn obey_waiting_lines(edit connection: Connection, seated: Seated, edit turns: T
     }
   }
 
-  turns.note_read(lines)
+  turns.note_read(lines, Clock.monotonic())
 }
 
 // Adds what has arrived to a buffer that has no whole line.

@@ -637,8 +637,9 @@ pub fn Stream.has_news_for(self, each: Reader) -> Bool {
   each.has_delivery() or (each.told == @played and @ending() is not none)
 }
 
+// Whether this reader is behind, but not so far that a late delivery could cost it bytes.
 pub fn Stream.is_catching_up(self, seat: Seat) -> Bool {
-  @readers.get(seat) is some(each) and each.position < @played
+  @readers.get(seat) is some(each) and each.position < @played and not each.is_nearly_full(@played)
 }
 
 // A stream is over for a reader only once its deliveries have covered all that was played.
