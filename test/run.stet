@@ -688,6 +688,23 @@ fn skip_after_a_million_lines(port: net.Port) {
   check(skipped > interview_size / 2, "most of the stream to be skipped, and not {skipped} bytes")
 }
 
+// East reads nothing while it writes, and is slower than the server.
+fn grant_back_in_small_pieces(port: net.Port, piece: Int, size: Int) {
+  var active: List<Connection> = [
+    open(port, "PUBLISH busy east"),
+    open_with_credit(port, "READ busy east", ample),
+  ]
+  tasks.each(edit active, (i, client) => {
+    if i == 0 { return publish(edit client, size) }
+    skipped = read_answering(edit client, size, (from, to) => {
+      _ = tasks.sleep(1ms)
+      grants(piece, from, to)
+    })
+
+    check(skipped == 0, "east to miss nothing")
+  })
+}
+
 // One listener never reads, and another never stops sending. If that one `reads`, it has credit.
 fn play_past_a_flood(port: net.Port, line: Str, reads: Bool) {
   var active: List<Connection> = [open(port, "PUBLISH busy east"), open(port, "READ busy east")]
@@ -767,6 +784,10 @@ fn main() {
   }
 
   with_server(port, 1 << 20, "1G", () => deposit_in_a_crowd(port))
+  for (piece, size) in [(64, busy_size), (1, 8 << 20)] {
+    with_server(port, 1 << 20, "1G", () => grant_back_in_small_pieces(port, piece, size))
+  }
+
   for (line, reads) in [("CREDIT 0", false), ("CREDIT 1", true)] {
     with_server(port, 1 << 20, "128M", () => play_past_a_flood(port, line, reads))
   }
