@@ -1262,6 +1262,41 @@ test "whatever lines a reader sent before its SKIP, it gets only what was on its
   }
 }
 
+// How many lines of 4 KiB a reader writes at once. A scene's connection holds 16.
+type Monologue = Int where 0 <= it <= 60
+
+// The broker is by then waiting to write the next DATA, or the END.
+test "however much a reader writes before it reads on, its lines count and its stream ends" (
+  monologues: [Monologue; 4],
+) {
+  (kind, opening, line) = each(
+    ("PUBLISH", "READ tape west", "CREDIT 1"),
+    ("PUBLISH", "LISTEN tape", "CREDIT 1"),
+    ("DEPOSIT", "READ tape west", "STORED 0"),
+  )
+  size = 5 * chunk
+  with_buffer(16 * chunk, () => {
+    rule = if opening == "LISTEN tape" { "east" } else { "all of (east, west)" }
+    var clients: List<Connection> = [
+      open_tape(kind, rule),
+      keep_past_end("READ tape east", ample),
+      keep_past_end(opening, size - 1),
+    ]
+    tasks.each(edit clients, (i, client) => {
+      if i == 0 { return play_at_full_speed(edit client, size) }
+      if i == 1 { return discard_until_quiet(client) }
+      skipped = read_answering(edit client, size, (from, _) => {
+        wait(100ms)
+        monologue = "{line.pad_end(4096)}\r\n".repeat(monologues.get(from / chunk) else 0)
+        if from == 0 { "{monologue}CREDIT 1\n" } else { monologue }
+      })
+
+      expect skipped == 0
+      hear_last(edit client, "END {size}\n")
+    })
+  })
+}
+
 // ## Refusals
 
 test "a reader needs a stream, and a free name from its rule" {
@@ -1813,5 +1848,33 @@ test "a shutdown doesn't let a reader take an unfinished stream for a whole one"
     expect receive("archive") == "DATA 0 3\nhel"
     simulate(only: [], send_sigterm)
     expect receive("archive") is "ERR stopping\n" | "CUT 3\n"
+  })
+}
+
+test "a shutdown never puts its goodbye among a backed-up reader's bytes" {
+  last_words = each("", "CREDIT 1\n", "CRE")
+  pause = each(0ms, 1s, 3.3s, 3.45s, 3.55s, 5s)
+  with_buffer(16 * chunk, () => {
+    publish("archive")
+    var archive = keep_past_end("READ tape archive", ample)
+    for _ in 0..3 { _ = play("x".repeat(chunk)) }
+
+    write_now(edit archive, last_words)
+    wait(100ms)
+    (_, received) = tasks.all(send_sigterm, () => {
+      _ = tasks.sleep(pause)
+      var bytes = List<u8>()
+      while Net.read(archive.socket, edit bytes, chunk) is :ok(_) {}
+      bytes
+    })
+
+    // Each whole DATA is taken out, which leaves a goodbye or the start of another DATA.
+    var rest = received.utf8_lossy()
+    for at in 0..3 * chunk by chunk {
+      rest = rest.trim_prefix("DATA {at} {chunk}\n{"x".repeat(chunk)}")
+    }
+
+    expect rest.starts_with("DATA") or rest is "" | "ERR stopping\n" or rest.starts_with("CUT")
+    expect not (rest.starts_with("DATA") and rest.contains("ERR"))
   })
 }
