@@ -8,6 +8,8 @@ import ./protocol
 import ./refusal { Refusal }
 import ./turns { Turns }
 
+const stall_timeout = 60s
+
 // However the connection ends, this is dropped, and the reader's credit lapses.
 unique type Seated { id: ReaderId } cleanup Broker.leave(id)
 
@@ -18,10 +20,17 @@ pub fn serve(edit connection: Connection, stream_name: Str, name: Str?, from: Si
   }
 
   claim before deliver_stream(_, given, _) { last Broker.join returned id and id == given.id }
-  claim never uses Connection.send except [deliver_stream]
+  claim never uses write except [deliver_stream]
+  claim never uses Net.write_some except [
+    write,
+    Connection.read_line,
+    Connection.read_line_or,
+    Connection.skip_line,
+    Connection.fill_buffer,
+  ]
   claim never uses network.io except [
-    Connection.send,
-    Connection.flush,
+    Net.write_some,
+    Net.wait_for_any,
     Connection.read_line,
     Connection.read_line_or,
     Connection.skip_line,
@@ -65,14 +74,14 @@ pub fn serve(edit connection: Connection, stream_name: Str, name: Str?, from: Si
   }
 }
 
-spec fn sends() -> Int { Connection.send.calls.size }
+spec fn sends() -> Int { write.calls.size }
 
 spec fn collects() -> Int { Broker.collect.calls.size }
 
 fn deliver_stream(edit connection: Connection, seated: Seated, receipt_buffer: Size?) {
   // **Coverage.** After `OK` and its playing's id, the reader is sent each of its deliveries once
   // and in order, and then its ending. It's sent nothing else.
-  claim before Connection.send(_, bytes) {
+  claim before write(_, _, _, bytes) {
     if sends() == 0 {
       if receipt_buffer is some(buffer) {
         bytes == "OK {seated.id.stream.playing} {buffer}\n"
@@ -89,7 +98,7 @@ fn deliver_stream(edit connection: Connection, seated: Seated, receipt_buffer: S
   }
 
   claim before Broker.collect(id) {
-    id == seated.id and sends() == collects() + 1 and Connection.send never failed
+    id == seated.id and sends() == collects() + 1 and write never failed
   }
 
   claim before Broker.ending_for(id) { id == seated.id and sends() == collects() + 1 }
@@ -112,22 +121,25 @@ fn deliver_stream(edit connection: Connection, seated: Seated, receipt_buffer: S
   claim before Connection.read_line_or(_, _, key, _) { key == seated.id.notify() }
 
   playing = seated.id.stream.playing
-  connection.send(
-    if receipt_buffer is some(buffer) { "OK {playing} {buffer}\n" } else { "OK {playing}\n" }
-  )
+  greeting = if receipt_buffer is some(buffer) {
+    "OK {playing} {buffer}\n"
+  } else {
+    "OK {playing}\n"
+  }
+
   var turns = Turns()
+  write(edit connection, seated, edit turns, greeting)
   loop {
     invariant sends() == collects() + 1 and Broker.mark_sent.calls.size == collects()
 
     if not (turns.puts_lines_first(Clock.monotonic()) and Broker.is_catching_up(seated.id)) {
       wire = protocol.encode_delivery(Broker.collect(seated.id))
       turns.note_sent(wire.size)
-      connection.send(wire)
+      write(edit connection, seated, edit turns, wire)
       if Broker.ending_for(seated.id) is some((ending, size)) {
-        return connection.send(protocol.encode_ending(ending, size))
+        return write(edit connection, seated, edit turns, protocol.encode_ending(ending, size))
       }
 
-      connection.flush()
       Broker.mark_sent(seated.id)
     }
 
@@ -140,7 +152,38 @@ fn deliver_stream(edit connection: Connection, seated: Seated, receipt_buffer: S
     }
 
     obey_next_line(edit connection, seated)
-    obey_waiting_lines(edit connection, seated, edit turns)
+    _ = obey_waiting_lines(edit connection, seated, edit turns)
+  }
+}
+
+spec fn written() -> Int {
+  Net.write_some.calls.sum(call => if call.result is :sent(size) { size } else { 0 })
+}
+
+// Goes on obeying lines while the socket is full, since the reader may not read again until it has
+// written them. If this fails, part of a message may have gone, so no goodbye can follow.
+fn write(edit connection: Connection, seated: Seated, edit turns: Turns, bytes: [u8]) {
+  claim before Net.write_some(_, rest) { rest == bytes[written()..] }
+  claim if succeeds { written() == bytes.size }
+
+  var at = 0, accepted_at = Clock.monotonic()
+  while at < bytes.size {
+    invariant 0 <= at <= bytes.size and at == written()
+
+    :sent(size) = Net.write_some(connection.socket, bytes[at..]) else fail EndReason.aborted
+    at += size
+    if at == bytes.size { return }
+    if size > 0 { accepted_at = Clock.monotonic() }
+    if Clock.monotonic() - accepted_at >= stall_timeout { fail EndReason.aborted }
+
+    input = obey_waiting_lines(edit connection, seated, edit turns)
+    if input is not :more {
+      // The system makes some room long before it says so, which is why this wait is short.
+      to_read: List<net.ConnId> = if input is :quiet { [connection.socket] } else { [] }
+      _ = tasks.limit_waits(1s, () => Net.wait_for_any(to_read, [connection.socket]))
+    }
+
+    if tasks.sleep(0s) is not :woke { fail EndReason.aborted }
   }
 }
 
@@ -168,7 +211,7 @@ fn obey_next_line(edit connection: Connection, seated: Seated) {
 type Input = quiet | more | trouble
 
 // Obeys the lines that have arrived, up to this turn's share.
-fn obey_waiting_lines(edit connection: Connection, seated: Seated, edit turns: Turns) {
+fn obey_waiting_lines(edit connection: Connection, seated: Seated, edit turns: Turns) -> Input {
   var lines: Size = 0, input: Input = :more
   while input is :more and lines < turns.share() {
     if connection.buffered().has('\n') {
@@ -179,6 +222,7 @@ fn obey_waiting_lines(edit connection: Connection, seated: Seated, edit turns: T
   }
 
   turns.note_read(lines, Clock.monotonic())
+  input
 }
 
 // Adds what has arrived to a buffer that has no whole line.
@@ -244,7 +288,6 @@ fn obey(seated: Seated, line: [u8]) {
 // A slow reader may still be granting credit long after the last bytes were written. If the socket
 // were closed by then, that would reset the connection, and lose what the reader hadn't yet read.
 fn wait_for_close(edit connection: Connection) {
-  connection.flush()
   Net.shutdown(connection.socket)
   loop {
     connection.mark_idle()
@@ -254,7 +297,6 @@ fn wait_for_close(edit connection: Connection) {
 
 // The same for a deposit's named reader. The broker's side is closed, so nothing can be refused.
 fn read_last_receipts(edit connection: Connection, seated: Seated) {
-  connection.flush()
   Net.shutdown(connection.socket)
   loop {
     connection.mark_idle()

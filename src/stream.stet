@@ -355,9 +355,7 @@ pub fn Stream.give_up(edit self) {
 }
 
 // Why a reader can't take another byte. If it's `:backed_up`, it has to read before more credit
-// would help. A connection that's waiting to write reads no grants, so it may have more credit than
-// has been counted. `:no_receipt` is for a reader that's past the byte that a deposit is waiting
-// on.
+// would help. `:no_receipt` is for a reader that's past the byte that a deposit is waiting on.
 pub table Cause | word: Str {
   absent        | "absent"
   no_credit     | "no-credit"
@@ -701,7 +699,7 @@ pub fn Stream.collect(edit self, seat: Seat) -> Delivery {
   delivery
 }
 
-// The reader's connection is no longer waiting to write, so it can read grants again.
+// The reader's connection is no longer waiting to write.
 pub fn Stream.mark_sent(edit self, seat: Seat) {
   claim if succeeds { not @readers[seat].is_sending }
 

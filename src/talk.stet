@@ -62,6 +62,7 @@ pub fn handle_connection(edit connection: listener.Connection, sizes: Sizes, tok
   // flushed here, since one that isn't reading could make that take minutes.
   claim before listener.Connection.send(_, _) { Audience.release never called }
   claim before listener.Connection.flush(_) { Audience.release never called }
+  claim before Net.write_some(_, _) { Audience.release never called }
 
   _visit = Visit { socket: connection.socket.key() }
   serve(edit connection, sizes, tokens) catch e {
