@@ -705,6 +705,25 @@ fn grant_back_in_small_pieces(port: net.Port, piece: Int, size: Int) {
   })
 }
 
+// Several readers release a whole window at once.
+fn keep_up_with_bursts(port: net.Port, names: [Text]) {
+  for run in 0..40 {
+    var publisher = open(port, "PUBLISH burst-{run} any of ({names.join(", ")})")
+    var named = names.map(name => open(port, "READ burst-{run} {name}"))
+    var casual = open_with_credit(port, "LISTEN burst-{run}", 1_000_000_000)
+    for at in 0..window by chunk_size { send_chunk(edit publisher, at) }
+
+    send(edit publisher, "END\n")
+    _ = tasks.sleep(10ms)
+    for edit reader in named { send(edit reader, "CREDIT 1000000\n") }
+
+    check(read_answering(edit casual, window, (_, _) => "") == 0, "no gap in burst {run}")
+    for client in named { Net.close(client.socket) }
+
+    for socket in [publisher.socket, casual.socket] { Net.close(socket) }
+  }
+}
+
 // One listener never reads, and another never stops sending. If that one `reads`, it has credit.
 fn play_past_a_flood(port: net.Port, line: Str, reads: Bool) {
   var active: List<Connection> = [open(port, "PUBLISH busy east"), open(port, "READ busy east")]
@@ -796,6 +815,13 @@ fn main() {
   with_server(port, interview_size, "2G", () => skip_a_whole_buffer(port))
   with_server(port, interview_size, "2G", () => skip_after_a_million_lines(port))
   with_server(port, 2 * chunk_size, "1G", () => keep_up_with_a_burst(port))
+  for buffer in [chunk_size, 2 * chunk_size - 1] {
+    with_server(port, buffer, "1G", () => {
+      keep_up_with_bursts(port, ["a", "b"])
+      keep_up_with_bursts(port, ["a", "b", "c", "d"])
+    })
+  }
+
   with_server(port, 1 << 20, "128M", () => {
     play_many_interviews(port)
     run_out_of_room(port)
