@@ -86,6 +86,15 @@ pub type Stream {
   // A reader that has finished keeps its name until it leaves.
   claim every method except [finish, leave] { identical(@finished, old @finished) }
 
+  // **Keeping up.** If the buffer is as large as the outbox, a reader that has credit misses
+  // nothing unless its connection is still writing to it. In particular, it never pays for having
+  // been left waiting for its turn.
+  claim every method except [skip, give_up] {
+    every seat, _ in @readers {
+      @sizes.buffer < @sizes.outbox or @spares_if_ready(old self, seat)
+    }
+  }
+
   // **Resuming.** A reader that the rule needs is never skipped, and the stream never gets more
   // than a buffer past what it has received unless it grants more than that. `join` and `skip` have
   // their own claims.
@@ -183,6 +192,15 @@ spec fn Stream.keeps_outbox(self, before: Stream, seat: Seat) -> Bool {
       or @played - (now.position - (now.gap() - was.gap())) > @sizes.buffer)
     and (now.gap() == was.gap() or now.position == @skips_to(seat))
 }
+
+spec fn Stream.spares_if_ready(self, before: Stream, seat: Seat) -> Bool {
+  was = before.readers.get(seat) else return true
+  now = @readers.get(seat) else return true
+  (was.is_sending and now.is_sending) or now.credit() == 0 or passed_over(now) == passed_over(was)
+}
+
+// How many of the bytes before its position a reader's connection doesn't get.
+spec fn passed_over(each: Reader) -> Int { each.position - each.delivered - each.outbox.size }
 
 spec fn Stream.skips_to(self, seat: Seat) -> Int {
   if @kind is :deposit and seat is :named(_) { @receipts.safe } else { @played }
