@@ -1130,14 +1130,16 @@ fn open_tape(kind: Str, rule: Str) -> Connection {
   connection
 }
 
-// Sends as fast as the window allows, and waits until it has all been played.
-fn play_at_full_speed(edit publisher: Connection, size: Int, has_end: Bool = true) {
+// Sends with no time between, and waits until it has all been played. A scene's connection holds
+// less than one full DATA, so after each SEND, a reader gets a few turns to read it in pieces.
+fn play_quickly(edit publisher: Connection, size: Int, has_end: Bool = true) {
   command = "SEND {chunk}\n{"x".repeat(chunk)}"
   var sent = 0, played = 0
   while played < size {
     if sent < size and sent < played + 4 * chunk {
       sent += chunk
       write_now(edit publisher, if has_end and sent == size { "{command}END\n" } else { command })
+      for _ in 0..16 { _ = tasks.sleep(0s) }
     } else if publisher.read_line(100).strip_prefix("PLAYED ") is some(offset) {
       played = offset.to_int() else panic("a malformed PLAYED")
     }
@@ -1181,10 +1183,15 @@ fn Habit.answer(self, from: Int, to: Int) -> Text {
   lines
 }
 
-// A reader that gives receipts is a deposit's spare archive, and any other is a listener.
-test "however a reader answers what it reads, it misses nothing if it reads at once" (
-  habit: Habit,
-) {
+// A reader that gives receipts is a deposit's spare archive, and any other is a listener. The habit
+// isn't a parameter, or tasks would also be held back at random, and readers wouldn't read at once.
+test "however a reader answers what it reads, it misses nothing if it reads at once" {
+  habit = Habit {
+    has_ample_credit: each(false, true),
+    grant_power: each(6..=16),
+    receipt_power: if each(false, true) { each(6..=16) } else { none },
+  }
+
   size = 16 * chunk
   is_deposit = habit.receipt_power is not none
   with_buffer(4 * chunk, () => {
@@ -1196,14 +1203,13 @@ test "however a reader answers what it reads, it misses nothing if it reads at o
         if habit.has_ample_credit { ample } else { 4 * chunk },
       ),
     ]
-    tasks.each(edit clients, (i, client) => match i {
-      0 => play_at_full_speed(edit client, size)
-      1 => expect read_answering(edit client, size, (_, to) => if is_deposit {
-        "STORED {to}\n"
-      } else {
-        ""
-      }) == 0
-      else => expect read_answering(edit client, size, (from, to) => habit.answer(from, to)) == 0
+    tasks.each(edit clients, (i, client) => {
+      if i == 0 { return play_quickly(edit client, size) }
+      skipped = read_answering(edit client, size, (from, to) => {
+        if i == 2 { habit.answer(from, to) } else if is_deposit { "STORED {to}\n" } else { "" }
+      })
+
+      expect skipped == 0
     })
   })
 }
@@ -1216,7 +1222,7 @@ fn expect_prompt_skip(kind: Str, opening: Str, lines: Str) {
     var publisher = open_tape(kind, "any of (east, west)")
     var east = keep_past_end("READ tape east", ample)
     _ = tasks.all(
-      () => play_at_full_speed(edit publisher, size, has_end: false),
+      () => play_quickly(edit publisher, size, has_end: false),
       () => discard_until_quiet(east),
     )
     if kind == "DEPOSIT" { tell(edit east, "STORED {size}") }
@@ -1283,7 +1289,7 @@ test "however much a reader writes before it reads on, its lines count and its s
       keep_past_end(opening, size - 1),
     ]
     tasks.each(edit clients, (i, client) => {
-      if i == 0 { return play_at_full_speed(edit client, size) }
+      if i == 0 { return play_quickly(edit client, size) }
       if i == 1 { return discard_until_quiet(client) }
       skipped = read_answering(edit client, size, (from, _) => {
         wait(100ms)

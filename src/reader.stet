@@ -67,6 +67,16 @@ pub fn Reader.is_nearly_full(self, played: Size) -> Bool {
   played - @position + @limits.outbox > @limits.buffer
 }
 
+// Whether it could be skipped just because the broker hasn't got round to it: it has a delivery,
+// and its connection is free to write that. Nothing can protect a buffer that's smaller than a
+// step.
+pub fn Reader.is_owed_a_turn(self, played: Size) -> Bool {
+  @is_nearly_full(played)
+    and @has_delivery()
+    and not @is_sending
+    and @limits.outbox <= @limits.buffer
+}
+
 // Returns false if the total would be too large to count.
 pub fn Reader.grant(edit self, bytes: Size) -> Bool {
   claim result == (old @granted + bytes <= Int.max_value())

@@ -6,7 +6,7 @@ import ./audience { Audience }
 import ./broker { Broker, ReaderId }
 import ./protocol
 import ./refusal { Refusal }
-import ./turns { Turns }
+import ./turns { Turns, least_lines }
 
 const stall_timeout = 60s
 
@@ -81,7 +81,7 @@ spec fn collects() -> Int { Broker.collect.calls.size }
 fn deliver_stream(edit connection: Connection, seated: Seated, receipt_buffer: Size?) {
   // **Coverage.** After `OK` and its playing's id, the reader is sent each of its deliveries once
   // and in order, and then its ending. It's sent nothing else.
-  claim before write(_, _, _, bytes) {
+  claim before write(_, _, bytes) {
     if sends() == 0 {
       if receipt_buffer is some(buffer) {
         bytes == "OK {seated.id.stream.playing} {buffer}\n"
@@ -113,7 +113,9 @@ fn deliver_stream(edit connection: Connection, seated: Seated, receipt_buffer: S
   claim never uses Connection.skip except [obey_buffered_line]
   claim before obey(given, _) { given.id == seated.id }
 
-  // **Holdups.** While it waits for credit, it doesn't count as sending.
+  // **Holdups.** While it waits for credit, it doesn't count as sending. While a delivery or its
+  // ending is being written, it does, so the stream isn't waiting for it to have a turn.
+  claim before write(_, _, _) { sends() == 0 or Broker.mark_sent.calls.size < collects() }
   claim before Broker.mark_sent(id) { id == seated.id }
   claim before Connection.read_line_or(_, _, _, _) { Broker.mark_sent.calls.size == collects() }
 
@@ -127,24 +129,24 @@ fn deliver_stream(edit connection: Connection, seated: Seated, receipt_buffer: S
     "OK {playing}\n"
   }
 
+  write(edit connection, seated, greeting)
   var turns = Turns()
-  write(edit connection, seated, edit turns, greeting)
   loop {
     invariant sends() == collects() + 1 and Broker.mark_sent.calls.size == collects()
 
     if not (turns.puts_lines_first(Clock.monotonic()) and Broker.is_catching_up(seated.id)) {
       wire = protocol.encode_delivery(Broker.collect(seated.id))
       turns.note_sent(wire.size)
-      write(edit connection, seated, edit turns, wire)
+      write(edit connection, seated, wire)
       if Broker.ending_for(seated.id) is some((ending, size)) {
-        return write(edit connection, seated, edit turns, protocol.encode_ending(ending, size))
+        return write(edit connection, seated, protocol.encode_ending(ending, size))
       }
 
       Broker.mark_sent(seated.id)
     }
 
-    // Let the other readers empty their outboxes, or this one could run the stream on past them.
-    // But a stream can move by a delivery in every turn, so it takes more than one to gain on it.
+    // It's the other connections' turn. But a stream can move by a delivery in each turn, so a
+    // reader that's behind needs more than one to gain on it.
     if Broker.is_catching_up(seated.id) and not turns.is_flooding() {
       _ = tasks.yield_now()
     } else {
@@ -152,7 +154,8 @@ fn deliver_stream(edit connection: Connection, seated: Seated, receipt_buffer: S
     }
 
     obey_next_line(edit connection, seated)
-    _ = obey_waiting_lines(edit connection, seated, edit turns)
+    (lines, _) = obey_waiting_lines(edit connection, seated, turns.share())
+    turns.note_read(lines, Clock.monotonic())
   }
 }
 
@@ -162,7 +165,7 @@ spec fn written() -> Int {
 
 // Goes on obeying lines while the socket is full, since the reader may not read again until it has
 // written them. If this fails, part of a message may have gone, so no goodbye can follow.
-fn write(edit connection: Connection, seated: Seated, edit turns: Turns, bytes: [u8]) {
+fn write(edit connection: Connection, seated: Seated, bytes: [u8]) {
   claim before Net.write_some(_, rest) { rest == bytes[written()..] }
   claim if succeeds { written() == bytes.size }
 
@@ -176,14 +179,14 @@ fn write(edit connection: Connection, seated: Seated, edit turns: Turns, bytes: 
     if size > 0 { accepted_at = Clock.monotonic() }
     if Clock.monotonic() - accepted_at >= stall_timeout { fail EndReason.aborted }
 
-    input = obey_waiting_lines(edit connection, seated, edit turns)
+    // The stream doesn't wait for this reader now, so the write is tried again after a few lines.
+    (_, input) = obey_waiting_lines(edit connection, seated, least_lines)
+    if tasks.sleep(0s) is not :woke { fail EndReason.aborted }
     if input is not :more {
       // The system makes some room long before it says so, which is why this wait is short.
       to_read: List<net.ConnId> = if input is :quiet { [connection.socket] } else { [] }
       _ = tasks.limit_waits(1s, () => Net.wait_for_any(to_read, [connection.socket]))
     }
-
-    if tasks.sleep(0s) is not :woke { fail EndReason.aborted }
   }
 }
 
@@ -210,10 +213,10 @@ fn obey_next_line(edit connection: Connection, seated: Seated) {
 // first.
 type Input = quiet | more | trouble
 
-// Obeys the lines that have arrived, up to this turn's share.
-fn obey_waiting_lines(edit connection: Connection, seated: Seated, edit turns: Turns) -> Input {
+// Obeys the lines that have arrived, up to a limit, and says how many it did.
+fn obey_waiting_lines(edit connection: Connection, seated: Seated, limit: Size) -> (Size, Input) {
   var lines: Size = 0, input: Input = :more
-  while input is :more and lines < turns.share() {
+  while input is :more and lines < limit {
     if connection.buffered().has('\n') {
       if obey_buffered_line(edit connection, seated) { lines += 1 } else { input = :trouble }
     } else {
@@ -221,8 +224,7 @@ fn obey_waiting_lines(edit connection: Connection, seated: Seated, edit turns: T
     }
   }
 
-  turns.note_read(lines, Clock.monotonic())
-  input
+  (lines, input)
 }
 
 // Adds what has arrived to a buffer that has no whole line.

@@ -1,9 +1,11 @@
 // One stream: what its publisher has sent, how much of that has been played, and its readers.
-// Every change ends by playing as much as the rule allows.
+// Every change ends by playing as much as the rule allows, unless a reader is owed a turn first.
 import ./reader { Delivery, Reader }
 import ./receipts { Receipts, nothing_is_safe_at_first, offers_are_receipts, reached_by_more }
 import ./refusal { Refusal }
-import ./rule { Offers, Rule, met_by_takers, taken_by_more, taken_by_the_needed }
+import ./rule {
+  Offers, Rule, met_by_all_or_none, met_by_takers, taken_by_more, taken_by_the_needed,
+}
 import ./tape { Tape }
 
 // A reader's place in a stream. A listener has no name, so it never counts toward the rule.
@@ -152,7 +154,8 @@ pub type Stream {
   }
 
   // **Progress.** Nothing is left waiting that a satisfying group could take, unless a deposit is a
-  // full buffer past its safe offset.
+  // full buffer past its safe offset, or the broker has first to hand a reader its delivery. That
+  // never waits for a client: a reader that's being written to holds nothing up.
   claim every method {
     if old @has_played_all_it_can() { @has_played_all_it_can() }
   }
@@ -242,6 +245,14 @@ spec fn Stream.has_played_all_it_can(self) -> Bool {
     or @played == @tape.end
     or (@kind is :deposit and @played == @receipts.safe + @sizes.buffer)
     or not @rule.can_take(1, self)
+    or (@sizes.outbox <= @sizes.buffer and any _, each in @readers { @waits_to_hand_over(each) })
+}
+
+// A SKIP plays nothing, so what was waiting for that reader goes on once its gap is handed over.
+spec fn Stream.waits_to_hand_over(self, each: Reader) -> Bool {
+  not each.is_sending
+    and (each.gap() > 0
+      or (each.outbox.size > 0 and @played - each.position > @sizes.buffer - @sizes.outbox))
 }
 
 pub fn Stream.new(take rule: Rule, sizes: Sizes, kind: Kind = :plain) -> Stream {
@@ -293,10 +304,16 @@ fn Seat.landing(self, played: Size, safe: Size?) -> Size {
 fn Stream.play(edit self) {
   claim @has_played_all_it_can()
   claim every seat: Seat { @readers.has(seat) == (old @readers).has(seat) }
+  claim @played <= old @played + @sizes.outbox
 
   if @is_cut or @playable() == 0 { return }
   step = min(@rule.allowance(self), @playable())
-  if step <= 0 { return }
+  if step <= 0 or @readers.any((_, each) => each.is_owed_a_turn(@played)) { return }
+
+  prove step <= @sizes.outbox by {
+    met_by_takers(@rule, step, self, name => step <= @sizes.outbox)
+    met_by_all_or_none(@rule, name => step <= @sizes.outbox, step <= @sizes.outbox)
+  }
 
   spec before = self
   safe = @safe()

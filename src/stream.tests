@@ -74,6 +74,24 @@ test "a reader that asks to skip keeps its outbox and its credit, and lands on w
   expect stream.collect(casual) == Delivery { at: 8, bytes: "r".bytes, gap: 0 }
 }
 
+test "a stream waits for the broker to hand over a delivery, but never for a reader to take it" {
+  var stream = stream_for("ann")
+  ann = stream.join("ann")
+  casual = stream.join(none)
+  for seat in [ann, casual] { stream.grant(seat, 100) }
+
+  stream.append("twelve bytes")
+  for _ in 0..3 { _ = stream.collect(ann) }
+
+  expect stream.played == 8
+  expect stream.collect(casual) == Delivery { at: 0, bytes: "twel".bytes, gap: 0 }
+  stream.append("and more")
+  for _ in 0..3 { _ = stream.collect(ann) }
+
+  expect stream.played == 20
+  expect stream.collect(casual) == Delivery { at: 4, bytes: "ve b".bytes, gap: 8 }
+}
+
 // ## Deposits
 
 test "a deposit is played no more than a buffer past its safe offset, whatever the credit" {
@@ -135,16 +153,23 @@ type Step =
   | send(Amount)
   | grant(Who, Amount)
   | collect(Who)
+  | mark_sent(Who)
   | skip(Who)
   | grant_all(Amount)
   | collect_all
+  | mark_all_sent
   | rejoin(Who, behind: Amount)
   | store(Who, behind: Amount)
   | store_too_much(Who)
   | store_all
 
 // `unsent` has the reader's next bytes, with none for each that it skipped.
-data ModelReader { credit: Int = 0, seen: Int = 0, unsent: List<u8?> = [] }
+data ModelReader {
+  credit: Int = 0,
+  seen: Int = 0,
+  unsent: List<u8?> = [],
+  is_sending: Bool = false,
+}
 
 data Model {
   is_deposit: Bool,
@@ -214,8 +239,17 @@ fn Model.holders(self) -> List<Who> {
   holders_among(Who.all.filter(who => not @readers[who].can_take_one()))
 }
 
+// Whether the broker could write to a reader whose buffer lacks room for the stream's next burst.
+fn Model.owes_a_turn(self) -> Bool {
+  @readers.any((_, each) => {
+    room = small.buffer - (@played - each.seen)
+    room < small.outbox and not each.unsent.is_empty() and not each.is_sending
+  })
+}
+
 fn Model.settle(edit self) {
   @feed_readers()
+  if @owes_a_turn() { return }
   while @played < @sent.size and @holders().is_empty() {
     @played += 1
     @feed_readers()
@@ -227,8 +261,13 @@ fn Model.settle(edit self) {
 data Pair { stream: Stream, model: Model, seats: Map<Who, Seat> = Map() }
 
 fn Pair.rejoin(edit self, who: Who, behind: Amount) {
+  if @seats.get(who) is some(seat) {
+    @stream.leave(seat)
+    @model.readers[who] = ModelReader { seen: @model.played }
+    @model.settle()
+  }
+
   var from = max(@model.played - behind, 0)
-  if @seats.get(who) is some(seat) { @stream.leave(seat) }
   while @model.gives_receipts(who)
       and from > @model.safe()
       and not @model.got.has((who, from - 1)) {
@@ -267,6 +306,13 @@ fn Pair.collect(edit self, who: Who) {
   expect delivery.gap == unsent.count(byte => byte is none)
   for i in 0..delivery.bytes.size { @model.got.add((who, delivery.at + i)) }
 
+  @model.readers[who].is_sending = true
+  @model.settle()
+}
+
+fn Pair.mark_sent(edit self, who: Who) {
+  @stream.mark_sent(@seats[who])
+  @model.readers[who].is_sending = false
   @model.settle()
 }
 
@@ -278,8 +324,6 @@ fn Pair.skip(edit self, who: Who) {
     skipper.unsent.push(none)
     skipper.seen += 1
   }
-
-  @model.settle()
 }
 
 fn Pair.store(edit self, who: Who, past_reached: Int) {
@@ -310,9 +354,11 @@ fn Pair.take_step(edit self, step: Step) {
     :send(size) => @send(size)
     :grant(who, bytes) => @grant(who, bytes)
     :collect(who) => @collect(who)
+    :mark_sent(who) => @mark_sent(who)
     :skip(who) => @skip(who)
     :grant_all(bytes) => for who in Who.all { @grant(who, bytes) }
     :collect_all => for who in Who.all { @collect(who) }
+    :mark_all_sent => for who in Who.all { @mark_sent(who) }
     :rejoin(who, behind) => @rejoin(who, behind)
     :store(who, behind) => @store(who, -behind)
     :store_too_much(who) => @store(who, 1)
@@ -331,8 +377,9 @@ fn Pair.take_step(edit self, step: Step) {
   }
 }
 
-// Only this group does anything more.
+// Only this group does anything more. The broker begins to write to the others, and never finishes.
 fn Pair.finish_with(edit self, group: [Who]) {
+  @take_step(:collect_all)
   @stream.mark_end()
   @model.has_end = true
   for _ in 0..small.window + small.buffer {

@@ -5,7 +5,7 @@
 // sent more lines than that, it's flooding. It then earns none until they've all been read, so that
 // it costs the others little.
 
-const least_lines = 256  // They take about as long as a full delivery does.
+pub const least_lines = 256  // They take about as long as a full delivery does.
 const first_lines = 1 << 16
 const most_lines = 1 << 20
 
