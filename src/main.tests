@@ -1446,13 +1446,17 @@ test "a reader's buffer is 1 MiB by default" {
 // ## Sharing connections
 
 fn with_room(connections: Int, streams: Size?, scenario: fn()) {
+  with_room_and_settings(connections, streams, [], scenario)
+}
+
+fn with_room_and_settings(connections: Int, streams: Size?, settings: [Text], scenario: fn()) {
   options = listener.Options { ..talk.options, max_connections: connections }
   scenarios.run(
     () => {
       run(options, streams) catch _ { return 1 }
       0
     },
-    settings: ["--listen", "127.0.0.1:8090"],
+    settings: ["--listen", "127.0.0.1:8090"] + settings,
     scenario,
   )
 }
@@ -1740,9 +1744,12 @@ test "clients that have opened or joined a stream may be silent between commands
 
 fn token_of(name: Str) -> Text { "{name}-0123456789abcdef" }
 
+fn tokens_setting() -> Text {
+  "TOKENS={["publisher", "archive", "guest"].map(name => "{name}:{token_of(name)}").join(",")}"
+}
+
 fn with_tokens(scenario: fn()) {
-  tokens = ["publisher", "archive", "guest"].map(name => "{name}:{token_of(name)}").join(",")
-  scenarios.run(main, settings: ["--listen", "127.0.0.1:8090", "TOKENS={tokens}"], scenario)
+  scenarios.run(main, settings: ["--listen", "127.0.0.1:8090", tokens_setting()], scenario)
 }
 
 fn sign_in(connection: Str, name: Str) {
@@ -1830,6 +1837,35 @@ test "signing in doesn't let a client stall" {
   with_tokens(() => {
     sign_in("guest", "guest")
     expect_closed_after_a_minute("guest")
+  })
+}
+
+// STET_MEMORY=64M has room for 64 connections.
+test "guests that sign in and say nothing more keep nobody out" {
+  with_room_and_settings(64, none, [tokens_setting()], () => {
+    for name in ["publisher", "guest"] { sign_in(name, name) }
+
+    publish("archive")
+    expect send("guest", "LISTEN tape\n") == "OK id\n"
+    _ = tasks.map_index(70, i => send("idler-{i}", "AUTH {token_of("guest")}\n"))
+    wait(5s)
+
+    sign_in("archive", "archive")
+    read_as("archive", 4)
+    sign_in("second", "publisher")
+    expect send("second", "PUBLISH other archive\n") == opened
+    expect send("guest", "CREDIT 4\n") == ""
+    expect send("publisher", "SEND 4\nabcdEND\n") == "PLAYED 4\nEND 4\n"
+    for name in ["archive", "guest"] { expect receive(name) == "DATA 0 4\nabcdEND 4\n" }
+  })
+}
+
+test "while there's room, a client may take its time after signing in" {
+  pause = each(8s, 58s)
+  with_tokens(() => {
+    sign_in("publisher", "publisher")
+    wait(pause)
+    publish("archive")
   })
 }
 
