@@ -1860,6 +1860,68 @@ test "guests that sign in and say nothing more keep nobody out" {
   })
 }
 
+// How far a client gets before it falls silent.
+type Stage =
+  | connected
+  | signing_in
+  | signed_in
+  | opening
+  | publishing
+  | sending
+  | listening
+  | granting
+
+type Stages = List<Stage> where it.size <= 4
+
+fn Stage.is_on_a_stream(self) -> Bool { self is :publishing | :sending | :listening | :granting }
+
+fn Stage.words(self, stream_name: Str) -> Text {
+  auth = "AUTH {token_of("publisher")}\n"
+  match self {
+    :connected => ""
+    :signing_in => "AUTH publ"
+    :signed_in => auth
+    :opening => "{auth}LISTEN ta"
+    :publishing => "{auth}PUBLISH {stream_name} archive\n"
+    :sending => "{auth}PUBLISH {stream_name} archive\nSEND 5\nhel"
+    :listening => "{auth}LISTEN tape\n"
+    :granting => "{auth}LISTEN tape\nCREDIT"
+  }
+}
+
+test "after 5 s of silence, a newcomer can have any connection but one that's on a stream" (
+  stages: Stages,
+) {
+  with_room_and_settings(8, none, [tokens_setting()], () => {
+    sign_in("publisher", "publisher")
+    publish("archive")
+    _ = tasks.map_index(stages.size, i => send("early-{i}", stages[i].words("early-{i}")))
+    wait(4.1s)
+
+    for i in 0..7 - stages.count(stage => stage.is_on_a_stream()) {
+      expect send("late-{i}", Stage.publishing.words("late-{i}")) == "OK\n{opened}"
+    }
+
+    wait(30s)
+    expect_refusal("last", Stage.signed_in.words("last"), "full")
+    for i, stage in stages { expect is_closed("early-{i}") == not stage.is_on_a_stream() }
+  })
+}
+
+test "a publisher whose SEND takes minutes isn't dropped for a newcomer" {
+  with_room(1, none, () => {
+    publish("archive")
+    expect send("publisher", "SEND 4\n") == ""
+    for i in 0..4 {
+      wait(40s)
+      expect_refusal("late-{i}", "PUBLISH other archive\n", "full")
+      expect send("publisher", "x") == ""
+    }
+
+    expect who() == "HELD 1 archive\narchive absent\n"
+  })
+}
+
 test "while there's room, a client may take its time after signing in" {
   pause = each(8s, 58s)
   with_tokens(() => {

@@ -58,6 +58,10 @@ pub fn handle_connection(edit connection: listener.Connection, sizes: Sizes, tok
     after access.read_opening(_, _) returned :publish(_, _, _) { Broker.open called }
   }
 
+  // Nobody who has opened or joined a stream is dropped for a newcomer.
+  claim before publishing.serve(served, _, _, _, _) { served.evict_when_full is :never }
+  claim before reading.serve(served, _, _, _, _) { served.evict_when_full is :never }
+
   // **Sharing.** A listener counts while its output is being written. That's why a refusal is
   // flushed here, since one that isn't reading could make that take minutes.
   claim before listener.Connection.send(_, _) { Audience.release never called }
