@@ -24,6 +24,8 @@ pub fn read_opening(edit connection: listener.Connection, tokens: Tokens?) -> Op
     :try_later => fail Refusal.try_later
   }
 
+  // By default, a full listener evicts a silent client only until it has sent its first line.
+  connection.evict_when_full = :any_idle
   connection.send("OK\n")
   opening = protocol.parse_opening(read_line(edit connection))
   if not may_open(caller, opening) { fail Refusal.denied }

@@ -1896,7 +1896,7 @@ test "after 5 s of silence, a newcomer can have any connection but one that's on
     sign_in("publisher", "publisher")
     publish("archive")
     _ = tasks.map_index(stages.size, i => send("early-{i}", stages[i].words("early-{i}")))
-    wait(4.1s)
+    wait(4.9s)  // Each has already been silent for 100 ms.
 
     for i in 0..7 - stages.count(stage => stage.is_on_a_stream()) {
       expect send("late-{i}", Stage.publishing.words("late-{i}")) == "OK\n{opened}"

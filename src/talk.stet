@@ -85,7 +85,9 @@ pub fn handle_connection(edit connection: listener.Connection, sizes: Sizes, tok
 }
 
 fn serve(edit connection: listener.Connection, sizes: Sizes, tokens: Tokens?) {
-  match access.read_opening(edit connection, tokens) {
+  opening = access.read_opening(edit connection, tokens)
+  connection.evict_when_full = :never
+  match opening {
     :publish(name, rule, kind) => publishing.serve(edit connection, name, rule, sizes, kind)
     :read(stream_name, name, from, playing) =>
       reading.serve(edit connection, stream_name, name, from, playing)
