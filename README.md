@@ -76,11 +76,23 @@ A refusal is `ERR word`, and closes the connection. The words are in src/refusal
 
 **Room.** Listeners may hold at most half of the server's connections, rounded down, and past that a `LISTEN` gets `ERR full`. Each counts until its connection ends, even after `END` or `CUT`. Publishers and named readers may use any free connection.
 
+A client has 60 s to sign in, and 60 s more to open or join a stream. But on a full server, a newcomer takes the place of one that hasn't done so and has been silent for 5 s. Nobody who has opened or joined a stream is dropped for a newcomer.
+
 When a new stream lacks only memory, the broker gives up a stream whose publisher has left and that only listeners still hold, beginning with the one whose publisher left first. Each of its listeners gets what was already on its way, the rest as a gap, and then `END` or `CUT`.
+
+**Keeping up.** A reader keeps up if it has credit out, and its connection takes what it's sent. It may grant in pieces of any size, and the broker reads its lines even while it's waiting to write. The stream doesn't wait for grants that are still on their way, so a reader that grants back as it reads should start with enough to cover that delay. For a stream that's played as fast as it can go, start with 1 MiB.
 
 **Slow readers.** A reader that takes under about 6 KB a second may be disconnected as stalled, if it has granted more than its connection can hold. To stay clear of that, have at most 64 KiB of credit outstanding, and grant more as the bytes are read.
 
 **Signing in.** By default, anyone who can connect may publish, listen, or take any name. To stop that, set `TOKENS=publisher:TOKEN,east:TOKEN,guest:TOKEN`, with a different random token of 16 bytes or more for each. A client then begins with `AUTH token`, and gets `OK`. Only `publisher` may publish or deposit, a reader may use only its token's name, and any token may listen. The connection isn't encrypted. If `TOKENS` is set but empty or malformed, the server doesn't start.
+
+**A hostile guest** can't keep anyone out by signing in and saying nothing, but can still crowd a server:
+
+- It can hold every listener's place for as long as it likes, which keeps other listeners out.
+- It can fill the other connections too, by signing in on new ones faster than the old ones fall silent for 5 s. Archives and publishers that aren't yet connected then get `ERR full`.
+- It can use up the broker's one core, which slows every stream. A listener that grants back each byte in a line of its own cut a stream to about 5 MB a second.
+
+No token has a quota. So give guests' tokens only to people you trust, and to withdraw one, restart the server without it.
 
 ## Deposits
 
@@ -134,7 +146,7 @@ An archive that the rule can do without may get a `GAP`, but while the publisher
 - **rule.stet** evaluates a rule, and **rule_text.stet** reads and writes one.
 - **stream.stet** paces one stream. Its bytes are in **tape.stet**, each reader's account is in **reader.stet**, and a deposit's safe offset is in **receipts.stet**. None of these does any input or output.
 - **broker.stet** holds the streams, and wakes their connections. **audience.stet** counts the listeners, and **memory.stet** works out how many streams fit.
-- **talk.stet**, **access.stet**, **publishing.stet** and **reading.stet** handle connections, in the words of **protocol.stet**.
+- **talk.stet**, **access.stet**, **publishing.stet** and **reading.stet** handle connections, in the words of **protocol.stet**. **turns.stet** shares the broker's time among readers' lines.
 - **transcript.stet** reads the wire as a client would. Only proofs use it.
 
 ## What's proved
@@ -144,10 +156,11 @@ The first two lists are about the broker's record of one stream. That a client's
 **Of a stream,** for every rule and every order of events:
 
 - It advances only over bytes that every reader of some satisfying group has granted credit for. Those bytes are queued for them, and stay queued until they're handed over or the reader leaves.
-- It advances whenever a satisfying group can take more, unless it's cut, or is a deposit that's a full buffer past its safe offset. A reader with credit can always take more once all that was queued for it has been handed over.
+- It advances whenever a satisfying group can take more, unless it's cut, is a deposit that's a full buffer past its safe offset, or has first to hand a delivery to a reader that has a gap or is close to skipping. It never waits for a reader that's being written to. A reader with credit can always take more once all that was queued for it has been handed over.
 - It's cut only by its publisher's leaving, and is complete only when the publisher has said `END` and everything has been played.
 - A reader is seated under the name that it gave, and a listener under none. Joining is refused only for a name that's taken or isn't in the rule, an offset that's too far on, or a stream that has been given up.
 - A reader skips only when it lags by more than its buffer, it sends `SKIP`, or its stream is given up. That's proved except at the moment when its own bytes are handed over, where it's only tested.
+- With a buffer of 64 KiB or more, a reader that has credit left, of what the broker has read from it, is skipped only while it's being written to, or if it sends `SKIP` or its stream is given up.
 - A stream is given up only when it's over and has no named reader, and each listener keeps what was queued for it.
 - `SKIP` takes its reader to the live edge, unless it's a deposit's named reader and the publisher hasn't left. It keeps what was queued for that reader, grants and spends no credit, plays nothing, and changes no other reader's account.
 - A reader that the rule can't do without is never skipped unless it asks, so long as its credit never reaches more than a buffer past the offset that it would resume from. It then gets no gap if it joins again from there, which it can do only while the publisher is connected. A gap that it asked for past that offset counts toward the buffer too.
@@ -169,7 +182,7 @@ The first two lists are about the broker's record of one stream. That a client's
 - Each `DATA` or `GAP` starts where the last one ended, and the first at the offset that it joined from. It gets `END` or `CUT` only when they've covered all that was played.
 - The bytes of a `DATA` are the ones that the publisher sent at that offset.
 
-These three are proved in parts, and no single claim joins them. The broker's account of each reader keeps to all three. The loop that serves a reader obeys each line once and in order, and writes all that it's handed once and in order. What it writes reads back as those same bytes and gaps. It's only tested that no code outside that loop grants a reader's credit or takes its bytes.
+These three are proved in parts, and no single claim joins them. The broker's account of each reader keeps to all three. The code that serves a reader obeys each line that it takes once and in order, and writes all that it's handed once and in order. What it writes reads back as those same bytes and gaps. It's only tested that no code outside that loop grants a reader's credit or takes its bytes.
 
 **Of the broker:**
 
@@ -179,6 +192,7 @@ These three are proved in parts, and no single claim joins them. The broker's ac
 - A reader that gives an id is seated on that playing or not at all, and is told the id of the playing that it's on. Nobody joins under a name from an offset above 0 without an id.
 - Every listener that gets in is counted, and nobody else is. The count is never over half of the connections, and a listener that fits is never refused by it. No listener stops counting while the broker is still writing to it.
 - When a stream changes, each reader that gets news from someone else's action is woken, and none without news is.
+- Before a client opens or joins a stream, its connection is marked as one that's never dropped for a newcomer.
 - With tokens, only `publisher` publishes or deposits, a reader joins only under its token's name, and no stream is looked up for a client that hasn't signed in.
 - No index or sum in its own code goes out of range, short of 2^63 readers joining one stream.
 
@@ -195,7 +209,9 @@ The proofs take Stet's libraries on trust, including that they check tokens righ
 - What the publisher is sent, including `SAFE` and the text of `WHO`'s answer, and waking the publisher.
 - That one satisfying group can take a deposit all the way to its end. Only the steps above are proved.
 - That a receipt counts after `END` or just before a close, and that a reader that stays after its `END` holds no memory.
-- That a `SKIP` is read even while its reader has a long way to catch up, and has credit for it. The test grants that credit in one line. A reader that grants in many small pieces may be sent its whole buffer first (REVIEWS.md, bug 1).
+- That a reader's lines are read in time: its grants on a busy broker, its `SKIP` behind up to a million others, and any of them while the broker is waiting to write.
+- That a write lasts only while the reader's connection is full, that a reader that's owed a delivery is soon handed it, and that a flood of lines doesn't hold a stream up.
+- That a silent client that isn't on a stream makes way for a newcomer, and that one that's on a stream doesn't.
 - That only a deposit's named readers are told the buffer's size.
 - That `WHO`'s `no-credit` and `backed-up` match what the reader has really granted and read.
 - That each valid `READ`, `LISTEN`, `SEND`, `END`, `CREDIT`, `STORED` and `SKIP` is accepted, and that a client leaves just when its connection ends.
@@ -204,6 +220,6 @@ The proofs take Stet's libraries on trust, including that they check tokens righ
 - The 60 s timeouts, the limits on lines and numbers, `ERR full` for want of connections, and shutting down.
 - How many streams and connections there's room for, and that a full server has the memory for everyone that it let in.
 
-The tests include a byte-by-byte model of a stream and a deposit, models of how connections and memory are shared, clients that race on a simulated network, an archive that crashes at random, and the built program playing 256 MiB past 101 stuck readers, 300 interviews in room for 22, 50 past listeners that pause, an interview on a full server whose listeners don't read, a deposit of 100 MiB to an archive that keeps crashing, and listeners that skip a buffer of 256 MiB.
+The tests include a byte-by-byte model of a stream and a deposit, models of how connections and memory are shared, clients that race on a simulated network, an archive that crashes at random, and the built program playing 256 MiB past 101 stuck readers, 300 interviews in room for 22, 50 past listeners that pause, an interview on a full server whose listeners don't read, a deposit of 100 MiB to an archive that keeps crashing, listeners that skip a buffer of 256 MiB, and readers that grant back in pieces among 30 or 60 others.
 
-**Neither proved nor tested:** `ERR try-later`, which needs a client with a public address. That a full server has the memory for receipts under the longest rules was only measured by hand.
+**Neither proved nor tested:** `ERR try-later`, which needs a client with a public address. That a full server has the memory for receipts under the longest rules was only measured by hand. So was that a reader that falls behind a stream at full speed gains on it again.
