@@ -766,7 +766,7 @@ test "after its END, a reader's bad lines neither count nor cost it its receipt"
   })
 }
 
-// The server is waiting to write, so it hasn't read the receipt by the time that the write fails.
+// Behind a line that it will refuse, the server hasn't read the receipt when its write fails.
 // A scene drops unread input at a reset, so test/run.stet has the case of a reader that closes.
 test "a receipt counts even if its reader is then disconnected as stalled" {
   padding = each("", "CREDIT 0\n".repeat(1000), "{"STORED 7".pad_end(9000)}\n")
@@ -1484,7 +1484,7 @@ test "of listeners that come at once, no more than their share get in" {
   })
 }
 
-// The second grant's DATA is held back, and doesn't fit in a connection that isn't being read.
+// The second grant's DATA doesn't fit in a connection that isn't being read.
 test "a listener that's refused counts while the server waits to tell it so" {
   bad_line = each("STOP", "x".repeat(4097))
   padding = "CREDIT 0\n".repeat(each(0, 1000))  // This changes where the server's reads fall.

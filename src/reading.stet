@@ -112,6 +112,7 @@ fn deliver_stream(edit connection: Connection, seated: Seated, receipt_buffer: S
   claim never uses Connection.read_line_or except [obey_next_line]
   claim never uses Connection.skip except [obey_buffered_line]
   claim before obey(given, _) { given.id == seated.id }
+  claim before obey(_, _) { obey_next_line never failed }
 
   // **Holdups.** While it waits for credit, it doesn't count as sending. While a delivery or its
   // ending is being written, it does, so the stream isn't waiting for it to have a turn.
@@ -245,6 +246,7 @@ fn is_too_long(line: [u8]) -> Bool {
 
 // Takes the buffer's first line just if it could be obeyed.
 fn obey_buffered_line(edit connection: Connection, seated: Seated) -> Bool {
+  proved require connection.buffered().has('\n')
   claim before obey(_, line) { line == (old connection).buffered().cut('\n').0 }
   claim before Connection.skip(_, size) { last obey(_, line) returned _ and size == line.size + 1 }
   claim obey.calls.size <= 1 and Connection.skip.calls.size <= 1

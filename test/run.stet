@@ -329,8 +329,7 @@ fn give_up_nothing_for_a_taken_name(port: net.Port) {
   for edit casual in paused[29..] { finish_after_pause(edit casual) }
 }
 
-// The ways in which a listener that doesn't read can make the server hold its output. If it has
-// sent more than the server has acted on, its connection holds some of that output back.
+// The ways in which a listener that doesn't read can make the server hold its output and its lines.
 type Hoarding = one_grant | unfinished_line | many_grants
 
 fn hoard(edit casual: Connection, way: Hoarding, size: Int) {
@@ -497,10 +496,10 @@ fn deposit_past_readers_that_stay(port: net.Port) {
   }
 }
 
-// Closing with output unread resets the connection. The server finds that out as it waits to write,
-// before it has read the receipt.
-fn close_right_after_a_receipt(port: net.Port, earlier_lines: Int) {
-  name = "hasty-{earlier_lines}"
+// Closing with output unread resets the connection. The server finds that out as it waits to write.
+// If an earlier line is too long, it hasn't read the receipt by then.
+fn close_right_after_a_receipt(port: net.Port, earlier_lines: Str) {
+  name = "hasty-{earlier_lines.size}"
   var publisher = open(port, "DEPOSIT {name} east"), east = open(port, "READ {name} east")
   send(edit east, "CREDIT {interview_size}\n")
   send_chunk(edit publisher, 0, 6)
@@ -512,7 +511,7 @@ fn close_right_after_a_receipt(port: net.Port, earlier_lines: Int) {
     sent += chunk_size
   }
 
-  send(edit east, "{"CREDIT 1\n".repeat(earlier_lines)}STORED 6\n")
+  send(edit east, "{earlier_lines}STORED 6\n")
   _ = tasks.sleep(100ms)
   Net.close(east.socket)
   while next_line(edit publisher) != "SAFE 6" {}
@@ -795,7 +794,9 @@ fn main() {
   })
 
   with_server(port, 32 << 20, "1G", () => {
-    for earlier_lines in [0, 2000] { close_right_after_a_receipt(port, earlier_lines) }
+    for earlier_lines in ["", "CREDIT 1\n".repeat(2000), "{"CREDIT 1".pad_end(20_000)}\n"] {
+      close_right_after_a_receipt(port, earlier_lines)
+    }
   })
 
   for (first_grant, piece) in [(ample, 16_384), (1 << 20, 16_384), (1 << 20, 4096)] {
