@@ -76,7 +76,7 @@ A refusal is `ERR word`, and closes the connection. The words are in src/refusal
 
 **Room.** Listeners may hold at most half of the server's connections, rounded down, and past that a `LISTEN` gets `ERR full`. Each counts until its connection ends, even after `END` or `CUT`. Publishers and named readers may use any free connection.
 
-A client has 60 s to sign in, and 60 s more to open or join a stream. But on a full server, a newcomer takes the place of one that hasn't done so and has been silent for 5 s. Nobody who has opened or joined a stream is dropped for a newcomer.
+A client that hasn't yet opened or joined a stream may be silent for 60 s. But on a full server, a newcomer can take its place after 5 s, even if it has signed in. Nobody who has opened or joined a stream is dropped for a newcomer.
 
 When a new stream lacks only memory, the broker gives up a stream whose publisher has left and that only listeners still hold, beginning with the one whose publisher left first. Each of its listeners gets what was already on its way, the rest as a gap, and then `END` or `CUT`.
 
