@@ -460,9 +460,13 @@ test "a reader that grants credit but doesn't read holds the stream, and misses 
   })
 }
 
+fn dial() -> Connection {
+  listener.wrap_outgoing(net.connect("127.0.0.1", 8090).into_id(), 60s)
+}
+
 // A scene's own connections read whenever they write, and this one doesn't.
 fn join_without_reading(opening: Str) -> Connection {
-  var connection = listener.wrap_outgoing(net.connect("127.0.0.1", 8090).into_id(), 60s)
+  var connection = dial()
   connection.send("{opening}\n")
   expect id_in(connection.read_line(100).utf8_lossy()) is not none
   connection
@@ -1124,7 +1128,7 @@ fn write_now(edit connection: Connection, text: Str) {
 
 // Opens "tape" on a connection that isn't the scene's.
 fn open_tape(kind: Str, rule: Str) -> Connection {
-  var connection = listener.wrap_outgoing(net.connect("127.0.0.1", 8090).into_id(), 60s)
+  var connection = dial()
   connection.send("{kind} tape {rule}\n")
   hear(edit connection, opened)
   connection
@@ -1745,7 +1749,8 @@ test "clients that have opened or joined a stream may be silent between commands
 fn token_of(name: Str) -> Text { "{name}-0123456789abcdef" }
 
 fn tokens_setting() -> Text {
-  "TOKENS={["publisher", "archive", "guest"].map(name => "{name}:{token_of(name)}").join(",")}"
+  names: List<Text> = ["publisher", "archive", "east", "west", "guest"]
+  "TOKENS={names.map(name => "{name}:{token_of(name)}").join(",")}"
 }
 
 fn with_tokens(scenario: fn()) {
@@ -1928,6 +1933,71 @@ test "while there's room, a client may take its time after signing in" {
     sign_in("publisher", "publisher")
     wait(pause)
     publish("archive")
+  })
+}
+
+// ## Clients that don't wait for replies
+
+// Signs in and sends these lines, all in one write. Returns what `send` does.
+fn send_at_once(connection: Str, name: Str, lines: Str) -> Text {
+  reply = exchange(connection, "AUTH {token_of(name)}\n{lines}")
+  if id_in(reply.trim_prefix("OK\n")) is some(id) { reply.replace(id, "id") } else { reply }
+}
+
+fn play_abcd_to_east() {
+  for name in ["publisher", "east"] { sign_in(name, name) }
+
+  publish("east")
+  read_as("east", 100)
+  expect play("abcd") == "PLAYED 4\n"
+}
+
+test "a client that signs in and opens in one write is answered in the order of its lines" {
+  (name, lines, replies) = each(
+    ("guest", "LISTEN tape\nCREDIT 4\n", "OK id\nDATA 0 4\nabcd"),
+    ("guest", "LISTEN tape\nCREDIT 2\nSKIP\n", "OK id\nDATA 0 2\nabGAP 2 2\n"),
+    ("guest", "LISTEN tape\n", "OK id\n"),
+    ("guest", "LISTEN tape\nCREDIT 4\nBOGUS\n", "OK id\nDATA 0 4\nabcdERR bad-command\n"),
+    ("guest", "LISTEN nope\n", "ERR no-stream\n"),
+    ("publisher", "PUBLISH other east\n", opened),
+  )
+  with_tokens(() => {
+    play_abcd_to_east()
+    expect send_at_once("client", name, lines) == "OK\n{replies}"
+  })
+}
+
+test "a guest that signs in and joins in one write gets both OKs, even if the stream has ended" {
+  lines = "LISTEN tape\nCREDIT 4\n"
+  with_tokens(() => {
+    play_abcd_to_east()
+    expect send_at_once("early", "guest", lines) == "OK\nOK id\nDATA 0 4\nabcd"
+    expect send("publisher", "END\n") == "END 4\n"
+    expect receive("early") == "END 4\n"
+    expect send_at_once("late", "guest", lines) == "OK\nOK id\nDATA 0 4\nabcdEND 4\n"
+  })
+}
+
+fn with_tokens_and_buffer(bytes: Int, scenario: fn()) {
+  settings: List<Text> = ["--listen", "127.0.0.1:8090", "--buffer", "{bytes}", tokens_setting()]
+  scenarios.run(main, settings: settings, scenario)
+}
+
+test "an archive that signs in and resumes in one write can finish its deposit" {
+  with_tokens_and_buffer(8, () => {
+    for name in ["publisher", "east"] { sign_in(name, name) }
+
+    deposit("east")
+    id = id_in(exchange("east", "READ tape east\nCREDIT 8\n")) else panic("east didn't get in")
+    expect send("publisher", "SEND 8\nabcdefghEND\n") == "PLAYED 8\n"
+    expect receive("east") == "DATA 0 8\nabcdefghEND 8\n"
+    close("east")
+
+    var east = dial()
+    tell(edit east, "AUTH {token_of("east")}\nREAD tape east 4 {id}\nSTORED 4\nCREDIT 4")
+    hear_last(edit east, "OK\nOK {id} 8\nDATA 4 4\nefghEND 8\n")
+    tell(edit east, "STORED 8")
+    expect receive("publisher") == "SAFE 4\nSAFE 8\nEND 8\n"
   })
 }
 

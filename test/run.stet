@@ -747,14 +747,58 @@ fn play_past_a_flood(port: net.Port, line: Str, reads: Bool) {
   for socket in [stuck.socket, flooder.socket] { Net.close(socket) }
 }
 
+// ## Signing in
+
+const all_tokens: Setting =
+  "publisher:publisher-0123456789ab,east:east-0123456789ab,west:west-0123456789ab"
+
+fn sign_in(port: net.Port, name: Str, opening: Str) -> Connection {
+  var connection = open(port, "AUTH {name}-0123456789ab")
+  send(edit connection, "{opening}\n")
+  check(next_line(edit connection).starts_with("OK "), "OK for {opening}")
+  connection
+}
+
+// West reads nothing until it's all over, so its last grant comes in the middle of a DATA.
+fn sign_in_and_join_at_once(port: net.Port, size: Int) {
+  var active: List<Connection> = [
+    sign_in(port, "publisher", "PUBLISH s any of (east, west)"),
+    sign_in(port, "east", "READ s east"),
+  ]
+  send(edit active[1], "CREDIT {size}\n")
+  for at in 0..size by chunk_size {
+    send_chunk(edit active[0], at)
+    expect_messages(edit active[1], ["DATA {at} {chunk_size}"])
+  }
+
+  var west = dial(port, "AUTH west-0123456789ab\nREAD s west\nCREDIT {size}")
+  _ = tasks.sleep(200ms)
+  send(edit west, "CREDIT 1\n")
+  _ = tasks.sleep(200ms)
+  send(edit active[0], "END\n")
+
+  expect_messages(edit west, ["OK"])
+  check(next_line(edit west).starts_with("OK "), "the playing's id")
+  check(read_answering(edit west, size, (_, _) => "") == 0, "west to miss nothing")
+  expect_close(edit west)
+}
+
 fn with_server<E>(port: net.Port, buffer: Int, memory: Setting, run_checks: fn() fails E) {
+  with_settings(port, buffer, [exec.EnvVar { name: "STET_MEMORY", value: memory }], run_checks)
+}
+
+fn with_settings<E>(
+  port: net.Port,
+  buffer: Int,
+  variables: List<exec.EnvVar>,
+  run_checks: fn() fails E,
+) {
   program = Env.get("PROGRAM") else panic("PROGRAM isn't set")
   command = exec.any_program(program, ["--listen", "127.0.0.1:{port}", "--buffer", "{buffer}"])
-  limit = exec.EnvVar { name: "STET_MEMORY", value: memory }
   :started(server) = exec.start(command, exec.Start {
     output: :pipe,
     error: :inherit,
-    settings: [limit],
+    settings: variables,
   }) else panic("the server didn't start")
 
   if Exec.stream(server, :output)?.next() is none { panic("the server didn't start") }
@@ -787,6 +831,12 @@ fn main() {
     leave_by_closing_one_direction(port)
     ask_about_the_longest_rule(port)
   })
+
+  for size in [1 << 20, 32 << 20] {
+    with_settings(port, size, [exec.EnvVar { name: "TOKENS", value: all_tokens }], () => {
+      sign_in_and_join_at_once(port, size)
+    })
+  }
 
   with_server(port, 1 << 20, "128M", () => {
     deposit_past_crashes(port)
