@@ -15,6 +15,19 @@ pub spec fn is_signed_in_as(name: Str) -> Bool {
 
 // Reads a connection's opening. If the server has tokens, the client has to sign in first.
 pub fn read_opening(edit connection: listener.Connection, tokens: Tokens?) -> Opening {
+  // It sends one OK if the client has signed in, and nothing else.
+  claim before listener.Connection.send(_, bytes) {
+    bytes == "OK\n" and is_signed_in() and listener.Connection.send never called
+  }
+
+  claim not is_signed_in() or listener.Connection.send called
+  claim if succeeds { listener.Connection.send never failed }
+  claim never uses network.io except [
+    listener.Connection.send,
+    listener.Connection.read_line,
+    auth_throttle.verify_token_text,
+  ]
+
   required = tokens else return protocol.parse_opening(read_line(edit connection))
 
   token = protocol.parse_auth(read_line(edit connection)) else fail Refusal.denied

@@ -24,6 +24,9 @@ data Options is cli.Cli {
 // This makes the claims about a connection cover all that's done to the streams.
 claim never uses Broker except [talk.handle_connection]
 
+// And all that's written to a client.
+claim never uses network.io except [listener.serve, talk.handle_connection, talk.send_goodbye]
+
 // Only a publisher's connection can open, add to, end or cut a stream.
 claim never uses Broker.open except [publishing.serve]
 claim never uses Broker.append except [publishing.serve]

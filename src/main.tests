@@ -2001,6 +2001,113 @@ test "an archive that signs in and resumes in one write can finish its deposit" 
   })
 }
 
+// Where a client ends a write, after one of its lines. It never reads between them.
+type Break = same_write | next_write | next_write_later | within_next_line
+
+fn write_in_pieces(edit client: Connection, lines: [Text], breaks: [Break]) {
+  var pending = ""
+  for i, line in lines {
+    split: Break = if i == 0 { :same_write } else { breaks[i - 1] }
+    head = if split is :within_next_line { 2 } else { 0 }
+    pending.add(line[..head])
+    if split is not :same_write { write_now(edit client, replace(edit pending, "")) }
+    if split is :next_write_later | :within_next_line { wait(200ms) }
+    pending.add("{line[head..]}\n")
+  }
+
+  write_now(edit client, pending)
+}
+
+// Expects DATA that's part of `audio`, and gaps, each starting where the last ended. Returns how
+// far they reached, how many bytes were skipped, and the line that followed.
+fn hear_audio(edit reader: Connection, audio: Str) -> (Int, Int, Text) {
+  var covered = 0, skipped = 0
+  loop {
+    line = reader.read_line(100).utf8_lossy()
+    [kind, _, size_text] = line.words().list() else return (covered, skipped, line)
+    size = size_text.to_int() else panic("unexpected: {line}")
+    expect size > 0 and kind is "DATA" | "GAP" and line == "{kind} {covered} {size}"
+    if kind == "GAP" { skipped += size } else { hear(edit reader, audio[covered..covered + size]) }
+    covered += size
+  }
+}
+
+type Wish = little | plenty | skip
+type Wishes = List<Wish> where it.size <= 3
+type Finale = end | cut | unknown_line | long_line
+
+// The audio is more than a scene's connection holds, so lines also come in the middle of a DATA.
+test "however a reader's lines are split, every byte that it's sent is in its place" (
+  is_archive: Bool,
+  wishes: Wishes,
+  finale: Finale,
+  breaks: [Break; 6],
+) {
+  audio = interview.repeat(3000)
+  var lines: List<Text> = if is_archive {
+    ["AUTH {token_of("west")}", "READ tape west"]
+  } else {
+    ["AUTH {token_of("guest")}", "LISTEN tape"]
+  }
+
+  for wish in wishes + [:plenty] {
+    lines.push(
+      if wish is :skip { "SKIP" } else { "CREDIT {if wish is :little { 3 } else { ample }}" }
+    )
+  }
+
+  if finale is :unknown_line { lines.push("BOGUS") }
+  if finale is :long_line { lines.push("x".repeat(5000)) }
+  with_tokens_and_buffer(4 * chunk, () => {
+    for name in ["publisher", "east"] { sign_in(name, name) }
+
+    deposit("any of (east, west)")
+    reply = exchange("east", "READ tape east\nCREDIT {ample}\n")
+    id = id_in(reply) else panic("unexpected: {reply}")
+    for at in 0..audio.size by 48_000 {
+      _ = play(audio[at..at + 48_000])
+      _ = receive("east")
+    }
+
+    var reader = dial()
+    write_in_pieces(edit reader, lines, breaks)
+    wait(1s)
+    if finale is :end { _ = send("publisher", "END\n") }
+    if finale is :cut { close("publisher") }
+
+    hear(edit reader, if is_archive { "OK\nOK {id} {4 * chunk}\n" } else { "OK\nOK {id}\n" })
+    (covered, skipped, last_line) = hear_audio(edit reader, audio)
+    expect skipped == 0 or (wishes.has(:skip) and not is_archive)
+    match finale {
+      :end => expect last_line == "END {audio.size}" and covered == audio.size
+      :cut => expect last_line == "CUT {audio.size}" and covered == audio.size
+      :unknown_line | :long_line => expect last_line == "ERR bad-command" and covered > 0
+    }
+
+    hear_last(edit reader, "")
+  })
+}
+
+test "however a publisher's lines are split, it's answered in their order" (breaks: [Break; 5]) {
+  last_line = each("BOGUS", "x".repeat(5000))
+  lines: List<Text> = [
+    "AUTH {token_of("publisher")}",
+    "PUBLISH tape east",
+    "WHO",
+    "END",
+    "WHO",
+    last_line,
+  ]
+  with_tokens(() => {
+    var publisher = dial()
+    write_in_pieces(edit publisher, lines, breaks)
+    hear_last(
+      edit publisher,
+      "OK\n{opened}HELD 1 east\neast absent\nEND 0\nFREE\nERR bad-command\n",
+    )
+  })
+}
+
 // ## Stopping
 
 test "a shutdown tells an idle client, and doesn't wait for it" {

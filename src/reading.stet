@@ -6,6 +6,7 @@ import ./audience { Audience }
 import ./broker { Broker, ReaderId }
 import ./protocol
 import ./refusal { Refusal }
+import ./stream { Stale }
 import ./turns { Turns, least_lines }
 
 const stall_timeout = 60s
@@ -20,15 +21,20 @@ pub fn serve(edit connection: Connection, stream_name: Str, name: Str?, from: Si
   }
 
   claim before deliver_stream(_, given, _) { last Broker.join returned id and id == given.id }
+  claim deliver_stream.calls.size <= 1
+  claim (write never failed) or fails EndReason.aborted or fails Stale {}
+  claim before Net.shutdown(_) { deliver_stream returned _ }
   claim never uses write except [deliver_stream]
   claim never uses Net.write_some except [
     write,
+    Connection.flush,
     Connection.read_line,
     Connection.read_line_or,
     Connection.skip_line,
     Connection.fill_buffer,
   ]
   claim never uses network.io except [
+    Connection.flush,
     Net.write_some,
     Net.wait_for_any,
     Connection.read_line,
@@ -96,6 +102,12 @@ fn deliver_stream(edit connection: Connection, seated: Seated, receipt_buffer: S
         and bytes == protocol.encode_ending(ending, size)
     }
   }
+
+  // Nothing is left out, however it ends, unless a write fails.
+  claim if succeeds { sends() == collects() + 2 }
+  claim after Broker.collect(_) returned _ { write called }
+  claim before write(_, _, _) { write never failed }
+  claim (write never failed) or fails EndReason.aborted or fails Stale {}
 
   claim before Broker.collect(id) {
     id == seated.id and sends() == collects() + 1 and write never failed
@@ -167,8 +179,11 @@ spec fn written() -> Int {
 // Goes on obeying lines while the socket is full, since the reader may not read again until it has
 // written them. If this fails, part of a message may have gone, so no goodbye can follow.
 fn write(edit connection: Connection, seated: Seated, bytes: [u8]) {
-  claim before Net.write_some(_, rest) { rest == bytes[written()..] }
-  claim if succeeds { written() == bytes.size }
+  claim before Net.write_some(socket, rest) {
+    socket == (old connection).socket and rest == bytes[written()..]
+  }
+
+  claim if succeeds { written() == bytes.size } else { fails EndReason.aborted or fails Stale {} }
 
   var at = 0, accepted_at = Clock.monotonic()
   while at < bytes.size {

@@ -68,13 +68,34 @@ pub fn handle_connection(edit connection: listener.Connection, sizes: Sizes, tok
   claim before listener.Connection.flush(_) { Audience.release never called }
   claim before Net.write_some(_, _) { Audience.release never called }
 
+  // **Replies.** A client is sent what `read_opening` claims, then what its `serve` does, and then
+  // perhaps a refusal. Nothing else writes to it.
+  claim never uses network.io except [
+    access.read_opening,
+    publishing.serve,
+    reading.serve,
+    refuse,
+    listener.Connection.flush,
+  ]
+  claim access.read_opening.calls.size <= 1 and refuse.calls.size <= 1
+  claim publishing.serve.calls.size + reading.serve.calls.size <= 1
+  claim before reading.serve(_, _, _, _, _) { access.read_opening returned _ }
+  claim before refuse(_, refusal) { serve failed Refusal(refusal) }
+  claim after serve(_, _, _) failed Refusal(_) { refuse called }
+
+  // A Connection may hold back what it's given, and send it in any later read. A reader's messages
+  // go around it, so it must hold nothing by then. Nothing may follow one that was broken off.
+  claim before reading.write(_, _, _) {
+    after listener.Connection.send(_, _) returned _ { listener.Connection.flush returned _ }
+  }
+
+  claim before listener.Connection.send(_, _) { reading.write never failed }
+  claim (reading.write never failed) or fails listener.EndReason.aborted
+
   _visit = Visit { socket: connection.socket.key() }
   serve(edit connection, sizes, tokens) catch e {
     match e {
-      Refusal(refusal) => {
-        connection.send(refusal_line(refusal))
-        connection.flush()
-      }
+      Refusal(refusal) => refuse(edit connection, refusal)
       listener.EndReason(reason) => {
         if reason is :too_long { connection.flush() }
         fail reason
@@ -94,8 +115,30 @@ fn serve(edit connection: listener.Connection, sizes: Sizes, tokens: Tokens?) {
   }
 }
 
+fn refuse(edit connection: listener.Connection, refusal: Refusal) {
+  claim before listener.Connection.send(_, bytes) {
+    bytes == "ERR {refusal.word}\n" and listener.Connection.send never called
+  }
+
+  claim if succeeds { listener.Connection.send returned _ }
+  claim never uses network.io except [listener.Connection.send, listener.Connection.flush]
+
+  connection.send(refusal_line(refusal))
+  connection.flush()
+}
+
 // The listener calls this whenever a connection ends, unless handle_connection returned normally.
 pub fn send_goodbye(socket: net.Conn, reason: listener.EndReason) {
+  // It's one line, and never follows a message that may have been broken off.
+  claim before Net.write(_, bytes) {
+    reason is not :aborted | :stopped(_)
+      and Net.write never called
+      and any refusal: Refusal { bytes == "ERR {refusal.word}\n" }
+  }
+
+  claim never uses network.io except [Net.write]
+  claim never uses Net.write except [Net.write]
+
   refusal: Refusal = match reason {
     :full => :full
     :draining => :stopping
