@@ -142,6 +142,7 @@ fn deliver_stream(edit connection: Connection, seated: Seated, receipt_buffer: S
     "OK {playing}\n"
   }
 
+  connection.flush()  // The reply to AUTH may have been held back, and `write` would overtake it.
   write(edit connection, seated, greeting)
   var turns = Turns()
   loop {
