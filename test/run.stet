@@ -609,9 +609,9 @@ fn play_to_crowd(edit publisher: Connection, crowd: [Connection], watched: [net.
   )
 }
 
-fn grant_back_in_a_crowd(port: net.Port, first_grant: Int, piece: Int) {
+fn grant_back_in_a_crowd(port: net.Port, others: Int, first_grant: Int, piece: Int) {
   var publisher = open(port, "PUBLISH busy east")
-  var crowd = List.filled_by(30, _ => open_with_credit(port, "LISTEN busy", ample))
+  var crowd = List.filled_by(others, _ => open_with_credit(port, "LISTEN busy", ample))
   crowd.push(open_with_credit(port, "READ busy east", ample))
   var clients: List<Connection> = [publisher, open_with_credit(port, "LISTEN busy", first_grant)]
   watched = [clients[1].socket]
@@ -687,8 +687,8 @@ fn skip_after_a_million_lines(port: net.Port) {
   check(skipped > interview_size / 2, "most of the stream to be skipped, and not {skipped} bytes")
 }
 
-// East reads nothing while it writes, and is slower than the server.
-fn grant_back_in_small_pieces(port: net.Port, piece: Int, size: Int) {
+// East reads nothing while it writes, and may be slower than the server.
+fn grant_back_in_small_pieces(port: net.Port, piece: Int, size: Int, delay: Duration) {
   var active: List<Connection> = [
     open(port, "PUBLISH busy east"),
     open_with_credit(port, "READ busy east", ample),
@@ -696,12 +696,36 @@ fn grant_back_in_small_pieces(port: net.Port, piece: Int, size: Int) {
   tasks.each(edit active, (i, client) => {
     if i == 0 { return publish(edit client, size) }
     skipped = read_answering(edit client, size, (from, to) => {
-      _ = tasks.sleep(1ms)
+      _ = tasks.sleep(delay)
       grants(piece, from, to)
     })
 
     check(skipped == 0, "east to miss nothing")
   })
+}
+
+// How long east takes to get 16 MiB, beside listeners that grant back what they read in pieces.
+fn time_past_granters(port: net.Port, listeners: Int, piece: Int) -> Duration {
+  size = 16 << 20
+  var active: List<Connection> = [open(port, "PUBLISH busy east"), open(port, "READ busy east")]
+  var granters = List.filled_by(listeners, _ => open_with_credit(port, "LISTEN busy", ample))
+  started = Clock.monotonic()
+  tasks.cancel_when_with(
+    edit granters,
+    () => tasks.each(edit active, (i, client) => {
+      if i == 0 { publish(edit client, size) } else { keep_up(edit client, size, ample) }
+    }),
+    lent => {
+      tasks.each(edit lent, (_, granter) => {
+        _ = read_answering(edit granter, size, (from, to) => grants(piece, from, to)) catch _ {
+          check(tasks.is_canceled(), "a listener to stay connected")
+        }
+      })
+
+      _ = tasks.sleep(forever)
+    },
+  )
+  Clock.monotonic() - started
 }
 
 // Several readers release a whole window at once.
@@ -850,12 +874,18 @@ fn main() {
   })
 
   for (first_grant, piece) in [(ample, 16_384), (1 << 20, 16_384), (1 << 20, 4096)] {
-    with_server(port, 1 << 20, "1G", () => grant_back_in_a_crowd(port, first_grant, piece))
+    with_server(port, 1 << 20, "1G", () => grant_back_in_a_crowd(port, 30, first_grant, piece))
   }
 
+  with_server(port, 1 << 20, "1G", () => grant_back_in_a_crowd(port, 0, ample, 64))
+  with_server(port, 1 << 20, "1G", () => {
+    took = time_past_granters(port, 10, 1)
+    check(took < 5s, "listeners that grant by the byte not to hold east up for {took}")
+  })
+
   with_server(port, 1 << 20, "1G", () => deposit_in_a_crowd(port))
-  for (piece, size) in [(64, busy_size), (1, 8 << 20)] {
-    with_server(port, 1 << 20, "1G", () => grant_back_in_small_pieces(port, piece, size))
+  for (piece, size, delay) in [(64, busy_size, 1ms), (1, 8 << 20, 1ms), (1, 4 << 20, 0ms)] {
+    with_server(port, 1 << 20, "1G", () => grant_back_in_small_pieces(port, piece, size, delay))
   }
 
   for (line, reads) in [("CREDIT 0", false), ("CREDIT 1", true)] {
