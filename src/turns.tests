@@ -1,0 +1,53 @@
+// A reader is sent runs of equal deliveries, one in each turn.
+type DataSize = Int where 1 <= it <= 65_536
+type Repeats = Int where 1 <= it <= 3000
+type Runs = List<(DataSize, Repeats)> where it.size <= 5
+
+type Piece = Int where 1 <= it <= 65_536
+
+// Reads what it may of the `waiting` lines, and returns how many that was.
+fn Turns.read_from(edit self, edit waiting: Int) -> Size {
+  lines = Size.of(min(waiting, @share())) else panic("a negative count")
+  @note_read(lines, Clock.monotonic())
+  waiting -= lines
+  lines
+}
+
+test "whatever its pieces, a reader has little more read than one that grants 64 bytes at a time" (
+  runs: Runs,
+  piece: Piece,
+) {
+  var turns = Turns(), sent = 0, waiting = 0, lines_read = 0, count = 0
+  for (size, repeats) in runs {
+    for _ in 0..repeats {
+      turns.note_sent(size)
+      waiting += (sent + size) / piece - sent / piece
+      sent += size
+      lines_read += turns.read_from(edit waiting)
+      count += 1
+      expect lines_read <= 65_536 + sent / 64 + 256 * count
+    }
+  }
+}
+
+// It may begin with a flood of grants, and it may answer several deliveries together.
+test "a reader whose lines each cover 64 bytes or a whole DATA has them read as fast as they come" (
+  runs: Runs,
+  piece: Piece,
+) {
+  together = each(1, 8)
+  var turns = Turns(), waiting = each(0, 100_000)
+  step = max(piece, 64)
+  for (size, repeats) in runs {
+    for _ in 0..repeats {
+      left_over = waiting
+      for _ in 0..together {
+        turns.note_sent(size)
+        waiting += size.ceil_div(step)
+      }
+
+      _ = turns.read_from(edit waiting)
+      expect waiting <= left_over
+    }
+  }
+}
