@@ -144,7 +144,7 @@ fn deliver_stream(edit connection: Connection, seated: Seated, receipt_buffer: S
 
   connection.flush()  // The reply to AUTH may have been held back, and `write` would overtake it.
   write(edit connection, seated, greeting)
-  var turns = Turns()
+  var turns = Turns(gives_receipts: receipt_buffer is not none)
   loop {
     invariant sends() == collects() + 1 and Broker.mark_sent.calls.size == collects()
 

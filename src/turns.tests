@@ -36,18 +36,41 @@ test "a reader whose lines each cover 64 bytes or a whole DATA has them read as 
   piece: Piece,
 ) {
   together = each(1, 8)
-  var turns = Turns(), waiting = each(0, 100_000)
+  lines_for_each = each(1, 2)  // The second is a receipt.
+  var turns = Turns(gives_receipts: lines_for_each == 2), waiting = each(0, 100_000)
   step = max(piece, 64)
   for (size, repeats) in runs {
     for _ in 0..repeats {
       left_over = waiting
       for _ in 0..together {
         turns.note_sent(size)
-        waiting += size.ceil_div(step)
+        waiting += lines_for_each * size.ceil_div(step)
       }
 
       _ = turns.read_from(edit waiting)
       expect waiting <= left_over
     }
+  }
+}
+
+test "a flood gets what its reader has earned, or else the least share" {
+  var turns = Turns()
+  for (bytes, share) in [(0, 256), (65_536, 1024), (100, 256)] {
+    turns.note_read(turns.share(), Clock.monotonic())
+    turns.note_sent(Size(bytes))
+    expect turns.is_flooding() and turns.share() == share
+  }
+
+  turns.note_read(255, Clock.monotonic())
+  expect not turns.is_flooding()
+}
+
+test "a flood is put ahead of old audio for its first second" {
+  start = Clock.monotonic()
+  var turns = Turns()
+  expect not turns.puts_lines_first(start)
+  for elapsed in [0ms, 999ms, 1s, 1h] {
+    turns.note_read(turns.share(), start + elapsed)
+    expect turns.puts_lines_first(start + elapsed) == (elapsed < 1s)
   }
 }

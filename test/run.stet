@@ -577,6 +577,13 @@ fn grants(piece: Int, from: Int, to: Int) -> Text {
   "CREDIT {piece}\n".repeat(to / piece - from / piece)
 }
 
+fn receipts(piece: Int, from: Int, to: Int) -> Text {
+  var lines = ""
+  for count in from / piece..to / piece { lines.add("STORED {(count + 1) * piece}\n") }
+
+  lines
+}
+
 // A crowd has to take less time to read than the server takes to write to it, or that isn't busy.
 fn discard_to_end(reader: Connection) {
   var bytes = List<u8>()
@@ -622,8 +629,9 @@ fn grant_back_in_a_crowd(port: net.Port, others: Int, first_grant: Int, piece: I
   })
 }
 
-// Both archives give receipts, and west also grants each DATA back.
-fn deposit_in_a_crowd(port: net.Port) {
+// Both archives give receipts, and west also grants each DATA back. With a `piece`, west sends a
+// grant and a receipt for each of those.
+fn deposit_in_a_crowd(port: net.Port, piece: Int?) {
   var clients: List<Connection> = [open(port, "DEPOSIT busy any of (east, west)")]
   for name in ["east", "west"] {
     clients.push(open_with_credit(port, "READ busy {name}", ample))
@@ -634,6 +642,7 @@ fn deposit_in_a_crowd(port: net.Port) {
   tasks.each(edit clients, (i, client) => {
     if i == 0 { return play_to_crowd(edit client, crowd, watched) }
     skipped = read_answering(edit client, busy_size, (from, to) => {
+      if i == 2 and piece is some(size) { return grants(size, from, to) + receipts(size, from, to) }
       receipt = if to / window > from / window { "STORED {to}\n" } else { "" }
       if i == 2 { "CREDIT {to - from}\n{receipt}" } else { receipt }
     })
@@ -883,7 +892,8 @@ fn main() {
     check(took < 5s, "listeners that grant by the byte not to hold east up for {took}")
   })
 
-  with_server(port, 1 << 20, "1G", () => deposit_in_a_crowd(port))
+  with_server(port, 1 << 20, "1G", () => deposit_in_a_crowd(port, none))
+  with_server(port, 1 << 20, "1G", () => deposit_in_a_crowd(port, 64))
   for (piece, size, delay) in [(64, busy_size, 1ms), (1, 8 << 20, 1ms), (1, 4 << 20, 0ms)] {
     with_server(port, 1 << 20, "1G", () => grant_back_in_small_pieces(port, piece, size, delay))
   }
