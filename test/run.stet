@@ -713,16 +713,23 @@ fn grant_back_in_small_pieces(port: net.Port, piece: Int, size: Int, delay: Dura
   })
 }
 
+data Crowd { listeners: Size, first_grant: Int, easts_credit: Int }
+
 // How long east takes to get 16 MiB, beside listeners that grant back what they read in pieces.
-fn time_past_granters(port: net.Port, listeners: Int, piece: Int) -> Duration {
+fn time_past_granters(port: net.Port, crowd: Crowd, piece: Int) -> Duration {
   size = 16 << 20
   var active: List<Connection> = [open(port, "PUBLISH busy east"), open(port, "READ busy east")]
-  var granters = List.filled_by(listeners, _ => open_with_credit(port, "LISTEN busy", ample))
+  var granters =
+    List.filled_by(crowd.listeners, _ => open_with_credit(port, "LISTEN busy", crowd.first_grant))
   started = Clock.monotonic()
   tasks.cancel_when_with(
     edit granters,
     () => tasks.each(edit active, (i, client) => {
-      if i == 0 { publish(edit client, size) } else { keep_up(edit client, size, ample) }
+      if i == 0 {
+        publish(edit client, size)
+      } else {
+        keep_up(edit client, size, crowd.easts_credit)
+      }
     }),
     lent => {
       tasks.each(edit lent, (_, granter) => {
@@ -734,7 +741,10 @@ fn time_past_granters(port: net.Port, listeners: Int, piece: Int) -> Duration {
       _ = tasks.sleep(forever)
     },
   )
-  Clock.monotonic() - started
+  took = Clock.monotonic() - started
+  for granter in granters { Net.close(granter.socket) }
+
+  took
 }
 
 // Several readers release a whole window at once.
@@ -840,6 +850,21 @@ fn with_settings<E>(
   check(exec.stop(server, :term, 10s) is :exited(0), "the server to stop cleanly")
 }
 
+// The machine may be busy, so a time that's too long is tried again.
+fn compare_pieces(port: net.Port, crowd: Crowd) {
+  var usual = 0s
+  with_server(port, 1 << 20, "1G", () => { usual = time_past_granters(port, crowd, 64) })
+  for piece in [8, 1] {
+    var took = forever
+    for _ in 0..3 {
+      with_server(port, 1 << 20, "1G", () => { took = time_past_granters(port, crowd, piece) })
+      if took < usual * 4 { break }
+    }
+
+    check(took < usual * 4, "pieces of {piece} in {crowd} to take about {usual}, and not {took}")
+  }
+}
+
 // A scene can't set a variable to nothing.
 fn refuse_to_start(port: net.Port, tokens: Setting) {
   program = Env.get("PROGRAM") else panic("PROGRAM isn't set")
@@ -888,9 +913,16 @@ fn main() {
 
   with_server(port, 1 << 20, "1G", () => grant_back_in_a_crowd(port, 0, ample, 64))
   with_server(port, 1 << 20, "1G", () => {
-    took = time_past_granters(port, 10, 1)
+    crowd = Crowd { listeners: 10, first_grant: ample, easts_credit: ample }
+    took = time_past_granters(port, crowd, 1)
     check(took < 5s, "listeners that grant by the byte not to hold east up for {took}")
   })
+
+  for easts_credit in [ample, 4096] {
+    for first_grant in [ample, chunk_size] {
+      compare_pieces(port, Crowd { listeners: 2, first_grant, easts_credit })
+    }
+  }
 
   with_server(port, 1 << 20, "1G", () => deposit_in_a_crowd(port, none))
   with_server(port, 1 << 20, "1G", () => deposit_in_a_crowd(port, 64))
