@@ -87,7 +87,7 @@ spec fn collects() -> Int { Broker.collect.calls.size }
 fn deliver_stream(edit connection: Connection, seated: Seated, receipt_buffer: Size?) {
   // **Coverage.** After `OK` and its playing's id, the reader is sent each of its deliveries once
   // and in order, and then its ending. It's sent nothing else.
-  claim before write(_, _, bytes) {
+  claim before write(_, _, _, bytes) {
     if sends() == 0 {
       if receipt_buffer is some(buffer) {
         bytes == "OK {seated.id.stream.playing} {buffer}\n"
@@ -106,7 +106,7 @@ fn deliver_stream(edit connection: Connection, seated: Seated, receipt_buffer: S
   // Nothing is left out, however it ends, unless a write fails.
   claim if succeeds { sends() == collects() + 2 }
   claim after Broker.collect(_) returned _ { write called }
-  claim before write(_, _, _) { write never failed }
+  claim before write(_, _, _, _) { write never failed }
   claim (write never failed) or fails EndReason.aborted or fails Stale {}
 
   claim before Broker.collect(id) {
@@ -128,7 +128,7 @@ fn deliver_stream(edit connection: Connection, seated: Seated, receipt_buffer: S
 
   // **Holdups.** While it waits for credit, it doesn't count as sending. While a delivery or its
   // ending is being written, it does, so the stream isn't waiting for it to have a turn.
-  claim before write(_, _, _) { sends() == 0 or Broker.mark_sent.calls.size < collects() }
+  claim before write(_, _, _, _) { sends() == 0 or Broker.mark_sent.calls.size < collects() }
   claim before Broker.mark_sent(id) { id == seated.id }
   claim before Connection.read_line_or(_, _, _, _) { Broker.mark_sent.calls.size == collects() }
 
@@ -143,17 +143,17 @@ fn deliver_stream(edit connection: Connection, seated: Seated, receipt_buffer: S
   }
 
   connection.flush()  // The reply to AUTH may have been held back, and `write` would overtake it.
-  write(edit connection, seated, greeting)
   var turns = Turns(gives_receipts: receipt_buffer is not none)
+  write(edit connection, seated, edit turns, greeting)
   loop {
     invariant sends() == collects() + 1 and Broker.mark_sent.calls.size == collects()
 
     if not (turns.puts_lines_first(Clock.monotonic()) and Broker.is_catching_up(seated.id)) {
       wire = protocol.encode_delivery(Broker.collect(seated.id))
       turns.note_sent(wire.size)
-      write(edit connection, seated, wire)
+      write(edit connection, seated, edit turns, wire)
       if Broker.ending_for(seated.id) is some((ending, size)) {
-        return write(edit connection, seated, protocol.encode_ending(ending, size))
+        return write(edit connection, seated, edit turns, protocol.encode_ending(ending, size))
       }
 
       Broker.mark_sent(seated.id)
@@ -164,7 +164,7 @@ fn deliver_stream(edit connection: Connection, seated: Seated, receipt_buffer: S
     if Broker.is_catching_up(seated.id) and not turns.is_flooding() {
       _ = tasks.yield_now()
     } else {
-      _ = tasks.sleep(0s)
+      _ = give_way(seated, edit turns)
     }
 
     obey_next_line(edit connection, seated)
@@ -173,13 +173,22 @@ fn deliver_stream(edit connection: Connection, seated: Seated, receipt_buffer: S
   }
 }
 
+// Lets the other connections have their turn. Returns false if this one has been canceled.
+fn give_way(seated: Seated, edit turns: Turns) -> Bool {
+  if not turns.is_flooding() { return tasks.sleep(0s) is :woke }
+  before = Broker.progress(seated.id.stream)
+  has_woken = tasks.sleep(turns.pause(Clock.monotonic())) is :woke
+  if Broker.progress(seated.id.stream) != before { turns.note_moved(Clock.monotonic()) }
+  has_woken
+}
+
 spec fn written() -> Int {
   Net.write_some.calls.sum(call => if call.result is :sent(size) { size } else { 0 })
 }
 
 // Goes on obeying lines while the socket is full, since the reader may not read again until it has
 // written them. If this fails, part of a message may have gone, so no goodbye can follow.
-fn write(edit connection: Connection, seated: Seated, bytes: [u8]) {
+fn write(edit connection: Connection, seated: Seated, edit turns: Turns, bytes: [u8]) {
   claim before Net.write_some(socket, rest) {
     socket == (old connection).socket and rest == bytes[written()..]
   }
@@ -197,8 +206,9 @@ fn write(edit connection: Connection, seated: Seated, bytes: [u8]) {
     if Clock.monotonic() - accepted_at >= stall_timeout { fail EndReason.aborted }
 
     // The stream doesn't wait for this reader now, so the write is tried again after a few lines.
-    (_, input) = obey_waiting_lines(edit connection, seated, least_lines)
-    if tasks.sleep(0s) is not :woke { fail EndReason.aborted }
+    (lines, input) = obey_waiting_lines(edit connection, seated, least_lines)
+    turns.note_read(lines, Clock.monotonic())
+    if not give_way(seated, edit turns) { fail EndReason.aborted }
     if input is not :more {
       // The system makes some room long before it says so, which is why this wait is short.
       to_read: List<net.ConnId> = if input is :quiet { [connection.socket] } else { [] }

@@ -85,7 +85,7 @@ pub fn handle_connection(edit connection: listener.Connection, sizes: Sizes, tok
 
   // A Connection may hold back what it's given, and send it in any later read. A reader's messages
   // go around it, so it must hold nothing by then. Nothing may follow one that was broken off.
-  claim before reading.write(_, _, _) {
+  claim before reading.write(_, _, _, _) {
     after listener.Connection.send(_, _) returned _ { listener.Connection.flush returned _ }
   }
 

@@ -74,3 +74,11 @@ test "a flood is put ahead of old audio for its first second" {
     expect turns.puts_lines_first(start + elapsed) == (elapsed < 1s)
   }
 }
+
+test "a flood sleeps between its turns only while others are moving its stream" {
+  start = Clock.monotonic()
+  var turns = Turns()
+  expect turns.pause(start) == 0s
+  turns.note_moved(start)
+  expect turns.pause(start + 9ms) > 0s and turns.pause(start + 10ms) == 0s
+}
