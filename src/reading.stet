@@ -132,6 +132,12 @@ fn deliver_stream(edit connection: Connection, seated: Seated, receipt_buffer: S
   claim before Broker.mark_sent(id) { id == seated.id }
   claim before Connection.read_line_or(_, _, _, _) { Broker.mark_sent.calls.size == collects() }
 
+  // **Turns.** It earns lines for just what it's sent, and for receipts only if it gives them.
+  claim before Turns.new(gives_receipts) { gives_receipts == (receipt_buffer is not none) }
+  claim before Turns.note_sent(_, bytes) {
+    last protocol.encode_delivery returned wire and bytes == wire.size
+  }
+
   // **Waking.** It waits on a key of its own, so other readers' news leaves it asleep.
   claim before Connection.read_line_or(_, _, key, _) { key == seated.id.notify() }
 
