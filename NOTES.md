@@ -1,16 +1,15 @@
 # Notes
 
 ## Open questions
-1. **Is it right that a reader that grants in tiny pieces slows its stream?** Rule 6 has the broker read all of its lines, and that takes the time of its one core. With pieces of 64 bytes it hardly shows, but with pieces of 1 byte a stream plays at about 5 MB a second. The alternative is to let such a reader skip.
-2. **Is 1 s long enough for old audio to wait behind a flood of lines?** Rule 19 can't hold in full for a reader that never stops sending: it must be sent something, though a `SKIP` might be still to come. An idle broker reads several million lines in that time.
+None.
 
 ## What must always hold
 1. The stream advances only as far as a group that satisfies the rule has granted credit.
 2. Nobody else holds it up: once such a group can take more, the stream advances, unless it's a deposit that's a full buffer past its safe offset. It may wait for the broker to begin a write to another reader, but never for that reader.
 3. No reader is sent more bytes than it allowed.
 4. Each reader's received ranges and reported gaps cover the stream exactly, with no overlap, however often it skips, and even if its stream is given up.
-5. What a reader receives is what the publisher sent at that offset.
-6. With a `--buffer` of 64 KiB or more, a reader that keeps up misses nothing, whatever the size of the pieces that it grants, and however busy the broker is. It skips only when its buffer overflows, when it sends `SKIP`, or when it's a listener whose stream is given up.
+5. What a reader receives is what the publisher sent at that offset, with nothing added.
+6. With a `--buffer` of 64 KiB or more, a reader that keeps up misses nothing, however busy the broker is, so long as its grants and receipts each cover at least 64 bytes or a whole `DATA`. One that sends more lines may get gaps, unless the rule needs it. A reader skips only when its buffer overflows, when it sends `SKIP`, or when it's a listener whose stream is given up.
 7. When the publisher asks who is holding things up, the answer is exactly what the stream is waiting for. If a deposit is waiting for receipts, that's the receipts for its first byte that isn't safe.
 8. While the publisher is connected, a reader that the rule can't do without resumes with no loss, if it never has more credit outstanding than `--buffer`. Credit is outstanding until the reader has safely stored the bytes that it was for. So are the bytes of a gap that it asked for, until it would resume from past them: neither is its `SKIP` ignored, nor the stream held, to keep those bytes for it.
 9. Only its own publisher's leaving cuts a stream. So the broker lets in no more clients than it has memory for, even if they all stop reading.
@@ -23,15 +22,18 @@
 16. While a deposit's publisher is connected, any named reader can still get every byte that isn't safe, however much credit was out.
 17. Credit and receipts from one satisfying group are enough to finish a deposit, whatever the others did.
 18. `SKIP` grants no credit, and passes over nothing that hasn't been played. While a deposit's publisher is connected, a named reader's `SKIP` goes no further than the safe offset, since rules 15 to 17 come first.
-19. A reader's lines count once each and in order. Those that it sent earlier never make its `SKIP` useless, and never freeze a stream that it's reading.
+19. A reader's lines count once each and in order, however many it sends, and never freeze a stream that it's reading. Those that it sent earlier never make its `SKIP` useless, except that old audio waits only 1 s behind a flood.
 20. A connection that hasn't opened or joined a stream, and has been silent for 5 s, keeps nobody out, even if it has signed in. Nobody who has opened or joined one is dropped for a newcomer.
+21. Replies come in the order of the lines that they answer, whether or not the client waits for each.
+22. Listeners can't slow a stream further by granting in ever smaller pieces. No reader costs the others much more than one that grants 64 bytes at a time.
 
 ## Other rules
 - Credit counts only while the reader's connection is also taking what it's sent, 64 KiB at a time.
 - A reader that skips goes to the live edge, except that a deposit's named reader goes to the safe offset. If it's there or past it, its `SKIP` does nothing. Once the deposit's publisher has left, `SKIP` goes to the live edge for it too.
 - What's on its way at a `SKIP` is what the broker has begun to write, and up to 64 KiB more that the reader had credit for. Lines are read even while the broker waits to write, so a reader that has stopped reading skips to where the stream was when it asked.
 - Lines that have arrived together are obeyed before the next `DATA`, so their grants may be answered by one. What earlier lines paid for, up to 64 KiB, is sent before a later one is refused.
-- A reader may send 65,536 lines, and one more for each byte that it's sent, saving up at most 2^20. Past that it's flooding, and gets 256 read in each turn until none is waiting. Its old audio waits for them, but for 1 s at most, so a `SKIP` behind a longer flood comes late.
+- A reader may send 65,536 lines, and one more for each 64 bytes of a delivery or what's left of it, saving up at most 2^20. A deposit's named reader gets two for each. Past that it's flooding. Until none is waiting, each turn reads what it has earned, or 256 if that's more. Its old audio waits for them, but for 1 s at most, so a `SKIP` behind a longer flood comes late.
+- A flood is read more slowly while others are moving its stream, though still at a few million lines a second on a broker with little else to do.
 - If a reader that the rule needs goes away, the stream waits for it with no time limit, as a deposit does for receipts. The rule is never relaxed.
 - A `--buffer` under 64 KiB is allowed. The stream moves by up to 64 KiB at once, so a burst can then skip a reader that has credit and is reading, though never one that the rule needs.
 - A very slow reader with a large grant may be disconnected. TCP reports reading in steps of up to about 360 KB, so it can look stalled for 60 s.

@@ -41,6 +41,8 @@ END 19                        END 19
 
 Messages are lines, of up to 4,096 bytes from a client. `SEND` and `DATA` are followed by exactly that many raw bytes. Offsets count bytes from the start of the stream. A name is 1 to 64 letters, digits, `-`, `_` or `.`.
 
+A client needn't wait for `OK`, or any other reply, before it sends its next line. Replies come in the order of the lines that they answer.
+
 A rule is a reader's name, or `all of (…)`, `any of (…)` or `N of (…)` around other rules, up to 32 deep. A name may be repeated, and one reader then fills every place where it's named. So ann alone satisfies `2 of (ann, any of (ann, bob))`.
 
 | A publisher sends | |
@@ -80,7 +82,7 @@ A client that hasn't yet opened or joined a stream may be silent for 60 s. But o
 
 When a new stream lacks only memory, the broker gives up a stream whose publisher has left and that only listeners still hold, beginning with the one whose publisher left first. Each of its listeners gets what was already on its way, the rest as a gap, and then `END` or `CUT`.
 
-**Keeping up.** A reader keeps up if it has credit out, and its connection takes what it's sent. It may grant in pieces of any size, and the broker reads its lines even while it's waiting to write. The stream doesn't wait for grants that are still on their way, so a reader that grants back as it reads should start with enough to cover that delay. For a stream that's played as fast as it can go, start with 1 MiB.
+**Keeping up.** A reader keeps up if it has credit out, and its connection takes what it's sent. It then misses nothing, so long as its grants and receipts each cover at least 64 bytes, or a whole `DATA`. One that sends more lines than that may get gaps, unless the rule needs it, though each of its lines still counts. The broker reads a reader's lines even while it's waiting to write. The stream doesn't wait for grants that are still on their way, so a reader that grants back as it reads should start with enough to cover that delay. For a stream that's played as fast as it can go, start with 1 MiB.
 
 **Slow readers.** A reader that takes under about 6 KB a second may be disconnected as stalled, if it has granted more than its connection can hold. To stay clear of that, have at most 64 KiB of credit outstanding, and grant more as the bytes are read.
 
@@ -90,7 +92,7 @@ When a new stream lacks only memory, the broker gives up a stream whose publishe
 
 - It can hold every listener's place for as long as it likes, which keeps other listeners out.
 - It can fill the other connections too, by signing in on new ones faster than the old ones fall silent for 5 s. Archives and publishers that aren't yet connected then get `ERR full`.
-- It can use up the broker's one core, which slows every stream. A listener that grants back each byte in a line of its own cut a stream to about 5 MB a second.
+- It can use up the broker's one core, which slows every stream. Ten listeners that granted back 64 bytes at a time cut a stream to about 60 MB a second, and smaller pieces cut it no further. They can cost two or three times as much if the archive has only a few KiB of credit out or there are a hundred of them, and five times if it grants by the byte itself.
 
 No token has a quota. So give guests' tokens only to people you trust, and to withdraw one, restart the server without it.
 
@@ -181,8 +183,15 @@ The first two lists are about the broker's record of one stream. That a client's
 - Its `DATA` adds up to no more than the numbers in its `CREDIT` lines.
 - Each `DATA` or `GAP` starts where the last one ended, and the first at the offset that it joined from. It gets `END` or `CUT` only when they've covered all that was played.
 - The bytes of a `DATA` are the ones that the publisher sent at that offset.
+- From the first reply on, it's sent these in order, and nothing else: one `OK` if it signed in, `OK id`, each of its deliveries, and its `END` or `CUT`. An `ERR` may cut that short, but only between messages. If a write fails, nothing follows it.
 
-These three are proved in parts, and no single claim joins them. The broker's account of each reader keeps to all three. The code that serves a reader obeys each line that it takes once and in order, and writes all that it's handed once and in order. What it writes reads back as those same bytes and gaps. It's only tested that no code outside that loop grants a reader's credit or takes its bytes.
+These four are proved in parts, and no single claim joins them. The broker's account of each reader keeps to the first three. The code that serves a reader obeys each line that it takes once and in order, and writes all that it's handed once and in order. What it writes reads back as those same bytes and gaps. No other code writes to its connection but for the first `OK` and an `ERR`, and that `OK` is flushed before anything else is written to it.
+
+Three parts of that are only tested:
+
+- That no code outside that loop grants a reader's credit or takes its bytes.
+- That Stet's listener does its share: it sends what it's given once and in order, holds nothing back after a flush, and adds nothing of its own. When it ends a connection, as at a shutdown, it asks for the `ERR` once, after any `OK` that it held, and reports a failed write as one.
+- That a connection isn't ended early.
 
 **Of the broker:**
 
@@ -206,11 +215,12 @@ The proofs take Stet's libraries on trust, including that they check tokens righ
 - That playings' ids differ. Each is a random UUID.
 - That a listener counts after `END` or `CUT`, and stops counting when its connection ends.
 - That the stream that's given up is the one whose publisher left first, and that its memory is really freed.
-- What the publisher is sent, including `SAFE` and the text of `WHO`'s answer, and waking the publisher.
+- What the publisher is sent, including `SAFE`, the text of `WHO`'s answer and the order of its replies, and waking the publisher.
 - That one satisfying group can take a deposit all the way to its end. Only the steps above are proved.
 - That a receipt counts after `END` or just before a close, and that a reader that stays after its `END` holds no memory.
 - That a reader's lines are read in time: its grants on a busy broker, its `SKIP` behind up to a million others, and any of them while the broker is waiting to write.
 - That a write lasts only while the reader's connection is full, that a reader that's owed a delivery is soon handed it, and that a flood of lines doesn't hold a stream up.
+- That a reader that grants in tiny pieces has little more read than one that grants 64 bytes at a time, and costs the archive little more time.
 - That a silent client that isn't on a stream makes way for a newcomer, and that one that's on a stream doesn't.
 - That only a deposit's named readers are told the buffer's size.
 - That `WHO`'s `no-credit` and `backed-up` match what the reader has really granted and read.
@@ -220,6 +230,6 @@ The proofs take Stet's libraries on trust, including that they check tokens righ
 - The 60 s timeouts, the limits on lines and numbers, `ERR full` for want of connections, and shutting down.
 - How many streams and connections there's room for, and that a full server has the memory for everyone that it let in.
 
-The tests include a byte-by-byte model of a stream and a deposit, models of how connections and memory are shared, clients that race on a simulated network, an archive that crashes at random, and the built program playing 256 MiB past 101 stuck readers, 300 interviews in room for 22, 50 past listeners that pause, an interview on a full server whose listeners don't read, a deposit of 100 MiB to an archive that keeps crashing, listeners that skip a buffer of 256 MiB, and readers that grant back in pieces among 30 or 60 others.
+The tests include a byte-by-byte model of a stream and a deposit, models of how connections and memory are shared, clients that race on a simulated network or split their lines into writes at random, an archive that crashes at random, and the built program playing 256 MiB past 101 stuck readers, 300 interviews in room for 22, 50 past listeners that pause, an interview on a full server whose listeners don't read, a deposit of 100 MiB to an archive that keeps crashing, listeners that skip a buffer of 256 MiB, readers that grant back in pieces among 30 or 60 others, and an archive beside listeners that grant by the byte.
 
 **Neither proved nor tested:** `ERR try-later`, which needs a client with a public address. That a full server has the memory for receipts under the longest rules was only measured by hand. So was that a reader that falls behind a stream at full speed gains on it again.
