@@ -22,8 +22,6 @@ pub fn serve(edit connection: Connection, stream_name: Str, name: Str?, from: Si
 
   claim before deliver_stream(_, given, _) { last Broker.join returned id and id == given.id }
   claim deliver_stream.calls.size <= 1
-  claim (write never failed) or fails EndReason.aborted or fails Stale {}
-  claim before Net.shutdown(_) { deliver_stream returned _ }
   claim never uses write except [deliver_stream]
   claim never uses Net.write_some except [
     write,
@@ -45,6 +43,11 @@ pub fn serve(edit connection: Connection, stream_name: Str, name: Str?, from: Si
     Net.read_some,
     Net.shutdown,
   ]
+
+  // No ERR can follow a failed write or its ending. A Stale is a bug, which ends in a panic.
+  claim (write never failed) or fails EndReason.aborted or fails Stale {}
+  claim before Net.shutdown(_) { deliver_stream returned _ }
+  claim after deliver_stream(_, _, _) returned _ { Net.shutdown called or Broker.finish failed _ }
 
   // **Sharing.** Every listener that gets in is counted, and nobody else is.
   claim before deliver_stream(_, _, _) { name is not none or Audience.admit returned _ }
