@@ -1,7 +1,7 @@
 # Notes
 
 ## Open questions
-None.
+1. **Is rule 22 kept closely enough?** Beside an archive with 64 KiB or more of credit out, up to 30 listeners that granted by the byte cost it about what those that granted 64 bytes did. They cost two or three times as much when it had only 1 to 4 KiB out, up to five times when there were a hundred of them, and six when it granted by the byte itself. That's because every reader gets its first 65,536 lines read at once, and a flood gets at least 256 in each turn. Lowering those would close the gap, but a `SKIP` behind a flood would then come late more often, so they stay.
 
 ## What must always hold
 1. The stream advances only as far as a group that satisfies the rule has granted credit.

@@ -92,7 +92,7 @@ When a new stream lacks only memory, the broker gives up a stream whose publishe
 
 - It can hold every listener's place for as long as it likes, which keeps other listeners out.
 - It can fill the other connections too, by signing in on new ones faster than the old ones fall silent for 5 s. Archives and publishers that aren't yet connected then get `ERR full`.
-- It can use up the broker's one core, which slows every stream. Ten listeners that granted back 64 bytes at a time cut a stream to about 60 MB a second, and smaller pieces cut it no further. They can cost two or three times as much if the archive has only a few KiB of credit out or there are a hundred of them, and five times if it grants by the byte itself.
+- It can use up the broker's one core, which slows every stream. Ten listeners that granted back 64 bytes at a time cut a stream to about 60 MB a second. With smaller pieces they cost about the same, except in the cases that NOTES.md's open question lists.
 
 No token has a quota. So give guests' tokens only to people you trust, and to withdraw one, restart the server without it.
 
