@@ -1,8 +1,5 @@
 # Notes
 
-## Open questions
-1. **Is rule 22 kept closely enough?** Beside an archive with 64 KiB or more of credit out, up to 30 listeners that granted by the byte cost it about what those that granted 64 bytes did. They cost two or three times as much when it had only 1 to 4 KiB out, up to five times when there were a hundred of them, and six when it granted by the byte itself. That's because every reader gets its first 65,536 lines read at once, and a flood gets at least 256 in each turn. Lowering those would close the gap, but a `SKIP` behind a flood would then come late more often, so they stay.
-
 ## What must always hold
 1. The stream advances only as far as a group that satisfies the rule has granted credit.
 2. Nobody else holds it up: once such a group can take more, the stream advances, unless it's a deposit that's a full buffer past its safe offset. It may wait for the broker to begin a write to another reader, but never for that reader.
@@ -25,7 +22,7 @@
 19. A reader's lines count once each and in order, however many it sends, and never freeze a stream that it's reading. Those that it sent earlier never make its `SKIP` useless, except that old audio waits only 1 s behind a flood.
 20. A connection that hasn't opened or joined a stream, and has been silent for 5 s, keeps nobody out, even if it has signed in. Nobody who has opened or joined one is dropped for a newcomer.
 21. Replies come in the order of the lines that they answer, whether or not the client waits for each.
-22. Listeners can't slow a stream further by granting in ever smaller pieces. No reader costs the others much more than one that grants 64 bytes at a time.
+22. Listeners can't slow a stream further by granting in ever smaller pieces. No reader costs the others much more than one that grants 64 bytes at a time, apart from the known limit in README.md.
 
 ## Other rules
 - Credit counts only while the reader's connection is also taking what it's sent, 64 KiB at a time.
@@ -48,7 +45,7 @@
 - A name has one connection at a time. A second is refused until the first ends, which takes a few minutes if its machine has vanished.
 - Closing either direction of a connection is leaving. If the publisher leaves or is refused before the stream has been played to its end, the rest is dropped, and readers get `CUT`. A deposit that was all played ends with `END` for its readers, even if it never became safe.
 - A stream's name is free once its publisher has left. Its readers can still finish, unless it's given up. A named reader is on it until its `END` or `CUT` is written, or it leaves.
-- After `END` or `CUT`, the broker closes its own side, and waits for the reader to close. A deposit's named reader keeps its name and may give receipts until then. Any other line is ignored there, even one that's too long, and so is a receipt past the end.
+- After `END` or `CUT`, the broker closes its own side, and waits for the reader to close. A deposit's named reader keeps its name and may give receipts until then. Any other line is ignored there, and so is a receipt past the end. But only a deposit's named reader has an overlong line ignored. From any other reader, that ends the connection, which may lose what it hasn't yet read.
 - A client that has opened or joined a stream may be silent for any time between commands. One that stalls for 60 s before that, within a command, or with more output unread than its connection can hold is disconnected.
 - `ERR full` means that there are 1,000 publishers, or no room for another stream or connection. A stream reserves twice `--buffer` plus 256 KiB. Streams get about 45% of the memory limit (`STET_MEMORY`, or else the machine's), and there's room for one connection in each MiB of it. Both numbers are fixed at the start. A name that's on air gets `stream-taken`, even if there's no room.
 - `no-buffer` comes after `bad-rule` and `denied`, and ahead of `stream-taken` and `full`.

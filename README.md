@@ -92,9 +92,11 @@ When a new stream lacks only memory, the broker gives up a stream whose publishe
 
 - It can hold every listener's place for as long as it likes, which keeps other listeners out.
 - It can fill the other connections too, by signing in on new ones faster than the old ones fall silent for 5 s. Archives and publishers that aren't yet connected then get `ERR full`.
-- It can use up the broker's one core, which slows every stream. Ten listeners that granted back 64 bytes at a time cut a stream to about 60 MB a second. With smaller pieces they cost about the same, except in the cases that NOTES.md's open question lists.
+- It can use up the broker's one core, which slows every stream. Ten listeners that granted back 64 bytes at a time cut a stream to about 60 MB a second. With smaller pieces they cost about the same, apart from the known limit below.
 
 No token has a quota. So give guests' tokens only to people you trust, and to withdraw one, restart the server without it.
+
+**A known limit.** Beside an archive with 64 KiB or more of credit out, up to 30 listeners that granted by the byte cost it about what those that granted 64 bytes did. They cost two or three times as much when it had only 1 to 4 KiB out, up to five times when there were a hundred of them, and six when it granted by the byte itself.
 
 ## Deposits
 
