@@ -103,6 +103,21 @@ test "a gap that follows data starts where the data ends" {
   })
 }
 
+test "with no buffer, a listener skips whatever it has no credit for" {
+  with_buffer(0, () => {
+    publish("east")
+    read_as("east", 4)
+    expect send("casual", "LISTEN tape\nCREDIT 2\n") == "OK id\n"
+    expect send("publisher", "SEND 6\nabcdefEND\n") == "PLAYED 4\n"
+    expect receive("east") == "DATA 0 4\nabcd"
+    expect receive("casual") == "DATA 0 2\nabGAP 2 2\n"
+
+    expect send("east", "CREDIT 2\n") == "DATA 4 2\nefEND 6\n"
+    expect receive("casual") == "GAP 4 2\nEND 6\n"
+    expect receive("publisher") == "PLAYED 6\nEND 6\n"
+  })
+}
+
 test "a listener's credit doesn't move the stream" {
   with_server(() => {
     publish("archive")
@@ -767,6 +782,48 @@ test "after its END, a reader's bad lines neither count nor cost it its receipt"
     expect who() == "HELD 1 east\neast no-receipt\n"
     tell(edit east, "STORED 6")
     expect receive("publisher") == "SAFE 6\nEND 6\n"
+  })
+}
+
+test "after its END, a receipt may have 4,096 bytes before its CR LF, and no more" {
+  with_server(() => {
+    deposit("east")
+    var east = keep_past_end("READ tape east", 4)
+    expect send("publisher", "SEND 4\nabcdEND\n") == "PLAYED 4\n"
+    hear_last(edit east, "DATA 0 4\nabcdEND 4\n")
+    tell(edit east, "STORED 4".pad_end(4097))
+    expect who() == "HELD 1 east\neast no-receipt\n"
+    tell(edit east, "{"STORED 3".pad_end(4096)}\r")
+    expect receive("publisher") == "SAFE 3\n"
+    tell(edit east, "STORED 4")
+    expect receive("publisher") == "SAFE 4\nEND 4\n"
+  })
+}
+
+test "one reader's receipt counts in every place where the rule names it" {
+  with_server(() => {
+    deposit("2 of (ann, any of (ann, bob))")
+    var ann = keep_past_end("READ tape ann", 4)
+    expect send("publisher", "SEND 4\nabcdEND\n") == "PLAYED 4\n"
+    hear_last(edit ann, "DATA 0 4\nabcdEND 4\n")
+    tell(edit ann, "STORED 4")
+    expect receive("publisher") == "SAFE 4\nEND 4\n"
+  })
+}
+
+test "a receipt can't be taken back, even by joining again from the start" {
+  with_server(() => {
+    deposit("all of (east, west)")
+    var east = keep_past_end("READ tape east", 4), west = keep_past_end("READ tape west", 4)
+    expect send("publisher", "SEND 4\nabcdEND\n") == "PLAYED 4\n"
+    hear_last(edit east, "DATA 0 4\nabcdEND 4\n")
+    hear_last(edit west, "DATA 0 4\nabcdEND 4\n")
+    hang_up(edit east, "STORED 4\n")
+
+    expect send("east", "READ tape east\nSTORED 0\n") == "OK id 8\n"
+    expect who() == "HELD 1 west\nwest no-receipt\n"
+    tell(edit west, "STORED 4")
+    expect receive("publisher") == "SAFE 4\nEND 4\n"
   })
 }
 
@@ -1806,6 +1863,19 @@ test "each token opens just what it should" {
   })
 }
 
+test "every line may end in CR LF, and the bytes of a SEND are never taken for a line" {
+  with_tokens(() => {
+    for name in ["publisher", "east"] { expect send(name, "AUTH {token_of(name)}\r\n") == "OK\n" }
+
+    expect send("publisher", "PUBLISH tape east\r\n") == opened
+    expect send("east", "READ tape east\r\nCREDIT 5\r\n") == "OK id\n"
+    expect send("publisher", "SEND 5\r\nEND\r\n") == "PLAYED 5\n"
+    expect receive("east") == "DATA 0 5\nEND\r\n"
+    expect send("publisher", "END\r\n") == "END 5\n"
+    expect receive("east") == "END 5\n"
+  })
+}
+
 test "a reader under another's name is denied before its id is looked at" {
   with_tokens(() => {
     for name in ["publisher", "guest"] { sign_in(name, name) }
@@ -2129,6 +2199,20 @@ test "a shutdown doesn't let a reader take an unfinished stream for a whole one"
     expect receive("archive") == "DATA 0 3\nhel"
     simulate(only: [], send_sigterm)
     expect receive("archive") is "ERR stopping\n" | "CUT 3\n"
+  })
+}
+
+test "a shutdown plays nothing of a SEND that's unfinished, and tells its publisher within 5 s" {
+  with_server(() => {
+    publish("east")
+    read_as("east", 100)
+    expect send("publisher", "SEND 4\nab") == ""
+    since = checkpoint()
+    send_sigterm()
+    expect since.exit_codes() == [0]
+    expect checkpoint().at - since.at < 5000
+    expect receive("publisher") == "ERR stopping\n"
+    expect receive("east") is "ERR stopping\n" | "CUT 0\n"
   })
 }
 

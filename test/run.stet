@@ -865,23 +865,52 @@ fn compare_pieces(port: net.Port, crowd: Crowd) {
   }
 }
 
-// A scene can't set a variable to nothing.
-fn refuse_to_start(port: net.Port, tokens: Setting) {
+// Expects the server to exit with this code, and never to say that it's listening.
+fn expect_no_start(code: Int, arguments: [Text], variables: List<exec.EnvVar> = []) {
   program = Env.get("PROGRAM") else panic("PROGRAM isn't set")
-  command = exec.any_program(program, ["--listen", "127.0.0.1:{port}"])
-  :started(server) = exec.start(command, exec.Start {
+  :started(server) = exec.start(exec.any_program(program, arguments), exec.Start {
     output: :pipe,
-    settings: [exec.EnvVar { name: "TOKENS", value: tokens }],
+    settings: variables,
   }) else panic("the server didn't start")
 
-  check(Exec.stream(server, :output)?.next() is none, "no listening with TOKENS={tokens}")
-  check(Exec.wait(server) is :exited(2), "a bad setting's exit code")
+  check(Exec.stream(server, :output)?.next() is none, "a server that can't start not to listen")
+  check(Exec.wait(server) is :exited(exited) and exited == code, "the exit code {code}")
+}
+
+// A scene can't set a variable to nothing.
+fn refuse_bad_tokens(port: net.Port, tokens: Setting) {
+  variable = exec.EnvVar { name: "TOKENS", value: tokens }
+  expect_no_start(2, ["--listen", "127.0.0.1:{port}"], [variable])
+}
+
+fn refuse_bad_options(port: net.Port) {
+  expect_no_start(2, [])
+  expect_no_start(2, ["--listen", "127.0.0.1:{port}", "--buffer", "1073741825"])
+}
+
+fn refuse_a_port_in_use(port: net.Port) {
+  expect_no_start(1, ["--listen", "127.0.0.1:{port}"])
+  _ = open(port, "PUBLISH s east")
+}
+
+fn answer_with_room_for_no_stream(port: net.Port) {
+  for (opening, reply) in [
+    ("PUBLISH s east", "ERR full"),
+    ("DEPOSIT s east", "ERR full"),
+    ("LISTEN s", "ERR no-stream"),
+  ] {
+    var client = dial(port, opening)
+    expect_messages(edit client, [reply])
+  }
 }
 
 fn main() {
   port = settings.port("PORT") else panic("PORT isn't set")
-  refuse_to_start(port, "")
-  refuse_to_start(port, "publisher:")
+  refuse_bad_tokens(port, "")
+  refuse_bad_tokens(port, "publisher:")
+  refuse_bad_options(port)
+  with_server(port, 1 << 20, "1G", () => refuse_a_port_in_use(port))
+  with_server(port, 16 << 20, "64M", () => answer_with_room_for_no_stream(port))
 
   with_server(port, 1 << 20, "1G", () => {
     play_past_stuck_readers(port)
