@@ -10,8 +10,30 @@ with scenarios
 
 const opened = "OK 262144\n"
 
-fn with_server(scenario: fn()) {
-  scenarios.run(main, settings: ["--listen", "127.0.0.1:8090", "--buffer", "8"], scenario)
+// Leaves `--buffer` out, so that it's 1 MiB.
+const default_buffer: Int? = none
+
+// Runs a scenario beside a new server. `connections` and `streams` say how many it has room for.
+fn with_server(
+  buffer: Int? = 8,
+  has_tokens: Bool = false,
+  connections: Int? = none,
+  streams: Size? = none,
+  scenario: fn(),
+) {
+  var settings: List<Text> = ["--listen", "127.0.0.1:8090"]
+  if buffer is some(bytes) { settings.append(["--buffer", "{bytes}"]) }
+  if has_tokens { settings.push(tokens_setting()) }
+  if connections is none and streams is none {
+    return scenarios.run(main, settings: settings, scenario)
+  }
+
+  max_connections = connections else talk.options.max_connections
+  options = listener.Options { ..talk.options, max_connections }
+  scenarios.run(() => {
+    run(options, streams) catch _ { return 1 }
+    0
+  }, settings: settings, scenario)
 }
 
 // Sends text on the named connection, which stays open, and returns what arrives within a second.
@@ -104,7 +126,7 @@ test "a gap that follows data starts where the data ends" {
 }
 
 test "with no buffer, a listener skips whatever it has no credit for" {
-  with_buffer(0, () => {
+  with_server(buffer: 0, () => {
     publish("east")
     read_as("east", 4)
     expect send("casual", "LISTEN tape\nCREDIT 2\n") == "OK id\n"
@@ -831,7 +853,7 @@ test "a receipt can't be taken back, even by joining again from the start" {
 // A scene drops unread input at a reset, so test/run.stet has the case of a reader that closes.
 test "a receipt counts even if its reader is then disconnected as stalled" {
   padding = each("", "CREDIT 0\n".repeat(1000), "{"STORED 7".pad_end(9000)}\n")
-  with_room(10, none, () => {
+  with_server(buffer: default_buffer, connections: 10, () => {
     deposit("east")
     var east = keep_past_end("READ tape east", 1_000_000)
     for _ in 0..4 { _ = play("x".repeat(65_536)) }
@@ -1010,8 +1032,7 @@ test "with no buffer, a deposit that's well formed and permitted is refused" {
     ("publisher", "DEPOSIT other 2 of (east)", "bad-rule"),
     ("east", "DEPOSIT other east", "denied"),
   )
-  tokens = "TOKENS=publisher:{token_of("publisher")},east:{token_of("east")}"
-  scenarios.run(main, settings: ["--listen", "127.0.0.1:8090", "--buffer", "0", tokens], () => {
+  with_server(buffer: 0, has_tokens: true, () => {
     sign_in("publisher", "publisher")
     publish("east")
     sign_in("client", caller)
@@ -1174,10 +1195,6 @@ test "a deposit's named reader skips to the live edge once the publisher has lef
 const chunk = 65_536
 const ample = 1 << 40
 
-fn with_buffer(bytes: Int, scenario: fn()) {
-  scenarios.run(main, settings: ["--listen", "127.0.0.1:8090", "--buffer", "{bytes}"], scenario)
-}
-
 fn write_now(edit connection: Connection, text: Str) {
   connection.send(text)
   connection.flush()
@@ -1255,7 +1272,7 @@ test "however a reader answers what it reads, it misses nothing if it reads at o
 
   size = 16 * chunk
   is_deposit = habit.receipt_power is not none
-  with_buffer(4 * chunk, () => {
+  with_server(buffer: 4 * chunk, () => {
     var clients: List<Connection> = [
       open_tape(if is_deposit { "DEPOSIT" } else { "PUBLISH" }, "any of (east, west)"),
       keep_past_end("READ tape east", ample),
@@ -1279,7 +1296,7 @@ test "however a reader answers what it reads, it misses nothing if it reads at o
 // it to get what was on its way at most, and the rest as a gap.
 fn expect_prompt_skip(kind: Str, opening: Str, lines: Str) {
   size = 16 * chunk
-  with_buffer(size, () => {
+  with_server(buffer: size, () => {
     var publisher = open_tape(kind, "any of (east, west)")
     var east = keep_past_end("READ tape east", ample)
     _ = tasks.all(
@@ -1342,7 +1359,7 @@ test "however much a reader writes before it reads on, its lines count and its s
     ("DEPOSIT", "READ tape west", "STORED 0"),
   )
   size = 5 * chunk
-  with_buffer(16 * chunk, () => {
+  with_server(buffer: 16 * chunk, () => {
     rule = if opening == "LISTEN tape" { "east" } else { "all of (east, west)" }
     var clients: List<Connection> = [
       open_tape(kind, rule),
@@ -1489,7 +1506,7 @@ test "a grant may be up to 2^56, and a reader's grants add up to less than 2^63"
 }
 
 test "a reader's buffer is 1 MiB by default" {
-  scenarios.run(main, settings: ["--listen", "127.0.0.1:8090"], () => {
+  with_server(buffer: default_buffer, () => {
     publish("archive")
     read_as("archive", 1 << 21)
     expect send("casual", "LISTEN tape\n") == "OK id\n"
@@ -1506,22 +1523,6 @@ test "a reader's buffer is 1 MiB by default" {
 
 // ## Sharing connections
 
-fn with_room(connections: Int, streams: Size?, scenario: fn()) {
-  with_room_and_settings(connections, streams, [], scenario)
-}
-
-fn with_room_and_settings(connections: Int, streams: Size?, settings: [Text], scenario: fn()) {
-  options = listener.Options { ..talk.options, max_connections: connections }
-  scenarios.run(
-    () => {
-      run(options, streams) catch _ { return 1 }
-      0
-    },
-    settings: ["--listen", "127.0.0.1:8090"] + settings,
-    scenario,
-  )
-}
-
 test "a listener is told that it's full only if it would otherwise get in" {
   (opening, word) = each(
     ("LISTEN other", "no-stream"),
@@ -1529,7 +1530,7 @@ test "a listener is told that it's full only if it would otherwise get in" {
     ("LISTEN tape 1", "bad-offset"),
     ("LISTEN tape", "full"),
   )
-  with_room(4, none, () => {
+  with_server(buffer: default_buffer, connections: 4, () => {
     publish("archive")
     for name in ["first", "second"] { expect send(name, "LISTEN tape\n") == "OK id\n" }
 
@@ -1538,7 +1539,7 @@ test "a listener is told that it's full only if it would otherwise get in" {
 }
 
 test "of listeners that come at once, no more than their share get in" {
-  with_room(7, none, () => {
+  with_server(buffer: default_buffer, connections: 7, () => {
     publish("archive")
     replies = simulate(only: [], () => tasks.map_index(5, i => send("c{i}", "LISTEN tape\n")))
     expect replies.sorted() == ["ERR full\n", "ERR full\n", "OK id\n", "OK id\n", "OK id\n"]
@@ -1549,7 +1550,7 @@ test "of listeners that come at once, no more than their share get in" {
 test "a listener that's refused counts while the server waits to tell it so" {
   bad_line = each("STOP", "x".repeat(4097))
   padding = "CREDIT 0\n".repeat(each(0, 1000))  // This changes where the server's reads fall.
-  with_room(5, none, () => {
+  with_server(buffer: default_buffer, connections: 5, () => {
     publish("archive")
     read_as("archive", 120_000)
     expect send("first", "LISTEN tape\n") == "OK id\n"
@@ -1581,7 +1582,7 @@ test "whatever listeners do, they get half of the connections, and the others ge
 ) {
   (connections, half) = each((3, 1), (4, 2), (7, 3))
   rule = "any of (r0, r1, r2, r3, r4, r5, r6)"
-  with_room(connections, none, () => {
+  with_server(buffer: default_buffer, connections: connections, () => {
     publish(rule)
     var crowd = List<Text>()
     for at, step in steps + [:listen, :listen] {
@@ -1612,14 +1613,14 @@ test "whatever listeners do, they get half of the connections, and the others ge
 // ## Sharing memory
 
 test "of publishers that come at once, as many get in as there's room for" {
-  with_room(10, 2, () => {
+  with_server(buffer: default_buffer, connections: 10, streams: 2, () => {
     replies = simulate(only: [], () => tasks.map_index(3, i => send("p{i}", "PUBLISH s{i} ann\n")))
     expect replies.sorted() == ["ERR full\n", opened, opened]
   })
 }
 
 test "a name that's taken is refused as that, even on a full server" {
-  with_room(10, 1, () => {
+  with_server(buffer: default_buffer, connections: 10, streams: 1, () => {
     publish("ann")
     expect_refusal("rival", "PUBLISH tape ann\n", "stream-taken")
   })
@@ -1705,7 +1706,7 @@ fn Shelf.finish(self) {
 test "listeners never keep a stream out, and lose only the oldest, and only when it's needed" (
   steps: ShelfSteps,
 ) {
-  with_room(100, 3, () => {
+  with_server(buffer: default_buffer, connections: 100, streams: 3, () => {
     var shelf = Shelf { room: 3 }
     for name in ["a", "b", "c"] { shelf.publish(name, name == "b") }
 
@@ -1810,21 +1811,21 @@ fn tokens_setting() -> Text {
   "TOKENS={names.map(name => "{name}:{token_of(name)}").join(",")}"
 }
 
-fn with_tokens(scenario: fn()) {
-  scenarios.run(main, settings: ["--listen", "127.0.0.1:8090", tokens_setting()], scenario)
-}
-
 fn sign_in(connection: Str, name: Str) {
   expect send(connection, "AUTH {token_of(name)}\n") == "OK\n"
 }
 
 test "with tokens, a client has to sign in first" {
   line = each("PUBLISH tape ann", "LISTEN tape", "AUTH", "AUTH ", "AUTH {token_of("stranger")}")
-  with_tokens(() => expect_refusal("client", "{line}\n", "denied"))
+  with_server(
+    buffer: default_buffer,
+    has_tokens: true,
+    () => expect_refusal("client", "{line}\n", "denied"),
+  )
 }
 
 test "only the publisher publishes, a reader reads under its own name, and anyone signed in listens" {
-  with_tokens(() => {
+  with_server(buffer: default_buffer, has_tokens: true, () => {
     for name in ["publisher", "archive", "guest"] { sign_in(name, name) }
 
     sign_in("squatter", "archive")
@@ -1851,7 +1852,7 @@ test "each token opens just what it should" {
     ("READ tape archive-2", []),
     ("LISTEN tape", ["publisher", "archive", "guest"]),
   )
-  with_tokens(() => {
+  with_server(buffer: default_buffer, has_tokens: true, () => {
     sign_in("publisher", "publisher")
     publish("any of (archive, guest, Archive, archive-2)")
     sign_in("client", caller)
@@ -1864,7 +1865,7 @@ test "each token opens just what it should" {
 }
 
 test "every line may end in CR LF, and the bytes of a SEND are never taken for a line" {
-  with_tokens(() => {
+  with_server(buffer: default_buffer, has_tokens: true, () => {
     for name in ["publisher", "east"] { expect send(name, "AUTH {token_of(name)}\r\n") == "OK\n" }
 
     expect send("publisher", "PUBLISH tape east\r\n") == opened
@@ -1877,7 +1878,7 @@ test "every line may end in CR LF, and the bytes of a SEND are never taken for a
 }
 
 test "a reader under another's name is denied before its id is looked at" {
-  with_tokens(() => {
+  with_server(buffer: default_buffer, has_tokens: true, () => {
     for name in ["publisher", "guest"] { sign_in(name, name) }
 
     publish("archive")
@@ -1889,7 +1890,7 @@ test "a stranger can't tell whether a stream is on air" {
   is_on_air = each(false, true)
   sign_in_line = each("", "AUTH {token_of("stranger")}\n")
   opening = each("PUBLISH tape ann", "READ tape archive", "READ tape ann 9 other", "LISTEN tape")
-  with_tokens(() => {
+  with_server(buffer: default_buffer, has_tokens: true, () => {
     sign_in("publisher", "publisher")
     if is_on_air { publish("archive") }
     expect_refusal("stranger", "{sign_in_line}{opening}\n", "denied")
@@ -1898,7 +1899,7 @@ test "a stranger can't tell whether a stream is on air" {
 
 test "no token is logged or sent back, even if it's mistyped or misplaced" {
   token = token_of("archive")
-  with_tokens(() => {
+  with_server(buffer: default_buffer, has_tokens: true, () => {
     since = checkpoint()
     expect_refusal("a", "AUTH {token} \n", "denied")
     expect_refusal("b", "auth {token}\n", "denied")
@@ -1909,7 +1910,7 @@ test "no token is logged or sent back, even if it's mistyped or misplaced" {
 }
 
 test "signing in doesn't let a client stall" {
-  with_tokens(() => {
+  with_server(buffer: default_buffer, has_tokens: true, () => {
     sign_in("guest", "guest")
     expect_closed_after_a_minute("guest")
   })
@@ -1917,7 +1918,7 @@ test "signing in doesn't let a client stall" {
 
 // STET_MEMORY=64M has room for 64 connections.
 test "guests that sign in and say nothing more keep nobody out" {
-  with_room_and_settings(64, none, [tokens_setting()], () => {
+  with_server(buffer: default_buffer, has_tokens: true, connections: 64, () => {
     for name in ["publisher", "guest"] { sign_in(name, name) }
 
     publish("archive")
@@ -1967,7 +1968,7 @@ fn Stage.words(self, stream_name: Str) -> Text {
 test "after 5 s of silence, a newcomer can have any connection but one that's on a stream" (
   stages: Stages,
 ) {
-  with_room_and_settings(8, none, [tokens_setting()], () => {
+  with_server(buffer: default_buffer, has_tokens: true, connections: 8, () => {
     sign_in("publisher", "publisher")
     publish("archive")
     _ = tasks.map_index(stages.size, i => send("early-{i}", stages[i].words("early-{i}")))
@@ -1984,7 +1985,7 @@ test "after 5 s of silence, a newcomer can have any connection but one that's on
 }
 
 test "a publisher whose SEND takes minutes isn't dropped for a newcomer" {
-  with_room(1, none, () => {
+  with_server(buffer: default_buffer, connections: 1, () => {
     publish("archive")
     expect send("publisher", "SEND 4\n") == ""
     for i in 0..4 {
@@ -1999,7 +2000,7 @@ test "a publisher whose SEND takes minutes isn't dropped for a newcomer" {
 
 test "while there's room, a client may take its time after signing in" {
   pause = each(8s, 58s)
-  with_tokens(() => {
+  with_server(buffer: default_buffer, has_tokens: true, () => {
     sign_in("publisher", "publisher")
     wait(pause)
     publish("archive")
@@ -2031,7 +2032,7 @@ test "a client that signs in and opens in one write is answered in the order of 
     ("guest", "LISTEN nope\n", "ERR no-stream\n"),
     ("publisher", "PUBLISH other east\n", opened),
   )
-  with_tokens(() => {
+  with_server(buffer: default_buffer, has_tokens: true, () => {
     play_abcd_to_east()
     expect send_at_once("client", name, lines) == "OK\n{replies}"
   })
@@ -2039,7 +2040,7 @@ test "a client that signs in and opens in one write is answered in the order of 
 
 test "a guest that signs in and joins in one write gets both OKs, even if the stream has ended" {
   lines = "LISTEN tape\nCREDIT 4\n"
-  with_tokens(() => {
+  with_server(buffer: default_buffer, has_tokens: true, () => {
     play_abcd_to_east()
     expect send_at_once("early", "guest", lines) == "OK\nOK id\nDATA 0 4\nabcd"
     expect send("publisher", "END\n") == "END 4\n"
@@ -2048,13 +2049,8 @@ test "a guest that signs in and joins in one write gets both OKs, even if the st
   })
 }
 
-fn with_tokens_and_buffer(bytes: Int, scenario: fn()) {
-  settings: List<Text> = ["--listen", "127.0.0.1:8090", "--buffer", "{bytes}", tokens_setting()]
-  scenarios.run(main, settings: settings, scenario)
-}
-
 test "an archive that signs in and resumes in one write can finish its deposit" {
-  with_tokens_and_buffer(8, () => {
+  with_server(has_tokens: true, () => {
     for name in ["publisher", "east"] { sign_in(name, name) }
 
     deposit("east")
@@ -2128,7 +2124,7 @@ test "however a reader's lines are split, every byte that it's sent is in its pl
 
   if finale is :unknown_line { lines.push("BOGUS") }
   if finale is :long_line { lines.push("x".repeat(5000)) }
-  with_tokens_and_buffer(4 * chunk, () => {
+  with_server(buffer: 4 * chunk, has_tokens: true, () => {
     for name in ["publisher", "east"] { sign_in(name, name) }
 
     deposit("any of (east, west)")
@@ -2168,7 +2164,7 @@ test "however a publisher's lines are split, it's answered in their order" (brea
     "WHO",
     last_line,
   ]
-  with_tokens(() => {
+  with_server(buffer: default_buffer, has_tokens: true, () => {
     var publisher = dial()
     write_in_pieces(edit publisher, lines, breaks)
     hear_last(
@@ -2219,7 +2215,7 @@ test "a shutdown plays nothing of a SEND that's unfinished, and tells its publis
 test "a shutdown never puts its goodbye among a backed-up reader's bytes" {
   last_words = each("", "CREDIT 1\n", "CRE")
   pause = each(0ms, 1s, 3.3s, 3.45s, 3.55s, 5s)
-  with_buffer(16 * chunk, () => {
+  with_server(buffer: 16 * chunk, () => {
     publish("archive")
     var archive = keep_past_end("READ tape archive", ample)
     for _ in 0..3 { _ = play("x".repeat(chunk)) }
