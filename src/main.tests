@@ -1,14 +1,17 @@
 // These tests run the real main on a simulated network and clock.
 import net
 import tasks
-import uuid
 import server/listener { Connection }
 import server/scenarios { checkpoint, close, kill, send_sigterm, start, wait, write_bytes }
 import ./name { is_name }
+import ./scenes/clients {
+  ample, chunk, deposit, exchange, expect_refusal, id_in, id_on_air, interview, is_closed, opened,
+  play, play_interview, publish, read_as, read_deposit_as, receive, send, sign_in, token_of,
+  twenty_bytes, who,
+}
+import ./scenes/sockets { dial, hang_up, hear, hear_last, join_on_socket, tell, write_now }
 
 with scenarios
-
-const opened = "OK 262144\n"
 
 // Leaves `--buffer` out, so that it's 1 MiB.
 const default_buffer: Int? = none
@@ -34,47 +37,6 @@ fn with_server(
     run(options, streams) catch _ { return 1 }
     0
   }, settings: settings, scenario)
-}
-
-// Sends text on the named connection, which stays open, and returns what arrives within a second.
-fn exchange(connection: Str, text: Str) -> Text {
-  write_bytes(connection, text, 1s).bytes().utf8_lossy()
-}
-
-// The id in a reply that begins with a reader's OK.
-fn id_in(reply: Str) -> Text? {
-  id = (try reply.strip_prefix("OK ")).cut('\n').0.cut(' ').0
-  if uuid.parse(id) is none { none } else { id }
-}
-
-// The same as `exchange`, with the word "id" in place of a playing's id.
-fn send(connection: Str, text: Str) -> Text {
-  reply = exchange(connection, text)
-  if id_in(reply) is some(id) { reply.replace(id, "id") } else { reply }
-}
-
-fn id_on_air() -> Text {
-  reply = exchange("visitor", "LISTEN tape\n")
-  close("visitor")
-  id_in(reply) else panic("unexpected: {reply}")
-}
-
-fn receive(connection: Str) -> Text { send(connection, "") }
-
-// Sends text, and expects the server to answer with this error and close the connection.
-fn expect_refusal(connection: Str, text: Str, word: Str) {
-  reply = write_bytes(connection, text, 1s)
-  expect reply.bytes().utf8_lossy() == "ERR {word}\n"
-  expect reply.is_closed()
-}
-
-fn publish(rule: Str) { expect send("publisher", "PUBLISH tape {rule}\n") == opened }
-
-fn play(text: Str) -> Text { send("publisher", "SEND {text.size}\n{text}") }
-
-// Joins the stream on a connection with the reader's own name.
-fn read_as(name: Str, credit: Int) {
-  expect send(name, "READ tape {name}\nCREDIT {credit}\n") == "OK id\n"
 }
 
 // ## Pacing
@@ -190,8 +152,6 @@ test "a reader that loses its connection resumes from the last byte that it got"
 
 // ## Clients that act at once
 
-const interview = "I was born in a small town by the river, in 1931"
-
 // Expects that what a reader was sent covers the interview exactly. Returns the offsets of the
 // bytes that it received.
 fn received_offsets(transcript: Str) -> List<Int> {
@@ -226,12 +186,6 @@ fn read_to_end(name: Str, step: Int, then: Str = "") -> List<Int> {
   offsets = received_offsets(transcript)
   expect offsets.size <= granted
   offsets
-}
-
-fn play_interview() {
-  for at in 0..interview.size by 16 { _ = play(interview[at..at + 16]) }
-
-  _ = send("publisher", "END\n")
 }
 
 test "in any order of events, every byte reaches the archive and two transcribers" {
@@ -462,8 +416,6 @@ test "however a reader and its stream come and go, its copy is of one playing" (
 
 // ## Who is holding things up
 
-fn who() -> Text { send("publisher", "WHO\n") }
-
 test "WHO names just the readers that the stream is waiting for" {
   with_server(() => {
     publish("all of (east, west, 2 of (ann, bob, cy))")
@@ -497,31 +449,13 @@ test "a reader that grants credit but doesn't read holds the stream, and misses 
   })
 }
 
-fn dial() -> Connection {
-  listener.wrap_outgoing(net.connect("127.0.0.1", 8090).into_id(), 60s)
-}
-
-// A scene's own connections read whenever they write, and this one doesn't.
-fn join_without_reading(opening: Str) -> Connection {
-  var connection = dial()
-  connection.send("{opening}\n")
-  expect id_in(connection.read_line(100).utf8_lossy()) is not none
-  connection
-}
-
-fn grant(edit connection: Connection, bytes: Int) {
-  connection.send("CREDIT {bytes}\n")
-  connection.flush()
-  wait(1s)
-}
-
 test "a reader that grants credit in pieces but doesn't read is backed up, not short of credit" {
   with_server(() => {
     publish("archive")
     for _ in 0..4 { _ = play("x".repeat(65_536)) }
 
-    var archive = join_without_reading("READ tape archive")
-    for _ in 0..10 { grant(edit archive, 65_536) }
+    var archive = join_on_socket("READ tape archive")
+    for _ in 0..10 { tell(edit archive, "CREDIT 65536") }
 
     _ = receive("publisher")
     expect who() == "HELD 1 archive\narchive backed-up\n"
@@ -554,25 +488,24 @@ test "whenever a reader grants and reads, WHO says which of the two the stream i
     publish("archive")
     for _ in 0..4 { _ = play("x".repeat(65_536)) }
 
-    var archive = join_without_reading("READ tape archive"), granted = 0, received = 0, played = 0
+    var archive = join_on_socket("READ tape archive"), granted = 0, received = 0, played = 0
     for turn in turns {
       if granted > 40 * 4096 { break }
       match turn {
         :grant(pages) => {
-          grant(edit archive, pages * 4096)
+          tell(edit archive, "CREDIT {pages * 4096}")
           granted += pages * 4096
         }
         :grant_twice_at_once(pages) => {
           archive.send("CREDIT {pages * 4096}\n")
-          grant(edit archive, pages * 4096)
+          tell(edit archive, "CREDIT {pages * 4096}")
           granted += 2 * pages * 4096
         }
         :grant_in_split_lines(pages) => {
-          archive.send("CREDIT {pages * 4096}\nCREDIT 0\nCRE")
-          archive.flush()
+          write_now(edit archive, "CREDIT {pages * 4096}\nCREDIT 0\nCRE")
           wait(1s)
           archive.send("DIT 0\n")
-          grant(edit archive, pages * 4096)
+          tell(edit archive, "CREDIT {pages * 4096}")
           granted += 2 * pages * 4096
         }
         :read_everything => read_up_to(edit archive, edit received, granted)
@@ -684,50 +617,12 @@ test "a new stream doesn't disturb the readers of an old one with the same name"
 
 // ## Deposits
 
-const twenty_bytes = "abcdefghijklmnopqrst"
-
-fn deposit(rule: Str) { expect send("publisher", "DEPOSIT tape {rule}\n") == opened }
-
-// The same as `read_as`, for a deposit.
-fn keep_as(name: Str, credit: Int) {
-  expect send(name, "READ tape {name}\nCREDIT {credit}\n") == "OK id 8\n"
-}
-
-// A scene's own connections close as soon as the server closes its side, and this one doesn't.
-fn keep_past_end(opening: Str, credit: Int) -> Connection {
-  var connection = join_without_reading(opening)
-  grant(edit connection, credit)
-  connection
-}
-
-fn tell(edit connection: Connection, line: Str) {
-  connection.send("{line}\n")
-  connection.flush()
-  wait(1s)
-}
-
-fn hear(edit connection: Connection, text: Str) {
-  expect connection.read_exact(text.size).utf8_lossy() == text
-}
-
-// Expects this text, and then that the server closes its side.
-fn hear_last(edit connection: Connection, text: Str) {
-  hear(edit connection, text)
-  expect connection.read_exact(1) fails :closed
-}
-
-fn hang_up(edit connection: Connection, last_words: Str = "") {
-  connection.send(last_words)
-  connection.flush()
-  Net.close(connection.socket)
-  wait(1s)
-}
-
 test "a deposit moves with its receipts, and ends once both archives have stored it" {
   with_server(() => {
     deposit("all of (east, west)")
     id = id_on_air()
-    var east = keep_past_end("READ tape east", 100), west = keep_past_end("READ tape west", 100)
+    var east = join_on_socket("READ tape east", credit: 100)
+    var west = join_on_socket("READ tape west", credit: 100)
     expect send("casual", "LISTEN tape\nCREDIT 100\n") == "OK id\n"
     expect send("publisher", "SEND 20\n{twenty_bytes}END\n") == "PLAYED 8\n"
     hear(edit east, "DATA 0 8\nabcdefgh")
@@ -745,7 +640,7 @@ test "a deposit moves with its receipts, and ends once both archives have stored
 
     hang_up(edit west)
     expect who() == "HELD 1 west\nwest absent\n"
-    west = keep_past_end("READ tape west 5 {id}", 100)
+    west = join_on_socket("READ tape west 5 {id}", credit: 100)
     hear(edit west, "DATA 5 8\nfghijklm")
     tell(edit east, "STORED 13")
     tell(edit west, "STORED 13")
@@ -758,7 +653,7 @@ test "a deposit moves with its receipts, and ends once both archives have stored
     hang_up(edit east, "STORED 20\n")
     hang_up(edit west)
     expect who() == "HELD 1 west\nwest absent\n"
-    west = keep_past_end("READ tape west 13 {id}", 7)
+    west = join_on_socket("READ tape west 13 {id}", credit: 7)
     hear_last(edit west, "DATA 13 7\nnopqrstEND 20\n")
     expect receive("publisher") == ""
     tell(edit west, "STORED 20")
@@ -770,8 +665,8 @@ test "a deposit moves with its receipts, and ends once both archives have stored
 test "a deposit that was all played still ends for its readers if its publisher gives up" {
   with_server(() => {
     deposit("any of (east, west)")
-    var east = keep_past_end("READ tape east", 6)
-    keep_as("west", 0)
+    var east = join_on_socket("READ tape east", credit: 6)
+    read_deposit_as("west", 0)
     expect send("publisher", "SEND 6\nabcdefEND\n") == "PLAYED 6\n"
     hear_last(edit east, "DATA 0 6\nabcdefEND 6\n")
     wait(24h * 30)
@@ -785,8 +680,8 @@ test "a deposit that was all played still ends for its readers if its publisher 
 test "a receipt is still checked once the publisher has left" {
   with_server(() => {
     deposit("any of (east, west)")
-    keep_as("east", 6)
-    keep_as("west", 2)
+    read_deposit_as("east", 6)
+    read_deposit_as("west", 2)
     _ = play("abcdef")
     close("publisher")
     expect send("west", "STORED 2\nCREDIT 1\n") == "DATA 0 2\nabDATA 2 1\nc"
@@ -798,7 +693,7 @@ test "after its END, a reader's bad lines neither count nor cost it its receipt"
   line = each("STORED 7", "STORED six", "CREDIT 1", "STOP", "", "x".repeat(5000))
   with_server(() => {
     deposit("east")
-    var east = keep_past_end("READ tape east", 6)
+    var east = join_on_socket("READ tape east", credit: 6)
     _ = send("publisher", "SEND 6\nabcdefEND\n")
     tell(edit east, line)
     expect who() == "HELD 1 east\neast no-receipt\n"
@@ -810,7 +705,7 @@ test "after its END, a reader's bad lines neither count nor cost it its receipt"
 test "after its END, a receipt may have 4,096 bytes before its CR LF, and no more" {
   with_server(() => {
     deposit("east")
-    var east = keep_past_end("READ tape east", 4)
+    var east = join_on_socket("READ tape east", credit: 4)
     expect send("publisher", "SEND 4\nabcdEND\n") == "PLAYED 4\n"
     hear_last(edit east, "DATA 0 4\nabcdEND 4\n")
     tell(edit east, "STORED 4".pad_end(4097))
@@ -825,7 +720,7 @@ test "after its END, a receipt may have 4,096 bytes before its CR LF, and no mor
 test "one reader's receipt counts in every place where the rule names it" {
   with_server(() => {
     deposit("2 of (ann, any of (ann, bob))")
-    var ann = keep_past_end("READ tape ann", 4)
+    var ann = join_on_socket("READ tape ann", credit: 4)
     expect send("publisher", "SEND 4\nabcdEND\n") == "PLAYED 4\n"
     hear_last(edit ann, "DATA 0 4\nabcdEND 4\n")
     tell(edit ann, "STORED 4")
@@ -836,7 +731,8 @@ test "one reader's receipt counts in every place where the rule names it" {
 test "a receipt can't be taken back, even by joining again from the start" {
   with_server(() => {
     deposit("all of (east, west)")
-    var east = keep_past_end("READ tape east", 4), west = keep_past_end("READ tape west", 4)
+    var east = join_on_socket("READ tape east", credit: 4)
+    var west = join_on_socket("READ tape west", credit: 4)
     expect send("publisher", "SEND 4\nabcdEND\n") == "PLAYED 4\n"
     hear_last(edit east, "DATA 0 4\nabcdEND 4\n")
     hear_last(edit west, "DATA 0 4\nabcdEND 4\n")
@@ -855,11 +751,10 @@ test "a receipt counts even if its reader is then disconnected as stalled" {
   padding = each("", "CREDIT 0\n".repeat(1000), "{"STORED 7".pad_end(9000)}\n")
   with_server(buffer: default_buffer, connections: 10, () => {
     deposit("east")
-    var east = keep_past_end("READ tape east", 1_000_000)
+    var east = join_on_socket("READ tape east", credit: 1_000_000)
     for _ in 0..4 { _ = play("x".repeat(65_536)) }
 
-    east.send("{padding}STORED 6\nSTORED 262144\nSTORED 12")
-    east.flush()
+    write_now(edit east, "{padding}STORED 6\nSTORED 262144\nSTORED 12")
     wait(1m)
     expect receive("publisher") == "SAFE 6\n"
     expect who() == "HELD 1 east\neast absent\n"
@@ -870,7 +765,7 @@ test "a receipt counts even if its reader is then disconnected as stalled" {
 // Returns the offsets of the bytes that it has.
 fn keep_to_end(name: Str, id: Str, lifetime: Int) -> List<Int> {
   var stored = 0, offsets = List<Int>(), receipts = 0
-  var connection = keep_past_end("READ tape {name}", 100)
+  var connection = join_on_socket("READ tape {name}", credit: 100)
   loop {
     line = connection.read_line(100).utf8_lossy()
     if line == "END {interview.size}" { return offsets }
@@ -881,7 +776,7 @@ fn keep_to_end(name: Str, id: Str, lifetime: Int) -> List<Int> {
     receipts += 1
     if receipts % lifetime == 0 {
       hang_up(edit connection)
-      connection = keep_past_end("READ tape {name} {stored} {id}", 100)
+      connection = join_on_socket("READ tape {name} {stored} {id}", credit: 100)
       continue
     }
 
@@ -918,7 +813,7 @@ test "in any order of events, a deposit's bytes are all stored by the archive an
 test "a plain stream's reader still gives up its name at its END" {
   with_server(() => {
     publish("east")
-    var east = keep_past_end("READ tape east", 0)
+    var east = join_on_socket("READ tape east", credit: 0)
     _ = send("publisher", "END\n")
     hear_last(edit east, "END 0\n")
     expect send("again", "READ tape east\n") == "OK id\nEND 0\n"
@@ -928,9 +823,9 @@ test "a plain stream's reader still gives up its name at its END" {
 test "a deposit's named reader skips to the safe offset, and can then stand in for another" {
   with_server(() => {
     deposit("2 of (ann, bob, cy)")
-    keep_as("ann", 100)
-    keep_as("bob", 100)
-    keep_as("cy", 0)
+    read_deposit_as("ann", 100)
+    read_deposit_as("bob", 100)
+    read_deposit_as("cy", 0)
     expect send("casual", "LISTEN tape\n") == "OK id\n"
     expect play(twenty_bytes) == "PLAYED 8\n"
     for name in ["ann", "bob"] { expect receive(name) == "DATA 0 8\nabcdefgh" }
@@ -955,7 +850,7 @@ test "neither a receipt nor a resume may pass over bytes that the name wasn't se
   with_server(() => {
     deposit("any of (east, west)")
     id = id_on_air()
-    keep_as("east", 100)
+    read_deposit_as("east", 100)
     expect play(twenty_bytes) == "PLAYED 8\n"
     expect receive("east") == "DATA 0 8\nabcdefgh"
     expect_refusal("ahead", "READ tape west 3 {id}\n", "bad-offset")
@@ -977,7 +872,7 @@ test "neither a receipt nor a resume may pass over bytes that the name wasn't se
 test "a named reader that joins a deposit late starts at the safe offset" {
   with_server(() => {
     deposit("any of (east, west)")
-    keep_as("east", 100)
+    read_deposit_as("east", 100)
     _ = play(twenty_bytes)
     _ = send("east", "STORED 5\n")
     expect send("west", "READ tape west\nCREDIT 100\n") == "OK id 8\nGAP 0 5\nDATA 5 8\nfghijklm"
@@ -988,7 +883,7 @@ test "a named reader that joins a deposit late starts at the safe offset" {
 test "a publisher that was kept waiting is never told of more that's safe than was played" {
   with_server(() => {
     deposit("east")
-    keep_as("east", 100)
+    read_deposit_as("east", 100)
     _ = send("publisher", "SEND 20\n{twenty_bytes}SEND 1\n")
     _ = send("east", "STORED 8\n")
     _ = send("east", "STORED 16\n")
@@ -1101,7 +996,7 @@ test "a reader that skips the rest of a stream is told how it ended, and may the
   with_server(() => {
     publish("east")
     read_as("east", 100)
-    var casual = join_without_reading("LISTEN tape")
+    var casual = join_on_socket("LISTEN tape")
     _ = play("abcdef")
     if ending == "END" { _ = send("publisher", "END\n") } else { close("publisher") }
     tell(edit casual, "SKIP")
@@ -1146,8 +1041,8 @@ test "in any order of events, readers that keep skipping are told of each byte o
 test "a deposit's named reader skips only what's safe, and can still finish it alone" {
   with_server(() => {
     deposit("any of (east, west)")
-    keep_as("east", 6)
-    var west = keep_past_end("READ tape west", 0)
+    read_deposit_as("east", 6)
+    var west = join_on_socket("READ tape west", credit: 0)
     expect send("casual", "LISTEN tape\n") == "OK id\n"
     expect send("publisher", "SEND 6\nabcdefEND\n") == "PLAYED 6\n"
     expect send("casual", "SKIP\n") == "GAP 0 6\nEND 6\n"
@@ -1169,7 +1064,7 @@ test "a deposit's named reader skips only what's safe, and can still finish it a
 test "an archive can't skip its way to a receipt for bytes that it has lost" {
   with_server(() => {
     deposit("east")
-    keep_as("east", 6)
+    read_deposit_as("east", 6)
     expect play("abcdef") == "PLAYED 6\n"
     close("east")
     expect send("east", "READ tape east\nSKIP\n") == "OK id 8\n"
@@ -1182,8 +1077,8 @@ test "a deposit's named reader skips to the live edge once the publisher has lef
   (last_words, ending) = each(("END\n", "END"), ("", "CUT"))
   with_server(() => {
     deposit("any of (east, west)")
-    keep_as("east", 6)
-    keep_as("west", 0)
+    read_deposit_as("east", 6)
+    read_deposit_as("west", 0)
     expect send("publisher", "SEND 6\nabcdef{last_words}") == "PLAYED 6\n"
     close("publisher")
     expect send("west", "SKIP\n") == "GAP 0 6\n{ending} 6\n"
@@ -1191,14 +1086,6 @@ test "a deposit's named reader skips to the live edge once the publisher has lef
 }
 
 // ## Keeping up
-
-const chunk = 65_536
-const ample = 1 << 40
-
-fn write_now(edit connection: Connection, text: Str) {
-  connection.send(text)
-  connection.flush()
-}
 
 // Opens "tape" on a connection that isn't the scene's.
 fn open_tape(kind: Str, rule: Str) -> Connection {
@@ -1275,10 +1162,10 @@ test "however a reader answers what it reads, it misses nothing if it reads at o
   with_server(buffer: 4 * chunk, () => {
     var clients: List<Connection> = [
       open_tape(if is_deposit { "DEPOSIT" } else { "PUBLISH" }, "any of (east, west)"),
-      keep_past_end("READ tape east", ample),
-      keep_past_end(
+      join_on_socket("READ tape east", credit: ample),
+      join_on_socket(
         if is_deposit { "READ tape west" } else { "LISTEN tape" },
-        if habit.has_ample_credit { ample } else { 4 * chunk },
+        credit: if habit.has_ample_credit { ample } else { 4 * chunk },
       ),
     ]
     tasks.each(edit clients, (i, client) => {
@@ -1298,14 +1185,14 @@ fn expect_prompt_skip(kind: Str, opening: Str, lines: Str) {
   size = 16 * chunk
   with_server(buffer: size, () => {
     var publisher = open_tape(kind, "any of (east, west)")
-    var east = keep_past_end("READ tape east", ample)
+    var east = join_on_socket("READ tape east", credit: ample)
     _ = tasks.all(
       () => play_quickly(edit publisher, size, has_end: false),
       () => discard_until_quiet(east),
     )
     if kind == "DEPOSIT" { tell(edit east, "STORED {size}") }
 
-    var latecomer = join_without_reading(opening)
+    var latecomer = join_on_socket(opening)
     write_now(edit latecomer, "{lines}SKIP\n")
     expect read_answering(edit latecomer, size, no_answer) >= size - 2 * chunk
   })
@@ -1363,8 +1250,8 @@ test "however much a reader writes before it reads on, its lines count and its s
     rule = if opening == "LISTEN tape" { "east" } else { "all of (east, west)" }
     var clients: List<Connection> = [
       open_tape(kind, rule),
-      keep_past_end("READ tape east", ample),
-      keep_past_end(opening, size - 1),
+      join_on_socket("READ tape east", credit: ample),
+      join_on_socket(opening, credit: size - 1),
     ]
     tasks.each(edit clients, (i, client) => {
       if i == 0 { return play_quickly(edit client, size) }
@@ -1393,7 +1280,7 @@ test "a reader needs a stream, and a free name from its rule" {
   })
 }
 
-test "a reader may only grant credit" {
+test "a reader's malformed or unknown command is refused" {
   line = each("SEND 1", "CREDIT", "CREDIT -1", "CREDIT 1.5", "CREDIT 99999999999999999999")
   with_server(() => {
     publish("ann")
@@ -1554,15 +1441,14 @@ test "a listener that's refused counts while the server waits to tell it so" {
     publish("archive")
     read_as("archive", 120_000)
     expect send("first", "LISTEN tape\n") == "OK id\n"
-    var casual = join_without_reading("LISTEN tape")
+    var casual = join_on_socket("LISTEN tape")
     for _ in 0..2 {
       _ = play("x".repeat(60_000))
       _ = receive("archive")
     }
 
-    grant(edit casual, 60_000)
-    casual.send("{padding}CREDIT 60000\n{bad_line}\n")
-    casual.flush()
+    tell(edit casual, "CREDIT 60000")
+    write_now(edit casual, "{padding}CREDIT 60000\n{bad_line}\n")
     wait(30s)
     expect_refusal("early", "LISTEN tape\n", "full")
 
@@ -1719,9 +1605,6 @@ test "listeners never keep a stream out, and lose only the oldest, and only when
 
 // ## Stalls
 
-// Listens for a moment, and says whether the server has closed the connection.
-fn is_closed(connection: Str) -> Bool { write_bytes(connection, "", 10ms).is_closed() }
-
 // The client has been silent for about a second.
 fn expect_closed_after_a_minute(connection: Str) {
   wait(58s)
@@ -1804,15 +1687,9 @@ test "clients that have opened or joined a stream may be silent between commands
 
 // ## Signing in
 
-fn token_of(name: Str) -> Text { "{name}-0123456789abcdef" }
-
 fn tokens_setting() -> Text {
   names: List<Text> = ["publisher", "archive", "east", "west", "guest"]
   "TOKENS={names.map(name => "{name}:{token_of(name)}").join(",")}"
-}
-
-fn sign_in(connection: Str, name: Str) {
-  expect send(connection, "AUTH {token_of(name)}\n") == "OK\n"
 }
 
 test "with tokens, a client has to sign in first" {
@@ -2009,10 +1886,9 @@ test "while there's room, a client may take its time after signing in" {
 
 // ## Clients that don't wait for replies
 
-// Signs in and sends these lines, all in one write. Returns what `send` does.
+// Signs in and sends these lines, all in one write.
 fn send_at_once(connection: Str, name: Str, lines: Str) -> Text {
-  reply = exchange(connection, "AUTH {token_of(name)}\n{lines}")
-  if id_in(reply.trim_prefix("OK\n")) is some(id) { reply.replace(id, "id") } else { reply }
+  send(connection, "AUTH {token_of(name)}\n{lines}")
 }
 
 fn play_abcd_to_east() {
@@ -2217,7 +2093,7 @@ test "a shutdown never puts its goodbye among a backed-up reader's bytes" {
   pause = each(0ms, 1s, 3.3s, 3.45s, 3.55s, 5s)
   with_server(buffer: 16 * chunk, () => {
     publish("archive")
-    var archive = keep_past_end("READ tape archive", ample)
+    var archive = join_on_socket("READ tape archive", credit: ample)
     for _ in 0..3 { _ = play("x".repeat(chunk)) }
 
     write_now(edit archive, last_words)
