@@ -5,11 +5,12 @@ import server/listener { Connection }
 import server/scenarios { checkpoint, close, kill, send_sigterm, start, wait, write_bytes }
 import ./name { is_name }
 import ./scenes/clients {
-  ample, chunk, deposit, exchange, expect_refusal, id_in, id_on_air, interview, is_closed, opened,
-  play, play_interview, publish, read_as, read_deposit_as, receive, send, sign_in, token_of,
+  ample, chunk, deposit, exchange, expect_refusal, filler, id_in, id_on_air, interview, is_closed,
+  opened, play, play_interview, publish, read_as, read_deposit_as, receive, send, sign_in, token_of,
   twenty_bytes, who,
 }
 import ./scenes/sockets { dial, hang_up, hear, hear_last, join_on_socket, tell, write_now }
+import ./scenes/tally { Tally }
 
 with scenarios
 
@@ -152,40 +153,17 @@ test "a reader that loses its connection resumes from the last byte that it got"
 
 // ## Clients that act at once
 
-// Expects that what a reader was sent covers the interview exactly. Returns the offsets of the
-// bytes that it received.
-fn received_offsets(transcript: Str) -> List<Int> {
-  var rest = transcript, covered = 0, offsets = List<Int>()
-  while rest != "END {interview.size}\n" {
-    (header, after) = rest.cut('\n')
-    [kind, at, size_text] = header.words().list() else panic("unexpected: {rest}")
-    size = size_text.to_int() else panic("unexpected: {rest}")
-    expect at == "{covered}" and size > 0
-    rest = after else ""
-    if kind != "GAP" {
-      expect kind == "DATA" and rest[..size] == interview[covered..covered + size]
-      for offset in covered..covered + size { offsets.push(offset) }
-
-      rest = rest[size..]
-    }
-
-    covered += size
-  }
-
-  offsets
-}
-
-// Grants credit a little at a time until the stream ends, and returns the offsets that it received.
-fn read_to_end(name: Str, step: Int, then: Str = "") -> List<Int> {
-  var transcript = "", granted = 0
+// Grants credit a little at a time until the interview ends, with the lines `then` after each
+// grant.
+fn read_to_end(name: Str, step: Int, then: Str = "") -> Tally {
+  var tally = Tally { audio: interview }, transcript = ""
   while not transcript.contains("END") {
     transcript.add(write_bytes(name, "CREDIT {step}\n{then}", 100ms).bytes().utf8_lossy())
-    granted += step
+    tally.credit += step
   }
 
-  offsets = received_offsets(transcript)
-  expect offsets.size <= granted
-  offsets
+  expect tally.take_in(transcript) == "END {interview.size}\n" and tally.covered == interview.size
+  tally
 }
 
 test "in any order of events, every byte reaches the archive and two transcribers" {
@@ -202,12 +180,12 @@ test "in any order of events, every byte reaches the archive and two transcriber
       ),
     )
 
-    expect received[0].size == interview.size
+    expect received[0].is_whole()
     for offset in 0..interview.size {
-      expect received[1..].count(offsets => offsets.has(offset)) >= 2
+      expect received[1..].count(tally => tally.has_byte(offset)) >= 2
     }
 
-    expect received[3].size < interview.size
+    expect received[3].skipped() > 0
   })
 }
 
@@ -221,46 +199,29 @@ test "of readers that ask for a name at once, one gets it" {
 
 // ## Resuming
 
-// An archive that never has more than the server's buffer of 8 outstanding. What has `arrived` is
+// An archive that never has more than the server's buffer of 8 outstanding. What it has received is
 // lost in a crash, unless it has been `stored`.
-data Archive { id: Text, stored: Text = "", arrived: Text = "", outstanding: Int = 0 }
+data Archive { id: Text, received: Tally = Tally { audio: interview }, stored: Int = 0 }
 
 type Amount = Int where 0 <= it <= 9
 type ArchiveStep = grant(Amount) | store(Amount) | crash
 type ArchiveSteps = List<ArchiveStep> where it.size <= 12
 
-// Expects nothing but DATA, each starting where the last ended.
-fn Archive.take_in(edit self, transcript: Str) {
-  var rest = transcript
-  while not rest.is_empty() {
-    (header, after) = rest.trim_prefix("DATA {@stored.size + @arrived.size} ").cut('\n')
-    size = header.to_int() else panic("unexpected: {rest}")
-    rest = after else ""
-    @arrived.add(rest[..size])
-    rest = rest[size..]
-  }
-
-  expect @arrived.size <= @outstanding
-}
+fn Archive.unstored(self) -> Int { @received.covered - @stored }
 
 fn Archive.take_step(edit self, step: ArchiveStep) {
   match step {
     :grant(wanted) => {
-      bytes = min(wanted, 8 - @outstanding)
-      @outstanding += bytes
-      @take_in(send("archive", "CREDIT {bytes}\n"))
+      bytes = min(wanted, 8 - @received.credit - @unstored())
+      @received.credit += bytes
+      expect @received.take_in(send("archive", "CREDIT {bytes}\n")) == ""
+      expect @received.skipped() == 0
     }
-    :store(wanted) => {
-      size = min(wanted, @arrived.size)
-      @stored.add(@arrived[..size])
-      @arrived = @arrived[size..]
-      @outstanding -= size
-    }
+    :store(wanted) => @stored += min(wanted, @unstored())
     :crash => {
       close("archive")
-      @arrived = ""
-      @outstanding = 0
-      expect send("archive", "READ tape archive {@stored.size} {@id}\n") == "OK id\n"
+      @received = Tally { audio: interview, covered: @stored }
+      expect send("archive", "READ tape archive {@stored} {@id}\n") == "OK id\n"
     }
   }
 }
@@ -277,11 +238,11 @@ test "a needed reader that keeps its credit within the buffer loses nothing in a
     _ = play(interview)
 
     var archive = Archive { id: id_on_air() }
-    while archive.stored.size < interview.size {
+    while archive.stored < interview.size {
       for step in steps + [:grant(8), :store(5)] { archive.take_step(step) }
     }
 
-    expect archive.stored == interview
+    expect archive.received.is_whole()
   })
 }
 
@@ -441,18 +402,18 @@ test "a reader that grants credit but doesn't read holds the stream, and misses 
   with_server(() => {
     publish("archive")
     read_as("archive", 1_000_000)
-    for _ in 0..4 { _ = play("x".repeat(65_536)) }
+    for _ in 0..4 { _ = play(filler(chunk)) }
 
     expect who() == "HELD 1 archive\narchive backed-up\n"
     received = receive("archive")
-    expect received.count("x") == 4 * 65_536 and not received.contains("GAP")
+    expect received.count("x") == 4 * chunk and not received.contains("GAP")
   })
 }
 
 test "a reader that grants credit in pieces but doesn't read is backed up, not short of credit" {
   with_server(() => {
     publish("archive")
-    for _ in 0..4 { _ = play("x".repeat(65_536)) }
+    for _ in 0..4 { _ = play(filler(chunk)) }
 
     var archive = join_on_socket("READ tape archive")
     for _ in 0..10 { tell(edit archive, "CREDIT 65536") }
@@ -470,25 +431,16 @@ type Turn =
   | grant_in_split_lines(Pages)
   | read_everything
 
-fn read_up_to(edit connection: Connection, edit received: Int, end: Int) {
-  while received < end {
-    header = connection.read_line(100).utf8_lossy()
-    size = header.trim_prefix("DATA {received} ").to_int() else panic("unexpected: {header}")
-    received += connection.read_exact(Size.of(size) else panic("unexpected: {header}")).size
-  }
-
-  wait(1s)
-}
-
 // The cause is judged only by what the two clients have seen. The stream always has more waiting.
 test "whenever a reader grants and reads, WHO says which of the two the stream is waiting for" (
   turns: List<Turn>,
 ) {
   with_server(() => {
     publish("archive")
-    for _ in 0..4 { _ = play("x".repeat(65_536)) }
+    for _ in 0..4 { _ = play(filler(chunk)) }
 
-    var archive = join_on_socket("READ tape archive"), granted = 0, received = 0, played = 0
+    var archive = join_on_socket("READ tape archive"), granted = 0, played = 0
+    var received = Tally { audio: filler(4 * chunk) }
     for turn in turns {
       if granted > 40 * 4096 { break }
       match turn {
@@ -508,7 +460,12 @@ test "whenever a reader grants and reads, WHO says which of the two the stream i
           tell(edit archive, "CREDIT {pages * 4096}")
           granted += 2 * pages * 4096
         }
-        :read_everything => read_up_to(edit archive, edit received, granted)
+        :read_everything => {
+          received.credit = granted - received.covered
+          received.hear_up_to(edit archive, granted)
+          expect received.skipped() == 0
+          wait(1s)
+        }
       }
 
       if receive("publisher").words().last() is some(offset) {
@@ -516,7 +473,7 @@ test "whenever a reader grants and reads, WHO says which of the two the stream i
       }
 
       if played < granted { expect who() == "HELD 1 archive\narchive backed-up\n" }
-      if received == granted { expect who() == "HELD 1 archive\narchive no-credit\n" }
+      if received.covered == granted { expect who() == "HELD 1 archive\narchive no-credit\n" }
     }
   })
 }
@@ -752,7 +709,7 @@ test "a receipt counts even if its reader is then disconnected as stalled" {
   with_server(buffer: default_buffer, connections: 10, () => {
     deposit("east")
     var east = join_on_socket("READ tape east", credit: 1_000_000)
-    for _ in 0..4 { _ = play("x".repeat(65_536)) }
+    for _ in 0..4 { _ = play(filler(chunk)) }
 
     write_now(edit east, "{padding}STORED 6\nSTORED 262144\nSTORED 12")
     wait(1m)
@@ -762,30 +719,25 @@ test "a receipt counts even if its reader is then disconnected as stalled" {
 }
 
 // Stores what arrives and gives a receipt for it, but crashes in place of every `lifetime`th one.
-// Returns the offsets of the bytes that it has.
-fn keep_to_end(name: Str, id: Str, lifetime: Int) -> List<Int> {
-  var stored = 0, offsets = List<Int>(), receipts = 0
+fn keep_to_end(name: Str, id: Str, lifetime: Int) -> Tally {
+  var stored = Tally { audio: interview, credit: 100 }, messages = 0
   var connection = join_on_socket("READ tape {name}", credit: 100)
   loop {
-    line = connection.read_line(100).utf8_lossy()
-    if line == "END {interview.size}" { return offsets }
-    [kind, size_text] =
-      line.replace(" {stored} ", " ").words().list() else panic("unexpected: {line}")
-    size = size_text.to_int() else panic("unexpected: {line}")
-    if kind == "DATA" { hear(edit connection, interview[stored..stored + size]) }
-    receipts += 1
-    if receipts % lifetime == 0 {
+    var arrived = copy stored
+    if arrived.hear_next(edit connection) is :other(line) {
+      expect line == "END {interview.size}" and stored.covered == interview.size
+      return stored
+    }
+
+    messages += 1
+    if messages % lifetime == 0 {
       hang_up(edit connection)
-      connection = join_on_socket("READ tape {name} {stored} {id}", credit: 100)
-      continue
+      connection = join_on_socket("READ tape {name} {stored.covered} {id}", credit: 100)
+      stored.credit = 100
+    } else {
+      stored = arrived
+      tell(edit connection, "STORED {stored.covered}")
     }
-
-    if kind == "DATA" {
-      for offset in stored..stored + size { offsets.push(offset) }
-    }
-
-    stored += size
-    tell(edit connection, "STORED {stored}")
   }
 }
 
@@ -803,9 +755,9 @@ test "in any order of events, a deposit's bytes are all stored by the archive an
     )
 
     expect receive("publisher").ends_with("SAFE {interview.size}\nEND {interview.size}\n")
-    expect stored[0].size == interview.size
+    expect stored[0].is_whole()
     for offset in 0..interview.size {
-      expect stored[1..].count(offsets => offsets.has(offset)) >= 2
+      expect stored[1..].count(tally => tally.has_byte(offset)) >= 2
     }
   })
 }
@@ -1031,10 +983,12 @@ test "in any order of events, readers that keep skipping are told of each byte o
       ),
     )
 
-    expect received[0].size == interview.size
-    for offset in 0..interview.size { expect received[1].has(offset) or received[2].has(offset) }
+    expect received[0].is_whole()
+    for offset in 0..interview.size {
+      expect received[1].has_byte(offset) or received[2].has_byte(offset)
+    }
 
-    expect received[3].size < interview.size
+    expect received[3].skipped() > 0
   })
 }
 
@@ -1098,7 +1052,7 @@ fn open_tape(kind: Str, rule: Str) -> Connection {
 // Sends with no time between, and waits until it has all been played. A scene's connection holds
 // less than one full DATA, so after each SEND, a reader gets a few turns to read it in pieces.
 fn play_quickly(edit publisher: Connection, size: Int, has_end: Bool = true) {
-  command = "SEND {chunk}\n{"x".repeat(chunk)}"
+  command = "SEND {chunk}\n{filler(chunk)}"
   var sent = 0, played = 0
   while played < size {
     if sent < size and sent < played + 4 * chunk {
@@ -1110,30 +1064,6 @@ fn play_quickly(edit publisher: Connection, size: Int, has_end: Bool = true) {
     }
   }
 }
-
-// Reads as far as `end`, and returns how many bytes were skipped. After each DATA, it writes what
-// `answer` makes of the offsets where that began and ended, and reads nothing until that's done.
-fn read_answering(edit reader: Connection, end: Int, answer: fn(Int, Int) -> Text) -> Int {
-  var covered = 0, skipped = 0
-  while covered < end {
-    line = reader.read_line(100).utf8_lossy()
-    [kind, at, size_text] = line.words().list() else panic("unexpected: {line}")
-    size = Size.of(size_text.to_int() else -1) else panic("unexpected: {line}")
-    expect at == "{covered}"
-    if kind == "GAP" {
-      skipped += size
-    } else {
-      _ = reader.read_exact(size)
-      write_now(edit reader, answer(covered, covered + size))
-    }
-
-    covered += size
-  }
-
-  skipped
-}
-
-fn no_answer(_from: Int, _to: Int) -> Text { "" }
 
 // How a reader answers what it reads. Its pieces are from 64 bytes to 64 KiB.
 type Power = Int where 6 <= it <= 16
@@ -1159,22 +1089,21 @@ test "however a reader answers what it reads, it misses nothing if it reads at o
 
   size = 16 * chunk
   is_deposit = habit.receipt_power is not none
+  first_grant = if habit.has_ample_credit { ample } else { 4 * chunk }
   with_server(buffer: 4 * chunk, () => {
     var clients: List<Connection> = [
       open_tape(if is_deposit { "DEPOSIT" } else { "PUBLISH" }, "any of (east, west)"),
       join_on_socket("READ tape east", credit: ample),
-      join_on_socket(
-        if is_deposit { "READ tape west" } else { "LISTEN tape" },
-        credit: if habit.has_ample_credit { ample } else { 4 * chunk },
-      ),
+      join_on_socket(if is_deposit { "READ tape west" } else { "LISTEN tape" }, first_grant),
     ]
     tasks.each(edit clients, (i, client) => {
       if i == 0 { return play_quickly(edit client, size) }
-      skipped = read_answering(edit client, size, (from, to) => {
+      var received = Tally { audio: filler(size), credit: if i == 2 { first_grant } else { ample } }
+      received.hear_up_to(edit client, size, (from, to) => {
         if i == 2 { habit.answer(from, to) } else if is_deposit { "STORED {to}\n" } else { "" }
       })
 
-      expect skipped == 0
+      expect received.is_whole()
     })
   })
 }
@@ -1194,7 +1123,10 @@ fn expect_prompt_skip(kind: Str, opening: Str, lines: Str) {
 
     var latecomer = join_on_socket(opening)
     write_now(edit latecomer, "{lines}SKIP\n")
-    expect read_answering(edit latecomer, size, no_answer) >= size - 2 * chunk
+    var received = Tally { audio: filler(size) }
+    received.note_grants(lines)
+    received.hear_up_to(edit latecomer, size)
+    expect received.skipped() >= size - 2 * chunk
   })
 }
 
@@ -1256,13 +1188,14 @@ test "however much a reader writes before it reads on, its lines count and its s
     tasks.each(edit clients, (i, client) => {
       if i == 0 { return play_quickly(edit client, size) }
       if i == 1 { return discard_until_quiet(client) }
-      skipped = read_answering(edit client, size, (from, _) => {
+      var received = Tally { audio: filler(size), credit: size - 1 }
+      received.hear_up_to(edit client, size, (from, _) => {
         wait(100ms)
         monologue = "{line.pad_end(4096)}\r\n".repeat(monologues.get(from / chunk) else 0)
         if from == 0 { "{monologue}CREDIT 1\n" } else { monologue }
       })
 
-      expect skipped == 0
+      expect received.is_whole()
       hear_last(edit client, "END {size}\n")
     })
   })
@@ -1292,7 +1225,7 @@ test "a reader's malformed or unknown command is refused" {
 test "a publisher that sends past its window is refused" {
   with_server(() => {
     publish("archive")
-    for _ in 0..4 { expect play("x".repeat(65_536)) == "" }
+    for _ in 0..4 { expect play(filler(chunk)) == "" }
 
     expect_refusal("publisher", "SEND 1\nx", "overrun")
   })
@@ -1398,7 +1331,7 @@ test "a reader's buffer is 1 MiB by default" {
     read_as("archive", 1 << 21)
     expect send("casual", "LISTEN tape\n") == "OK id\n"
     for _ in 0..16 {
-      _ = play("x".repeat(65_536))
+      _ = play(filler(chunk))
       _ = receive("archive")
     }
 
@@ -1443,7 +1376,7 @@ test "a listener that's refused counts while the server waits to tell it so" {
     expect send("first", "LISTEN tape\n") == "OK id\n"
     var casual = join_on_socket("LISTEN tape")
     for _ in 0..2 {
-      _ = play("x".repeat(60_000))
+      _ = play(filler(60_000))
       _ = receive("archive")
     }
 
@@ -1452,8 +1385,10 @@ test "a listener that's refused counts while the server waits to tell it so" {
     wait(30s)
     expect_refusal("early", "LISTEN tape\n", "full")
 
-    var received = 0
-    read_up_to(edit casual, edit received, 120_000)
+    var received = Tally { audio: filler(120_000), credit: 120_000 }
+    received.hear_up_to(edit casual, 120_000)
+    expect received.is_whole()
+    wait(1s)
     expect casual.read_line(100) == "ERR bad-command"
     expect send("late", "LISTEN tape\n") == "OK id\n"
   })
@@ -1664,7 +1599,7 @@ test "a reader that leaves its output unread for 60 s is disconnected" {
   with_server(() => {
     publish("archive")
     read_as("archive", 1_000_000)
-    _ = send("publisher", "SEND 65536\n{"x".repeat(65_536)}".repeat(4))
+    _ = send("publisher", "SEND 65536\n{filler(chunk)}".repeat(4))
     wait(58s)
     expect who() == "HELD 1 archive\narchive backed-up\n"
     wait(3s)
@@ -1960,20 +1895,6 @@ fn write_in_pieces(edit client: Connection, lines: [Text], breaks: [Break]) {
   write_now(edit client, pending)
 }
 
-// Expects DATA that's part of `audio`, and gaps, each starting where the last ended. Returns how
-// far they reached, how many bytes were skipped, and the line that followed.
-fn hear_audio(edit reader: Connection, audio: Str) -> (Int, Int, Text) {
-  var covered = 0, skipped = 0
-  loop {
-    line = reader.read_line(100).utf8_lossy()
-    [kind, _, size_text] = line.words().list() else return (covered, skipped, line)
-    size = size_text.to_int() else panic("unexpected: {line}")
-    expect size > 0 and kind is "DATA" | "GAP" and line == "{kind} {covered} {size}"
-    if kind == "GAP" { skipped += size } else { hear(edit reader, audio[covered..covered + size]) }
-    covered += size
-  }
-}
-
 type Wish = little | plenty | skip
 type Wishes = List<Wish> where it.size <= 3
 type Finale = end | cut | unknown_line | long_line
@@ -2018,12 +1939,14 @@ test "however a reader's lines are split, every byte that it's sent is in its pl
     if finale is :cut { close("publisher") }
 
     hear(edit reader, if is_archive { "OK\nOK {id} {4 * chunk}\n" } else { "OK\nOK {id}\n" })
-    (covered, skipped, last_line) = hear_audio(edit reader, audio)
-    expect skipped == 0 or (wishes.has(:skip) and not is_archive)
+    var received = Tally { audio }
+    received.note_grants(lines.join("\n"))
+    last_line = received.hear_all(edit reader)
+    expect received.skipped() == 0 or (wishes.has(:skip) and not is_archive)
     match finale {
-      :end => expect last_line == "END {audio.size}" and covered == audio.size
-      :cut => expect last_line == "CUT {audio.size}" and covered == audio.size
-      :unknown_line | :long_line => expect last_line == "ERR bad-command" and covered > 0
+      :end => expect last_line == "END {audio.size}" and received.covered == audio.size
+      :cut => expect last_line == "CUT {audio.size}" and received.covered == audio.size
+      :unknown_line | :long_line => expect last_line == "ERR bad-command" and received.covered > 0
     }
 
     hear_last(edit reader, "")
@@ -2094,7 +2017,7 @@ test "a shutdown never puts its goodbye among a backed-up reader's bytes" {
   with_server(buffer: 16 * chunk, () => {
     publish("archive")
     var archive = join_on_socket("READ tape archive", credit: ample)
-    for _ in 0..3 { _ = play("x".repeat(chunk)) }
+    for _ in 0..3 { _ = play(filler(chunk)) }
 
     write_now(edit archive, last_words)
     wait(100ms)
@@ -2108,7 +2031,7 @@ test "a shutdown never puts its goodbye among a backed-up reader's bytes" {
     // Each whole DATA is taken out, which leaves a goodbye or the start of another DATA.
     var rest = received.utf8_lossy()
     for at in 0..3 * chunk by chunk {
-      rest = rest.trim_prefix("DATA {at} {chunk}\n{"x".repeat(chunk)}")
+      rest = rest.trim_prefix("DATA {at} {chunk}\n{filler(chunk)}")
     }
 
     expect rest.starts_with("DATA") or rest is "" | "ERR stopping\n" or rest.starts_with("CUT")

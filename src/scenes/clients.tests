@@ -12,6 +12,9 @@ pub const ample = 1 << 40  // more credit than any test spends
 pub const interview = "I was born in a small town by the river, in 1931"
 pub const twenty_bytes = "abcdefghijklmnopqrst"
 
+// Audio for a test in which only its size matters.
+pub fn filler(size: Int) -> Text { "x".repeat(size) }
+
 // ## Any client
 
 // Sends text on the named connection, which stays open, and returns what arrives within a second.
