@@ -1,24 +1,27 @@
 // These tests run the real main on a simulated network and clock.
-import net
 import tasks
 import server/listener { Connection }
-import server/scenarios { checkpoint, close, kill, send_sigterm, start, wait, write_bytes }
-import ./name { is_name }
+import server/scenarios { checkpoint, close, wait }
 import ./scenes/clients {
-  ample, chunk, deposit, exchange, expect_refusal, filler, id_in, id_on_air, interview, is_closed,
-  opened, play, play_interview, publish, read_as, read_deposit_as, receive, send, sign_in, token_of,
-  twenty_bytes, who,
+  ample, chunk, deposit, exchange, expect_closed_after_a_minute, expect_refusal, filler, id_in,
+  id_on_air, interview, is_closed, opened, play, play_interview, publish, read_as, read_deposit_as,
+  receive, send, sign_in, token_of, twenty_bytes, who,
 }
 import ./scenes/sockets { dial, hang_up, hear, hear_last, join_on_socket, tell, write_now }
-import ./scenes/tally { Tally }
+import ./scenes/tally { Tally, read_to_end }
 
 with scenarios
 
+fn tokens_setting() -> Text {
+  names: List<Text> = ["publisher", "archive", "east", "west", "guest"]
+  "TOKENS={names.map(name => "{name}:{token_of(name)}").join(",")}"
+}
+
 // Leaves `--buffer` out, so that it's 1 MiB.
-const default_buffer: Int? = none
+pub const default_buffer: Int? = none
 
 // Runs a scenario beside a new server. `connections` and `streams` say how many it has room for.
-fn with_server(
+pub fn with_server(
   buffer: Int? = 8,
   has_tokens: Bool = false,
   connections: Int? = none,
@@ -38,538 +41,6 @@ fn with_server(
     run(options, streams) catch _ { return 1 }
     0
   }, settings: settings, scenario)
-}
-
-// ## Pacing
-
-test "both archives and any two transcribers set the pace" {
-  with_server(() => {
-    publish("all of (east, west, 2 of (ann, bob, cy))")
-    read_as("east", 100)
-    read_as("ann", 100)
-    read_as("bob", 4)
-    read_as("cy", 2)
-    expect play("I was born") == ""
-    expect receive("east") == ""
-
-    expect send("west", "READ tape west\nCREDIT 7\n") == "OK id\nDATA 0 4\nI wa"
-    expect receive("publisher") == "PLAYED 4\n"
-    expect receive("east") == "DATA 0 4\nI wa"
-    expect receive("cy") == "DATA 0 2\nI "
-
-    expect send("cy", "CREDIT 100\n") == "DATA 2 5\nwas b"
-    expect receive("publisher") == "PLAYED 7\n"
-    expect receive("bob") == "DATA 0 4\nI wa"
-  })
-}
-
-test "a listener never holds the stream, and skips ahead when its buffer fills" {
-  with_server(() => {
-    publish("archive")
-    read_as("archive", 100)
-    expect send("casual", "LISTEN tape\nCREDIT 2\n") == "OK id\n"
-    expect play("I was born") == "PLAYED 10\n"
-    expect receive("casual") == "DATA 0 2\nI "
-    expect play(" in") == "PLAYED 13\n"
-    expect receive("casual") == "GAP 2 11\n"
-    expect play(" 1931") == "PLAYED 18\n"
-    expect send("casual", "CREDIT 100\n") == "DATA 13 5\n 1931"
-  })
-}
-
-test "a gap that follows data starts where the data ends" {
-  with_server(() => {
-    publish("archive")
-    read_as("archive", 100)
-    _ = play("I ")
-    expect send("casual", "LISTEN tape 2\nCREDIT 3\n") == "OK id\n"
-    expect play("was born in 1931") == "PLAYED 18\n"
-    expect receive("casual") == "DATA 2 3\nwasGAP 5 13\n"
-  })
-}
-
-test "with no buffer, a listener skips whatever it has no credit for" {
-  with_server(buffer: 0, () => {
-    publish("east")
-    read_as("east", 4)
-    expect send("casual", "LISTEN tape\nCREDIT 2\n") == "OK id\n"
-    expect send("publisher", "SEND 6\nabcdefEND\n") == "PLAYED 4\n"
-    expect receive("east") == "DATA 0 4\nabcd"
-    expect receive("casual") == "DATA 0 2\nabGAP 2 2\n"
-
-    expect send("east", "CREDIT 2\n") == "DATA 4 2\nefEND 6\n"
-    expect receive("casual") == "GAP 4 2\nEND 6\n"
-    expect receive("publisher") == "PLAYED 6\nEND 6\n"
-  })
-}
-
-test "a listener's credit doesn't move the stream" {
-  with_server(() => {
-    publish("archive")
-    expect send("casual", "LISTEN tape\nCREDIT 100\n") == "OK id\n"
-    expect play("hello") == ""
-    expect receive("casual") == ""
-  })
-}
-
-test "a latecomer starts at the beginning if its buffer reaches that far" {
-  with_server(() => {
-    publish("archive")
-    read_as("archive", 100)
-    _ = play("12345678")
-    expect send("early", "LISTEN tape\nCREDIT 100\n") == "OK id\nDATA 0 8\n12345678"
-    _ = play("9")
-    expect send("late", "LISTEN tape\nCREDIT 100\n") == "OK id\nGAP 0 9\n"
-  })
-}
-
-test "the stream waits, however long, for a needed reader that has left" {
-  with_server(() => {
-    publish("archive")
-    read_as("archive", 100)
-    close("archive")
-    expect play("hello") == ""
-    wait(5m)
-    expect send("archive", "READ tape archive\nCREDIT 3\n") == "OK id\nDATA 0 3\nhel"
-    expect receive("publisher") == "PLAYED 3\n"
-  })
-}
-
-test "a reader that loses its connection resumes from the last byte that it got" {
-  with_server(() => {
-    publish("archive")
-    read_as("archive", 20)
-    expect play("I was born in a small town") == "PLAYED 20\n"
-    close("archive")
-
-    id = id_on_air()
-    expect_refusal("ahead", "READ tape archive 21 {id}\n", "bad-offset")
-    expect send("archive", "READ tape archive 12 {id}\nCREDIT 20\n")
-      == "OK id\nDATA 12 14\nn a small town"
-    expect send("near", "LISTEN tape 18\nCREDIT 20\n") == "OK id\nDATA 18 8\nall town"
-    expect send("far", "LISTEN tape 17\nCREDIT 20\n") == "OK id\nGAP 17 9\n"
-  })
-}
-
-// ## Clients that act at once
-
-// Grants credit a little at a time until the interview ends, with the lines `then` after each
-// grant.
-fn read_to_end(name: Str, step: Int, then: Str = "") -> Tally {
-  var tally = Tally { audio: interview }, transcript = ""
-  while not transcript.contains("END") {
-    transcript.add(write_bytes(name, "CREDIT {step}\n{then}", 100ms).bytes().utf8_lossy())
-    tally.credit += step
-  }
-
-  expect tally.take_in(transcript) == "END {interview.size}\n" and tally.covered == interview.size
-  tally
-}
-
-test "in any order of events, every byte reaches the archive and two transcribers" {
-  readers: List<(Text, Int)> = [("archive", 12), ("ann", 12), ("bob", 9), ("cy", 2)]
-  with_server(() => {
-    publish("all of (archive, 2 of (ann, bob, cy))")
-    for (name, _) in readers { read_as(name, 0) }
-
-    (_, received) = simulate(
-      only: [],
-      () => tasks.all(
-        play_interview,
-        () => tasks.map(readers, ((name, step)) => read_to_end(name, step)),
-      ),
-    )
-
-    expect received[0].is_whole()
-    for offset in 0..interview.size {
-      expect received[1..].count(tally => tally.has_byte(offset)) >= 2
-    }
-
-    expect received[3].skipped() > 0
-  })
-}
-
-test "of readers that ask for a name at once, one gets it" {
-  with_server(() => {
-    publish("ann")
-    replies = simulate(only: [], () => tasks.map_index(3, i => send("r{i}", "READ tape ann\n")))
-    expect replies.sorted() == ["ERR name-taken\n", "ERR name-taken\n", "OK id\n"]
-  })
-}
-
-// ## Resuming
-
-// An archive that never has more than the server's buffer of 8 outstanding. What it has received is
-// lost in a crash, unless it has been `stored`.
-data Archive { id: Text, received: Tally = Tally { audio: interview }, stored: Int = 0 }
-
-type Amount = Int where 0 <= it <= 9
-type ArchiveStep = grant(Amount) | store(Amount) | crash
-type ArchiveSteps = List<ArchiveStep> where it.size <= 12
-
-fn Archive.unstored(self) -> Int { @received.covered - @stored }
-
-fn Archive.take_step(edit self, step: ArchiveStep) {
-  match step {
-    :grant(wanted) => {
-      bytes = min(wanted, 8 - @received.credit - @unstored())
-      @received.credit += bytes
-      expect @received.take_in(send("archive", "CREDIT {bytes}\n")) == ""
-      expect @received.skipped() == 0
-    }
-    :store(wanted) => @stored += min(wanted, @unstored())
-    :crash => {
-      close("archive")
-      @received = Tally { audio: interview, covered: @stored }
-      expect send("archive", "READ tape archive {@stored} {@id}\n") == "OK id\n"
-    }
-  }
-}
-
-// The others have all the credit they need, so only the archive keeps the stream from running on.
-test "a needed reader that keeps its credit within the buffer loses nothing in a crash" (
-  steps: ArchiveSteps,
-) {
-  rule = each("all of (archive, ann)", "any of (all of (archive, ann), all of (archive, bob))")
-  with_server(() => {
-    publish(rule)
-    read_as("ann", 100)
-    read_as("archive", 0)
-    _ = play(interview)
-
-    var archive = Archive { id: id_on_air() }
-    while archive.stored < interview.size {
-      for step in steps + [:grant(8), :store(5)] { archive.take_step(step) }
-    }
-
-    expect archive.received.is_whole()
-  })
-}
-
-test "one byte more of credit than the buffer can lose a needed reader its place" {
-  with_server(() => {
-    publish("archive")
-    read_as("archive", 9)
-    expect play(interview) == "PLAYED 9\n"
-    close("archive")
-    expect send("archive", "READ tape archive 0\n") == "OK id\nGAP 0 9\n"
-  })
-}
-
-// ## Playings
-
-test "a reader can't resume into a later playing of its stream" {
-  with_server(() => {
-    publish("any of (east, west)")
-    read_as("east", 4)
-    read_as("west", 8)
-    expect play("AAAAAAAA") == "PLAYED 8\n"
-    expect receive("east") == "DATA 0 4\nAAAA"
-    for client in ["east", "west", "publisher"] { close(client) }
-
-    publish("any of (east, west)")
-    read_as("west", 8)
-    expect send("publisher", "SEND 8\nBBBBBBBBEND\n") == "PLAYED 8\nEND 8\n"
-    expect_refusal("east", "READ tape east 4\nCREDIT 4\n", "bad-command")
-  })
-}
-
-test "everyone on a playing is told its id, and resumes with it" {
-  with_server(() => {
-    publish("any of (east, west)")
-    id = id_on_air()
-    expect is_name(id)
-    expect exchange("east", "READ tape east\nCREDIT 4\n") == "OK {id}\n"
-    expect exchange("west", "READ tape west\nCREDIT 8\n") == "OK {id}\n"
-    expect play("AAAAAAAA") == "PLAYED 8\n"
-    expect receive("east") == "DATA 0 4\nAAAA"
-    close("east")
-
-    expect_refusal("forgetful", "READ tape east 4\n", "bad-command")
-    expect exchange("east", "READ tape east 4 {id}\n") == "OK {id}\n"
-    expect send("east", "CREDIT 4\n") == "DATA 4 4\nAAAA"
-    expect exchange("casual", "LISTEN tape 4\n") == "OK {id}\n"
-  })
-}
-
-test "an earlier playing's id is refused ahead of a wrong name or offset" {
-  with_server(() => {
-    play_to_west("A")
-    earlier = id_on_air()
-    for client in ["publisher", "west"] { close(client) }
-
-    expect_refusal("early", "READ tape east 4 {earlier}\n", "no-stream")
-    play_to_west("B")
-    later = id_on_air()
-    expect later != earlier
-    for opening in [
-      "READ tape east 4",
-      "READ tape east 0",
-      "LISTEN tape 4",
-      "READ tape nobody 0",
-      "READ tape west 0",
-      "READ tape east 99",
-    ] {
-      expect_refusal(opening, "{opening} {earlier}\n", "other-playing")
-    }
-
-    expect_refusal("ahead", "READ tape east 99 {later}\n", "bad-offset")
-    expect exchange("east", "READ tape east\n") == "OK {later}\n"
-  })
-}
-
-test "a restarted server doesn't repeat an id" {
-  with_server(() => {
-    publish("east")
-    earlier = id_on_air()
-    start([])
-    close("publisher")
-    publish("east")
-    expect id_on_air() != earlier
-    expect_refusal("east", "READ tape east 0 {earlier}\n", "other-playing")
-  })
-}
-
-// What a client has stored of the playing that's all `letter`, and what followed its first OK.
-data Recording { letter: Text, stored: Text = "", id: Text = "" }
-
-// Takes one more byte, on a new connection.
-fn Recording.resume(edit self, opening: Str) {
-  reply = exchange("client", "{opening} {@stored.size} {@id}\n")
-  expect reply.starts_with("OK")
-  if @stored.is_empty() { @id = reply.trim_prefix("OK").trim() }
-  @stored.add(send("client", "CREDIT 1\n").trim_prefix("DATA {@stored.size} 1\n"))
-  close("client")
-}
-
-type Mishap = reconnect | publish_again | restart
-type Mishaps = List<Mishap> where it.size <= 7
-
-fn play_to_west(letter: Str) {
-  publish("any of (east, west)")
-  read_as("west", 8)
-  expect play(letter.repeat(8)) == "PLAYED 8\n"
-}
-
-test "however a reader and its stream come and go, its copy is of one playing" (mishaps: Mishaps) {
-  opening = each("READ tape east", "LISTEN tape")
-  with_server(() => {
-    play_to_west("A")
-    var held = Recording { letter: "A" }
-    held.resume(opening)
-    for at, mishap in mishaps {
-      if mishap is not :reconnect {
-        if mishap is :restart { kill() }
-        for client in ["publisher", "west"] { close(client) }
-
-        if mishap is :restart { start([]) }
-        letter = "BCDEFGH"[at..at + 1]
-        play_to_west(letter)
-        expect_refusal("stale-{at}", "{opening} {held.stored.size} {held.id}\n", "other-playing")
-        held = Recording { letter }
-      }
-
-      held.resume(opening)
-      expect held.stored == held.letter.repeat(held.stored.size)
-    }
-  })
-}
-
-// ## Who is holding things up
-
-test "WHO names just the readers that the stream is waiting for" {
-  with_server(() => {
-    publish("all of (east, west, 2 of (ann, bob, cy))")
-    expect send("casual", "LISTEN tape\n") == "OK id\n"
-    read_as("east", 100)
-    read_as("ann", 100)
-    read_as("bob", 0)
-    expect who()
-      == "HELD 3 all of (west, any of (bob, cy))\nwest absent\nbob no-credit\ncy absent\n"
-
-    read_as("west", 2)
-    read_as("cy", 100)
-    expect who() == "FREE\n"
-    expect play("hello") == "PLAYED 2\n"
-    expect who() == "HELD 1 west\nwest no-credit\n"
-
-    _ = send("west", "CREDIT 3\n")
-    expect send("publisher", "END\nWHO\n") == "PLAYED 5\nEND 5\nFREE\n"
-  })
-}
-
-test "a reader that grants credit but doesn't read holds the stream, and misses nothing" {
-  with_server(() => {
-    publish("archive")
-    read_as("archive", 1_000_000)
-    for _ in 0..4 { _ = play(filler(chunk)) }
-
-    expect who() == "HELD 1 archive\narchive backed-up\n"
-    received = receive("archive")
-    expect received.count("x") == 4 * chunk and not received.contains("GAP")
-  })
-}
-
-test "a reader that grants credit in pieces but doesn't read is backed up, not short of credit" {
-  with_server(() => {
-    publish("archive")
-    for _ in 0..4 { _ = play(filler(chunk)) }
-
-    var archive = join_on_socket("READ tape archive")
-    for _ in 0..10 { tell(edit archive, "CREDIT 65536") }
-
-    _ = receive("publisher")
-    expect who() == "HELD 1 archive\narchive backed-up\n"
-  })
-}
-
-type Pages = Int where 1 <= it <= 10  // of 4 KiB, and a scene's connection holds 16
-
-type Turn =
-  | grant(Pages)
-  | grant_twice_at_once(Pages)
-  | grant_in_split_lines(Pages)
-  | read_everything
-
-// The cause is judged only by what the two clients have seen. The stream always has more waiting.
-test "whenever a reader grants and reads, WHO says which of the two the stream is waiting for" (
-  turns: List<Turn>,
-) {
-  with_server(() => {
-    publish("archive")
-    for _ in 0..4 { _ = play(filler(chunk)) }
-
-    var archive = join_on_socket("READ tape archive"), granted = 0, played = 0
-    var received = Tally { audio: filler(4 * chunk) }
-    for turn in turns {
-      if granted > 40 * 4096 { break }
-      match turn {
-        :grant(pages) => {
-          tell(edit archive, "CREDIT {pages * 4096}")
-          granted += pages * 4096
-        }
-        :grant_twice_at_once(pages) => {
-          archive.send("CREDIT {pages * 4096}\n")
-          tell(edit archive, "CREDIT {pages * 4096}")
-          granted += 2 * pages * 4096
-        }
-        :grant_in_split_lines(pages) => {
-          write_now(edit archive, "CREDIT {pages * 4096}\nCREDIT 0\nCRE")
-          wait(1s)
-          archive.send("DIT 0\n")
-          tell(edit archive, "CREDIT {pages * 4096}")
-          granted += 2 * pages * 4096
-        }
-        :read_everything => {
-          received.credit = granted - received.covered
-          received.hear_up_to(edit archive, granted)
-          expect received.skipped() == 0
-          wait(1s)
-        }
-      }
-
-      if receive("publisher").words().last() is some(offset) {
-        played = offset.to_int() else panic("unexpected: {offset}")
-      }
-
-      if played < granted { expect who() == "HELD 1 archive\narchive backed-up\n" }
-      if received.covered == granted { expect who() == "HELD 1 archive\narchive no-credit\n" }
-    }
-  })
-}
-
-// ## Ending
-
-test "each reader is told of the end once it has had everything before it" {
-  with_server(() => {
-    publish("archive")
-    read_as("archive", 3)
-    expect send("casual", "LISTEN tape\n") == "OK id\n"
-    expect send("publisher", "SEND 5\nhelloEND\n") == "PLAYED 3\n"
-    expect receive("archive") == "DATA 0 3\nhel"
-
-    reply = write_bytes("archive", "CREDIT 2\n", 1s)
-    expect reply.bytes() == "DATA 3 2\nloEND 5\n" and reply.is_closed()
-    expect receive("publisher") == "PLAYED 5\nEND 5\n"
-
-    close("publisher")
-    expect receive("casual") == ""
-    expect send("casual", "CREDIT 5\n") == "DATA 0 5\nhelloEND 5\n"
-  })
-}
-
-test "an empty stream ends with nobody's credit" {
-  with_server(() => {
-    publish("all of (east, west)")
-    read_as("east", 0)
-    expect send("publisher", "SEND 0\nEND\n") == "END 0\n"
-    expect receive("east") == "END 0\n"
-  })
-}
-
-test "a stream whose publisher leaves early is cut where it stood" {
-  last_words = each("", "END\n", "SEND 5\nwor")
-  with_server(() => {
-    publish("archive")
-    read_as("archive", 3)
-    expect send("publisher", "SEND 5\nhello{last_words}") == "PLAYED 3\n"
-    close("publisher")
-    expect receive("archive") == "DATA 0 3\nhelCUT 3\n"
-  })
-}
-
-test "a stream whose publisher is refused is cut" {
-  with_server(() => {
-    publish("archive")
-    read_as("archive", 3)
-    expect play("hello") == "PLAYED 3\n"
-    expect_refusal("publisher", "STOP\n", "bad-command")
-    expect receive("archive") == "DATA 0 3\nhelCUT 3\n"
-  })
-}
-
-test "nobody else's leaving or refusal cuts a stream" {
-  with_server(() => {
-    publish("archive")
-    expect send("neighbor", "PUBLISH other archive\n") == opened
-    expect send("casual", "LISTEN tape\n") == "OK id\n"
-    read_as("archive", 0)
-    expect_refusal("rival", "PUBLISH tape archive\n", "stream-taken")
-    expect_refusal("casual", "END\n", "bad-command")
-    close("neighbor")
-    close("archive")
-
-    read_as("archive", 5)
-    expect send("publisher", "SEND 5\nhelloEND\n") == "PLAYED 5\nEND 5\n"
-    expect receive("archive") == "DATA 0 5\nhelloEND 5\n"
-  })
-}
-
-test "nobody can join once the publisher has left, though others are still reading" {
-  with_server(() => {
-    publish("archive")
-    read_as("archive", 5)
-    expect send("casual", "LISTEN tape\n") == "OK id\n"
-    _ = play("hello")
-    close("publisher")
-    expect_refusal("late", "LISTEN tape\n", "no-stream")
-  })
-}
-
-test "a new stream doesn't disturb the readers of an old one with the same name" {
-  with_server(() => {
-    publish("archive")
-    read_as("archive", 100)
-    expect send("casual", "LISTEN tape\n") == "OK id\n"
-    _ = play("old")
-    close("publisher")
-
-    publish("ann")
-    read_as("ann", 100)
-    _ = play("newer")
-    expect send("casual", "CREDIT 100\n") == "DATA 0 3\noldCUT 3\n"
-    expect receive("ann") == "DATA 0 5\nnewer"
-  })
 }
 
 // ## Deposits
@@ -1540,14 +1011,6 @@ test "listeners never keep a stream out, and lose only the oldest, and only when
 
 // ## Stalls
 
-// The client has been silent for about a second.
-fn expect_closed_after_a_minute(connection: Str) {
-  wait(58s)
-  expect not is_closed(connection)
-  wait(2s)
-  expect is_closed(connection)
-}
-
 test "a client that stalls for 60 s before it has opened a stream is disconnected" {
   sent = each("", "LISTEN ta")
   with_server(() => {
@@ -1621,11 +1084,6 @@ test "clients that have opened or joined a stream may be silent between commands
 }
 
 // ## Signing in
-
-fn tokens_setting() -> Text {
-  names: List<Text> = ["publisher", "archive", "east", "west", "guest"]
-  "TOKENS={names.map(name => "{name}:{token_of(name)}").join(",")}"
-}
 
 test "with tokens, a client has to sign in first" {
   line = each("PUBLISH tape ann", "LISTEN tape", "AUTH", "AUTH ", "AUTH {token_of("stranger")}")
@@ -1970,71 +1428,5 @@ test "however a publisher's lines are split, it's answered in their order" (brea
       edit publisher,
       "OK\n{opened}HELD 1 east\neast absent\nEND 0\nFREE\nERR bad-command\n",
     )
-  })
-}
-
-// ## Stopping
-
-test "a shutdown tells an idle client, and doesn't wait for it" {
-  with_server(() => {
-    expect send("publisher", "PUBLISH tape ann\n") == opened
-    since = checkpoint()
-    send_sigterm()
-    expect since.exit_codes() == [0]
-    expect checkpoint().at - since.at < 1000
-    expect receive("publisher") == "ERR stopping\n"
-  })
-}
-
-test "a shutdown doesn't let a reader take an unfinished stream for a whole one" {
-  with_server(() => {
-    publish("archive")
-    read_as("archive", 3)
-    expect send("publisher", "SEND 5\nhelloEND\n") == "PLAYED 3\n"
-    expect receive("archive") == "DATA 0 3\nhel"
-    simulate(only: [], send_sigterm)
-    expect receive("archive") is "ERR stopping\n" | "CUT 3\n"
-  })
-}
-
-test "a shutdown plays nothing of a SEND that's unfinished, and tells its publisher within 5 s" {
-  with_server(() => {
-    publish("east")
-    read_as("east", 100)
-    expect send("publisher", "SEND 4\nab") == ""
-    since = checkpoint()
-    send_sigterm()
-    expect since.exit_codes() == [0]
-    expect checkpoint().at - since.at < 5000
-    expect receive("publisher") == "ERR stopping\n"
-    expect receive("east") is "ERR stopping\n" | "CUT 0\n"
-  })
-}
-
-test "a shutdown never puts its goodbye among a backed-up reader's bytes" {
-  last_words = each("", "CREDIT 1\n", "CRE")
-  pause = each(0ms, 1s, 3.3s, 3.45s, 3.55s, 5s)
-  with_server(buffer: 16 * chunk, () => {
-    publish("archive")
-    var archive = join_on_socket("READ tape archive", credit: ample)
-    for _ in 0..3 { _ = play(filler(chunk)) }
-
-    write_now(edit archive, last_words)
-    wait(100ms)
-    (_, received) = tasks.all(send_sigterm, () => {
-      _ = tasks.sleep(pause)
-      var bytes = List<u8>()
-      while Net.read(archive.socket, edit bytes, chunk) is :ok(_) {}
-      bytes
-    })
-
-    // Each whole DATA is taken out, which leaves a goodbye or the start of another DATA.
-    var rest = received.utf8_lossy()
-    for at in 0..3 * chunk by chunk {
-      rest = rest.trim_prefix("DATA {at} {chunk}\n{filler(chunk)}")
-    }
-
-    expect rest.starts_with("DATA") or rest is "" | "ERR stopping\n" or rest.starts_with("CUT")
-    expect not (rest.starts_with("DATA") and rest.contains("ERR"))
   })
 }

@@ -3,7 +3,7 @@
 //
 // The usual stream is "tape", and its publisher's connection is "publisher".
 import uuid
-import server/scenarios { close, write_bytes }
+import server/scenarios { close, wait, write_bytes }
 
 pub const opened = "OK 262144\n"
 pub const chunk = 65_536   // the largest SEND or DATA, and what a scene's connection holds
@@ -46,6 +46,14 @@ pub fn expect_refusal(connection: Str, text: Str, word: Str) {
 
 // Listens for a moment, and says whether the server has closed the connection.
 pub fn is_closed(connection: Str) -> Bool { write_bytes(connection, "", 10ms).is_closed() }
+
+// The client has been silent for about a second.
+pub fn expect_closed_after_a_minute(connection: Str) {
+  wait(58s)
+  expect not is_closed(connection)
+  wait(2s)
+  expect is_closed(connection)
+}
 
 pub fn token_of(name: Str) -> Text { "{name}-0123456789abcdef" }
 

@@ -1,6 +1,8 @@
 // How scenes read DATA and GAP. Each has to be well formed, not empty, and start where the last one
 // ended. A DATA also has to be within the reader's credit, and hold what the publisher sent.
 import server/listener { Connection }
+import server/scenarios { write_bytes }
+import ./clients { interview }
 import ./sockets { write_now }
 
 // What one reader has granted and been sent.
@@ -98,4 +100,17 @@ pub fn Tally.hear_all(edit self, edit reader: Connection) -> Text {
   loop {
     if @hear_next(edit reader) is :other(line) { return line }
   }
+}
+
+// Grants credit a little at a time until the interview ends, with the lines `then` after each
+// grant.
+pub fn read_to_end(name: Str, step: Int, then: Str = "") -> Tally {
+  var tally = Tally { audio: interview }, transcript = ""
+  while not transcript.contains("END") {
+    transcript.add(write_bytes(name, "CREDIT {step}\n{then}", 100ms).bytes().utf8_lossy())
+    tally.credit += step
+  }
+
+  expect tally.take_in(transcript) == "END {interview.size}\n" and tally.covered == interview.size
+  tally
 }
