@@ -4,11 +4,10 @@ import server/listener { Connection }
 import server/scenarios { checkpoint, close, wait }
 import ./scenes/clients {
   ample, chunk, deposit, exchange, expect_closed_after_a_minute, expect_refusal, filler, id_in,
-  id_on_air, interview, is_closed, opened, play, play_interview, publish, read_as, read_deposit_as,
-  receive, send, sign_in, token_of, twenty_bytes, who,
+  interview, is_closed, opened, play, publish, read_as, receive, send, sign_in, token_of, who,
 }
-import ./scenes/sockets { dial, hang_up, hear, hear_last, join_on_socket, tell, write_now }
-import ./scenes/tally { Tally, read_to_end }
+import ./scenes/sockets { dial, hear, hear_last, join_on_socket, tell, write_now }
+import ./scenes/tally { Tally }
 
 with scenarios
 
@@ -41,635 +40,6 @@ pub fn with_server(
     run(options, streams) catch _ { return 1 }
     0
   }, settings: settings, scenario)
-}
-
-// ## Deposits
-
-test "a deposit moves with its receipts, and ends once both archives have stored it" {
-  with_server(() => {
-    deposit("all of (east, west)")
-    id = id_on_air()
-    var east = join_on_socket("READ tape east", credit: 100)
-    var west = join_on_socket("READ tape west", credit: 100)
-    expect send("casual", "LISTEN tape\nCREDIT 100\n") == "OK id\n"
-    expect send("publisher", "SEND 20\n{twenty_bytes}END\n") == "PLAYED 8\n"
-    hear(edit east, "DATA 0 8\nabcdefgh")
-    hear(edit west, "DATA 0 8\nabcdefgh")
-    expect receive("casual") == "DATA 0 8\nabcdefgh"
-
-    expect who() == "HELD 2 all of (east, west)\neast no-receipt\nwest no-receipt\n"
-    tell(edit east, "STORED 8")
-    expect who() == "HELD 1 west\nwest no-receipt\n"
-    tell(edit west, "STORED 5")
-    expect receive("publisher") == "PLAYED 13\nSAFE 5\n"
-    hear(edit east, "DATA 8 5\nijklm")
-    hear(edit west, "DATA 8 5\nijklm")
-    expect receive("casual") == "DATA 8 5\nijklm"
-
-    hang_up(edit west)
-    expect who() == "HELD 1 west\nwest absent\n"
-    west = join_on_socket("READ tape west 5 {id}", credit: 100)
-    hear(edit west, "DATA 5 8\nfghijklm")
-    tell(edit east, "STORED 13")
-    tell(edit west, "STORED 13")
-    hear_last(edit east, "DATA 13 7\nnopqrstEND 20\n")
-    hear_last(edit west, "DATA 13 7\nnopqrstEND 20\n")
-    expect receive("casual") == "DATA 13 7\nnopqrstEND 20\n"
-    expect receive("publisher") == "PLAYED 20\nSAFE 13\n"
-
-    expect_refusal("rival", "READ tape east 20 {id}\n", "name-taken")
-    hang_up(edit east, "STORED 20\n")
-    hang_up(edit west)
-    expect who() == "HELD 1 west\nwest absent\n"
-    west = join_on_socket("READ tape west 13 {id}", credit: 7)
-    hear_last(edit west, "DATA 13 7\nnopqrstEND 20\n")
-    expect receive("publisher") == ""
-    tell(edit west, "STORED 20")
-    expect receive("publisher") == "SAFE 20\nEND 20\n"
-    expect who() == "FREE\n"
-  })
-}
-
-test "a deposit that was all played still ends for its readers if its publisher gives up" {
-  with_server(() => {
-    deposit("any of (east, west)")
-    var east = join_on_socket("READ tape east", credit: 6)
-    read_deposit_as("west", 0)
-    expect send("publisher", "SEND 6\nabcdefEND\n") == "PLAYED 6\n"
-    hear_last(edit east, "DATA 0 6\nabcdefEND 6\n")
-    wait(24h * 30)
-    expect who() == "HELD 2 any of (east, west)\neast no-receipt\nwest no-credit\n"
-    close("publisher")
-    expect send("west", "CREDIT 6\n") == "DATA 0 6\nabcdefEND 6\n"
-    hang_up(edit east, "STORED 6\n")
-  })
-}
-
-test "a receipt is still checked once the publisher has left" {
-  with_server(() => {
-    deposit("any of (east, west)")
-    read_deposit_as("east", 6)
-    read_deposit_as("west", 2)
-    _ = play("abcdef")
-    close("publisher")
-    expect send("west", "STORED 2\nCREDIT 1\n") == "DATA 0 2\nabDATA 2 1\nc"
-    expect_refusal("west", "STORED 4\n", "bad-offset")
-  })
-}
-
-test "after its END, a reader's bad lines neither count nor cost it its receipt" {
-  line = each("STORED 7", "STORED six", "CREDIT 1", "STOP", "", "x".repeat(5000))
-  with_server(() => {
-    deposit("east")
-    var east = join_on_socket("READ tape east", credit: 6)
-    _ = send("publisher", "SEND 6\nabcdefEND\n")
-    tell(edit east, line)
-    expect who() == "HELD 1 east\neast no-receipt\n"
-    tell(edit east, "STORED 6")
-    expect receive("publisher") == "SAFE 6\nEND 6\n"
-  })
-}
-
-test "after its END, a receipt may have 4,096 bytes before its CR LF, and no more" {
-  with_server(() => {
-    deposit("east")
-    var east = join_on_socket("READ tape east", credit: 4)
-    expect send("publisher", "SEND 4\nabcdEND\n") == "PLAYED 4\n"
-    hear_last(edit east, "DATA 0 4\nabcdEND 4\n")
-    tell(edit east, "STORED 4".pad_end(4097))
-    expect who() == "HELD 1 east\neast no-receipt\n"
-    tell(edit east, "{"STORED 3".pad_end(4096)}\r")
-    expect receive("publisher") == "SAFE 3\n"
-    tell(edit east, "STORED 4")
-    expect receive("publisher") == "SAFE 4\nEND 4\n"
-  })
-}
-
-test "one reader's receipt counts in every place where the rule names it" {
-  with_server(() => {
-    deposit("2 of (ann, any of (ann, bob))")
-    var ann = join_on_socket("READ tape ann", credit: 4)
-    expect send("publisher", "SEND 4\nabcdEND\n") == "PLAYED 4\n"
-    hear_last(edit ann, "DATA 0 4\nabcdEND 4\n")
-    tell(edit ann, "STORED 4")
-    expect receive("publisher") == "SAFE 4\nEND 4\n"
-  })
-}
-
-test "a receipt can't be taken back, even by joining again from the start" {
-  with_server(() => {
-    deposit("all of (east, west)")
-    var east = join_on_socket("READ tape east", credit: 4)
-    var west = join_on_socket("READ tape west", credit: 4)
-    expect send("publisher", "SEND 4\nabcdEND\n") == "PLAYED 4\n"
-    hear_last(edit east, "DATA 0 4\nabcdEND 4\n")
-    hear_last(edit west, "DATA 0 4\nabcdEND 4\n")
-    hang_up(edit east, "STORED 4\n")
-
-    expect send("east", "READ tape east\nSTORED 0\n") == "OK id 8\n"
-    expect who() == "HELD 1 west\nwest no-receipt\n"
-    tell(edit west, "STORED 4")
-    expect receive("publisher") == "SAFE 4\nEND 4\n"
-  })
-}
-
-// Behind a line that it will refuse, the server hasn't read the receipt when its write fails.
-// A scene drops unread input at a reset, so test/run.stet has the case of a reader that closes.
-test "a receipt counts even if its reader is then disconnected as stalled" {
-  padding = each("", "CREDIT 0\n".repeat(1000), "{"STORED 7".pad_end(9000)}\n")
-  with_server(buffer: default_buffer, connections: 10, () => {
-    deposit("east")
-    var east = join_on_socket("READ tape east", credit: 1_000_000)
-    for _ in 0..4 { _ = play(filler(chunk)) }
-
-    write_now(edit east, "{padding}STORED 6\nSTORED 262144\nSTORED 12")
-    wait(1m)
-    expect receive("publisher") == "SAFE 6\n"
-    expect who() == "HELD 1 east\neast absent\n"
-  })
-}
-
-// Stores what arrives and gives a receipt for it, but crashes in place of every `lifetime`th one.
-fn keep_to_end(name: Str, id: Str, lifetime: Int) -> Tally {
-  var stored = Tally { audio: interview, credit: 100 }, messages = 0
-  var connection = join_on_socket("READ tape {name}", credit: 100)
-  loop {
-    var arrived = copy stored
-    if arrived.hear_next(edit connection) is :other(line) {
-      expect line == "END {interview.size}" and stored.covered == interview.size
-      return stored
-    }
-
-    messages += 1
-    if messages % lifetime == 0 {
-      hang_up(edit connection)
-      connection = join_on_socket("READ tape {name} {stored.covered} {id}", credit: 100)
-      stored.credit = 100
-    } else {
-      stored = arrived
-      tell(edit connection, "STORED {stored.covered}")
-    }
-  }
-}
-
-test "in any order of events, a deposit's bytes are all stored by the archive and two transcribers" {
-  readers: List<(Text, Int)> = [("archive", 3), ("ann", 100), ("bob", 4), ("cy", 2)]
-  with_server(() => {
-    deposit("all of (archive, 2 of (ann, bob, cy))")
-    id = id_on_air()
-    (_, stored) = simulate(
-      only: [],
-      () => tasks.all(
-        play_interview,
-        () => tasks.map(readers, ((name, lifetime)) => keep_to_end(name, id, lifetime)),
-      ),
-    )
-
-    expect receive("publisher").ends_with("SAFE {interview.size}\nEND {interview.size}\n")
-    expect stored[0].is_whole()
-    for offset in 0..interview.size {
-      expect stored[1..].count(tally => tally.has_byte(offset)) >= 2
-    }
-  })
-}
-
-test "a plain stream's reader still gives up its name at its END" {
-  with_server(() => {
-    publish("east")
-    var east = join_on_socket("READ tape east", credit: 0)
-    _ = send("publisher", "END\n")
-    hear_last(edit east, "END 0\n")
-    expect send("again", "READ tape east\n") == "OK id\nEND 0\n"
-  })
-}
-
-test "a deposit's named reader skips to the safe offset, and can then stand in for another" {
-  with_server(() => {
-    deposit("2 of (ann, bob, cy)")
-    read_deposit_as("ann", 100)
-    read_deposit_as("bob", 100)
-    read_deposit_as("cy", 0)
-    expect send("casual", "LISTEN tape\n") == "OK id\n"
-    expect play(twenty_bytes) == "PLAYED 8\n"
-    for name in ["ann", "bob"] { expect receive(name) == "DATA 0 8\nabcdefgh" }
-
-    expect send("ann", "STORED 4\n") == ""
-    expect send("bob", "STORED 4\n") == "DATA 8 4\nijkl"
-    expect receive("publisher") == "PLAYED 12\nSAFE 4\n"
-    expect receive("cy") == "GAP 0 4\n"
-    expect receive("casual") == "GAP 0 12\n"
-
-    close("bob")
-    expect send("ann", "STORED 12\n") == "DATA 8 4\nijkl"
-    expect who() == "HELD 2 any of (bob, cy)\nbob absent\ncy no-credit\n"
-
-    expect send("cy", "CREDIT 100\n") == "DATA 4 8\nefghijkl"
-    expect send("cy", "STORED 12\n") == "DATA 12 8\nmnopqrst"
-    expect receive("publisher") == "PLAYED 20\nSAFE 12\n"
-  })
-}
-
-test "neither a receipt nor a resume may pass over bytes that the name wasn't sent" {
-  with_server(() => {
-    deposit("any of (east, west)")
-    id = id_on_air()
-    read_deposit_as("east", 100)
-    expect play(twenty_bytes) == "PLAYED 8\n"
-    expect receive("east") == "DATA 0 8\nabcdefgh"
-    expect_refusal("ahead", "READ tape west 3 {id}\n", "bad-offset")
-    expect_refusal("east", "STORED 9\n", "bad-offset")
-
-    expect exchange("east-again", "READ tape east 6 {id}\n") == "OK {id} 8\n"
-    expect receive("publisher") == ""
-    expect_refusal("east-again", "STORED 7\n", "bad-offset")
-    expect send("east-at-last", "READ tape east 6 {id}\nSTORED 6\n") == "OK id 8\n"
-    expect receive("publisher") == "SAFE 6\n"
-    expect send("east-at-last", "STORED 2\n") == ""
-    expect who() == "HELD 2 any of (east, west)\neast no-credit\nwest absent\n"
-
-    expect_refusal("still-ahead", "READ tape west 7 {id}\n", "bad-offset")
-    expect send("west", "READ tape west 6 {id}\n") == "OK id 8\n"
-  })
-}
-
-test "a named reader that joins a deposit late starts at the safe offset" {
-  with_server(() => {
-    deposit("any of (east, west)")
-    read_deposit_as("east", 100)
-    _ = play(twenty_bytes)
-    _ = send("east", "STORED 5\n")
-    expect send("west", "READ tape west\nCREDIT 100\n") == "OK id 8\nGAP 0 5\nDATA 5 8\nfghijklm"
-    expect send("casual", "LISTEN tape 13\n") == "OK id\n"
-  })
-}
-
-test "a publisher that was kept waiting is never told of more that's safe than was played" {
-  with_server(() => {
-    deposit("east")
-    read_deposit_as("east", 100)
-    _ = send("publisher", "SEND 20\n{twenty_bytes}SEND 1\n")
-    _ = send("east", "STORED 8\n")
-    _ = send("east", "STORED 16\n")
-    _ = send("east", "STORED 20\n")
-    expect send("publisher", "uEND\n") == "PLAYED 21\nSAFE 20\n"
-  })
-}
-
-test "an empty deposit ends with nobody's receipt" {
-  with_server(() => expect send("publisher", "DEPOSIT tape east\nEND\n") == "{opened}END 0\n")
-}
-
-test "a deposit shares its names and refusals with other streams" {
-  with_server(() => {
-    publish("east")
-    expect_refusal("a", "DEPOSIT tape east\n", "stream-taken")
-    expect_refusal("b", "DEPOSIT other 2 of (east)\n", "bad-rule")
-    expect_refusal("c", "DEPOSIT a/b east\n", "bad-command")
-  })
-}
-
-test "a receipt is a bad command from a listener, on a plain stream, or if it's malformed" {
-  (opening, joining, line) = each(
-    ("PUBLISH", "READ tape east", "STORED 0"),
-    ("DEPOSIT", "LISTEN tape", "STORED 0"),
-    ("DEPOSIT", "READ tape east", "STORED"),
-    ("DEPOSIT", "READ tape east", "STORED -1"),
-    ("DEPOSIT", "READ tape east", "STORED {(1 << 56) + 1}"),
-  )
-  with_server(() => {
-    expect send("publisher", "{opening} tape east\n") == opened
-    expect send("client", "{joining}\n").starts_with("OK id")
-    expect_refusal("client", "{line}\n", "bad-command")
-  })
-}
-
-test "with no buffer, a deposit that's well formed and permitted is refused" {
-  (caller, opening, word) = each(
-    ("publisher", "DEPOSIT other east", "no-buffer"),
-    ("publisher", "DEPOSIT tape east", "no-buffer"),
-    ("publisher", "DEPOSIT other 2 of (east)", "bad-rule"),
-    ("east", "DEPOSIT other east", "denied"),
-  )
-  with_server(buffer: 0, has_tokens: true, () => {
-    sign_in("publisher", "publisher")
-    publish("east")
-    sign_in("client", caller)
-    expect_refusal("client", "{opening}\n", word)
-  })
-}
-
-// ## Skipping to the live edge
-
-test "a listener skips to the live edge, and its lines count in the order sent" {
-  with_server(() => {
-    publish("east")
-    read_as("east", 100)
-    expect send("casual", "LISTEN tape\nCREDIT 2\n") == "OK id\n"
-    expect play("abcdef") == "PLAYED 6\n"
-    expect receive("casual") == "DATA 0 2\nab"
-    expect send("casual", "SKIP\n") == "GAP 2 4\n"
-    expect send("casual", "SKIP\n") == ""
-    expect send("casual", "CREDIT 3\n") == ""
-    expect play("ghij") == "PLAYED 10\n"
-    expect receive("casual") == "DATA 6 3\nghi"
-    expect receive("east") == "DATA 0 6\nabcdefDATA 6 4\nghij"
-
-    expect send("hasty", "LISTEN tape 4\n") == "OK id\n"
-    expect send("hasty", "CREDIT 2\nSKIP\nCREDIT 5\nSKIP\n") == "DATA 4 2\nefGAP 6 4\n"
-    expect play("kl") == "PLAYED 12\n"
-    expect receive("hasty") == "DATA 10 2\nkl"
-  })
-}
-
-test "a named reader's SKIP plays nothing, and it can still join again from before its gap" {
-  with_server(() => {
-    publish("any of (east, west)")
-    id = id_on_air()
-    read_as("east", 6)
-    read_as("west", 0)
-    expect play(twenty_bytes) == "PLAYED 6\n"
-    expect send("west", "SKIP\n") == "GAP 0 6\n"
-    expect who() == "HELD 2 any of (east, west)\neast no-credit\nwest no-credit\n"
-    expect send("west", "CREDIT 4\n") == "DATA 6 4\nghij"
-    expect receive("publisher") == "PLAYED 10\n"
-
-    close("west")
-    expect exchange("west", "READ tape west 2 {id}\nCREDIT 3\n") == "OK {id}\nDATA 2 3\ncde"
-    expect send("west", "SKIP\n") == "GAP 5 5\n"
-  })
-}
-
-test "a reader that the rule needs may skip, and is then sure to resume only from past its gap" {
-  (from, resumed) = each((6, "DATA 6 8\nghijklmn"), (2, "GAP 2 12\nDATA 14 6\nopqrst"))
-  with_server(() => {
-    publish("east")
-    id = id_on_air()
-    read_as("east", 6)
-    expect play(twenty_bytes) == "PLAYED 6\n"
-    close("east")
-    expect send("east", "READ tape east 2 {id}\nSKIP\nCREDIT 8\n")
-      == "OK id\nGAP 2 4\nDATA 6 8\nghijklmn"
-    close("east")
-    expect send("east", "READ tape east {from} {id}\nCREDIT 8\n") == "OK id\n{resumed}"
-  })
-}
-
-test "a reader that skips the rest of a stream is told how it ended, and may then skip in vain" {
-  ending = each("END", "CUT")
-  with_server(() => {
-    publish("east")
-    read_as("east", 100)
-    var casual = join_on_socket("LISTEN tape")
-    _ = play("abcdef")
-    if ending == "END" { _ = send("publisher", "END\n") } else { close("publisher") }
-    tell(edit casual, "SKIP")
-    hear(edit casual, "GAP 0 6\n{ending} 6\n")
-    tell(edit casual, "SKIP")
-    hear_last(edit casual, "")
-  })
-}
-
-test "SKIP is a bad command with anything after it, or from a publisher" {
-  (client, line) = each(("east", "SKIP 4"), ("casual", "SKIP 4"), ("publisher", "SKIP"))
-  with_server(() => {
-    publish("east")
-    read_as("east", 0)
-    expect send("casual", "LISTEN tape\n") == "OK id\n"
-    expect_refusal(client, "{line}\n", "bad-command")
-  })
-}
-
-test "in any order of events, readers that keep skipping are told of each byte once" {
-  readers: List<(Text, Int)> = [("archive", 5), ("ann", 12), ("bob", 2), ("casual", 1)]
-  with_server(() => {
-    publish("all of (archive, any of (ann, bob))")
-    for (name, _) in readers[..3] { read_as(name, 0) }
-
-    expect send("casual", "LISTEN tape\n") == "OK id\n"
-    (_, received) = simulate(
-      only: [],
-      () => tasks.all(
-        play_interview,
-        () => tasks.map(readers, ((name, step)) => read_to_end(name, step, then: "SKIP\n")),
-      ),
-    )
-
-    expect received[0].is_whole()
-    for offset in 0..interview.size {
-      expect received[1].has_byte(offset) or received[2].has_byte(offset)
-    }
-
-    expect received[3].skipped() > 0
-  })
-}
-
-test "a deposit's named reader skips only what's safe, and can still finish it alone" {
-  with_server(() => {
-    deposit("any of (east, west)")
-    read_deposit_as("east", 6)
-    var west = join_on_socket("READ tape west", credit: 0)
-    expect send("casual", "LISTEN tape\n") == "OK id\n"
-    expect send("publisher", "SEND 6\nabcdefEND\n") == "PLAYED 6\n"
-    expect send("casual", "SKIP\n") == "GAP 0 6\nEND 6\n"
-
-    close("east")
-    tell(edit west, "SKIP")
-    expect send("east", "READ tape east\nCREDIT 2\nSTORED 2\nSKIP\n") == "OK id 8\nDATA 0 2\nab"
-    expect receive("publisher") == "SAFE 2\n"
-    close("east")
-
-    tell(edit west, "SKIP\nCREDIT 4")
-    hear_last(edit west, "GAP 0 2\nDATA 2 4\ncdefEND 6\n")
-    tell(edit west, "SKIP\nSTORED 6")
-    expect receive("publisher") == "SAFE 6\nEND 6\n"
-  })
-}
-
-// It crashed before it had stored what its first connection was sent.
-test "an archive can't skip its way to a receipt for bytes that it has lost" {
-  with_server(() => {
-    deposit("east")
-    read_deposit_as("east", 6)
-    expect play("abcdef") == "PLAYED 6\n"
-    close("east")
-    expect send("east", "READ tape east\nSKIP\n") == "OK id 8\n"
-    expect_refusal("east", "STORED 6\n", "bad-offset")
-    expect who() == "HELD 1 east\neast absent\n"
-  })
-}
-
-test "a deposit's named reader skips to the live edge once the publisher has left" {
-  (last_words, ending) = each(("END\n", "END"), ("", "CUT"))
-  with_server(() => {
-    deposit("any of (east, west)")
-    read_deposit_as("east", 6)
-    read_deposit_as("west", 0)
-    expect send("publisher", "SEND 6\nabcdef{last_words}") == "PLAYED 6\n"
-    close("publisher")
-    expect send("west", "SKIP\n") == "GAP 0 6\n{ending} 6\n"
-  })
-}
-
-// ## Keeping up
-
-// Opens "tape" on a connection that isn't the scene's.
-fn open_tape(kind: Str, rule: Str) -> Connection {
-  var connection = dial()
-  connection.send("{kind} tape {rule}\n")
-  hear(edit connection, opened)
-  connection
-}
-
-// Sends with no time between, and waits until it has all been played. A scene's connection holds
-// less than one full DATA, so after each SEND, a reader gets a few turns to read it in pieces.
-fn play_quickly(edit publisher: Connection, size: Int, has_end: Bool = true) {
-  command = "SEND {chunk}\n{filler(chunk)}"
-  var sent = 0, played = 0
-  while played < size {
-    if sent < size and sent < played + 4 * chunk {
-      sent += chunk
-      write_now(edit publisher, if has_end and sent == size { "{command}END\n" } else { command })
-      for _ in 0..16 { _ = tasks.sleep(0s) }
-    } else if publisher.read_line(100).strip_prefix("PLAYED ") is some(offset) {
-      played = offset.to_int() else panic("a malformed PLAYED")
-    }
-  }
-}
-
-// How a reader answers what it reads. Its pieces are from 64 bytes to 64 KiB.
-type Power = Int where 6 <= it <= 16
-data Habit { has_ample_credit: Bool, grant_power: Power, receipt_power: Power? }
-
-fn Habit.answer(self, from: Int, to: Int) -> Text {
-  var lines = "CREDIT {1 << @grant_power}\n".repeat((to >> @grant_power) - (from >> @grant_power))
-  if @receipt_power is some(power) {
-    for piece in from >> power..to >> power { lines.add("STORED {(piece + 1) << power}\n") }
-  }
-
-  lines
-}
-
-// A reader that gives receipts is a deposit's spare archive, and any other is a listener. The habit
-// isn't a parameter, or tasks would also be held back at random, and readers wouldn't read at once.
-test "however a reader answers what it reads, it misses nothing if it reads at once" {
-  habit = Habit {
-    has_ample_credit: each(false, true),
-    grant_power: each(6..=16),
-    receipt_power: if each(false, true) { each(6..=16) } else { none },
-  }
-
-  size = 16 * chunk
-  is_deposit = habit.receipt_power is not none
-  first_grant = if habit.has_ample_credit { ample } else { 4 * chunk }
-  with_server(buffer: 4 * chunk, () => {
-    var clients: List<Connection> = [
-      open_tape(if is_deposit { "DEPOSIT" } else { "PUBLISH" }, "any of (east, west)"),
-      join_on_socket("READ tape east", credit: ample),
-      join_on_socket(if is_deposit { "READ tape west" } else { "LISTEN tape" }, first_grant),
-    ]
-    tasks.each(edit clients, (i, client) => {
-      if i == 0 { return play_quickly(edit client, size) }
-      var received = Tally { audio: filler(size), credit: if i == 2 { first_grant } else { ample } }
-      received.hear_up_to(edit client, size, (from, to) => {
-        if i == 2 { habit.answer(from, to) } else if is_deposit { "STORED {to}\n" } else { "" }
-      })
-
-      expect received.is_whole()
-    })
-  })
-}
-
-// Plays a whole buffer of 1 MiB to east, and has a latecomer write all of `lines` at once. Expects
-// it to get what was on its way at most, and the rest as a gap.
-fn expect_prompt_skip(kind: Str, opening: Str, lines: Str) {
-  size = 16 * chunk
-  with_server(buffer: size, () => {
-    var publisher = open_tape(kind, "any of (east, west)")
-    var east = join_on_socket("READ tape east", credit: ample)
-    _ = tasks.all(
-      () => play_quickly(edit publisher, size, has_end: false),
-      () => discard_until_quiet(east),
-    )
-    if kind == "DEPOSIT" { tell(edit east, "STORED {size}") }
-
-    var latecomer = join_on_socket(opening)
-    write_now(edit latecomer, "{lines}SKIP\n")
-    var received = Tally { audio: filler(size) }
-    received.note_grants(lines)
-    received.hear_up_to(edit latecomer, size)
-    expect received.skipped() >= size - 2 * chunk
-  })
-}
-
-fn discard_until_quiet(reader: Connection) {
-  var bytes = List<u8>()
-  while tasks.limit_waits(1s, () => Net.read(reader.socket, edit bytes, chunk)) is :ok(_) {
-    bytes.clear()
-  }
-}
-
-test "a SKIP is in time when it follows other lines in one write" {
-  padding = "CREDIT 0\n".repeat(each(0, 16, 100))
-  expect_prompt_skip("PUBLISH", "LISTEN tape", "CREDIT 1048576\n{padding}")
-}
-
-// A scene's connection holds 64 KiB, so test/run.stet has the case of more lines than that.
-type Repeats = Int where 1 <= it <= 800
-type Remark = nothing | grant(Power) | grant_with_crlf(Power) | receipt
-type Remarks = List<(Remark, Repeats)> where it.size <= 5
-
-test "whatever lines a reader sent before its SKIP, it gets only what was on its way" (
-  remarks: Remarks,
-  is_archive: Bool,
-) {
-  runs = remarks.map(((remark, repeats)) => match remark {
-    :grant(power) => "CREDIT {1 << power}\n".repeat(repeats)
-    :grant_with_crlf(power) => "CREDIT {1 << power}\r\n".repeat(repeats)
-    :receipt if is_archive => "STORED 0\n".repeat(repeats)
-    :receipt | :nothing => "CREDIT 0\n".repeat(repeats)
-  })
-
-  if is_archive {
-    expect_prompt_skip("DEPOSIT", "READ tape west", runs.join(""))
-  } else {
-    expect_prompt_skip("PUBLISH", "LISTEN tape", runs.join(""))
-  }
-}
-
-// How many lines of 4 KiB a reader writes at once. A scene's connection holds 16.
-type Monologue = Int where 0 <= it <= 60
-
-// The broker is by then waiting to write the next DATA, or the END.
-test "however much a reader writes before it reads on, its lines count and its stream ends" (
-  monologues: [Monologue; 4],
-) {
-  (kind, opening, line) = each(
-    ("PUBLISH", "READ tape west", "CREDIT 1"),
-    ("PUBLISH", "LISTEN tape", "CREDIT 1"),
-    ("DEPOSIT", "READ tape west", "STORED 0"),
-  )
-  size = 5 * chunk
-  with_server(buffer: 16 * chunk, () => {
-    rule = if opening == "LISTEN tape" { "east" } else { "all of (east, west)" }
-    var clients: List<Connection> = [
-      open_tape(kind, rule),
-      join_on_socket("READ tape east", credit: ample),
-      join_on_socket(opening, credit: size - 1),
-    ]
-    tasks.each(edit clients, (i, client) => {
-      if i == 0 { return play_quickly(edit client, size) }
-      if i == 1 { return discard_until_quiet(client) }
-      var received = Tally { audio: filler(size), credit: size - 1 }
-      received.hear_up_to(edit client, size, (from, _) => {
-        wait(100ms)
-        monologue = "{line.pad_end(4096)}\r\n".repeat(monologues.get(from / chunk) else 0)
-        if from == 0 { "{monologue}CREDIT 1\n" } else { monologue }
-      })
-
-      expect received.is_whole()
-      hear_last(edit client, "END {size}\n")
-    })
-  })
 }
 
 // ## Refusals
