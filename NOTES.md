@@ -1,5 +1,8 @@
 # Notes
 
+## Open questions
+1. **Should a receipt of exactly 4,096 bytes and CR LF count once its connection has broken?** A line's CR doesn't count toward its 4,096 bytes, except in the receipts that the broker finds unread after a reset or a stall. So that one line is ignored there, though it counts anywhere else. It looks like a slip, but it's kept, since mending it would change an answer.
+
 ## What must always hold
 1. The stream advances only as far as a group that satisfies the rule has granted credit.
 2. Nobody else holds it up: once such a group can take more, the stream advances, unless it's a deposit that's a full buffer past its safe offset. It may wait for the broker to begin a write to another reader, but never for that reader.

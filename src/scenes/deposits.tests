@@ -155,6 +155,21 @@ test "a receipt counts even if its reader is then disconnected as stalled" {
   })
 }
 
+// NOTES.md has an open question about the third case.
+test "a receipt that's read only once its connection has broken may have 4,096 bytes with its CR" {
+  (size, line_end, reply) =
+    each((4096, "\n", "SAFE 6\n"), (4095, "\r\n", "SAFE 6\n"), (4096, "\r\n", ""), (4097, "\n", ""))
+  with_server(buffer: default_buffer, () => {
+    deposit("east")
+    var east = join_on_socket("READ tape east", credit: 1_000_000)
+    for _ in 0..4 { _ = play(filler(chunk)) }
+
+    write_now(edit east, "STOP\n{"STORED 6".pad_end(size)}{line_end}")
+    wait(1m)
+    expect receive("publisher") == reply
+  })
+}
+
 // Stores what arrives and gives a receipt for it, but crashes in place of every `lifetime`th one.
 fn keep_to_end(name: Str, id: Str, lifetime: Int) -> Tally {
   var stored = Tally { audio: interview, credit: 100 }, messages = 0
