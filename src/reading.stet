@@ -4,6 +4,7 @@ import tasks
 import server/listener { Connection, EndReason }
 import ./audience { Audience }
 import ./broker { Broker, ReaderId }
+import ./closing
 import ./protocol
 import ./refusal { Refusal }
 import ./stream { Stale }
@@ -54,8 +55,8 @@ pub fn serve(edit connection: Connection, stream_name: Str, name: Str?, from: Si
   claim before Audience.admit(_) { name is none and Broker.join returned _ }
 
   // **Receipts.** It gives them, and finishes, only for its own seat.
-  claim never uses Broker.add_receipt except [deliver_stream, take_if_receipt]
-  claim before take_if_receipt(given, _) { last Broker.join returned id and id == given.id }
+  claim never uses Broker.add_receipt except [deliver_stream, closing.take_if_receipt]
+  claim before closing.take_if_receipt(given, _) { last Broker.join returned id and id == given }
   claim before Broker.finish(given) {
     last Broker.join returned id and id == given and deliver_stream returned _
   }
@@ -70,15 +71,15 @@ pub fn serve(edit connection: Connection, stream_name: Str, name: Str?, from: Si
   if receipt_buffer is none {
     deliver_stream(edit connection, seated, none)
     _ = take seated
-    return wait_for_close(edit connection)
+    return closing.wait_for_close(edit connection, giver: none)
   }
 
   {
     deliver_stream(edit connection, seated, receipt_buffer)
     Broker.finish(seated.id)
-    read_last_receipts(edit connection, seated)
+    closing.wait_for_close(edit connection, giver: seated.id)
   } catch EndReason.aborted {
-    salvage_receipts(connection, seated)
+    closing.salvage_receipts(connection, seated.id)
     fail EndReason.aborted
   }
 }
@@ -321,58 +322,5 @@ fn obey(seated: Seated, line: [u8]) {
     :credit(bytes) => Broker.grant(seated.id, bytes)
     :stored(offset) => Broker.add_receipt(seated.id, offset)
     :skip => Broker.skip(seated.id)
-  }
-}
-
-// A slow reader may still be granting credit long after the last bytes were written. If the socket
-// were closed by then, that would reset the connection, and lose what the reader hadn't yet read.
-fn wait_for_close(edit connection: Connection) {
-  Net.shutdown(connection.socket)
-  loop {
-    connection.mark_idle()
-    _ = connection.read_line(protocol.max_line_size)
-  }
-}
-
-// The same for a deposit's named reader. The broker's side is closed, so nothing can be refused.
-fn read_last_receipts(edit connection: Connection, seated: Seated) {
-  Net.shutdown(connection.socket)
-  loop {
-    connection.mark_idle()
-    line = connection.read_line(protocol.max_line_size) catch :too_long {
-      connection.skip_line()
-      continue
-    }
-
-    take_if_receipt(seated, line)
-  }
-}
-
-// A write to a reader that has closed can fail before its last lines have been read. A Connection
-// reads nothing after that, so this takes what has already arrived from the socket.
-fn salvage_receipts(connection: Connection, seated: Seated) {
-  var unread = copy connection.buffered()
-  loop {
-    outcome = Net.read_some(connection.socket, edit unread, protocol.max_line_size)
-    if unread.find_last('\n') is some(end) {
-      for line in unread[..end].split('\n') { take_if_receipt(seated, line) }
-
-      unread.remove_range(0, end + 1)
-    }
-
-    unread.truncate(protocol.max_line_size + 1)  // This is enough to tell that a line is too long.
-    if outcome != :ok(protocol.max_line_size) or tasks.sleep(0s) is not :woke { return }
-  }
-}
-
-fn take_if_receipt(seated: Seated, line: [u8]) {
-  claim before Broker.add_receipt(id, offset) {
-    id == seated.id and protocol.parse_reader_command(line) returns :stored(offset)
-  }
-
-  if line.size > protocol.max_line_size { return }
-  command = protocol.parse_reader_command(line) catch _ { return }
-  if command is :stored(offset) {
-    Broker.add_receipt(seated.id, offset) catch _ {}
   }
 }
