@@ -5,8 +5,8 @@ import server/listener { Connection, EndReason }
 import ./audience { Audience }
 import ./broker { Broker, ReaderId }
 import ./closing
+import ./obeying
 import ./protocol
-import ./refusal { Refusal }
 import ./stream { Stale }
 import ./turns { Turns, least_lines }
 
@@ -21,7 +21,7 @@ pub fn serve(edit connection: Connection, stream_name: Str, name: Str?, from: Si
     joined == stream_name and given == name and offset == from and wanted == playing
   }
 
-  claim before deliver_stream(_, given, _) { last Broker.join returned id and id == given.id }
+  claim before deliver_stream(_, given, _) { last Broker.join returned id and id == given }
   claim deliver_stream.calls.size <= 1
   claim never uses write except [deliver_stream]
   claim never uses Net.write_some except [
@@ -69,13 +69,13 @@ pub fn serve(edit connection: Connection, stream_name: Str, name: Str?, from: Si
   if name is none { Audience.admit(connection.socket.key()) }
   receipt_buffer = Broker.receipt_buffer(seated.id)
   if receipt_buffer is none {
-    deliver_stream(edit connection, seated, none)
+    deliver_stream(edit connection, seated.id, none)
     _ = take seated
     return closing.wait_for_close(edit connection, giver: none)
   }
 
   {
-    deliver_stream(edit connection, seated, receipt_buffer)
+    deliver_stream(edit connection, seated.id, receipt_buffer)
     Broker.finish(seated.id)
     closing.wait_for_close(edit connection, giver: seated.id)
   } catch EndReason.aborted {
@@ -88,15 +88,15 @@ spec fn sends() -> Int { write.calls.size }
 
 spec fn collects() -> Int { Broker.collect.calls.size }
 
-fn deliver_stream(edit connection: Connection, seated: Seated, receipt_buffer: Size?) {
+fn deliver_stream(edit connection: Connection, reader: ReaderId, receipt_buffer: Size?) {
   // **Coverage.** After `OK` and its playing's id, the reader is sent each of its deliveries once
   // and in order, and then its ending. It's sent nothing else.
   claim before write(_, _, _, bytes) {
     if sends() == 0 {
       if receipt_buffer is some(buffer) {
-        bytes == "OK {seated.id.stream.playing} {buffer}\n"
+        bytes == "OK {reader.stream.playing} {buffer}\n"
       } else {
-        bytes == "OK {seated.id.stream.playing}\n"
+        bytes == "OK {reader.stream.playing}\n"
       }
     } else if sends() == collects() {
       last Broker.collect returned delivery and bytes == protocol.encode_delivery(delivery)
@@ -114,26 +114,26 @@ fn deliver_stream(edit connection: Connection, seated: Seated, receipt_buffer: S
   claim (write never failed) or fails EndReason.aborted or fails Stale {}
 
   claim before Broker.collect(id) {
-    id == seated.id and sends() == collects() + 1 and write never failed
+    id == reader and sends() == collects() + 1 and write never failed
   }
 
-  claim before Broker.ending_for(id) { id == seated.id and sends() == collects() + 1 }
+  claim before Broker.ending_for(id) { id == reader and sends() == collects() + 1 }
 
   // **Credit, receipts and skips.** They're what its own lines say, and each line counts exactly
   // once.
-  claim never uses Broker.grant except [obey]
-  claim never uses Broker.add_receipt except [obey]
-  claim never uses Broker.skip except [obey]
-  claim never uses obey except [obey_next_line, obey_buffered_line]
-  claim never uses Connection.read_line_or except [obey_next_line]
-  claim never uses Connection.skip except [obey_buffered_line]
-  claim before obey(given, _) { given.id == seated.id }
-  claim before obey(_, _) { obey_next_line never failed }
+  claim never uses Broker.grant except [obeying.obey]
+  claim never uses Broker.add_receipt except [obeying.obey]
+  claim never uses Broker.skip except [obeying.obey]
+  claim never uses obeying.obey except [obeying.obey_next_line, obeying.obey_buffered_line]
+  claim never uses Connection.read_line_or except [obeying.obey_next_line]
+  claim never uses Connection.skip except [obeying.obey_buffered_line]
+  claim before obeying.obey(given, _) { given == reader }
+  claim before obeying.obey(_, _) { obeying.obey_next_line never failed }
 
   // **Holdups.** While it waits for credit, it doesn't count as sending. While a delivery or its
   // ending is being written, it does, so the stream isn't waiting for it to have a turn.
   claim before write(_, _, _, _) { sends() == 0 or Broker.mark_sent.calls.size < collects() }
-  claim before Broker.mark_sent(id) { id == seated.id }
+  claim before Broker.mark_sent(id) { id == reader }
   claim before Connection.read_line_or(_, _, _, _) { Broker.mark_sent.calls.size == collects() }
 
   // **Turns.** It earns lines for just what it's sent, and for receipts only if it gives them.
@@ -143,9 +143,9 @@ fn deliver_stream(edit connection: Connection, seated: Seated, receipt_buffer: S
   }
 
   // **Waking.** It waits on a key of its own, so other readers' news leaves it asleep.
-  claim before Connection.read_line_or(_, _, key, _) { key == seated.id.notify() }
+  claim before Connection.read_line_or(_, _, key, _) { key == reader.notify() }
 
-  playing = seated.id.stream.playing
+  playing = reader.stream.playing
   greeting = if receipt_buffer is some(buffer) {
     "OK {playing} {buffer}\n"
   } else {
@@ -154,41 +154,41 @@ fn deliver_stream(edit connection: Connection, seated: Seated, receipt_buffer: S
 
   connection.flush()  // The reply to AUTH may have been held back, and `write` would overtake it.
   var turns = Turns(gives_receipts: receipt_buffer is not none)
-  write(edit connection, seated, edit turns, greeting)
+  write(edit connection, reader, edit turns, greeting)
   loop {
     invariant sends() == collects() + 1 and Broker.mark_sent.calls.size == collects()
 
-    if not (turns.puts_lines_first(Clock.monotonic()) and Broker.is_catching_up(seated.id)) {
-      wire = protocol.encode_delivery(Broker.collect(seated.id))
+    if not (turns.puts_lines_first(Clock.monotonic()) and Broker.is_catching_up(reader)) {
+      wire = protocol.encode_delivery(Broker.collect(reader))
       turns.note_sent(wire.size)
-      write(edit connection, seated, edit turns, wire)
-      if Broker.ending_for(seated.id) is some((ending, size)) {
-        return write(edit connection, seated, edit turns, protocol.encode_ending(ending, size))
+      write(edit connection, reader, edit turns, wire)
+      if Broker.ending_for(reader) is some((ending, size)) {
+        return write(edit connection, reader, edit turns, protocol.encode_ending(ending, size))
       }
 
-      Broker.mark_sent(seated.id)
+      Broker.mark_sent(reader)
     }
 
     // It's the other connections' turn. But a stream can move by a delivery in each turn, so a
     // reader that's behind needs more than one to gain on it.
-    if Broker.is_catching_up(seated.id) and not turns.is_flooding() {
+    if Broker.is_catching_up(reader) and not turns.is_flooding() {
       _ = tasks.yield_now()
     } else {
-      _ = give_way(seated, edit turns)
+      _ = give_way(reader, edit turns)
     }
 
-    obey_next_line(edit connection, seated)
-    (lines, _) = obey_waiting_lines(edit connection, seated, turns.share())
+    obeying.obey_next_line(edit connection, reader)
+    (lines, _) = obeying.obey_waiting_lines(edit connection, reader, turns.share())
     turns.note_read(lines, Clock.monotonic())
   }
 }
 
 // Lets the other connections have their turn. Returns false if this one has been canceled.
-fn give_way(seated: Seated, edit turns: Turns) -> Bool {
+fn give_way(reader: ReaderId, edit turns: Turns) -> Bool {
   if not turns.is_flooding() { return tasks.sleep(0s) is :woke }
-  before = Broker.progress(seated.id.stream)
+  before = Broker.progress(reader.stream)
   has_woken = tasks.sleep(turns.pause(Clock.monotonic())) is :woke
-  if Broker.progress(seated.id.stream) != before { turns.note_moved(Clock.monotonic()) }
+  if Broker.progress(reader.stream) != before { turns.note_moved(Clock.monotonic()) }
   has_woken
 }
 
@@ -198,7 +198,7 @@ spec fn written() -> Int {
 
 // Goes on obeying lines while the socket is full, since the reader may not read again until it has
 // written them. If this fails, part of a message may have gone, so no goodbye can follow.
-fn write(edit connection: Connection, seated: Seated, edit turns: Turns, bytes: [u8]) {
+fn write(edit connection: Connection, reader: ReaderId, edit turns: Turns, bytes: [u8]) {
   claim before Net.write_some(socket, rest) {
     socket == (old connection).socket and rest == bytes[written()..]
   }
@@ -216,111 +216,13 @@ fn write(edit connection: Connection, seated: Seated, edit turns: Turns, bytes: 
     if Clock.monotonic() - accepted_at >= stall_timeout { fail EndReason.aborted }
 
     // The stream doesn't wait for this reader now, so the write is tried again after a few lines.
-    (lines, input) = obey_waiting_lines(edit connection, seated, least_lines)
+    (lines, input) = obeying.obey_waiting_lines(edit connection, reader, least_lines)
     turns.note_read(lines, Clock.monotonic())
-    if not give_way(seated, edit turns) { fail EndReason.aborted }
+    if not give_way(reader, edit turns) { fail EndReason.aborted }
     if input is not :more {
       // The system makes some room long before it says so, which is why this wait is short.
       to_read: List<net.ConnId> = if input is :quiet { [connection.socket] } else { [] }
       _ = tasks.limit_waits(1s, () => Net.wait_for_any(to_read, [connection.socket]))
     }
-  }
-}
-
-// Waits for a line and obeys it, unless there's news first.
-fn obey_next_line(edit connection: Connection, seated: Seated) {
-  claim before obey(_, line) { last Connection.read_line_or returned some(line) }
-  claim Connection.read_line_or.calls.size <= 1 and obey.calls.size <= 1
-  claim if succeeds {
-    last Connection.read_line_or returned none or obey returned _
-  }
-
-  connection.mark_idle()
-  line = connection.read_line_or(
-    protocol.max_line_size,
-    seated.id.notify(),
-    () => Broker.has_news(seated.id),
-  ) else return
-
-  obey(seated, line)
-}
-
-// What follows the lines that were obeyed. It's `:trouble` if that's a line to refuse, or the end
-// of the input. Those are left for `obey_next_line`, so that what came before them is answered
-// first.
-type Input = quiet | more | trouble
-
-// Obeys the lines that have arrived, up to a limit, and says how many it did.
-fn obey_waiting_lines(edit connection: Connection, seated: Seated, limit: Size) -> (Size, Input) {
-  var lines: Size = 0, input: Input = :more
-  while input is :more and lines < limit {
-    if connection.buffered().has('\n') {
-      if obey_buffered_line(edit connection, seated) { lines += 1 } else { input = :trouble }
-    } else {
-      input = take_in(edit connection)
-    }
-  }
-
-  (lines, input)
-}
-
-// Adds what has arrived to a buffer that has no whole line.
-fn take_in(edit connection: Connection) -> Input {
-  if is_too_long(connection.buffered()) { return :trouble }
-  match Net.peek(connection.socket) {
-    :quiet => return :quiet
-    :broken => return :trouble
-    :has_input => connection.fill_buffer() catch _ { return :trouble }
-  }
-
-  :more
-}
-
-fn is_too_long(line: [u8]) -> Bool {
-  (line.strip_suffix("\r") else line).size > protocol.max_line_size
-}
-
-// Takes the buffer's first line just if it could be obeyed.
-fn obey_buffered_line(edit connection: Connection, seated: Seated) -> Bool {
-  proved require connection.buffered().has('\n')
-  claim before obey(_, line) { line == (old connection).buffered().cut('\n').0 }
-  claim before Connection.skip(_, size) { last obey(_, line) returned _ and size == line.size + 1 }
-  claim obey.calls.size <= 1 and Connection.skip.calls.size <= 1
-  claim if succeeds {
-    result == (obey returned _) and result == (Connection.skip called)
-  }
-
-  (line, _) = connection.buffered().cut('\n')
-  if is_too_long(line) { return false }
-  obey(seated, line) catch Refusal(_) { return false }
-  connection.skip(line.size + 1)
-  true
-}
-
-spec fn commands() -> Int {
-  Broker.grant.calls.size + Broker.add_receipt.calls.size + Broker.skip.calls.size
-}
-
-fn obey(seated: Seated, line: [u8]) {
-  claim before Broker.grant(id, bytes) {
-    id == seated.id and protocol.parse_reader_command(line) returns :credit(bytes)
-  }
-
-  claim before Broker.add_receipt(id, offset) {
-    id == seated.id and protocol.parse_reader_command(line) returns :stored(offset)
-  }
-
-  claim before Broker.skip(id) {
-    id == seated.id and protocol.parse_reader_command(line) returns :skip
-  }
-
-  claim commands() <= 1
-  claim succeeds
-    == (Broker.grant returned _ or Broker.add_receipt returned _ or Broker.skip returned _)
-
-  match protocol.parse_reader_command(line) {
-    :credit(bytes) => Broker.grant(seated.id, bytes)
-    :stored(offset) => Broker.add_receipt(seated.id, offset)
-    :skip => Broker.skip(seated.id)
   }
 }
