@@ -8,7 +8,7 @@ import ./closing
 import ./obeying
 import ./protocol
 import ./stream { Stale }
-import ./turns { Turns, least_lines }
+import ./turns { Turns }
 
 const stall_timeout = 60s
 
@@ -138,7 +138,7 @@ fn deliver_stream(edit connection: Connection, reader: ReaderId, receipt_buffer:
 
   // **Turns.** It earns lines for just what it's sent, and for receipts only if it gives them.
   claim before Turns.new(gives_receipts) { gives_receipts == (receipt_buffer is not none) }
-  claim before Turns.note_sent(_, bytes) {
+  claim before Turns.earn(_, bytes) {
     last protocol.encode_delivery returned wire and bytes == wire.size
   }
 
@@ -158,9 +158,9 @@ fn deliver_stream(edit connection: Connection, reader: ReaderId, receipt_buffer:
   loop {
     invariant sends() == collects() + 1 and Broker.mark_sent.calls.size == collects()
 
-    if not (turns.puts_lines_first(Clock.monotonic()) and Broker.is_catching_up(reader)) {
+    if turns.may_deliver(reader) {
       wire = protocol.encode_delivery(Broker.collect(reader))
-      turns.note_sent(wire.size)
+      turns.earn(wire.size)
       write(edit connection, reader, edit turns, wire)
       if Broker.ending_for(reader) is some((ending, size)) {
         return write(edit connection, reader, edit turns, protocol.encode_ending(ending, size))
@@ -169,27 +169,8 @@ fn deliver_stream(edit connection: Connection, reader: ReaderId, receipt_buffer:
       Broker.mark_sent(reader)
     }
 
-    // It's the other connections' turn. But a stream can move by a delivery in each turn, so a
-    // reader that's behind needs more than one to gain on it.
-    if Broker.is_catching_up(reader) and not turns.is_flooding() {
-      _ = tasks.yield_now()
-    } else {
-      _ = give_way(reader, edit turns)
-    }
-
-    obeying.obey_next_line(edit connection, reader)
-    (lines, _) = obeying.obey_waiting_lines(edit connection, reader, turns.share())
-    turns.note_read(lines, Clock.monotonic())
+    turns.read_between_deliveries(edit connection, reader)
   }
-}
-
-// Lets the other connections have their turn. Returns false if this one has been canceled.
-fn give_way(reader: ReaderId, edit turns: Turns) -> Bool {
-  if not turns.is_flooding() { return tasks.sleep(0s) is :woke }
-  before = Broker.progress(reader.stream)
-  has_woken = tasks.sleep(turns.pause(Clock.monotonic())) is :woke
-  if Broker.progress(reader.stream) != before { turns.note_moved(Clock.monotonic()) }
-  has_woken
 }
 
 spec fn written() -> Int {
@@ -215,10 +196,7 @@ fn write(edit connection: Connection, reader: ReaderId, edit turns: Turns, bytes
     if size > 0 { accepted_at = Clock.monotonic() }
     if Clock.monotonic() - accepted_at >= stall_timeout { fail EndReason.aborted }
 
-    // The stream doesn't wait for this reader now, so the write is tried again after a few lines.
-    (lines, input) = obeying.obey_waiting_lines(edit connection, reader, least_lines)
-    turns.note_read(lines, Clock.monotonic())
-    if not give_way(reader, edit turns) { fail EndReason.aborted }
+    input = turns.read_while_writing(edit connection, reader)
     if input is not :more {
       // The system makes some room long before it says so, which is why this wait is short.
       to_read: List<net.ConnId> = if input is :quiet { [connection.socket] } else { [] }

@@ -20,7 +20,7 @@ test "whatever its pieces, a reader has little more read than one that grants 64
   var turns = Turns(), sent = 0, waiting = 0, lines_read = 0, count = 0
   for (size, repeats) in runs {
     for _ in 0..repeats {
-      turns.note_sent(size)
+      turns.earn(size)
       waiting += (sent + size) / piece - sent / piece
       sent += size
       lines_read += turns.read_from(edit waiting)
@@ -43,7 +43,7 @@ test "a reader whose lines each cover 64 bytes or a whole DATA has them read as 
     for _ in 0..repeats {
       left_over = waiting
       for _ in 0..together {
-        turns.note_sent(size)
+        turns.earn(size)
         waiting += lines_for_each * size.ceil_div(step)
       }
 
@@ -57,7 +57,7 @@ test "a flood gets what its reader has earned, or else the least share" {
   var turns = Turns()
   for (bytes, share) in [(0, 256), (65_536, 1024), (100, 256)] {
     turns.note_read(turns.share(), Clock.monotonic())
-    turns.note_sent(Size(bytes))
+    turns.earn(Size(bytes))
     expect turns.is_flooding() and turns.share() == share
   }
 
