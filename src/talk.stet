@@ -11,6 +11,7 @@ import ./publishing
 import ./reading
 import ./refusal { Refusal }
 import ./stream { ByteCount, Sizes, Stale }
+import ./writing
 
 const window = 4 * protocol.max_send_size
 const outbox_size = 64 << 10
@@ -85,12 +86,12 @@ pub fn handle_connection(edit connection: listener.Connection, sizes: Sizes, tok
 
   // A Connection may hold back what it's given, and send it in any later read. A reader's messages
   // go around it, so it must hold nothing by then. Nothing may follow one that was broken off.
-  claim before reading.write(_, _, _, _) {
+  claim before writing.write(_, _, _, _) {
     after listener.Connection.send(_, _) returned _ { listener.Connection.flush returned _ }
   }
 
-  claim before listener.Connection.send(_, _) { reading.write never failed }
-  claim (reading.write never failed) or fails listener.EndReason.aborted
+  claim before listener.Connection.send(_, _) { writing.write never failed }
+  claim (writing.write never failed) or fails listener.EndReason.aborted
 
   _visit = Visit { socket: connection.socket.key() }
   serve(edit connection, sizes, tokens) catch e {
