@@ -29,6 +29,9 @@ pub fn ReaderId.notify(self) -> tasks.Notify {
   }
 }
 
+// A deposit's named reader gives receipts, and is told how far past them its stream may be played.
+pub type Role = only_reads | gives_receipts(buffer: Size)
+
 // All that a connection waits for, apart from its own client, follows a change to this.
 pub data Progress { played: Size, safe: Size?, ending: Ending? }
 
@@ -409,10 +412,12 @@ pub fn Streams.skip(edit self, id: ReaderId) fails Stale {
   @change(id.stream, found => found.skip(id.seat))
 }
 
-// How far past its receipts this reader's stream may be played, or none if it doesn't give any.
-pub fn Streams.receipt_buffer(self, id: ReaderId) -> Size? {
-  found = try @all.get(id.stream)
-  if found.takes_receipts_from(id.seat) { found.sizes.buffer } else { none }
+pub fn Streams.role_of(self, id: ReaderId) -> Role {
+  if @all.get(id.stream) is some(found) and found.takes_receipts_from(id.seat) {
+    :gives_receipts(found.sizes.buffer)
+  } else {
+    :only_reads
+  }
 }
 
 pub fn Streams.add_receipt(edit self, id: ReaderId, offset: Size) fails Refusal | Stale {

@@ -1,6 +1,7 @@
 // Sends a reader its OK, its deliveries and its ending, and obeys its lines in between.
+import uuid { Uuid }
 import server/listener { Connection, EndReason }
-import ./broker { Broker, ReaderId }
+import ./broker { Broker, ReaderId, Role }
 import ./obeying
 import ./protocol
 import ./stream { Stale }
@@ -11,12 +12,12 @@ spec fn writes() -> Int { write.calls.size }
 
 spec fn collects() -> Int { Broker.collect.calls.size }
 
-pub fn deliver_stream(edit connection: Connection, reader: ReaderId, receipt_buffer: Size?) {
+pub fn deliver_stream(edit connection: Connection, reader: ReaderId, role: Role) {
   // **Coverage.** After `OK` and its playing's id, the reader is sent each of its deliveries once
   // and in order, and then its ending. It's sent nothing else.
   claim before write(_, _, _, bytes) {
     if writes() == 0 {
-      if receipt_buffer is some(buffer) {
+      if role is :gives_receipts(buffer) {
         bytes == "OK {reader.stream.playing} {buffer}\n"
       } else {
         bytes == "OK {reader.stream.playing}\n"
@@ -60,7 +61,7 @@ pub fn deliver_stream(edit connection: Connection, reader: ReaderId, receipt_buf
   claim before Connection.read_line_or(_, _, _, _) { Broker.mark_sent.calls.size == collects() }
 
   // **Turns.** It earns lines for just what it's sent, and for receipts only if it gives them.
-  claim before Turns.new(gives_receipts) { gives_receipts == (receipt_buffer is not none) }
+  claim before Turns.new(gives_receipts) { gives_receipts == (role is :gives_receipts(_)) }
   claim before Turns.earn(_, bytes) {
     last protocol.encode_delivery returned wire and bytes == wire.size
   }
@@ -68,16 +69,9 @@ pub fn deliver_stream(edit connection: Connection, reader: ReaderId, receipt_buf
   // **Waking.** It waits on a key of its own, so other readers' news leaves it asleep.
   claim before Connection.read_line_or(_, _, key, _) { key == reader.notify() }
 
-  playing = reader.stream.playing
-  greeting = if receipt_buffer is some(buffer) {
-    "OK {playing} {buffer}\n"
-  } else {
-    "OK {playing}\n"
-  }
-
   connection.flush()  // The reply to AUTH may have been held back, and `write` would overtake it.
-  var turns = Turns(gives_receipts: receipt_buffer is not none)
-  write(edit connection, reader, edit turns, greeting)
+  var turns = Turns(gives_receipts: role is :gives_receipts(_))
+  write(edit connection, reader, edit turns, greeting(reader.stream.playing, role))
   loop {
     invariant writes() == collects() + 1 and Broker.mark_sent.calls.size == collects()
 
@@ -93,5 +87,12 @@ pub fn deliver_stream(edit connection: Connection, reader: ReaderId, receipt_buf
     }
 
     turns.read_between_deliveries(edit connection, reader)
+  }
+}
+
+fn greeting(playing: Uuid, role: Role) -> Text {
+  match role {
+    :only_reads => "OK {playing}\n"
+    :gives_receipts(buffer) => "OK {playing} {buffer}\n"
   }
 }

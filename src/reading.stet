@@ -64,15 +64,15 @@ pub fn serve(edit connection: Connection, stream_name: Str, name: Str?, from: Si
   connection.idle_timeout = forever
   seated = Seated { id: Broker.join(stream_name, name, from, playing) }
   if name is none { Audience.admit(connection.socket.key()) }
-  receipt_buffer = Broker.receipt_buffer(seated.id)
-  if receipt_buffer is none {
-    deliver_stream(edit connection, seated.id, none)
-    _ = take seated
+  role = Broker.role_of(seated.id)
+  if role is :only_reads {
+    deliver_stream(edit connection, seated.id, role)
+    _ = take seated  // With no receipts to give, it leaves at its ending.
     return closing.wait_for_close(edit connection, giver: none)
   }
 
   {
-    deliver_stream(edit connection, seated.id, receipt_buffer)
+    deliver_stream(edit connection, seated.id, role)
     Broker.finish(seated.id)
     closing.wait_for_close(edit connection, giver: seated.id)
   } catch EndReason.aborted {
