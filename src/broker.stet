@@ -7,7 +7,8 @@ import uuid { Uuid }
 import ./reader { Delivery, Reader }
 import ./refusal { Refusal }
 import ./rule { Rule }
-import ./stream { Ending, Holdup, Kind, Seat, Sizes, Stale, Stream }
+import ./sizes { Sizes }
+import ./stream { Ending, Holdup, Kind, Seat, Stale, Stream }
 
 const max_streams = 1000
 

@@ -12,9 +12,10 @@ import ./audience { Audience }
 import ./broker { Broker }
 import ./memory
 import ./publishing
-import ./stream { ByteCount }
-import ./talk
 import ./reading
+import ./sizes { ByteCount }
+import ./stream
+import ./talk
 
 data Options is cli.Cli {
   listen: net.Address,          // where clients connect

@@ -3,7 +3,8 @@ import server/listener { Connection }
 import ./broker { Broker, Progress, StreamId }
 import ./protocol
 import ./rule { Rule }
-import ./stream { Kind, Sizes, Stale }
+import ./sizes { Sizes }
+import ./stream { Kind, Stale }
 
 // However the connection ends, this is dropped, and that closes the stream.
 unique type OnAir { id: StreamId } cleanup Broker.close(id)

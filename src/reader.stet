@@ -5,15 +5,11 @@
 //
 // The outbox has been paid for with credit, and is never skipped. The buffer is waiting for credit.
 // It's only a range of the stream's tape, so a reader that lags takes no memory of its own.
+import ./sizes { Sizes }
 import ./tape { Tape }
 
-pub data Limits {
-  buffer: Size,  // how far a reader may lag before it skips ahead
-  outbox: Size,  // how much may wait for its connection before its credit stops counting
-}
-
 pub type Reader {
-  pub readonly limits: Limits,
+  pub readonly sizes: Sizes,
   pub readonly told: Size,
   pub readonly position: Size,
   pub readonly outbox: List<u8> = [],
@@ -21,7 +17,7 @@ pub type Reader {
   pub readonly delivered: Int = 0,        // all the bytes that have left its outbox
   pub readonly is_sending: Bool = false,  // whether its connection is writing what it collected
 }
-  claim @told + @outbox.size <= @position and @outbox.size <= @limits.outbox
+  claim @told + @outbox.size <= @position and @outbox.size <= @sizes.outbox
 
   // **Credit.** No reader is sent more bytes than it allowed.
   claim 0 <= @delivered and @delivered + @outbox.size <= @granted
@@ -34,8 +30,8 @@ pub type Reader {
 // What to send a reader next: the stream's bytes from offset `at`, and then a gap.
 pub data Delivery { at: Size, bytes: List<u8>, gap: Size }
 
-pub fn Reader.new(limits: Limits, from: Size) -> Reader {
-  Reader { limits, told: from, position: from }
+pub fn Reader.new(sizes: Sizes, from: Size) -> Reader {
+  Reader { sizes, told: from, position: from }
 }
 
 pub fn Reader.credit(self) -> Int { @granted - @delivered - @outbox.size }
@@ -51,30 +47,27 @@ pub fn Reader.offer(self) -> Size {
   claim result <= @granted - @delivered - @outbox.size
 
   // A reader whose connection has taken everything offers its credit, up to a full outbox.
-  claim if @told == @position { result == min(@granted - @delivered, @limits.outbox) }
+  claim if @told == @position { result == min(@granted - @delivered, @sizes.outbox) }
 
   // Only a gap or a full outbox keeps it from offering any of its credit.
   claim (result > 0)
-    == (@granted > @delivered + @outbox.size and @gap() == 0 and @outbox.size < @limits.outbox)
+    == (@granted > @delivered + @outbox.size and @gap() == 0 and @outbox.size < @sizes.outbox)
 
-  if @gap() > 0 { 0 } else { min(@credit(), @limits.outbox - @outbox.size) }
+  if @gap() > 0 { 0 } else { min(@credit(), @sizes.outbox - @outbox.size) }
 }
 
 pub fn Reader.has_delivery(self) -> Bool { @told < @position }
 
 // Whether the stream's next step could overflow its buffer. A step is at most an outbox.
 pub fn Reader.is_nearly_full(self, played: Size) -> Bool {
-  played - @position + @limits.outbox > @limits.buffer
+  played - @position + @sizes.outbox > @sizes.buffer
 }
 
 // Whether it could be skipped just because the broker hasn't got round to it: it has a delivery,
 // and its connection is free to write that. Nothing can protect a buffer that's smaller than a
 // step.
 pub fn Reader.is_owed_a_turn(self, played: Size) -> Bool {
-  @is_nearly_full(played)
-    and @has_delivery()
-    and not @is_sending
-    and @limits.outbox <= @limits.buffer
+  @is_nearly_full(played) and @has_delivery() and not @is_sending and @sizes.outbox <= @sizes.buffer
 }
 
 // Returns false if the total would be too large to count.
@@ -90,7 +83,7 @@ pub fn Reader.grant(edit self, bytes: Size) -> Bool {
 // buffer.
 pub fn Reader.follow(edit self, tape: Tape, played: Size, landing: Size) {
   proved require @position <= played <= tape.end
-  proved require played - @limits.buffer <= landing <= played
+  proved require played - @sizes.buffer <= landing <= played
   proved require tape.start <= @position or @offer() == 0 or @position == played
 
   // **Skipping.** It takes all that it offered to, and skips only if its buffer can't hold the
@@ -98,7 +91,7 @@ pub fn Reader.follow(edit self, tape: Tape, played: Size, landing: Size) {
   spec taken = min(old @offer(), played - old @position)
   spec reached = old @position + taken
   claim @outbox == old @outbox + tape.whole[old @position..reached]
-  claim @position == if played - reached > @limits.buffer { landing } else { reached }
+  claim @position == if played - reached > @sizes.buffer { landing } else { reached }
 
   size = min(@offer(), played - @position)
   if size > 0 {
@@ -106,7 +99,7 @@ pub fn Reader.follow(edit self, tape: Tape, played: Size, landing: Size) {
     @position += size
   }
 
-  if played - @position > @limits.buffer { @position = landing }
+  if played - @position > @sizes.buffer { @position = landing }
 }
 
 // Gives up its buffer as far as `landing`, which becomes a gap.

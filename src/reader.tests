@@ -1,4 +1,4 @@
-const limits = Limits { buffer: 4, outbox: 3 }
+const small = Sizes { window: 26, buffer: 4, outbox: 3 }
 
 fn alphabet() -> Tape {
   var tape = Tape(26)
@@ -7,7 +7,7 @@ fn alphabet() -> Tape {
 }
 
 fn reader_with(credit: Size) -> Reader {
-  var reader = Reader(limits, 0)
+  var reader = Reader(small, 0)
   expect reader.grant(credit)
   reader
 }

@@ -6,6 +6,7 @@ import ./refusal { Refusal }
 import ./rule {
   Offers, Rule, met_by_all_or_none, met_by_takers, taken_by_more, taken_by_the_needed,
 }
+import ./sizes { Sizes }
 import ./tape { Tape }
 
 // A reader's place in a stream. A listener has no name, so it never counts toward the rule.
@@ -17,17 +18,6 @@ pub spec fn Seat.is_for(self, name: Str?) -> Bool {
     :listener(_) => name is none
   }
 }
-
-pub type ByteCount = Int where 0 <= it <= 1 << 30
-
-pub data Sizes {
-  window: ByteCount,  // how far the publisher may send ahead of what has been played
-  buffer: ByteCount,  // these two are each reader's Limits
-  outbox: ByteCount,
-}
-
-// The tape has to reach a buffer's length back. It's trimmed only once it has twice that.
-pub fn Sizes.tape_capacity(self) -> Size { 2 * @buffer + @window }
 
 // A stream is `:cut` if its publisher went away before it had been played to its END.
 pub type Ending = complete | cut
@@ -161,7 +151,7 @@ pub type Stream {
   }
 
 spec fn is_following(each: Reader, tape: Tape, played: Int, sizes: Sizes) -> Bool {
-  each.limits == reader.Limits { buffer: sizes.buffer, outbox: sizes.outbox }
+  each.sizes == sizes
     and played - sizes.buffer <= each.position <= played
     and (each.position == played or each.offer() == 0)
     and each.outbox == tape.whole[each.told..each.told + each.outbox.size]
@@ -534,7 +524,7 @@ pub fn Stream.join(edit self, name: Str?, from: Size = 0) -> Seat {
   if name is some(given) and @reached_by(given) is not none { fail Refusal.name_taken }
   if from > @furthest_start(name) { fail Refusal.bad_offset }
 
-  var joined = Reader(reader.Limits { buffer: @sizes.buffer, outbox: @sizes.outbox }, from)
+  var joined = Reader(@sizes, from)
   joined.follow(@tape, @played, seat.landing(@played, @safe()))
   @readers[seat] = joined
   @listeners_seen += 1

@@ -10,7 +10,8 @@ import ./protocol
 import ./publishing
 import ./reading
 import ./refusal { Refusal }
-import ./stream { ByteCount, Sizes, Stale }
+import ./sizes { ByteCount, Sizes }
+import ./stream { Stale }
 import ./writing
 
 const window = 4 * protocol.max_send_size
