@@ -414,7 +414,7 @@ pub fn Streams.skip(edit self, id: ReaderId) fails Stale {
 }
 
 pub fn Streams.role_of(self, id: ReaderId) -> Role {
-  if @all.get(id.stream) is some(found) and found.takes_receipts_from(id.seat) {
+  if @all.get(id.stream) is some(found) and found.kind.receipt_giver(id.seat) is not none {
     :gives_receipts(found.sizes.buffer)
   } else {
     :only_reads

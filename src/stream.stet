@@ -286,10 +286,27 @@ fn Stream.playable(self) -> Int {
   if @safe() is some(safe) { min(waiting, @sizes.buffer - (@played - safe)) } else { waiting }
 }
 
-// Where a reader goes when it skips.
-fn Seat.landing(self, played: Size, safe: Size?) -> Size {
-  if self is :named(_) { safe else played } else { played }
+// The name under which the reader in this seat gives receipts, or none if it doesn't give any.
+pub fn Kind.receipt_giver(self, seat: Seat) -> read Text? {
+  from seat
+  claim (result is not none) == (self is :deposit and seat is :named(_))
+
+  if self is :deposit and seat is :named(name) { name } else { none }
 }
+
+// Where readers go when they skip. It's apart from the Stream so that `play` can use it while it's
+// changing the readers.
+data Landings { kind: Kind, safe: Size, live_edge: Size }
+
+fn Landings.of(self, seat: Seat) -> Size {
+  if @kind.receipt_giver(seat) is none { @live_edge } else { @safe }
+}
+
+fn Stream.landings_at(self, live_edge: Size) -> Landings {
+  Landings { kind: @kind, safe: @receipts.safe, live_edge }
+}
+
+fn Stream.landing(self, seat: Seat) -> Size { @landings_at(@played).of(seat) }
 
 fn Stream.play(edit self) {
   claim @has_played_all_it_can()
@@ -306,9 +323,9 @@ fn Stream.play(edit self) {
   }
 
   spec before = self
-  safe = @safe()
+  landings = @landings_at(@played + step)
   @played += step
-  for seat, edit each in @readers { each.follow(@tape, @played, seat.landing(@played, safe)) }
+  for seat, edit each in @readers { each.follow(@tape, @played, landings.of(seat)) }
 
   if @played - @tape.start > 2 * @sizes.buffer { @tape.forget_before(@played - @sizes.buffer) }
 
@@ -476,8 +493,8 @@ spec fn Stream.may_start_from(self, name: Str?, from: Int) -> Bool {
 }
 
 // The furthest offset that a reader may join from.
-fn Stream.furthest_start(self, name: Str?) -> Size {
-  if @kind is :deposit and name is some(given) { @receipts.furthest_start(given) } else { @played }
+fn Stream.furthest_start(self, seat: Seat) -> Size {
+  if @kind.receipt_giver(seat) is some(name) { @receipts.furthest_start(name) } else { @played }
 }
 
 // Seats a reader under one of the rule's names, or as a listener if it gives none. Its deliveries
@@ -522,10 +539,10 @@ pub fn Stream.join(edit self, name: Str?, from: Size = 0) -> Seat {
   seat: Seat = if name is some(given) { :named(given) } else { :listener(@listeners_seen) }
   if name is some(given) and not @rule.names().has(given) { fail Refusal.not_in_rule }
   if name is some(given) and @reached_by(given) is not none { fail Refusal.name_taken }
-  if from > @furthest_start(name) { fail Refusal.bad_offset }
+  if from > @furthest_start(seat) { fail Refusal.bad_offset }
 
   var joined = Reader(@sizes, from)
-  joined.follow(@tape, @played, seat.landing(@played, @safe()))
+  joined.follow(@tape, @played, @landing(seat))
   @readers[seat] = joined
   @listeners_seen += 1
   @play()
@@ -539,14 +556,14 @@ pub fn Stream.finish(edit self, seat: Seat) {
   }
 
   claim succeeds
-    == ((old self).takes_receipts_from(seat) and (old self).ending_for(seat) is not none)
+    == (@kind is :deposit and seat is :named(_) and (old self).ending_for(seat) is not none)
   claim @readers.has(seat) == (fails and (old @readers).has(seat))
   claim every name: Text {
     @finished.has(name) == ((old @finished).has(name) or (succeeds and seat == :named(name)))
   }
 
-  :named(name) = seat else fail Stale {}
-  if @kind is not :deposit or @ending_for(seat) is none { fail Stale {} }
+  name = @kind.receipt_giver(seat) else fail Stale {}
+  if @ending_for(seat) is none { fail Stale {} }
   @readers.swap_remove(seat)
   @finished.add(name)
 }
@@ -577,7 +594,7 @@ pub fn Stream.grant(edit self, seat: Seat, bytes: Size) {
     @has_no_quiet_news(old self, other) or (succeeds and other == seat)
   }
 
-  landing = seat.landing(@played, @safe())
+  landing = @landing(seat)
   edit granter = @readers.get(seat) else fail Stale {}
   if not granter.grant(bytes) { fail Refusal.too_much_credit }
   granter.follow(@tape, @played, landing)
@@ -608,15 +625,11 @@ pub fn Stream.skip(edit self, seat: Seat) {
     other == seat or identical(@readers.get(other), (old @readers).get(other))
   }
 
-  landing = if @receipts.are_closed { @played } else { seat.landing(@played, @safe()) }
+  landing = if @receipts.are_closed { @played } else { @landing(seat) }
   edit skipper = @readers.get(seat) else fail Stale {}
   if skipper.position < landing { skipper.skip_to(landing) }
 
   proof taken_by_more(@rule, 1, self, 1, old self)
-}
-
-pub fn Stream.takes_receipts_from(self, seat: Seat) -> Bool {
-  @kind is :deposit and seat is :named(_)
 }
 
 // Takes a reader's receipt for all that it was sent before `offset`.
@@ -638,8 +651,7 @@ pub fn Stream.add_receipt(edit self, seat: Seat, offset: Size) {
     )
   }
 
-  if @kind is not :deposit { fail Refusal.bad_command }
-  :named(name) = seat else fail Refusal.bad_command
+  name = @kind.receipt_giver(seat) else fail Refusal.bad_command
   reached = @reached_by(name) else fail Stale {}
   if offset > reached { fail Refusal.bad_offset }
   @receipts.add(@rule, name, offset)
@@ -712,11 +724,11 @@ pub fn Stream.collect(edit self, seat: Seat) -> Delivery {
     @receipts.are_closed or result.at + result.bytes.size + result.gap <= @receipts.safe
   }
 
-  landing = seat.landing(@played, @safe())
+  landing = @landing(seat)
   edit collector = @readers.get(seat) else fail Stale {}
   delivery = collector.collect()
   collector.follow(@tape, @played, landing)
-  if @kind is :deposit and seat is :named(name) and not delivery.bytes.is_empty() {
+  if @kind.receipt_giver(seat) is some(name) and not delivery.bytes.is_empty() {
     @receipts.note_sent(name, delivery.at + delivery.bytes.size)
   }
 
