@@ -1,5 +1,7 @@
 // One stream: what its publisher has sent, how much of that has been played, and its readers.
 // Every change ends by playing as much as the rule allows, unless a reader is owed a turn first.
+part stream_deposit, stream_holdup
+
 import ./reader { Delivery, Reader }
 import ./receipts { Receipts, nothing_is_safe_at_first, offers_are_receipts, reached_by_more }
 import ./refusal { Refusal }
@@ -274,39 +276,12 @@ pub fn Stream.ending(self) -> Ending? {
   if @is_cut { :cut } else if @has_end and @played == @tape.end { :complete } else { none }
 }
 
-// Returns none unless it's a deposit.
-pub fn Stream.safe(self) -> Size? {
-  if @kind is :deposit { @receipts.safe } else { none }
-}
-
 // How much is waiting to be played. A deposit stays within a buffer of its safe offset, so the tape
 // always has every byte that isn't safe.
 fn Stream.playable(self) -> Int {
   waiting = @tape.end - @played
   if @safe() is some(safe) { min(waiting, @sizes.buffer - (@played - safe)) } else { waiting }
 }
-
-// The name under which the reader in this seat gives receipts, or none if it doesn't give any.
-pub fn Kind.receipt_giver(self, seat: Seat) -> read Text? {
-  from seat
-  claim (result is not none) == (self is :deposit and seat is :named(_))
-
-  if self is :deposit and seat is :named(name) { name } else { none }
-}
-
-// Where readers go when they skip. It's apart from the Stream so that `play` can use it while it's
-// changing the readers.
-data Landings { kind: Kind, safe: Size, live_edge: Size }
-
-fn Landings.of(self, seat: Seat) -> Size {
-  if @kind.receipt_giver(seat) is none { @live_edge } else { @safe }
-}
-
-fn Stream.landings_at(self, live_edge: Size) -> Landings {
-  Landings { kind: @kind, safe: @receipts.safe, live_edge }
-}
-
-fn Stream.landing(self, seat: Seat) -> Size { @landings_at(@played).of(seat) }
 
 fn Stream.play(edit self) {
   claim @has_played_all_it_can()
@@ -396,82 +371,6 @@ pub fn Stream.give_up(edit self) {
   @is_given_up = true
 }
 
-// Why a reader can't take another byte. If it's `:backed_up`, it has to read before more credit
-// would help. `:no_receipt` is for a reader that's past the byte that a deposit is waiting on.
-pub table Cause | word: Str {
-  absent        | "absent"
-  no_credit     | "no-credit"
-  backed_up     | "backed-up"
-  no_receipt    | "no-receipt"
-}
-
-pub data Holdup { needed: Rule, causes: List<(Text, Cause)> }
-
-fn Stream.waits_for_receipts(self) -> Bool {
-  claim result
-    == (@kind is :deposit
-      and not @receipts.are_closed
-      and not @receipts.have_reached(@rule, @played)
-      and (@played == @receipts.safe + @sizes.buffer or @ending() is :complete))
-
-  if @receipts.are_closed { return false }
-  prove @receipts.have_reached(@rule, @played) == (@receipts.safe == @played) by {
-    if @receipts.safe < @played {
-      reached_by_more(@rule, @receipts, @played, @receipts, @receipts.safe + 1)
-    }
-  }
-
-  safe = @safe() else return false
-  safe < @played and (@played - safe == @sizes.buffer or @ending() is :complete)
-}
-
-// Who would keep the next byte from being played, whether or not it has been sent yet. If a deposit
-// is waiting for receipts, it's who keeps the next byte from being safe.
-pub fn Stream.holdup(self) -> Holdup? {
-  claim if @waits_for_receipts() {
-    result is some(holdup) and identical(some(holdup.needed), @rule.still_needed(@receipts))
-  } else {
-    (result is none) == (@ending() is not none or @rule.can_take(1, self))
-      and (result is not some(holdup) or identical(some(holdup.needed), @rule.still_needed(self)))
-  }
-
-  // The causes are for just the readers in what's left of the rule, and each is true.
-  claim if result is some(holdup) {
-    holdup.causes.map(((name, _)) => name) == holdup.needed.names()
-      and every (name, cause) in holdup.causes { @is_cause_for(name, cause) }
-  }
-
-  proof offers_are_receipts(@receipts, @rule, @receipts.safe + 1)
-  needed = try @still_needed()
-  Holdup { causes: needed.names().map(name => (name, @cause_for(name))), needed }
-}
-
-fn Stream.still_needed(self) -> Rule? {
-  if @waits_for_receipts() { return @rule.still_needed(@receipts) }
-  if @ending() is none { @rule.still_needed(self) } else { none }
-}
-
-spec fn Stream.is_cause_for(self, name: Text, cause: Cause) -> Bool {
-  if @waits_for_receipts() and @finished.has(name) { return cause is :no_receipt }
-  holder = @readers.get(:named(name)) else return cause is :absent
-  if @waits_for_receipts() and holder.told > @receipts.safe { return cause is :no_receipt }
-  has_credit = holder.granted > holder.delivered + holder.outbox.size
-  match cause {
-    :absent | :no_receipt => false
-    :no_credit => not has_credit and not holder.is_sending
-    :backed_up => has_credit or holder.is_sending
-  }
-}
-
-fn Stream.cause_for(self, name: Text) -> Cause {
-  if @waits_for_receipts() and @reached_by(name) is some(reached) and reached > @receipts.safe {
-    return :no_receipt
-  }
-
-  holder = @readers.get(:named(name)) else return :absent
-  if holder.credit() == 0 and not holder.is_sending { :no_credit } else { :backed_up }
-}
-
 // ## For readers
 
 // Where the DATA and GAP of this name's connection have reached, or none if it isn't connected.
@@ -490,11 +389,6 @@ spec fn Stream.may_start_from(self, name: Str?, from: Int) -> Bool {
   } else {
     from <= @played
   }
-}
-
-// The furthest offset that a reader may join from.
-fn Stream.furthest_start(self, seat: Seat) -> Size {
-  if @kind.receipt_giver(seat) is some(name) { @receipts.furthest_start(name) } else { @played }
 }
 
 // Seats a reader under one of the rule's names, or as a listener if it gives none. Its deliveries
@@ -547,25 +441,6 @@ pub fn Stream.join(edit self, name: Str?, from: Size = 0) -> Seat {
   @listeners_seen += 1
   @play()
   seat
-}
-
-// A deposit's named reader has been sent its ending. It keeps its name, and may give receipts.
-pub fn Stream.finish(edit self, seat: Seat) {
-  claim every other: Seat {
-    other == seat or @readers.has(other) == (old @readers).has(other)
-  }
-
-  claim succeeds
-    == (@kind is :deposit and seat is :named(_) and (old self).ending_for(seat) is not none)
-  claim @readers.has(seat) == (fails and (old @readers).has(seat))
-  claim every name: Text {
-    @finished.has(name) == ((old @finished).has(name) or (succeeds and seat == :named(name)))
-  }
-
-  name = @kind.receipt_giver(seat) else fail Stale {}
-  if @ending_for(seat) is none { fail Stale {} }
-  @readers.swap_remove(seat)
-  @finished.add(name)
 }
 
 pub fn Stream.leave(edit self, seat: Seat) {
@@ -630,32 +505,6 @@ pub fn Stream.skip(edit self, seat: Seat) {
   if skipper.position < landing { skipper.skip_to(landing) }
 
   proof taken_by_more(@rule, 1, self, 1, old self)
-}
-
-// Takes a reader's receipt for all that it was sent before `offset`.
-pub fn Stream.add_receipt(edit self, seat: Seat, offset: Size) {
-  // It counts just if its reader's connection has got that far, and only for that reader.
-  claim succeeds
-    == (@kind is :deposit
-      and seat is :named(name)
-      and if (old @readers).get(seat) is some(giver) {
-        offset <= giver.told
-      } else {
-        (old @finished).has(name) and offset <= old @played
-      })
-
-  claim every name: Text {
-    @receipts.stored_by(name) == max(
-      (old @receipts).stored_by(name),
-      if succeeds and seat == :named(name) and not @receipts.are_closed { offset } else { 0 },
-    )
-  }
-
-  name = @kind.receipt_giver(seat) else fail Refusal.bad_command
-  reached = @reached_by(name) else fail Stale {}
-  if offset > reached { fail Refusal.bad_offset }
-  @receipts.add(@rule, name, offset)
-  @play()
 }
 
 // Whether there's a delivery or an ending to send to this reader.
