@@ -33,13 +33,13 @@ pub spec fn Receipts.are_counted(self, rule: Rule) -> Bool {
 
 pub fn Receipts.new() -> Receipts { Receipts {} }
 
-pub fn Receipts.sent_to(self, name: Text) -> Size { @accounts.get(name)?.sent else 0 }
+pub fn Receipts.sent_to(self, name: Str) -> Size { @accounts.get(name)?.sent else 0 }
 
-pub fn Receipts.stored_by(self, name: Text) -> Size { @accounts.get(name)?.stored else 0 }
+pub fn Receipts.stored_by(self, name: Str) -> Size { @accounts.get(name)?.stored else 0 }
 
 // Every byte before this is either safe or has been sent to this name. A reader that started any
 // later could give a receipt that covers bytes which nobody has.
-pub fn Receipts.furthest_start(self, name: Text) -> Size { max(@safe, @sent_to(name)) }
+pub fn Receipts.furthest_start(self, name: Str) -> Size { max(@safe, @sent_to(name)) }
 
 // A name offers the bytes past the safe offset that its receipt covers. So a rule's allowance is
 // how far the safe offset can grow, and what it still needs is who is keeping that from growing.
@@ -47,7 +47,7 @@ pub Receipts is Offers {
   fn offer_of(self, name: Text) -> Int { @stored_by(name) - @safe }
 }
 
-pub fn Receipts.note_sent(edit self, name: Text, end: Size) {
+pub fn Receipts.note_sent(edit self, name: Str, end: Size) {
   claim @safe == old @safe and every each: Text { @stored_by(each) == (old self).stored_by(each) }
   claim every each: Text {
     @sent_to(each)
@@ -62,7 +62,7 @@ pub fn Receipts.note_sent(edit self, name: Text, end: Size) {
   @accounts[name] = Account { sent: end, stored: @stored_by(name) }
 }
 
-pub fn Receipts.add(edit self, rule: Rule, name: Text, offset: Size) {
+pub fn Receipts.add(edit self, rule: Rule, name: Str, offset: Size) {
   proved require @are_closed or (@are_counted(rule) and offset <= @furthest_start(name))
   claim @are_closed or @are_counted(rule)
   claim every each: Text { @sent_to(each) == (old self).sent_to(each) }

@@ -373,9 +373,9 @@ pub fn Stream.give_up(edit self) {
 
 // ## For readers
 
-// Where the DATA and GAP of this name's connection have reached, or none if it isn't connected.
-fn Stream.reached_by(self, name: Text) -> Size? {
-  if @finished.has(name) { @played } else { @readers.get(:named(name))?.told }
+// Where the DATA and GAP of this seat's connection have reached, or none if it has no connection.
+fn Stream.reached_by(self, seat: Seat) -> Size? {
+  if seat is :named(name) and @finished.has(name) { @played } else { @readers.get(seat)?.told }
 }
 
 spec fn Stream.has_seat_for(self, name: Str?) -> Bool {
@@ -432,7 +432,7 @@ pub fn Stream.join(edit self, name: Str?, from: Size = 0) -> Seat {
   if @is_given_up { fail Stale {} }
   seat: Seat = if name is some(given) { :named(given) } else { :listener(@listeners_seen) }
   if name is some(given) and not @rule.names().has(given) { fail Refusal.not_in_rule }
-  if name is some(given) and @reached_by(given) is not none { fail Refusal.name_taken }
+  if @reached_by(seat) is not none { fail Refusal.name_taken }
   if from > @furthest_start(seat) { fail Refusal.bad_offset }
 
   var joined = Reader(@sizes, from)

@@ -2,7 +2,7 @@
 part of stream
 
 // The name under which the reader in this seat gives receipts, or none if it doesn't give any.
-pub fn Kind.receipt_giver(self, seat: Seat) -> read Text? {
+pub fn Kind.receipt_giver(self, seat: Seat) -> Str? {
   from seat
   claim (result is not none) == (self is :deposit and seat is :named(_))
 
@@ -53,7 +53,7 @@ pub fn Stream.add_receipt(edit self, seat: Seat, offset: Size) {
   }
 
   name = @kind.receipt_giver(seat) else fail Refusal.bad_command
-  reached = @reached_by(name) else fail Stale {}
+  reached = @reached_by(seat) else fail Stale {}
   if offset > reached { fail Refusal.bad_offset }
   @receipts.add(@rule, name, offset)
   @play()

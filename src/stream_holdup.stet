@@ -69,7 +69,9 @@ spec fn Stream.is_cause_for(self, name: Text, cause: Cause) -> Bool {
 }
 
 fn Stream.cause_for(self, name: Text) -> Cause {
-  if @waits_for_receipts() and @reached_by(name) is some(reached) and reached > @receipts.safe {
+  if @waits_for_receipts()
+      and @reached_by(:named(name)) is some(reached)
+      and reached > @receipts.safe {
     return :no_receipt
   }
 
