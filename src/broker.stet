@@ -10,7 +10,7 @@ import ./rule { Rule }
 import ./sizes { Sizes }
 import ./stream { Ending, Holdup, Kind, Seat, Stale, Stream }
 
-const max_streams = 1000
+const max_publishers = 1000
 
 pub shared port Broker = Streams
 
@@ -235,7 +235,7 @@ pub fn Streams.open(
   kind: Kind = :plain,
 ) -> StreamId fails Refusal {
   // **Room.** Only publishers and named readers can keep a new stream out. The number is written
-  // out, so that the claim doesn't follow a change to `max_streams`.
+  // out, so that the claim doesn't follow a change to `max_publishers`.
   spec before = (old self)
   claim if before.counts_each_tape() {
     succeeds
@@ -278,7 +278,7 @@ pub fn Streams.open(
 
   if kind is :deposit and sizes.buffer == 0 { fail Refusal.no_buffer }
   if @on_air.has(name) { fail Refusal.stream_taken }
-  if @on_air.size >= max_streams { fail Refusal.full }
+  if @on_air.size >= max_publishers { fail Refusal.full }
   if @on_air.size + @off_air.size >= @room { @make_room() }
   id = StreamId { playing: uuid.v4(Random.bytes(16)), notify: tasks.Notify.new() }
   @on_air[name] = id
@@ -472,8 +472,8 @@ pub fn Streams.collect(edit self, id: ReaderId) -> Delivery fails Stale {
   @change(id.stream, found => found.collect(id.seat))
 }
 
-pub fn Streams.mark_sent(edit self, id: ReaderId) fails Stale {
-  @change(id.stream, found => found.mark_sent(id.seat))
+pub fn Streams.mark_written(edit self, id: ReaderId) fails Stale {
+  @change(id.stream, found => found.mark_written(id.seat))
 }
 
 // A deposit's named reader has been sent its ending, so it no longer keeps the stream. Its receipts

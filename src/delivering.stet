@@ -54,11 +54,12 @@ pub fn deliver_stream(edit connection: Connection, reader: ReaderId, role: Role)
   claim before obeying.obey(given, _) { given == reader }
   claim before obeying.obey(_, _) { obeying.obey_next_line never failed }
 
-  // **Holdups.** While it waits for credit, it doesn't count as sending. While a delivery or its
-  // ending is being written, it does, so the stream isn't waiting for it to have a turn.
-  claim before write(_, _, _, _) { writes() == 0 or Broker.mark_sent.calls.size < collects() }
-  claim before Broker.mark_sent(id) { id == reader }
-  claim before Connection.read_line_or(_, _, _, _) { Broker.mark_sent.calls.size == collects() }
+  // **Holdups.** While it waits for credit, its connection doesn't count as writing. While a
+  // delivery or its ending is being written, it does, so the stream isn't waiting for it to have a
+  // turn.
+  claim before write(_, _, _, _) { writes() == 0 or Broker.mark_written.calls.size < collects() }
+  claim before Broker.mark_written(id) { id == reader }
+  claim before Connection.read_line_or(_, _, _, _) { Broker.mark_written.calls.size == collects() }
 
   // **Turns.** It earns lines for just what it's sent, and for receipts only if it gives them.
   claim before Turns.new(gives_receipts) { gives_receipts == (role is :gives_receipts(_)) }
@@ -73,7 +74,7 @@ pub fn deliver_stream(edit connection: Connection, reader: ReaderId, role: Role)
   var turns = Turns(gives_receipts: role is :gives_receipts(_))
   write(edit connection, reader, edit turns, greeting(reader.stream.playing, role))
   loop {
-    invariant writes() == collects() + 1 and Broker.mark_sent.calls.size == collects()
+    invariant writes() == collects() + 1 and Broker.mark_written.calls.size == collects()
 
     if turns.may_deliver(reader) {
       wire = protocol.encode_delivery(Broker.collect(reader))
@@ -83,7 +84,7 @@ pub fn deliver_stream(edit connection: Connection, reader: ReaderId, role: Role)
         return write(edit connection, reader, edit turns, protocol.encode_ending(ending, size))
       }
 
-      Broker.mark_sent(reader)
+      Broker.mark_written(reader)
     }
 
     turns.read_between_deliveries(edit connection, reader)

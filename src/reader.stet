@@ -15,17 +15,17 @@ pub type Reader {
   pub readonly outbox: List<u8> = [],
   pub readonly granted: Int = 0,          // all the credit that it has given
   pub readonly delivered: Int = 0,        // all the bytes that have left its outbox
-  pub readonly is_sending: Bool = false,  // whether its connection is writing what it collected
+  pub readonly is_writing: Bool = false,  // whether its connection is writing what it collected
 }
   claim @told + @outbox.size <= @position and @outbox.size <= @sizes.outbox
 
   // **Credit.** No reader is sent more bytes than it allowed.
   claim 0 <= @delivered and @delivered + @outbox.size <= @granted
 
-  // Nothing counts as sent or reported unless `collect` returned it, and only `grant` gives credit.
+  // Nothing counts as handed over unless `collect` returned it, and only `grant` gives credit.
   claim every method except [collect] { @told == old @told and @delivered == old @delivered }
   claim every method except [grant] { @granted == old @granted }
-  claim every method except [collect, mark_sent] { @is_sending == old @is_sending }
+  claim every method except [collect, mark_written] { @is_writing == old @is_writing }
 
 // What to send a reader next: the stream's bytes from offset `at`, and then a gap.
 pub data Delivery { at: Size, bytes: List<u8>, gap: Size }
@@ -67,7 +67,7 @@ pub fn Reader.is_nearly_full(self, played: Size) -> Bool {
 // and its connection is free to write that. Nothing can protect a buffer that's smaller than a
 // step.
 pub fn Reader.is_owed_a_turn(self, played: Size) -> Bool {
-  @is_nearly_full(played) and @has_delivery() and not @is_sending and @sizes.outbox <= @sizes.buffer
+  @is_nearly_full(played) and @has_delivery() and not @is_writing and @sizes.outbox <= @sizes.buffer
 }
 
 // Returns false if the total would be too large to count.
@@ -115,17 +115,17 @@ pub fn Reader.collect(edit self) -> Delivery {
   claim result.at == old @told and @told == result.at + result.bytes.size + result.gap
   claim result.bytes == old @outbox and @delivered == old @delivered + result.bytes.size
   claim @told == @position == old @position
-  claim @is_sending
+  claim @is_writing
 
   delivery = Delivery { at: @told, gap: @gap(), bytes: replace(edit @outbox, []) }
   @told = @position
   @delivered += delivery.bytes.size
-  @is_sending = true
+  @is_writing = true
   delivery
 }
 
-pub fn Reader.mark_sent(edit self) {
-  claim not @is_sending
+pub fn Reader.mark_written(edit self) {
+  claim not @is_writing
 
-  @is_sending = false
+  @is_writing = false
 }

@@ -1,9 +1,10 @@
-// What a deposit's named readers have been sent and have stored, and so how much of it is safe.
-// It's kept by name, and outlasts their connections.
+// What a deposit's named readers have been handed and have stored, and so how much of it is safe.
+// It's kept by name, and outlasts their connections. Bytes are handed to a name when its connection
+// collects them, which is before they're written.
 import ./rule { Offers, Rule, met_by_all_or_none, met_by_more }
 
 data Account {
-  sent: Size,    // where the name's furthest DATA ended
+  handed: Size,  // where the name's furthest DATA ended
   stored: Size,  // its highest receipt
 }
 
@@ -13,17 +14,17 @@ pub type Receipts {
   accounts: Map<Text, Account> = Map(),
 }
   claim every method except [close] { @are_closed == old @are_closed }
-  // A receipt covers only bytes that its name was sent, or that are safe already.
-  claim every name: Text { @stored_by(name) <= max(@safe, @sent_to(name)) }
+  // A receipt covers only bytes that its name was handed, or that are safe already.
+  claim every name: Text { @stored_by(name) <= max(@safe, @handed_to(name)) }
 
 // Whether the receipts of some satisfying group have all reached this offset.
 pub spec fn Receipts.have_reached(self, rule: Rule, offset: Int) -> Bool {
   rule.is_met(name => offset <= @stored_by(name))
 }
 
-// The same, of a group whose readers were also all sent that far.
+// The same, of a group whose readers were also all handed bytes that far.
 pub spec fn Receipts.vouch_for(self, rule: Rule, offset: Int) -> Bool {
-  rule.is_met(name => offset <= @stored_by(name) and offset <= @sent_to(name))
+  rule.is_met(name => offset <= @stored_by(name) and offset <= @handed_to(name))
 }
 
 // Whether the safe offset is the highest that they've reached.
@@ -33,13 +34,13 @@ pub spec fn Receipts.are_counted(self, rule: Rule) -> Bool {
 
 pub fn Receipts.new() -> Receipts { Receipts {} }
 
-pub fn Receipts.sent_to(self, name: Str) -> Size { @accounts.get(name)?.sent else 0 }
+pub fn Receipts.handed_to(self, name: Str) -> Size { @accounts.get(name)?.handed else 0 }
 
 pub fn Receipts.stored_by(self, name: Str) -> Size { @accounts.get(name)?.stored else 0 }
 
-// Every byte before this is either safe or has been sent to this name. A reader that started any
+// Every byte before this is either safe or has been handed to this name. A reader that started any
 // later could give a receipt that covers bytes which nobody has.
-pub fn Receipts.furthest_start(self, name: Str) -> Size { max(@safe, @sent_to(name)) }
+pub fn Receipts.furthest_start(self, name: Str) -> Size { max(@safe, @handed_to(name)) }
 
 // A name offers the bytes past the safe offset that its receipt covers. So a rule's allowance is
 // how far the safe offset can grow, and what it still needs is who is keeping that from growing.
@@ -47,25 +48,25 @@ pub Receipts is Offers {
   fn offer_of(self, name: Text) -> Int { @stored_by(name) - @safe }
 }
 
-pub fn Receipts.note_sent(edit self, name: Str, end: Size) {
+pub fn Receipts.note_handed(edit self, name: Str, end: Size) {
   claim @safe == old @safe and every each: Text { @stored_by(each) == (old self).stored_by(each) }
   claim every each: Text {
-    @sent_to(each)
-      == max((old self).sent_to(each), if each == name and not @are_closed { end } else { 0 })
+    @handed_to(each)
+      == max((old self).handed_to(each), if each == name and not @are_closed { end } else { 0 })
   }
 
   claim every rule: Rule { not (old self).are_counted(rule) or @are_counted(rule) } by {
     reached_by_more(rule, old self, @safe, self, @safe)
   }
 
-  if @are_closed or end <= @sent_to(name) { return }
-  @accounts[name] = Account { sent: end, stored: @stored_by(name) }
+  if @are_closed or end <= @handed_to(name) { return }
+  @accounts[name] = Account { handed: end, stored: @stored_by(name) }
 }
 
 pub fn Receipts.add(edit self, rule: Rule, name: Str, offset: Size) {
   proved require @are_closed or (@are_counted(rule) and offset <= @furthest_start(name))
   claim @are_closed or @are_counted(rule)
-  claim every each: Text { @sent_to(each) == (old self).sent_to(each) }
+  claim every each: Text { @handed_to(each) == (old self).handed_to(each) }
   claim every each: Text {
     @stored_by(each)
       == max((old self).stored_by(each), if each == name and not @are_closed { offset } else { 0 })
@@ -75,7 +76,7 @@ pub fn Receipts.add(edit self, rule: Rule, name: Str, offset: Size) {
 
   if @are_closed or offset <= @stored_by(name) { return }
   spec before = self
-  @accounts[name] = Account { sent: @sent_to(name), stored: offset }
+  @accounts[name] = Account { handed: @handed_to(name), stored: offset }
   growth = rule.allowance(self)
 
   spec given = self
@@ -122,7 +123,7 @@ proof fn unsafe_receipts_vouch(rule: Rule, offset: Int, given: Receipts, counted
   met_by_more(
     rule,
     name => offset <= given.stored_by(name),
-    name => offset <= counted.stored_by(name) and offset <= counted.sent_to(name),
+    name => offset <= counted.stored_by(name) and offset <= counted.handed_to(name),
   )
 }
 

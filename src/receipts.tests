@@ -5,7 +5,7 @@ fn safe_offsets(text: Str, given: [(Text, Size)]) -> List<Size> {
   rule = rule_text.parse(text) else panic("a malformed rule")
   var receipts = Receipts()
   given.map(((name, offset)) => {
-    receipts.note_sent(name, offset)
+    receipts.note_handed(name, offset)
     receipts.add(rule, name, offset)
     receipts.safe
   })
@@ -21,10 +21,10 @@ test "a name's receipt is its highest" {
   expect safe_offsets("all of (east, west)", given) == [0, 0, 5, 5, 8]
 }
 
-test "a name may start from what it was sent, or from what others have made safe" {
+test "a name may start from what it was handed, or from what others have made safe" {
   var receipts = Receipts()
-  receipts.note_sent("east", 8)
-  receipts.note_sent("east", 5)
+  receipts.note_handed("east", 8)
+  receipts.note_handed("east", 5)
   expect receipts.furthest_start("east") == 8 and receipts.furthest_start("west") == 0
   receipts.add(:reader("east"), "east", 6)
   expect receipts.furthest_start("east") == 8 and receipts.furthest_start("west") == 6

@@ -41,11 +41,11 @@ pub type Stream {
   // tape, so they aren't among the `readers`.
   pub readonly finished: Set<Text> = Set(),
   is_cut: Bool = false,
-  listeners_seen: Int = 0,
+  joins: Int = 0,  // how many readers have ever joined, which gives each listener a new number
 }
   claim (@is_given_up or @tape.start <= max(@played - @sizes.buffer, 0)) and @played <= @tape.end
   claim every _, each in @readers { is_following(each, @tape, @played, @sizes) }
-  claim every seat, _ in @readers { seat is not :listener(number) or number < @listeners_seen }
+  claim every seat, _ in @readers { seat is not :listener(number) or number < @joins }
 
   // **Memory.** However long the stream gets, the tape stays within what was reserved for it.
   claim @played - @tape.start <= 2 * @sizes.buffer and @tape.end - @played <= @sizes.window
@@ -115,8 +115,9 @@ pub type Stream {
   }
 
   // **Safety.** The safe offset is the highest that a satisfying group's receipts have reached. It
-  // grows only over bytes that each of that group was sent. `collect` and `add_receipt` say exactly
-  // what counts as sent and as stored. Receipts stop counting only when the publisher leaves.
+  // grows only over bytes that each of that group was handed. `collect` and `add_receipt` say
+  // exactly what counts as handed and as stored. Receipts stop counting only when the publisher
+  // leaves.
   claim @receipts.are_closed or @receipts.are_counted(@rule)
   claim every method except [abandon] { @receipts.are_closed == old @receipts.are_closed }
   claim every method {
@@ -124,15 +125,15 @@ pub type Stream {
       or (@receipts.safe > old @receipts.safe and @receipts.vouch_for(@rule, @receipts.safe))
   }
   claim every method except [collect, abandon] {
-    every name: Text { @receipts.sent_to(name) == (old @receipts).sent_to(name) }
+    every name: Text { @receipts.handed_to(name) == (old @receipts).handed_to(name) }
   }
   claim every method except [add_receipt, abandon] {
     every name: Text { @receipts.stored_by(name) == (old @receipts).stored_by(name) }
   }
-  claim @receipts.safe <= @played and every name: Text { @receipts.sent_to(name) <= @played }
+  claim @receipts.safe <= @played and every name: Text { @receipts.handed_to(name) <= @played }
 
   // **Keeping.** A deposit's tape has every byte that isn't safe, and no named reader passes over
-  // one without being sent it, until the publisher leaves.
+  // one without being handed it, until the publisher leaves.
   claim @kind is :plain or @played <= @receipts.safe + @sizes.buffer
   claim @kind is :plain or @is_given_up or @tape.start <= @receipts.safe
   claim @kind is :plain or every seat, each in @readers {
@@ -161,7 +162,7 @@ spec fn is_following(each: Reader, tape: Tape, played: Int, sizes: Sizes) -> Boo
 
 spec fn misses_only_safe(each: Reader, name: Text, receipts: Receipts) -> Bool {
   receipts.are_closed
-    or (each.told <= max(receipts.safe, receipts.sent_to(name))
+    or (each.told <= max(receipts.safe, receipts.handed_to(name))
       and (each.gap() == 0 or each.position <= receipts.safe))
 }
 
@@ -191,7 +192,7 @@ spec fn Stream.keeps_outbox(self, before: Stream, seat: Seat) -> Bool {
 spec fn Stream.spares_if_ready(self, before: Stream, seat: Seat) -> Bool {
   was = before.readers.get(seat) else return true
   now = @readers.get(seat) else return true
-  (was.is_sending and now.is_sending) or now.credit() == 0 or passed_over(now) == passed_over(was)
+  (was.is_writing and now.is_writing) or now.credit() == 0 or passed_over(now) == passed_over(was)
 }
 
 // How many of the bytes before its position a reader's connection doesn't get.
@@ -212,7 +213,7 @@ spec fn Stream.is_within_buffer(self, offset: Int) -> Bool { @played <= offset +
 spec fn Stream.gap_of(self, name: Text) -> Int { @readers.get(:named(name))?.gap() else 0 }
 
 // The credit that a reader has granted for bytes past those that it has received, and any gap among
-// those that it has been sent.
+// those that it has been handed.
 spec fn Stream.outstanding(self, name: Text, received: Int) -> Int {
   holder = @readers.get(:named(name)) else return 0
   holder.told + (holder.granted - holder.delivered) - received
@@ -242,7 +243,7 @@ spec fn Stream.has_played_all_it_can(self) -> Bool {
 
 // A SKIP plays nothing, so what was waiting for that reader goes on once its gap is handed over.
 spec fn Stream.waits_to_hand_over(self, each: Reader) -> Bool {
-  not each.is_sending
+  not each.is_writing
     and (each.gap() > 0
       or (each.outbox.size > 0 and @played - each.position > @sizes.buffer - @sizes.outbox))
 }
@@ -385,7 +386,7 @@ spec fn Stream.has_seat_for(self, name: Str?) -> Bool {
 
 spec fn Stream.may_start_from(self, name: Str?, from: Int) -> Bool {
   if @kind is :deposit and name is some(given) {
-    from <= @receipts.safe or from <= @receipts.sent_to(given)
+    from <= @receipts.safe or from <= @receipts.handed_to(given)
   } else {
     from <= @played
   }
@@ -430,7 +431,7 @@ pub fn Stream.join(edit self, name: Str?, from: Size = 0) -> Seat {
   }
 
   if @is_given_up { fail Stale {} }
-  seat: Seat = if name is some(given) { :named(given) } else { :listener(@listeners_seen) }
+  seat: Seat = if name is some(given) { :named(given) } else { :listener(@joins) }
   if name is some(given) and not @rule.names().has(given) { fail Refusal.not_in_rule }
   if @reached_by(seat) is not none { fail Refusal.name_taken }
   if from > @furthest_start(seat) { fail Refusal.bad_offset }
@@ -438,7 +439,7 @@ pub fn Stream.join(edit self, name: Str?, from: Size = 0) -> Seat {
   var joined = Reader(@sizes, from)
   joined.follow(@tape, @played, @landing(seat))
   @readers[seat] = joined
-  @listeners_seen += 1
+  @joins += 1
   @play()
   seat
 }
@@ -556,12 +557,13 @@ pub fn Stream.collect(edit self, seat: Seat) -> Delivery {
     result.bytes == @tape.whole[result.at..result.at + result.bytes.size]
   }
 
-  // A byte that isn't safe comes to count as sent to a name just when it's in that name's delivery.
+  // A byte that isn't safe comes to count as handed to a name just when it's in that name's
+  // delivery.
   claim every name: Text {
     every byte: Int {
       not (@kind is :deposit and not @receipts.are_closed and byte >= @receipts.safe)
-        or (byte < @receipts.sent_to(name))
-          == (byte < (old @receipts).sent_to(name)
+        or (byte < @receipts.handed_to(name))
+          == (byte < (old @receipts).handed_to(name)
             or (succeeds
               and seat == :named(name)
               and result.at <= byte < result.at + result.bytes.size))
@@ -578,22 +580,23 @@ pub fn Stream.collect(edit self, seat: Seat) -> Delivery {
   delivery = collector.collect()
   collector.follow(@tape, @played, landing)
   if @kind.receipt_giver(seat) is some(name) and not delivery.bytes.is_empty() {
-    @receipts.note_sent(name, delivery.at + delivery.bytes.size)
+    @receipts.note_handed(name, delivery.at + delivery.bytes.size)
   }
 
   @play()
   delivery
 }
 
-// The reader's connection is no longer waiting to write.
-pub fn Stream.mark_sent(edit self, seat: Seat) {
-  claim if succeeds { not @readers[seat].is_sending }
+// The reader's connection has finished writing what it collected.
+pub fn Stream.mark_written(edit self, seat: Seat) {
+  claim if succeeds { not @readers[seat].is_writing }
 
-  edit sender = @readers.get(seat) else fail Stale {}
-  sender.mark_sent()
+  edit writer = @readers.get(seat) else fail Stale {}
+  writer.mark_written()
   @play()
 }
 
-// A seat or a stream was used after it had been given up. That's a bug, but the panic for it has to
-// wait until the call has left the shared state.
+// The stream or the seat that a call named is gone, or is in no state for that call. A cleanup
+// that's repeated expects this, and so does a receipt that comes once its deposit has been dropped.
+// Anywhere else it's a bug, and the connection panics once the call has left the shared state.
 pub data Stale {}

@@ -153,11 +153,11 @@ type Step =
   | send(Amount)
   | grant(Who, Amount)
   | collect(Who)
-  | mark_sent(Who)
+  | mark_written(Who)
   | skip(Who)
   | grant_all(Amount)
   | collect_all
-  | mark_all_sent
+  | mark_all_written
   | rejoin(Who, behind: Amount)
   | store(Who, behind: Amount)
   | store_too_much(Who)
@@ -168,7 +168,7 @@ data ModelReader {
   credit: Int = 0,
   seen: Int = 0,
   unsent: List<u8?> = [],
-  is_sending: Bool = false,
+  is_writing: Bool = false,
 }
 
 data Model {
@@ -243,7 +243,7 @@ fn Model.holders(self) -> List<Who> {
 fn Model.owes_a_turn(self) -> Bool {
   @readers.any((_, each) => {
     room = small.buffer - (@played - each.seen)
-    room < small.outbox and not each.unsent.is_empty() and not each.is_sending
+    room < small.outbox and not each.unsent.is_empty() and not each.is_writing
   })
 }
 
@@ -306,13 +306,13 @@ fn Pair.collect(edit self, who: Who) {
   expect delivery.gap == unsent.count(byte => byte is none)
   for i in 0..delivery.bytes.size { @model.got.add((who, delivery.at + i)) }
 
-  @model.readers[who].is_sending = true
+  @model.readers[who].is_writing = true
   @model.settle()
 }
 
-fn Pair.mark_sent(edit self, who: Who) {
-  @stream.mark_sent(@seats[who])
-  @model.readers[who].is_sending = false
+fn Pair.mark_written(edit self, who: Who) {
+  @stream.mark_written(@seats[who])
+  @model.readers[who].is_writing = false
   @model.settle()
 }
 
@@ -354,11 +354,11 @@ fn Pair.take_step(edit self, step: Step) {
     :send(size) => @send(size)
     :grant(who, bytes) => @grant(who, bytes)
     :collect(who) => @collect(who)
-    :mark_sent(who) => @mark_sent(who)
+    :mark_written(who) => @mark_written(who)
     :skip(who) => @skip(who)
     :grant_all(bytes) => for who in Who.all { @grant(who, bytes) }
     :collect_all => for who in Who.all { @collect(who) }
-    :mark_all_sent => for who in Who.all { @mark_sent(who) }
+    :mark_all_written => for who in Who.all { @mark_written(who) }
     :rejoin(who, behind) => @rejoin(who, behind)
     :store(who, behind) => @store(who, -behind)
     :store_too_much(who) => @store(who, 1)

@@ -33,7 +33,7 @@ fn Stream.landings_at(self, live_edge: Size) -> Landings {
 
 fn Stream.landing(self, seat: Seat) -> Size { @landings_at(@played).of(seat) }
 
-// Takes a reader's receipt for all that it was sent before `offset`.
+// Takes a reader's receipt for all that it was handed before `offset`.
 pub fn Stream.add_receipt(edit self, seat: Seat, offset: Size) {
   // It counts just if its reader's connection has got that far, and only for that reader.
   claim succeeds

@@ -63,8 +63,8 @@ spec fn Stream.is_cause_for(self, name: Text, cause: Cause) -> Bool {
   has_credit = holder.granted > holder.delivered + holder.outbox.size
   match cause {
     :absent | :no_receipt => false
-    :no_credit => not has_credit and not holder.is_sending
-    :backed_up => has_credit or holder.is_sending
+    :no_credit => not has_credit and not holder.is_writing
+    :backed_up => has_credit or holder.is_writing
   }
 }
 
@@ -76,5 +76,5 @@ fn Stream.cause_for(self, name: Text) -> Cause {
   }
 
   holder = @readers.get(:named(name)) else return :absent
-  if holder.credit() == 0 and not holder.is_sending { :no_credit } else { :backed_up }
+  if holder.credit() == 0 and not holder.is_writing { :no_credit } else { :backed_up }
 }

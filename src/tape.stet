@@ -9,7 +9,8 @@ pub type Tape {
   claim @start <= @end and @held.size == @end - @start
   claim @whole.size == @end and @held == @whole[@start..]
 
-// The memory is taken at once, so that the broker can see what it has left for other streams.
+// The memory is taken at once, so a tape never grows. memory.stet relies on that when it measures
+// some tapes at the start, to fix how many streams there's room for.
 pub fn Tape.new(capacity: Size) -> Tape {
   claim result.end == 0
 
