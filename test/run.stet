@@ -41,6 +41,12 @@ fn open(port: net.Port, opening: Str) -> Connection {
   connection
 }
 
+fn open_with_credit(port: net.Port, opening: Str, credit: Int) -> Connection {
+  var reader = open(port, opening)
+  send(edit reader, "CREDIT {credit}\n")
+  reader
+}
+
 fn expect_close(edit connection: Connection) {
   line = connection.read_line(100) catch :closed { return }
   panic("expected the connection to close, and not {line.utf8_lossy()}")
@@ -50,27 +56,63 @@ fn send_chunk(edit connection: Connection, at: Int, size: Int = chunk_size) {
   send(edit connection, concat(["SEND {size}\n", content(at, size)]))
 }
 
-// Sends a whole stream, as fast as the window allows.
-fn publish(edit connection: Connection, size: Int, send_size: Int = chunk_size) {
-  var played = 0
-  for at in 0..size by send_size {
-    while at + send_size > played + window {
-      played = number(next_line(edit connection).trim_prefix("PLAYED "))
+// What a publisher has been told before its END.
+data Progress { is_deposit: Bool, played: Int = 0, safe: Int = 0 }
+
+fn Progress.note(edit self, line: Str) {
+  match line.words().list() {
+    ["PLAYED", offset] => @played = number(offset)
+    ["SAFE", offset] if @is_deposit => {
+      check(@safe < number(offset) <= @played, "{line} to be past {@safe}, and within {@played}")
+      @safe = number(offset)
     }
-
-    send_chunk(edit connection, at, min(send_size, size - at))
+    else => panic("unexpected {line}")
   }
-
-  send(edit connection, "END\n")
-  while next_line(edit connection) != "END {size}" {}
 }
 
-// Reads a stream to its end, checks it, and returns how many bytes were skipped. `credit` is what
-// the reader has already granted, and it grants each byte again once it has arrived.
-fn read_to_end(edit connection: Connection, size: Int, credit: Int) -> Int {
+// Sends a whole stream, as fast as the window allows, and waits for its END.
+//
+// A script can't enlarge a socket, so it sends only while any `watched` readers have nothing
+// unread. They then keep up however slow the machine is, and can fall behind only inside the
+// server.
+fn publish(
+  edit publisher: Connection,
+  size: Int,
+  send_size: Int = chunk_size,
+  is_deposit: Bool = false,
+  watched: [net.ConnId] = [],
+) {
+  var progress = Progress { is_deposit }
+  for at in 0..size by send_size {
+    while at + send_size > progress.played + window { progress.note(next_line(edit publisher)) }
+
+    while watched.any(socket => Net.peek(socket) is :has_input) { _ = tasks.sleep(0s) }
+
+    send_chunk(edit publisher, at, min(send_size, size - at))
+  }
+
+  send(edit publisher, "END\n")
+  loop {
+    line = next_line(edit publisher)
+    if line == "END {size}" { break }
+    progress.note(line)
+  }
+
+  check(not is_deposit or progress.safe == size, "a deposit's END only once all is safe")
+}
+
+// Reads a stream to its end, checks it, and returns how many bytes were skipped. `credit` is the
+// most that the reader ever has out. After each DATA, it sends what `answer` makes of the offsets
+// where that began and ended.
+fn read_to_end(
+  edit reader: Connection,
+  size: Int,
+  credit: Int,
+  answer: fn(Int, Int) -> Text = grant_back,
+) -> Int {
   var covered = 0, skipped = 0
   loop {
-    line = next_line(edit connection)
+    line = next_line(edit reader)
     if line == "END {size}" and covered == size { return skipped }
     [kind, at, length_text] = line.words().list() else panic("unexpected {line}")
     length = number(length_text)
@@ -79,13 +121,17 @@ fn read_to_end(edit connection: Connection, size: Int, credit: Int) -> Int {
       skipped += length
     } else {
       check(length <= credit, "{line} to be within its credit")
-      check(connection.read_exact(length) == content(covered, length), "the bytes of {line}")
-      send(edit connection, "CREDIT {length}\n")
+      check(reader.read_exact(length) == content(covered, length), "the bytes of {line}")
+      send(edit reader, answer(covered, covered + length))
     }
 
     covered += length
   }
 }
+
+fn grant_back(from: Int, to: Int) -> Text { "CREDIT {to - from}\n" }
+
+fn no_answer(_from: Int, _to: Int) -> Text { "" }
 
 fn keep_up(edit connection: Connection, size: Int, credit: Int) {
   send(edit connection, "CREDIT {credit}\n")
@@ -162,8 +208,7 @@ fn keep_up_with_a_burst(port: net.Port) {
 
   send(edit publisher, "END\nWHO\n")
   check(next_line(edit publisher) == "HELD 1 archive", "the stream to be held")
-  var archive = open(port, "READ burst archive")
-  send(edit archive, "CREDIT {window}\n")
+  var archive = open_with_credit(port, "READ burst archive", window)
   var readers: List<Connection> = [archive, casual]
   tasks.each(edit readers, (_, reader) => {
     check(read_to_end(edit reader, window, window) == 0, "a reader with credit to miss nothing")
@@ -174,8 +219,7 @@ fn keep_up_with_a_burst(port: net.Port) {
 fn play_many_interviews(port: net.Port) {
   for number in 0..300 {
     var publisher = open(port, "PUBLISH {number} archive")
-    var archive = open(port, "READ {number} archive")
-    send(edit archive, "CREDIT {window}\n")
+    var archive = open_with_credit(port, "READ {number} archive", window)
     publish(edit publisher, chunk_size)
     check(read_to_end(edit archive, chunk_size, window) == 0, "interview {number} to be whole")
     Net.close(publisher.socket)
@@ -229,8 +273,7 @@ fn get_past_a_crowd(port: net.Port) {
     }
   }
 
-  var east = open(port, "READ first east")
-  send(edit east, "CREDIT 10\n")
+  var east = open_with_credit(port, "READ first east", 10)
   publish(edit publisher, 10)
   check(read_to_end(edit east, 10, 10) == 0, "east to miss nothing")
   for edit casual in crowd { _ = read_to_end(edit casual, 10, 10) }
@@ -258,12 +301,6 @@ fn is_sent_more(edit reader: Connection) -> Bool {
   reader.wait_for_input_or(tasks.Notify.new(), 20ms, () => false) is :input
 }
 
-fn pause(port: net.Port, opening: Str) -> Connection {
-  var reader = open(port, opening)
-  send(edit reader, "CREDIT 2\n")
-  reader
-}
-
 fn finish_after_pause(edit reader: Connection) {
   check(not is_sent_more(edit reader), "a paused reader to be left waiting")
   send(edit reader, "CREDIT 8\n")
@@ -274,7 +311,7 @@ fn finish_after_pause(edit reader: Connection) {
 // `openings`, which has had the first two bytes.
 fn play_past_paused(port: net.Port, openings: [Str], has_end: Bool = true) -> List<Connection> {
   var publisher = open(port, "PUBLISH tape any of (east, ann)"), east = open(port, "READ tape east")
-  var paused = openings.map(opening => pause(port, opening))
+  var paused = openings.map(opening => open_with_credit(port, opening, 2))
   send(edit east, "CREDIT 10\n")
   send_chunk(edit publisher, 0, 10)
   while next_line(edit publisher) != "PLAYED 10" {}
@@ -387,31 +424,6 @@ fn play_when_full(port: net.Port, way: Hoarding, send_size: Int) {
 
 // ## Deposits
 
-// The same as `publish`, and checks each SAFE. Returns when it got its END.
-fn deposit(edit publisher: Connection, size: Int) -> MonotonicTime {
-  var sent = 0, played = 0, safe = 0
-  loop {
-    while sent < size and sent + chunk_size <= played + window {
-      send_chunk(edit publisher, sent, min(chunk_size, size - sent))
-      sent = min(sent + chunk_size, size)
-      if sent == size { send(edit publisher, "END\n") }
-    }
-
-    line = next_line(edit publisher)
-    match line.words().list() {
-      ["PLAYED", offset] => played = number(offset)
-      ["SAFE", offset] => {
-        check(safe < number(offset) <= played, "{line} to be past {safe}, and within {played}")
-        safe = number(offset)
-      }
-      else => {
-        check(line == "END {size}" and safe == size, "END once all is safe, and not {line}")
-        return Clock.monotonic()
-      }
-    }
-  }
-}
-
 // An archive that gives a receipt for each 256 KiB, and one at END.
 data Archive { name: Text, credit: Int, id: Text = "", stored: Int = 0 }
 
@@ -471,7 +483,10 @@ fn deposit_past_crashes(port: net.Port) {
   size = 100 << 20
   var publisher = open(port, "DEPOSIT vault all of (east, west)")
   (ended_at, east_at, west_at) = tasks.all(
-    () => deposit(edit publisher, size),
+    () => {
+      publish(edit publisher, size, is_deposit: true)
+      Clock.monotonic()
+    },
     () => keep_a_copy(port, "east", size, 8 << 20, crashes: true),
     () => keep_a_copy(port, "west", size, window, crashes: false),
   )
@@ -546,33 +561,6 @@ fn skip_a_whole_buffer(port: net.Port) {
 const ample = 1 << 40
 const busy_size = 64 << 20
 
-fn open_with_credit(port: net.Port, opening: Str, credit: Int) -> Connection {
-  var reader = open(port, opening)
-  send(edit reader, "CREDIT {credit}\n")
-  reader
-}
-
-// Reads a stream to its end, and returns how many bytes were skipped. After each DATA, it sends
-// what `answer` makes of the offsets where that began and ended.
-fn read_answering(edit reader: Connection, size: Int, answer: fn(Int, Int) -> Text) -> Int {
-  var covered = 0, skipped = 0
-  loop {
-    line = next_line(edit reader)
-    if line == "END {size}" and covered == size { return skipped }
-    [kind, at, length_text] = line.words().list() else panic("unexpected {line}")
-    length = number(length_text)
-    check(number(at) == covered, "{line} to start at {covered}")
-    if kind == "GAP" {
-      skipped += length
-    } else {
-      check(reader.read_exact(length) == content(covered, length), "the bytes of {line}")
-      send(edit reader, answer(covered, covered + length))
-    }
-
-    covered += length
-  }
-}
-
 fn grants(piece: Int, from: Int, to: Int) -> Text {
   "CREDIT {piece}\n".repeat(to / piece - from / piece)
 }
@@ -590,28 +578,14 @@ fn discard_to_end(reader: Connection) {
   while Net.read(reader.socket, edit bytes, window) is :ok(_) { bytes.clear() }
 }
 
-// A script can't enlarge a socket, so it sends only while the `watched` readers have nothing
-// unread. They then keep up however slow the machine is, and can fall behind only inside the
-// server.
-fn play_to_crowd(edit publisher: Connection, crowd: [Connection], watched: [net.ConnId]) {
+fn play_to_crowd(
+  edit publisher: Connection,
+  is_deposit: Bool,
+  crowd: [Connection],
+  watched: [net.ConnId],
+) {
   _ = tasks.all(
-    () => {
-      var played = 0
-      for at in 0..busy_size by chunk_size {
-        while at + chunk_size > played + window {
-          if next_line(edit publisher).strip_prefix("PLAYED ") is some(offset) {
-            played = number(offset)
-          }
-        }
-
-        while watched.any(socket => Net.peek(socket) is :has_input) { _ = tasks.sleep(0s) }
-
-        send_chunk(edit publisher, at)
-      }
-
-      send(edit publisher, "END\n")
-      while next_line(edit publisher) != "END {busy_size}" {}
-    },
+    () => publish(edit publisher, busy_size, is_deposit: is_deposit, watched: watched),
     () => tasks.each_index(crowd.size, i => discard_to_end(crowd[i])),
   )
 }
@@ -623,8 +597,12 @@ fn grant_back_in_a_crowd(port: net.Port, others: Int, first_grant: Int, piece: I
   var clients: List<Connection> = [publisher, open_with_credit(port, "LISTEN busy", first_grant)]
   watched = [clients[1].socket]
   tasks.each(edit clients, (i, client) => {
-    if i == 0 { return play_to_crowd(edit client, crowd, watched) }
-    skipped = read_answering(edit client, busy_size, (from, to) => grants(piece, from, to))
+    if i == 0 {
+      return play_to_crowd(edit client, is_deposit: false, crowd, watched)
+    }
+
+    skipped =
+      read_to_end(edit client, busy_size, first_grant, (from, to) => grants(piece, from, to))
     check(skipped == 0, "no gap with pieces of {piece}, and not {skipped} bytes")
   })
 }
@@ -640,8 +618,11 @@ fn deposit_in_a_crowd(port: net.Port, piece: Int?) {
   crowd = List.filled_by(60, _ => open_with_credit(port, "LISTEN busy", ample))
   watched = [clients[1].socket, clients[2].socket]
   tasks.each(edit clients, (i, client) => {
-    if i == 0 { return play_to_crowd(edit client, crowd, watched) }
-    skipped = read_answering(edit client, busy_size, (from, to) => {
+    if i == 0 {
+      return play_to_crowd(edit client, is_deposit: true, crowd, watched)
+    }
+
+    skipped = read_to_end(edit client, busy_size, ample, (from, to) => {
       if i == 2 and piece is some(size) { return grants(size, from, to) + receipts(size, from, to) }
       receipt = if to / window > from / window { "STORED {to}\n" } else { "" }
       if i == 2 { "CREDIT {to - from}\n{receipt}" } else { receipt }
@@ -690,7 +671,7 @@ fn skip_after_a_million_lines(port: net.Port) {
   socket = wordy.socket
   lines = "CREDIT {interview_size}\n{"CREDIT 0\n".repeat(1_000_000)}SKIP\n"
   (skipped, _) = tasks.all(
-    () => read_answering(edit wordy, interview_size, (_, _) => ""),
+    () => read_to_end(edit wordy, interview_size, interview_size, no_answer),
     () => Net.write(socket, lines),
   )
   check(skipped > interview_size / 2, "most of the stream to be skipped, and not {skipped} bytes")
@@ -704,7 +685,7 @@ fn grant_back_in_small_pieces(port: net.Port, piece: Int, size: Int, delay: Dura
   ]
   tasks.each(edit active, (i, client) => {
     if i == 0 { return publish(edit client, size) }
-    skipped = read_answering(edit client, size, (from, to) => {
+    skipped = read_to_end(edit client, size, ample, (from, to) => {
       _ = tasks.sleep(delay)
       grants(piece, from, to)
     })
@@ -733,7 +714,12 @@ fn time_past_granters(port: net.Port, crowd: Crowd, piece: Int) -> Duration {
     }),
     lent => {
       tasks.each(edit lent, (_, granter) => {
-        _ = read_answering(edit granter, size, (from, to) => grants(piece, from, to)) catch _ {
+        _ = read_to_end(
+          edit granter,
+          size,
+          crowd.first_grant,
+          (from, to) => grants(piece, from, to),
+        ) catch _ {
           check(tasks.is_canceled(), "a listener to stay connected")
         }
       })
@@ -759,7 +745,7 @@ fn keep_up_with_bursts(port: net.Port, names: [Text]) {
     _ = tasks.sleep(10ms)
     for edit reader in named { send(edit reader, "CREDIT 1000000\n") }
 
-    check(read_answering(edit casual, window, (_, _) => "") == 0, "no gap in burst {run}")
+    check(read_to_end(edit casual, window, 1_000_000_000, no_answer) == 0, "no gap in burst {run}")
     for client in named { Net.close(client.socket) }
 
     for socket in [publisher.socket, casual.socket] { Net.close(socket) }
@@ -822,7 +808,7 @@ fn sign_in_and_join_at_once(port: net.Port, size: Int) {
 
   expect_messages(edit west, ["OK"])
   check(next_line(edit west).starts_with("OK "), "the playing's id")
-  check(read_answering(edit west, size, (_, _) => "") == 0, "west to miss nothing")
+  check(read_to_end(edit west, size, size + 1, no_answer) == 0, "west to miss nothing")
   expect_close(edit west)
 }
 
