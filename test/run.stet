@@ -133,30 +133,58 @@ fn grant_back(from: Int, to: Int) -> Text { "CREDIT {to - from}\n" }
 
 fn no_answer(_from: Int, _to: Int) -> Text { "" }
 
-fn keep_up(edit connection: Connection, size: Int, credit: Int) {
-  send(edit connection, "CREDIT {credit}\n")
-  check(read_to_end(edit connection, size, credit) == 0, "a needed reader to miss nothing")
+fn keep_up(edit reader: Connection, size: Int, credit: Int) {
+  send(edit reader, "CREDIT {credit}\n")
+  check(read_to_end(edit reader, size, credit) == 0, "a needed reader to miss nothing")
+}
+
+// A publisher and the readers that run beside it. They're in one list because several tasks can
+// change connections only if `tasks.each` lends them one each.
+type Cast { clients: List<Connection> }
+
+fn Cast.new(take publisher: Connection, take readers: List<Connection>) -> Cast {
+  readers.insert(0, publisher)
+  Cast { clients: readers }
+}
+
+// Runs them all at once. `read` is told its reader's position among the readers.
+fn Cast.run<E: Copy>(
+  edit self,
+  play: concurrent fn(edit Connection) fails E,
+  read: concurrent fn(Int, edit Connection) fails E,
+) {
+  tasks.each(edit @clients, (i, client) => {
+    if i == 0 { play(edit client) } else { read(i - 1, edit client) }
+  })
+}
+
+// Plays a whole stream to readers that keep up.
+fn Cast.play(edit self, size: Int, credit: Int = window, send_size: Int = chunk_size) {
+  @run(
+    publisher => publish(edit publisher, size, send_size),
+    (_, reader) => keep_up(edit reader, size, credit),
+  )
+}
+
+// Opens a stream whose rule is one reader, and joins it as that reader.
+fn open_pair(port: net.Port, stream: Str, name: Str) -> Cast {
+  Cast(open(port, "PUBLISH {stream} {name}"), [open(port, "READ {stream} {name}")])
 }
 
 // One transcriber and a hundred listeners are stuck until it's all over. Half of the listeners have
 // given no credit, and the others have given plenty but don't read.
 fn play_past_stuck_readers(port: net.Port) {
-  var active: List<Connection> = [
-    open(port, "PUBLISH long all of (east, west, 2 of (ann, bob, cy))"),
-  ]
-  for name in ["east", "west", "ann", "bob"] { active.push(open(port, "READ long {name}")) }
-
+  source = open(port, "PUBLISH long all of (east, west, 2 of (ann, bob, cy))")
+  names: List<Text> = ["east", "west", "ann", "bob"]
+  var cast = Cast(source, names.map(name => open(port, "READ long {name}")))
   var stuck = List.filled_by(100, _ => open(port, "LISTEN long"))
   stuck.push(open(port, "READ long cy"))
   for i in 0..stuck.size by 2 { send(edit stuck[i], "CREDIT {interview_size}\n") }
 
-  tasks.each(edit active, (i, client) => {
-    if i == 0 {
-      publish(edit client, interview_size)
-    } else {
-      keep_up(edit client, interview_size, 50_000 * i)
-    }
-  })
+  cast.run(
+    publisher => publish(edit publisher, interview_size),
+    (i, reader) => keep_up(edit reader, interview_size, credit: 50_000 * (i + 1)),
+  )
 
   for edit reader in stuck {
     send(edit reader, "CREDIT {chunk_size}\n")
@@ -244,16 +272,12 @@ fn run_out_of_room(port: net.Port) {
   check(20 <= publishers.size < 57, "room for tens of streams, and not {publishers.size}")
 
   // The streams that were let in can use all that they reserved.
-  var clients = List<Connection>()
+  var casts = List<Cast>()
   for publisher in take publishers {
-    archive = open(port, "READ crowd-{clients.size / 2} archive")
-    clients.push(publisher)
-    clients.push(archive)
+    casts.push(Cast(publisher, [open(port, "READ crowd-{casts.size} archive")]))
   }
 
-  tasks.each(edit clients, (i, client) => {
-    if i % 2 == 0 { publish(edit client, 3 << 20) } else { keep_up(edit client, 3 << 20, window) }
-  })
+  tasks.each(edit casts, (_, cast) => cast.play(3 << 20))
 }
 
 // The server has room for 128 connections.
@@ -380,16 +404,11 @@ fn hoard(edit casual: Connection, way: Hoarding, size: Int) {
 // The server has room for 22 streams, whatever its listeners make it hold.
 fn open_streams_beside_stuck_listeners(port: net.Port, way: Hoarding) {
   size = 16 << 20
-  var active: List<Connection> = [
-    open(port, "PUBLISH long archive"),
-    open(port, "READ long archive"),
-  ]
+  var cast = open_pair(port, "long", "archive")
   var stuck = List.filled_by(64, _ => open(port, "LISTEN long"))
   for edit casual in stuck { hoard(edit casual, way, size) }
 
-  tasks.each(edit active, (i, client) => {
-    if i == 0 { publish(edit client, size) } else { keep_up(edit client, size, window) }
-  })
+  cast.play(size)
 
   others = open_until_full(port, "OK {window}", number => "PUBLISH other-{number} archive")
   check(others.size == 21, "room for 21 more streams, and not {others.size}")
@@ -400,19 +419,16 @@ fn open_streams_beside_stuck_listeners(port: net.Port, way: Hoarding) {
 fn play_when_full(port: net.Port, way: Hoarding, send_size: Int) {
   size = 2 << 20
   spares = List.filled_by(64, number => "spare-{number}").join(", ")
-  var active: List<Connection> = [
-    open(port, "PUBLISH long all of (archive, any of (archive, {spares}))"),
+  var cast = Cast(open(port, "PUBLISH long all of (archive, any of (archive, {spares}))"), [
     open(port, "READ long archive"),
-  ]
+  ])
   var others = open_until_full(port, "OK {window}", number => "PUBLISH other-{number} archive")
   var stuck = open_until_full(port, "OK ", _ => "LISTEN long")
   check(stuck.size == 64, "half of the connections for listeners, and not {stuck.size}")
   stuck.append(open_until_full(port, "OK ", number => "READ long spare-{number}"))
   for edit casual in stuck { hoard(edit casual, way, size) }
 
-  tasks.each(edit active, (i, client) => {
-    if i == 0 { publish(edit client, size, send_size) } else { keep_up(edit client, size, window) }
-  })
+  cast.play(size, send_size: send_size)
 
   for edit publisher in others { publish(edit publisher, 0) }
 
@@ -537,16 +553,10 @@ fn close_right_after_a_receipt(port: net.Port, earlier_lines: Str) {
 // The whole stream is in each listener's buffer. One has no credit. The other has credit for all of
 // it, so the server always has more to write to it, and has to read its SKIP even so.
 fn skip_a_whole_buffer(port: net.Port) {
-  var active: List<Connection> = [open(port, "PUBLISH long east"), open(port, "READ long east")]
+  var cast = open_pair(port, "long", "east")
   var paused = open(port, "LISTEN long"), behind = open(port, "LISTEN long")
   send(edit behind, "CREDIT {interview_size}\n")
-  tasks.each(edit active, (i, client) => {
-    if i == 0 {
-      publish(edit client, interview_size)
-    } else {
-      keep_up(edit client, interview_size, window)
-    }
-  })
+  cast.play(interview_size)
 
   send(edit paused, "SKIP\n")
   expect_messages(edit paused, ["GAP 0 {interview_size}", "END {interview_size}"])
@@ -591,55 +601,52 @@ fn play_to_crowd(
 }
 
 fn grant_back_in_a_crowd(port: net.Port, others: Int, first_grant: Int, piece: Int) {
-  var publisher = open(port, "PUBLISH busy east")
+  source = open(port, "PUBLISH busy east")
   var crowd = List.filled_by(others, _ => open_with_credit(port, "LISTEN busy", ample))
   crowd.push(open_with_credit(port, "READ busy east", ample))
-  var clients: List<Connection> = [publisher, open_with_credit(port, "LISTEN busy", first_grant)]
-  watched = [clients[1].socket]
-  tasks.each(edit clients, (i, client) => {
-    if i == 0 {
-      return play_to_crowd(edit client, is_deposit: false, crowd, watched)
-    }
-
-    skipped =
-      read_to_end(edit client, busy_size, first_grant, (from, to) => grants(piece, from, to))
-    check(skipped == 0, "no gap with pieces of {piece}, and not {skipped} bytes")
-  })
+  granter = open_with_credit(port, "LISTEN busy", first_grant)
+  watched = [granter.socket]
+  var cast = Cast(source, [granter])
+  cast.run(
+    publisher => play_to_crowd(edit publisher, is_deposit: false, crowd, watched),
+    (_, reader) => {
+      skipped =
+        read_to_end(edit reader, busy_size, first_grant, (from, to) => grants(piece, from, to))
+      check(skipped == 0, "no gap with pieces of {piece}, and not {skipped} bytes")
+    },
+  )
 }
 
 // Both archives give receipts, and west also grants each DATA back. With a `piece`, west sends a
 // grant and a receipt for each of those.
 fn deposit_in_a_crowd(port: net.Port, piece: Int?) {
-  var clients: List<Connection> = [open(port, "DEPOSIT busy any of (east, west)")]
-  for name in ["east", "west"] {
-    clients.push(open_with_credit(port, "READ busy {name}", ample))
-  }
-
+  source = open(port, "DEPOSIT busy any of (east, west)")
+  names: List<Text> = ["east", "west"]
+  archives = names.map(name => open_with_credit(port, "READ busy {name}", ample))
   crowd = List.filled_by(60, _ => open_with_credit(port, "LISTEN busy", ample))
-  watched = [clients[1].socket, clients[2].socket]
-  tasks.each(edit clients, (i, client) => {
-    if i == 0 {
-      return play_to_crowd(edit client, is_deposit: true, crowd, watched)
-    }
+  watched = archives.map(archive => archive.socket)
+  var cast = Cast(source, archives)
+  cast.run(
+    publisher => play_to_crowd(edit publisher, is_deposit: true, crowd, watched),
+    (i, archive) => {
+      skipped = read_to_end(edit archive, busy_size, ample, (from, to) => {
+        receipt = if to / window > from / window { "STORED {to}\n" } else { "" }
+        if names[i] == "east" { return receipt }
+        size = piece else return grant_back(from, to) + receipt
+        grants(size, from, to) + receipts(size, from, to)
+      })
 
-    skipped = read_to_end(edit client, busy_size, ample, (from, to) => {
-      if i == 2 and piece is some(size) { return grants(size, from, to) + receipts(size, from, to) }
-      receipt = if to / window > from / window { "STORED {to}\n" } else { "" }
-      if i == 2 { "CREDIT {to - from}\n{receipt}" } else { receipt }
-    })
-
-    check(skipped == 0, "an archive to have no gap, and not {skipped} bytes")
-    Net.close(client.socket)
-  })
+      check(skipped == 0, "an archive to have no gap, and not {skipped} bytes")
+      Net.close(archive.socket)
+    },
+  )
 }
 
 // The player takes 4 KiB each millisecond and grants it back, and sends SKIP after 1 MiB.
 fn skip_while_granting_back(port: net.Port) {
   size = 16 << 20
-  var active: List<Connection> = [open(port, "PUBLISH long east"), open(port, "READ long east")]
-  tasks.each(edit active, (i, client) => {
-    if i == 0 { publish(edit client, size) } else { keep_up(edit client, size, window) }
-  })
+  var cast = open_pair(port, "long", "east")
+  cast.play(size)
 
   var player = open_with_credit(port, "LISTEN long", size), covered = 0
   loop {
@@ -658,15 +665,9 @@ fn skip_while_granting_back(port: net.Port) {
 
 // The listener reads at once, so the server could always write it more of the old audio instead.
 fn skip_after_a_million_lines(port: net.Port) {
-  var active: List<Connection> = [open(port, "PUBLISH wordy east"), open(port, "READ wordy east")]
+  var cast = open_pair(port, "wordy", "east")
   var wordy = open(port, "LISTEN wordy")
-  tasks.each(edit active, (i, client) => {
-    if i == 0 {
-      publish(edit client, interview_size)
-    } else {
-      keep_up(edit client, interview_size, window)
-    }
-  })
+  cast.play(interview_size)
 
   socket = wordy.socket
   lines = "CREDIT {interview_size}\n{"CREDIT 0\n".repeat(1_000_000)}SKIP\n"
@@ -679,19 +680,19 @@ fn skip_after_a_million_lines(port: net.Port) {
 
 // East reads nothing while it writes, and may be slower than the server.
 fn grant_back_in_small_pieces(port: net.Port, piece: Int, size: Int, delay: Duration) {
-  var active: List<Connection> = [
-    open(port, "PUBLISH busy east"),
-    open_with_credit(port, "READ busy east", ample),
-  ]
-  tasks.each(edit active, (i, client) => {
-    if i == 0 { return publish(edit client, size) }
-    skipped = read_to_end(edit client, size, ample, (from, to) => {
-      _ = tasks.sleep(delay)
-      grants(piece, from, to)
-    })
+  var cast =
+    Cast(open(port, "PUBLISH busy east"), [open_with_credit(port, "READ busy east", ample)])
+  cast.run(
+    publisher => publish(edit publisher, size),
+    (_, east) => {
+      skipped = read_to_end(edit east, size, ample, (from, to) => {
+        _ = tasks.sleep(delay)
+        grants(piece, from, to)
+      })
 
-    check(skipped == 0, "east to miss nothing")
-  })
+      check(skipped == 0, "east to miss nothing")
+    },
+  )
 }
 
 data Crowd { listeners: Size, first_grant: Int, easts_credit: Int }
@@ -699,19 +700,13 @@ data Crowd { listeners: Size, first_grant: Int, easts_credit: Int }
 // How long east takes to get 16 MiB, beside listeners that grant back what they read in pieces.
 fn time_past_granters(port: net.Port, crowd: Crowd, piece: Int) -> Duration {
   size = 16 << 20
-  var active: List<Connection> = [open(port, "PUBLISH busy east"), open(port, "READ busy east")]
+  var cast = open_pair(port, "busy", "east")
   var granters =
     List.filled_by(crowd.listeners, _ => open_with_credit(port, "LISTEN busy", crowd.first_grant))
   started = Clock.monotonic()
   tasks.cancel_when_with(
     edit granters,
-    () => tasks.each(edit active, (i, client) => {
-      if i == 0 {
-        publish(edit client, size)
-      } else {
-        keep_up(edit client, size, crowd.easts_credit)
-      }
-    }),
+    () => cast.play(size, crowd.easts_credit),
     lent => {
       tasks.each(edit lent, (_, granter) => {
         _ = read_to_end(
@@ -754,15 +749,13 @@ fn keep_up_with_bursts(port: net.Port, names: [Text]) {
 
 // One listener never reads, and another never stops sending. If that one `reads`, it has credit.
 fn play_past_a_flood(port: net.Port, line: Str, reads: Bool) {
-  var active: List<Connection> = [open(port, "PUBLISH busy east"), open(port, "READ busy east")]
+  var cast = open_pair(port, "busy", "east")
   stuck = open_with_credit(port, "LISTEN busy", ample)
   flooder = open_with_credit(port, "LISTEN busy", if reads { ample } else { 0 })
   flood = "{line}\n".repeat(5000)
   started = Clock.monotonic()
   tasks.cancel_when(
-    () => tasks.each(edit active, (i, client) => {
-      if i == 0 { publish(edit client, busy_size) } else { keep_up(edit client, busy_size, ample) }
-    }),
+    () => cast.play(busy_size, credit: ample),
     () => {
       _ = tasks.all(
         () => discard_to_end(flooder),
@@ -790,21 +783,19 @@ fn sign_in(port: net.Port, name: Str, opening: Str) -> Connection {
 
 // West reads nothing until it's all over, so its last grant comes in the middle of a DATA.
 fn sign_in_and_join_at_once(port: net.Port, size: Int) {
-  var active: List<Connection> = [
-    sign_in(port, "publisher", "PUBLISH s any of (east, west)"),
-    sign_in(port, "east", "READ s east"),
-  ]
-  send(edit active[1], "CREDIT {size}\n")
+  var publisher = sign_in(port, "publisher", "PUBLISH s any of (east, west)")
+  var east = sign_in(port, "east", "READ s east")
+  send(edit east, "CREDIT {size}\n")
   for at in 0..size by chunk_size {
-    send_chunk(edit active[0], at)
-    expect_messages(edit active[1], ["DATA {at} {chunk_size}"])
+    send_chunk(edit publisher, at)
+    expect_messages(edit east, ["DATA {at} {chunk_size}"])
   }
 
   var west = dial(port, "AUTH west-0123456789ab\nREAD s west\nCREDIT {size}")
   _ = tasks.sleep(200ms)
   send(edit west, "CREDIT 1\n")
   _ = tasks.sleep(200ms)
-  send(edit active[0], "END\n")
+  send(edit publisher, "END\n")
 
   expect_messages(edit west, ["OK"])
   check(next_line(edit west).starts_with("OK "), "the playing's id")
