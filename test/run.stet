@@ -6,9 +6,14 @@ import settings
 import tasks
 import server/listener { Connection }
 
+const mib = 1 << 20
 const chunk_size = 64 << 10
 const window = 256 << 10
-const interview_size = 256 << 20  // about 25 minutes of uncompressed CD audio
+const interview_size = 256 * mib  // about 25 minutes of uncompressed CD audio
+const ample = 1 << 40             // more credit than any check spends
+
+// With a buffer of 1 MiB, it has room for 128 connections and 22 streams.
+const small_memory: Setting = "128M"
 
 // The stream's byte at each offset is that offset modulo this prime.
 const period = 251
@@ -20,7 +25,44 @@ fn check(holds: Bool, what: Str) {
   if not holds { panic("expected {what}") }
 }
 
-fn next_line(edit connection: Connection) -> Text { connection.read_line(1 << 20).utf8_lossy() }
+// ## The server
+
+fn start_server(arguments: [Text], variables: List<exec.EnvVar>, errors: exec.Stdio) -> exec.Child {
+  program = Env.get("PROGRAM") else panic("PROGRAM isn't set")
+  how = exec.Start { output: :pipe, error: errors, settings: variables }
+  :started(server) = exec.start(exec.any_program(program, arguments), how) else panic("no server")
+  server
+}
+
+// Runs some checks against a new server, and then stops it.
+fn with_server<E>(
+  port: net.Port,
+  buffer: Int = mib,
+  memory: Setting? = "1G",
+  tokens: Setting? = none,
+  run_checks: fn() fails E,
+) {
+  var variables = List<exec.EnvVar>()
+  if memory is some(value) { variables.push(exec.EnvVar { name: "STET_MEMORY", value }) }
+  if tokens is some(value) { variables.push(exec.EnvVar { name: "TOKENS", value }) }
+  server =
+    start_server(["--listen", "127.0.0.1:{port}", "--buffer", "{buffer}"], variables, :inherit)
+  if Exec.stream(server, :output)?.next() is none { panic("the server didn't start") }
+
+  run_checks()
+  check(exec.stop(server, :term, 10s) is :exited(0), "the server to stop cleanly")
+}
+
+// Expects the server to exit with this code, and never to say that it's listening.
+fn expect_no_start(code: Int, arguments: [Text], variables: List<exec.EnvVar> = []) {
+  server = start_server(arguments, variables, :default)
+  check(Exec.stream(server, :output)?.next() is none, "a server that can't start not to listen")
+  check(Exec.wait(server) is :exited(exited) and exited == code, "the exit code {code}")
+}
+
+// ## Clients
+
+fn next_line(edit connection: Connection) -> Text { connection.read_line(mib).utf8_lossy() }
 
 fn number(word: Str) -> Int { word.to_int() else panic("{word} isn't a number") }
 
@@ -50,6 +92,20 @@ fn open_with_credit(port: net.Port, opening: Str, credit: Int) -> Connection {
 fn expect_close(edit connection: Connection) {
   line = connection.read_line(100) catch :closed { return }
   panic("expected the connection to close, and not {line.utf8_lossy()}")
+}
+
+// Expects these lines next. The stream's bytes have to follow a DATA line.
+fn expect_messages(edit reader: Connection, lines: [Str]) {
+  for line in lines {
+    check(next_line(edit reader) == line, line)
+    if line.words().list() is ["DATA", at, size] {
+      check(reader.read_exact(number(size)) == content(number(at), number(size)), "{line}'s bytes")
+    }
+  }
+}
+
+fn is_sent_more(edit reader: Connection) -> Bool {
+  reader.wait_for_input_or(tasks.Notify.new(), 20ms, () => false) is :input
 }
 
 fn send_chunk(edit connection: Connection, at: Int, size: Int = chunk_size) {
@@ -171,6 +227,45 @@ fn open_pair(port: net.Port, stream: Str, name: Str) -> Cast {
   Cast(open(port, "PUBLISH {stream} {name}"), [open(port, "READ {stream} {name}")])
 }
 
+// ## Starting
+
+// A scene can't set a variable to nothing.
+fn refuse_bad_tokens(port: net.Port, tokens: Setting) {
+  variable = exec.EnvVar { name: "TOKENS", value: tokens }
+  expect_no_start(2, ["--listen", "127.0.0.1:{port}"], [variable])
+}
+
+fn refuse_bad_options(port: net.Port) {
+  expect_no_start(2, [])
+  expect_no_start(2, ["--listen", "127.0.0.1:{port}", "--buffer", "1073741825"])
+}
+
+fn refuse_a_port_in_use(port: net.Port) {
+  expect_no_start(1, ["--listen", "127.0.0.1:{port}"])
+  _ = open(port, "PUBLISH s east")
+}
+
+fn answer_with_room_for_no_stream(port: net.Port) {
+  for (opening, reply) in [
+    ("PUBLISH s east", "ERR full"),
+    ("DEPOSIT s east", "ERR full"),
+    ("LISTEN s", "ERR no-stream"),
+  ] {
+    var client = dial(port, opening)
+    expect_messages(edit client, [reply])
+  }
+}
+
+fn check_starting(port: net.Port) {
+  refuse_bad_tokens(port, "")
+  refuse_bad_tokens(port, "publisher:")
+  refuse_bad_options(port)
+  with_server(port, () => refuse_a_port_in_use(port))
+  with_server(port, buffer: 16 * mib, memory: "64M", () => answer_with_room_for_no_stream(port))
+}
+
+// ## Pacing
+
 // One transcriber and a hundred listeners are stuck until it's all over. Half of the listeners have
 // given no credit, and the others have given plenty but don't read.
 fn play_past_stuck_readers(port: net.Port) {
@@ -228,6 +323,292 @@ fn ask_about_the_longest_rule(port: net.Port) {
   }
 }
 
+fn check_pacing(port: net.Port) {
+  with_server(port, () => {
+    play_past_stuck_readers(port)
+    grant_long_after_the_end(port)
+    leave_by_closing_one_direction(port)
+    ask_about_the_longest_rule(port)
+  })
+}
+
+// ## Deposits
+
+// An archive that gives a receipt for each 256 KiB, and one at END.
+data Archive { name: Text, credit: Int, id: Text = "", stored: Int = 0 }
+
+// The server may not have noticed yet that the last connection has ended.
+fn Archive.join(edit self, port: net.Port) -> Connection {
+  loop {
+    var connection = dial(port, "READ vault {@name} {@stored} {@id}")
+    reply = next_line(edit connection)
+    if reply == "ERR name-taken" { continue }
+    ["OK", id, "1048576"] = reply.words().list() else panic("unexpected {reply}")
+    @id = id
+    send(edit connection, "CREDIT {@credit}\n")
+    return connection
+  }
+}
+
+// Expects no gap. Returns whether it got to END before `stop`.
+fn Archive.read_until(edit self, edit connection: Connection, size: Int, stop: Int) -> Bool {
+  var received = @stored
+  while received < stop {
+    line = next_line(edit connection)
+    if line == "END {size}" and received == size { return true }
+    length = number(line.trim_prefix("DATA {received} "))
+    check(connection.read_exact(length) == content(received, length), "the bytes of {line}")
+    received += length
+    send(edit connection, "CREDIT {length}\n")
+    if received >= @stored + (256 << 10) and received < size {
+      @stored += 256 << 10
+      send(edit connection, "STORED {@stored}\n")
+    }
+  }
+
+  false
+}
+
+// Returns when its copy was whole. If it `crashes`, it does so after each 30 MiB and at its first
+// END, and loses all that's past its last receipt.
+fn keep_a_copy(port: net.Port, name: Str, size: Int, credit: Int, crashes: Bool) -> MonotonicTime {
+  var archive = Archive { name, credit }
+  if crashes {
+    for stop in 30 * mib..size + 30 * mib by 30 * mib {
+      var doomed = archive.join(port)
+      _ = archive.read_until(edit doomed, size, stop)
+      Net.close(doomed.socket)
+    }
+  }
+
+  var connection = archive.join(port)
+  check(archive.read_until(edit connection, size, size + 1), "{name} to get its END")
+  whole_at = Clock.monotonic()
+  send(edit connection, "STORED {size}\n")
+  Net.close(connection.socket)
+  whole_at
+}
+
+fn deposit_past_crashes(port: net.Port) {
+  size = 100 * mib
+  var publisher = open(port, "DEPOSIT vault all of (east, west)")
+  (ended_at, east_at, west_at) = tasks.all(
+    () => {
+      publish(edit publisher, size, is_deposit: true)
+      Clock.monotonic()
+    },
+    () => keep_a_copy(port, "east", size, 8 * mib, crashes: true),
+    () => keep_a_copy(port, "west", size, window, crashes: false),
+  )
+  check(ended_at >= east_at and ended_at >= west_at, "both copies to be whole by the END")
+}
+
+// The server has room for 22 streams.
+fn deposit_past_readers_that_stay(port: net.Port) {
+  var staying = List<Connection>()
+  for _ in 0..50 {
+    var publisher = open(port, "DEPOSIT tape east"), east = open(port, "READ tape east")
+    send(edit east, "CREDIT 10\n")
+    send_chunk(edit publisher, 0, 10)
+    send(edit publisher, "END\n")
+    expect_messages(edit east, ["DATA 0 10", "END 10"])
+    send(edit east, "STORED 10\n")
+    expect_messages(edit publisher, ["PLAYED 10", "SAFE 10", "END 10"])
+    Net.shutdown(publisher.socket)
+    expect_close(edit publisher)
+    Net.close(publisher.socket)
+    staying.push(east)
+  }
+}
+
+// Closing with output unread resets the connection. The server finds that out as it waits to write.
+// If an earlier line is too long, it hasn't read the receipt by then.
+fn close_right_after_a_receipt(port: net.Port, earlier_lines: Str) {
+  name = "hasty-{earlier_lines.size}"
+  var publisher = open(port, "DEPOSIT {name} east"), east = open(port, "READ {name} east")
+  send(edit east, "CREDIT {interview_size}\n")
+  send_chunk(edit publisher, 0, 6)
+  expect_messages(edit east, ["DATA 0 6"])
+  var sent = 6
+  while is_sent_more(edit publisher) {
+    _ = next_line(edit publisher)
+    send_chunk(edit publisher, sent)
+    sent += chunk_size
+  }
+
+  send(edit east, "{earlier_lines}STORED 6\n")
+  _ = tasks.sleep(100ms)
+  Net.close(east.socket)
+  while next_line(edit publisher) != "SAFE 6" {}
+}
+
+fn check_deposits(port: net.Port) {
+  with_server(port, memory: small_memory, () => {
+    deposit_past_crashes(port)
+    deposit_past_readers_that_stay(port)
+  })
+
+  many_lines = "CREDIT 1\n".repeat(2000)
+  overlong_line = "{"CREDIT 1".pad_end(20_000)}\n"
+  with_server(port, buffer: 32 * mib, () => {
+    for earlier_lines in ["", many_lines, overlong_line] {
+      close_right_after_a_receipt(port, earlier_lines)
+    }
+  })
+}
+
+// ## Skipping to the live edge
+
+// The whole stream is in each listener's buffer. One has no credit. The other has credit for all of
+// it, so the server always has more to write to it, and has to read its SKIP even so.
+fn skip_a_whole_buffer(port: net.Port) {
+  var cast = open_pair(port, "long", "east")
+  var paused = open(port, "LISTEN long"), behind = open(port, "LISTEN long")
+  send(edit behind, "CREDIT {interview_size}\n")
+  cast.play(interview_size)
+
+  send(edit paused, "SKIP\n")
+  expect_messages(edit paused, ["GAP 0 {interview_size}", "END {interview_size}"])
+
+  send(edit behind, "SKIP\n")
+  sent = interview_size - read_to_end(edit behind, interview_size, interview_size)
+  check(sent < 64 * mib, "only what the sockets held to arrive, and not {sent} bytes")
+}
+
+// The player takes 4 KiB each millisecond and grants it back, and sends SKIP after 1 MiB.
+fn skip_while_granting_back(port: net.Port) {
+  size = 16 * mib
+  var cast = open_pair(port, "long", "east")
+  cast.play(size)
+
+  var player = open_with_credit(port, "LISTEN long", size), covered = 0
+  loop {
+    line = next_line(edit player)
+    if line == "GAP {covered} {size - covered}" { break }
+    for _ in 0..number(line.trim_prefix("DATA {covered} ")) by 4096 {
+      check(player.read_exact(4096) == content(covered, 4096), "the bytes of {line}")
+      covered += 4096
+      send(edit player, if covered == mib { "CREDIT 4096\nSKIP\n" } else { "CREDIT 4096\n" })
+      _ = tasks.sleep(1ms)
+    }
+
+    check(covered <= 8 * mib, "a gap of at least 8 MiB")
+  }
+}
+
+// The listener reads at once, so the server could always write it more of the old audio instead.
+fn skip_after_a_million_lines(port: net.Port) {
+  var cast = open_pair(port, "wordy", "east")
+  var wordy = open(port, "LISTEN wordy")
+  cast.play(interview_size)
+
+  socket = wordy.socket
+  lines = "CREDIT {interview_size}\n{"CREDIT 0\n".repeat(1_000_000)}SKIP\n"
+  (skipped, _) = tasks.all(
+    () => read_to_end(edit wordy, interview_size, interview_size, no_answer),
+    () => Net.write(socket, lines),
+  )
+  check(skipped > interview_size / 2, "most of the stream to be skipped, and not {skipped} bytes")
+}
+
+fn check_skipping(port: net.Port) {
+  with_server(port, buffer: interview_size, memory: "2G", () => skip_a_whole_buffer(port))
+  with_server(port, buffer: 16 * mib, () => skip_while_granting_back(port))
+  with_server(port, buffer: interview_size, memory: "2G", () => skip_after_a_million_lines(port))
+}
+
+// ## Keeping up
+
+const busy_size = 64 * mib
+
+fn grants(piece: Int, from: Int, to: Int) -> Text {
+  "CREDIT {piece}\n".repeat(to / piece - from / piece)
+}
+
+fn receipts(piece: Int, from: Int, to: Int) -> Text {
+  var lines = ""
+  for count in from / piece..to / piece { lines.add("STORED {(count + 1) * piece}\n") }
+
+  lines
+}
+
+// A crowd has to take less time to read than the server takes to write to it, or that isn't busy.
+fn discard_to_end(reader: Connection) {
+  var bytes = List<u8>()
+  while Net.read(reader.socket, edit bytes, window) is :ok(_) { bytes.clear() }
+}
+
+fn play_to_crowd(
+  edit publisher: Connection,
+  is_deposit: Bool,
+  crowd: [Connection],
+  watched: [net.ConnId],
+) {
+  _ = tasks.all(
+    () => publish(edit publisher, busy_size, is_deposit: is_deposit, watched: watched),
+    () => tasks.each_index(crowd.size, i => discard_to_end(crowd[i])),
+  )
+}
+
+fn grant_back_in_a_crowd(port: net.Port, others: Int, first_grant: Int, piece: Int) {
+  source = open(port, "PUBLISH busy east")
+  var crowd = List.filled_by(others, _ => open_with_credit(port, "LISTEN busy", ample))
+  crowd.push(open_with_credit(port, "READ busy east", ample))
+  granter = open_with_credit(port, "LISTEN busy", first_grant)
+  watched = [granter.socket]
+  var cast = Cast(source, [granter])
+  cast.run(
+    publisher => play_to_crowd(edit publisher, is_deposit: false, crowd, watched),
+    (_, reader) => {
+      skipped =
+        read_to_end(edit reader, busy_size, first_grant, (from, to) => grants(piece, from, to))
+      check(skipped == 0, "no gap with pieces of {piece}, and not {skipped} bytes")
+    },
+  )
+}
+
+// Both archives give receipts, and west also grants each DATA back. With a `piece`, west sends a
+// grant and a receipt for each of those.
+fn deposit_in_a_crowd(port: net.Port, piece: Int?) {
+  source = open(port, "DEPOSIT busy any of (east, west)")
+  names: List<Text> = ["east", "west"]
+  archives = names.map(name => open_with_credit(port, "READ busy {name}", ample))
+  crowd = List.filled_by(60, _ => open_with_credit(port, "LISTEN busy", ample))
+  watched = archives.map(archive => archive.socket)
+  var cast = Cast(source, archives)
+  cast.run(
+    publisher => play_to_crowd(edit publisher, is_deposit: true, crowd, watched),
+    (i, archive) => {
+      skipped = read_to_end(edit archive, busy_size, ample, (from, to) => {
+        receipt = if to / window > from / window { "STORED {to}\n" } else { "" }
+        if names[i] == "east" { return receipt }
+        size = piece else return grant_back(from, to) + receipt
+        grants(size, from, to) + receipts(size, from, to)
+      })
+
+      check(skipped == 0, "an archive to have no gap, and not {skipped} bytes")
+      Net.close(archive.socket)
+    },
+  )
+}
+
+// East reads nothing while it writes, and may be slower than the server.
+fn grant_back_in_small_pieces(port: net.Port, piece: Int, size: Int, delay: Duration) {
+  var cast =
+    Cast(open(port, "PUBLISH busy east"), [open_with_credit(port, "READ busy east", ample)])
+  cast.run(
+    publisher => publish(edit publisher, size),
+    (_, east) => {
+      skipped = read_to_end(edit east, size, ample, (from, to) => {
+        _ = tasks.sleep(delay)
+        grants(piece, from, to)
+      })
+
+      check(skipped == 0, "east to miss nothing")
+    },
+  )
+}
+
 // A whole window is released at once, and that's more than the listener's outbox and buffer hold.
 fn keep_up_with_a_burst(port: net.Port) {
   var publisher = open(port, "PUBLISH burst archive"), casual = open(port, "LISTEN burst")
@@ -242,6 +623,179 @@ fn keep_up_with_a_burst(port: net.Port) {
     check(read_to_end(edit reader, window, window) == 0, "a reader with credit to miss nothing")
   })
 }
+
+// Several readers release a whole window at once.
+fn keep_up_with_bursts(port: net.Port, names: [Text]) {
+  for run in 0..40 {
+    var publisher = open(port, "PUBLISH burst-{run} any of ({names.join(", ")})")
+    var named = names.map(name => open(port, "READ burst-{run} {name}"))
+    var casual = open_with_credit(port, "LISTEN burst-{run}", 1_000_000_000)
+    for at in 0..window by chunk_size { send_chunk(edit publisher, at) }
+
+    send(edit publisher, "END\n")
+    _ = tasks.sleep(10ms)
+    for edit reader in named { send(edit reader, "CREDIT 1000000\n") }
+
+    check(read_to_end(edit casual, window, 1_000_000_000, no_answer) == 0, "no gap in burst {run}")
+    for client in named { Net.close(client.socket) }
+
+    for socket in [publisher.socket, casual.socket] { Net.close(socket) }
+  }
+}
+
+fn check_keeping_up(port: net.Port) {
+  for (first_grant, piece) in [(ample, 16_384), (mib, 16_384), (mib, 4096)] {
+    with_server(port, () => grant_back_in_a_crowd(port, others: 30, first_grant, piece))
+  }
+
+  with_server(port, () => grant_back_in_a_crowd(port, others: 0, first_grant: ample, piece: 64))
+  with_server(port, () => deposit_in_a_crowd(port, piece: none))
+  with_server(port, () => deposit_in_a_crowd(port, piece: 64))
+  with_server(port, () => grant_back_in_small_pieces(port, piece: 64, size: busy_size, delay: 1ms))
+  with_server(port, () => grant_back_in_small_pieces(port, piece: 1, size: 8 * mib, delay: 1ms))
+  with_server(port, () => grant_back_in_small_pieces(port, piece: 1, size: 4 * mib, delay: 0ms))
+
+  with_server(port, buffer: 2 * chunk_size, () => keep_up_with_a_burst(port))
+  for buffer in [chunk_size, 2 * chunk_size - 1] {
+    with_server(port, buffer, () => {
+      keep_up_with_bursts(port, ["a", "b"])
+      keep_up_with_bursts(port, ["a", "b", "c", "d"])
+    })
+  }
+}
+
+// ## Floods of lines
+
+data Crowd { listeners: Size, first_grant: Int, easts_credit: Int }
+
+// How long east takes to get 16 MiB, beside listeners that grant back what they read in pieces.
+fn time_past_granters(port: net.Port, crowd: Crowd, piece: Int) -> Duration {
+  size = 16 * mib
+  var cast = open_pair(port, "busy", "east")
+  var granters =
+    List.filled_by(crowd.listeners, _ => open_with_credit(port, "LISTEN busy", crowd.first_grant))
+  started = Clock.monotonic()
+  tasks.cancel_when_with(
+    edit granters,
+    () => cast.play(size, crowd.easts_credit),
+    lent => {
+      tasks.each(edit lent, (_, granter) => {
+        _ = read_to_end(
+          edit granter,
+          size,
+          crowd.first_grant,
+          (from, to) => grants(piece, from, to),
+        ) catch _ {
+          check(tasks.is_canceled(), "a listener to stay connected")
+        }
+      })
+
+      _ = tasks.sleep(forever)
+    },
+  )
+  took = Clock.monotonic() - started
+  for granter in granters { Net.close(granter.socket) }
+
+  took
+}
+
+// The machine may be busy, so a time that's too long is tried again.
+fn compare_pieces(port: net.Port, crowd: Crowd) {
+  var usual = 0s
+  with_server(port, () => { usual = time_past_granters(port, crowd, 64) })
+  for piece in [8, 1] {
+    var took = forever
+    for _ in 0..3 {
+      with_server(port, () => { took = time_past_granters(port, crowd, piece) })
+      if took < usual * 4 { break }
+    }
+
+    check(took < usual * 4, "pieces of {piece} in {crowd} to take about {usual}, and not {took}")
+  }
+}
+
+// One listener never reads, and another never stops sending. If that one `reads`, it has credit.
+fn play_past_a_flood(port: net.Port, line: Str, reads: Bool) {
+  var cast = open_pair(port, "busy", "east")
+  stuck = open_with_credit(port, "LISTEN busy", ample)
+  flooder = open_with_credit(port, "LISTEN busy", if reads { ample } else { 0 })
+  flood = "{line}\n".repeat(5000)
+  started = Clock.monotonic()
+  tasks.cancel_when(
+    () => cast.play(busy_size, credit: ample),
+    () => {
+      _ = tasks.all(
+        () => discard_to_end(flooder),
+        () => {
+          while Net.write(flooder.socket, flood) is :sent {}
+        },
+      )
+    },
+  )
+  check(Clock.monotonic() - started < 5s, "a flood of {line} not to hold east up")
+  for socket in [stuck.socket, flooder.socket] { Net.close(socket) }
+}
+
+fn check_floods(port: net.Port) {
+  with_server(port, () => {
+    crowd = Crowd { listeners: 10, first_grant: ample, easts_credit: ample }
+    took = time_past_granters(port, crowd, piece: 1)
+    check(took < 5s, "listeners that grant by the byte not to hold east up for {took}")
+  })
+
+  for easts_credit in [ample, 4096] {
+    for first_grant in [ample, chunk_size] {
+      compare_pieces(port, Crowd { listeners: 2, first_grant, easts_credit })
+    }
+  }
+
+  with_server(port, memory: small_memory, () => play_past_a_flood(port, "CREDIT 0", reads: false))
+  with_server(port, memory: small_memory, () => play_past_a_flood(port, "CREDIT 1", reads: true))
+}
+
+// ## Signing in
+
+const all_tokens: Setting =
+  "publisher:publisher-0123456789ab,east:east-0123456789ab,west:west-0123456789ab"
+
+fn sign_in(port: net.Port, name: Str, opening: Str) -> Connection {
+  var connection = open(port, "AUTH {name}-0123456789ab")
+  send(edit connection, "{opening}\n")
+  check(next_line(edit connection).starts_with("OK "), "OK for {opening}")
+  connection
+}
+
+// West reads nothing until it's all over, so its last grant comes in the middle of a DATA.
+fn sign_in_and_join_at_once(port: net.Port, size: Int) {
+  var publisher = sign_in(port, "publisher", "PUBLISH s any of (east, west)")
+  var east = sign_in(port, "east", "READ s east")
+  send(edit east, "CREDIT {size}\n")
+  for at in 0..size by chunk_size {
+    send_chunk(edit publisher, at)
+    expect_messages(edit east, ["DATA {at} {chunk_size}"])
+  }
+
+  var west = dial(port, "AUTH west-0123456789ab\nREAD s west\nCREDIT {size}")
+  _ = tasks.sleep(200ms)
+  send(edit west, "CREDIT 1\n")
+  _ = tasks.sleep(200ms)
+  send(edit publisher, "END\n")
+
+  expect_messages(edit west, ["OK"])
+  check(next_line(edit west).starts_with("OK "), "the playing's id")
+  check(read_to_end(edit west, size, size + 1, no_answer) == 0, "west to miss nothing")
+  expect_close(edit west)
+}
+
+fn check_signing_in(port: net.Port) {
+  for size in [mib, 32 * mib] {
+    with_server(port, buffer: size, memory: none, tokens: all_tokens, () => {
+      sign_in_and_join_at_once(port, size)
+    })
+  }
+}
+
+// ## Sharing connections and memory
 
 // Each reserves over 2 MiB, so together they need several times the server's memory.
 fn play_many_interviews(port: net.Port) {
@@ -277,7 +831,7 @@ fn run_out_of_room(port: net.Port) {
     casts.push(Cast(publisher, [open(port, "READ crowd-{casts.size} archive")]))
   }
 
-  tasks.each(edit casts, (_, cast) => cast.play(3 << 20))
+  tasks.each(edit casts, (_, cast) => cast.play(3 * mib))
 }
 
 // The server has room for 128 connections.
@@ -309,20 +863,6 @@ fn get_past_a_crowd(port: net.Port) {
   Net.close(crowd[0].socket)
   _ = tasks.sleep(1s)
   _ = open(port, "LISTEN second")
-}
-
-// Expects these lines next. The stream's bytes have to follow a DATA line.
-fn expect_messages(edit reader: Connection, lines: [Str]) {
-  for line in lines {
-    check(next_line(edit reader) == line, line)
-    if line.words().list() is ["DATA", at, size] {
-      check(reader.read_exact(number(size)) == content(number(at), number(size)), "{line}'s bytes")
-    }
-  }
-}
-
-fn is_sent_more(edit reader: Connection) -> Bool {
-  reader.wait_for_input_or(tasks.Notify.new(), 20ms, () => false) is :input
 }
 
 fn finish_after_pause(edit reader: Connection) {
@@ -403,7 +943,7 @@ fn hoard(edit casual: Connection, way: Hoarding, size: Int) {
 
 // The server has room for 22 streams, whatever its listeners make it hold.
 fn open_streams_beside_stuck_listeners(port: net.Port, way: Hoarding) {
-  size = 16 << 20
+  size = 16 * mib
   var cast = open_pair(port, "long", "archive")
   var stuck = List.filled_by(64, _ => open(port, "LISTEN long"))
   for edit casual in stuck { hoard(edit casual, way, size) }
@@ -417,7 +957,7 @@ fn open_streams_beside_stuck_listeners(port: net.Port, way: Hoarding) {
 // The server has all the streams and connections that it will take, and only one reader reads.
 // Every client that was let in still gets to its end.
 fn play_when_full(port: net.Port, way: Hoarding, send_size: Int) {
-  size = 2 << 20
+  size = 2 * mib
   spares = List.filled_by(64, number => "spare-{number}").join(", ")
   var cast = Cast(open(port, "PUBLISH long all of (archive, any of (archive, {spares}))"), [
     open(port, "READ long archive"),
@@ -438,538 +978,38 @@ fn play_when_full(port: net.Port, way: Hoarding, send_size: Int) {
   }
 }
 
-// ## Deposits
+fn check_sharing(port: net.Port) {
+  with_server(port, memory: small_memory, () => {
+    play_many_interviews(port)
+    run_out_of_room(port)
+  })
 
-// An archive that gives a receipt for each 256 KiB, and one at END.
-data Archive { name: Text, credit: Int, id: Text = "", stored: Int = 0 }
-
-// The server may not have noticed yet that the last connection has ended.
-fn Archive.join(edit self, port: net.Port) -> Connection {
-  loop {
-    var connection = dial(port, "READ vault {@name} {@stored} {@id}")
-    reply = next_line(edit connection)
-    if reply == "ERR name-taken" { continue }
-    ["OK", id, "1048576"] = reply.words().list() else panic("unexpected {reply}")
-    @id = id
-    send(edit connection, "CREDIT {@credit}\n")
-    return connection
+  with_server(port, memory: small_memory, () => get_past_a_crowd(port))
+  with_server(port, memory: small_memory, () => give_up_the_oldest(port))
+  with_server(port, memory: small_memory, () => keep_a_named_readers_stream(port))
+  with_server(port, memory: small_memory, () => give_up_nothing_for_a_taken_name(port))
+  for way in Hoarding.all {
+    with_server(port, memory: small_memory, () => open_streams_beside_stuck_listeners(port, way))
   }
-}
 
-// Expects no gap. Returns whether it got to END before `stop`.
-fn Archive.read_until(edit self, edit connection: Connection, size: Int, stop: Int) -> Bool {
-  var received = @stored
-  while received < stop {
-    line = next_line(edit connection)
-    if line == "END {size}" and received == size { return true }
-    length = number(line.trim_prefix("DATA {received} "))
-    check(connection.read_exact(length) == content(received, length), "the bytes of {line}")
-    received += length
-    send(edit connection, "CREDIT {length}\n")
-    if received >= @stored + (256 << 10) and received < size {
-      @stored += 256 << 10
-      send(edit connection, "STORED {@stored}\n")
+  // Sends that don't divide an outbox evenly make it grow in steps, and so take more room.
+  for buffer in [mib, 4 * mib] {
+    for send_size in [chunk_size, 63_000] {
+      for way in Hoarding.all {
+        with_server(port, buffer, small_memory, () => play_when_full(port, way, send_size))
+      }
     }
-  }
-
-  false
-}
-
-// Returns when its copy was whole. If it `crashes`, it does so after each 30 MiB and at its first
-// END, and loses all that's past its last receipt.
-fn keep_a_copy(port: net.Port, name: Str, size: Int, credit: Int, crashes: Bool) -> MonotonicTime {
-  var archive = Archive { name, credit }
-  if crashes {
-    for stop in 30 << 20..size + (30 << 20) by 30 << 20 {
-      var doomed = archive.join(port)
-      _ = archive.read_until(edit doomed, size, stop)
-      Net.close(doomed.socket)
-    }
-  }
-
-  var connection = archive.join(port)
-  check(archive.read_until(edit connection, size, size + 1), "{name} to get its END")
-  whole_at = Clock.monotonic()
-  send(edit connection, "STORED {size}\n")
-  Net.close(connection.socket)
-  whole_at
-}
-
-fn deposit_past_crashes(port: net.Port) {
-  size = 100 << 20
-  var publisher = open(port, "DEPOSIT vault all of (east, west)")
-  (ended_at, east_at, west_at) = tasks.all(
-    () => {
-      publish(edit publisher, size, is_deposit: true)
-      Clock.monotonic()
-    },
-    () => keep_a_copy(port, "east", size, 8 << 20, crashes: true),
-    () => keep_a_copy(port, "west", size, window, crashes: false),
-  )
-  check(ended_at >= east_at and ended_at >= west_at, "both copies to be whole by the END")
-}
-
-// The server has room for 22 streams.
-fn deposit_past_readers_that_stay(port: net.Port) {
-  var staying = List<Connection>()
-  for _ in 0..50 {
-    var publisher = open(port, "DEPOSIT tape east"), east = open(port, "READ tape east")
-    send(edit east, "CREDIT 10\n")
-    send_chunk(edit publisher, 0, 10)
-    send(edit publisher, "END\n")
-    expect_messages(edit east, ["DATA 0 10", "END 10"])
-    send(edit east, "STORED 10\n")
-    expect_messages(edit publisher, ["PLAYED 10", "SAFE 10", "END 10"])
-    Net.shutdown(publisher.socket)
-    expect_close(edit publisher)
-    Net.close(publisher.socket)
-    staying.push(east)
-  }
-}
-
-// Closing with output unread resets the connection. The server finds that out as it waits to write.
-// If an earlier line is too long, it hasn't read the receipt by then.
-fn close_right_after_a_receipt(port: net.Port, earlier_lines: Str) {
-  name = "hasty-{earlier_lines.size}"
-  var publisher = open(port, "DEPOSIT {name} east"), east = open(port, "READ {name} east")
-  send(edit east, "CREDIT {interview_size}\n")
-  send_chunk(edit publisher, 0, 6)
-  expect_messages(edit east, ["DATA 0 6"])
-  var sent = 6
-  while is_sent_more(edit publisher) {
-    _ = next_line(edit publisher)
-    send_chunk(edit publisher, sent)
-    sent += chunk_size
-  }
-
-  send(edit east, "{earlier_lines}STORED 6\n")
-  _ = tasks.sleep(100ms)
-  Net.close(east.socket)
-  while next_line(edit publisher) != "SAFE 6" {}
-}
-
-// ## Skipping to the live edge
-
-// The whole stream is in each listener's buffer. One has no credit. The other has credit for all of
-// it, so the server always has more to write to it, and has to read its SKIP even so.
-fn skip_a_whole_buffer(port: net.Port) {
-  var cast = open_pair(port, "long", "east")
-  var paused = open(port, "LISTEN long"), behind = open(port, "LISTEN long")
-  send(edit behind, "CREDIT {interview_size}\n")
-  cast.play(interview_size)
-
-  send(edit paused, "SKIP\n")
-  expect_messages(edit paused, ["GAP 0 {interview_size}", "END {interview_size}"])
-
-  send(edit behind, "SKIP\n")
-  sent = interview_size - read_to_end(edit behind, interview_size, interview_size)
-  check(sent < 64 << 20, "only what the sockets held to arrive, and not {sent} bytes")
-}
-
-// ## Keeping up
-
-const ample = 1 << 40
-const busy_size = 64 << 20
-
-fn grants(piece: Int, from: Int, to: Int) -> Text {
-  "CREDIT {piece}\n".repeat(to / piece - from / piece)
-}
-
-fn receipts(piece: Int, from: Int, to: Int) -> Text {
-  var lines = ""
-  for count in from / piece..to / piece { lines.add("STORED {(count + 1) * piece}\n") }
-
-  lines
-}
-
-// A crowd has to take less time to read than the server takes to write to it, or that isn't busy.
-fn discard_to_end(reader: Connection) {
-  var bytes = List<u8>()
-  while Net.read(reader.socket, edit bytes, window) is :ok(_) { bytes.clear() }
-}
-
-fn play_to_crowd(
-  edit publisher: Connection,
-  is_deposit: Bool,
-  crowd: [Connection],
-  watched: [net.ConnId],
-) {
-  _ = tasks.all(
-    () => publish(edit publisher, busy_size, is_deposit: is_deposit, watched: watched),
-    () => tasks.each_index(crowd.size, i => discard_to_end(crowd[i])),
-  )
-}
-
-fn grant_back_in_a_crowd(port: net.Port, others: Int, first_grant: Int, piece: Int) {
-  source = open(port, "PUBLISH busy east")
-  var crowd = List.filled_by(others, _ => open_with_credit(port, "LISTEN busy", ample))
-  crowd.push(open_with_credit(port, "READ busy east", ample))
-  granter = open_with_credit(port, "LISTEN busy", first_grant)
-  watched = [granter.socket]
-  var cast = Cast(source, [granter])
-  cast.run(
-    publisher => play_to_crowd(edit publisher, is_deposit: false, crowd, watched),
-    (_, reader) => {
-      skipped =
-        read_to_end(edit reader, busy_size, first_grant, (from, to) => grants(piece, from, to))
-      check(skipped == 0, "no gap with pieces of {piece}, and not {skipped} bytes")
-    },
-  )
-}
-
-// Both archives give receipts, and west also grants each DATA back. With a `piece`, west sends a
-// grant and a receipt for each of those.
-fn deposit_in_a_crowd(port: net.Port, piece: Int?) {
-  source = open(port, "DEPOSIT busy any of (east, west)")
-  names: List<Text> = ["east", "west"]
-  archives = names.map(name => open_with_credit(port, "READ busy {name}", ample))
-  crowd = List.filled_by(60, _ => open_with_credit(port, "LISTEN busy", ample))
-  watched = archives.map(archive => archive.socket)
-  var cast = Cast(source, archives)
-  cast.run(
-    publisher => play_to_crowd(edit publisher, is_deposit: true, crowd, watched),
-    (i, archive) => {
-      skipped = read_to_end(edit archive, busy_size, ample, (from, to) => {
-        receipt = if to / window > from / window { "STORED {to}\n" } else { "" }
-        if names[i] == "east" { return receipt }
-        size = piece else return grant_back(from, to) + receipt
-        grants(size, from, to) + receipts(size, from, to)
-      })
-
-      check(skipped == 0, "an archive to have no gap, and not {skipped} bytes")
-      Net.close(archive.socket)
-    },
-  )
-}
-
-// The player takes 4 KiB each millisecond and grants it back, and sends SKIP after 1 MiB.
-fn skip_while_granting_back(port: net.Port) {
-  size = 16 << 20
-  var cast = open_pair(port, "long", "east")
-  cast.play(size)
-
-  var player = open_with_credit(port, "LISTEN long", size), covered = 0
-  loop {
-    line = next_line(edit player)
-    if line == "GAP {covered} {size - covered}" { break }
-    for _ in 0..number(line.trim_prefix("DATA {covered} ")) by 4096 {
-      check(player.read_exact(4096) == content(covered, 4096), "the bytes of {line}")
-      covered += 4096
-      send(edit player, if covered == 1 << 20 { "CREDIT 4096\nSKIP\n" } else { "CREDIT 4096\n" })
-      _ = tasks.sleep(1ms)
-    }
-
-    check(covered <= 8 << 20, "a gap of at least 8 MiB")
-  }
-}
-
-// The listener reads at once, so the server could always write it more of the old audio instead.
-fn skip_after_a_million_lines(port: net.Port) {
-  var cast = open_pair(port, "wordy", "east")
-  var wordy = open(port, "LISTEN wordy")
-  cast.play(interview_size)
-
-  socket = wordy.socket
-  lines = "CREDIT {interview_size}\n{"CREDIT 0\n".repeat(1_000_000)}SKIP\n"
-  (skipped, _) = tasks.all(
-    () => read_to_end(edit wordy, interview_size, interview_size, no_answer),
-    () => Net.write(socket, lines),
-  )
-  check(skipped > interview_size / 2, "most of the stream to be skipped, and not {skipped} bytes")
-}
-
-// East reads nothing while it writes, and may be slower than the server.
-fn grant_back_in_small_pieces(port: net.Port, piece: Int, size: Int, delay: Duration) {
-  var cast =
-    Cast(open(port, "PUBLISH busy east"), [open_with_credit(port, "READ busy east", ample)])
-  cast.run(
-    publisher => publish(edit publisher, size),
-    (_, east) => {
-      skipped = read_to_end(edit east, size, ample, (from, to) => {
-        _ = tasks.sleep(delay)
-        grants(piece, from, to)
-      })
-
-      check(skipped == 0, "east to miss nothing")
-    },
-  )
-}
-
-data Crowd { listeners: Size, first_grant: Int, easts_credit: Int }
-
-// How long east takes to get 16 MiB, beside listeners that grant back what they read in pieces.
-fn time_past_granters(port: net.Port, crowd: Crowd, piece: Int) -> Duration {
-  size = 16 << 20
-  var cast = open_pair(port, "busy", "east")
-  var granters =
-    List.filled_by(crowd.listeners, _ => open_with_credit(port, "LISTEN busy", crowd.first_grant))
-  started = Clock.monotonic()
-  tasks.cancel_when_with(
-    edit granters,
-    () => cast.play(size, crowd.easts_credit),
-    lent => {
-      tasks.each(edit lent, (_, granter) => {
-        _ = read_to_end(
-          edit granter,
-          size,
-          crowd.first_grant,
-          (from, to) => grants(piece, from, to),
-        ) catch _ {
-          check(tasks.is_canceled(), "a listener to stay connected")
-        }
-      })
-
-      _ = tasks.sleep(forever)
-    },
-  )
-  took = Clock.monotonic() - started
-  for granter in granters { Net.close(granter.socket) }
-
-  took
-}
-
-// Several readers release a whole window at once.
-fn keep_up_with_bursts(port: net.Port, names: [Text]) {
-  for run in 0..40 {
-    var publisher = open(port, "PUBLISH burst-{run} any of ({names.join(", ")})")
-    var named = names.map(name => open(port, "READ burst-{run} {name}"))
-    var casual = open_with_credit(port, "LISTEN burst-{run}", 1_000_000_000)
-    for at in 0..window by chunk_size { send_chunk(edit publisher, at) }
-
-    send(edit publisher, "END\n")
-    _ = tasks.sleep(10ms)
-    for edit reader in named { send(edit reader, "CREDIT 1000000\n") }
-
-    check(read_to_end(edit casual, window, 1_000_000_000, no_answer) == 0, "no gap in burst {run}")
-    for client in named { Net.close(client.socket) }
-
-    for socket in [publisher.socket, casual.socket] { Net.close(socket) }
-  }
-}
-
-// One listener never reads, and another never stops sending. If that one `reads`, it has credit.
-fn play_past_a_flood(port: net.Port, line: Str, reads: Bool) {
-  var cast = open_pair(port, "busy", "east")
-  stuck = open_with_credit(port, "LISTEN busy", ample)
-  flooder = open_with_credit(port, "LISTEN busy", if reads { ample } else { 0 })
-  flood = "{line}\n".repeat(5000)
-  started = Clock.monotonic()
-  tasks.cancel_when(
-    () => cast.play(busy_size, credit: ample),
-    () => {
-      _ = tasks.all(
-        () => discard_to_end(flooder),
-        () => {
-          while Net.write(flooder.socket, flood) is :sent {}
-        },
-      )
-    },
-  )
-  check(Clock.monotonic() - started < 5s, "a flood of {line} not to hold east up")
-  for socket in [stuck.socket, flooder.socket] { Net.close(socket) }
-}
-
-// ## Signing in
-
-const all_tokens: Setting =
-  "publisher:publisher-0123456789ab,east:east-0123456789ab,west:west-0123456789ab"
-
-fn sign_in(port: net.Port, name: Str, opening: Str) -> Connection {
-  var connection = open(port, "AUTH {name}-0123456789ab")
-  send(edit connection, "{opening}\n")
-  check(next_line(edit connection).starts_with("OK "), "OK for {opening}")
-  connection
-}
-
-// West reads nothing until it's all over, so its last grant comes in the middle of a DATA.
-fn sign_in_and_join_at_once(port: net.Port, size: Int) {
-  var publisher = sign_in(port, "publisher", "PUBLISH s any of (east, west)")
-  var east = sign_in(port, "east", "READ s east")
-  send(edit east, "CREDIT {size}\n")
-  for at in 0..size by chunk_size {
-    send_chunk(edit publisher, at)
-    expect_messages(edit east, ["DATA {at} {chunk_size}"])
-  }
-
-  var west = dial(port, "AUTH west-0123456789ab\nREAD s west\nCREDIT {size}")
-  _ = tasks.sleep(200ms)
-  send(edit west, "CREDIT 1\n")
-  _ = tasks.sleep(200ms)
-  send(edit publisher, "END\n")
-
-  expect_messages(edit west, ["OK"])
-  check(next_line(edit west).starts_with("OK "), "the playing's id")
-  check(read_to_end(edit west, size, size + 1, no_answer) == 0, "west to miss nothing")
-  expect_close(edit west)
-}
-
-fn with_server<E>(port: net.Port, buffer: Int, memory: Setting, run_checks: fn() fails E) {
-  with_settings(port, buffer, [exec.EnvVar { name: "STET_MEMORY", value: memory }], run_checks)
-}
-
-fn with_settings<E>(
-  port: net.Port,
-  buffer: Int,
-  variables: List<exec.EnvVar>,
-  run_checks: fn() fails E,
-) {
-  program = Env.get("PROGRAM") else panic("PROGRAM isn't set")
-  command = exec.any_program(program, ["--listen", "127.0.0.1:{port}", "--buffer", "{buffer}"])
-  :started(server) = exec.start(command, exec.Start {
-    output: :pipe,
-    error: :inherit,
-    settings: variables,
-  }) else panic("the server didn't start")
-
-  if Exec.stream(server, :output)?.next() is none { panic("the server didn't start") }
-
-  run_checks()
-  check(exec.stop(server, :term, 10s) is :exited(0), "the server to stop cleanly")
-}
-
-// The machine may be busy, so a time that's too long is tried again.
-fn compare_pieces(port: net.Port, crowd: Crowd) {
-  var usual = 0s
-  with_server(port, 1 << 20, "1G", () => { usual = time_past_granters(port, crowd, 64) })
-  for piece in [8, 1] {
-    var took = forever
-    for _ in 0..3 {
-      with_server(port, 1 << 20, "1G", () => { took = time_past_granters(port, crowd, piece) })
-      if took < usual * 4 { break }
-    }
-
-    check(took < usual * 4, "pieces of {piece} in {crowd} to take about {usual}, and not {took}")
-  }
-}
-
-// Expects the server to exit with this code, and never to say that it's listening.
-fn expect_no_start(code: Int, arguments: [Text], variables: List<exec.EnvVar> = []) {
-  program = Env.get("PROGRAM") else panic("PROGRAM isn't set")
-  :started(server) = exec.start(exec.any_program(program, arguments), exec.Start {
-    output: :pipe,
-    settings: variables,
-  }) else panic("the server didn't start")
-
-  check(Exec.stream(server, :output)?.next() is none, "a server that can't start not to listen")
-  check(Exec.wait(server) is :exited(exited) and exited == code, "the exit code {code}")
-}
-
-// A scene can't set a variable to nothing.
-fn refuse_bad_tokens(port: net.Port, tokens: Setting) {
-  variable = exec.EnvVar { name: "TOKENS", value: tokens }
-  expect_no_start(2, ["--listen", "127.0.0.1:{port}"], [variable])
-}
-
-fn refuse_bad_options(port: net.Port) {
-  expect_no_start(2, [])
-  expect_no_start(2, ["--listen", "127.0.0.1:{port}", "--buffer", "1073741825"])
-}
-
-fn refuse_a_port_in_use(port: net.Port) {
-  expect_no_start(1, ["--listen", "127.0.0.1:{port}"])
-  _ = open(port, "PUBLISH s east")
-}
-
-fn answer_with_room_for_no_stream(port: net.Port) {
-  for (opening, reply) in [
-    ("PUBLISH s east", "ERR full"),
-    ("DEPOSIT s east", "ERR full"),
-    ("LISTEN s", "ERR no-stream"),
-  ] {
-    var client = dial(port, opening)
-    expect_messages(edit client, [reply])
   }
 }
 
 fn main() {
   port = settings.port("PORT") else panic("PORT isn't set")
-  refuse_bad_tokens(port, "")
-  refuse_bad_tokens(port, "publisher:")
-  refuse_bad_options(port)
-  with_server(port, 1 << 20, "1G", () => refuse_a_port_in_use(port))
-  with_server(port, 16 << 20, "64M", () => answer_with_room_for_no_stream(port))
-
-  with_server(port, 1 << 20, "1G", () => {
-    play_past_stuck_readers(port)
-    grant_long_after_the_end(port)
-    leave_by_closing_one_direction(port)
-    ask_about_the_longest_rule(port)
-  })
-
-  for size in [1 << 20, 32 << 20] {
-    with_settings(port, size, [exec.EnvVar { name: "TOKENS", value: all_tokens }], () => {
-      sign_in_and_join_at_once(port, size)
-    })
-  }
-
-  with_server(port, 1 << 20, "128M", () => {
-    deposit_past_crashes(port)
-    deposit_past_readers_that_stay(port)
-  })
-
-  with_server(port, 32 << 20, "1G", () => {
-    for earlier_lines in ["", "CREDIT 1\n".repeat(2000), "{"CREDIT 1".pad_end(20_000)}\n"] {
-      close_right_after_a_receipt(port, earlier_lines)
-    }
-  })
-
-  for (first_grant, piece) in [(ample, 16_384), (1 << 20, 16_384), (1 << 20, 4096)] {
-    with_server(port, 1 << 20, "1G", () => grant_back_in_a_crowd(port, 30, first_grant, piece))
-  }
-
-  with_server(port, 1 << 20, "1G", () => grant_back_in_a_crowd(port, 0, ample, 64))
-  with_server(port, 1 << 20, "1G", () => {
-    crowd = Crowd { listeners: 10, first_grant: ample, easts_credit: ample }
-    took = time_past_granters(port, crowd, 1)
-    check(took < 5s, "listeners that grant by the byte not to hold east up for {took}")
-  })
-
-  for easts_credit in [ample, 4096] {
-    for first_grant in [ample, chunk_size] {
-      compare_pieces(port, Crowd { listeners: 2, first_grant, easts_credit })
-    }
-  }
-
-  with_server(port, 1 << 20, "1G", () => deposit_in_a_crowd(port, none))
-  with_server(port, 1 << 20, "1G", () => deposit_in_a_crowd(port, 64))
-  for (piece, size, delay) in [(64, busy_size, 1ms), (1, 8 << 20, 1ms), (1, 4 << 20, 0ms)] {
-    with_server(port, 1 << 20, "1G", () => grant_back_in_small_pieces(port, piece, size, delay))
-  }
-
-  for (line, reads) in [("CREDIT 0", false), ("CREDIT 1", true)] {
-    with_server(port, 1 << 20, "128M", () => play_past_a_flood(port, line, reads))
-  }
-
-  with_server(port, 16 << 20, "1G", () => skip_while_granting_back(port))
-  with_server(port, interview_size, "2G", () => skip_a_whole_buffer(port))
-  with_server(port, interview_size, "2G", () => skip_after_a_million_lines(port))
-  with_server(port, 2 * chunk_size, "1G", () => keep_up_with_a_burst(port))
-  for buffer in [chunk_size, 2 * chunk_size - 1] {
-    with_server(port, buffer, "1G", () => {
-      keep_up_with_bursts(port, ["a", "b"])
-      keep_up_with_bursts(port, ["a", "b", "c", "d"])
-    })
-  }
-
-  with_server(port, 1 << 20, "128M", () => {
-    play_many_interviews(port)
-    run_out_of_room(port)
-  })
-
-  with_server(port, 1 << 20, "128M", () => get_past_a_crowd(port))
-  with_server(port, 1 << 20, "128M", () => give_up_the_oldest(port))
-  with_server(port, 1 << 20, "128M", () => keep_a_named_readers_stream(port))
-  with_server(port, 1 << 20, "128M", () => give_up_nothing_for_a_taken_name(port))
-  for way in Hoarding.all {
-    with_server(port, 1 << 20, "128M", () => open_streams_beside_stuck_listeners(port, way))
-  }
-
-  // Sends that don't divide an outbox evenly make it grow in steps, and so take more room.
-  for buffer in [1 << 20, 4 << 20] {
-    for send_size in [chunk_size, 63_000] {
-      for way in Hoarding.all {
-        with_server(port, buffer, "128M", () => play_when_full(port, way, send_size))
-      }
-    }
-  }
+  check_starting(port)
+  check_pacing(port)
+  check_deposits(port)
+  check_skipping(port)
+  check_keeping_up(port)
+  check_floods(port)
+  check_signing_in(port)
+  check_sharing(port)
 }
