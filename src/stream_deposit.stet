@@ -6,7 +6,9 @@ pub fn Kind.receipt_giver(self, seat: Seat) -> Str? {
   from seat
   claim (result is not none) == (self is :deposit and seat is :named(_))
 
-  if self is :deposit and seat is :named(name) { name } else { none }
+  // In this order, the compiler tests the kind once for all the readers in `play`'s loop.
+  :named(name) = seat else return none
+  if self is :deposit { name } else { none }
 }
 
 // Returns none unless it's a deposit.
